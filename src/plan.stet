@@ -45,12 +45,14 @@ pub type Plan {
   pub readonly doors: List<Square>,  // The first square of each door, in reading order.
 }
 
+pub fn Plan.empty() -> Plan { Plan { rows: [], doors: [] } }
+
 pub data DrawingError { row: Int, message: Text }
 
 // Reads a drawing in which # is a wall, + is a door and a period or a space is floor. Door squares
 // that share a side are one door.
 pub fn Plan.parse(drawing: [Str]) -> Plan {
-  var plan = Plan { rows: [], doors: [] }
+  var plan = Plan.empty()
   for row, line in drawing {
     if not line.bytes.all(symbol => symbol is '#' | '+' | '.' | ' ') {
       fail DrawingError { row, message: "draw the plan with #, +, periods and spaces" }

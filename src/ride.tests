@@ -1,0 +1,79 @@
+const smallest = """
+  cars 2  // Comments and blank lines are skipped.
+
+  seats 3
+  speed 0.75
+  gap 2.5
+  board 8 to 14.5
+  plan
+  ..#
+  end
+  station 0,0
+  path 1,0
+  """
+
+fn with_line(line: Str) -> Ride { Ride.parse("{smallest}\n{line}") }
+
+fn refusal(line: Str) -> Text {
+  _ = with_line(line) catch e { return "{e.line else 0}: {e.message}" }
+  "accepted"
+}
+
+test "numbers are read in the simulation's units" {
+  ride = with_line("view 90.5\nturn 45\ndoor 1.5\nhours 0.5\nslow 2.5% 20 to 60\nempty 10")
+  expect (ride.cars, ride.mm_per_tick, ride.gap_mm) == (2, 75, 2500)
+  expect (ride.field_of_view, ride.turn_per_tick) == (905, 45)
+  expect (ride.door_ticks, ride.open_ticks) == (15, 18_000)
+  expect ride.boarding == Boarding {
+    seats: 3,
+    usual: Ticks { least: 80, most: 145 },
+    slow_per_mille: 25,
+    slow_extra: Ticks { least: 200, most: 600 },
+    empty_per_mille: 100,
+  }
+}
+
+test "each way to say where cars look" {
+  ride =
+    with_line("path 2,0 look left\npath 3,0 look south\npath 4,0 look 22.5\npath 5,0 look at 7,8")
+  expect ride.legs.map(leg => leg.look) == [
+    :from_travel(0),
+    :from_travel(2700),
+    :from_north(1800),
+    :from_north(225),
+    :at(Square { column: 7, row: 8 }),
+  ]
+}
+
+test "a scene's ghost can cover several squares" {
+  [scene] = with_line("scene Bride ghost 1,2 3,4 cue 5,6 play 2.5 reset 7").scenes else panic("one")
+  expect scene.ghost.map(square => square.label()) == ["1,2", "3,4"]
+  expect (scene.name, scene.cue.label(), scene.play_ticks, scene.reset_ticks)
+    == ("Bride", "5,6", 25, 70)
+}
+
+test "a mistake is reported with its line" {
+  expect refusal("cars 3") == "12: `cars` is given twice"
+  expect refusal("ghosts 3") == "12: `ghosts` isn't a setting"
+  expect refusal("door 1 2") == "12: unexpected `2`"
+  expect refusal("door") == "12: expected seconds, from 0.1 to 3600"
+  expect refusal("slow 5% 9 to 8") == "12: the shorter time has to come first"
+  expect refusal("path 1") == "12: expected a square, as column,row, not `1`"
+  expect refusal("scene A ghost 1,1") == "12: expected `cue`"
+  expect refusal("scene A ghost 1,1 cue 1,0 play 1 reset 1\n".repeat(2))
+    == "13: there's already a scene called A"
+  expect Ride.parse("plan\n..\n.?\nend") fails Mistake { line: some(3), .. }
+  expect Ride.parse("plan\n..") fails Mistake { line: some(1), .. }
+  expect Ride.parse("") fails Mistake { line: none, message: "`plan` is missing" }
+}
+
+test "a number is refused if it's out of range or too fine" {
+  word = each("0", "0.05", "3600.1", "-1", ".5", "1e2", "1.2.3", "99999999999999999999")
+  expect refusal("door {word}") == "12: expected seconds, from 0.1 to 3600, not `{word}`"
+}
+
+test "there's a bit for each of 64 scenes, and no more" {
+  scenes = List.filled_by(65, i => "scene S{i} ghost 1,1 cue 1,0 play 1 reset 1")
+  expect with_line(scenes[..64].join("\n")).scenes.size == 64
+  expect refusal(scenes.join("\n")) == "76: a ride has at most 64 scenes"
+}
