@@ -1,0 +1,150 @@
+// Cuts the loop into evenly spaced positions, a tick's travel apart, and works out which way a car
+// faces at each. Position 0 is the station.
+import ./plan { Point, Square, all_touched }
+import ./ride { Leg, Mistake, Ride, full_turn, ticks_per_hour }
+
+pub data Spot { point: Point, heading: Int }
+
+pub type Track {
+  pub readonly spots: List<Spot>,
+  pub readonly length_mm: Int,
+  pub readonly gap: Int,      // In positions, rounded up.
+  squares: Map<Square, Int>,  // Each square that the track touches, and the first leg to do so.
+}
+
+pub fn Track.lay(ride: Ride) -> Track {
+  if ride.legs.size < 3 or ride.legs[ride.legs.size - 1].to != ride.station {
+    fail Mistake { message: "the track needs three or more paths, and has to end at the station" }
+  }
+
+  squares = touched_squares(ride)
+  lengths = List.filled_by(ride.legs.size, i => {
+    distance_squared(start_of(ride, i).centre(), ride.legs[i].to.centre()).isqrt()
+  })
+
+  length_mm = lengths.sum()
+  size = length_mm.ceil_div(ride.mm_per_tick)
+  if size > ticks_per_hour {
+    fail Mistake { message: "a lap would take more than an hour" }
+  }
+
+  // Unless there's a position to spare, no car could ever move.
+  gap = (ride.gap_mm * size).ceil_div(length_mm)
+  if ride.cars * gap >= size {
+    fail Mistake { message: "at that gap, the track has room for {(size - 1) / gap} cars" }
+  }
+
+  var spots = aimed_spots(ride, lengths, size)
+  limit_turning(edit spots, ride.turn_per_tick)
+  Track { spots, length_mm, gap, squares }
+}
+
+pub fn Track.touches(self, square: Square) -> Bool { @squares.has(square) }
+
+pub fn Track.nearest(self, square: Square) -> Int {
+  @spots.find_min_by(spot => distance_squared(spot.point, square.centre()))
+    else panic("a track has positions")
+}
+
+fn start_of(ride: Ride, leg: Int) -> Square {
+  if leg == 0 { ride.station } else { ride.legs[leg - 1].to }
+}
+
+fn distance_squared(a: Point, b: Point) -> Int { (a.x - b.x).pow(2) + (a.y - b.y).pow(2) }
+
+// The gap is kept along the track, so it would be no protection at a crossing.
+fn touched_squares(ride: Ride) -> Map<Square, Int> {
+  var squares = Map<Square, Int>()
+  for index, leg in ride.legs {
+    from = start_of(ride, index)
+    if from == leg.to {
+      fail Mistake { line: leg.line, message: "the path goes nowhere" }
+    }
+
+    var problem = ""
+    is_clear = all_touched(from.centre(), leg.to.centre(), square => {
+      first = squares.get_or_insert(square, index)
+      is_shared_corner = (first == index - 1 and is_beside(square, from))
+        or (first == 0 and index == ride.legs.size - 1 and is_beside(square, leg.to))
+      if ride.plan.tile(square) is :wall {
+        problem = "the path hits a wall at {square.label()}"
+      } else if first != index and not is_shared_corner {
+        problem = "the track runs into itself at {square.label()}"
+      }
+
+      problem.is_empty()
+    })
+
+    if not is_clear { fail Mistake { line: leg.line, message: problem } }
+  }
+
+  squares
+}
+
+fn is_beside(a: Square, b: Square) -> Bool {
+  (a.column - b.column).abs() <= 1 and (a.row - b.row).abs() <= 1
+}
+
+// Returns the positions, each with the heading that its leg asks for.
+fn aimed_spots(ride: Ride, lengths: [Int], size: Int) -> List<Spot> {
+  total = lengths.sum()
+  var spots = List<Spot>(), leg_start = 0
+  for index, leg in ride.legs {
+    (from, to) = (start_of(ride, index).centre(), leg.to.centre())
+    while spots.size * total < (leg_start + lengths[index]) * size {
+      along = spots.size * total / size - leg_start
+      point = Point {
+        x: from.x + (to.x - from.x) * along / lengths[index],
+        y: from.y + (to.y - from.y) * along / lengths[index],
+      }
+
+      spots.push(Spot { point, heading: aim(leg, bearing(from, to), point) })
+    }
+
+    leg_start += lengths[index]
+  }
+
+  spots
+}
+
+fn aim(leg: Leg, travel: Int, point: Point) -> Int {
+  match leg.look {
+    :from_travel(angle) => (travel + angle) % full_turn
+    :from_north(angle) => angle % full_turn
+    :at(square) => bearing(point, square.centre())
+  }
+}
+
+// Makes each heading lag as far behind its aim as the cars' turning speed demands. The first lap
+// finds the heading with which a car comes back to the station.
+fn limit_turning(edit spots: [Spot], rate: Int) {
+  var heading = spots[0].heading
+  for spot in spots { heading = turned_toward(heading, spot.heading, rate) }
+  arriving = heading
+  for edit spot in spots {
+    heading = turned_toward(heading, spot.heading, rate)
+    spot.heading = heading
+  }
+
+  if heading != arriving {
+    fail Mistake { message: "the cars turn too slowly to face the same way on every lap" }
+  }
+}
+
+fn turned_toward(heading: Int, target: Int, rate: Int) -> Int {
+  require rate >= 0
+
+  (heading + turn_between(heading, target).clamp(-rate, rate)).floor_mod(full_turn)
+}
+
+// Returns the shorter turn from one heading to another. Clockwise is positive, and wins a tie.
+pub fn turn_between(from: Int, to: Int) -> Int {
+  clockwise = (to - from).floor_mod(full_turn)
+  if clockwise <= full_turn / 2 { clockwise } else { clockwise - full_turn }
+}
+
+pub fn bearing(from: Point, to: Point) -> Int {
+  degrees = F64(to.x - from.x).atan2(F64(from.y - to.y)).to_degrees()
+  tenths = (degrees * 10.0).round().to_int() else panic("an angle is finite")
+  tenths.floor_mod(full_turn)
+}

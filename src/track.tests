@@ -1,0 +1,77 @@
+// The room is 9 by 7, with a pillar at 4,3.
+fn lay(lines: Str, cars: Int = 2, speed: Str = "1") -> Track {
+  room = "{".........\n".repeat(3)}....#....\n{".........\n".repeat(3)}"
+  Track.lay(
+    Ride.parse(
+      "{lines}\nplan\n{room}end\nstation 1,1\ncars {cars}\nseats 2\nspeed {speed}\ngap 2.05\nboard 5"
+    )
+  )
+}
+
+const oblong = "path 7,1\npath 7,5 look right\npath 1,5 look at 4,3\npath 1,1 look east"
+
+fn refusal(lines: Str) -> Text {
+  _ = lay(lines) catch e { return "{e.line else 0}: {e.message}" }
+  "accepted"
+}
+
+test "positions are a tick apart, and the gap is rounded up" {
+  track = lay(oblong)
+  expect (track.length_mm, track.spots.size, track.gap) == (20_000, 200, 21)
+  expect track.spots[0].point == Point { x: 1500, y: 1500 }
+  expect track.spots[65].point == Point { x: 7500, y: 2000 }
+  expect track.nearest(Square { column: 4, row: 5 }) == 130
+}
+
+test "a car turns to each leg's direction at its turning speed" {
+  headings = lay(oblong).spots.map(spot => spot.heading)
+  expect headings[59..62] == [900, 990, 1080]
+  expect (headings[78], headings[79], headings[99]) == (2610, 2700, 2700)
+  expect headings[130] == 0
+  expect headings[199] == 900
+}
+
+type Digit = Int where 1 <= it <= 9
+type TurnRate = Int where 90 <= it <= 400
+
+test "no step is too long or turns too far, even across the station" (
+  speed: Digit,
+  turn: TurnRate,
+) {
+  track = lay(
+    "path 8,0\npath 6,6 look back\npath 0,4 look at 4,3\npath 1,1\nturn {turn}",
+    speed: "0.{speed}7",
+  )
+  for at, spot in track.spots {
+    next = track.spots[(at + 1) % track.spots.size]
+    expect turn_between(spot.heading, next.heading).abs() <= turn
+
+    // Each end is rounded to a millimetre.
+    expect distance_squared(spot.point, next.point).isqrt() <= speed * 10 + 7 + 2
+  }
+}
+
+test "a track that can't be built is refused" {
+  expect refusal("path 7,1\npath 7,5\npath 1,1") == "3: the path hits a wall at 4,3"
+  expect refusal("path 9,1\npath 7,2\npath 1,1") == "1: the path hits a wall at 9,1"
+  expect refusal("path 1,1\npath 7,2\npath 1,1") == "1: the path goes nowhere"
+  expect refusal("path 7,1\npath 3,1\npath 1,1") == "2: the track runs into itself at 3,1"
+  expect refusal("path 3,3\npath 3,1\npath 1,3\npath 1,1") == "3: the track runs into itself at 1,2"
+  expect refusal("path 7,1\npath 7,5\npath 1,5").ends_with("has to end at the station")
+}
+
+test "the cars have to fit, with a position to spare" {
+  expect lay(oblong, cars: 9).gap == 21
+  expect lay(oblong, cars: 10) fails Mistake {
+    message: "at that gap, the track has room for 9 cars",
+    ..,
+  }
+}
+
+test "cars that never catch up with their directions are refused" {
+  spinning = "path 7,1\npath 7,5\npath 1,5\npath 1,1 look south\nturn 10"
+  expect lay(spinning, speed: "5") fails Mistake {
+    message: "the cars turn too slowly to face the same way on every lap",
+    ..,
+  }
+}
