@@ -1,0 +1,96 @@
+// All that an evening needs to know about each track position, worked out once.
+import parallel
+import ./plan { Mask, Plan, Point, bit }
+import ./ride { Mistake, Ride, Scene }
+import ./sight { View, sightlines }
+import ./track { Track }
+
+// A door has to be open for a car whose middle is nearer to it than this.
+const half_car_mm = 500
+
+// One track position.
+pub data Post {
+  view: Int,          // An index into the chart's views.
+  needs: Mask,        // Doors that have to be fully open for a car to be here.
+  calls: Mask,        // Doors that a car here asks for, early enough that it needn't stop.
+  holds: Mask = 0,    // Scenes that have to be ready before a car goes on.
+  cues: Mask = 0,     // Scenes that play when riders get here.
+  lingers: Mask = 0,  // Scenes that riders might lose sight of if their car went on.
+}
+
+// The three positions at which a scene and a car deal with each other.
+pub data Staging { hold: Int, cue: Int, linger: Int }
+
+pub type Chart {
+  pub readonly ride: Ride,
+  pub readonly track: Track,
+  pub readonly views: List<View>,  // No two are equal.
+  pub readonly posts: List<Post>,
+  pub readonly stagings: List<Staging>,
+}
+
+pub fn Chart.of(take ride: Ride) -> Chart {
+  track = Track.lay(ride)
+  for scene in ride.scenes { check_squares(ride.plan, track, scene) }
+  seen = parallel.map(track.spots, spot => {
+    View.facing(sightlines(ride, spot.point), spot.heading, ride.field_of_view)
+  })
+
+  needs = track.spots.map(spot => doors_beside(ride.plan, spot.point))
+  var numbers = Map<View, Int>(), posts = List<Post>()
+  for at, view in seen {
+    var calls: Mask = 0
+    for ahead in 0..=min(ride.door_ticks, needs.size) { calls |= needs[(at + ahead) % needs.size] }
+    posts.push(Post { view: numbers.get_or_insert(view, numbers.size), needs: needs[at], calls })
+  }
+
+  var chart = Chart { ride, track, views: numbers.keys(), posts, stagings: [] }
+  for index in 0..chart.ride.scenes.size { chart.stage(index) }
+  chart
+}
+
+fn check_squares(plan: Plan, track: Track, scene: Scene) {
+  for square in scene.ghost {
+    if plan.tile(square) is not :floor or track.touches(square) {
+      fail mistake(scene, "needs floor for its ghost, off the track, and {square.label()} isn't")
+    }
+  }
+
+  if not track.touches(scene.cue) { fail mistake(scene, "has its cue off the track") }
+}
+
+fn mistake(scene: Scene, problem: Str) -> Mistake {
+  Mistake { line: scene.line, message: "{scene.name} {problem}" }
+}
+
+fn doors_beside(plan: Plan, middle: Point) -> Mask {
+  reach = half_car_mm - 1
+  var doors: Mask = 0
+  for (east, south) in [(reach, reach), (reach, -reach), (-reach, reach), (-reach, -reach)] {
+    corner = Point { x: middle.x + east, y: middle.y + south }
+    if plan.tile(corner.square()) is :door(door) { doors |= bit(door) }
+  }
+
+  doors
+}
+
+// A car is held at the last place before the cue where it can't see the ghost, even through a door
+// that it has called. So it waits with that door shut, and doesn't keep the scene from resetting.
+fn Chart.stage(edit self, index: Int) {
+  scene = @ride.scenes[index]
+  cue = @track.nearest(scene.cue)
+  is_sure = @posts.map(post => @views[post.view].scenes(post.needs) & bit(index) != 0)
+  if not is_sure[cue] { fail mistake(scene, "can't be seen from its cue") }
+  hold = @posts[..cue].find_last_where(
+    post => @views[post.view].scenes(post.calls) & bit(index) == 0
+  )
+    else fail mistake(
+      scene,
+      "is in view all the way from the station, so no car can be held before it",
+    )
+  linger = cue + (is_sure[cue..].find(false) else is_sure.size - cue) - 1
+  @posts[hold].holds |= bit(index)
+  @posts[cue].cues |= bit(index)
+  @posts[linger].lingers |= bit(index)
+  @stagings.push(Staging { hold, cue, linger })
+}

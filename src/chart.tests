@@ -1,0 +1,49 @@
+import ./samples { bride, two_room_chart }
+
+fn chart_with(scene: Str) -> Chart { two_room_chart("{scene}\ncars 2\nboard 5") }
+
+fn positions(chart: Chart, matches: fn(Post) -> Bool) -> (Int?, Int?) {
+  (chart.posts.find_where(matches), chart.posts.find_last_where(matches))
+}
+
+test "a door is needed while a car overlaps it, and called one swing earlier" {
+  chart = chart_with(bride)
+  expect positions(chart, post => post.needs == 0b01) == (31, 49)
+  expect positions(chart, post => post.calls == 0b01) == (21, 49)
+}
+
+test "a ghost behind a door shows only while the door is ajar" {
+  chart = chart_with(bride)
+  before = chart.views[chart.posts[10].view]
+  expect before.scenes(0b10) == 0 and before.scenes(0b01) == 1
+  expect chart.views[chart.posts[60].view].scenes(0) == 1
+}
+
+test "a car is held before it calls the door, and lingers until it turns the corner" {
+  chart = chart_with(bride)
+  expect chart.stagings == [Staging { hold: 20, cue: 70, linger: 103 }]
+  expect (chart.posts[20].holds, chart.posts[70].cues, chart.posts[103].lingers) == (1, 1, 1)
+}
+
+fn refusal(ghost: Str, cue: Str) -> Text {
+  _ = chart_with("scene X ghost {ghost} cue {cue} play 1 reset 1") catch e { return e.message }
+  "accepted"
+}
+
+test "a scene that couldn't be shown properly is refused" {
+  expect refusal("14,2", "9,3") == "X has its cue off the track"
+  expect refusal("14,2", "9,6") == "X can't be seen from its cue"
+  expect refusal("14,2", "4,2") == "X can't be seen from its cue"
+  expect refusal("3,1", "2,2").starts_with("X is in view all the way from the station")
+  for ghost in ["15,2", "6,2", "10,2", "99,99"] {
+    expect refusal(ghost, "9,2").starts_with("X needs floor for its ghost")
+  }
+}
+
+test "a car can be held at the station, if it faces away from the ghost there" {
+  scene = "scene X ghost 5,1 cue 3,2 play 1 reset 1"
+  expect chart_with(scene).stagings[0].hold == 1
+  expect chart_with("{scene}\nturn 60").stagings[0].hold == 2
+  expect chart_with("{scene}\nturn 150").stagings[0].hold == 0
+  expect chart_with("{scene}\nview 360") fails Mistake { line: some(1), .. }
+}

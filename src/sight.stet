@@ -1,0 +1,54 @@
+// What can be seen from one place, as bit masks. All geometry is done here, ahead of time, so that
+// an evening only needs ANDs and ORs.
+import ./plan { Mask, Point, bit }
+import ./ride { Ride }
+import ./track { bearing, turn_between }
+
+// Scenes that show when all of these doors are ajar.
+pub data Veil { doors: Mask, scenes: Mask }
+
+// The clear scenes show whatever the doors do. Most views have no veils.
+pub data View { clear: Mask, veils: List<Veil> }
+
+pub const every_door: Mask = u64.max_value()
+
+// Returns the scenes that show while these doors are ajar and the rest are shut.
+pub inline fn View.scenes(self, ajar: Mask) -> Mask {
+  var scenes = @clear
+  for veil in @veils {
+    if veil.doors & ~ajar == 0 { scenes |= veil.scenes }
+  }
+
+  scenes
+}
+
+// A line from an eye to one square of a ghost, with no wall in the way.
+pub data Sightline { scene: Int, doors: Mask, bearing: Int }
+
+pub fn sightlines(ride: Ride, eye: Point) -> List<Sightline> {
+  var lines = List<Sightline>()
+  for index, scene in ride.scenes {
+    for square in scene.ghost {
+      doors = ride.plan.doors_between(eye, square.centre()) else continue
+      lines.push(Sightline { scene: index, doors, bearing: bearing(eye, square.centre()) })
+    }
+  }
+
+  lines
+}
+
+pub fn View.facing(lines: [Sightline], heading: Int, field_of_view: Int) -> View {
+  var view = View { clear: 0, veils: [] }
+  for line in lines {
+    if 2 * turn_between(heading, line.bearing).abs() > field_of_view { continue }
+    if line.doors == 0 {
+      view.clear |= bit(line.scene)
+    } else if view.veils.find_where(veil => veil.doors == line.doors) is some(at) {
+      view.veils[at].scenes |= bit(line.scene)
+    } else {
+      view.veils.push(Veil { doors: line.doors, scenes: bit(line.scene) })
+    }
+  }
+
+  view
+}
