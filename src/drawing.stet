@@ -1,0 +1,120 @@
+// Draws a ride for the terminal.
+import unicode
+import ./chart { Chart }
+import ./plan { Mask, Square, bit }
+import ./ride { ticks_per_second }
+import ./sight { every_door }
+
+// The plan, where each scene is staged, and what can be seen along the track.
+pub fn map(chart: Chart) -> Text {
+  var canvas = Canvas.of(chart)
+  for staging in chart.stagings { canvas.put(square_at(chart, staging.hold), '!') }
+  for staging in chart.stagings { canvas.put(square_at(chart, staging.cue), '*') }
+  canvas.put(chart.ride.station, '@')
+  """
+    {canvas.text()}@ station  ! hold  * cue  + door  . track  A-Z ghost
+
+    A lap is {metres(chart.track.length_mm)} m, and takes {seconds(chart.posts.size)} s without a stop.
+
+    {staging_table(chart)}
+    {sight_table(chart)}
+    """
+}
+
+fn staging_table(chart: Chart) -> Text {
+  var rows: List<List<Text>> = [["Scene", "Hold", "Cue", "In view until", "For (s)", "Plays (s)"]]
+  for index, staging in chart.stagings {
+    scene = chart.ride.scenes[index]
+    rows.push([
+      scene.name,
+      place(chart, staging.hold),
+      place(chart, staging.cue),
+      place(chart, staging.linger),
+      seconds(staging.linger - staging.cue + 1),
+      seconds(scene.play_ticks),
+    ])
+  }
+
+  unicode.format_table(rows, [:left, :left, :left, :left, :right, :right])
+}
+
+// Has a row for each stretch of track from which the same scenes can be seen.
+fn sight_table(chart: Chart) -> Text {
+  seen = chart.posts.map(post => {
+    view = chart.views[post.view]
+    (view.clear, view.scenes(every_door) & ~view.clear)
+  })
+
+  var rows: List<List<Text>> = [["From", "To", "Sees", "Through open doors"]], first = 0
+  for at, (clear, veiled) in seen {
+    if seen.get(at + 1) == seen[at] { continue }
+    if clear | veiled != 0 {
+      rows.push([place(chart, first), place(chart, at), names(chart, clear), names(chart, veiled)])
+    }
+
+    first = at + 1
+  }
+
+  unicode.format_table(rows, [])
+}
+
+fn names(chart: Chart, scenes: Mask) -> Text {
+  var found = List<Text>()
+  for index, scene in chart.ride.scenes {
+    if scenes & bit(index) != 0 { found.push(scene.name) }
+  }
+
+  if found.is_empty() { "-" } else { found.join(" ") }
+}
+
+fn square_at(chart: Chart, position: Int) -> Square { chart.track.spots[position].point.square() }
+
+// Gives a position's square, and how far along the track it is.
+pub fn place(chart: Chart, position: Int) -> Text {
+  along = position * chart.track.length_mm / chart.posts.size
+  "{square_at(chart, position).label()} ({metres(along)} m)"
+}
+
+fn metres(mm: Int) -> Text { (F64(mm) / 1000.0).to_fixed(1) }
+
+pub fn seconds(ticks: Int) -> Text { "{ticks / ticks_per_second}.{ticks % ticks_per_second}" }
+
+type Canvas { rows: List<List<u8>> }
+
+// Starts with the walls, doors, track and ghosts.
+fn Canvas.of(chart: Chart) -> Canvas {
+  var canvas = Canvas { rows: chart.ride.plan.rows.map(row => List.filled(row.size, u8(' '))) }
+  for spot in chart.track.spots { canvas.put(spot.point.square(), '.') }
+  for row, tiles in chart.ride.plan.rows {
+    for column, tile in tiles {
+      match tile {
+        :wall => canvas.put(Square { column, row }, '#')
+        :door(_) => canvas.put(Square { column, row }, '+')
+        :floor => {}
+      }
+    }
+  }
+
+  for scene in chart.ride.scenes {
+    initial: u8 = if scene.name[0].is_letter() { scene.name[0].upper_ascii() } else { 'G' }
+    for square in scene.ghost { canvas.put(square, initial) }
+  }
+
+  canvas
+}
+
+fn Canvas.put(edit self, square: Square, symbol: u8) { @rows[square.row][square.column] = symbol }
+
+// Adds rulers, so that a designer can read off a square's column and row.
+fn Canvas.text(self) -> Text {
+  width = @rows.map(row => row.size).max() else 0
+  margin = "{@rows.size - 1}".size
+  var ruler = " ".repeat(margin + 1)
+  for column in 0..width by 5 { ruler.add("{column}".pad_end(5)) }
+  var text = "{ruler.trim_end()}\n"
+  for number, row in @rows {
+    text.add("{"{number}".pad_start(margin)} {row.trim_end().utf8_lossy()}\n")
+  }
+
+  text
+}
