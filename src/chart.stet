@@ -10,12 +10,13 @@ const half_car_mm = 500
 
 // One track position.
 pub data Post {
-  view: Int,          // An index into the chart's views.
-  needs: Mask,        // Doors that have to be fully open for a car to be here.
-  calls: Mask,        // Doors that a car here asks for, early enough that it needn't stop.
-  holds: Mask = 0,    // Scenes that have to be ready before a car goes on.
-  cues: Mask = 0,     // Scenes that play when riders get here.
-  lingers: Mask = 0,  // Scenes that riders might lose sight of if their car went on.
+  view: Int,             // An index into the chart's views.
+  needs: Mask,           // Doors that have to be fully open for a car to be here.
+  calls: Mask,           // Doors that a car here asks for, early enough that it needn't stop.
+  holds: Mask = 0,       // Scenes that have to be ready before a car goes on.
+  cues: Mask = 0,        // Scenes that play when riders get here.
+  lingers: Mask = 0,     // Scenes that riders might lose sight of if their car went on.
+  plain_steps: Int = 0,  // How far a car can go from here with nothing to check or to set off.
 }
 
 // The three positions at which a scene and a car deal with each other.
@@ -46,6 +47,7 @@ pub fn Chart.of(take ride: Ride) -> Chart {
 
   var chart = Chart { ride, track, views: numbers.keys(), posts, stagings: [] }
   for index in 0..chart.ride.scenes.size { chart.stage(index) }
+  count_plain_steps(edit chart.posts)
   chart
 }
 
@@ -93,4 +95,16 @@ fn Chart.stage(edit self, index: Int) {
   @posts[cue].cues |= bit(index)
   @posts[linger].lingers |= bit(index)
   @stagings.push(Staging { hold, cue, linger })
+}
+
+// The step into the station is never plain, and nor is the one out of it.
+fn count_plain_steps(edit posts: [Post]) {
+  for at in reverse 1..posts.size - 1 {
+    (here, next) = (posts[at], posts[at + 1])
+    is_plain = here.holds | here.lingers | next.cues == 0
+      and here.view == next.view
+      and here.calls == next.calls
+      and next.needs & ~here.needs == 0
+    if is_plain { posts[at].plain_steps = next.plain_steps + 1 }
+  }
 }

@@ -1,0 +1,330 @@
+// Runs one evening. In each tick, in this order:
+//
+// 1. Plays, resets and door swings whose time is up come to an end.
+// 2. Each car acts, on what was so at the end of step 1.
+// 3. Doors begin to close, and to open.
+// 4. Scenes begin to reset, and riders who see a ghost before their turn are counted.
+//
+// Most cars have nothing to decide in most ticks. So a car is only looked at when its run ends, or
+// when what it's waiting for changes, and a tick in which nothing is due is skipped.
+import ./chart { Chart }
+import ./crowd { Crowd, nobody }
+import ./house { Doors, Obstacle, Scenes, obstacle }
+import ./motion { Run, next_run }
+import ./plan { Mask, bit, each_bit, mask_bits }
+import ./tally { Jam, Tally, When }
+import ./wheel { Wheel, no_car }
+
+data Hold { cause: Obstacle, since: Int }
+
+// Nothing in the chart changes during a run, so a car counts as being at the run's end throughout.
+data Car {
+  run: Run,
+  position: Int,
+  riders: Int = 0,
+  watching: Mask = 0,  // Scenes that are playing for these riders.
+  known: Mask = 0,     // Scenes that can no longer surprise them.
+  hold: Hold? = none,
+  is_parked: Bool = false,  // It isn't on the wheel, so something else has to wake it.
+  is_listening: Bool = false,
+}
+
+pub type Evening {
+  chart: read Chart,
+  number: Int,
+  crowd: Crowd,
+  wheel: Wheel,
+  pub readonly now: Int = 0,  // The next tick to run.
+  pub readonly scenes: Scenes,
+  pub readonly doors: Doors,
+  tally: Tally,
+  aboard: Int = 0,
+
+  // Each car follows the one before it, and the first follows the last.
+  cars: List<Car>,
+
+  // These have an item for each car, and are kept apart so that they're quick to OR together.
+  sees: List<Mask>,
+  calls: List<Mask>,
+
+  called: Mask,
+  audiences: [Int; mask_bits] = [no_car; mask_bits],  // The car that each scene last played for.
+
+  // Cars to wake once the scenes or the doors differ from what they last heard.
+  listeners: List<Int> = [],
+  heard: (Scenes, Doors),
+
+  have_calls_changed: Bool = false,
+  has_ajar_changed: Bool = false,
+  has_sight_changed: Bool = false,  // Of a ghost that's out, since no others matter in step 4.
+}
+
+// The cars start empty, in a line that ends just before the station.
+pub fn Evening.new(chart: Chart, seed: Int, number: Int) -> Evening {
+  ride = chart.ride
+  cars = List.filled_by(ride.cars, index => {
+    position = chart.posts.size - 1 - index * chart.track.gap
+    Car { run: Run { end: position, arrives: 0 }, position }
+  })
+
+  var wheel = Wheel.new(longest_wait(chart), cars.size), open: Mask = 0
+  for index, car in cars {
+    wheel.add_car(0, index)
+    open |= chart.posts[car.position].needs
+  }
+
+  calls = cars.map(car => chart.posts[car.position].calls)
+  Evening {
+    chart,
+    number,
+    crowd: Crowd.new(ride.boarding, seed, number),
+    wheel,
+    scenes: Scenes.all_ready(),
+    doors: Doors.new(open),
+    tally: Tally.new(ride.scenes.size),
+    sees: List.filled(cars.size, u64(0)),
+    cars,
+    called: union(calls),
+    calls,
+    heard: (Scenes.all_ready(), Doors.new(open)),
+  }
+}
+
+fn longest_wait(chart: Chart) -> Int {
+  boarding = chart.ride.boarding
+  var longest = max(chart.posts.size, 1 + boarding.usual.most + boarding.slow_extra.most)
+  for scene in chart.ride.scenes {
+    longest = max(longest, max(scene.play_ticks, scene.reset_ticks))
+  }
+
+  max(longest, chart.ride.door_ticks)
+}
+
+fn union(masks: [Mask]) -> Mask {
+  var bits: Mask = 0
+  for mask in masks { bits |= mask }
+  bits
+}
+
+// Runs a whole evening, until the last riders are off or the ride jams.
+pub fn outcome(chart: Chart, seed: Int, number: Int) -> Tally {
+  var evening = Evening.new(chart, seed, number)
+  evening.run_until(Int.max_value())
+  riders = evening.tally.riders
+  Tally { ..evening.tally, evenings: 1, fewest_riders: riders, most_riders: riders }
+}
+
+// Runs the ticks before `end`. It stops early if the evening is over, but time goes on in a jam.
+pub fn Evening.run_until(edit self, end: Int) {
+  while @now < end and not @is_over() {
+    tick = @wheel.next_due(@now) else {
+      @record_jam()
+      @now = end
+      return
+    }
+
+    // An empty house shuts at closing time, even if nothing is due then.
+    @now = min(min(tick, end), if @aboard == 0 { @chart.ride.open_ticks } else { end })
+    if @now < end and not @is_over() {
+      @run_tick()
+      @now += 1
+    }
+  }
+}
+
+pub fn Evening.is_over(self) -> Bool { @aboard == 0 and @now >= @chart.ride.open_ticks }
+
+fn Evening.record_jam(edit self) {
+  tick = @cars.map(car => car.run.arrives).max() else panic("a ride has cars")
+  @tally.jams = 1
+  @tally.first_jam = Jam { when: When { evening: @number, tick }, scenes: @scenes.spent }
+}
+
+fn Evening.run_tick(edit self) {
+  due = @wheel.remove(@now)
+  if due.scenes != 0 { @finish_scenes(due.scenes) }
+  if due.doors != 0 {
+    @has_ajar_changed = due.doors & @doors.closing != 0
+    @doors.finish(due.doors)
+  }
+
+  if (@scenes, @doors) != @heard {
+    @heard = (@scenes, @doors)
+    @act_all(@wake_listeners())
+  }
+
+  @act_all(due.first_car)
+  @work_doors()
+  if @has_sight_changed { @work_scenes() }
+  if not @listeners.is_empty() and (@scenes, @doors) != @heard { _ = @wheel.mark(@now + 1) }
+}
+
+fn Evening.finish_scenes(edit self, due: Mask) {
+  each_bit(due & @scenes.playing, scene => {
+    @cars[@audiences[scene]].watching &= ~bit(scene)
+    @has_sight_changed = true
+  })
+
+  @scenes.finish(due)
+}
+
+// Returns the first in a list of the cars that it woke. They're all woken before any acts, or one
+// that moved would put off its follower until the next tick.
+fn Evening.wake_listeners(edit self) -> Int {
+  while @listeners.pop() is some(index) {
+    @cars[index].is_listening = false
+    if replace(edit @cars[index].is_parked, false) { @wheel.add_car(@now, index) }
+  }
+
+  @wheel.remove(@now).first_car
+}
+
+fn Evening.act_all(edit self, first_car: Int) {
+  var car = first_car
+  while car != no_car {
+    next = @wheel.car_after(car)
+    @act(car)
+    car = next
+  }
+}
+
+fn Evening.act(edit self, index: Int) {
+  posts = @chart.posts[..]
+  car = @cars[index]
+  to = if car.position + 1 == posts.size { 0 } else { car.position + 1 }
+  ahead = @run_ahead_of(index)
+  run = next_run(car.run.end, @now, 1 + posts[to].plain_steps, ahead, @chart.track.gap) else {
+    @stop(index, :car_ahead)
+    if ahead.arrives > @now {
+      @wheel.add_car(@now + 1, index)
+    } else {
+      @cars[index].is_parked = true
+    }
+
+    return
+  }
+
+  // A car that pulls into the station may be about to fill.
+  would_see = if car.riders > 0 or to == 0 { @visible(posts[to].view, @doors.ajar()) } else { 0 }
+  if obstacle(@heard.0, @doors, posts[car.position], posts[to], car.watching, would_see)
+      is some(cause) {
+    @stop(index, cause)
+    @cars[index].is_parked = true
+    if not replace(edit @cars[index].is_listening, true) { @listeners.push(index) }
+    return
+  }
+
+  @go(index, to, run, would_see)
+}
+
+inline fn Evening.run_ahead_of(self, index: Int) -> Run {
+  if index > 0 { return @cars[index - 1].run }
+  last = @cars[@cars.size - 1].run
+  Run { ..last, end: last.end + @chart.posts.size }
+}
+
+inline fn Evening.visible(self, view: Int, ajar: Mask) -> Mask { @chart.views[view].scenes(ajar) }
+
+fn Evening.stop(edit self, index: Int, cause: Obstacle) {
+  edit car = @cars[index]
+  if car.riders > 0 and car.hold is none { car.hold = Hold { cause, since: @now } }
+}
+
+// Sends a car on a run whose first step is to `to`. The rest of its steps are plain.
+fn Evening.go(edit self, index: Int, to: Int, run: Run, would_see: Mask) {
+  posts = @chart.posts[..]
+  edit car = @cars[index]
+  from = car.position
+  car.position += run.end - car.run.end
+  car.run = run
+  if car.hold.take() is some(hold) { @tally.add_hold(hold.cause, @now - hold.since) }
+  if car.riders > 0 {
+    @scenes.book(posts[from].holds)
+    if posts[to].cues != 0 { @cue(index, posts[to].cues) }
+  }
+
+  @wheel.add_car(run.arrives + if to == 0 { @pull_in(index) } else { 0 }, index)
+  @set_sees(index, if @cars[index].riders > 0 { would_see } else { 0 })
+  if replace(edit @calls[index], posts[to].calls) != posts[to].calls { @have_calls_changed = true }
+  follower = if index + 1 == @cars.size { 0 } else { index + 1 }
+  if replace(edit @cars[follower].is_parked, false) { @wheel.add_car(@now + 1, follower) }
+}
+
+fn Evening.cue(edit self, index: Int, scenes: Mask) {
+  @scenes.play(scenes)
+  @cars[index].watching |= scenes
+  @cars[index].known |= scenes
+  @has_sight_changed = true
+  each_bit(scenes, scene => {
+    @audiences[scene] = index
+    @tally.scenes[scene].leaps += 1
+    @wheel.add_scenes(@now + @chart.ride.scenes[scene].play_ticks, bit(scene))
+  })
+}
+
+// Changes a car's party, and returns how long that takes.
+fn Evening.pull_in(edit self, index: Int) -> Int {
+  ride = @chart.ride
+  party = if @now < ride.open_ticks { @crowd.next_party() } else { nobody(ride.boarding) }
+  edit car = @cars[index]
+  @tally.riders += car.riders
+  @tally.parties += Int(car.riders > 0)
+  @aboard += party.riders - car.riders
+  car.position = 0
+  car.riders = party.riders
+  car.known = 0
+  @has_sight_changed = true
+  party.ticks
+}
+
+inline fn Evening.set_sees(edit self, index: Int, sees: Mask) {
+  if (replace(edit @sees[index], sees) ^ sees) & @scenes.out() != 0 { @has_sight_changed = true }
+}
+
+inline fn Evening.seen_from(self, car: Car, ajar: Mask) -> Mask {
+  if car.riders > 0 { @visible(@chart.posts[car.position].view, ajar) } else { 0 }
+}
+
+fn Evening.work_doors(edit self) {
+  if replace(edit @have_calls_changed, false) { @called = union(@calls) }
+  var swinging = @doors.begin_closing(@called)
+  each_bit(@called & ~@doors.ajar(), door => {
+    if not @would_show_reset(@doors.ajar() | bit(door)) {
+      @doors.begin_opening(bit(door))
+      swinging |= bit(door)
+      @has_ajar_changed = true
+    }
+  })
+
+  if swinging != 0 { @wheel.add_doors(@now + @chart.ride.door_ticks, swinging) }
+  if replace(edit @has_ajar_changed, false) {
+    for index in 0..@cars.size { @set_sees(index, @seen_from(@cars[index], @doors.ajar())) }
+  }
+}
+
+fn Evening.would_show_reset(self, ajar: Mask) -> Bool {
+  @scenes.resetting != 0 and @cars.any(car => @seen_from(car, ajar) & @scenes.resetting != 0)
+}
+
+fn Evening.work_scenes(edit self) {
+  @has_sight_changed = false
+  var seen: Mask = 0
+  for index in 0..@cars.size {
+    seen |= @sees[index]
+    early = @sees[index] & @scenes.out() & ~@cars[index].known
+    if early != 0 { @spoil(index, early) }
+  }
+
+  each_bit(@scenes.begin_resets(seen), scene => {
+    @wheel.add_scenes(@now + @chart.ride.scenes[scene].reset_ticks, bit(scene))
+  })
+}
+
+fn Evening.spoil(edit self, index: Int, scenes: Mask) {
+  @cars[index].known |= scenes
+  each_bit(scenes, scene => {
+    edit tally = @tally.scenes[scene]
+    tally.spoiled += 1
+    tally.first_spoiled = tally.first_spoiled else When { evening: @number, tick: @now }
+  })
+}

@@ -1,0 +1,36 @@
+import ./samples { bride, two_room_chart }
+import ./tally { Holds }
+
+fn evening_of(lines: Str) -> Tally { outcome(two_room_chart("{lines}\nhours 0.1"), 1, 1) }
+
+test "one car goes round without a hold, and the last party rides to the end" {
+  // It pulls in every 28 + 2 seconds, which is 12 times in 6 minutes.
+  tally = evening_of("{bride}\ncars 1\nboard 2")
+  expect (tally.parties, tally.scenes[0].leaps, tally.jams) == (12, 12, 0)
+  expect [tally.queues, tally.doors, tally.scenes[0].waits, tally.scenes[0].lingers].all(
+    holds => holds == Holds {}
+  )
+}
+
+test "a car lingers until a long leap is over" {
+  // The ghost is in view for 3.4 seconds of its 5.
+  tally = evening_of("scene Bride ghost 14,2 cue 9,2 play 5 reset 1\ncars 1\nboard 2")
+  expect tally.scenes[0].lingers == Holds { count: 12, ticks: 12 * 16, longest: 16 }
+}
+
+test "a car waits for a slow reset" {
+  // From the hold, it's 8.3 seconds until the ghost is out of sight, and 21.7 more until the car is
+  // back.
+  tally = evening_of("scene Bride ghost 14,2 cue 9,2 play 2 reset 30\ncars 1\nboard 2")
+  expect tally.scenes[0].waits == Holds { count: 9, ticks: 9 * 83, longest: 83 }
+}
+
+test "empty cars set nothing off, and their stops aren't holds" {
+  expect evening_of("{bride}\ncars 5\nboard 9\nempty 100%")
+    == Tally { ..Tally.new(1), evenings: 1, fewest_riders: 0 }
+}
+
+test "a ghost that's seen through a door opened for another car is spoiled" {
+  tally = evening_of("scene Bride ghost 14,2 cue 7,2 play 2 reset 5\ncars 4\nboard 2")
+  expect tally.scenes[0].spoiled > 0 and tally.jams == 0
+}
