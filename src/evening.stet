@@ -134,6 +134,8 @@ pub fn Evening.run_until(edit self, end: Int) {
 
 pub fn Evening.is_over(self) -> Bool { @aboard == 0 and @now >= @chart.ride.open_ticks }
 
+pub fn Evening.is_jammed(self) -> Bool { @tally.jams > 0 }
+
 fn Evening.record_jam(edit self) {
   tick = @cars.map(car => car.run.arrives).max() else panic("a ride has cars")
   @tally.jams = 1
@@ -326,5 +328,16 @@ fn Evening.spoil(edit self, index: Int, scenes: Mask) {
     edit tally = @tally.scenes[scene]
     tally.spoiled += 1
     tally.first_spoiled = tally.first_spoiled else When { evening: @number, tick: @now }
+  })
+}
+
+// A car as it is at the start of the tick `now`.
+pub data Snapshot { position: Int, heading: Int, riders: Int, held_by: Obstacle? }
+
+pub fn Evening.snapshots(self) -> List<Snapshot> {
+  @cars.map(car => {
+    position = car.run.distance_at(@now) % @chart.posts.size
+    heading = @chart.track.spots[position].heading
+    Snapshot { position, heading, riders: car.riders, held_by: car.hold?.cause }
   })
 }

@@ -1,4 +1,5 @@
-import ./samples { bride, two_room_chart }
+import ./audit
+import ./samples { bride, random_chart, two_room_chart }
 import ./tally { Holds }
 
 fn evening_of(lines: Str) -> Tally { outcome(two_room_chart("{lines}\nhours 0.1"), 1, 1) }
@@ -33,4 +34,14 @@ test "empty cars set nothing off, and their stops aren't holds" {
 test "a ghost that's seen through a door opened for another car is spoiled" {
   tally = evening_of("scene Bride ghost 14,2 cue 7,2 play 2 reset 5\ncars 4\nboard 2")
   expect tally.scenes[0].spoiled > 0 and tally.jams == 0
+}
+
+test "the rules hold in every tick, however badly a ride is designed" (seed: u32) {
+  audit.check_evening(random_chart(seed), seed)
+}
+
+test "a car can reach a cue in the tick that the reset ends" {
+  chart = random_chart(1_095_620_051)
+  expect chart.stagings[0].hold + 1 == chart.stagings[0].cue
+  audit.check_evening(chart, 1_095_620_051)
 }

@@ -1,3 +1,5 @@
+import ./plain_sight
+
 fn centre(column: Int, row: Int) -> Point { Square { column, row }.centre() }
 
 test "a wall blocks a line, and a door is named" {
@@ -25,17 +27,6 @@ test "a bad drawing is refused" {
   expect Plan.parse(["+.".repeat(65)]) fails DrawingError { row: 0, .. }
 }
 
-// A line misses a square if it's all to one side of it, or has all four corners on one side.
-fn plainly_touches(from: Point, to: Point, column: Int, row: Int) -> Bool {
-  (x, y) = (column * 1000, row * 1000)
-  if max(from.x, to.x) < x or min(from.x, to.x) > x + 1000 { return false }
-  if max(from.y, to.y) < y or min(from.y, to.y) > y + 1000 { return false }
-  sides = [(x, y), (x + 1000, y), (x, y + 1000), (x + 1000, y + 1000)].map(
-    ((cx, cy)) => (to.x - from.x) * (cy - from.y) - (to.y - from.y) * (cx - from.x)
-  )
-  not sides.all(side => side > 0) and not sides.all(side => side < 0)
-}
-
 // Quarters of a square, give or take a millimetre, often hit or just miss edges and corners.
 data Coordinate { quarters: Int where 0 <= it <= 20, nudge: Int where -1 <= it <= 1 }
 
@@ -50,7 +41,7 @@ test "a line touches the same squares as by plain geometry" (ends: [Coordinate; 
 
   for column in -2..8 {
     for row in -2..8 {
-      if plainly_touches(from, to, column, row) { expected.push(Square { column, row }) }
+      if plain_sight.touches(from, to, column, row) { expected.push(Square { column, row }) }
     }
   }
 

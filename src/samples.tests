@@ -1,4 +1,5 @@
 // Rides that several modules' tests share.
+import random
 import ./chart { Chart }
 import ./ride { Ride }
 
@@ -31,3 +32,69 @@ pub const bride = "scene Bride ghost 14,2 cue 9,2 play 2 reset 5"
 pub fn two_room_text(lines: Str) -> Text { "{lines}\n{two_rooms}" }
 
 pub fn two_room_chart(lines: Str) -> Chart { Chart.of(Ride.parse(two_room_text(lines))) }
+
+// A small and badly designed ride, with stray walls, leaks, and ghosts wherever they can be seen.
+pub fn random_chart(seed: Int) -> Chart {
+  var rng = random.new(seed), text = random_plan(edit rng)
+  looks = ["ahead", "ahead", "left", "right", "back", "at 5,4", "at 0,0", "200"]
+  for corner in ["9,2", "9,5", "8,6", "2,6", "2,2"] {
+    text.add("path {corner} look {looks[rng.below(looks.size)]}\n")
+  }
+
+  text.add("""
+    station 2,2
+    hours 0.03
+    seats 3
+    cars {rng.between(1, 7)}
+    speed {rng.between(1, 3)}.{rng.below(10)}
+    gap {rng.between(1, 2)}.{rng.below(6)}
+    view {rng.between(40, 200)}
+    turn {rng.between(150, 500)}
+    door 0.{rng.between(1, 9)}
+    board 0.{rng.between(1, 9)} to {rng.between(1, 4)}
+    slow {rng.below(30)}% 2 to 15
+    empty {rng.below(30)}%
+
+    """)
+
+  var chart = Chart.of(Ride.parse(text))
+  wanted = rng.between(1, 4)
+  for attempt in 0..40 {
+    if chart.ride.scenes.size == wanted { break }
+    cue = chart.track.spots[rng.below(chart.posts.size)].point.square().label()
+    ghost = List.filled_by(rng.between(1, 2), _ => "{rng.below(12)},{rng.below(9)}").join(" ")
+    times = "play {rng.below(3)}.{rng.between(1, 9)} reset {rng.below(6)}.{rng.between(1, 9)}"
+    longer = "{text}scene S{attempt} ghost {ghost} cue {cue} {times}\n"
+    chart = Chart.of(Ride.parse(longer)) catch _ { continue }
+    text = longer
+  }
+
+  chart
+}
+
+// Each ? may be a wall, and each = may be a door.
+fn random_plan(edit rng: random.Rng) -> Text {
+  pattern = """
+    ????????????
+    ????????????
+    ??..=.=.=.??
+    ??.??????=??
+    ??=??????.??
+    ??.?????..??
+    ??.=.=.=..??
+    ????????????
+    ????????????
+    """
+
+  walls = rng.below(50)
+  var text = "plan\n"
+  for symbol in pattern.bytes {
+    text.push_char(match symbol {
+      '?' => if rng.below(100) < walls { '#' } else if rng.below(20) == 0 { '+' } else { '.' }
+      '=' => if rng.below(2) == 0 { '+' } else { '.' }
+      else => Char(symbol)
+    })
+  }
+
+  "{text}\nend\n"
+}
