@@ -1,4 +1,5 @@
 import ./audit
+import ./plain_evening
 import ./samples { bride, random_chart, two_room_chart }
 import ./tally { Holds }
 
@@ -44,4 +45,27 @@ test "a car can reach a cue in the tick that the reset ends" {
   chart = random_chart(1_095_620_051)
   expect chart.stagings[0].hold + 1 == chart.stagings[0].cue
   audit.check_evening(chart, 1_095_620_051)
+}
+
+test "an evening comes out exactly as in the plain version" (seed: u32) {
+  chart = random_chart(seed)
+  expect outcome(chart, seed, 3) == plain_evening.outcome(chart.ride, seed, 3)
+}
+
+test "the random rides have every kind of trouble, and the plain version agrees on it" {
+  set_time_limit(120s)
+  var tallies = List<Tally>()
+  for seed in 0..300 {
+    chart = random_chart(seed)
+    tallies.push(outcome(chart, seed, 1))
+    expect tallies[seed] == plain_evening.outcome(chart.ride, seed, 1)
+    audit.check_evening(chart, seed)
+  }
+
+  expect 10 <= tallies.count(tally => tally.jams > 0) <= 150
+  expect tallies.count(tally => tally.queues.count > 0) >= 10
+  expect tallies.count(tally => tally.doors.count > 0) >= 10
+  expect tallies.count(tally => tally.scenes.any(scene => scene.spoiled > 0)) >= 10
+  expect tallies.count(tally => tally.scenes.any(scene => scene.waits.count > 0)) >= 10
+  expect tallies.count(tally => tally.scenes.any(scene => scene.lingers.count > 0)) >= 10
 }

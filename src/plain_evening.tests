@@ -1,0 +1,251 @@
+// The plain version of an evening. It visits every car, door and scene in every tick, and uses no
+// chart, masks, runs or wheel. It shares only the parsed ride, the track and the crowd.
+import ./crowd { Crowd, Party }
+import ./plain_sight { PlainSight }
+import ./ride { Ride }
+import ./tally { Holds, Jam, Tally, When }
+import ./track { Track }
+
+type Phase = ready | booked | playing | spent | resetting
+type Swing = shut | opening | open | closing
+type Cause = queue | door | wait(Int) | linger(Int)
+
+data Prop { hold: Int, cue: Int, linger: Int, phase: Phase = :ready, until: Int = 0, car: Int = 0 }
+data Door { swing: Swing, until: Int = 0 }
+
+data Car {
+  position: Int,
+  riders: Int = 0,
+  boards_until: Int = 0,
+  known: List<Int> = [],
+  hold: (Cause, Int)? = none,
+}
+
+data Model {
+  ride: Ride,
+  track: Track,
+  sight: PlainSight,
+  calls: List<List<Int>>,
+  crowd: Crowd,
+  number: Int,
+  cars: List<Car>,
+  props: List<Prop> = [],
+  doors: List<Door>,
+  tally: Tally,
+  now: Int = 0,
+  last_move: Int = 0,
+}
+
+pub fn outcome(ride: Ride, seed: Int, number: Int) -> Tally {
+  var model = start(ride, seed, number)
+  while model.now < ride.open_ticks or model.cars.any(car => car.riders > 0) {
+    model.tick()
+
+    // No ride in the tests has a wait of a minute, unless it's for ever.
+    if model.now > model.last_move + 600 {
+      var spent: u64 = 0
+      for scene, prop in model.props { spent += u64(Int(prop.phase == :spent)) << scene }
+      model.tally.jams = 1
+      model.tally.first_jam = Jam {
+        when: When { evening: number, tick: model.last_move },
+        scenes: spent,
+      }
+
+      break
+    }
+  }
+
+  riders = model.tally.riders
+  Tally { ..model.tally, evenings: 1, fewest_riders: riders, most_riders: riders }
+}
+
+fn start(ride: Ride, seed: Int, number: Int) -> Model {
+  track = Track.lay(ride)
+  size = track.spots.size
+  sight = PlainSight.new(ride, track.spots.map(spot => spot.point))
+  cars = List.filled_by(ride.cars, index => Car { position: size - 1 - index * track.gap })
+  calls = List.filled_by(size, at => {
+    var doors = List<Int>()
+    for ahead in 0..=ride.door_ticks { doors.extend(sight.doors_at((at + ahead) % size)) }
+    doors
+  })
+
+  doors = List.filled_by(ride.plan.doors.size, door => {
+    Door {
+      swing: if cars.any(car => sight.doors_at(car.position).has(door)) { :open } else { :shut },
+    }
+  })
+
+  var props = List<Prop>()
+  for scene, details in ride.scenes {
+    cue = track.nearest(details.cue)
+    var hold = cue, beyond = cue
+    while sight.sees(hold, track.spots[hold].heading, scene, door => calls[hold].has(door)) {
+      hold -= 1
+    }
+
+    while beyond < size
+        and sight.sees(
+          beyond,
+          track.spots[beyond].heading,
+          scene,
+          door => sight.doors_at(beyond).has(door),
+        ) {
+      beyond += 1
+    }
+
+    props.push(Prop { hold, cue, linger: beyond - 1 })
+  }
+
+  crowd = Crowd.new(ride.boarding, seed, number)
+  Model {
+    ride,
+    track,
+    sight,
+    calls,
+    crowd,
+    number,
+    cars,
+    props,
+    doors,
+    tally: Tally.new(props.size),
+  }
+}
+
+fn Model.tick(edit self) {
+  for edit prop in @props {
+    if prop.until == @now and prop.phase == :playing { prop.phase = :spent }
+    if prop.until == @now and prop.phase == :resetting { prop.phase = :ready }
+  }
+
+  for edit door in @doors {
+    if door.until == @now and door.swing == :opening { door.swing = :open }
+    if door.until == @now and door.swing == :closing { door.swing = :shut }
+  }
+
+  // Every car decides before any of them moves.
+  causes = List.filled_by(@cars.size, index => @cause(index))
+  for index, cause in causes {
+    if @now < @cars[index].boards_until { continue }
+    if cause is none {
+      @advance(index)
+    } else if cause is some(reason) and @cars[index].riders > 0 and @cars[index].hold is none {
+      @cars[index].hold = (reason, @now)
+    }
+  }
+
+  for door in 0..@doors.size { @work_door(door) }
+  for scene in 0..@props.size { @work_scene(scene) }
+  @now += 1
+}
+
+fn Model.in_view(self, position: Int, scene: Int) -> Bool {
+  heading = @track.spots[position].heading
+  @sight.sees(position, heading, scene, door => @doors[door].swing != :shut)
+}
+
+fn Model.sees(self, car: Car, scene: Int) -> Bool {
+  car.riders > 0 and @in_view(car.position, scene)
+}
+
+fn Model.cause(self, index: Int) -> Cause? {
+  car = @cars[index]
+  size = @track.spots.size
+  next = (car.position + 1) % size
+  ahead = @cars[(index - 1).floor_mod(@cars.size)]
+  if (ahead.position - next).floor_mod(size) < @track.gap { return :queue }
+  for scene, prop in @props {
+    if prop.linger == car.position and prop.phase == :playing and prop.car == index {
+      return :linger(scene)
+    }
+  }
+
+  for scene, prop in @props {
+    if prop.hold == car.position and prop.phase != :ready { return :wait(scene) }
+    if prop.phase == :resetting and (car.riders > 0 or next == 0) and @in_view(next, scene) {
+      return :wait(scene)
+    }
+  }
+
+  if @sight.doors_at(next).any(door => @doors[door].swing != :open) { :door } else { none }
+}
+
+fn Model.advance(edit self, index: Int) {
+  edit car = @cars[index]
+  if car.hold.take() is some((cause, since)) {
+    match cause {
+      :queue => count(edit @tally.queues, @now - since)
+      :door => count(edit @tally.doors, @now - since)
+      :wait(scene) => count(edit @tally.scenes[scene].waits, @now - since)
+      :linger(scene) => count(edit @tally.scenes[scene].lingers, @now - since)
+    }
+  }
+
+  for scene in 0..@props.size {
+    if car.riders > 0 and @props[scene].hold == car.position { @props[scene].phase = :booked }
+    if car.riders > 0 and @props[scene].cue == car.position + 1 {
+      until = @now + @ride.scenes[scene].play_ticks
+      @props[scene] = Prop { ..@props[scene], phase: :playing, until, car: index }
+      car.known.push(scene)
+      @tally.scenes[scene].leaps += 1
+    }
+  }
+
+  car.position += 1
+  @last_move = @now + 1
+  if car.position == @track.spots.size {
+    @tally.riders += car.riders
+    if car.riders > 0 { @tally.parties += 1 }
+    party = if @now < @ride.open_ticks {
+      @crowd.next_party()
+    } else {
+      Party { riders: 0, ticks: @ride.boarding.usual.least }
+    }
+
+    car = Car { position: 0, riders: party.riders, boards_until: @now + 1 + party.ticks }
+  }
+}
+
+fn count(edit holds: Holds, ticks: Int) {
+  holds = Holds {
+    count: holds.count + 1,
+    ticks: holds.ticks + ticks,
+    longest: max(holds.longest, ticks),
+  }
+}
+
+fn Model.work_door(edit self, door: Int) {
+  is_called = @cars.any(car => @calls[car.position].has(door))
+  until = @now + @ride.door_ticks
+  if @doors[door].swing == :open and not is_called {
+    @doors[door] = Door { swing: :closing, until }
+  }
+
+  if @doors[door].swing == :shut and is_called {
+    @doors[door] = Door { swing: :opening, until }
+    for scene in 0..@props.size {
+      if @props[scene].phase == :resetting and @cars.any(car => @sees(car, scene)) {
+        @doors[door].swing = :shut
+      }
+    }
+  }
+}
+
+fn Model.work_scene(edit self, scene: Int) {
+  if @props[scene].phase is not :playing | :spent { return }
+  var is_seen = false
+  for index in 0..@cars.size {
+    if not @sees(@cars[index], scene) { continue }
+    is_seen = true
+    if @cars[index].known.has(scene) { continue }
+    @cars[index].known.push(scene)
+    edit tally = @tally.scenes[scene]
+    tally.spoiled += 1
+    if tally.spoiled == 1 { tally.first_spoiled = When { evening: @number, tick: @now } }
+  }
+
+  if @props[scene].phase == :spent and not is_seen {
+    @props[scene].phase = :resetting
+    @props[scene].until = @now + @ride.scenes[scene].reset_ticks
+  }
+}
