@@ -2,8 +2,8 @@
 import parallel
 import ./plan { Mask, Plan, Point, bit }
 import ./ride { Mistake, Ride, Scene }
-import ./sight { View, sightlines }
-import ./track { Track }
+import ./sight { View, sightlines, turn_away }
+import ./track { Spot, Track }
 
 // A door has to be open for a car whose middle is nearer to it than this.
 const half_car_mm = 500
@@ -19,6 +19,9 @@ pub data Post {
   plain_steps: Int = 0,  // How far a car can go from here with nothing to check or to set off.
 }
 
+// One tick's worth of turning away.
+pub data Turn { heading: Int, view: Int }
+
 // The three positions at which a scene and a car deal with each other.
 pub data Staging { hold: Int, cue: Int, linger: Int }
 
@@ -27,28 +30,42 @@ pub type Chart {
   pub readonly track: Track,
   pub readonly views: List<View>,  // No two are equal.
   pub readonly posts: List<Post>,
+  pub readonly turns: List<List<Turn>>,  // How a held car turns away, at each position.
   pub readonly stagings: List<Staging>,
 }
 
 pub fn Chart.of(take ride: Ride) -> Chart {
   track = Track.lay(ride)
   for scene in ride.scenes { check_squares(ride.plan, track, scene) }
-  seen = parallel.map(track.spots, spot => {
-    View.facing(sightlines(ride, spot.point), spot.heading, ride.field_of_view)
-  })
-
+  outlooks = parallel.map(track.spots, spot => outlook(ride, spot))
   needs = track.spots.map(spot => doors_beside(ride.plan, spot.point))
-  var numbers = Map<View, Int>(), posts = List<Post>()
-  for at, view in seen {
+  var numbers = Map<View, Int>(), posts = List<Post>(), turns = List<List<Turn>>()
+  for at, (usual, turned) in outlooks {
     var calls: Mask = 0
     for ahead in 0..=min(ride.door_ticks, needs.size) { calls |= needs[(at + ahead) % needs.size] }
-    posts.push(Post { view: numbers.get_or_insert(view, numbers.size), needs: needs[at], calls })
+    posts.push(Post { view: number_of(edit numbers, usual), needs: needs[at], calls })
+    turns.push([])
+    for (heading, view) in turned {
+      turns[at].push(Turn { heading, view: number_of(edit numbers, view) })
+    }
   }
 
-  var chart = Chart { ride, track, views: numbers.keys(), posts, stagings: [] }
+  var chart = Chart { ride, track, views: numbers.keys(), posts, turns, stagings: [] }
   for index in 0..chart.ride.scenes.size { chart.stage(index) }
   count_plain_steps(edit chart.posts)
   chart
+}
+
+// Returns the usual view from a spot, and each heading and view of a car that turns away there.
+fn outlook(ride: Ride, spot: Spot) -> (View, List<(Int, View)>) {
+  lines = sightlines(ride, spot.point)
+  turned = turn_away(ride, lines, spot.heading)
+    .map(heading => (heading, View.facing(lines, heading, ride.field_of_view)))
+  (View.facing(lines, spot.heading, ride.field_of_view), turned)
+}
+
+fn number_of(edit numbers: Map<View, Int>, view: View) -> Int {
+  numbers.get_or_insert(view, numbers.size)
 }
 
 fn check_squares(plan: Plan, track: Track, scene: Scene) {

@@ -47,3 +47,12 @@ test "a car can be held at the station, if it faces away from the ghost there" {
   expect chart_with("{scene}\nturn 150").stagings[0].hold == 0
   expect chart_with("{scene}\nview 360") fails Mistake { line: some(1), .. }
 }
+
+test "a car turns away by the shorter side, and not past another scene" {
+  // At position 70 the car faces east. The bride is dead ahead.
+  expect chart_with(bride).turns[70].map(turn => turn.heading)
+    == [990, 1080, 1170, 1260, 1350, 1440]
+  crowded = chart_with("{bride}\nscene Groom ghost 11,3 10,3 cue 7,2 play 1 reset 1\nview 40")
+  expect crowded.turns[70].map(turn => turn.heading) == [810, 720, 630]
+  expect chart_with(bride).turns[200].is_empty()
+}

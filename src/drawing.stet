@@ -5,6 +5,8 @@ import ./plan { Mask, Square, bit }
 import ./ride { ticks_per_second }
 import ./sight { every_door }
 
+const ticks_per_minute = 60 * ticks_per_second
+
 // The plan, where each scene is staged, and what can be seen along the track.
 pub fn map(chart: Chart) -> Text {
   var canvas = Canvas.of(chart)
@@ -58,7 +60,7 @@ fn sight_table(chart: Chart) -> Text {
   unicode.format_table(rows, [])
 }
 
-fn names(chart: Chart, scenes: Mask) -> Text {
+pub fn names(chart: Chart, scenes: Mask) -> Text {
   var found = List<Text>()
   for index, scene in chart.ride.scenes {
     if scenes & bit(index) != 0 { found.push(scene.name) }
@@ -78,6 +80,12 @@ pub fn place(chart: Chart, position: Int) -> Text {
 fn metres(mm: Int) -> Text { (F64(mm) / 1000.0).to_fixed(1) }
 
 pub fn seconds(ticks: Int) -> Text { "{ticks / ticks_per_second}.{ticks % ticks_per_second}" }
+
+// Gives the time since opening, as in 1:02:03.4.
+pub fn clock(tick: Int) -> Text {
+  minutes = tick / ticks_per_minute
+  "{minutes / 60}:{(minutes % 60).zero_pad(2)}:{seconds(tick % ticks_per_minute).pad_start(4, '0')}"
+}
 
 type Canvas { rows: List<List<u8>> }
 

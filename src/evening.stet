@@ -21,7 +21,10 @@ data Hold { cause: Obstacle, since: Int }
 data Car {
   run: Run,
   position: Int,
+  view: Int,
+  turned: Int = 0,  // How many ticks' worth it has turned away. It moves only when this is 0.
   riders: Int = 0,
+  booked: Mask = 0,
   watching: Mask = 0,  // Scenes that are playing for these riders.
   known: Mask = 0,     // Scenes that can no longer surprise them.
   hold: Hold? = none,
@@ -64,7 +67,7 @@ pub fn Evening.new(chart: Chart, seed: Int, number: Int) -> Evening {
   ride = chart.ride
   cars = List.filled_by(ride.cars, index => {
     position = chart.posts.size - 1 - index * chart.track.gap
-    Car { run: Run { end: position, arrives: 0 }, position }
+    Car { run: Run { end: position, arrives: 0 }, position, view: chart.posts[position].view }
   })
 
   var wheel = Wheel.new(longest_wait(chart), cars.size), open: Mask = 0
@@ -196,27 +199,18 @@ fn Evening.act(edit self, index: Int) {
   to = if car.position + 1 == posts.size { 0 } else { car.position + 1 }
   ahead = @run_ahead_of(index)
   run = next_run(car.run.end, @now, 1 + posts[to].plain_steps, ahead, @chart.track.gap) else {
-    @stop(index, :car_ahead)
-    if ahead.arrives > @now {
-      @wheel.add_car(@now + 1, index)
-    } else {
-      @cars[index].is_parked = true
-    }
-
+    @stand(index, :car_ahead, retries: ahead.arrives > @now)
     return
   }
 
   // A car that pulls into the station may be about to fill.
   would_see = if car.riders > 0 or to == 0 { @visible(posts[to].view, @doors.ajar()) } else { 0 }
-  if obstacle(@heard.0, @doors, posts[car.position], posts[to], car.watching, would_see)
-      is some(cause) {
-    @stop(index, cause)
-    @cars[index].is_parked = true
-    if not replace(edit @cars[index].is_listening, true) { @listeners.push(index) }
-    return
+  cause = obstacle(@heard.0, @doors, posts[car.position], posts[to], car.watching, would_see)
+  if cause is none and car.turned == 0 {
+    @go(index, to, run, would_see)
+  } else {
+    @stand(index, cause)
   }
-
-  @go(index, to, run, would_see)
 }
 
 inline fn Evening.run_ahead_of(self, index: Int) -> Run {
@@ -227,9 +221,41 @@ inline fn Evening.run_ahead_of(self, index: Int) -> Run {
 
 inline fn Evening.visible(self, view: Int, ajar: Mask) -> Mask { @chart.views[view].scenes(ajar) }
 
-fn Evening.stop(edit self, index: Int, cause: Obstacle) {
+// Deals with a car that can't move in this tick. With no cause, it only has to turn back first.
+fn Evening.stand(edit self, index: Int, cause: Obstacle?, retries: Bool = false) {
   edit car = @cars[index]
-  if car.riders > 0 and car.hold is none { car.hold = Hold { cause, since: @now } }
+  if cause is some(reason) and car.riders > 0 and car.hold is none {
+    car.hold = Hold { cause: reason, since: @now }
+  }
+
+  can_turn = car.riders > 0 and not @chart.turns[car.position].is_empty()
+  if (can_turn and @turn(index, is_held: cause is not none)) or retries {
+    @wheel.add_car(@now + 1, index)
+    return
+  }
+
+  @cars[index].is_parked = true
+  if (can_turn or cause != :car_ahead) and not replace(edit @cars[index].is_listening, true) {
+    @listeners.push(index)
+  }
+}
+
+// A held car turns away from any scene that's busy or spent, unless a ghost is leaping for its own
+// riders. That lets the scene reset, and keeps it a surprise. Returns whether the car turned.
+fn Evening.turn(edit self, index: Int, is_held: Bool) -> Bool {
+  car = @cars[index]
+  turns = @chart.turns[car.position][..]
+  usual = @chart.posts[car.position].view
+  unwanted = @visible(usual, @doors.ajar()) & @heard.0.unready() & ~car.booked
+  turned = car.turned + if is_held and car.watching == 0 and unwanted != 0 { 1 } else { -1 }
+  if turned < 0 or turned > turns.size { return false }
+  view = if turned == 0 { usual } else { turns[turned - 1].view }
+  would_see = @visible(view, @doors.ajar())
+  if would_see & @scenes.resetting != 0 { return false }
+  @cars[index].turned = turned
+  @cars[index].view = view
+  @set_sees(index, would_see)
+  true
 }
 
 // Sends a car on a run whose first step is to `to`. The rest of its steps are plain.
@@ -239,9 +265,11 @@ fn Evening.go(edit self, index: Int, to: Int, run: Run, would_see: Mask) {
   from = car.position
   car.position += run.end - car.run.end
   car.run = run
+  car.view = posts[to].view
   if car.hold.take() is some(hold) { @tally.add_hold(hold.cause, @now - hold.since) }
   if car.riders > 0 {
     @scenes.book(posts[from].holds)
+    car.booked |= posts[from].holds
     if posts[to].cues != 0 { @cue(index, posts[to].cues) }
   }
 
@@ -254,6 +282,7 @@ fn Evening.go(edit self, index: Int, to: Int, run: Run, would_see: Mask) {
 
 fn Evening.cue(edit self, index: Int, scenes: Mask) {
   @scenes.play(scenes)
+  @cars[index].booked &= ~scenes
   @cars[index].watching |= scenes
   @cars[index].known |= scenes
   @has_sight_changed = true
@@ -284,7 +313,7 @@ inline fn Evening.set_sees(edit self, index: Int, sees: Mask) {
 }
 
 inline fn Evening.seen_from(self, car: Car, ajar: Mask) -> Mask {
-  if car.riders > 0 { @visible(@chart.posts[car.position].view, ajar) } else { 0 }
+  if car.riders > 0 { @visible(car.view, ajar) } else { 0 }
 }
 
 fn Evening.work_doors(edit self) {
@@ -337,7 +366,12 @@ pub data Snapshot { position: Int, heading: Int, riders: Int, held_by: Obstacle?
 pub fn Evening.snapshots(self) -> List<Snapshot> {
   @cars.map(car => {
     position = car.run.distance_at(@now) % @chart.posts.size
-    heading = @chart.track.spots[position].heading
+    heading = if car.turned == 0 {
+      @chart.track.spots[position].heading
+    } else {
+      @chart.turns[position][car.turned - 1].heading
+    }
+
     Snapshot { position, heading, riders: car.riders, held_by: car.hold?.cause }
   })
 }

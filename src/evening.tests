@@ -1,6 +1,7 @@
 import ./audit
 import ./plain_evening
-import ./samples { bride, random_chart, two_room_chart }
+import ./ride { Ride }
+import ./samples { bride, jamming, random_chart, two_room_chart }
 import ./tally { Holds }
 
 fn evening_of(lines: Str) -> Tally { outcome(two_room_chart("{lines}\nhours 0.1"), 1, 1) }
@@ -55,7 +56,7 @@ test "an evening comes out exactly as in the plain version" (seed: u32) {
 test "the random rides have every kind of trouble, and the plain version agrees on it" {
   set_time_limit(120s)
   var tallies = List<Tally>()
-  for seed in 0..300 {
+  for seed in 0..700 {
     chart = random_chart(seed)
     tallies.push(outcome(chart, seed, 1))
     expect tallies[seed] == plain_evening.outcome(chart.ride, seed, 1)
@@ -68,4 +69,25 @@ test "the random rides have every kind of trouble, and the plain version agrees 
   expect tallies.count(tally => tally.scenes.any(scene => scene.spoiled > 0)) >= 10
   expect tallies.count(tally => tally.scenes.any(scene => scene.waits.count > 0)) >= 10
   expect tallies.count(tally => tally.scenes.any(scene => scene.lingers.count > 0)) >= 10
+}
+
+// The queue for the station backs up to where the ghost is in view.
+const long_queue = "cars 12\nboard 2\nslow 20% 40"
+
+test "a held car turns its back, so that the scene can reset behind it" {
+  chart = two_room_chart("{bride}\n{long_queue}")
+  var evening = Evening.new(chart, 1, 1), has_turned_for_reset = false
+  while evening.now < 6000 {
+    evening.run_until(evening.now + 1)
+    has_turned_for_reset = has_turned_for_reset
+      or (evening.scenes.resetting != 0
+        and evening.snapshots().any(car => car.riders > 0 and 70 <= car.position < 100))
+  }
+
+  expect has_turned_for_reset and not evening.is_jammed()
+}
+
+test "the ride jams if riders can't be turned from a scene that they're waiting for" {
+  tally = outcome(Chart.of(Ride.parse(jamming)), 1, 1)
+  expect tally.jams == 1 and tally.first_jam?.scenes == 1
 }

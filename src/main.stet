@@ -1,25 +1,54 @@
-// haunt map RIDE
+// The command line. README.md describes each command.
 import cli
 import io
 import system
 import ./chart { Chart }
 import ./drawing
 import ./ride { Mistake, Ride }
+import ./season
 
 // Simulates a haunted house ride.
 type Command =
+  // test many evenings, and report holds, spoiled scenes and riders per hour
+  | run(ride: cli.File, Run)
   | map(ride: cli.File)  // draw the ride, and list what can be seen from where
 
-Command is cli.Cli
+type Count = Int where it >= 1
 
+data Run {
+  evenings: Count = 1000,  // how many to test
+  seed: Int = 1,           // chooses the crowds
+}
+
+Command is cli.Cli
+Run is cli.Cli { evenings as "-n --evenings" }
+
+const found_trouble: u8 = 1
 const bad_input: u8 = 2
 const output_lost: u8 = 3
+
+// Returns what to print, and the exit code.
+fn answer(command: Command, chart: Chart) -> (Text, u8) {
+  match command {
+    :run(_, options) => {
+      tally = season.run(chart, options.seed, options.evenings)
+      (
+        season.report(chart, tally),
+        if tally.spoiled() + tally.jams > 0 { found_trouble } else { 0 },
+      )
+    }
+    :map(_) => (drawing.map(chart), 0)
+  }
+}
 
 fn load(file: cli.File) -> Chart { Chart.of(Ride.parse(io.read_text(file.path()))) }
 
 fn main() -> u8 {
   command = cli.read<Command>("haunt") catch e { return cli.report(e) }
-  :map(file) = command
+  file = match command {
+    :run(ride, _) | :map(ride) => ride
+  }
+
   chart = load(file) catch e {
     return match e {
       io.Error(error) => complain(bad_input, "{error.unquoted()}")
@@ -28,11 +57,12 @@ fn main() -> u8 {
     }
   }
 
-  io.with_stdout(add => add(drawing.map(chart))) catch e {
+  (output, exit_code) = answer(command, chart)
+  io.with_stdout(add => add(output)) catch e {
     return complain(output_lost, "the output is incomplete: {e.text()}")
   }
 
-  0
+  exit_code
 }
 
 fn line_label(mistake: Mistake) -> Text {

@@ -1,7 +1,7 @@
 // These tests run the real main on a simulated machine.
 import tasks
 import server/scenarios { CommandResult, run_command, start_command, write_file }
-import ./samples { bride, two_room_text }
+import ./samples { bride, jamming, two_room_text }
 
 fn small_ride() -> Text {
   two_room_text("{bride}\ncars 3\nboard 5 to 9\nslow 10% 30\nhours 0.1")
@@ -70,5 +70,33 @@ test "a damaged ride doesn't crash or hang the program" (position: u16, new_byte
   _ = tasks.isolated(limits: tasks.Limits { cpu: :total(10s), memory: 1 << 28 }, () => {
     chart = Chart.of(Ride.parse(input.utf8_lossy())) catch _ { return 0 }
     drawing.map(chart).size
+  })
+}
+
+test "run exits with 1 only if a scene is spoiled or the ride jams" with scenarios {
+  with_tool(() => {
+    clean = run_command("run small -n 3")
+    expect clean.exit_code == 0 and clean.stdout.contains("Spoiled scenes: 0\nJammed evenings: 0\n")
+
+    write_file(
+      "leaky",
+      small_ride().replace("cue 9,2", "cue 7,2").replace("board 5 to 9", "board 1"),
+    )
+    leaky = run_command("run leaky -n 3")
+    expect leaky.exit_code == 1 and leaky.stdout.contains("Jammed evenings: 0\n")
+
+    write_file("jamming", jamming)
+    jammed = run_command("run jamming -n 3")
+    expect jammed.exit_code == 1
+      and jammed.stdout.contains("Jammed evenings: 3\nFirst jam: evening 1 at 0:00:")
+    expect run_command("run small -n 0").exit_code == 2
+  })
+}
+
+test "a seed repeats a report" with scenarios {
+  with_tool(() => {
+    report = run_command("run small -n 5 --seed 7")
+    expect report == run_command("run small -n 5 --seed 7")
+    expect report != run_command("run small -n 5 --seed 8")
   })
 }

@@ -15,6 +15,7 @@ data Door { swing: Swing, until: Int = 0 }
 
 data Car {
   position: Int,
+  turned: Int = 0,
   riders: Int = 0,
   boards_until: Int = 0,
   known: List<Int> = [],
@@ -125,13 +126,17 @@ fn Model.tick(edit self) {
 
   // Every car decides before any of them moves.
   causes = List.filled_by(@cars.size, index => @cause(index))
+  turns = List.filled_by(@cars.size, index => @next_turn(index, causes[index] is not none))
   for index, cause in causes {
     if @now < @cars[index].boards_until { continue }
-    if cause is none {
+    if cause is none and @cars[index].turned == 0 {
       @advance(index)
-    } else if cause is some(reason) and @cars[index].riders > 0 and @cars[index].hold is none {
-      @cars[index].hold = (reason, @now)
+      continue
     }
+
+    edit car = @cars[index]
+    car.turned = turns[index]
+    if cause is some(reason) and car.riders > 0 and car.hold is none { car.hold = (reason, @now) }
   }
 
   for door in 0..@doors.size { @work_door(door) }
@@ -139,13 +144,54 @@ fn Model.tick(edit self) {
   @now += 1
 }
 
-fn Model.in_view(self, position: Int, scene: Int) -> Bool {
-  heading = @track.spots[position].heading
-  @sight.sees(position, heading, scene, door => @doors[door].swing != :shut)
+// `turned` is in ticks, and is negative for a turn against the clock.
+fn Model.heading(self, position: Int, turned: Int) -> Int {
+  @track.spots[position].heading + turned * @ride.turn_per_tick
+}
+
+fn Model.in_view(self, position: Int, scene: Int, turned: Int = 0) -> Bool {
+  @sight.sees(position, @heading(position, turned), scene, door => @doors[door].swing != :shut)
 }
 
 fn Model.sees(self, car: Car, scene: Int) -> Bool {
-  car.riders > 0 and @in_view(car.position, scene)
+  car.riders > 0 and @in_view(car.position, scene, car.turned)
+}
+
+fn Model.next_turn(self, index: Int, is_held: Bool) -> Int {
+  car = @cars[index]
+  scenes = List.filled_by(@props.size, scene => scene)
+  is_watching = @props.any(prop => prop.phase == :playing and prop.car == index)
+  should_look_away = is_held and car.riders > 0 and not is_watching and scenes.any(scene => {
+    prop = @props[scene]
+    is_own = prop.phase == :booked and prop.hold < car.position < prop.cue
+    prop.phase != :ready and not is_own and @in_view(car.position, scene)
+  })
+
+  goal = if should_look_away { @blind_turn(car.position) } else { 0 }
+  turned = car.turned + (goal - car.turned).sign()
+  shows_reset =
+    scenes.any(scene => @props[scene].phase == :resetting and @in_view(car.position, scene, turned))
+  if shows_reset { car.turned } else { turned }
+}
+
+// The shortest turn, of up to half a circle, that passes no new scene and ends with none in view.
+fn Model.blind_turn(self, position: Int) -> Int {
+  at_first = @could_see(position, 0)
+  for ticks in 1..=1800.ceil_div(@ride.turn_per_tick) {
+    for way in [1, -1] {
+      if not @could_see(position, way * ticks).is_empty() { continue }
+      passed = List.filled_by(ticks, tick => @could_see(position, way * tick))
+      if passed.all(scenes => scenes.all(scene => at_first.has(scene))) { return way * ticks }
+    }
+  }
+
+  0
+}
+
+fn Model.could_see(self, position: Int, turned: Int) -> List<Int> {
+  List
+    .filled_by(@props.size, scene => scene)
+    .filter(scene => @sight.sees(position, @heading(position, turned), scene, _ => true))
 }
 
 fn Model.cause(self, index: Int) -> Cause? {

@@ -33,6 +33,29 @@ pub fn two_room_text(lines: Str) -> Text { "{lines}\n{two_rooms}" }
 
 pub fn two_room_chart(lines: Str) -> Chart { Chart.of(Ride.parse(two_room_text(lines))) }
 
+// The cars see all round. A pillar hides the ghost from the hold, but not from the queue behind it.
+pub const jamming = """
+  plan
+  ...........
+  ...........
+  ......#....
+  ...........
+  ...........
+  end
+  station 0,0
+  path 10,0
+  path 10,4
+  path 0,4
+  path 0,0
+  scene Bride ghost 6,3 cue 10,1 play 2 reset 5
+  cars 6
+  seats 2
+  speed 1
+  gap 2
+  view 360
+  board 1
+  """
+
 // A small and badly designed ride, with stray walls, leaks, and ghosts wherever they can be seen.
 pub fn random_chart(seed: Int) -> Chart {
   var rng = random.new(seed), text = random_plan(edit rng)

@@ -1,7 +1,7 @@
 // What can be seen from one place, as bit masks. All geometry is done here, ahead of time, so that
 // an evening only needs ANDs and ORs.
 import ./plan { Mask, Point, bit }
-import ./ride { Ride }
+import ./ride { Ride, full_turn }
 import ./track { bearing, turn_between }
 
 // Scenes that show when all of these doors are ajar.
@@ -51,4 +51,27 @@ pub fn View.facing(lines: [Sightline], heading: Int, field_of_view: Int) -> View
   }
 
   view
+}
+
+// Returns the headings, one for each tick, of the shortest turn that takes every scene out of view
+// without bringing another into it. It's empty if there's no such turn, or no need for one.
+pub fn turn_away(ride: Ride, lines: [Sightline], heading: Int) -> List<Int> {
+  at_first = View.facing(lines, heading, ride.field_of_view).scenes(every_door)
+  if at_first == 0 { return [] }
+  clockwise = sweep(ride, lines, heading, ride.turn_per_tick, at_first)
+  other_way = sweep(ride, lines, heading, -ride.turn_per_tick, at_first)
+  if clockwise.is_empty() or 0 < other_way.size < clockwise.size { other_way } else { clockwise }
+}
+
+fn sweep(ride: Ride, lines: [Sightline], from: Int, step: Int, allowed: Mask) -> List<Int> {
+  var headings = List<Int>()
+  for ticks in 1..=(full_turn / 2).ceil_div(ride.turn_per_tick) {
+    heading = (from + ticks * step).floor_mod(full_turn)
+    headings.push(heading)
+    seen = View.facing(lines, heading, ride.field_of_view).scenes(every_door)
+    if seen == 0 { return headings }
+    if seen & ~allowed != 0 { break }
+  }
+
+  []
 }

@@ -49,3 +49,30 @@ pub fn Holds.add(edit self, other: Holds) {
   @ticks += other.ticks
   @longest = max(@longest, other.longest)
 }
+
+// Adds evenings that come after those that are here already.
+pub fn Tally.add(edit self, later: Tally) {
+  @evenings += later.evenings
+  @riders += later.riders
+  @parties += later.parties
+  if later.fewest_riders is some(fewest) {
+    @fewest_riders = min(@fewest_riders else fewest, fewest)
+  }
+
+  @most_riders = max(@most_riders, later.most_riders)
+  @queues.add(later.queues)
+  @doors.add(later.doors)
+  for index, scene in later.scenes { @scenes[index].add(scene) }
+  @jams += later.jams
+  @first_jam = @first_jam else later.first_jam
+}
+
+fn SceneTally.add(edit self, later: SceneTally) {
+  @leaps += later.leaps
+  @spoiled += later.spoiled
+  @first_spoiled = @first_spoiled else later.first_spoiled
+  @waits.add(later.waits)
+  @lingers.add(later.lingers)
+}
+
+pub fn Tally.spoiled(self) -> Int { @scenes.sum(scene => scene.spoiled) }

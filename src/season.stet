@@ -1,0 +1,87 @@
+// Runs many evenings on all cores, and reports on them.
+import parallel
+import unicode
+import ./chart { Chart }
+import ./drawing { clock, names, seconds }
+import ./evening
+import ./ride { ticks_per_hour }
+import ./tally { Holds, Tally, When }
+
+const batches = 64
+
+// Evenings are numbered from 1.
+pub fn run(chart: Chart, seed: Int, evenings: Int) -> Tally {
+  parallel.fold(
+    evenings,
+    batches,
+    Tally.new(chart.ride.scenes.size),
+    (edit total, index) => total.add(evening.outcome(chart, seed, index + 1)),
+    (edit total, take batch) => total.add(batch),
+  )
+}
+
+pub fn report(chart: Chart, tally: Tally) -> Text {
+  fewest = tally.fewest_riders else panic("at least one evening is run")
+  var text = """
+    {tally.evenings.with_noun("evening", "evenings")}, {tally.riders.with_commas()} riders in {tally.parties.with_commas()} parties
+    Riders per hour: {hourly(chart, tally.riders, tally.evenings)} (worst evening {hourly(chart, fewest, 1)}, best {hourly(chart, tally.most_riders, 1)})
+    Spoiled scenes: {tally.spoiled().with_commas()}
+    Jammed evenings: {tally.jams.with_commas()}
+
+    """
+
+  if tally.first_jam is some(jam) {
+    text.add(
+      "First jam: {moment(jam.when)}, with riders unable to look away from {names(chart, jam.scenes)}\n"
+    )
+  }
+
+  "{text}\n{scene_table(chart, tally)}\n{hold_table(chart, tally)}"
+}
+
+fn hourly(chart: Chart, riders: Int, evenings: Int) -> Text {
+  hours = F64(evenings) * F64(chart.ride.open_ticks) / F64(ticks_per_hour)
+  (F64(riders) / hours).to_fixed(1)
+}
+
+fn moment(when: When) -> Text { "evening {when.evening} at {clock(when.tick)}" }
+
+fn scene_table(chart: Chart, tally: Tally) -> Text {
+  var rows: List<List<Text>> = [["Scene", "Leaps", "Spoiled", "First spoiled"]]
+  for index, scene in tally.scenes {
+    first = scene.first_spoiled.map(when => moment(when)) else "-"
+    rows.push([
+      chart.ride.scenes[index].name,
+      scene.leaps.with_commas(),
+      scene.spoiled.with_commas(),
+      first,
+    ])
+  }
+
+  unicode.format_table(rows, [:left, :right, :right])
+}
+
+// Leaves out the causes that never held a car.
+fn hold_table(chart: Chart, tally: Tally) -> Text {
+  var causes: List<(Text, Holds)> = [("behind a car", tally.queues), ("at a door", tally.doors)]
+  for index, scene in tally.scenes {
+    name = chart.ride.scenes[index].name
+    causes.push(("before {name}", scene.waits))
+    causes.push(("to finish {name}", scene.lingers))
+  }
+
+  var rows: List<List<Text>> = [["Holds", "Count", "Per evening", "Mean (s)", "Longest (s)"]]
+  for (cause, holds) in causes {
+    if holds.count == 0 { continue }
+    rows.push([
+      cause,
+      holds.count.with_commas(),
+      (F64(holds.count) / F64(tally.evenings)).to_fixed(1),
+      seconds((holds.ticks + holds.count / 2) / holds.count),
+      seconds(holds.longest),
+    ])
+  }
+
+  if rows.size == 1 { return "No car was held.\n" }
+  unicode.format_table(rows, [:left, :right, :right, :right, :right])
+}
