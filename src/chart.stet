@@ -2,7 +2,7 @@
 import parallel
 import ./plan { Mask, Plan, Point, bit }
 import ./ride { Mistake, Ride, Scene }
-import ./sight { View, sightlines, turn_away }
+import ./sight { View, every_door, sightlines, turn_away }
 import ./track { Spot, Track }
 
 // A door has to be open for a car whose middle is nearer to it than this.
@@ -19,6 +19,9 @@ pub data Post {
   plain_steps: Int = 0,  // How far a car can go from here with nothing to check or to set off.
 }
 
+// The scenes and doors that can make a difference to a car that's standing at some position.
+pub data Concerns { scenes: Mask = 0, doors: Mask = 0 }
+
 // One tick's worth of turning away.
 pub data Turn { heading: Int, view: Int }
 
@@ -31,6 +34,7 @@ pub type Chart {
   pub readonly views: List<View>,  // No two are equal.
   pub readonly posts: List<Post>,
   pub readonly turns: List<List<Turn>>,  // How a held car turns away, at each position.
+  pub readonly concerns: List<Concerns> = [],
   pub readonly stagings: List<Staging>,
 }
 
@@ -53,6 +57,7 @@ pub fn Chart.of(take ride: Ride) -> Chart {
   var chart = Chart { ride, track, views: numbers.keys(), posts, turns, stagings: [] }
   for index in 0..chart.ride.scenes.size { chart.stage(index) }
   count_plain_steps(edit chart.posts)
+  chart.concerns = List.filled_by(chart.posts.size, at => chart.concerns_at(at))
   chart
 }
 
@@ -124,4 +129,15 @@ fn count_plain_steps(edit posts: [Post]) {
       and next.needs & ~here.needs == 0
     if is_plain { posts[at].plain_steps = next.plain_steps + 1 }
   }
+}
+
+fn Chart.concerns_at(self, at: Int) -> Concerns {
+  (here, next) = (@posts[at], @posts[(at + 1) % @posts.size])
+  var concerns = Concerns { scenes: here.holds | here.lingers, doors: next.needs }
+  for view in @turns[at].map(turn => turn.view) + [here.view, next.view] {
+    concerns.scenes |= @views[view].scenes(every_door)
+    for veil in @views[view].veils { concerns.doors |= veil.doors }
+  }
+
+  concerns
 }

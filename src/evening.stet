@@ -7,7 +7,7 @@
 //
 // Most cars have nothing to decide in most ticks. So a car is only looked at when its run ends, or
 // when what it's waiting for changes, and a tick in which nothing is due is skipped.
-import ./chart { Chart }
+import ./chart { Chart, Concerns }
 import ./crowd { Crowd, nobody }
 import ./house { Doors, Obstacle, Scenes, obstacle }
 import ./motion { Run, next_run }
@@ -53,8 +53,10 @@ pub type Evening {
   called: Mask,
   audiences: [Int; mask_bits] = [no_car; mask_bits],  // The car that each scene last played for.
 
-  // Cars to wake once the scenes or the doors differ from what they last heard.
+  // Cars to wake once any scene or door that concerns one of them differs from what they last
+  // heard.
   listeners: List<Int> = [],
+  concerns: Concerns = Concerns {},
   heard: (Scenes, Doors),
 
   have_calls_changed: Bool = false,
@@ -145,7 +147,7 @@ fn Evening.record_jam(edit self) {
   @tally.first_jam = Jam { when: When { evening: @number, tick }, scenes: @scenes.spent }
 }
 
-fn Evening.run_tick(edit self) {
+inline fn Evening.run_tick(edit self) {
   due = @wheel.remove(@now)
   if due.scenes != 0 { @finish_scenes(due.scenes) }
   if due.doors != 0 {
@@ -153,15 +155,19 @@ fn Evening.run_tick(edit self) {
     @doors.finish(due.doors)
   }
 
-  if (@scenes, @doors) != @heard {
-    @heard = (@scenes, @doors)
-    @act_all(@wake_listeners())
-  }
-
+  has_news = @has_news()
+  @heard = (@scenes, @doors)
+  if has_news { @act_all(@wake_listeners()) }
   @act_all(due.first_car)
   @work_doors()
   if @has_sight_changed { @work_scenes() }
-  if not @listeners.is_empty() and (@scenes, @doors) != @heard { _ = @wheel.mark(@now + 1) }
+  if @has_news() { _ = @wheel.mark(@now + 1) }
+}
+
+inline fn Evening.has_news(self) -> Bool {
+  (@scenes.differences(@heard.0) & @concerns.scenes)
+      | (@doors.differences(@heard.1) & @concerns.doors)
+    != 0
 }
 
 fn Evening.finish_scenes(edit self, due: Mask) {
@@ -176,6 +182,7 @@ fn Evening.finish_scenes(edit self, due: Mask) {
 // Returns the first in a list of the cars that it woke. They're all woken before any acts, or one
 // that moved would put off its follower until the next tick.
 fn Evening.wake_listeners(edit self) -> Int {
+  @concerns = Concerns {}
   while @listeners.pop() is some(index) {
     @cars[index].is_listening = false
     if replace(edit @cars[index].is_parked, false) { @wheel.add_car(@now, index) }
@@ -184,7 +191,7 @@ fn Evening.wake_listeners(edit self) -> Int {
   @wheel.remove(@now).first_car
 }
 
-fn Evening.act_all(edit self, first_car: Int) {
+inline fn Evening.act_all(edit self, first_car: Int) {
   var car = first_car
   while car != no_car {
     next = @wheel.car_after(car)
@@ -235,9 +242,14 @@ fn Evening.stand(edit self, index: Int, cause: Obstacle?, retries: Bool = false)
   }
 
   @cars[index].is_parked = true
-  if (can_turn or cause != :car_ahead) and not replace(edit @cars[index].is_listening, true) {
-    @listeners.push(index)
-  }
+  if can_turn or cause != :car_ahead { @listen(index) }
+}
+
+fn Evening.listen(edit self, index: Int) {
+  concerns = @chart.concerns[@cars[index].position]
+  @concerns.scenes |= concerns.scenes
+  @concerns.doors |= concerns.doors
+  if not replace(edit @cars[index].is_listening, true) { @listeners.push(index) }
 }
 
 // A held car turns away from any scene that's busy or spent, unless a ghost is leaping for its own

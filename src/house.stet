@@ -22,6 +22,13 @@ pub fn Scenes.unready(self) -> Mask { @booked | @playing | @spent | @resetting }
 // The scenes whose ghost has left its hiding place, and not begun to go back.
 pub fn Scenes.out(self) -> Mask { @playing | @spent }
 
+pub fn Scenes.differences(self, other: Scenes) -> Mask {
+  (@booked ^ other.booked)
+    | (@playing ^ other.playing)
+    | (@spent ^ other.spent)
+    | (@resetting ^ other.resetting)
+}
+
 pub fn Scenes.book(edit self, scenes: Mask) {
   require scenes & @unready() == 0
   claim @resetting == old @resetting
@@ -75,6 +82,10 @@ pub fn Doors.new(open: Mask) -> Doors { Doors { open } }
 
 // The doors that can be seen through.
 pub fn Doors.ajar(self) -> Mask { @opening | @open | @closing }
+
+pub fn Doors.differences(self, other: Doors) -> Mask {
+  (@opening ^ other.opening) | (@open ^ other.open) | (@closing ^ other.closing)
+}
 
 pub fn Doors.finish(edit self, due: Mask) {
   @open |= @opening & due
