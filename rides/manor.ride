@@ -1,4 +1,4 @@
-// Five rooms, with one ghost in each. Nothing is spoiled, however slowly people board.
+// Five rooms, with one ghost in each. A door hides each one from the car behind.
 cars 7
 seats 4
 speed 0.8

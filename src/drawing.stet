@@ -1,15 +1,16 @@
 // Draws a ride for the terminal.
 import unicode
 import ./chart { Chart }
+import ./elapsed { Elapsed }
+import ./evening { Evening, Snapshot }
+import ./house { Doors, Obstacle, Scenes }
 import ./plan { Mask, Square, bit }
-import ./ride { ticks_per_second }
+import ./ride { full_turn, ticks_per_second }
 import ./sight { every_door }
-
-const ticks_per_minute = 60 * ticks_per_second
 
 // The plan, where each scene is staged, and what can be seen along the track.
 pub fn map(chart: Chart) -> Text {
-  var canvas = Canvas.of(chart)
+  var canvas = Canvas.of(chart, Doors.new(0))
   for staging in chart.stagings { canvas.put(square_at(chart, staging.hold), '!') }
   for staging in chart.stagings { canvas.put(square_at(chart, staging.cue), '*') }
   canvas.put(chart.ride.station, '@')
@@ -60,6 +61,72 @@ fn sight_table(chart: Chart) -> Text {
   unicode.format_table(rows, [])
 }
 
+// The cars, doors and scenes as they are once this tick has run.
+pub fn moment(chart: Chart, seed: Int, number: Int, time: Elapsed) -> Text {
+  var evening = Evening.new(chart, seed, number)
+  evening.run_until(time.tick + 1)
+  if evening.now <= time.tick {
+    return "Evening {number} ended at {Elapsed { tick: evening.now - 1 }}.\n"
+  }
+
+  cars = evening.snapshots()
+  var canvas = Canvas.of(chart, evening.doors)
+  canvas.put(chart.ride.station, '@')
+  for car in cars { canvas.put(square_at(chart, car.position), car_symbol(car)) }
+  """
+    Evening {number} at {time}{if evening.is_jammed() { ", jammed" } else { "" }}
+
+    {canvas.text()}^>v< riders, as they face  o empty car  + shut  / swinging  _ open
+
+    {car_table(chart, cars)}
+    {state_table(chart, evening.scenes)}
+    """
+}
+
+fn car_symbol(car: Snapshot) -> u8 {
+  quarter = full_turn / 4
+  if car.riders == 0 { 'o' } else { "^>v<"[(car.heading + quarter / 2) / quarter % 4] }
+}
+
+fn car_table(chart: Chart, cars: [Snapshot]) -> Text {
+  var rows: List<List<Text>> = [["Car", "Riders", "Faces", "At", "Sees", "Held"]]
+  for index, car in cars {
+    rows.push([
+      "{index + 1}",
+      "{car.riders}",
+      "{car.heading / 10}",
+      place(chart, car.position),
+      names(chart, car.sees),
+      car.held_by.map(cause => describe(chart, cause)) else "-",
+    ])
+  }
+
+  unicode.format_table(rows, [:right, :right, :right])
+}
+
+pub fn describe(chart: Chart, cause: Obstacle) -> Text {
+  match cause {
+    :car_ahead => "behind a car"
+    :door => "at a door"
+    :scene(scenes) => "before {names(chart, scenes)}"
+    :leap(scenes) => "to finish {names(chart, scenes)}"
+  }
+}
+
+fn state_table(chart: Chart, scenes: Scenes) -> Text {
+  states = [
+    ("ready", ~scenes.unready()),
+    ("booked", scenes.booked),
+    ("playing", scenes.playing),
+    ("spent", scenes.spent),
+    ("resetting", scenes.resetting),
+  ]
+
+  var rows: List<List<Text>> = [["State", "Scenes"]]
+  for (state, mask) in states { rows.push([state, names(chart, mask)]) }
+  unicode.format_table(rows, [])
+}
+
 pub fn names(chart: Chart, scenes: Mask) -> Text {
   var found = List<Text>()
   for index, scene in chart.ride.scenes {
@@ -72,7 +139,7 @@ pub fn names(chart: Chart, scenes: Mask) -> Text {
 fn square_at(chart: Chart, position: Int) -> Square { chart.track.spots[position].point.square() }
 
 // Gives a position's square, and how far along the track it is.
-pub fn place(chart: Chart, position: Int) -> Text {
+fn place(chart: Chart, position: Int) -> Text {
   along = position * chart.track.length_mm / chart.posts.size
   "{square_at(chart, position).label()} ({metres(along)} m)"
 }
@@ -81,23 +148,17 @@ fn metres(mm: Int) -> Text { (F64(mm) / 1000.0).to_fixed(1) }
 
 pub fn seconds(ticks: Int) -> Text { "{ticks / ticks_per_second}.{ticks % ticks_per_second}" }
 
-// Gives the time since opening, as in 1:02:03.4.
-pub fn clock(tick: Int) -> Text {
-  minutes = tick / ticks_per_minute
-  "{minutes / 60}:{(minutes % 60).zero_pad(2)}:{seconds(tick % ticks_per_minute).pad_start(4, '0')}"
-}
-
 type Canvas { rows: List<List<u8>> }
 
 // Starts with the walls, doors, track and ghosts.
-fn Canvas.of(chart: Chart) -> Canvas {
+fn Canvas.of(chart: Chart, doors: Doors) -> Canvas {
   var canvas = Canvas { rows: chart.ride.plan.rows.map(row => List.filled(row.size, u8(' '))) }
   for spot in chart.track.spots { canvas.put(spot.point.square(), '.') }
   for row, tiles in chart.ride.plan.rows {
     for column, tile in tiles {
       match tile {
         :wall => canvas.put(Square { column, row }, '#')
-        :door(_) => canvas.put(Square { column, row }, '+')
+        :door(door) => canvas.put(Square { column, row }, door_symbol(doors, bit(door)))
         :floor => {}
       }
     }
@@ -109,6 +170,10 @@ fn Canvas.of(chart: Chart) -> Canvas {
   }
 
   canvas
+}
+
+fn door_symbol(doors: Doors, door: Mask) -> u8 {
+  if doors.open & door != 0 { '_' } else if doors.ajar() & door != 0 { '/' } else { '+' }
 }
 
 fn Canvas.put(edit self, square: Square, symbol: u8) { @rows[square.row][square.column] = symbol }

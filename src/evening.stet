@@ -373,7 +373,7 @@ fn Evening.spoil(edit self, index: Int, scenes: Mask) {
 }
 
 // A car as it is at the start of the tick `now`.
-pub data Snapshot { position: Int, heading: Int, riders: Int, held_by: Obstacle? }
+pub data Snapshot { position: Int, heading: Int, riders: Int, sees: Mask, held_by: Obstacle? }
 
 pub fn Evening.snapshots(self) -> List<Snapshot> {
   @cars.map(car => {
@@ -384,6 +384,12 @@ pub fn Evening.snapshots(self) -> List<Snapshot> {
       @chart.turns[position][car.turned - 1].heading
     }
 
-    Snapshot { position, heading, riders: car.riders, held_by: car.hold?.cause }
+    Snapshot {
+      position,
+      heading,
+      riders: car.riders,
+      sees: @seen_from(car, @doors.ajar()),
+      held_by: car.hold?.cause,
+    }
   })
 }

@@ -4,6 +4,7 @@ import io
 import system
 import ./chart { Chart }
 import ./drawing
+import ./elapsed { Elapsed }
 import ./ride { Mistake, Ride }
 import ./season
 
@@ -11,7 +12,8 @@ import ./season
 type Command =
   // test many evenings, and report holds, spoiled scenes and riders per hour
   | run(ride: cli.File, Run)
-  | map(ride: cli.File)  // draw the ride, and list what can be seen from where
+  | map(ride: cli.File)         // draw the ride, and list what can be seen from where
+  | show(ride: cli.File, Show)  // draw one moment of one evening
 
 type Count = Int where it >= 1
 
@@ -20,8 +22,15 @@ data Run {
   seed: Int = 1,           // chooses the crowds
 }
 
+data Show {
+  at: Elapsed,         // the time since opening, as in 1:02:03.4
+  evening: Count = 1,  // which evening
+  seed: Int = 1,       // chooses the crowds
+}
+
 Command is cli.Cli
 Run is cli.Cli { evenings as "-n --evenings" }
+Show is cli.Cli { at as "--at TIME" }
 
 const found_trouble: u8 = 1
 const bad_input: u8 = 2
@@ -37,6 +46,7 @@ fn answer(command: Command, chart: Chart) -> (Text, u8) {
         if tally.spoiled() + tally.jams > 0 { found_trouble } else { 0 },
       )
     }
+    :show(_, options) => (drawing.moment(chart, options.seed, options.evening, options.at), 0)
     :map(_) => (drawing.map(chart), 0)
   }
 }
@@ -46,7 +56,7 @@ fn load(file: cli.File) -> Chart { Chart.of(Ride.parse(io.read_text(file.path())
 fn main() -> u8 {
   command = cli.read<Command>("haunt") catch e { return cli.report(e) }
   file = match command {
-    :run(ride, _) | :map(ride) => ride
+    :run(ride, _) | :map(ride) | :show(ride, _) => ride
   }
 
   chart = load(file) catch e {

@@ -100,3 +100,42 @@ test "a seed repeats a report" with scenarios {
     expect report != run_command("run small -n 5 --seed 8")
   })
 }
+
+test "show draws the cars, doors and scenes at one moment" with scenarios {
+  expected = """
+    Evening 1 at 0:01:00.0
+
+      0    5    10   15
+    0 ################
+    1 #     #        #
+    2 # @.>.+...>.. B#
+    3 # .   #     .  #
+    4 # .   ######.###
+    5 # .   #     .  #
+    6 # ...</......  #
+    7 #     #        #
+    8 ################
+    ^>v< riders, as they face  o empty car  + shut  / swinging  _ open
+
+    Car  Riders  Faces  At            Sees   Held
+      1       2    270  5,6 (21.4 m)  -      -
+      2       1     90  10,2 (8.1 m)  Bride  -
+      3       2     90  4,2 (2.0 m)   -      before Bride
+
+    State      Scenes
+    ready      -
+    booked     -
+    playing    Bride
+    spent      -
+    resetting  -
+
+    """
+  with_tool(() => {
+    expect run_command("show small --at 0:01:00") == CommandResult { stdout: expected }
+    expect run_command("show small --at 1:00:00").stdout == "Evening 1 ended at 0:07:01.2.\n"
+    expect run_command("show small --at soon").exit_code == 2
+    write_file("jamming", jamming)
+    expect run_command("show jamming --at 1:00:00").stdout
+      .starts_with("Evening 1 at 1:00:00.0, jammed")
+  })
+}

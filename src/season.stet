@@ -2,8 +2,11 @@
 import parallel
 import unicode
 import ./chart { Chart }
-import ./drawing { clock, names, seconds }
+import ./drawing { describe, names, seconds }
+import ./elapsed { Elapsed }
 import ./evening
+import ./house { Obstacle }
+import ./plan { bit }
 import ./ride { ticks_per_hour }
 import ./tally { Holds, Tally, When }
 
@@ -44,7 +47,7 @@ fn hourly(chart: Chart, riders: Int, evenings: Int) -> Text {
   (F64(riders) / hours).to_fixed(1)
 }
 
-fn moment(when: When) -> Text { "evening {when.evening} at {clock(when.tick)}" }
+fn moment(when: When) -> Text { "evening {when.evening} at {Elapsed { tick: when.tick }}" }
 
 fn scene_table(chart: Chart, tally: Tally) -> Text {
   var rows: List<List<Text>> = [["Scene", "Leaps", "Spoiled", "First spoiled"]]
@@ -63,18 +66,17 @@ fn scene_table(chart: Chart, tally: Tally) -> Text {
 
 // Leaves out the causes that never held a car.
 fn hold_table(chart: Chart, tally: Tally) -> Text {
-  var causes: List<(Text, Holds)> = [("behind a car", tally.queues), ("at a door", tally.doors)]
+  var causes: List<(Obstacle, Holds)> = [(:car_ahead, tally.queues), (:door, tally.doors)]
   for index, scene in tally.scenes {
-    name = chart.ride.scenes[index].name
-    causes.push(("before {name}", scene.waits))
-    causes.push(("to finish {name}", scene.lingers))
+    causes.push((:scene(bit(index)), scene.waits))
+    causes.push((:leap(bit(index)), scene.lingers))
   }
 
   var rows: List<List<Text>> = [["Holds", "Count", "Per evening", "Mean (s)", "Longest (s)"]]
   for (cause, holds) in causes {
     if holds.count == 0 { continue }
     rows.push([
-      cause,
+      describe(chart, cause),
       holds.count.with_commas(),
       (F64(holds.count) / F64(tally.evenings)).to_fixed(1),
       seconds((holds.ticks + holds.count / 2) / holds.count),

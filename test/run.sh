@@ -27,3 +27,13 @@ expect_text err 'no such file or folder'
 
 expect_exit 0 --help
 expect_text out usage
+
+expect_exit 0 run "$rides/manor.ride"
+expect_text out '^1,000 evenings'
+expect_text out '^Spoiled scenes: 0$'
+
+# The time that the report gives for a spoiled scene is one at which three cars see the ghost.
+expect_exit 1 run "$rides/leaky.ride" -n 10
+time=$(sed -n 's/^Raven .* evening 1 at //p' out)
+expect_exit 0 show "$rides/leaky.ride" --evening 1 --at "$time"
+[ "$(grep -c 'm) .*Raven' out)" = 3 ] || { cat out; exit 1; }
