@@ -136,7 +136,7 @@ fn Chart.concerns_at(self, at: Int) -> Concerns {
   var concerns = Concerns { scenes: here.holds | here.lingers, doors: next.needs }
   for view in @turns[at].map(turn => turn.view) + [here.view, next.view] {
     concerns.scenes |= @views[view].scenes(every_door)
-    for veil in @views[view].veils { concerns.doors |= veil.doors }
+    concerns.doors |= @views[view].doors()
   }
 
   concerns

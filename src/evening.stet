@@ -12,6 +12,7 @@ import ./crowd { Crowd, nobody }
 import ./house { Doors, Obstacle, Scenes, obstacle }
 import ./motion { Run, next_run }
 import ./plan { Mask, bit, each_bit, mask_bits }
+import ./roster { Roster }
 import ./tally { Jam, Tally, When }
 import ./wheel { Wheel, no_car }
 
@@ -46,11 +47,9 @@ pub type Evening {
   // Each car follows the one before it, and the first follows the last.
   cars: List<Car>,
 
-  // These have an item for each car, and are kept apart so that they're quick to OR together.
-  sees: List<Mask>,
-  calls: List<Mask>,
-
-  called: Mask,
+  callers: Roster,                                    // The doors that each car calls.
+  viewers: Roster,                                    // The scenes that each car's riders see.
+  peerers: Roster,                                    // The doors through which they might see one.
   audiences: [Int; mask_bits] = [no_car; mask_bits],  // The car that each scene last played for.
 
   // Cars to wake once any scene or door that concerns one of them differs from what they last
@@ -59,9 +58,9 @@ pub type Evening {
   concerns: Concerns = Concerns {},
   heard: (Scenes, Doors),
 
-  have_calls_changed: Bool = false,
-  has_ajar_changed: Bool = false,
-  has_sight_changed: Bool = false,  // Of a ghost that's out, since no others matter in step 4.
+  // What has happened so far in this tick, for steps 3 and 4 to follow up.
+  swung: Mask = 0,     // Doors that have become ajar, or shut.
+  revealed: Mask = 0,  // Scenes that have leapt, or come into some party's view.
 }
 
 // The cars start empty, in a line that ends just before the station.
@@ -73,12 +72,13 @@ pub fn Evening.new(chart: Chart, seed: Int, number: Int) -> Evening {
   })
 
   var wheel = Wheel.new(longest_wait(chart), cars.size), open: Mask = 0
+  var callers = Roster.new(cars.size)
   for index, car in cars {
+    _ = callers.set(index, chart.posts[car.position].calls)
     wheel.add_car(0, index)
     open |= chart.posts[car.position].needs
   }
 
-  calls = cars.map(car => chart.posts[car.position].calls)
   Evening {
     chart,
     number,
@@ -87,10 +87,10 @@ pub fn Evening.new(chart: Chart, seed: Int, number: Int) -> Evening {
     scenes: Scenes.all_ready(),
     doors: Doors.new(open),
     tally: Tally.new(ride.scenes.size),
-    sees: List.filled(cars.size, u64(0)),
+    callers,
+    viewers: Roster.new(cars.size),
+    peerers: Roster.new(cars.size),
     cars,
-    called: union(calls),
-    calls,
     heard: (Scenes.all_ready(), Doors.new(open)),
   }
 }
@@ -103,12 +103,6 @@ fn longest_wait(chart: Chart) -> Int {
   }
 
   max(longest, chart.ride.door_ticks)
-}
-
-fn union(masks: [Mask]) -> Mask {
-  var bits: Mask = 0
-  for mask in masks { bits |= mask }
-  bits
 }
 
 // Runs a whole evening, until the last riders are off or the ride jams.
@@ -151,7 +145,7 @@ inline fn Evening.run_tick(edit self) {
   due = @wheel.remove(@now)
   if due.scenes != 0 { @finish_scenes(due.scenes) }
   if due.doors != 0 {
-    @has_ajar_changed = due.doors & @doors.closing != 0
+    @swung = due.doors & @doors.closing
     @doors.finish(due.doors)
   }
 
@@ -160,7 +154,7 @@ inline fn Evening.run_tick(edit self) {
   if has_news { @act_all(@wake_listeners()) }
   @act_all(due.first_car)
   @work_doors()
-  if @has_sight_changed { @work_scenes() }
+  @work_scenes()
   if @has_news() { _ = @wheel.mark(@now + 1) }
 }
 
@@ -171,11 +165,7 @@ inline fn Evening.has_news(self) -> Bool {
 }
 
 fn Evening.finish_scenes(edit self, due: Mask) {
-  each_bit(due & @scenes.playing, scene => {
-    @cars[@audiences[scene]].watching &= ~bit(scene)
-    @has_sight_changed = true
-  })
-
+  each_bit(due & @scenes.playing, scene => { @cars[@audiences[scene]].watching &= ~bit(scene) })
   @scenes.finish(due)
 }
 
@@ -265,8 +255,7 @@ fn Evening.turn(edit self, index: Int, is_held: Bool) -> Bool {
   would_see = @visible(view, @doors.ajar())
   if would_see & @scenes.resetting != 0 { return false }
   @cars[index].turned = turned
-  @cars[index].view = view
-  @set_sees(index, would_see)
+  @face(index, view, would_see)
   true
 }
 
@@ -277,7 +266,6 @@ fn Evening.go(edit self, index: Int, to: Int, run: Run, would_see: Mask) {
   from = car.position
   car.position += run.end - car.run.end
   car.run = run
-  car.view = posts[to].view
   if car.hold.take() is some(hold) { @tally.add_hold(hold.cause, @now - hold.since) }
   if car.riders > 0 {
     @scenes.book(posts[from].holds)
@@ -286,8 +274,8 @@ fn Evening.go(edit self, index: Int, to: Int, run: Run, would_see: Mask) {
   }
 
   @wheel.add_car(run.arrives + if to == 0 { @pull_in(index) } else { 0 }, index)
-  @set_sees(index, if @cars[index].riders > 0 { would_see } else { 0 })
-  if replace(edit @calls[index], posts[to].calls) != posts[to].calls { @have_calls_changed = true }
+  @face(index, posts[to].view, would_see)
+  _ = @callers.set(index, posts[to].calls)
   follower = if index + 1 == @cars.size { 0 } else { index + 1 }
   if replace(edit @cars[follower].is_parked, false) { @wheel.add_car(@now + 1, follower) }
 }
@@ -297,7 +285,7 @@ fn Evening.cue(edit self, index: Int, scenes: Mask) {
   @cars[index].booked &= ~scenes
   @cars[index].watching |= scenes
   @cars[index].known |= scenes
-  @has_sight_changed = true
+  @revealed |= scenes
   each_bit(scenes, scene => {
     @audiences[scene] = index
     @tally.scenes[scene].leaps += 1
@@ -316,12 +304,16 @@ fn Evening.pull_in(edit self, index: Int) -> Int {
   car.position = 0
   car.riders = party.riders
   car.known = 0
-  @has_sight_changed = true
+  _ = @viewers.set(index, 0)
   party.ticks
 }
 
-inline fn Evening.set_sees(edit self, index: Int, sees: Mask) {
-  if (replace(edit @sees[index], sees) ^ sees) & @scenes.out() != 0 { @has_sight_changed = true }
+// Gives a car a new view, in which these scenes show.
+inline fn Evening.face(edit self, index: Int, view: Int, scenes: Mask) {
+  @cars[index].view = view
+  is_occupied = @cars[index].riders > 0
+  @revealed |= @viewers.set(index, if is_occupied { scenes } else { 0 })
+  _ = @peerers.set(index, if is_occupied { @chart.views[view].doors() } else { 0 })
 }
 
 inline fn Evening.seen_from(self, car: Car, ajar: Mask) -> Mask {
@@ -329,47 +321,44 @@ inline fn Evening.seen_from(self, car: Car, ajar: Mask) -> Mask {
 }
 
 fn Evening.work_doors(edit self) {
-  if replace(edit @have_calls_changed, false) { @called = union(@calls) }
-  var swinging = @doors.begin_closing(@called)
-  each_bit(@called & ~@doors.ajar(), door => {
-    if not @would_show_reset(@doors.ajar() | bit(door)) {
+  var swinging = @doors.begin_closing(@callers.union)
+  each_bit(@callers.union & ~@doors.ajar(), door => {
+    if not @would_show_reset(door) {
       @doors.begin_opening(bit(door))
       swinging |= bit(door)
-      @has_ajar_changed = true
+      @swung |= bit(door)
     }
   })
 
   if swinging != 0 { @wheel.add_doors(@now + @chart.ride.door_ticks, swinging) }
-  if replace(edit @has_ajar_changed, false) {
-    for index in 0..@cars.size { @set_sees(index, @seen_from(@cars[index], @doors.ajar())) }
-  }
+  each_bit(replace(edit @swung, 0), door => {
+    for index in @peerers.cars_with(door) {
+      sees = @seen_from(@cars[index], @doors.ajar())
+      @revealed |= @viewers.set(index, sees)
+    }
+  })
 }
 
-fn Evening.would_show_reset(self, ajar: Mask) -> Bool {
-  @scenes.resetting != 0 and @cars.any(car => @seen_from(car, ajar) & @scenes.resetting != 0)
+fn Evening.would_show_reset(self, door: Int) -> Bool {
+  ajar = @doors.ajar() | bit(door)
+  @peerers.cars_with(door).any(index => @seen_from(@cars[index], ajar) & @scenes.resetting != 0)
 }
 
 fn Evening.work_scenes(edit self) {
-  @has_sight_changed = false
-  var seen: Mask = 0
-  for index in 0..@cars.size {
-    seen |= @sees[index]
-    early = @sees[index] & @scenes.out() & ~@cars[index].known
-    if early != 0 { @spoil(index, early) }
-  }
-
-  each_bit(@scenes.begin_resets(seen), scene => {
+  each_bit(replace(edit @revealed, 0) & @scenes.out(), scene => @count_spoiled(scene))
+  each_bit(@scenes.begin_resets(@viewers.union), scene => {
     @wheel.add_scenes(@now + @chart.ride.scenes[scene].reset_ticks, bit(scene))
   })
 }
 
-fn Evening.spoil(edit self, index: Int, scenes: Mask) {
-  @cars[index].known |= scenes
-  each_bit(scenes, scene => {
+fn Evening.count_spoiled(edit self, scene: Int) {
+  for index in @viewers.cars_with(scene) {
+    if @cars[index].known & bit(scene) != 0 { continue }
+    @cars[index].known |= bit(scene)
     edit tally = @tally.scenes[scene]
     tally.spoiled += 1
     tally.first_spoiled = tally.first_spoiled else When { evening: @number, tick: @now }
-  })
+  }
 }
 
 // A car as it is at the start of the tick `now`.

@@ -12,6 +12,13 @@ pub data View { clear: Mask, veils: List<Veil> }
 
 pub const every_door: Mask = u64.max_value()
 
+// Returns the doors that make any difference to what shows.
+pub inline fn View.doors(self) -> Mask {
+  var doors: Mask = 0
+  for veil in @veils { doors |= veil.doors }
+  doors
+}
+
 // Returns the scenes that show while these doors are ajar and the rest are shut.
 pub inline fn View.scenes(self, ajar: Mask) -> Mask {
   var scenes = @clear

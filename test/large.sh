@@ -1,0 +1,29 @@
+#!/bin/sh
+# Runs the largest kind of ride: 64 scenes, 64 doors, a lap of nearly an hour and a 24-hour day.
+set -eu
+
+# Prints a row of 65 rooms, with a corridor back along the outside.
+large_ride() {
+  awk 'function row(room,    i, text) {
+      for (i = 0; i < 64; i++) text = text room
+      print text "...................."
+    }
+    BEGIN {
+      print "plan"
+      row("...................#"); row("...................#"); row("...................+")
+      row("...................#"); row("...#################"); row("....................")
+      print "end\nstation 1,2\npath 1290,2\npath 1290,5\npath 1,5\npath 1,2"
+      for (i = 1; i <= 64; i++)
+        print "scene S" i " ghost " 20 * i + 15 ",0 cue " 20 * i + 5 ",2 play 3 reset 5"
+    }'
+  printf 'cars 150\nseats 4\nspeed 0.72\ngap 2\nhours 24\nboard 8 to 12\nslow 6%% 20 to 60\n'
+}
+
+large_ride > large.ride
+"$PROGRAM" map large.ride > out
+grep -q 'takes 3588.9 s' out
+"$PROGRAM" run large.ride -n 8 > out
+
+# Every party met every one of the 64 ghosts, and none was spoiled.
+parties=$(sed -n 's/.* riders in \(.*\) parties/\1/p' out)
+[ "$(grep -cE "^S[0-9]+ +$parties +0 " out)" = 64 ]
