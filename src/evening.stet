@@ -30,7 +30,6 @@ data Car {
   known: Mask = 0,     // Scenes that can no longer surprise them.
   hold: Hold? = none,
   is_parked: Bool = false,  // It isn't on the wheel, so something else has to wake it.
-  is_listening: Bool = false,
 }
 
 pub type Evening {
@@ -52,10 +51,9 @@ pub type Evening {
   peerers: Roster,                                    // The doors through which they might see one.
   audiences: [Int; mask_bits] = [no_car; mask_bits],  // The car that each scene last played for.
 
-  // Cars to wake once any scene or door that concerns one of them differs from what they last
-  // heard.
-  listeners: List<Int> = [],
-  concerns: Concerns = Concerns {},
+  // The scenes and doors for which each parked car listens, and their state when cars last acted.
+  scene_listeners: Roster,
+  door_listeners: Roster,
   heard: (Scenes, Doors),
 
   // What has happened so far in this tick, for steps 3 and 4 to follow up.
@@ -90,6 +88,8 @@ pub fn Evening.new(chart: Chart, seed: Int, number: Int) -> Evening {
     callers,
     viewers: Roster.new(cars.size),
     peerers: Roster.new(cars.size),
+    scene_listeners: Roster.new(cars.size),
+    door_listeners: Roster.new(cars.size),
     cars,
     heard: (Scenes.all_ready(), Doors.new(open)),
   }
@@ -149,19 +149,21 @@ inline fn Evening.run_tick(edit self) {
     @doors.finish(due.doors)
   }
 
-  has_news = @has_news()
+  news = @news()
   @heard = (@scenes, @doors)
-  if has_news { @act_all(@wake_listeners()) }
+  if news != Concerns {} { @act_all(@wake_listeners(news)) }
   @act_all(due.first_car)
   @work_doors()
   @work_scenes()
-  if @has_news() { _ = @wheel.mark(@now + 1) }
+  if @news() != Concerns {} { _ = @wheel.mark(@now + 1) }
 }
 
-inline fn Evening.has_news(self) -> Bool {
-  (@scenes.differences(@heard.0) & @concerns.scenes)
-      | (@doors.differences(@heard.1) & @concerns.doors)
-    != 0
+// Returns what has changed that some car is listening for.
+inline fn Evening.news(self) -> Concerns {
+  Concerns {
+    scenes: @scenes.differences(@heard.0) & @scene_listeners.union,
+    doors: @doors.differences(@heard.1) & @door_listeners.union,
+  }
 }
 
 fn Evening.finish_scenes(edit self, due: Mask) {
@@ -171,14 +173,24 @@ fn Evening.finish_scenes(edit self, due: Mask) {
 
 // Returns the first in a list of the cars that it woke. They're all woken before any acts, or one
 // that moved would put off its follower until the next tick.
-fn Evening.wake_listeners(edit self) -> Int {
-  @concerns = Concerns {}
-  while @listeners.pop() is some(index) {
-    @cars[index].is_listening = false
-    if replace(edit @cars[index].is_parked, false) { @wheel.add_car(@now, index) }
-  }
+fn Evening.wake_listeners(edit self, news: Concerns) -> Int {
+  each_bit(news.scenes, scene => {
+    for index in @scene_listeners.cars_with(scene) {
+      wake(edit @cars[index], edit @wheel, @now, index)
+    }
+  })
+
+  each_bit(news.doors, door => {
+    for index in @door_listeners.cars_with(door) {
+      wake(edit @cars[index], edit @wheel, @now, index)
+    }
+  })
 
   @wheel.remove(@now).first_car
+}
+
+inline fn wake(edit car: Car, edit wheel: Wheel, tick: Int, index: Int) {
+  if replace(edit car.is_parked, false) { wheel.add_car(tick, index) }
 }
 
 inline fn Evening.act_all(edit self, first_car: Int) {
@@ -232,14 +244,12 @@ fn Evening.stand(edit self, index: Int, cause: Obstacle?, retries: Bool = false)
   }
 
   @cars[index].is_parked = true
-  if can_turn or cause != :car_ahead { @listen(index) }
+  if can_turn or cause != :car_ahead { @listen(index, @chart.concerns[@cars[index].position]) }
 }
 
-fn Evening.listen(edit self, index: Int) {
-  concerns = @chart.concerns[@cars[index].position]
-  @concerns.scenes |= concerns.scenes
-  @concerns.doors |= concerns.doors
-  if not replace(edit @cars[index].is_listening, true) { @listeners.push(index) }
+inline fn Evening.listen(edit self, index: Int, concerns: Concerns) {
+  _ = @scene_listeners.set(index, concerns.scenes)
+  _ = @door_listeners.set(index, concerns.doors)
 }
 
 // A held car turns away from any scene that's busy or spent, unless a ghost is leaping for its own
@@ -276,8 +286,9 @@ fn Evening.go(edit self, index: Int, to: Int, run: Run, would_see: Mask) {
   @wheel.add_car(run.arrives + if to == 0 { @pull_in(index) } else { 0 }, index)
   @face(index, posts[to].view, would_see)
   _ = @callers.set(index, posts[to].calls)
+  @listen(index, Concerns {})
   follower = if index + 1 == @cars.size { 0 } else { index + 1 }
-  if replace(edit @cars[follower].is_parked, false) { @wheel.add_car(@now + 1, follower) }
+  wake(edit @cars[follower], edit @wheel, @now + 1, follower)
 }
 
 fn Evening.cue(edit self, index: Int, scenes: Mask) {
