@@ -8,7 +8,7 @@ import ./evening
 import ./house { Obstacle }
 import ./plan { bit }
 import ./ride { ticks_per_hour }
-import ./tally { Holds, Tally, When }
+import ./tally { Holds, Jam, Tally, When }
 
 const batches = 64
 
@@ -34,12 +34,18 @@ pub fn report(chart: Chart, tally: Tally) -> Text {
     """
 
   if tally.first_jam is some(jam) {
-    text.add(
-      "First jam: {moment(jam.when)}, with riders unable to look away from {names(chart, jam.scenes)}\n"
-    )
+    text.add("First jam: {moment(jam.when)}, {jam_cause(chart, jam)}\n")
   }
 
   "{text}\n{scene_table(chart, tally)}\n{hold_table(chart, tally)}"
+}
+
+fn jam_cause(chart: Chart, jam: Jam) -> Text {
+  if jam.scenes == 0 {
+    return "with a queue all the way round, so the ride has too many cars"
+  }
+
+  "with riders unable to look away from {names(chart, jam.scenes)}"
 }
 
 fn hourly(chart: Chart, riders: Int, evenings: Int) -> Text {

@@ -1,4 +1,5 @@
-import ./samples { bride, random_chart, two_room_chart }
+import ./ride { Ride }
+import ./samples { bride, jamming, random_chart, two_room_chart }
 
 test "a season's figures are those of its evenings" (seed: u16, count: u8) {
   chart = random_chart(seed)
@@ -58,4 +59,14 @@ test "the report gives rates and means, and where trouble was first seen" {
     to finish Bride      2          0.5       0.5          0.6
 
     """
+}
+
+fn report_on(chart: Chart) -> Text { report(chart, run(chart, 1, 2)) }
+
+test "a jam is reported with its cause" {
+  expect report_on(Chart.of(Ride.parse(jamming))).contains("unable to look away from Bride\n")
+
+  // With 13 cars, the queue from the hold reaches round to a metre before the cue.
+  expect report_on(two_room_chart("{bride}\ncars 13\nboard 2")).contains("too many cars\n")
+  expect report_on(two_room_chart("{bride}\ncars 12\nboard 2")).contains("Jammed evenings: 0\n")
 }
