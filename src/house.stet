@@ -1,6 +1,6 @@
 // The state of every scene and door, as bit masks, and the rules for changing it.
 import ./chart { Post }
-import ./plan { Mask }
+import ./plan { Mask, has }
 
 // A scene goes from ready to booked, playing, spent, resetting and ready again. It's booked from
 // when riders pass its hold until they reach its cue, and it's ready if it's in none of the masks.
@@ -148,5 +148,3 @@ spec fn is_ready(scenes: Scenes, scene: Int) -> Bool {
     and not has(scenes.spent, scene)
     and not has(scenes.resetting, scene)
 }
-
-spec fn has(mask: Mask, index: Int) -> Bool { 0 <= index < 64 and (mask >> index) & 1 == 1 }

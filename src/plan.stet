@@ -13,6 +13,8 @@ pub inline fn bit(index: Int) -> Mask {
   u64(1) << index
 }
 
+pub spec fn has(mask: Mask, index: Int) -> Bool { 0 <= index < 64 and (mask >> index) & 1 == 1 }
+
 // Calls visit with the index of each bit that's set, lowest first.
 pub inline fn each_bit(mask: Mask, visit: fn(Int)) {
   var remaining = mask

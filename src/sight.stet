@@ -1,6 +1,6 @@
 // What can be seen from one place, as bit masks. All geometry is done here, ahead of time, so that
 // an evening only needs ANDs and ORs.
-import ./plan { Mask, Point, bit }
+import ./plan { Mask, Point, bit, has }
 import ./ride { Ride, full_turn }
 import ./track { bearing, turn_between }
 
@@ -21,12 +21,25 @@ pub inline fn View.doors(self) -> Mask {
 
 // Returns the scenes that show while these doors are ajar and the rest are shut.
 pub inline fn View.scenes(self, ajar: Mask) -> Mask {
+  claim every scene in 0..64 {
+    has(result, scene) == (has(@clear, scene) or any veil in @veils { shows(veil, ajar, scene) })
+  }
+
   var scenes = @clear
-  for veil in @veils {
+  for at, veil in @veils {
+    invariant every scene in 0..64 {
+      has(scenes, scene)
+        == (has(@clear, scene) or any earlier in @veils[..at] { shows(earlier, ajar, scene) })
+    }
+
     if veil.doors & ~ajar == 0 { scenes |= veil.scenes }
   }
 
   scenes
+}
+
+spec fn shows(veil: Veil, ajar: Mask, scene: Int) -> Bool {
+  has(veil.scenes, scene) and veil.doors & ajar == veil.doors
 }
 
 // A line from an eye to one square of a ghost, with no wall in the way.
