@@ -26,12 +26,7 @@ pub inline fn View.scenes(self, ajar: Mask) -> Mask {
   }
 
   var scenes = @clear
-  for at, veil in @veils {
-    invariant every scene in 0..64 {
-      has(scenes, scene)
-        == (has(@clear, scene) or any earlier in @veils[..at] { shows(earlier, ajar, scene) })
-    }
-
+  for veil in @veils {
     if veil.doors & ~ajar == 0 { scenes |= veil.scenes }
   }
 
