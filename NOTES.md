@@ -17,3 +17,29 @@
 6. No car goes through a door that isn't fully open, and no door shuts on a car.
 7. The report hides nothing: every hold, spoiled scene and jam is counted, and the same ride and
    seed give the same report.
+
+## Other rules
+- Time moves in tenths of a second. A car starts and stops at once. The lap is cut into equal steps,
+  so the speed may be a little below the stated one, and the gap is rounded up to a whole step.
+- A ghost is seen if a line from the car's middle to the middle of any of its squares is within the
+  field of view, and touches no wall or shut door, even at a corner. Distance doesn't matter, cars
+  and ghosts hide nothing, and a swinging door hides nothing.
+- Anything outside the drawing is wall, including what's past the end of a short row.
+- Door squares that share a side are one door. A door that the track doesn't reach stays shut, and a
+  door always finishes its swing. For doors, a car is a square metre.
+- A scene serves one car at a time, from when that car passes the hold until the reset is over.
+- Empty cars are held before a scene like any other, but set nothing off and see nothing.
+- A held car turns away only if up to half a turn takes every scene out of view without bringing in
+  another. It doesn't while a ghost is leaping for its own riders.
+- A ride is refused if its track hits a wall or itself, its cars don't fit, or they can't turn fast
+  enough to face the same way on each lap. It's also refused if a ghost isn't on free floor, can't
+  be seen from its cue, or is in view all the way from the station to its cue.
+- An evening starts with empty cars lined up before the station. Nobody boards a car that pulls in
+  after closing time, and those aboard finish their ride. A jam ends the evening.
+- Party sizes are equally likely from 1 to the number of seats, and so are times within a range. An
+  empty car stands for the shortest boarding time.
+- Riders per hour is the riders who got to the end, divided by the stated hours, even after a jam.
+- A hold is an unbroken stop by an occupied car, apart from boarding, and includes turning back. It's
+  put down to what first stopped the car. "Before" a scene includes waiting so as not to see it
+  reset. The stops that a jam makes endless are reported as that jam, and not as holds.
+- A scene is spoiled at most once for each party. Seeing it again after one's own turn spoils nothing.
