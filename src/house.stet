@@ -88,6 +88,8 @@ pub fn Doors.differences(self, other: Doors) -> Mask {
 }
 
 pub fn Doors.finish(edit self, due: Mask) {
+  claim old @open & ~@open == 0 and @closing & ~(old @closing) == 0
+
   @open |= @opening & due
   @opening &= ~due
   @closing &= ~due
@@ -95,6 +97,7 @@ pub fn Doors.finish(edit self, due: Mask) {
 
 pub fn Doors.begin_opening(edit self, doors: Mask) {
   require doors & @ajar() == 0
+  claim @open == old @open and @closing == old @closing
 
   @opening |= doors
 }
@@ -103,6 +106,7 @@ pub fn Doors.begin_opening(edit self, doors: Mask) {
 pub fn Doors.begin_closing(edit self, called: Mask) -> Mask {
   // A door stays open for as long as any car calls it.
   claim @open & called == old @open & called
+  claim @closing & called == old @closing & called
 
   unwanted = @open & ~called
   @open &= called
