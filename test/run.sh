@@ -37,3 +37,6 @@ expect_exit 1 run "$rides/leaky.ride" -n 10
 time=$(sed -n 's/^Raven .* evening 1 at //p' out)
 expect_exit 0 show "$rides/leaky.ride" --evening 1 --at "$time"
 [ "$(grep -c 'm) .*Raven' out)" = 3 ] || { cat out; exit 1; }
+
+expect_exit 0 map "$rides/park.ride"
+expect_text out 'A lap is 274.0 m'
