@@ -1,0 +1,19 @@
+fn members(set: Lanes) -> List<Int> {
+  var found = List<Int>()
+  each_lane(set, lane => found.push(lane))
+  found
+}
+
+test "a set has the lanes that were added to it" (numbers: List<u16>) {
+  wanted = Set.of(numbers.map(number => Int(number) % lane_count)).keys().sorted()
+  var set = no_lanes
+  for lane in wanted { add_lane(edit set, lane) }
+  expect members(set) == wanted and size_of(set) == wanted.size
+  expect wanted.all(lane => has_lane(set, lane) and not has_lane(without(all_lanes, set), lane))
+}
+
+test "the first lanes are counted from 0" {
+  for count in 0..=lane_count {
+    expect members(first_lanes(count)) == List.filled_by(count, lane => lane)
+  }
+}
