@@ -12,14 +12,16 @@ pub fn Crowd.new(boarding: Boarding, seed: Int, evening: Int) -> Crowd {
   Crowd { boarding, rng: random.stream(seed, evening) }
 }
 
-pub fn Crowd.next_party(edit self) -> Party {
-  if @rng.below(1000) < @boarding.empty_per_mille { return nobody(@boarding) }
-  riders = @rng.between(1, @boarding.seats)
-  usual = @draw(@boarding.usual)
-  is_slow = @rng.below(1000) < @boarding.slow_per_mille
-  Party { riders, ticks: if is_slow { usual + @draw(@boarding.slow_extra) } else { usual } }
+pub fn Crowd.next_party(edit self) -> Party { draw_party(edit @rng, @boarding) }
+
+pub inline fn draw_party(edit rng: random.Rng, boarding: Boarding) -> Party {
+  if rng.below(1000) < boarding.empty_per_mille { return nobody(boarding) }
+  riders = rng.between(1, boarding.seats)
+  usual = draw(edit rng, boarding.usual)
+  is_slow = rng.below(1000) < boarding.slow_per_mille
+  Party { riders, ticks: if is_slow { usual + draw(edit rng, boarding.slow_extra) } else { usual } }
 }
 
-fn Crowd.draw(edit self, ticks: Ticks) -> Int { @rng.between(ticks.least, ticks.most) }
+inline fn draw(edit rng: random.Rng, ticks: Ticks) -> Int { rng.between(ticks.least, ticks.most) }
 
 pub fn nobody(boarding: Boarding) -> Party { Party { riders: 0, ticks: boarding.usual.least } }

@@ -1,6 +1,6 @@
 // A set of evenings that run side by side, with a bit for each. One AND then asks a question of all
 // of them, in a single vector instruction where the processor has one that wide.
-import ./plan { bit, each_bit }
+import ./plan { bit }
 
 pub const words = 8
 pub const lane_count = 64 * words
@@ -35,9 +35,20 @@ pub inline fn add_lane(edit set: Lanes, lane: Int) { set[lane >> 6] |= bit(lane 
 
 pub inline fn has_lane(set: Lanes, lane: Int) -> Bool { set[lane >> 6] & bit(lane & 63) != 0 }
 
-// Lowest first.
+// Lowest first. It's a single loop, so that only its end is hard for the processor to predict.
 pub inline fn each_lane(set: Lanes, visit: fn(Int)) {
-  for k in 0..words { each_bit(set[k], index => visit(64 * k + index)) }
+  var rest = set, in_use: u8 = 0
+  for k in 0..words {
+    in_use |= if set[k] != 0 { u8(1) << k } else { 0 }
+  }
+
+  while in_use != 0 {
+    k = in_use.trailing_zeros()
+    word = rest[k]
+    rest[k] = word & (word - 1)
+    in_use &= in_use - u8(Int(rest[k] == 0))
+    visit(64 * k + word.trailing_zeros())
+  }
 }
 
 // Counts the members of many sets. It keeps a sum for each word, so that adding is one instruction.
