@@ -34,14 +34,17 @@ pub data Tally {
 
 pub fn Tally.new(scenes: Size) -> Tally { Tally { scenes: List.filled(scenes, SceneTally {}) } }
 
-// A hold is put down to what first stopped the car, and among scenes, to the first in the file.
 pub fn Tally.add_hold(edit self, cause: Obstacle, ticks: Int) {
-  hold = Holds { count: 1, ticks, longest: ticks }
+  @holds_for(cause).add(Holds { count: 1, ticks, longest: ticks })
+}
+
+// A hold is put down to what first stopped the car, and among scenes, to the first in the file.
+pub fn Tally.holds_for(self, cause: Obstacle) -> edit Holds {
   match cause {
-    :car_ahead => @queues.add(hold)
-    :door => @doors.add(hold)
-    :scene(scenes) => @scenes[scenes.trailing_zeros()].waits.add(hold)
-    :leap(scenes) => @scenes[scenes.trailing_zeros()].lingers.add(hold)
+    :car_ahead => @queues
+    :door => @doors
+    :scene(scenes) => @scenes[scenes.trailing_zeros()].waits
+    :leap(scenes) => @scenes[scenes.trailing_zeros()].lingers
   }
 }
 

@@ -1,0 +1,225 @@
+// Runs up to 512 evenings side by side, a tick at a time, with a bit for each in every fact. Each
+// tick has the steps that src/evening.stet describes, and the figures come out the same.
+//
+// A car can be stopped almost anywhere, but at any time only a few positions have one standing in
+// any lane. So those alone have a Stop, and tripwires find the next position that needs one.
+import ./belt { Belt, car_tap, party_tap }
+import ./evening
+import ./lanes { Lanes, all_lanes, both, each_lane, either, first_lanes, has_lane }
+import ./lanes { lane_count, no_lanes, size_of, without }
+import ./machinery { Machinery }
+import ./plan { Mask }
+import ./station { Station }
+import ./stop { Stop }
+import ./stopwatch { Beat, block_ticks }
+import ./tally { Tally }
+import ./wiring { Tripwire, Wire, Wiring, always }
+
+type Batch {
+  wiring: read Wiring,
+  lap: Int,
+  gap: Int,
+  now: Int = 0,
+  wires: List<Lanes>,
+  belt: Belt,
+  station: Station,
+  machinery: Machinery,
+  stops: List<Stop> = [],          // In order of position. The station always has one.
+  standing: Map<Int, Wire>,        // For a position, the cars that stand there. See `wire_at`.
+  tripwires: List<Tripwire> = [],  // For the positions that have no stop.
+  tally: Tally,
+}
+
+// Returns the sum of these evenings' outcomes.
+pub fn outcome(wiring: Wiring, seed: Int, first_evening: Int, evenings: Size) -> Tally {
+  require 1 <= evenings <= lane_count
+
+  var batch = Batch.new(wiring, seed, first_evening, evenings)
+  while batch.run_a_while() {}
+  var tally = batch.final_tally(evenings), first_jam: Int? = none
+  each_lane(batch.occupied(), lane => { first_jam = first_jam else lane })
+
+  // When a jam began isn't kept, so that one evening is run again by itself.
+  if first_jam is some(lane) {
+    tally.first_jam = evening.outcome(wiring.chart, seed, first_evening + lane).first_jam
+  }
+
+  tally
+}
+
+// The cars start empty, in a line that ends just before the station.
+fn Batch.new(wiring: Wiring, seed: Int, first_evening: Int, evenings: Size) -> Batch {
+  chart = wiring.chart
+  (lap, gap, in_use) = (chart.posts.size, chart.track.gap, first_lanes(evenings))
+  line = List.filled_by(chart.ride.cars, index => lap - 1 - index * gap)
+  var wires = List.filled(wiring.wires, no_lanes), open: Mask = 0
+  wires[always] = all_lanes
+  for position in line { open |= chart.posts[position].needs }
+  for door in wiring.doors {
+    for cell in door.calls {
+      if line.any(at => cell.enter < car_tap(at) <= cell.leave) { wires[cell.wire] = in_use }
+    }
+  }
+
+  machinery = Machinery.new(wiring, edit wires, open, in_use)
+  var batch = Batch {
+    wiring,
+    lap,
+    gap,
+    wires,
+    belt: Belt.new(lap),
+    station: Station.new(chart.ride, seed, first_evening, evenings),
+    machinery,
+    standing: Map(),
+    tally: Tally.new(chart.ride.scenes.size),
+  }
+
+  batch.add_stops(line + [0])
+  for position in line {
+    wire = batch.wire_at(position)
+    batch.wires[wire] = in_use
+  }
+
+  batch
+}
+
+// Stops are worked in order, so each finds the one ahead as it was when the tick began. That fails
+// across the station, so the first gap of the lap keeps a copy of each of these wires, in the next.
+fn Batch.wire_at(edit self, position: Int) -> Wire {
+  if @standing.get(position) is some(wire) { return wire }
+  wire = u32(@wires.size)
+  @wires.grow_by(if position < @gap { 2 } else { 1 }, no_lanes)
+  @standing[position] = wire
+  wire
+}
+
+fn Batch.wire_ahead_of(edit self, position: Int) -> Wire {
+  ahead = position + @gap
+  if ahead < @lap { @wire_at(ahead) } else { @wire_at(ahead - @lap) + 1 }
+}
+
+fn Batch.has_stop(self, position: Int) -> Bool {
+  @stops.get(@stops.partition_point(stop => stop.position < position))?.position == position
+}
+
+fn Batch.add_stops(edit self, positions: [Int]) {
+  for position in positions {
+    if @has_stop(position) { continue }
+    (cars, ahead) = (@wire_at(position), @wire_ahead_of(position))
+    index = @stops.partition_point(stop => stop.position < position)
+    @stops.insert(index, Stop.new(@wiring, position, cars, ahead))
+  }
+
+  @lay_tripwires()
+}
+
+fn Batch.lay_tripwires(edit self) {
+  @tripwires = @wiring.tripwires.filter(tripwire => not @has_stop(tripwire.position))
+  for index in 0..@stops.size {
+    behind = (@stops[index].position - @gap).floor_mod(@lap)
+    if @has_stop(behind) { continue }
+    wire = @wire_ahead_of(behind)
+    @tripwires.push(Tripwire { position: u32(behind), tap: car_tap(behind), wire })
+  }
+}
+
+// Runs for as long as the belt can. Returns false once every evening is over or jammed.
+fn Batch.run_a_while(edit self) -> Bool {
+  for _ in 0..@belt.slack / block_ticks {
+    @run_block()
+    for edit stop in @stops { stop.add_block(edit @tally) }
+  }
+
+  @belt.wind_back()
+  var kept = List<Stop>()
+  while @stops.pop() is some(last) {
+    var stop = last
+    if stop.was_used() or stop.position == 0 { kept.push(stop) }
+  }
+
+  kept.reverse()
+  @stops = kept
+  @lay_tripwires()
+  unfinished = if @now < @wiring.chart.ride.open_ticks { all_lanes } else { @occupied() }
+  both(unfinished, @stirring()) != no_lanes
+}
+
+simd fn Batch.run_block(edit self) {
+  for beat in 0..block_ticks {
+    @leave_station()
+    if @is_tripped() { @add_tripped_stops() }
+    @work_stops(beat)
+    edit taps = @belt.taps()
+    arriving = taps[car_tap(@lap - 1)]
+    taps[car_tap(-1)] = arriving
+    taps[party_tap(@lap, -1)] = @station.pull_in(@now, arriving)
+    @machinery.work_doors(edit @wires, taps)
+    @belt.advance()
+    @now += 1
+  }
+}
+
+inline fn Batch.leave_station(edit self) {
+  for stop in @stops {
+    if stop.position >= @gap { break }
+    boarding = if stop.position == 0 { @station.cars } else { no_lanes }
+    @wires[stop.cars + 1] = either(@wires[stop.cars], boarding)
+  }
+
+  edit taps = @belt.taps()
+  (taps[car_tap(0)], taps[party_tap(@lap, 0)]) = @station.release()
+}
+
+inline fn tripping(tripwire: Tripwire, wires: [Lanes], taps: [Lanes]) -> Lanes {
+  both(taps[tripwire.tap], both(wires[tripwire.wire], wires[tripwire.also]))
+}
+
+inline fn Batch.is_tripped(self) -> Bool {
+  (wires, taps) = (@wires[..], @belt.taps())
+  var tripped = no_lanes
+  for tripwire in @tripwires { tripped = either(tripped, tripping(tripwire, wires, taps)) }
+  tripped != no_lanes
+}
+
+fn Batch.add_tripped_stops(edit self) {
+  tripped = @tripwires.filter(tripwire => tripping(tripwire, @wires, @belt.taps()) != no_lanes)
+  @add_stops(tripped.map(tripwire => Int(tripwire.position)))
+}
+
+simd fn Batch.work_stops(edit self, beat: Beat) {
+  edit wires = @wires[..]
+  edit taps = @belt.taps()
+  for edit stop in @stops { stop.work(edit wires, edit taps, beat) }
+}
+
+// The lanes that have riders, or had some until the last tick. At the end, those are the jams.
+simd fn Batch.occupied(self) -> Lanes {
+  var found = @station.parties
+  for parties in @belt.taps()[party_tap(@lap, 1)..=party_tap(@lap, @lap)] {
+    found = either(found, parties)
+  }
+
+  for stop in @stops { found = either(found, stop.parties) }
+  found
+}
+
+// The lanes in which something changed in the last tick, or is due to. The rest never will.
+simd fn Batch.stirring(self) -> Lanes {
+  var found = either(@station.cars, @machinery.busy())
+  for cars in @belt.taps()[car_tap(0)..car_tap(@lap)] { found = either(found, cars) }
+  found
+}
+
+fn Batch.final_tally(self, evenings: Size) -> Tally {
+  var tally = Tally { ..@tally, evenings, jams: size_of(@occupied()) }
+  for stop in @stops { stop.forget_unfinished(edit tally) }
+  for lane in 0..evenings {
+    takings = @station.takings(lane, @stops.count(stop => has_lane(stop.parties, lane)))
+    tally.riders += takings.riders
+    tally.parties += takings.parties
+    tally.fewest_riders = min(tally.fewest_riders else takings.riders, takings.riders)
+    tally.most_riders = max(tally.most_riders, takings.riders)
+  }
+
+  tally
+}

@@ -1,0 +1,37 @@
+// The cars that are moving, in every lane. They all go one position a tick, so it's the track that
+// slides past them, and a car costs nothing between the places where something looks at it.
+import ./lanes { Lanes, no_lanes }
+
+// A place on the belt: a position, and whether it's for all cars or only for those with riders.
+// Until the cars have moved in a tick, a tap has those that have just come to its position. After
+// that, it has those that are leaving it. Position -1 has those that are pulling into the station.
+pub type Tap = u32
+
+pub fn car_tap(position: Int) -> Tap { u32(1 + position) }
+
+pub fn party_tap(lap: Int, position: Int) -> Tap { u32(lap + 2 + position) }
+
+// A stretch of track that's too short for two cars, so one bit can say whether it has one.
+pub data Cell { wire: u32, enter: Tap, leave: Tap }
+
+pub type Belt {
+  slots: List<Lanes>,
+  pub readonly slack: Int,  // How many ticks it can run before it has to be wound back.
+  start: Int,
+}
+
+// Winding back copies the whole belt, so a long one gets more slack.
+pub fn Belt.new(lap: Size) -> Belt {
+  slack = (lap / 8 + 1).round_up(256)
+  Belt { slots: List.filled(slack + 2 * lap + 3, no_lanes), slack, start: slack }
+}
+
+pub inline fn Belt.taps(self) -> edit [Lanes] { @slots[@start..] }
+
+// Ends a tick.
+pub inline fn Belt.advance(edit self) { @start -= 1 }
+
+pub fn Belt.wind_back(edit self) {
+  @slots.copy_items(@start, @slack, @slots.size - @slack)
+  @start = @slack
+}
