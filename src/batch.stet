@@ -13,7 +13,7 @@ import ./station { Station }
 import ./stop { Stop }
 import ./stopwatch { Beat, block_ticks }
 import ./tally { Tally }
-import ./wiring { Tripwire, Wire, Wiring, always }
+import ./wiring { Tripwire, Wire, Wiring }
 
 type Batch {
   wiring: read Wiring,
@@ -27,6 +27,7 @@ type Batch {
   stops: List<Stop> = [],          // In order of position. The station always has one.
   standing: Map<Int, Wire>,        // For a position, the cars that stand there. See `wire_at`.
   tripwires: List<Tripwire> = [],  // For the positions that have no stop.
+  turning: Lanes = no_lanes,       // Where a car turned in the last tick.
   tally: Tally,
 }
 
@@ -53,7 +54,6 @@ fn Batch.new(wiring: Wiring, seed: Int, first_evening: Int, evenings: Size) -> B
   (lap, gap, in_use) = (chart.posts.size, chart.track.gap, first_lanes(evenings))
   line = List.filled_by(chart.ride.cars, index => lap - 1 - index * gap)
   var wires = List.filled(wiring.wires, no_lanes), open: Mask = 0
-  wires[always] = all_lanes
   for position in line { open |= chart.posts[position].needs }
   for door in wiring.doors {
     for cell in door.calls {
@@ -83,19 +83,20 @@ fn Batch.new(wiring: Wiring, seed: Int, first_evening: Int, evenings: Size) -> B
   batch
 }
 
-// Stops are worked in order, so each finds the one ahead as it was when the tick began. That fails
-// across the station, so the first gap of the lap keeps a copy of each of these wires, in the next.
+// Returns the first of a stop's two wires. Stops are worked in order, so each finds the one ahead
+// as it was when the tick began. That fails across the station, so in the first gap of the lap, a
+// third wire keeps a copy of the first.
 fn Batch.wire_at(edit self, position: Int) -> Wire {
   if @standing.get(position) is some(wire) { return wire }
   wire = u32(@wires.size)
-  @wires.grow_by(if position < @gap { 2 } else { 1 }, no_lanes)
+  @wires.grow_by(if position < @gap { 3 } else { 2 }, no_lanes)
   @standing[position] = wire
   wire
 }
 
 fn Batch.wire_ahead_of(edit self, position: Int) -> Wire {
   ahead = position + @gap
-  if ahead < @lap { @wire_at(ahead) } else { @wire_at(ahead - @lap) + 1 }
+  if ahead < @lap { @wire_at(ahead) } else { @wire_at(ahead - @lap) + 2 }
 }
 
 fn Batch.has_stop(self, position: Int) -> Bool {
@@ -154,6 +155,7 @@ simd fn Batch.run_block(edit self) {
     taps[car_tap(-1)] = arriving
     taps[party_tap(@lap, -1)] = @station.pull_in(@now, arriving)
     @machinery.work_doors(edit @wires, taps)
+    @machinery.work_scenes(edit @wires, taps)
     @belt.advance()
     @now += 1
   }
@@ -163,7 +165,7 @@ inline fn Batch.leave_station(edit self) {
   for stop in @stops {
     if stop.position >= @gap { break }
     boarding = if stop.position == 0 { @station.cars } else { no_lanes }
-    @wires[stop.cars + 1] = either(@wires[stop.cars], boarding)
+    @wires[stop.cars + 2] = either(@wires[stop.cars], boarding)
   }
 
   edit taps = @belt.taps()
@@ -189,7 +191,12 @@ fn Batch.add_tripped_stops(edit self) {
 simd fn Batch.work_stops(edit self, beat: Beat) {
   edit wires = @wires[..]
   edit taps = @belt.taps()
-  for edit stop in @stops { stop.work(edit wires, edit taps, beat) }
+  var turning = no_lanes
+  for edit stop in @stops {
+    turning = either(turning, stop.work(edit wires, edit taps, beat))
+  }
+
+  @turning = turning
 }
 
 // The lanes that have riders, or had some until the last tick. At the end, those are the jams.
@@ -199,13 +206,13 @@ simd fn Batch.occupied(self) -> Lanes {
     found = either(found, parties)
   }
 
-  for stop in @stops { found = either(found, stop.parties) }
+  for stop in @stops { found = either(found, @wires[stop.parties()]) }
   found
 }
 
 // The lanes in which something changed in the last tick, or is due to. The rest never will.
 simd fn Batch.stirring(self) -> Lanes {
-  var found = either(@station.cars, @machinery.busy())
+  var found = either(either(@station.cars, @turning), @machinery.busy())
   for cars in @belt.taps()[car_tap(0)..car_tap(@lap)] { found = either(found, cars) }
   found
 }
@@ -214,11 +221,20 @@ fn Batch.final_tally(self, evenings: Size) -> Tally {
   var tally = Tally { ..@tally, evenings, jams: size_of(@occupied()) }
   for stop in @stops { stop.forget_unfinished(edit tally) }
   for lane in 0..evenings {
-    takings = @station.takings(lane, @stops.count(stop => has_lane(stop.parties, lane)))
+    takings = @station.takings(lane, @stops.count(stop => has_lane(@wires[stop.parties()], lane)))
     tally.riders += takings.riders
     tally.parties += takings.parties
     tally.fewest_riders = min(tally.fewest_riders else takings.riders, takings.riders)
     tally.most_riders = max(tally.most_riders, takings.riders)
+  }
+
+  // A scene has leapt once for each party that got past its cue.
+  for scene, staging in @wiring.chart.stagings {
+    stranded = @stops.sum(stop => {
+      if stop.position >= staging.cue { size_of(@wires[stop.parties()]) } else { 0 }
+    })
+
+    tally.scenes[scene].leaps = tally.parties + stranded
   }
 
   tally

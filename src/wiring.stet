@@ -1,45 +1,79 @@
 // Turns a chart into a circuit, for running evenings side by side. Each fact about a door, a scene
 // or a stretch of track is a wire, which has a bit for each lane.
-import ./belt { Cell, Tap, car_tap }
+import ./belt { Cell, Tap, car_tap, party_tap }
 import ./chart { Chart }
+import ./glimpse { Givens, Glimpse, Outlook, givens, glimpses, scenes_of }
 import ./house { Obstacle }
-import ./plan { bit, each_bit, mask_bits }
+import ./plan { Mask, bit, each_bit }
 
 // An index into a batch's wires.
 pub type Wire = u32
 
+// A sightline has two wires. The first says whether its doors are all ajar as a tick begins, and
+// the next whether they were when the doors last moved. This one has no doors.
 pub const always: Wire = 0
 
 // A door's wires are in a row, from `first`.
-pub data Door { number: Int, first: Wire, calls: List<Cell> }
+pub data Door { number: Int, first: Wire, calls: List<Cell>, risks: List<Risk> = [] }
 
-pub const door_wires = 3
+pub const door_wires = 4
 
 // It isn't fully open.
 pub inline fn Door.barred(self) -> Wire { @first }
 
-// It can be seen through.
-pub inline fn Door.ajar(self) -> Wire { @first + 1 }
+// The sightline through it. The wire before this says that it's closing.
+pub inline fn Door.line(self) -> Wire { @first + 2 }
 
-pub inline fn Door.closing(self) -> Wire { @first + 2 }
+// Opening a door would show a reset to a party in this cell, if these wires are all on.
+pub data Risk { cell: Cell, resetting: Wire, other_doors: List<Wire> }
 
-// Stops a car while both wires are on.
-pub data Bar { cause: Obstacle, wire: Wire, also: Wire = always }
+// A sightline through several doors.
+pub data LongLine { line: Wire, parts: List<Wire> }
 
-// Finds the cars that a bar might stop, at a position where none has stood lately.
+// The cell has a party that's facing a scene, along this sightline.
+pub data Eye { cell: Cell, line: Wire }
+
+// A scene. Its wires are in a row, from `first`.
+pub data Prop { first: Wire, hold: Tap, cue: Tap, eyes: List<Eye> }
+
+pub const prop_wires = 4
+
+pub inline fn Prop.unready(self) -> Wire { @first }
+
+pub inline fn Prop.playing(self) -> Wire { @first + 1 }
+
+// The wire before this says that it's spent.
+pub inline fn Prop.resetting(self) -> Wire { @first + 3 }
+
+// A stop puts here whether the scene is playing for its own party.
+fn Prop.watched(self) -> Wire { @first + prop_wires }
+
+// Finds the cars that might be stopped, at a position where none has stood lately.
 pub data Tripwire { position: u32, tap: Tap, wire: Wire, also: Wire = always }
+
+data Stretch { first: Int, last: Int }
+
+// Says which cell keeps track of a glimpse along a stretch.
+data Lookout { stretch: Stretch, doors: Mask, cell: Wire }
 
 pub type Wiring {
   pub readonly chart: read Chart,
-  pub readonly wires: Int = 1,          // How many there are.
+  pub readonly wires: Int = 2,          // How many there are.
   pub readonly doors: List<Door> = [],  // Only those that the track reaches, in order.
+  pub readonly long_lines: List<LongLine> = [],
+  pub readonly props: List<Prop> = [],
   pub readonly tripwires: List<Tripwire> = [],
+  givens: List<Givens>,
+  lines: Map<Mask, Wire>,
+  lookouts: List<List<Lookout>> = [],  // For each scene.
 }
 
 pub fn Wiring.of(chart: Chart) -> Wiring {
-  var wiring = Wiring { chart }
+  var wiring = Wiring { chart, givens: givens(chart), lines: Map.of_pairs([(u64(0), always)]) }
+  outlooks = List.filled_by(chart.posts.size, at => Outlook.at(chart, at, wiring.givens[at]))
   for number in 0..chart.ride.plan.doors.size { wiring.add_door(number) }
-  for position in 0..chart.posts.size { wiring.add_tripwires(position) }
+  for scene in 0..chart.stagings.size { wiring.add_prop(scene, outlooks) }
+  for at, outlook in outlooks { wiring.add_tripwires(at, outlook) }
   wiring
 }
 
@@ -48,57 +82,237 @@ fn Wiring.new_wires(edit self, count: Int) -> Wire {
   u32(@wires - count)
 }
 
-fn Wiring.add_door(edit self, number: Int) {
-  posts = @chart.posts[..]
-  stretches = cut(0, posts.size, @chart.track.gap, at => posts[at].calls & bit(number) != 0)
-  var calls = List<Cell>()
-  for stretch in stretches {
-    if posts[stretch.first].calls & bit(number) == 0 { continue }
-    calls.push(Cell {
-      wire: @new_wires(1),
-      enter: car_tap(stretch.first - 1),
-      leave: car_tap(stretch.last),
-    })
-  }
+fn Wiring.party_tap(self, position: Int) -> Tap { party_tap(@chart.posts.size, position) }
 
-  if not calls.is_empty() {
-    @doors.push(Door { number, first: @new_wires(door_wires), calls })
-  }
-}
+// Cuts the positions that have a key into stretches with one key each, and room for just one car.
+fn cut<K: Equal>(lap: Int, gap: Int, key: fn(Int) -> K?) -> List<Stretch> {
+  var stretches = List<Stretch>(), first = 0
+  while first < lap {
+    var last = first
+    if key(first) is some(shared) {
+      while last + 1 < min(lap, first + gap) and key(last + 1) == shared { last += 1 }
+      stretches.push(Stretch { first, last })
+    }
 
-data Stretch { first: Int, last: Int }
-
-// Cuts these positions into stretches that have one key throughout, and room for just one car.
-fn cut<K: Equal>(from: Int, until: Int, gap: Int, key: fn(Int) -> K) -> List<Stretch> {
-  var stretches = List<Stretch>(), first = from
-  for last in from..until {
-    if last + 1 < until and last + 1 - first < gap and key(last + 1) == key(first) { continue }
-    stretches.push(Stretch { first, last })
     first = last + 1
   }
 
   stretches
 }
 
-fn Wiring.door(self, number: Int) -> read Door {
+fn Wiring.add_door(edit self, number: Int) {
+  posts = @chart.posts[..]
+  var calls = List<Cell>()
+  for stretch in cut(posts.size, @chart.track.gap, at => {
+    if posts[at].calls & bit(number) != 0 { true } else { none }
+  }) {
+    (enter, leave) = (car_tap(stretch.first - 1), car_tap(stretch.last))
+    calls.push(Cell { wire: @new_wires(1), enter, leave })
+  }
+
+  if calls.is_empty() { return }
+  door = Door { number, first: @new_wires(door_wires), calls }
+  @lines[bit(number)] = door.line()
+  @doors.push(door)
+}
+
+fn Wiring.door(self, number: Int) -> edit Door {
   @doors.first_where(door => door.number == number) else panic("the track reaches this door")
 }
 
-// A door that a car is in can't be in its way.
-fn Wiring.add_tripwires(edit self, at: Int) {
-  (here, next) = (@chart.posts[at], @chart.posts[(at + 1) % @chart.posts.size])
-  each_bit(next.needs & ~here.needs, door => {
-    @tripwires.push(Tripwire { position: u32(at), tap: car_tap(at), wire: @door(door).barred() })
+fn Wiring.line(self, doors: Mask) -> Wire { @lines.get(doors) else panic("every line is wired") }
+
+fn Wiring.add_line(edit self, doors: Mask) -> Wire {
+  if @lines.get(doors) is some(line) { return line }
+  var parts = List<Wire>()
+  each_bit(doors, door => parts.push(@door(door).line()))
+  line = @new_wires(2)
+  @long_lines.push(LongLine { line, parts })
+  @lines[doors] = line
+  line
+}
+
+// The doors of each of a scene's glimpses from one position, and whether it takes a turn to get it.
+fn sightlines_to(scene: Int, outlook: Outlook) -> List<(Mask, Bool)> {
+  var found = List<(Mask, Bool)>()
+  for glimpse in outlook.usual {
+    if glimpse.scene == scene { found.push((glimpse.doors, false)) }
+  }
+
+  for edge in outlook.edges {
+    if edge.glimpse.scene == scene and not outlook.usual.has(edge.glimpse) {
+      found.push_unique((edge.glimpse.doors, true))
+    }
+  }
+
+  found
+}
+
+fn Wiring.add_prop(edit self, scene: Int, outlooks: [Outlook]) {
+  staging = @chart.stagings[scene]
+  var prop = Prop {
+    first: @new_wires(prop_wires + 1),
+    hold: @party_tap(staging.hold),
+    cue: @party_tap(staging.cue - 1),
+    eyes: [],
+  }
+
+  var lookouts = List<Lookout>()
+  stretches = cut(outlooks.size, @chart.track.gap, at => {
+    lines = sightlines_to(scene, outlooks[at])
+    if lines.is_empty() { none } else { (at <= staging.hold, lines) }
+  })
+
+  for stretch in stretches {
+    for (doors, takes_turn) in sightlines_to(scene, outlooks[stretch.first]) {
+      // A party that only gets a glimpse by turning is put in the cell by its stop.
+      leave = @party_tap(stretch.last)
+      enter = if takes_turn { leave } else { @party_tap(stretch.first - 1) }
+      cell = Cell { wire: @new_wires(1), enter, leave }
+      prop.eyes.push(Eye { cell, line: @add_line(doors) })
+      lookouts.push(Lookout { stretch, doors, cell: cell.wire })
+      @add_risks(cell, prop.resetting(), doors)
+    }
+  }
+
+  @props.push(prop)
+  @lookouts.push(lookouts)
+}
+
+// Doors move in order, so each finds those before it as they are after moving.
+fn Wiring.add_risks(edit self, cell: Cell, resetting: Wire, doors: Mask) {
+  each_bit(doors, door => {
+    var other_doors = List<Wire>()
+    each_bit(doors & ~bit(door), other => {
+      other_doors.push(@door(other).line() + if other < door { 1 } else { 0 })
+    })
+
+    @door(door).risks.push(Risk { cell, resetting, other_doors })
   })
 }
 
-// Returns all that can stop a car at a position, apart from the car ahead, in the order of blame.
-pub fn Wiring.bars(self, at: Int) -> List<Bar> {
-  (here, next) = (@chart.posts[at], @chart.posts[(at + 1) % @chart.posts.size])
-  var bars = List<Bar>()
-  each_bit(next.needs & ~here.needs, door => {
-    bars.push(Bar { cause: :door, wire: @door(door).barred() })
+// What riders would see if they went on. At a scene's hold, they'd be stopped before it mattered.
+fn Wiring.glimpses_ahead(self, at: Int) -> List<Glimpse> {
+  (given, next) = (@givens[at], @chart.posts[(at + 1) % @chart.posts.size])
+  glimpses(@chart.views[next.view], Givens {
+    ..given,
+    booked: given.booked | @chart.posts[at].holds,
+  })
+}
+
+// A door that a car is in can't be in its way.
+fn Wiring.doors_ahead(self, at: Int) -> Mask {
+  @chart.posts[(at + 1) % @chart.posts.size].needs & ~@chart.posts[at].needs
+}
+
+// Says whether a scene can still be playing for a party that has got this far.
+fn Wiring.may_be_playing(self, scene: Int, at: Int) -> Bool {
+  staging = @chart.stagings[scene]
+  staging.cue <= at <= staging.linger
+    and at - staging.cue + 1 < @chart.ride.scenes[scene].play_ticks
+}
+
+fn Wiring.add_tripwires(edit self, at: Int, outlook: Outlook) {
+  (position, cars, parties) = (u32(at), car_tap(at), @party_tap(at))
+  each_bit(@chart.posts[at].lingers, scene => {
+    if @may_be_playing(scene, at) {
+      @tripwires.push(Tripwire { position, tap: parties, wire: @props[scene].playing() })
+    }
   })
 
+  each_bit(@chart.posts[at].holds, scene => {
+    @tripwires.push(Tripwire { position, tap: cars, wire: @props[scene].unready() })
+  })
+
+  // Riders never see a reset, so there's none in a glimpse that they have already. But a car that
+  // pulls into the station may be about to fill.
+  is_last = at + 1 == @chart.posts.size
+  for glimpse in @glimpses_ahead(at) {
+    also = @add_line(glimpse.doors)
+    if is_last or not outlook.usual.any(had => had.covers(glimpse)) {
+      tap = if is_last { cars } else { parties }
+      @tripwires.push(Tripwire { position, tap, wire: @props[glimpse.scene].resetting(), also })
+    }
+  }
+
+  each_bit(@doors_ahead(at), door => {
+    @tripwires.push(Tripwire { position, tap: cars, wire: @door(door).barred() })
+  })
+}
+
+// Stops a car while both wires are on.
+pub data Bar { cause: Obstacle, wire: Wire, also: Wire = always, stops_empty_cars: Bool = true }
+
+// A scene is playing for a party unless there's another between it and the cue.
+pub data Watch { playing: Wire, behind: List<Wire>, watched: Wire }
+
+// A held party turns away while both wires are on.
+pub data Eyesore { line: Wire, unready: Wire }
+
+// An edge of a turn, with the wires of its glimpse.
+pub data Notch { level: Int, appears: Bool, cell: Wire, line: Wire, resetting: Wire }
+
+// All that a stop needs to know, apart from where the car ahead is.
+pub data Duties {
+  watches: List<Watch>,
+  bars: List<Bar>,  // In the order of blame.
+  levels: Int,
+  eyesores: List<Eyesore>,
+  notches: List<Notch>,
+}
+
+pub fn Wiring.duties(self, at: Int) -> Duties {
+  outlook = Outlook.at(@chart, at, @givens[at])
+  var watches = List<Watch>()
+  for scene, prop in @props {
+    if not @may_be_playing(scene, at) { continue }
+    behind = @lookouts[scene]
+      .filter(lookout => @chart.stagings[scene].cue <= lookout.stretch.last < at)
+      .map(lookout => lookout.cell)
+    watches.push(Watch { playing: prop.playing(), behind, watched: prop.watched() })
+  }
+
+  eyesores = outlook.usual.map(glimpse => {
+    Eyesore { line: @line(glimpse.doors), unready: @props[glimpse.scene].unready() }
+  })
+
+  notches = outlook.edges.map(edge => {
+    (scene, doors) = (edge.glimpse.scene, edge.glimpse.doors)
+    lookout = @lookouts[scene].first_where(
+      lookout => lookout.doors == doors and lookout.stretch.first <= at <= lookout.stretch.last
+    ) else panic("every glimpse has a cell")
+    Notch {
+      level: edge.level,
+      appears: edge.appears,
+      cell: lookout.cell,
+      line: @line(doors),
+      resetting: @props[scene].resetting(),
+    }
+  })
+
+  Duties { watches, bars: @bars(at), levels: outlook.levels, eyesores, notches }
+}
+
+fn Wiring.bars(self, at: Int) -> List<Bar> {
+  post = @chart.posts[at]
+  var bars = List<Bar>()
+  each_bit(post.lingers, scene => {
+    if @may_be_playing(scene, at) {
+      bars.push(Bar { cause: :leap(bit(scene)), wire: @props[scene].watched() })
+    }
+  })
+
+  ahead = @glimpses_ahead(at)
+  each_bit(post.holds | scenes_of(ahead), scene => {
+    (cause, prop) = (Obstacle.scene(bit(scene)), @props[scene])
+    if post.holds & bit(scene) != 0 { bars.push(Bar { cause, wire: prop.unready() }) }
+    for glimpse in ahead {
+      if glimpse.scene != scene { continue }
+      stops_empty_cars = at + 1 == @chart.posts.size
+      bars.push(Bar { cause, wire: prop.resetting(), also: @line(glimpse.doors), stops_empty_cars })
+    }
+  })
+
+  each_bit(@doors_ahead(at), door => bars.push(Bar { cause: :door, wire: @door(door).barred() }))
   bars
 }
