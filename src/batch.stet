@@ -5,8 +5,8 @@
 // any lane. So those alone have a Stop, and tripwires find the next position that needs one.
 import ./belt { Belt, car_tap, party_tap }
 import ./evening
-import ./lanes { Lanes, all_lanes, both, each_lane, either, first_lanes, has_lane }
-import ./lanes { lane_count, no_lanes, size_of, without }
+import ./lanes { Lanes, all_lanes, both, either, first_lanes, has_lane }
+import ./lanes { lane_count, lowest_lane, no_lanes, size_of, without }
 import ./machinery { Machinery }
 import ./plan { Mask }
 import ./station { Station }
@@ -37,11 +37,10 @@ pub fn outcome(wiring: Wiring, seed: Int, first_evening: Int, evenings: Size) ->
 
   var batch = Batch.new(wiring, seed, first_evening, evenings)
   while batch.run_a_while() {}
-  var tally = batch.final_tally(evenings), first_jam: Int? = none
-  each_lane(batch.occupied(), lane => { first_jam = first_jam else lane })
+  var tally = batch.final_tally(first_evening, evenings)
 
   // When a jam began isn't kept, so that one evening is run again by itself.
-  if first_jam is some(lane) {
+  if lowest_lane(batch.occupied()) is some(lane) {
     tally.first_jam = evening.outcome(wiring.chart, seed, first_evening + lane).first_jam
   }
 
@@ -155,7 +154,7 @@ simd fn Batch.run_block(edit self) {
     taps[car_tap(-1)] = arriving
     taps[party_tap(@lap, -1)] = @station.pull_in(@now, arriving)
     @machinery.work_doors(edit @wires, taps)
-    @machinery.work_scenes(edit @wires, taps)
+    @machinery.work_scenes(edit @wires, taps, @now)
     @belt.advance()
     @now += 1
   }
@@ -217,7 +216,7 @@ simd fn Batch.stirring(self) -> Lanes {
   found
 }
 
-fn Batch.final_tally(self, evenings: Size) -> Tally {
+fn Batch.final_tally(self, first_evening: Int, evenings: Size) -> Tally {
   var tally = Tally { ..@tally, evenings, jams: size_of(@occupied()) }
   for stop in @stops { stop.forget_unfinished(edit tally) }
   for lane in 0..evenings {
@@ -235,6 +234,7 @@ fn Batch.final_tally(self, evenings: Size) -> Tally {
     })
 
     tally.scenes[scene].leaps = tally.parties + stranded
+    @machinery.spoilers[scene].report(edit tally.scenes[scene], first_evening)
   }
 
   tally

@@ -5,9 +5,6 @@ import ./samples { random_chart }
 fn checked_outcome(chart: Chart, seed: Int, first: Int, evenings: Size) -> Tally {
   var expected = Tally.new(chart.ride.scenes.size)
   for number in first..first + evenings { expected.add(evening.outcome(chart, seed, number)) }
-
-  // A batch doesn't count spoiled scenes yet.
-  for edit scene in expected.scenes { (scene.spoiled, scene.first_spoiled) = (0, none) }
   expect outcome(Wiring.of(chart), seed, first, evenings) == expected
   expected
 }
@@ -25,6 +22,7 @@ test "batches agree on every kind of trouble" {
   set_time_limit(120s)
   tallies = List.filled_by(700, seed => checked_outcome(random_chart(seed), seed, 1, 4))
   expect tallies.count(tally => tally.jams > 0) >= 10 and tallies.any(tally => 0 < tally.jams < 4)
+  expect tallies.count(tally => tally.spoiled() > 0) >= 10
   expect tallies.count(tally => tally.doors.count > 0) >= 10
   expect tallies.count(tally => tally.scenes.any(scene => scene.waits.count > 0)) >= 10
   expect tallies.count(tally => tally.scenes.any(scene => scene.lingers.count > 0)) >= 10

@@ -51,6 +51,12 @@ pub inline fn each_lane(set: Lanes, visit: fn(Int)) {
   }
 }
 
+pub inline fn lowest_lane(set: Lanes) -> Int? {
+  if set == no_lanes { return none }
+  k = try set.find_where(word => word != 0)
+  64 * k + set[k].trailing_zeros()
+}
+
 // Counts the members of many sets. It keeps a sum for each word, so that adding is one instruction.
 pub type Census { sums: [u64; words] }
 

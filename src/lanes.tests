@@ -9,6 +9,7 @@ test "a set has the lanes that were added to it" (numbers: List<u16>) {
   var set = no_lanes
   for lane in wanted { add_lane(edit set, lane) }
   expect members(set) == wanted and size_of(set) == wanted.size
+  expect lowest_lane(set) == wanted.first()
   expect wanted.all(lane => has_lane(set, lane) and not has_lane(without(all_lanes, set), lane))
 }
 

@@ -3,7 +3,8 @@
 import ./belt { Cell }
 import ./lanes { Lanes, all_lanes, both, either, lanes, no_lanes, without }
 import ./plan { Mask, bit }
-import ./wiring { Wiring, always, door_wires, prop_wires }
+import ./spoilers { Spoilers }
+import ./wiring { Eye, Wiring, always, door_wires, prop_wires }
 
 pub type Machinery {
   wiring: read Wiring,
@@ -13,6 +14,7 @@ pub type Machinery {
   swing_row: Int = 0,
   timers: List<Timers>,  // For each scene.
   rings: List<Lanes>,
+  pub readonly spoilers: List<Spoilers>,  // For each scene.
 }
 
 // Returns it with its wires as an evening begins, when these doors are open.
@@ -37,6 +39,7 @@ pub fn Machinery.new(
 
   Machinery {
     wiring,
+    spoilers: List.filled(timers.size, Spoilers.new()),
     timers,
     rings: List.filled(slots, no_lanes),
     swings: List.filled(wiring.doors.size * wiring.chart.ride.door_ticks, no_lanes),
@@ -149,14 +152,20 @@ fn new_timer(edit slots: Int, ticks: Int) -> Timer {
   Timer { first: slots - ticks, end: slots, slot: slots - ticks }
 }
 
-pub simd fn Machinery.work_scenes(edit self, edit wires: [Lanes], taps: [Lanes]) {
+inline fn seen_by(eyes: [Eye], edit wires: [Lanes], taps: [Lanes]) -> Lanes {
+  var seen = no_lanes
+  for eye in eyes {
+    seen = either(seen, both(update(eye.cell, edit wires, taps), wires[eye.line + 1]))
+  }
+
+  seen
+}
+
+pub simd fn Machinery.work_scenes(edit self, edit wires: [Lanes], taps: [Lanes], now: Int) {
   edit rings = @rings[..]
   for index, prop in @wiring.props {
-    var seen = no_lanes
-    for eye in prop.eyes {
-      seen = either(seen, both(update(eye.cell, edit wires, taps), wires[eye.line + 1]))
-    }
-
+    seen_early = seen_by(prop.early_eyes, edit wires, taps)
+    seen = either(seen_early, seen_by(prop.late_eyes, edit wires, taps))
     cued = taps[prop.cue]
     edit own = wires[prop.first..Int(prop.first) + prop_wires]
     var state = PropState {
@@ -166,9 +175,14 @@ pub simd fn Machinery.work_scenes(edit self, edit wires: [Lanes], taps: [Lanes])
       resetting: own[3],
     }
 
+    out = either(state.playing, state.spent)
     edit timers = @timers[index]
     unseen = state.begin_resets(seen)
     state.finish(timers.play.run(edit rings, cued), timers.reset.run(edit rings, unseen))
     (own[0], own[1], own[2], own[3]) = (state.unready, state.playing, state.spent, state.resetting)
+    edit spoilers = @spoilers[index]
+    if spoilers.any() or both(seen_early, out) != no_lanes {
+      spoilers.count(prop, wires, taps, out, now)
+    }
   }
 }

@@ -33,8 +33,18 @@ pub data LongLine { line: Wire, parts: List<Wire> }
 // The cell has a party that's facing a scene, along this sightline.
 pub data Eye { cell: Cell, line: Wire }
 
+// A stretch on the way to a scene's hold, and the range of its early eyes that are there.
+pub data Approach { leave: Tap, first_eye: u32, end_eye: u32 }
+
 // A scene. Its wires are in a row, from `first`.
-pub data Prop { first: Wire, hold: Tap, cue: Tap, eyes: List<Eye> }
+pub data Prop {
+  first: Wire,
+  hold: Tap,
+  cue: Tap,
+  early_eyes: List<Eye> = [],  // Those of parties that haven't had their turn.
+  late_eyes: List<Eye> = [],
+  approach: List<Approach> = [],  // It has no gaps, from the first early eye to the last.
+}
 
 pub const prop_wires = 4
 
@@ -154,24 +164,38 @@ fn Wiring.add_prop(edit self, scene: Int, outlooks: [Outlook]) {
     first: @new_wires(prop_wires + 1),
     hold: @party_tap(staging.hold),
     cue: @party_tap(staging.cue - 1),
-    eyes: [],
   }
 
   var lookouts = List<Lookout>()
+  shows = outlooks.map(outlook => not sightlines_to(scene, outlook).is_empty())
+  early = shows[..=staging.hold]
+  (from, to) = (early.find(true) else 0, early.find_last_where(shown => shown) else -1)
   stretches = cut(outlooks.size, @chart.track.gap, at => {
-    lines = sightlines_to(scene, outlooks[at])
-    if lines.is_empty() { none } else { (at <= staging.hold, lines) }
+    if shows[at] or from <= at <= to {
+      (at <= to, sightlines_to(scene, outlooks[at]))
+    } else {
+      none
+    }
   })
 
   for stretch in stretches {
+    var eyes = List<Eye>()
+    leave = @party_tap(stretch.last)
     for (doors, takes_turn) in sightlines_to(scene, outlooks[stretch.first]) {
       // A party that only gets a glimpse by turning is put in the cell by its stop.
-      leave = @party_tap(stretch.last)
       enter = if takes_turn { leave } else { @party_tap(stretch.first - 1) }
       cell = Cell { wire: @new_wires(1), enter, leave }
-      prop.eyes.push(Eye { cell, line: @add_line(doors) })
+      eyes.push(Eye { cell, line: @add_line(doors) })
       lookouts.push(Lookout { stretch, doors, cell: cell.wire })
       @add_risks(cell, prop.resetting(), doors)
+    }
+
+    if stretch.last <= to {
+      first_eye = u32(prop.early_eyes.size)
+      prop.early_eyes.append(eyes)
+      prop.approach.push(Approach { leave, first_eye, end_eye: u32(prop.early_eyes.size) })
+    } else {
+      prop.late_eyes.append(eyes)
     }
   }
 
