@@ -1,25 +1,51 @@
 // Runs many evenings on all cores, and reports on them.
 import parallel
 import unicode
+import ./batch
 import ./chart { Chart }
 import ./drawing { describe, names, seconds }
 import ./elapsed { Elapsed }
+import ./estimate { fewest_batched, pays_to_batch }
 import ./evening
 import ./house { Obstacle }
+import ./lanes { lane_count }
 import ./plan { bit }
 import ./ride { ticks_per_hour }
 import ./tally { Holds, Jam, Tally, When }
+import ./wiring { Wiring }
 
-const batches = 64
+const most_parts = 64
 
 // Evenings are numbered from 1.
 pub fn run(chart: Chart, seed: Int, evenings: Int) -> Tally {
+  if evenings >= fewest_batched {
+    wiring = Wiring.of(chart)
+    if pays_to_batch(wiring, evenings) { return run_batches(wiring, seed, evenings) }
+  }
+
+  run_singly(chart, seed, evenings)
+}
+
+fn run_singly(chart: Chart, seed: Int, evenings: Int) -> Tally {
+  sum(chart, evenings, index => evening.outcome(chart, seed, index + 1))
+}
+
+fn run_batches(wiring: Wiring, seed: Int, evenings: Int) -> Tally {
+  batches = evenings.ceil_div(lane_count)
+  each_has = evenings.ceil_div(batches)
+  sum(wiring.chart, evenings.ceil_div(each_has), index => {
+    before = index * each_has
+    batch.outcome(wiring, seed, before + 1, min(each_has, evenings - before))
+  })
+}
+
+fn sum(chart: Chart, count: Int, outcome: pure fn(Int) -> Tally) -> Tally {
   parallel.fold(
-    evenings,
-    batches,
+    count,
+    min(count, most_parts),
     Tally.new(chart.ride.scenes.size),
-    (edit total, index) => total.add(evening.outcome(chart, seed, index + 1)),
-    (edit total, take batch) => total.add(batch),
+    (edit total, index) => total.add(outcome(index)),
+    (edit total, take part) => total.add(part),
   )
 }
 

@@ -22,6 +22,13 @@ test "a season's figures are those of its evenings" (seed: u16, count: u8) {
   }
 }
 
+test "a season comes out the same in batches" {
+  set_time_limit(120s)
+  (seed, evenings) = each((1, 1), (2, lane_count), (3, lane_count + 1), (4, 2 * lane_count + 7))
+  chart = random_chart(seed)
+  expect run_batches(Wiring.of(chart), seed, evenings) == run_singly(chart, seed, evenings)
+}
+
 fn summed(holds: [Holds]) -> Holds {
   Holds {
     count: holds.sum(part => part.count),

@@ -1,0 +1,58 @@
+// Guesses whether evenings would run sooner in batches or one at a time. The figures come out the
+// same either way. The times here are nanoseconds, as measured on the sample rides.
+import ./chart { Chart }
+import ./lanes { lane_count }
+import ./wiring { Wiring }
+
+// With fewer, it isn't worth wiring the ride to find out.
+pub const fewest_batched = 32
+
+// A few evenings make only one batch, while they could have had a core each.
+const usual_cores = 4
+
+// A batch's memory grows with the length of the lap and of each timer, unlike an evening's.
+const most_batch_bytes = 32 << 20
+
+pub fn pays_to_batch(wiring: Wiring, evenings: Int) -> Bool {
+  share = min(evenings / usual_cores, lane_count)
+  batch_bytes(wiring) <= most_batch_bytes
+    and batch_time(wiring) < share * evening_time(wiring.chart)
+}
+
+fn likely_stops(chart: Chart) -> Int {
+  min(3 * chart.ride.cars + chart.ride.scenes.size, chart.posts.size)
+}
+
+// A batch works every wire and stop in every tick.
+fn batch_time(wiring: Wiring) -> Int {
+  chart = wiring.chart
+  (chart.ride.open_ticks + chart.posts.size) * (60 + 2 * wiring.wires + 8 * likely_stops(chart))
+}
+
+fn batch_bytes(wiring: Wiring) -> Int {
+  (chart, ride) = (wiring.chart, wiring.chart.ride)
+  timers = ride.scenes.sum(scene => scene.play_ticks + scene.reset_ticks)
+    + wiring.doors.size * ride.door_ticks
+    + ride.boarding.usual.most
+    + ride.boarding.slow_extra.most
+  (2 * chart.posts.size + wiring.wires + timers + 64 * likely_stops(chart)) * lane_count / 8
+}
+
+// An evening by itself only takes time where a car has something to decide.
+fn evening_time(chart: Chart) -> Int {
+  (ride, lap) = (chart.ride, chart.posts.size)
+  rules = ride.boarding
+  boarding = (rules.usual.least + rules.usual.most) / 2
+    + (rules.slow_extra.least + rules.slow_extra.most) * rules.slow_per_mille / 2000
+  var headway = max(boarding + chart.track.gap, (lap + boarding) / ride.cars)
+  for index, scene in ride.scenes {
+    staging = chart.stagings[index]
+    serving = max(scene.play_ticks, staging.linger - staging.cue) + scene.reset_ticks
+    headway =
+      max(headway, (staging.cue - staging.hold + serving) * (1000 - rules.empty_per_mille) / 1000)
+  }
+
+  queued = max(ride.cars - lap / headway, 0)
+  decisions = chart.posts.count(post => post.plain_steps == 0) + 4 * ride.scenes.size + 3 * queued
+  (ride.open_ticks / headway + 1) * decisions * 30
+}
