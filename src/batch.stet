@@ -10,8 +10,8 @@ import ./lanes { lane_count, lowest_lane, no_lanes, size_of, without }
 import ./machinery { Machinery }
 import ./plan { Mask }
 import ./station { Station }
-import ./stop { Stop }
-import ./stopwatch { Beat, block_ticks }
+import ./stop { Stop, work_stops }
+import ./stopwatch { block_ticks }
 import ./tally { Tally }
 import ./wiring { Tripwire, Wire, Wiring }
 
@@ -134,7 +134,11 @@ fn Batch.run_a_while(edit self) -> Bool {
   var kept = List<Stop>()
   while @stops.pop() is some(last) {
     var stop = last
-    if stop.was_used() or stop.position == 0 { kept.push(stop) }
+    if stop.is_wanted(@wires) or stop.position == 0 {
+      kept.push(stop)
+    } else if stop.position < @gap {
+      @wires[stop.cars + 2] = no_lanes
+    }
   }
 
   kept.reverse()
@@ -148,8 +152,8 @@ simd fn Batch.run_block(edit self) {
   for beat in 0..block_ticks {
     @leave_station()
     if @is_tripped() { @add_tripped_stops() }
-    @work_stops(beat)
     edit taps = @belt.taps()
+    @turning = work_stops(edit @stops, edit @wires, edit taps, beat)
     arriving = taps[car_tap(@lap - 1)]
     taps[car_tap(-1)] = arriving
     taps[party_tap(@lap, -1)] = @station.pull_in(@now, arriving)
@@ -185,17 +189,6 @@ inline fn Batch.is_tripped(self) -> Bool {
 fn Batch.add_tripped_stops(edit self) {
   tripped = @tripwires.filter(tripwire => tripping(tripwire, @wires, @belt.taps()) != no_lanes)
   @add_stops(tripped.map(tripwire => Int(tripwire.position)))
-}
-
-simd fn Batch.work_stops(edit self, beat: Beat) {
-  edit wires = @wires[..]
-  edit taps = @belt.taps()
-  var turning = no_lanes
-  for edit stop in @stops {
-    turning = either(turning, stop.work(edit wires, edit taps, beat))
-  }
-
-  @turning = turning
 }
 
 // The lanes that have riders, or had some until the last tick. At the end, those are the jams.

@@ -26,6 +26,17 @@ pub inline fn without(a: Lanes, b: Lanes) -> Lanes { lanes(k => a[k] & ~b[k]) }
 
 pub inline fn toggled(a: Lanes, b: Lanes) -> Lanes { lanes(k => a[k] ^ b[k]) }
 
+// Unites the sets of a few items. As a `for`, it would be unrolled, which only suits a long list.
+pub inline fn any_of<T: Any>(items: [T], set_of: fn(T) -> Lanes) -> Lanes {
+  var found = no_lanes, rest = items
+  while not rest.is_empty() {
+    found = either(found, set_of(rest[0]))
+    rest = rest[1..]
+  }
+
+  found
+}
+
 // The lanes from 0 up to `count`, which is left out.
 pub fn first_lanes(count: Int) -> Lanes {
   lanes(k => if count >= 64 * (k + 1) { u64.max_value() } else { bit(max(count - 64 * k, 0)) - 1 })

@@ -1,10 +1,11 @@
 // A position at which cars have stood lately, in some lane. A stop takes a car off the belt for as
 // long as something is in its way, and turns it.
+import hint
 import ./belt { Tap, car_tap, party_tap }
-import ./lanes { Lanes, all_lanes, both, either, lanes, no_lanes, toggled, without }
+import ./lanes { Lanes, all_lanes, any_of, both, either, lanes, no_lanes, toggled, without }
 import ./stopwatch { Beat, Stopwatch }
 import ./tally { Tally }
-import ./wiring { Bar, Eyesore, Notch, Watch, Wire, Wiring }
+import ./wiring { Bar, Duties, Eyesore, Notch, Watch, Wire, Wiring }
 
 data Gate { bar: Bar, stopwatch: Stopwatch }
 
@@ -13,6 +14,10 @@ pub type Stop {
   car_tap: Tap,
   party_tap: Tap,
   pub readonly cars: Wire,  // The cars that stand here. The next wire has those with riders.
+  ahead: Wire,              // Those a gap further on. A moving car is never in another's way.
+  queue: Stopwatch,
+  is_plain: Bool,  // Nothing but the car ahead matters here.
+  was_used: Bool = true,
   watches: List<Watch>,
   gates: List<Gate>,
   eyesores: List<Eyesore>,
@@ -21,78 +26,87 @@ pub type Stop {
   // The cars that have turned away by at least 0, 1, 2... ticks' worth, up to one more than can be.
   // It's empty if cars can't turn here.
   turned: List<Lanes>,
-  is_in_use: Bool = true,
 }
 
-// `ahead` has the cars that stand a gap further on. A car that's moving is never in another's way.
 pub fn Stop.new(wiring: Wiring, position: Int, cars: Wire, ahead: Wire) -> Stop {
-  duties = wiring.duties(position)
-  var bars: List<Bar> = [Bar { cause: :car_ahead, wire: ahead }], turned = List<Lanes>()
-  bars.extend(duties.bars)
-  if duties.levels > 0 {
-    turned =
-      List.filled_by(duties.levels + 2, level => if level == 0 { all_lanes } else { no_lanes })
-  }
-
+  Duties { watches, bars, levels, eyesores, notches } = wiring.duties(position)
+  var turned = List.filled(if levels == 0 { 0 } else { levels + 2 }, no_lanes)
+  if levels > 0 { turned[0] = all_lanes }
   Stop {
     position,
     car_tap: car_tap(position),
     party_tap: party_tap(wiring.chart.posts.size, position),
     cars,
-    watches: duties.watches,
+    ahead,
+    queue: Stopwatch.new(),
+    is_plain: bars.is_empty() and levels == 0,
+    watches,
     gates: bars.map(bar => Gate { bar, stopwatch: Stopwatch.new() }),
-    eyesores: duties.eyesores,
-    notches: duties.notches,
+    eyesores,
+    notches,
     turned,
   }
 }
 
-pub inline fn Stop.parties(self) -> Wire { @cars + 1 }
+pub inline fn Stop.parties(self) -> Int { Int(@cars) + 1 }
 
-// Returns the lanes in which a car turned.
-pub inline fn Stop.work(edit self, edit wires: [Lanes], edit taps: [Lanes], beat: Beat) -> Lanes {
-  (arriving, waiting) = (taps[@party_tap], wires[@parties()])
-  cars = either(taps[@car_tap], wires[@cars])
-  parties = either(arriving, waiting)
+// Works each stop for one tick. Returns the lanes in which a car turned.
+pub simd fn work_stops(
+  edit stops: [Stop],
+  edit wires: [Lanes],
+  edit taps: [Lanes],
+  beat: Beat,
+) -> Lanes {
+  hint.no_inline()
+  var turning = no_lanes
+  for edit stop in stops {
+    (arriving, waiting) = (taps[stop.party_tap], wires[stop.parties()])
+    cars = either(taps[stop.car_tap], wires[stop.cars])
+    parties = either(arriving, waiting)
+    var staying = both(cars, wires[stop.ahead])
+    stop.queue.mark(beat, both(arriving, staying), waiting)
+    if not stop.is_plain {
+      may_turn = without(parties, stop.watching(edit wires))
+      for edit gate in stop.gates {
+        liable = if gate.bar.stops_empty_cars { cars } else { parties }
+        barred = both(liable, both(wires[gate.bar.wire], wires[gate.bar.also]))
+        gate.stopwatch.mark(beat, both(arriving, without(barred, staying)), waiting)
+        staying = either(staying, barred)
+      }
+
+      if not stop.turned.is_empty() {
+        may_turn_away = both(may_turn, staying)
+        staying = either(staying, stop.turned[1])
+        turning = either(turning, stop.turn(edit wires, may_turn_away))
+      }
+    }
+
+    wires[stop.cars] = staying
+    wires[stop.parties()] = both(parties, staying)
+    taps[stop.car_tap] = without(cars, staying)
+    taps[stop.party_tap] = without(parties, staying)
+  }
+
+  turning
+}
+
+// Returns the lanes in which a scene is playing for the party here, if there is one.
+inline fn Stop.watching(self, edit wires: [Lanes]) -> Lanes {
   var watching = no_lanes
   for watch in @watches {
-    var watched = both(parties, wires[watch.playing])
-    for cell in watch.behind { watched = without(watched, wires[cell]) }
+    watched = without(wires[watch.playing], any_of(watch.behind, cell => wires[cell]))
     wires[watch.watched] = watched
     watching = either(watching, watched)
   }
 
-  var held = no_lanes
-  for edit gate in @gates {
-    liable = if gate.bar.stops_empty_cars { cars } else { parties }
-    barred = both(liable, both(wires[gate.bar.wire], wires[gate.bar.also]))
-    gate.stopwatch.mark(beat, both(arriving, without(barred, held)), waiting)
-    held = either(held, barred)
-  }
-
-  var staying = held, turning = no_lanes
-  if not @turned.is_empty() {
-    staying = either(held, @turned[1])
-    turning = @turn(edit wires, without(both(held, parties), watching))
-  }
-
-  wires[@cars] = staying
-  wires[@parties()] = both(parties, staying)
-  taps[@car_tap] = without(cars, staying)
-  taps[@party_tap] = without(parties, staying)
-  @is_in_use |= staying != no_lanes
-  turning
+  watching
 }
 
 // The cars that may do so turn away from any scene that's busy or spent, and the rest turn back.
 // None turns toward a reset. Returns those that turned.
 inline fn Stop.turn(edit self, edit wires: [Lanes], may_turn_away: Lanes) -> Lanes {
   edit turned = @turned[..]
-  var unwanted = no_lanes
-  for sore in @eyesores {
-    unwanted = either(unwanted, both(wires[sore.line], wires[sore.unready]))
-  }
-
+  unwanted = any_of(@eyesores, sore => both(wires[sore.line], wires[sore.unready]))
   wishing = both(may_turn_away, unwanted)
   var away = without(wishing, turned[turned.size - 2]), back = without(turned[1], wishing)
   if either(away, back) == no_lanes { return no_lanes }
@@ -126,16 +140,25 @@ inline fn exactly(turned: [Lanes], level: Int) -> Lanes {
 }
 
 pub fn Stop.add_block(edit self, edit tally: Tally) {
+  @was_used = @was_used or @is_timing()
+  @queue.add_block(edit tally.queues)
   for edit gate in @gates {
     gate.stopwatch.add_block(edit tally.holds_for(gate.bar.cause))
   }
 }
 
+fn Stop.is_timing(self) -> Bool {
+  @queue.is_running() or @gates.any(gate => gate.stopwatch.is_running())
+}
+
 pub fn Stop.forget_unfinished(self, edit tally: Tally) {
+  @queue.forget_unfinished(edit tally.queues)
   for gate in @gates {
     gate.stopwatch.forget_unfinished(edit tally.holds_for(gate.bar.cause))
   }
 }
 
-// Says whether a car has stood here since it was last asked.
-pub fn Stop.was_used(edit self) -> Bool { replace(edit @is_in_use, false) }
+// Says whether it has a car, or has had a party since it was last asked.
+pub fn Stop.is_wanted(edit self, wires: [Lanes]) -> Bool {
+  replace(edit @was_used, false) or wires[@cars] != no_lanes
+}

@@ -36,6 +36,8 @@ pub inline fn Stopwatch.mark(edit self, beat: Beat, stopped: Lanes, standing: La
   log[beat] = either(stopped, both(standing, log[(beat + block_ticks - 1) % block_ticks]))
 }
 
+pub fn Stopwatch.is_running(self) -> Bool { not @log.is_empty() }
+
 fn Stopwatch.wind(edit self) {
   hint.no_inline()
   @log = List.filled(block_ticks, no_lanes)

@@ -314,26 +314,40 @@ pub fn Wiring.duties(self, at: Int) -> Duties {
     }
   })
 
-  Duties { watches, bars: @bars(at), levels: outlook.levels, eyesores, notches }
+  Duties { watches, bars: @bars(at, outlook), levels: outlook.levels, eyesores, notches }
 }
 
-fn Wiring.bars(self, at: Int) -> List<Bar> {
+fn Wiring.bars(self, at: Int, outlook: Outlook) -> List<Bar> {
   post = @chart.posts[at]
   var bars = List<Bar>()
   each_bit(post.lingers, scene => {
     if @may_be_playing(scene, at) {
-      bars.push(Bar { cause: :leap(bit(scene)), wire: @props[scene].watched() })
+      bars.push(Bar {
+        cause: :leap(bit(scene)),
+        wire: @props[scene].watched(),
+        stops_empty_cars: false,
+      })
     }
   })
 
-  ahead = @glimpses_ahead(at)
+  // A glimpse that a party only loses at the end of its turn stops it from turning back anyway.
+  is_last = at + 1 == @chart.posts.size
+  kept = outlook.usual.filter(glimpse => {
+    not outlook.edges.any(edge => edge.glimpse == glimpse and edge.level < outlook.levels)
+  })
+
+  ahead = @glimpses_ahead(at).filter(glimpse => is_last or not kept.any(had => had.covers(glimpse)))
   each_bit(post.holds | scenes_of(ahead), scene => {
     (cause, prop) = (Obstacle.scene(bit(scene)), @props[scene])
     if post.holds & bit(scene) != 0 { bars.push(Bar { cause, wire: prop.unready() }) }
     for glimpse in ahead {
       if glimpse.scene != scene { continue }
-      stops_empty_cars = at + 1 == @chart.posts.size
-      bars.push(Bar { cause, wire: prop.resetting(), also: @line(glimpse.doors), stops_empty_cars })
+      bars.push(Bar {
+        cause,
+        wire: prop.resetting(),
+        also: @line(glimpse.doors),
+        stops_empty_cars: is_last,
+      })
     }
   })
 
