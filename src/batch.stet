@@ -27,7 +27,7 @@ type Batch {
   stops: List<Stop> = [],          // In order of position. The station always has one.
   standing: Map<Int, Wire>,        // For a position, the cars that stand there. See `wire_at`.
   tripwires: List<Tripwire> = [],  // For the positions that have no stop.
-  turning: Lanes = no_lanes,       // Where a car turned in the last tick.
+  stirred: Lanes = no_lanes,       // Where a car turned or a timer ran out in the last tick.
   tally: Tally,
 }
 
@@ -55,7 +55,7 @@ fn Batch.new(wiring: Wiring, seed: Int, first_evening: Int, evenings: Size) -> B
   var wires = List.filled(wiring.wires, no_lanes), open: Mask = 0
   for position in line { open |= chart.posts[position].needs }
   for door in wiring.doors {
-    for cell in door.calls {
+    for cell in door.calls.flat_map(span => span.cells(gap)) {
       if line.any(at => cell.enter < car_tap(at) <= cell.leave) { wires[cell.wire] = in_use }
     }
   }
@@ -153,12 +153,11 @@ simd fn Batch.run_block(edit self) {
     @leave_station()
     if @is_tripped() { @add_tripped_stops() }
     edit taps = @belt.taps()
-    @turning = work_stops(edit @stops, edit @wires, edit taps, beat)
+    turning = work_stops(edit @stops, edit @wires, edit taps, beat)
     arriving = taps[car_tap(@lap - 1)]
     taps[car_tap(-1)] = arriving
     taps[party_tap(@lap, -1)] = @station.pull_in(@now, arriving)
-    @machinery.work_doors(edit @wires, taps)
-    @machinery.work_scenes(edit @wires, taps, @now)
+    @stirred = either(turning, @machinery.work(edit @wires, taps, @now))
     @belt.advance()
     @now += 1
   }
@@ -204,7 +203,7 @@ simd fn Batch.occupied(self) -> Lanes {
 
 // The lanes in which something changed in the last tick, or is due to. The rest never will.
 simd fn Batch.stirring(self) -> Lanes {
-  var found = either(either(@station.cars, @turning), @machinery.busy())
+  var found = either(either(@station.cars, @stirred), @machinery.busy())
   for cars in @belt.taps()[car_tap(0)..car_tap(@lap)] { found = either(found, cars) }
   found
 }

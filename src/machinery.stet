@@ -1,19 +1,27 @@
 // The doors and scenes, in every lane. Each tick's work ends with the timers that run out as the
 // next begins.
+import hint
 import ./belt { Cell }
-import ./lanes { Lanes, all_lanes, both, either, lanes, no_lanes, without }
-import ./plan { Mask, bit }
+import ./lanes { Lanes, all_lanes, any_of, both, either, lanes, no_lanes, without }
+import ./plan { Mask, bit, each_bit }
 import ./spoilers { Spoilers }
-import ./wiring { Eye, Wiring, always, door_wires, prop_wires }
+import ./wiring { Door, Eye, LongLine, Prop, Wiring, always, door_wires, prop_wires }
+
+// A ring with a slot for each tick that it lasts, after the first.
+data Timer { first: u32, end: u32, slot: u32 }
+
+data Timers { play: Timer, reset: Timer }
 
 pub type Machinery {
   wiring: read Wiring,
+  gap: u32,
 
-  // A ring with a row for each tick of a swing, in which each door has the swings that began then.
+  // Every door's swing is as long, so they share a ring, with a row for each slot.
   swings: List<Lanes>,
   swing_row: Int = 0,
   timers: List<Timers>,  // For each scene.
   rings: List<Lanes>,
+  spoiled: Mask = 0,                      // The scenes that some lane has spoiled.
   pub readonly spoilers: List<Spoilers>,  // For each scene.
 }
 
@@ -31,7 +39,7 @@ pub fn Machinery.new(
     wires[door.barred()] = without(all_lanes, ajar)
   }
 
-  var slots = 0, timers = List<Timers>()
+  var slots: u32 = 0, timers = List<Timers>()
   for scene in wiring.chart.ride.scenes {
     play = new_timer(edit slots, scene.play_ticks)
     timers.push(Timers { play, reset: new_timer(edit slots, scene.reset_ticks) })
@@ -39,31 +47,43 @@ pub fn Machinery.new(
 
   Machinery {
     wiring,
+    gap: u32(wiring.chart.track.gap),
     spoilers: List.filled(timers.size, Spoilers.new()),
     timers,
     rings: List.filled(slots, no_lanes),
-    swings: List.filled(wiring.doors.size * wiring.chart.ride.door_ticks, no_lanes),
+    swings: List.filled(wiring.doors.size * (wiring.chart.ride.door_ticks - 1), no_lanes),
   }
 }
 
-// The lanes in which some timer is running, or has just run out.
+fn new_timer(edit slots: u32, ticks: Int) -> Timer {
+  first = slots
+  slots += u32(ticks - 1)
+  Timer { first, end: slots, slot: first }
+}
+
+// Starts it in these lanes, and returns those in which it runs out as the next tick begins.
+inline fn Timer.run(edit self, edit rings: [Lanes], begun: Lanes) -> Lanes {
+  if @slot == @end { return begun }
+  due = replace(edit rings[@slot], begun)
+  @slot = if @slot + 1 == @end { @first } else { @slot + 1 }
+  due
+}
+
+// The lanes in which some timer is running.
 pub simd fn Machinery.busy(self) -> Lanes {
-  var busy = no_lanes
-  for swings in @swings { busy = either(busy, swings) }
-  for begun in @rings { busy = either(busy, begun) }
-  busy
+  either(any_of(@swings, begun => begun), any_of(@rings, begun => begun))
 }
 
-// Whether the cell has a car once the cars have moved in this tick.
-inline fn occupied(cell: Cell, wires: [Lanes], taps: [Lanes]) -> Lanes {
-  (before, entering, leaving) = (wires[cell.wire], taps[cell.enter], taps[cell.leave])
-  lanes(k => before[k] ^ entering[k] ^ leaving[k])
-}
-
-inline fn update(cell: Cell, edit wires: [Lanes], taps: [Lanes]) -> Lanes {
-  after = occupied(cell, wires, taps)
-  wires[cell.wire] = after
-  after
+// Call this once the cars have moved. Returns the lanes in which a timer ran out.
+pub inline fn Machinery.work(edit self, edit wires: [Lanes], taps: [Lanes], now: Int) -> Lanes {
+  (doors, props) = (@wiring.doors[..], @wiring.props[..])
+  @swing_row = if @swing_row + doors.size >= @swings.size { 0 } else { @swing_row + doors.size }
+  swung = work_doors(doors, @gap, edit @swings[@swing_row..], edit wires, taps)
+  for long in @wiring.long_lines { join_parts(long, edit wires) }
+  (ended, spoiled) = work_scenes(props, @gap, edit @timers, edit @rings, edit wires, taps)
+  @spoiled |= spoiled
+  each_bit(@spoiled, scene => @spoilers[scene].count(props[scene], wires, taps, now))
+  either(swung, ended)
 }
 
 data DoorState { barred: Lanes, closing: Lanes, ajar: Lanes }
@@ -84,105 +104,116 @@ inline fn DoorState.finish(edit self, due: Lanes) {
   @closing = without(@closing, due)
 }
 
-pub simd fn Machinery.work_doors(edit self, edit wires: [Lanes], taps: [Lanes]) {
-  doors = @wiring.doors[..]
-  begun = @swing_row
-  due = if begun + doors.size == @swings.size { 0 } else { begun + doors.size }
-  @swing_row = due
-  edit swings = @swings[..]
+// Whether the cell has a car, now that the cars have moved, though it isn't up to date yet.
+inline fn occupied(cell: Cell, wires: [Lanes], taps: [Lanes]) -> Lanes {
+  (before, entering, leaving) = (wires[cell.wire], taps[cell.enter], taps[cell.leave])
+  lanes(k => before[k] ^ entering[k] ^ leaving[k])
+}
+
+// `swings` is empty if a swing takes just one tick. Returns the lanes in which one ended.
+simd fn work_doors(
+  doors: [Door],
+  gap: u32,
+  edit swings: [Lanes],
+  edit wires: [Lanes],
+  taps: [Lanes],
+) -> Lanes {
+  hint.no_inline()
+  var ended = no_lanes
   for index, door in doors {
-    var called = no_lanes, would_show_reset = no_lanes
-    for cell in door.calls { called = either(called, update(cell, edit wires, taps)) }
+    var called = no_lanes
+    for span in door.calls { called = either(called, span.update(gap, edit wires, taps)) }
+    var would_show_reset = no_lanes
     for risk in door.risks {
-      var shown = both(occupied(risk.cell, wires, taps), wires[risk.resetting])
-      for other in risk.other_doors { shown = both(shown, wires[other]) }
-      would_show_reset = either(would_show_reset, shown)
+      hidden = any_of(risk.other_doors, other => without(all_lanes, wires[other]))
+      shown = both(occupied(risk.cell, wires, taps), wires[risk.resetting])
+      would_show_reset = either(would_show_reset, without(shown, hidden))
     }
 
     edit own = wires[door.first..Int(door.first) + door_wires]
     var state = DoorState { barred: own[0], closing: own[1], ajar: own[2] }
-    swings[begun + index] = state.begin_swings(called, would_show_reset)
-    own[3] = state.ajar
-    state.finish(swings[due + index])
+    begun = state.begin_swings(called, would_show_reset)
+
+    // Only an eye asks how a door was when it moved, and each eye that looks through one is a risk.
+    if not door.risks.is_empty() { own[3] = state.ajar }
+    due = if index < swings.size { replace(edit swings[index], begun) } else { begun }
+    state.finish(due)
     (own[0], own[1], own[2]) = (state.barred, state.closing, state.ajar)
+    ended = either(ended, due)
   }
 
-  for long in @wiring.long_lines {
-    var next = all_lanes, moved = all_lanes
-    for part in long.parts {
-      (next, moved) = (both(next, wires[part]), both(moved, wires[part + 1]))
-    }
+  ended
+}
 
-    (wires[long.line], wires[long.line + 1]) = (next, moved)
+inline fn join_parts(long: LongLine, edit wires: [Lanes]) {
+  for moment in 0..2 {
+    hidden = any_of(long.parts, part => without(all_lanes, wires[part + moment]))
+    wires[long.line + moment] = without(all_lanes, hidden)
   }
 }
 
-// A scene that's unready and in no other state is booked.
-data PropState { unready: Lanes, playing: Lanes, spent: Lanes, resetting: Lanes }
+// A scene that's unready but neither out nor resetting is booked.
+data PropState { unready: Lanes, playing: Lanes, out: Lanes, resetting: Lanes }
 
 // This is the only way for a reset to begin. Returns the lanes in which it began one.
 inline fn PropState.begin_resets(edit self, seen: Lanes) -> Lanes {
-  unseen = without(@spent, seen)
-  @spent = both(@spent, seen)
+  unseen = lanes(k => @out[k] & ~@playing[k] & ~seen[k])
+  @out = without(@out, unseen)
   @resetting = either(@resetting, unseen)
   unseen
 }
 
 inline fn PropState.finish(edit self, played: Lanes, reset: Lanes) {
   @playing = without(@playing, played)
-  @spent = either(@spent, played)
   @resetting = without(@resetting, reset)
   @unready = without(@unready, reset)
 }
 
-// A ring with a slot for each tick that it lasts.
-data Timer { first: Int, end: Int, slot: Int }
-
-// Starts it in these lanes, and returns those in which it runs out as the next tick begins.
-inline fn Timer.run(edit self, edit rings: [Lanes], begun: Lanes) -> Lanes {
-  rings[@slot] = begun
-  @slot = if @slot + 1 == @end { @first } else { @slot + 1 }
-  rings[@slot]
-}
-
-data Timers { play: Timer, reset: Timer }
-
-fn new_timer(edit slots: Int, ticks: Int) -> Timer {
-  slots += ticks
-  Timer { first: slots - ticks, end: slots, slot: slots - ticks }
-}
-
-inline fn seen_by(eyes: [Eye], edit wires: [Lanes], taps: [Lanes]) -> Lanes {
+inline fn seen_by(eyes: [Eye], gap: u32, edit wires: [Lanes], taps: [Lanes]) -> Lanes {
   var seen = no_lanes
   for eye in eyes {
-    seen = either(seen, both(update(eye.cell, edit wires, taps), wires[eye.line + 1]))
+    seen = either(seen, both(eye.span.update(gap, edit wires, taps), wires[Int(eye.line) + 1]))
   }
 
   seen
 }
 
-pub simd fn Machinery.work_scenes(edit self, edit wires: [Lanes], taps: [Lanes], now: Int) {
-  edit rings = @rings[..]
-  for index, prop in @wiring.props {
-    seen_early = seen_by(prop.early_eyes, edit wires, taps)
-    seen = either(seen_early, seen_by(prop.late_eyes, edit wires, taps))
+// Returns the lanes in which a play or a reset ended, and the scenes that are seen out too soon.
+simd fn work_scenes(
+  props: [Prop],
+  gap: u32,
+  edit all_timers: [Timers],
+  edit rings: [Lanes],
+  edit wires: [Lanes],
+  taps: [Lanes],
+) -> (Lanes, Mask) {
+  require all_timers.size == props.size, props.size <= 64
+
+  hint.no_inline()
+  var ended = no_lanes, spoiled: Mask = 0
+  for index, prop in props {
     cued = taps[prop.cue]
+    seen_early = seen_by(prop.early_eyes, gap, edit wires, taps)
+    seen = either(seen_early, seen_by(prop.late_eyes, gap, edit wires, taps))
     edit own = wires[prop.first..Int(prop.first) + prop_wires]
     var state = PropState {
       unready: either(own[0], taps[prop.hold]),
       playing: either(own[1], cued),
-      spent: own[2],
+      out: either(own[2], cued),
       resetting: own[3],
     }
 
-    out = either(state.playing, state.spent)
-    edit timers = @timers[index]
-    unseen = state.begin_resets(seen)
-    state.finish(timers.play.run(edit rings, cued), timers.reset.run(edit rings, unseen))
-    (own[0], own[1], own[2], own[3]) = (state.unready, state.playing, state.spent, state.resetting)
-    edit spoilers = @spoilers[index]
-    if spoilers.any() or both(seen_early, out) != no_lanes {
-      spoilers.count(prop, wires, taps, out, now)
+    if not prop.early_eyes.is_empty() and both(seen_early, state.out) != no_lanes {
+      spoiled |= bit(index)
     }
+
+    edit timers = all_timers[index]
+    played = timers.play.run(edit rings, cued)
+    reset = timers.reset.run(edit rings, state.begin_resets(seen))
+    state.finish(played, reset)
+    (own[0], own[1], own[2], own[3]) = (state.unready, state.playing, state.out, state.resetting)
+    ended = either(ended, either(played, reset))
   }
+
+  (ended, spoiled)
 }

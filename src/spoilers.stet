@@ -1,5 +1,5 @@
 // Counts the parties that see one scene's ghost out before their turn, in every lane.
-import ./lanes { Census, Lanes, both, either, lowest_lane, no_lanes, without }
+import ./lanes { Census, Lanes, any_of, both, either, lowest_lane, no_lanes, without }
 import ./tally { SceneTally, When }
 import ./wiring { Prop }
 
@@ -13,25 +13,14 @@ pub type Spoilers {
 
 pub fn Spoilers.new() -> Spoilers { Spoilers {} }
 
-pub inline fn Spoilers.any(self) -> Bool { not @known.is_empty() }
-
 // Call this once the scene's cells are up to date, in every tick from the first that spoils it.
-pub simd fn Spoilers.count(
-  edit self,
-  prop: Prop,
-  wires: [Lanes],
-  taps: [Lanes],
-  out: Lanes,
-  now: Int,
-) {
+pub inline fn Spoilers.count(edit self, prop: Prop, wires: [Lanes], taps: [Lanes], now: Int) {
   if @known.is_empty() { @known = List.filled(prop.approach.size, no_lanes) }
+  out = wires[prop.out()]
   var census = Census.new(), anywhere = no_lanes, entering = no_lanes
   for index, stretch in prop.approach {
-    var seeing = no_lanes
-    for eye in prop.early_eyes[stretch.first_eye..stretch.end_eye] {
-      seeing = either(seeing, both(wires[eye.cell.wire], wires[eye.line + 1]))
-    }
-
+    eyes = prop.early_eyes[stretch.first_eye..stretch.end_eye]
+    seeing = any_of(eyes, eye => both(wires[eye.span.first_wire], wires[Int(eye.line) + 1]))
     (before, leaving) = (@known[index], taps[stretch.leave])
     known = either(without(before, leaving), entering)
     spoiled = without(both(seeing, out), known)

@@ -1,6 +1,6 @@
 // Turns a chart into a circuit, for running evenings side by side. Each fact about a door, a scene
 // or a stretch of track is a wire, which has a bit for each lane.
-import ./belt { Cell, Tap, car_tap, party_tap }
+import ./belt { Cell, Span, Tap, car_tap, party_tap }
 import ./chart { Chart }
 import ./glimpse { Givens, Glimpse, Outlook, givens, glimpses, scenes_of }
 import ./house { Obstacle }
@@ -14,7 +14,7 @@ pub type Wire = u32
 pub const always: Wire = 0
 
 // A door's wires are in a row, from `first`.
-pub data Door { number: Int, first: Wire, calls: List<Cell>, risks: List<Risk> = [] }
+pub data Door { number: Int, first: Wire, calls: List<Span>, risks: List<Risk> = [] }
 
 pub const door_wires = 4
 
@@ -30,10 +30,10 @@ pub data Risk { cell: Cell, resetting: Wire, other_doors: List<Wire> }
 // A sightline through several doors.
 pub data LongLine { line: Wire, parts: List<Wire> }
 
-// The cell has a party that's facing a scene, along this sightline.
-pub data Eye { cell: Cell, line: Wire }
+// The span has a party that's facing a scene, along this sightline.
+pub data Eye { span: Span, line: Wire }
 
-// A stretch on the way to a scene's hold, and the range of its early eyes that are there.
+// One cell's worth of the way to a scene's hold, and the range of its early eyes that are there.
 pub data Approach { leave: Tap, first_eye: u32, end_eye: u32 }
 
 // A scene. Its wires are in a row, from `first`.
@@ -52,7 +52,8 @@ pub inline fn Prop.unready(self) -> Wire { @first }
 
 pub inline fn Prop.playing(self) -> Wire { @first + 1 }
 
-// The wire before this says that it's spent.
+pub inline fn Prop.out(self) -> Wire { @first + 2 }
+
 pub inline fn Prop.resetting(self) -> Wire { @first + 3 }
 
 // A stop puts here whether the scene is playing for its own party.
@@ -94,13 +95,15 @@ fn Wiring.new_wires(edit self, count: Int) -> Wire {
 
 fn Wiring.party_tap(self, position: Int) -> Tap { party_tap(@chart.posts.size, position) }
 
-// Cuts the positions that have a key into stretches with one key each, and room for just one car.
-fn cut<K: Equal>(lap: Int, gap: Int, key: fn(Int) -> K?) -> List<Stretch> {
+// Cuts the positions that have a key into stretches with one key each, and no longer than it
+// allows.
+fn cut<K: Equal>(lap: Int, key: fn(Int) -> K?, longest: fn(K) -> Int) -> List<Stretch> {
   var stretches = List<Stretch>(), first = 0
   while first < lap {
     var last = first
     if key(first) is some(shared) {
-      while last + 1 < min(lap, first + gap) and key(last + 1) == shared { last += 1 }
+      end = min(lap, first + longest(shared))
+      while last + 1 < end and key(last + 1) == shared { last += 1 }
       stretches.push(Stretch { first, last })
     }
 
@@ -110,18 +113,25 @@ fn cut<K: Equal>(lap: Int, gap: Int, key: fn(Int) -> K?) -> List<Stretch> {
   stretches
 }
 
+fn Wiring.new_span(edit self, enter: Tap, leave: Tap) -> Span {
+  span = Span { first_wire: u32(@wires), enter, leave }
+  @wires += span.cells(@chart.track.gap).size
+  span
+}
+
 fn Wiring.add_door(edit self, number: Int) {
   posts = @chart.posts[..]
-  var calls = List<Cell>()
-  for stretch in cut(posts.size, @chart.track.gap, at => {
-    if posts[at].calls & bit(number) != 0 { true } else { none }
-  }) {
-    (enter, leave) = (car_tap(stretch.first - 1), car_tap(stretch.last))
-    calls.push(Cell { wire: @new_wires(1), enter, leave })
+  stretches = cut(
+    posts.size,
+    at => if posts[at].calls & bit(number) != 0 { true } else { none },
+    _ => posts.size,
+  )
+  if stretches.is_empty() { return }
+  var door = Door { number, first: @new_wires(door_wires), calls: [] }
+  for stretch in stretches {
+    door.calls.push(@new_span(car_tap(stretch.first - 1), car_tap(stretch.last)))
   }
 
-  if calls.is_empty() { return }
-  door = Door { number, first: @new_wires(door_wires), calls }
   @lines[bit(number)] = door.line()
   @doors.push(door)
 }
@@ -170,24 +180,34 @@ fn Wiring.add_prop(edit self, scene: Int, outlooks: [Outlook]) {
   shows = outlooks.map(outlook => not sightlines_to(scene, outlook).is_empty())
   early = shows[..=staging.hold]
   (from, to) = (early.find(true) else 0, early.find_last_where(shown => shown) else -1)
-  stretches = cut(outlooks.size, @chart.track.gap, at => {
-    if shows[at] or from <= at <= to {
+  (lap, gap) = (outlooks.size, @chart.track.gap)
+  stretches = cut(
+    lap,
+    at => if shows[at] or from <= at <= to {
       (at <= to, sightlines_to(scene, outlooks[at]))
     } else {
       none
-    }
-  })
+    },
+    ((is_early, lines)) => if is_early or lines.any(((_, takes_turn)) => takes_turn) {
+      gap
+    } else {
+      lap
+    },
+  )
 
   for stretch in stretches {
     var eyes = List<Eye>()
     leave = @party_tap(stretch.last)
     for (doors, takes_turn) in sightlines_to(scene, outlooks[stretch.first]) {
       // A party that only gets a glimpse by turning is put in the cell by its stop.
-      enter = if takes_turn { leave } else { @party_tap(stretch.first - 1) }
-      cell = Cell { wire: @new_wires(1), enter, leave }
-      eyes.push(Eye { cell, line: @add_line(doors) })
-      lookouts.push(Lookout { stretch, doors, cell: cell.wire })
-      @add_risks(cell, prop.resetting(), doors)
+      span = @new_span(if takes_turn { leave } else { @party_tap(stretch.first - 1) }, leave)
+      eyes.push(Eye { span, line: @add_line(doors) })
+      for index, cell in span.cells(gap) {
+        first = stretch.first + index * gap
+        part = Stretch { first, last: min(first + gap - 1, stretch.last) }
+        lookouts.push(Lookout { stretch: part, doors, cell: cell.wire })
+        @add_risks(cell, prop.resetting(), doors)
+      }
     }
 
     if stretch.last <= to {
