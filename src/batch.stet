@@ -37,6 +37,7 @@ pub fn outcome(wiring: Wiring, seed: Int, first_evening: Int, evenings: Size) ->
 
   var batch = Batch.new(wiring, seed, first_evening, evenings)
   while batch.run_a_while() {}
+  batch.station.catch_up()
   var tally = batch.final_tally(first_evening, evenings)
 
   // When a jam began isn't kept, so that one evening is run again by itself.

@@ -44,23 +44,11 @@ pub fn first_lanes(count: Int) -> Lanes {
 
 pub inline fn add_lane(edit set: Lanes, lane: Int) { set[lane >> 6] |= bit(lane & 63) }
 
-pub inline fn has_lane(set: Lanes, lane: Int) -> Bool { set[lane >> 6] & bit(lane & 63) != 0 }
-
-// Lowest first. It's a single loop, so that only its end is hard for the processor to predict.
-pub inline fn each_lane(set: Lanes, visit: fn(Int)) {
-  var rest = set, in_use: u8 = 0
-  for k in 0..words {
-    in_use |= if set[k] != 0 { u8(1) << k } else { 0 }
-  }
-
-  while in_use != 0 {
-    k = in_use.trailing_zeros()
-    word = rest[k]
-    rest[k] = word & (word - 1)
-    in_use &= in_use - u8(Int(rest[k] == 0))
-    visit(64 * k + word.trailing_zeros())
-  }
+pub inline fn set_lane(edit set: Lanes, lane: Int, is_in: Bool) {
+  set[lane >> 6] = (set[lane >> 6] & ~bit(lane & 63)) | (u64(Int(is_in)) << (lane & 63))
 }
+
+pub inline fn has_lane(set: Lanes, lane: Int) -> Bool { set[lane >> 6] & bit(lane & 63) != 0 }
 
 pub inline fn lowest_lane(set: Lanes) -> Int? {
   if set == no_lanes { return none }

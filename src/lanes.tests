@@ -1,7 +1,5 @@
 fn members(set: Lanes) -> List<Int> {
-  var found = List<Int>()
-  each_lane(set, lane => found.push(lane))
-  found
+  List.filled_by(lane_count, lane => lane).filter(lane => has_lane(set, lane))
 }
 
 test "a set has the lanes that were added to it" (numbers: List<u16>) {
@@ -11,6 +9,8 @@ test "a set has the lanes that were added to it" (numbers: List<u16>) {
   expect members(set) == wanted and size_of(set) == wanted.size
   expect lowest_lane(set) == wanted.first()
   expect wanted.all(lane => has_lane(set, lane) and not has_lane(without(all_lanes, set), lane))
+  for lane in wanted { set_lane(edit set, lane, lane % 2 == 0) }
+  expect members(set) == wanted.filter(lane => lane % 2 == 0)
 }
 
 test "the first lanes are counted from 0" {

@@ -1,14 +1,23 @@
 // The station, in every lane. It's the one place where evenings are dealt with one at a time, since
 // each has a crowd of its own.
+//
+// All that a tick needs to know is whether the next car leaves empty. So each lane's next party is
+// drawn in advance, and arrivals are only logged, to be dealt with some ticks' worth at a time.
+import hint
 import random
-import ./crowd { Crowd, draw_party }
-import ./lanes { Lanes, add_lane, both, each_lane, either, no_lanes, without }
+import ./crowd { Crowd, Party, draw_party }
+import ./lanes { Lanes, add_lane, both, either, no_lanes, set_lane, without, words }
 import ./ride { Boarding, Ride }
 
+const most_logged_ticks = 32
+
 // One evening's crowd, and how much of it has boarded.
-data Turnstile { rng: random.Rng, riders: Int = 0, parties: Int = 0 }
+data Turnstile { rng: random.Rng, next: Party, riders: Int = 0, parties: Int = 0 }
 
 pub data Takings { riders: Int, parties: Int }
+
+// Some of the lanes of one word, which had an arrival in a tick. `place` is `tick * words + word`.
+data Arrivals { lanes: u64, place: Int }
 
 pub type Station {
   rules: Boarding,
@@ -16,6 +25,9 @@ pub type Station {
   seed: Int,
   first_evening: Int,
   turnstiles: List<Turnstile>,
+  waiting: Lanes,    // The lanes in which the next car will have riders.
+  log: List<Lanes>,  // It's dealt with before any of its cars can be due to leave.
+  logged: Int = 0,
   departures: List<Lanes>,  // A ring, with the cars that are due to leave in each coming tick.
   slot: Int = 0,  // This tick's place in the ring.
   pub readonly cars: Lanes = no_lanes,  // The cars that are being boarded.
@@ -24,14 +36,23 @@ pub type Station {
 
 pub fn Station.new(ride: Ride, seed: Int, first_evening: Int, evenings: Size) -> Station {
   rules = ride.boarding
+  var turnstiles = List<Turnstile>(), waiting = no_lanes
+  turnstiles.reserve(evenings)
+  for lane in 0..evenings {
+    var rng = random.stream(seed, first_evening + lane)
+    next = draw_party(edit rng, rules)
+    turnstiles.push(Turnstile { rng, next })
+    if next.riders > 0 { add_lane(edit waiting, lane) }
+  }
+
   Station {
     rules,
     closes: ride.open_ticks,
     seed,
     first_evening,
-    turnstiles: List.filled_by(evenings, lane => {
-      Turnstile { rng: random.stream(seed, first_evening + lane) }
-    }),
+    turnstiles,
+    waiting,
+    log: List.filled(min(rules.usual.least + 1, most_logged_ticks), no_lanes),
     departures: List.filled(2 + rules.usual.most + rules.slow_extra.most, no_lanes),
   }
 }
@@ -50,34 +71,59 @@ pub inline fn Station.release(edit self) -> (Lanes, Lanes) {
 pub inline fn Station.pull_in(edit self, now: Int, cars: Lanes) -> Lanes {
   @cars = either(@cars, cars)
   if now >= @closes {
-    edit due = @departures[@slot_after(@rules.usual.least)]
+    edit due = @departures[(@slot + 1 + @rules.usual.least) % @departures.size]
     due = either(due, cars)
     return no_lanes
   }
 
-  var boarded = no_lanes
-  each_lane(cars, lane => {
-    edit turnstile = @turnstiles[lane]
-    party = draw_party(edit turnstile.rng, @rules)
-    turnstile.riders += party.riders
-    if party.riders > 0 {
-      turnstile.parties += 1
-      add_lane(edit boarded, lane)
-    }
-
-    add_lane(edit @departures[@slot_after(party.ticks)], lane)
-  })
-
+  boarded = both(cars, @waiting)
   @parties = either(@parties, boarded)
+  @log[@logged] = cars
+  @logged += 1
+  if @logged == @log.size or now + 1 == @closes { @catch_up() }
   boarded
 }
 
-inline fn Station.slot_after(self, boarding_ticks: Int) -> Int {
-  slot = @slot + 1 + boarding_ticks
-  slot - @departures.size * Int(slot >= @departures.size)
+// Books a departure for each logged arrival, and draws that lane's next party. The loops have few
+// branches, since the processor can't predict which lanes had one.
+pub simd fn Station.catch_up(edit self) {
+  hint.no_inline()
+  var pending = [Arrivals { lanes: 0, place: 0 }; most_logged_ticks * words], count = 0
+  for tick, cars in @log[..@logged] {
+    for k in 0..words {
+      pending[count] = Arrivals { lanes: cars[k], place: tick * words + k }
+      count += Int(cars[k] != 0)
+    }
+  }
+
+  // A car that arrived in the log's first tick would leave from this slot, if boarding took no
+  // time.
+  soonest = @slot + 2 - replace(edit @logged, 0)
+  while count > 0 {
+    var left = 0
+    for index in 0..count {
+      Arrivals { lanes, place } = pending[index]
+      @board(64 * (place & (words - 1)) + lanes.trailing_zeros(), soonest + place / words)
+      pending[left] = Arrivals { lanes: lanes & (lanes - 1), place }
+      left += Int(lanes & (lanes - 1) != 0)
+    }
+
+    count = left
+  }
 }
 
-// Returns who got to the end in a lane, where the last `stranded` parties to board never did.
+inline fn Station.board(edit self, lane: Int, soonest: Int) {
+  edit turnstile = @turnstiles[lane]
+  party = replace(edit turnstile.next, draw_party(edit turnstile.rng, @rules))
+  turnstile.riders += party.riders
+  turnstile.parties += Int(party.riders > 0)
+  set_lane(edit @waiting, lane, turnstile.next.riders > 0)
+  slot = soonest + party.ticks
+  add_lane(edit @departures[slot - @departures.size * Int(slot >= @departures.size)], lane)
+}
+
+// Returns who got to the end in a lane, where the last `stranded` parties to board never did. Call
+// `catch_up` first, if it isn't closing time yet.
 pub fn Station.takings(self, lane: Int, stranded: Int) -> Takings {
   turnstile = @turnstiles[lane]
   if stranded == 0 {

@@ -3,7 +3,8 @@ import ./lanes { first_lanes, has_lane }
 import ./samples { two_room_text }
 
 test "each lane's cars stand for as long as its own crowd takes to board" (seed: u8) {
-  lines = "cars 1\nboard 0.1 to 3\nslow 20% 1 to 2\nempty 30%\nhours 0.01"
+  lines =
+    "cars 1\nboard {each("0.1", "0.2", "3.1", "3.5")} to 4\nslow 20% 1 to 2\nempty 30%\nhours 0.01"
   ride = Ride.parse(two_room_text(lines))
   var station = Station.new(ride, seed, 5, 70), arriving = first_lanes(70)
   var crowds = List.filled_by(70, lane => Crowd.new(ride.boarding, seed, 5 + lane))
