@@ -15,11 +15,15 @@ import ./stopwatch { block_ticks }
 import ./tally { Tally }
 import ./wiring { Tripwire, Wire, Wiring }
 
-type Batch {
+pub type Batch {
   wiring: read Wiring,
+  seed: Int,
+  first_evening: Int,
+  evenings: Size,
   lap: Int,
   gap: Int,
   now: Int = 0,
+  is_over: Bool = false,
   wires: List<Lanes>,
   belt: Belt,
   station: Station,
@@ -31,25 +35,10 @@ type Batch {
   tally: Tally,
 }
 
-// Returns the sum of these evenings' outcomes.
-pub fn outcome(wiring: Wiring, seed: Int, first_evening: Int, evenings: Size) -> Tally {
+// The cars start empty, in a line that ends just before the station.
+pub fn Batch.new(wiring: Wiring, seed: Int, first_evening: Int, evenings: Size) -> Batch {
   require 1 <= evenings <= lane_count
 
-  var batch = Batch.new(wiring, seed, first_evening, evenings)
-  while batch.run_a_while() {}
-  batch.station.catch_up()
-  var tally = batch.final_tally(first_evening, evenings)
-
-  // When a jam began isn't kept, so that one evening is run again by itself.
-  if lowest_lane(batch.occupied()) is some(lane) {
-    tally.first_jam = evening.outcome(wiring.chart, seed, first_evening + lane).first_jam
-  }
-
-  tally
-}
-
-// The cars start empty, in a line that ends just before the station.
-fn Batch.new(wiring: Wiring, seed: Int, first_evening: Int, evenings: Size) -> Batch {
   chart = wiring.chart
   (lap, gap, in_use) = (chart.posts.size, chart.track.gap, first_lanes(evenings))
   line = List.filled_by(chart.ride.cars, index => lap - 1 - index * gap)
@@ -64,6 +53,9 @@ fn Batch.new(wiring: Wiring, seed: Int, first_evening: Int, evenings: Size) -> B
   machinery = Machinery.new(wiring, edit wires, open, in_use)
   var batch = Batch {
     wiring,
+    seed,
+    first_evening,
+    evenings,
     lap,
     gap,
     wires,
@@ -124,29 +116,38 @@ fn Batch.lay_tripwires(edit self) {
   }
 }
 
-// Runs for as long as the belt can. Returns false once every evening is over or jammed.
-fn Batch.run_a_while(edit self) -> Bool {
-  for _ in 0..@belt.slack / block_ticks {
-    @run_block()
-    for edit stop in @stops { stop.add_block(edit @tally) }
-  }
-
-  @belt.wind_back()
-  var kept = List<Stop>()
-  while @stops.pop() is some(last) {
-    var stop = last
-    if stop.is_wanted(@wires) or stop.position == 0 {
-      kept.push(stop)
-    } else if stop.position < @gap {
-      @wires[stop.cars + 2] = no_lanes
+// Runs at least this many ticks, unless every evening is over or jammed before then.
+pub fn Batch.run_for(edit self, ticks: Int) {
+  start = @now
+  while @now - start < ticks and not @is_over {
+    for _ in 0..@belt.slack / block_ticks {
+      @run_block()
+      for edit stop in @stops { stop.add_block(edit @tally) }
     }
+
+    @belt.wind_back()
+    @drop_idle_stops()
+    unfinished = if @now < @wiring.chart.ride.open_ticks { all_lanes } else { @occupied() }
+    @is_over = both(unfinished, @stirring()) == no_lanes
+  }
+}
+
+// Call this on a core that takes the batch over. The stops' small lists lie among those of the core
+// that made them, and two cores that write so close together slow each other down.
+pub fn Batch.move_in(edit self) {
+  stops = copy @stops
+  @stops = stops
+}
+
+fn Batch.drop_idle_stops(edit self) {
+  count = @stops.size
+  for index in reverse 1..count {
+    if @stops[index].is_wanted(@wires) { continue }
+    stop = @stops.remove(index)
+    if stop.position < @gap { @wires[stop.cars + 2] = no_lanes }
   }
 
-  kept.reverse()
-  @stops = kept
-  @lay_tripwires()
-  unfinished = if @now < @wiring.chart.ride.open_ticks { all_lanes } else { @occupied() }
-  both(unfinished, @stirring()) != no_lanes
+  if @stops.size < count { @lay_tripwires() }
 }
 
 simd fn Batch.run_block(edit self) {
@@ -209,10 +210,19 @@ simd fn Batch.stirring(self) -> Lanes {
   found
 }
 
-fn Batch.final_tally(self, first_evening: Int, evenings: Size) -> Tally {
-  var tally = Tally { ..@tally, evenings, jams: size_of(@occupied()) }
+// Runs what's left of the evenings, and returns the sum of their outcomes.
+pub fn Batch.outcome(edit self) -> Tally {
+  @run_for(Int.max_value())
+  @station.catch_up()
+  var tally = Tally { ..@tally, evenings: @evenings, jams: size_of(@occupied()) }
+
+  // When a jam began isn't kept, so that one evening is run again by itself.
+  if lowest_lane(@occupied()) is some(lane) {
+    tally.first_jam = evening.outcome(@wiring.chart, @seed, @first_evening + lane).first_jam
+  }
+
   for stop in @stops { stop.forget_unfinished(edit tally) }
-  for lane in 0..evenings {
+  for lane in 0..@evenings {
     takings = @station.takings(lane, @stops.count(stop => has_lane(@wires[stop.parties()], lane)))
     tally.riders += takings.riders
     tally.parties += takings.parties
@@ -227,7 +237,7 @@ fn Batch.final_tally(self, first_evening: Int, evenings: Size) -> Tally {
     })
 
     tally.scenes[scene].leaps = tally.parties + stranded
-    @machinery.spoilers[scene].report(edit tally.scenes[scene], first_evening)
+    @machinery.spoilers[scene].report(edit tally.scenes[scene], @first_evening)
   }
 
   tally

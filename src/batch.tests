@@ -5,7 +5,9 @@ import ./samples { random_chart }
 fn checked_outcome(chart: Chart, seed: Int, first: Int, evenings: Size) -> Tally {
   var expected = Tally.new(chart.ride.scenes.size)
   for number in first..first + evenings { expected.add(evening.outcome(chart, seed, number)) }
-  expect outcome(Wiring.of(chart), seed, first, evenings) == expected
+  wiring = Wiring.of(chart)
+  var batch = Batch.new(wiring, seed, first, evenings)
+  expect batch.outcome() == expected
   expected
 }
 

@@ -7,14 +7,11 @@ import ./wiring { Wiring }
 // With fewer, it isn't worth wiring the ride to find out.
 pub const fewest_batched = 32
 
-// A few evenings make only one batch, while they could have had a core each.
-const usual_cores = 4
-
 // A batch's memory grows with the length of the lap and of each timer, unlike an evening's.
 const most_batch_bytes = 32 << 20
 
-pub fn pays_to_batch(wiring: Wiring, evenings: Int) -> Bool {
-  share = min(evenings / usual_cores, lane_count)
+pub fn pays_to_batch(wiring: Wiring, evenings_per_core: Int) -> Bool {
+  share = min(evenings_per_core, lane_count)
   batch_bytes(wiring) <= most_batch_bytes
     and batch_time(wiring) < share * evening_time(wiring.chart)
 }

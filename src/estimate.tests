@@ -8,6 +8,6 @@ fn pays(lines: Str, evenings: Int) -> Bool {
 test "batches are for many evenings of a busy ride" {
   busy = "{bride}\ncars 3\nboard 5 to 9"
   expect pays(busy, 1000) and pays(busy, Int.max_value())
-  expect not pays(busy, fewest_batched)
+  expect not pays(busy, 8)
   expect not pays("{bride}\ncars 1\nboard 3600", 100_000)
 }

@@ -1,5 +1,6 @@
 // The command line. README.md describes each command.
 import cli
+import cores
 import io
 import system
 import ./chart { Chart }
@@ -40,7 +41,7 @@ const output_lost: u8 = 3
 fn answer(command: Command, chart: Chart) -> (Text, u8) {
   match command {
     :run(_, options) => {
-      tally = season.run(chart, options.seed, options.evenings)
+      tally = season.run(chart, options.seed, options.evenings, cores.count())
       (
         season.report(chart, tally),
         if tally.spoiled() + tally.jams > 0 { found_trouble } else { 0 },

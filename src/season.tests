@@ -4,7 +4,7 @@ import ./samples { bride, jamming, random_chart, two_room_chart }
 test "a season's figures are those of its evenings" (seed: u16, count: u8) {
   chart = random_chart(seed)
   each_one = List.filled_by(count % 100 + 1, index => evening.outcome(chart, seed, index + 1))
-  total = run(chart, seed, each_one.size)
+  total = run(chart, seed, each_one.size, 1 + seed % 4)
   riders = each_one.map(one => one.riders)
   expect (total.evenings, total.riders) == (each_one.size, riders.sum())
   expect total.fewest_riders == riders.min() and total.most_riders == riders.max()
@@ -24,9 +24,15 @@ test "a season's figures are those of its evenings" (seed: u16, count: u8) {
 
 test "a season comes out the same in batches" {
   set_time_limit(120s)
-  (seed, evenings) = each((1, 1), (2, lane_count), (3, lane_count + 1), (4, 2 * lane_count + 7))
+  (seed, evenings, cores) = each(
+    (1, 1, 4),
+    (2, lane_count, 1),
+    (3, lane_count + 1, 3),
+    (4, 2 * lane_count + 7, 2),
+    (5, 4 * lane_count + 1, 2),
+  )
   chart = random_chart(seed)
-  expect run_batches(Wiring.of(chart), seed, evenings) == run_singly(chart, seed, evenings)
+  expect run_batches(Wiring.of(chart), seed, evenings, cores) == run_singly(chart, seed, evenings)
 }
 
 fn summed(holds: [Holds]) -> Holds {
@@ -68,7 +74,7 @@ test "the report gives rates and means, and where trouble was first seen" {
     """
 }
 
-fn report_on(chart: Chart) -> Text { report(chart, run(chart, 1, 2)) }
+fn report_on(chart: Chart) -> Text { report(chart, run(chart, 1, 2, 4)) }
 
 test "a jam is reported with its cause" {
   expect report_on(Chart.of(Ride.parse(jamming))).contains("unable to look away from Bride\n")
