@@ -213,7 +213,6 @@ simd fn Batch.stirring(self) -> Lanes {
 // Runs what's left of the evenings, and returns the sum of their outcomes.
 pub fn Batch.outcome(edit self) -> Tally {
   @run_for(Int.max_value())
-  @station.catch_up()
   var tally = Tally { ..@tally, evenings: @evenings, jams: size_of(@occupied()) }
 
   // When a jam began isn't kept, so that one evening is run again by itself.

@@ -1,7 +1,7 @@
 // Rides that several modules' tests share.
 import random
 import ./chart { Chart }
-import ./ride { Ride }
+import ./ride { Ride, Ticks }
 
 // A lap is 280 positions. It goes from the station through door 0 at position 40, along a room that
 // has a ghost at its far end, and back through door 1.
@@ -120,4 +120,27 @@ fn random_plan(edit rng: random.Rng) -> Text {
   }
 
   "{text}\nend\n"
+}
+
+// A random ride with some of its settings pushed toward their limits.
+pub fn extreme_chart(seed: Int) -> Chart {
+  var rng = random.new(seed), chart = random_chart(seed)
+  for _ in 0..6 {
+    var ride = copy chart.ride
+    match rng.below(9) {
+      0 => ride.gap_mm = [1, 300, 700, 5000, 12_000][rng.below(5)]
+      1 => ride.cars = rng.between(1, (chart.posts.size - 1) / chart.track.gap)
+      2 => ride.door_ticks = [1, 2, 40, 300][rng.below(4)]
+      3 => ride.turn_per_tick = [40, 70, 1800][rng.below(3)]
+      4 => ride.field_of_view = [100, 2500, 3000][rng.below(3)]
+      5 => ride.mm_per_tick = [50, 100, 900][rng.below(3)]
+      6 => ride.boarding.slow_extra = Ticks { least: 1, most: 700 }
+      7 => for edit scene in ride.scenes { scene.play_ticks = [1, 2, 60, 150][rng.below(4)] }
+      else => for edit scene in ride.scenes { scene.reset_ticks = [1, 2, 200][rng.below(3)] }
+    }
+
+    chart = Chart.of(ride) catch _ { continue }
+  }
+
+  chart
 }

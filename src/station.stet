@@ -86,7 +86,7 @@ pub inline fn Station.pull_in(edit self, now: Int, cars: Lanes) -> Lanes {
 
 // Books a departure for each logged arrival, and draws that lane's next party. The loops have few
 // branches, since the processor can't predict which lanes had one.
-pub simd fn Station.catch_up(edit self) {
+simd fn Station.catch_up(edit self) {
   hint.no_inline()
   var pending = [Arrivals { lanes: 0, place: 0 }; most_logged_ticks * words], count = 0
   for tick, cars in @log[..@logged] {
@@ -122,8 +122,8 @@ inline fn Station.board(edit self, lane: Int, soonest: Int) {
   add_lane(edit @departures[slot - @departures.size * Int(slot >= @departures.size)], lane)
 }
 
-// Returns who got to the end in a lane, where the last `stranded` parties to board never did. Call
-// `catch_up` first, if it isn't closing time yet.
+// Returns who got to the end in a lane, where the last `stranded` parties to board never did. Only
+// ask after closing time, or when no car is boarding.
 pub fn Station.takings(self, lane: Int, stranded: Int) -> Takings {
   turnstile = @turnstiles[lane]
   if stranded == 0 {
