@@ -2,7 +2,7 @@
 // next begins.
 import hint
 import ./belt { Cell }
-import ./lanes { Lanes, all_lanes, any_of, both, either, lanes, no_lanes, without }
+import ./lanes { Lanes, all_lanes, any_of, both, either, lanes, no_lanes, without, words }
 import ./plan { Mask, bit, each_bit }
 import ./spoilers { Spoilers }
 import ./wiring { Door, Eye, LongLine, Prop, Wiring, always, door_wires, prop_wires }
@@ -90,6 +90,13 @@ data DoorState { barred: Lanes, closing: Lanes, ajar: Lanes }
 
 // Returns the swings that it began.
 inline fn DoorState.begin_swings(edit self, called: Lanes, would_show_reset: Lanes) -> Lanes {
+  // An open door stays open while it's called, and a shut one stays shut if it would show a reset.
+  claim every k in 0..words { @barred[k] & called[k] == (old @barred)[k] & called[k] }
+  claim every k in 0..words { @closing[k] & called[k] == (old @closing)[k] & called[k] }
+  claim every k in 0..words {
+    @ajar[k] & would_show_reset[k] == (old @ajar)[k] & would_show_reset[k]
+  }
+
   shutting = lanes(k => ~@barred[k] & ~called[k])
   opening = lanes(k => called[k] & ~@ajar[k] & ~would_show_reset[k])
   @barred = either(@barred, shutting)
@@ -99,6 +106,9 @@ inline fn DoorState.begin_swings(edit self, called: Lanes, would_show_reset: Lan
 }
 
 inline fn DoorState.finish(edit self, due: Lanes) {
+  claim every k in 0..words { @barred[k] & ~(old @barred)[k] == 0 }
+  claim every k in 0..words { @closing[k] & ~(old @closing)[k] == 0 }
+
   @barred = without(@barred, without(due, @closing))
   @ajar = without(@ajar, both(due, @closing))
   @closing = without(@closing, due)
@@ -157,6 +167,13 @@ data PropState { unready: Lanes, playing: Lanes, out: Lanes, resetting: Lanes }
 
 // This is the only way for a reset to begin. Returns the lanes in which it began one.
 inline fn PropState.begin_resets(edit self, seen: Lanes) -> Lanes {
+  claim every k in 0..words { result[k] == (old @out)[k] & ~(old @playing)[k] & ~seen[k] }
+  claim every k in 0..words { @resetting[k] == (old @resetting)[k] | result[k] }
+
+  // No ghost that's seen starts to creep back, and no leap is cut short.
+  claim every k in 0..words { @resetting[k] & seen[k] == (old @resetting)[k] & seen[k] }
+  claim every k in 0..words { @out[k] & @playing[k] == (old @out)[k] & (old @playing)[k] }
+
   unseen = lanes(k => @out[k] & ~@playing[k] & ~seen[k])
   @out = without(@out, unseen)
   @resetting = either(@resetting, unseen)
@@ -164,6 +181,8 @@ inline fn PropState.begin_resets(edit self, seen: Lanes) -> Lanes {
 }
 
 inline fn PropState.finish(edit self, played: Lanes, reset: Lanes) {
+  claim every k in 0..words { @resetting[k] & ~(old @resetting)[k] == 0 }
+
   @playing = without(@playing, played)
   @resetting = without(@resetting, reset)
   @unready = without(@unready, reset)
