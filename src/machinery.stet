@@ -1,6 +1,5 @@
 // The doors and scenes, in every lane. Each tick's work ends with the timers that run out as the
 // next begins.
-import hint
 import ./belt { Cell }
 import ./lanes { Lanes, all_lanes, any_of, both, either, lanes, no_lanes, without, words }
 import ./plan { Mask, bit, each_bit }
@@ -128,7 +127,6 @@ simd fn work_doors(
   edit wires: [Lanes],
   taps: [Lanes],
 ) -> Lanes {
-  hint.no_inline()
   var ended = no_lanes
   for index, door in doors {
     var called = no_lanes
@@ -208,7 +206,6 @@ simd fn work_scenes(
 ) -> (Lanes, Mask) {
   require all_timers.size == props.size, props.size <= 64
 
-  hint.no_inline()
   var ended = no_lanes, spoiled: Mask = 0
   for index, prop in props {
     cued = taps[prop.cue]

@@ -3,7 +3,6 @@
 //
 // All that a tick needs to know is whether the next car leaves empty. So each lane's next party is
 // drawn in advance, and arrivals are only logged, to be dealt with some ticks' worth at a time.
-import hint
 import random
 import ./crowd { Crowd, Party, draw_party }
 import ./lanes { Lanes, add_lane, both, either, no_lanes, set_lane, without, words }
@@ -87,7 +86,6 @@ pub inline fn Station.pull_in(edit self, now: Int, cars: Lanes) -> Lanes {
 // Books a departure for each logged arrival, and draws that lane's next party. The loops have few
 // branches, since the processor can't predict which lanes had one.
 simd fn Station.catch_up(edit self) {
-  hint.no_inline()
   var pending = [Arrivals { lanes: 0, place: 0 }; most_logged_ticks * words], count = 0
   for tick, cars in @log[..@logged] {
     for k in 0..words {

@@ -1,6 +1,5 @@
 // A position at which cars have stood lately, in some lane. A stop takes a car off the belt for as
 // long as something is in its way, and turns it.
-import hint
 import ./belt { Tap, car_tap, party_tap }
 import ./lanes { Lanes, all_lanes, any_of, both, either, lanes, no_lanes, toggled, without }
 import ./stopwatch { Beat, Stopwatch }
@@ -57,7 +56,6 @@ pub simd fn work_stops(
   edit taps: [Lanes],
   beat: Beat,
 ) -> Lanes {
-  hint.no_inline()
   var turning = no_lanes
   for edit stop in stops {
     (arriving, waiting) = (taps[stop.party_tap], wires[stop.parties()])

@@ -3,7 +3,6 @@
 // Each tick marks the lanes in which a car is being held, from the tick that stops it to the one in
 // which it goes on. So a hold is a run of marks, one longer than itself. The marks are only logged,
 // and are added up a block of ticks at a time, which takes a few instructions for each tick.
-import hint
 import ./lanes {
   Census, Lanes, all_lanes, both, either, lanes, no_lanes, size_of, toggled, without,
 }
@@ -39,7 +38,6 @@ pub inline fn Stopwatch.mark(edit self, beat: Beat, stopped: Lanes, standing: La
 pub fn Stopwatch.is_running(self) -> Bool { not @log.is_empty() }
 
 fn Stopwatch.wind(edit self) {
-  hint.no_inline()
   @log = List.filled(block_ticks, no_lanes)
   @ages = List.filled(count_bits, no_lanes)
 }
