@@ -8,11 +8,11 @@ doors and ghosts together through many evenings.
     ./haunt run rides/manor.ride                  # 1,000 evenings: holds, spoiled scenes, riders per hour
     ./haunt run rides/leaky.ride -n 50 --seed 1   # the same house, with a window in the wrong place
     ./haunt show rides/leaky.ride --evening 1 --at 0:00:41.6   # the moment that its report names
+    ./haunt run rides/park.ride -n 3000           # a park-sized ride, with 20 scenes
     ./haunt map rides/leaky.ride                  # the plan, and what's seen from where
 
 `run` exits with 1 if a scene was spoiled or the ride jammed. Every command exits with 2 for bad
-input, and with 3 if its output was lost. On four cores, the manor's 1,000 four-hour evenings take
-about a second.
+input, and with 3 if its output was lost.
 
 ## How the ride behaves
 - **Scenes.** A ghost leaps when an occupied car reaches its cue. It stays out until no occupied car
@@ -48,16 +48,42 @@ and `//` starts a comment. A square is written `column,row`, from `0,0` at the t
 
 A ride can have up to 64 scenes and 64 doors, one for each bit of a mask, and a lap of up to an hour.
 
+## How it's fast
+There are two ways to run an evening, and they give the same figures.
+- **In a batch** ([src/batch.stet](src/batch.stet)), up to 512 evenings run side by side, with one
+  bit for each in every fact. The ride becomes a circuit of ANDs and ORs, which is worked once a
+  tick for all of them. `run` does this for more than about a hundred evenings of an ordinary ride.
+- **By itself** ([src/evening.stet](src/evening.stet)), an evening skips from one event to the next.
+  That's for `show`, for a few evenings, and for rides that are mostly idle or whose batch would
+  take more than about 32 MB. [src/estimate.stet](src/estimate.stet) chooses.
+
+| On four cores with AVX-512 | Evenings | Seconds | Peak MB |
+|-|-|-|-|
+| rides/manor.ride, 4 hours | 10,000 | 0.25 | 4 |
+| rides/leaky.ride, 4 hours | 10,000 | 0.35 | 4.5 |
+| rides/park.ride, 6 hours | 3,000 | 0.45 | 9.5 |
+
+With only AVX2, they take up to twice as long. A change to a rule has to be made in both ways, and
+in the tests' plain version.
+
 ## What's proved and what's tested
-These decisions are proved, for every input:
-- A reset begins for exactly the spent scenes that aren't among those seen, and in no other way.
+These decisions are proved for every input, both in a batch and in an evening by itself:
+- A reset begins for exactly the spent scenes that aren't among those seen, and no timer begins one.
+- An open door doesn't begin to close while a car calls it.
+
+In a batch, it's also proved that a shut door doesn't begin to open if it's told that this would
+show a reset.
+
+These are proved for an evening by itself. In a batch, and so in most uses of `run`, they're only
+tested:
 - Other cars aside, a car is stopped exactly when a scene at its hold isn't ready, its riders would
   leave a leap or see a reset, or a door that it needs isn't fully open.
 - A car that sets off stays a full gap behind the car ahead, even if that one stops for good.
-- An open door doesn't begin to close while a car calls it.
 - A view's masks show a scene exactly when it's in the clear, or all doors on a line to it are ajar.
 
-That they're given the right facts is only tested, and so is all else: the geometry, the placing of
-holds, turning, the scheduling and the report. On hundreds of random, badly designed rides, an audit
-checks every tick against rules 1 to 6 in [NOTES.md](NOTES.md) with geometry of its own, and each
-evening's figures have to equal those of a plain tick-by-tick version.
+That these decisions are given the right facts is only tested, and so is all else: the geometry, the
+placing of holds, turning, the scheduling, the circuit and the report. On hundreds of random, badly
+designed rides, an audit checks every tick of an evening by itself against rules 1 to 6 in
+[NOTES.md](NOTES.md) with geometry of its own, and its figures have to equal those of a plain
+tick-by-tick version. A batch isn't audited, but its figures have to equal those of its evenings run
+one at a time, on the same rides, on rides with extreme settings and on the samples.

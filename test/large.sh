@@ -22,8 +22,16 @@ large_ride() {
 large_ride > large.ride
 "$PROGRAM" map large.ride > out
 grep -q 'takes 3588.9 s' out
-"$PROGRAM" run large.ride -n 8 > out
 
 # Every party met every one of the 64 ghosts, and none was spoiled.
-parties=$(sed -n 's/.* riders in \(.*\) parties/\1/p' out)
-[ "$(grep -cE "^S[0-9]+ +$parties +0 " out)" = 64 ]
+expect_clean() {
+  "$PROGRAM" run "$@" > out
+  parties=$(sed -n 's/.* riders in \(.*\) parties/\1/p' out)
+  [ "$(grep -cE "^S[0-9]+ +$parties +0 " out)" = 64 ]
+}
+
+expect_clean large.ride -n 8
+
+# This many are run in batches.
+sed 's/^hours 24/hours 2/' large.ride > shorter.ride
+expect_clean shorter.ride -n 2000
