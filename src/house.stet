@@ -77,6 +77,9 @@ pub type Doors {
   pub readonly open: Mask = 0,
   pub readonly closing: Mask = 0,
 }
+  // No door is in two states at once.
+  claim @opening & (@open | @closing) == 0
+  claim @open & @closing == 0
 
 pub fn Doors.new(open: Mask) -> Doors { Doors { open } }
 
