@@ -21,6 +21,8 @@
 ## Other rules
 - Time moves in tenths of a second. A car starts and stops at once. The lap is cut into equal steps,
   so the speed may be a little below the stated one, and the gap is rounded up to a whole step.
+- Places are whole millimetres, rounded toward the start of their path. A car turns the shorter way,
+  and clockwise in a tie. One that's on the very point that it should look at aims north.
 - A ghost is seen if a line from the car's middle to the middle of any of its squares is within the
   field of view, and touches no wall or shut door, even at a corner. Distance doesn't matter, cars
   and ghosts hide nothing, and a swinging door hides nothing.

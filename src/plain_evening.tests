@@ -1,10 +1,10 @@
 // The plain version of an evening. It visits every car, door and scene in every tick, and uses no
-// chart, masks, runs or wheel. It shares only the parsed ride, the track and the crowd.
+// chart, masks, runs or wheel. It shares only the parsed ride and the crowd.
 import ./crowd { Crowd, Party }
 import ./plain_sight { PlainSight }
+import ./plain_track { PlainTrack }
 import ./ride { Ride }
 import ./tally { Holds, Jam, Tally, When }
-import ./track { Track }
 
 type Phase = ready | booked | playing | spent | resetting
 type Swing = shut | opening | open | closing
@@ -24,7 +24,7 @@ data Car {
 
 data Model {
   ride: Ride,
-  track: Track,
+  track: PlainTrack,
   sight: PlainSight,
   calls: List<List<Int>>,
   crowd: Crowd,
@@ -61,9 +61,9 @@ pub fn outcome(ride: Ride, seed: Int, number: Int) -> Tally {
 }
 
 fn start(ride: Ride, seed: Int, number: Int) -> Model {
-  track = Track.lay(ride)
-  size = track.spots.size
-  sight = PlainSight.new(ride, track.spots.map(spot => spot.point))
+  track = PlainTrack.new(ride)
+  size = track.points.size
+  sight = PlainSight.new(ride, track.points)
   cars = List.filled_by(ride.cars, index => Car { position: size - 1 - index * track.gap })
   calls = List.filled_by(size, at => {
     var doors = List<Int>()
@@ -81,14 +81,12 @@ fn start(ride: Ride, seed: Int, number: Int) -> Model {
   for scene, details in ride.scenes {
     cue = track.nearest(details.cue)
     var hold = cue, beyond = cue
-    while sight.sees(hold, track.spots[hold].heading, scene, door => calls[hold].has(door)) {
-      hold -= 1
-    }
+    while sight.sees(hold, track.headings[hold], scene, door => calls[hold].has(door)) { hold -= 1 }
 
     while beyond < size
         and sight.sees(
           beyond,
-          track.spots[beyond].heading,
+          track.headings[beyond],
           scene,
           door => sight.doors_at(beyond).has(door),
         ) {
@@ -146,7 +144,7 @@ fn Model.tick(edit self) {
 
 // `turned` is in ticks, and is negative for a turn against the clock.
 fn Model.heading(self, position: Int, turned: Int) -> Int {
-  @track.spots[position].heading + turned * @ride.turn_per_tick
+  @track.headings[position] + turned * @ride.turn_per_tick
 }
 
 fn Model.in_view(self, position: Int, scene: Int, turned: Int = 0) -> Bool {
@@ -196,7 +194,7 @@ fn Model.could_see(self, position: Int, turned: Int) -> List<Int> {
 
 fn Model.cause(self, index: Int) -> Cause? {
   car = @cars[index]
-  size = @track.spots.size
+  size = @track.points.size
   next = (car.position + 1) % size
   ahead = @cars[(index - 1).floor_mod(@cars.size)]
   if (ahead.position - next).floor_mod(size) < @track.gap { return :queue }
@@ -239,7 +237,7 @@ fn Model.advance(edit self, index: Int) {
 
   car.position += 1
   @last_move = @now + 1
-  if car.position == @track.spots.size {
+  if car.position == @track.points.size {
     @tally.riders += car.riders
     if car.riders > 0 { @tally.parties += 1 }
     party = if @now < @ride.open_ticks {

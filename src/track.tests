@@ -1,3 +1,6 @@
+import random
+import ./plain_track { PlainTrack }
+
 // The room is 9 by 7, with a pillar at 4,3.
 fn lay(lines: Str, cars: Int = 2, speed: Str = "1") -> Track {
   room = "{".........\n".repeat(3)}....#....\n{".........\n".repeat(3)}"
@@ -74,4 +77,59 @@ test "cars that never catch up with their directions are refused" {
     message: "the cars turn too slowly to face the same way on every lap",
     ..,
   }
+}
+
+test "each way of looking means what it says" {
+  // At position 100, the car is at 7,5 and has been going south.
+  (look, degrees) = each(
+    ("ahead", 180),
+    ("back", 0),
+    ("left", 90),
+    ("right", 270),
+    ("north", 0),
+    ("east", 90),
+    ("south", 180),
+    ("west", 270),
+    ("123", 123),
+    ("360", 0),
+  )
+  expect lay("path 7,1\npath 7,6 look {look}\npath 1,6\npath 1,1").spots[100].heading
+    == 10 * degrees
+}
+
+// A loop with a corner in each quarter of an empty room, run either way round. Some are refused.
+fn random_loop(seed: Int) -> Ride {
+  var rng = random.new(seed), corners = List<Text>()
+  for (east, south) in [(0, 0), (10, 0), (10, 10), (0, 10)] {
+    corners.push("{east + rng.below(10)},{south + rng.below(10)}")
+  }
+
+  corners.rotate_left(rng.below(4))
+  if rng.below(2) == 0 { corners.reverse() }
+  var text = "plan\n{"....................\n".repeat(20)}end\nstation {corners[3]}\n"
+  for corner in corners {
+    square = "{rng.below(20)},{rng.below(20)}"
+    looks = ["ahead", "left", "back", "west", "{rng.below(361)}", "at {square}", "at {corners[0]}"]
+    text.add("path {corner} look {looks[rng.below(looks.size)]}\n")
+  }
+
+  text.add("speed {rng.below(4)}.{rng.between(10, 99)}\ngap {rng.below(4)}.{rng.between(1, 999)}\n")
+  Ride.parse("{text}turn {rng.between(10, 400)}\ncars 1\nseats 1\nboard 1")
+}
+
+test "a track comes out exactly as in the plain version" {
+  var compared = 0
+  for seed in 0..500 {
+    ride = random_loop(seed)
+    track = Track.lay(ride) catch _ { continue }
+    plain = PlainTrack.new(ride)
+    expect track.spots.map(spot => spot.point) == plain.points
+    expect track.spots.map(spot => spot.heading) == plain.headings
+    expect (track.length_mm, track.gap) == (plain.length_mm, plain.gap)
+    square = plain.points[seed % plain.points.size].square()
+    expect track.nearest(square) == plain.nearest(square)
+    compared += 1
+  }
+
+  expect compared >= 400
 }
