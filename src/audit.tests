@@ -2,23 +2,42 @@
 // nothing of holds, calls or bookings, and works out the track and what riders see by plain
 // geometry.
 import ./chart { Chart }
-import ./evening { Evening, Snapshot }
-import ./house { Doors, Scenes }
+import ./evening { Evening }
 import ./plain_sight { PlainSight }
 import ./plain_track { PlainTrack }
 import ./ride { Ride }
 
-data Frame { cars: List<Snapshot>, scenes: Scenes, doors: Doors }
+pub data Car { position: Int, heading: Int, has_riders: Bool }
 
-fn frame_of(evening: Evening) -> Frame {
-  Frame { cars: evening.snapshots(), scenes: evening.scenes, doors: evening.doors }
+// How things stand once a tick's work is done. Each car follows the one before it.
+pub data Frame {
+  cars: List<Car>,
+  playing: u64 = 0,
+  out: u64 = 0,
+  resetting: u64 = 0,
+  open: u64 = 0,
+  ajar: u64 = 0,
+}
+
+pub fn frame_of(evening: Evening) -> Frame {
+  (scenes, doors) = (evening.scenes, evening.doors)
+  Frame {
+    cars: evening.snapshots().map(car => {
+      Car { position: car.position, heading: car.heading, has_riders: car.riders > 0 }
+    }),
+    playing: scenes.playing,
+    out: scenes.playing | scenes.spent,
+    resetting: scenes.resetting,
+    open: doors.open,
+    ajar: doors.opening | doors.open | doors.closing,
+  }
 }
 
 fn has(mask: u64, index: Int) -> Bool { (mask >> index) & 1 == 1 }
 
 // `watched` has, for each car and scene, how many ticks of the leap the car's party has seen in a
 // row, up to the whole play. `reset_for` has how long each scene has been resetting.
-type Audit {
+pub type Audit {
   ride: read Ride,
   track: PlainTrack,
   cues: List<Int>,
@@ -27,7 +46,7 @@ type Audit {
   reset_for: List<Int>,
 }
 
-fn Audit.new(ride: Ride) -> Audit {
+pub fn Audit.new(ride: Ride) -> Audit {
   track = PlainTrack.new(ride)
   Audit {
     ride,
@@ -45,11 +64,16 @@ pub fn check_evening(chart: Chart, seed: Int) {
   while not evening.is_over() and not evening.is_jammed() {
     evening.run_until(evening.now + 1)
     after = frame_of(evening)
-    audit.check_cars(before, after)
-    audit.check_resets(before, after)
-    audit.check_scenes(before, after)
+    audit.check(before, after)
     before = after
   }
+}
+
+// Call this for each of an evening's ticks in turn.
+pub fn Audit.check(edit self, before: Frame, after: Frame) {
+  @check_cars(before, after)
+  @check_resets(before, after)
+  @check_scenes(before, after)
 }
 
 fn Audit.check_cars(self, before: Frame, after: Frame) {
@@ -67,50 +91,47 @@ fn Audit.check_cars(self, before: Frame, after: Frame) {
     space = (ahead.position - car.position - 1).floor_mod(size) + 1
     laps += space
     expect space * @track.length_mm >= @ride.gap_mm * size
-    expect @sight.doors_at(car.position).all(door => has(after.doors.open, door))
+    expect @sight.doors_at(car.position).all(door => has(after.open, door))
   }
 
-  expect laps == size
+  expect laps == size and after.cars.size == @ride.cars
 }
 
 // A ghost that has leapt gets back only by a whole reset, which may end in the tick of its next
 // cue.
 fn Audit.check_resets(edit self, before: Frame, after: Frame) {
   for scene, details in @ride.scenes {
-    if has(before.scenes.playing | before.scenes.spent, scene) {
-      expect has(after.scenes.playing | after.scenes.spent | after.scenes.resetting, scene)
-    }
+    if has(before.out, scene) { expect has(after.out | after.resetting, scene) }
 
-    if has(after.scenes.resetting, scene) {
+    if has(after.resetting, scene) {
       @reset_for[scene] += 1
-    } else if has(before.scenes.resetting, scene) {
+    } else if has(before.resetting, scene) {
       expect replace(edit @reset_for[scene], 0) == details.reset_ticks
     }
   }
 }
 
 fn Audit.check_scenes(edit self, before: Frame, after: Frame) {
-  ajar = after.doors.opening | after.doors.open | after.doors.closing
   for index, car in after.cars {
     was = before.cars[index]
     for scene, details in @ride.scenes {
       edit watched = @watched[index][scene]
       if car.position == 0 and was.position != 0 {
-        expect was.riders == 0 or watched == details.play_ticks
+        expect not was.has_riders or watched == details.play_ticks
         watched = 0
       }
 
-      sees =
-        car.riders > 0 and @sight.sees(car.position, car.heading, scene, door => has(ajar, door))
-      expect not (sees and has(after.scenes.resetting, scene))
+      sees = car.has_riders
+        and @sight.sees(car.position, car.heading, scene, door => has(after.ajar, door))
+      expect not (sees and has(after.resetting, scene))
       if watched < details.play_ticks {
-        watched = if sees and has(after.scenes.playing, scene) { watched + 1 } else { 0 }
+        watched = if sees and has(after.playing, scene) { watched + 1 } else { 0 }
       }
 
       // Riders reach a cue only with the ghost hidden, and it leaps for them there and then.
-      if car.riders > 0 and car.position != was.position and car.position == @cues[scene] {
-        expect not has(before.scenes.playing | before.scenes.spent, scene)
-        expect has(after.scenes.playing, scene)
+      if car.has_riders and car.position != was.position and car.position == @cues[scene] {
+        expect not has(before.out, scene)
+        expect has(after.playing, scene)
       }
     }
   }

@@ -11,7 +11,7 @@ import ./machinery { Machinery }
 import ./plan { Mask }
 import ./station { Station }
 import ./stop { Stop, work_stops }
-import ./stopwatch { block_ticks }
+import ./stopwatch { Beat, block_ticks }
 import ./tally { Tally }
 import ./wiring { Tripwire, Wire, Wiring }
 
@@ -120,15 +120,8 @@ fn Batch.lay_tripwires(edit self) {
 pub fn Batch.run_for(edit self, ticks: Int) {
   start = @now
   while @now - start < ticks and not @is_over {
-    for _ in 0..@belt.slack / block_ticks {
-      @run_block()
-      for edit stop in @stops { stop.add_block(edit @tally) }
-    }
-
-    @belt.wind_back()
-    @drop_idle_stops()
-    unfinished = if @now < @wiring.chart.ride.open_ticks { all_lanes } else { @occupied() }
-    @is_over = both(unfinished, @stirring()) == no_lanes
+    @run_block()
+    @end_block()
   }
 }
 
@@ -151,18 +144,30 @@ fn Batch.drop_idle_stops(edit self) {
 }
 
 simd fn Batch.run_block(edit self) {
-  for beat in 0..block_ticks {
-    @leave_station()
-    if @is_tripped() { @add_tripped_stops() }
-    edit taps = @belt.taps()
-    turning = work_stops(edit @stops, edit @wires, edit taps, beat)
-    arriving = taps[car_tap(@lap - 1)]
-    taps[car_tap(-1)] = arriving
-    taps[party_tap(@lap, -1)] = @station.pull_in(@now, arriving)
-    @stirred = either(turning, @machinery.work(edit @wires, taps, @now))
-    @belt.advance()
-    @now += 1
-  }
+  for beat in 0..block_ticks { @run_tick(beat) }
+}
+
+inline fn Batch.run_tick(edit self, beat: Beat) {
+  @leave_station()
+  if @is_tripped() { @add_tripped_stops() }
+  edit taps = @belt.taps()
+  turning = work_stops(edit @stops, edit @wires, edit taps, beat)
+  arriving = taps[car_tap(@lap - 1)]
+  taps[car_tap(-1)] = arriving
+  taps[party_tap(@lap, -1)] = @station.pull_in(@now, arriving)
+  @stirred = either(turning, @machinery.work(edit @wires, taps, @now))
+  @belt.advance()
+  @now += 1
+}
+
+// Adds up the block's holds, and tidies up if the belt has run out of slack.
+fn Batch.end_block(edit self) {
+  for edit stop in @stops { stop.add_block(edit @tally) }
+  if @now % @belt.slack != 0 { return }
+  @belt.wind_back()
+  @drop_idle_stops()
+  unfinished = if @now < @wiring.chart.ride.open_ticks { all_lanes } else { @occupied() }
+  @is_over = both(unfinished, @stirring()) == no_lanes
 }
 
 inline fn Batch.leave_station(edit self) {

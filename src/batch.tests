@@ -1,5 +1,7 @@
+import ./audit { Audit, Car, Frame, frame_of }
 import ./chart { Chart }
 import ./plain_evening
+import ./plan { bit }
 import ./ride { Ride }
 import ./samples { bride, extreme_chart, random_chart, two_room_chart }
 
@@ -67,6 +69,7 @@ test "a party that has turned back doesn't watch a leap that's for the one behin
   scene = bride.replace("play 2 reset 5", "play 6 reset 0.5")
   chart = two_room_chart("{scene}\ncars {each(11, 12)}\nboard 2\nslow 30% 10 to 40\nhours 0.2")
   expect checked_outcome(chart, 1, 1, 10).queues.count > 0
+  check_ticks(chart, 1, 10)
 }
 
 test "a hold is counted even if it ends as the batch does" {
@@ -78,5 +81,120 @@ test "a hold is counted even if it ends as the batch does" {
     var ride = copy chart.ride
     ride.scenes[0].play_ticks = ticks
     expect checked_outcome(Chart.of(ride), 1, 1, 1).scenes[0].lingers.count == 1
+  }
+}
+
+// A lane's cars, from the end of the lap to the station.
+fn Batch.cars_in(self, lane: Int) -> List<Car> {
+  (chart, taps) = (@wiring.chart, @belt.taps())
+  var cars = List<Car>()
+  for position in 1..@lap {
+    if not has_lane(taps[car_tap(position)], lane) { continue }
+    has_riders = has_lane(taps[party_tap(@lap, position)], lane)
+    cars.push(Car { position, heading: chart.track.spots[position].heading, has_riders })
+  }
+
+  if has_lane(@station.cars, lane) {
+    has_riders = has_lane(@station.parties, lane)
+    cars.push(Car { position: 0, heading: chart.track.spots[0].heading, has_riders })
+  }
+
+  for stop in @stops {
+    if not has_lane(@wires[stop.cars], lane) { continue }
+    position = stop.position
+    headings =
+      [chart.track.spots[position].heading] + chart.turns[position].map(turn => turn.heading)
+    turned = stop.turned.find_last_where(level => has_lane(level, lane)) else 0
+    has_riders = has_lane(@wires[stop.parties()], lane)
+    cars.push(Car { position, heading: headings[turned], has_riders })
+  }
+
+  cars.sorted_by(car => -car.position)
+}
+
+// A lane's doors and scenes between ticks, when the timers that are due in the next have run out.
+fn Batch.house_in(self, lane: Int) -> Frame {
+  var house = Frame { cars: [] }
+  for door in @wiring.doors {
+    if not has_lane(@wires[door.barred()], lane) { house.open |= bit(door.number) }
+    if has_lane(@wires[door.line()], lane) { house.ajar |= bit(door.number) }
+  }
+
+  for scene, prop in @wiring.props {
+    if has_lane(@wires[prop.playing()], lane) { house.playing |= bit(scene) }
+    if has_lane(@wires[prop.out()], lane) { house.out |= bit(scene) }
+    if has_lane(@wires[prop.resetting()], lane) { house.resetting |= bit(scene) }
+  }
+
+  house
+}
+
+// Runs a tick, and returns how a lane stood before the next tick's timers ran out. So a ghost that
+// has come out was playing, and one that has gone in was resetting, if only for that tick.
+fn Batch.next_frame(edit self, lane: Int, last: Frame) -> Frame {
+  before = @house_in(lane)
+  @run_tick(@now % block_ticks)
+  if @now % block_ticks == 0 { @end_block() }
+  after = @house_in(lane)
+
+  // A batch's cars have no names. The first is the one that's least far on from where it was.
+  var cars = @cars_in(lane)
+  first = cars.find_min_by(car => (car.position - last.cars[0].position).floor_mod(@lap))
+  cars.rotate_left(first else panic("a lane has cars"))
+  Frame {
+    cars,
+    playing: before.playing | after.playing | (after.out & ~before.out),
+    out: after.out,
+    resetting: before.resetting | after.resetting | (before.out & ~after.out),
+    open: before.open & after.open,
+    ajar: before.ajar | after.ajar,
+  }
+}
+
+// Audits a batch's last lane, and compares each of its ticks with that evening's, run by itself.
+// The other lanes matter, since they all share the stops.
+fn check_ticks(chart: Chart, seed: Int, evenings: Size) {
+  wiring = Wiring.of(chart)
+  var batch = Batch.new(wiring, seed, 1, evenings)
+  var alone = evening.Evening.new(chart, seed, evenings)
+  var inspector = Audit.new(chart.ride), before = frame_of(alone)
+  while not batch.is_over {
+    after = batch.next_frame(evenings - 1, before)
+    inspector.check(before, after)
+    alone.run_until(batch.now)
+    if alone.now == batch.now { expect after == frame_of(alone) }
+    before = after
+  }
+}
+
+test "the rules hold in every tick of a batch" (seed: u32, count: u8) {
+  check_ticks(random_chart(seed), seed, 2 * Int(count) + 1)
+}
+
+test "the rules hold in every tick of a batch, with extreme settings" (seed: u32, count: u8) {
+  set_time_limit(120s)
+  check_ticks(extreme_chart(seed), seed, count % 10 + 1)
+}
+
+test "batches pass the audit on every kind of trouble" {
+  set_time_limit(120s)
+  first = each(0..7) * 100
+  for seed in first..first + 100 { check_ticks(random_chart(seed), seed, 1 + seed % 4) }
+}
+
+test "batches pass the audit on many rides with extreme settings" {
+  set_time_limit(120s)
+  first = each(0..4) * 50
+  for seed in first..first + 50 { check_ticks(extreme_chart(seed), seed, 1 + seed % 3) }
+}
+
+test "a full batch passes the audit on the sample rides" {
+  set_time_limit(120s)
+  for (_, bytes) in rides {
+    check_ticks(
+      Chart.of(Ride { ..Ride.parse(bytes.utf8_lossy()), open_ticks: 6000 }),
+      1,
+      lane_count,
+    )
   }
 }

@@ -24,7 +24,7 @@ pub type Stop {
 
   // The cars that have turned away by at least 0, 1, 2... ticks' worth, up to one more than can be.
   // It's empty if cars can't turn here.
-  turned: List<Lanes>,
+  pub readonly turned: List<Lanes>,
 }
 
 pub fn Stop.new(wiring: Wiring, position: Int, cars: Wire, ahead: Wire) -> Stop {
