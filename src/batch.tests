@@ -89,8 +89,8 @@ fn Batch.cars_in(self, lane: Int) -> List<Car> {
   (chart, taps) = (@wiring.chart, @belt.taps())
   var cars = List<Car>()
   for position in 1..@lap {
-    if not has_lane(taps[car_tap(position)], lane) { continue }
-    has_riders = has_lane(taps[party_tap(@lap, position)], lane)
+    if not has_lane(taps[car_tap(position - 1)], lane) { continue }
+    has_riders = has_lane(taps[party_tap(@lap, position - 1)], lane)
     cars.push(Car { position, heading: chart.track.spots[position].heading, has_riders })
   }
 
@@ -99,13 +99,13 @@ fn Batch.cars_in(self, lane: Int) -> List<Car> {
     cars.push(Car { position: 0, heading: chart.track.spots[0].heading, has_riders })
   }
 
-  for stop in @stops {
-    if not has_lane(@wires[stop.cars], lane) { continue }
+  for stop in @stops.list {
+    if not has_lane(@stops.standing[stop.position], lane) { continue }
     position = stop.position
     headings =
       [chart.track.spots[position].heading] + chart.turns[position].map(turn => turn.heading)
     turned = stop.turned.find_last_where(level => has_lane(level, lane)) else 0
-    has_riders = has_lane(@wires[stop.parties()], lane)
+    has_riders = has_lane(stop.parties, lane)
     cars.push(Car { position, heading: headings[turned], has_riders })
   }
 

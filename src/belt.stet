@@ -52,7 +52,7 @@ pub fn Belt.new(lap: Size) -> Belt {
 
 pub inline fn Belt.taps(self) -> edit [Lanes] { @slots[@start..] }
 
-// Ends a tick.
+// Begins a tick.
 pub inline fn Belt.advance(edit self) { @start -= 1 }
 
 pub fn Belt.wind_back(edit self) {

@@ -32,7 +32,7 @@ fn batch_bytes(wiring: Wiring) -> Int {
     + wiring.doors.size * ride.door_ticks
     + ride.boarding.usual.most
     + ride.boarding.slow_extra.most
-  (2 * chart.posts.size + wiring.wires + timers + 64 * likely_stops(chart)) * lane_count / 8
+  (3 * chart.posts.size + wiring.wires + timers + 64 * likely_stops(chart)) * lane_count / 8
 }
 
 // An evening by itself only takes time where a car has something to decide.

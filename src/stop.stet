@@ -4,7 +4,7 @@ import ./belt { Tap, car_tap, party_tap }
 import ./lanes { Lanes, all_lanes, any_of, both, either, lanes, no_lanes, toggled, without }
 import ./stopwatch { Beat, Stopwatch }
 import ./tally { Tally }
-import ./wiring { Bar, Duties, Eyesore, Notch, Watch, Wire, Wiring }
+import ./wiring { Bar, Duties, Eyesore, Notch, Watch, Wiring }
 
 data Gate { bar: Bar, stopwatch: Stopwatch }
 
@@ -12,8 +12,7 @@ pub type Stop {
   pub readonly position: Int,
   car_tap: Tap,
   party_tap: Tap,
-  pub readonly cars: Wire,  // The cars that stand here. The next wire has those with riders.
-  ahead: Wire,              // Those a gap further on. A moving car is never in another's way.
+  pub readonly parties: Lanes = no_lanes,  // The cars that stand here with riders.
   queue: Stopwatch,
   is_plain: Bool,  // Nothing but the car ahead matters here.
   was_used: Bool = true,
@@ -27,7 +26,7 @@ pub type Stop {
   pub readonly turned: List<Lanes>,
 }
 
-pub fn Stop.new(wiring: Wiring, position: Int, cars: Wire, ahead: Wire) -> Stop {
+pub fn Stop.new(wiring: Wiring, position: Int) -> Stop {
   Duties { watches, bars, levels, eyesores, notches } = wiring.duties(position)
   var turned = List.filled(if levels == 0 { 0 } else { levels + 2 }, no_lanes)
   if levels > 0 { turned[0] = all_lanes }
@@ -35,8 +34,6 @@ pub fn Stop.new(wiring: Wiring, position: Int, cars: Wire, ahead: Wire) -> Stop 
     position,
     car_tap: car_tap(position),
     party_tap: party_tap(wiring.chart.posts.size, position),
-    cars,
-    ahead,
     queue: Stopwatch.new(),
     is_plain: bars.is_empty() and levels == 0,
     watches,
@@ -47,44 +44,42 @@ pub fn Stop.new(wiring: Wiring, position: Int, cars: Wire, ahead: Wire) -> Stop 
   }
 }
 
-pub inline fn Stop.parties(self) -> Int { Int(@cars) + 1 }
-
-// Works each stop for one tick. Returns the lanes in which a car turned.
-pub simd fn work_stops(
-  edit stops: [Stop],
+// Works it for one tick. `standing` has the cars that stand here, and `ahead` those that stand a
+// gap further on, since a moving car is never in another's way. Returns the lanes in which a car
+// turned.
+pub inline fn Stop.work(
+  edit self,
+  edit standing: Lanes,
+  ahead: Lanes,
   edit wires: [Lanes],
   edit taps: [Lanes],
   beat: Beat,
 ) -> Lanes {
-  var turning = no_lanes
-  for edit stop in stops {
-    (arriving, waiting) = (taps[stop.party_tap], wires[stop.parties()])
-    cars = either(taps[stop.car_tap], wires[stop.cars])
-    parties = either(arriving, waiting)
-    var staying = both(cars, wires[stop.ahead])
-    stop.queue.mark(beat, both(arriving, staying), waiting)
-    if not stop.is_plain {
-      may_turn = without(parties, stop.watching(edit wires))
-      for edit gate in stop.gates {
-        liable = if gate.bar.stops_empty_cars { cars } else { parties }
-        barred = both(liable, both(wires[gate.bar.wire], wires[gate.bar.also]))
-        gate.stopwatch.mark(beat, both(arriving, without(barred, staying)), waiting)
-        staying = either(staying, barred)
-      }
-
-      if not stop.turned.is_empty() {
-        may_turn_away = both(may_turn, staying)
-        staying = either(staying, stop.turned[1])
-        turning = either(turning, stop.turn(edit wires, may_turn_away))
-      }
+  (arriving, waiting) = (taps[@party_tap], @parties)
+  cars = either(taps[@car_tap], standing)
+  parties = either(arriving, waiting)
+  var staying = both(cars, ahead), turning = no_lanes
+  @queue.mark(beat, both(arriving, staying), waiting)
+  if not @is_plain {
+    may_turn = without(parties, @watching(edit wires))
+    for edit gate in @gates {
+      liable = if gate.bar.stops_empty_cars { cars } else { parties }
+      barred = both(liable, both(wires[gate.bar.wire], wires[gate.bar.also]))
+      gate.stopwatch.mark(beat, both(arriving, without(barred, staying)), waiting)
+      staying = either(staying, barred)
     }
 
-    wires[stop.cars] = staying
-    wires[stop.parties()] = both(parties, staying)
-    taps[stop.car_tap] = without(cars, staying)
-    taps[stop.party_tap] = without(parties, staying)
+    if not @turned.is_empty() {
+      may_turn_away = both(may_turn, staying)
+      staying = either(staying, @turned[1])
+      turning = @turn(edit wires, may_turn_away)
+    }
   }
 
+  standing = staying
+  @parties = both(parties, staying)
+  taps[@car_tap] = without(cars, staying)
+  taps[@party_tap] = without(parties, staying)
   turning
 }
 
@@ -156,7 +151,5 @@ pub fn Stop.forget_unfinished(self, edit tally: Tally) {
   }
 }
 
-// Says whether it has a car, or has had a party since it was last asked.
-pub fn Stop.is_wanted(edit self, wires: [Lanes]) -> Bool {
-  replace(edit @was_used, false) or wires[@cars] != no_lanes
-}
+// Says whether it has held a party since it was last asked.
+pub fn Stop.was_used_lately(edit self) -> Bool { replace(edit @was_used, false) }
