@@ -20,7 +20,7 @@ pub type Batch {
   lap: Int,
   now: Int = 0,
   is_over: Bool = false,
-  wires: List<Lanes>,
+  cells: List<Lanes>,
   belt: Belt,
   station: Station,
   machinery: Machinery,
@@ -36,25 +36,24 @@ pub fn Batch.new(wiring: Wiring, seed: Int, first_evening: Int, evenings: Size) 
   chart = wiring.chart
   (lap, gap, in_use) = (chart.posts.size, chart.track.gap, first_lanes(evenings))
   line = List.filled_by(chart.ride.cars, index => lap - 1 - index * gap)
-  var wires = List.filled(wiring.wires, no_lanes), open: Mask = 0
+  var cells = List.filled(wiring.cells, no_lanes), open: Mask = 0
   for position in line { open |= chart.posts[position].needs }
   for door in wiring.doors {
     for cell in door.calls.flat_map(span => span.cells(gap)) {
-      if line.any(at => cell.enter < car_tap(at) <= cell.leave) { wires[cell.wire] = in_use }
+      if line.any(at => cell.enter < car_tap(at) <= cell.leave) { cells[cell.number] = in_use }
     }
   }
 
-  machinery = Machinery.new(wiring, edit wires, open, in_use)
   Batch {
     wiring,
     seed,
     first_evening,
     evenings,
     lap,
-    wires,
+    cells,
     belt: Belt.new(lap),
     station: Station.new(chart.ride, seed, first_evening, evenings),
-    machinery,
+    machinery: Machinery.new(wiring, open, in_use),
     stops: Stops.new(wiring, line, in_use),
     tally: Tally.new(chart.ride.scenes.size),
   }
@@ -81,11 +80,11 @@ inline fn Batch.run_tick(edit self, beat: Beat) {
   edit taps = @belt.taps()
   boarding = @station.cars
   (taps[car_tap(0)], taps[party_tap(@lap, 0)]) = @station.release()
-  turning = @stops.work(edit @wires, edit taps, boarding, beat)
+  turning = @stops.work(@machinery.wires, edit @cells, edit taps, boarding, beat)
   arriving = taps[car_tap(@lap - 1)]
   taps[car_tap(-1)] = arriving
   taps[party_tap(@lap, -1)] = @station.pull_in(@now, arriving)
-  @stirred = either(turning, @machinery.work(edit @wires, taps, @now))
+  @stirred = either(turning, @machinery.work(edit @cells, taps, @now))
   @now += 1
 }
 

@@ -4,6 +4,7 @@ import ./plain_evening
 import ./plan { bit }
 import ./ride { Ride }
 import ./samples { bride, extreme_chart, random_chart, two_room_chart }
+import ./wire
 
 // Returns the figures, once it has checked them against those of the evenings run one at a time.
 fn checked_outcome(chart: Chart, seed: Int, first: Int, evenings: Size) -> Tally {
@@ -115,15 +116,16 @@ fn Batch.cars_in(self, lane: Int) -> List<Car> {
 // A lane's doors and scenes between ticks, when the timers that are due in the next have run out.
 fn Batch.house_in(self, lane: Int) -> Frame {
   var house = Frame { cars: [] }
-  for door in @wiring.doors {
-    if not has_lane(@wires[door.barred()], lane) { house.open |= bit(door.number) }
-    if has_lane(@wires[door.line()], lane) { house.ajar |= bit(door.number) }
+  wires = @machinery.wires[..]
+  for door in 0..@wiring.chart.ride.plan.doors.size {
+    if not has_lane(wires[wire.barred(door)], lane) { house.open |= bit(door) }
+    if has_lane(wires[wire.ajar(door)], lane) { house.ajar |= bit(door) }
   }
 
-  for scene, prop in @wiring.props {
-    if has_lane(@wires[prop.playing()], lane) { house.playing |= bit(scene) }
-    if has_lane(@wires[prop.out()], lane) { house.out |= bit(scene) }
-    if has_lane(@wires[prop.resetting()], lane) { house.resetting |= bit(scene) }
+  for scene in 0..@wiring.props.size {
+    if has_lane(wires[wire.playing(scene)], lane) { house.playing |= bit(scene) }
+    if has_lane(wires[wire.out(scene)], lane) { house.out |= bit(scene) }
+    if has_lane(wires[wire.resetting(scene)], lane) { house.resetting |= bit(scene) }
   }
 
   house

@@ -12,29 +12,33 @@ pub fn car_tap(position: Int) -> Tap { u32(1 + position) }
 pub fn party_tap(lap: Int, position: Int) -> Tap { u32(lap + 2 + position) }
 
 // A stretch of track that's too short for two cars, so one bit can say whether it has one.
-pub data Cell { wire: u32, enter: Tap, leave: Tap }
+pub data Cell { number: u32, enter: Tap, leave: Tap }
 
-// Cells that follow one another, and whose wires do. Each but the last is a gap long.
-pub data Span { first_wire: u32, enter: Tap, leave: Tap }
+// Cells that follow one another, and whose numbers do. Each but the last is a gap long.
+pub data Span { first_cell: u32, enter: Tap, leave: Tap }
 
 pub fn Span.cells(self, gap: Int) -> List<Cell> {
   List.filled_by(max(Int(@leave - @enter).ceil_div(gap), 1), index => {
     enter = @enter + index * gap
-    Cell { wire: u32(@first_wire + index), enter: u32(enter), leave: u32(min(enter + gap, @leave)) }
+    Cell {
+      number: u32(@first_cell + index),
+      enter: u32(enter),
+      leave: u32(min(enter + gap, @leave)),
+    }
   })
 }
 
 // Brings its cells up to date, once the cars have moved. Returns the lanes in which any has a car.
-pub inline fn Span.update(self, gap: u32, edit wires: [Lanes], taps: [Lanes]) -> Lanes {
-  var found = no_lanes, wire = Int(@first_wire), tap = @enter, entering = taps[tap]
+pub inline fn Span.update(self, gap: u32, edit cells: [Lanes], taps: [Lanes]) -> Lanes {
+  var found = no_lanes, cell = Int(@first_cell), tap = @enter, entering = taps[tap]
   loop {
     tap = u32(min(Int(tap) + gap, @leave))
-    (before, leaving) = (wires[wire], taps[tap])
+    (before, leaving) = (cells[cell], taps[tap])
     after = lanes(k => before[k] ^ entering[k] ^ leaving[k])
-    wires[wire] = after
+    cells[cell] = after
     found = either(found, after)
     if tap == @leave { return found }
-    (entering, wire) = (leaving, wire + 1)
+    (entering, cell) = (leaving, cell + 1)
   }
 }
 

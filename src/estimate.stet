@@ -20,10 +20,15 @@ fn likely_stops(chart: Chart) -> Int {
   min(3 * chart.ride.cars + chart.ride.scenes.size, chart.posts.size)
 }
 
-// A batch works every wire and stop in every tick.
+// The cells and wires that are in use.
+fn parts(wiring: Wiring) -> Int {
+  wiring.cells + 4 * (wiring.doors.size + wiring.props.size) + 2 * wiring.long_lines.size
+}
+
+// A batch works every part and stop in every tick.
 fn batch_time(wiring: Wiring) -> Int {
   chart = wiring.chart
-  (chart.ride.open_ticks + chart.posts.size) * (60 + 2 * wiring.wires + 8 * likely_stops(chart))
+  (chart.ride.open_ticks + chart.posts.size) * (60 + 2 * parts(wiring) + 8 * likely_stops(chart))
 }
 
 fn batch_bytes(wiring: Wiring) -> Int {
@@ -32,7 +37,7 @@ fn batch_bytes(wiring: Wiring) -> Int {
     + wiring.doors.size * ride.door_ticks
     + ride.boarding.usual.most
     + ride.boarding.slow_extra.most
-  (3 * chart.posts.size + wiring.wires + timers + 64 * likely_stops(chart)) * lane_count / 8
+  (3 * chart.posts.size + parts(wiring) + timers + 64 * likely_stops(chart)) * lane_count / 8
 }
 
 // An evening by itself only takes time where a car has something to decide.

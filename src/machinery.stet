@@ -2,9 +2,10 @@
 // next begins.
 import ./belt { Cell }
 import ./lanes { Lanes, all_lanes, any_of, both, either, lanes, no_lanes, without, words }
-import ./plan { Mask, bit, each_bit }
+import ./plan { Index, Mask, bit, each_bit, mask_bits }
 import ./spoilers { Spoilers }
-import ./wiring { Door, Eye, LongLine, Prop, Wiring, always, door_wires, prop_wires }
+import ./wire { always }
+import ./wiring { Door, Eye, Prop, Wiring }
 
 // A ring with a slot for each tick that it lasts, after the first.
 data Timer { first: u32, end: u32, slot: u32 }
@@ -14,6 +15,7 @@ data Timers { play: Timer, reset: Timer }
 pub type Machinery {
   wiring: read Wiring,
   gap: u32,
+  pub readonly wires: List<Lanes>,
 
   // Every door's swing is as long, so they share a ring, with a row for each slot.
   swings: List<Lanes>,
@@ -25,19 +27,15 @@ pub type Machinery {
 }
 
 // Returns it with its wires as an evening begins, when these doors are open.
-pub fn Machinery.new(
-  wiring: Wiring,
-  edit wires: [Lanes],
-  open: Mask,
-  evenings: Lanes,
-) -> Machinery {
+pub fn Machinery.new(wiring: Wiring, open: Mask, evenings: Lanes) -> Machinery {
+  var wires = List.filled(wiring.wires(), no_lanes)
   (wires[always], wires[always + 1]) = (all_lanes, all_lanes)
-  for door in wiring.doors {
-    ajar = if open & bit(door.number) != 0 { evenings } else { no_lanes }
-    wires[door.line()] = ajar
-    wires[door.barred()] = without(all_lanes, ajar)
+  for door in 0..mask_bits {
+    ajar = if open & bit(door) != 0 { evenings } else { no_lanes }
+    DoorState { barred: without(all_lanes, ajar), closing: no_lanes, ajar }.write(edit wires, door)
   }
 
+  join_lines(wiring.long_lines, edit wires)
   var slots: u32 = 0, timers = List<Timers>()
   for scene in wiring.chart.ride.scenes {
     play = new_timer(edit slots, scene.play_ticks)
@@ -47,6 +45,7 @@ pub fn Machinery.new(
   Machinery {
     wiring,
     gap: u32(wiring.chart.track.gap),
+    wires,
     spoilers: List.filled(timers.size, Spoilers.new()),
     timers,
     rings: List.filled(slots, no_lanes),
@@ -74,18 +73,37 @@ pub simd fn Machinery.busy(self) -> Lanes {
 }
 
 // Call this once the cars have moved. Returns the lanes in which a timer ran out.
-pub inline fn Machinery.work(edit self, edit wires: [Lanes], taps: [Lanes], now: Int) -> Lanes {
+pub inline fn Machinery.work(edit self, edit cells: [Lanes], taps: [Lanes], now: Int) -> Lanes {
+  edit wires = @wires[..]
   (doors, props) = (@wiring.doors[..], @wiring.props[..])
   @swing_row = if @swing_row + doors.size >= @swings.size { 0 } else { @swing_row + doors.size }
-  swung = work_doors(doors, @gap, edit @swings[@swing_row..], edit wires, taps)
-  for long in @wiring.long_lines { join_parts(long, edit wires) }
-  (ended, spoiled) = work_scenes(props, @gap, edit @timers, edit @rings, edit wires, taps)
+  swung = work_doors(doors, @gap, edit @swings[@swing_row..], edit wires, edit cells, taps)
+  join_lines(@wiring.long_lines, edit wires)
+  (ended, spoiled) =
+    work_scenes(props, @gap, edit @timers, edit @rings, edit wires, edit cells, taps)
   @spoiled |= spoiled
-  each_bit(@spoiled, scene => @spoilers[scene].count(props[scene], wires, taps, now))
+  each_bit(@spoiled, scene => {
+    @spoilers[scene].count(props[scene], wires[wire.out(scene)], wires, cells, taps, now)
+  })
+
   either(swung, ended)
 }
 
 data DoorState { barred: Lanes, closing: Lanes, ajar: Lanes }
+
+inline fn DoorState.read(wires: [Lanes], door: Index) -> DoorState {
+  DoorState {
+    barred: wires[wire.barred(door)],
+    closing: wires[wire.closing(door)],
+    ajar: wires[wire.ajar(door)],
+  }
+}
+
+inline fn DoorState.write(self, edit wires: [Lanes], door: Index) {
+  wires[wire.barred(door)] = @barred
+  wires[wire.closing(door)] = @closing
+  wires[wire.ajar(door)] = @ajar
+}
 
 // Returns the swings that it began.
 inline fn DoorState.begin_swings(edit self, called: Lanes, would_show_reset: Lanes) -> Lanes {
@@ -114,8 +132,8 @@ inline fn DoorState.finish(edit self, due: Lanes) {
 }
 
 // Whether the cell has a car, now that the cars have moved, though it isn't up to date yet.
-inline fn occupied(cell: Cell, wires: [Lanes], taps: [Lanes]) -> Lanes {
-  (before, entering, leaving) = (wires[cell.wire], taps[cell.enter], taps[cell.leave])
+inline fn occupied(cell: Cell, cells: [Lanes], taps: [Lanes]) -> Lanes {
+  (before, entering, leaving) = (cells[cell.number], taps[cell.enter], taps[cell.leave])
   lanes(k => before[k] ^ entering[k] ^ leaving[k])
 }
 
@@ -125,38 +143,46 @@ simd fn work_doors(
   gap: u32,
   edit swings: [Lanes],
   edit wires: [Lanes],
+  edit cells: [Lanes],
   taps: [Lanes],
 ) -> Lanes {
+  require wires.size >= wire.first_long_line
+
   var ended = no_lanes
   for index, door in doors {
     var called = no_lanes
-    for span in door.calls { called = either(called, span.update(gap, edit wires, taps)) }
+    for span in door.calls { called = either(called, span.update(gap, edit cells, taps)) }
     var would_show_reset = no_lanes
     for risk in door.risks {
       hidden = any_of(risk.other_doors, other => without(all_lanes, wires[other]))
-      shown = both(occupied(risk.cell, wires, taps), wires[risk.resetting])
+      shown = both(occupied(risk.cell, cells, taps), wires[risk.resetting])
       would_show_reset = either(would_show_reset, without(shown, hidden))
     }
 
-    edit own = wires[door.first..Int(door.first) + door_wires]
-    var state = DoorState { barred: own[0], closing: own[1], ajar: own[2] }
+    var state = DoorState.read(wires, door.number)
     begun = state.begin_swings(called, would_show_reset)
 
     // Only an eye asks how a door was when it moved, and each eye that looks through one is a risk.
-    if not door.risks.is_empty() { own[3] = state.ajar }
+    if not door.risks.is_empty() { wires[wire.ajar(door.number) + 1] = state.ajar }
     due = if index < swings.size { replace(edit swings[index], begun) } else { begun }
     state.finish(due)
-    (own[0], own[1], own[2]) = (state.barred, state.closing, state.ajar)
+    state.write(edit wires, door.number)
     ended = either(ended, due)
   }
 
   ended
 }
 
-inline fn join_parts(long: LongLine, edit wires: [Lanes]) {
-  for moment in 0..2 {
-    hidden = any_of(long.parts, part => without(all_lanes, wires[part + moment]))
-    wires[long.line + moment] = without(all_lanes, hidden)
+inline fn join_lines(long_lines: [Mask], edit wires: [Lanes]) {
+  for index, doors in long_lines {
+    var now = all_lanes, earlier = all_lanes
+    each_bit(doors, door => {
+      now = both(now, wires[wire.ajar(door)])
+      earlier = both(earlier, wires[wire.ajar(door) + 1])
+    })
+
+    line = wire.first_long_line + 2 * index
+    (wires[line], wires[line + 1]) = (now, earlier)
   }
 }
 
@@ -186,10 +212,16 @@ inline fn PropState.finish(edit self, played: Lanes, reset: Lanes) {
   @unready = without(@unready, reset)
 }
 
-inline fn seen_by(eyes: [Eye], gap: u32, edit wires: [Lanes], taps: [Lanes]) -> Lanes {
+inline fn seen_by(
+  eyes: [Eye],
+  gap: u32,
+  wires: [Lanes],
+  edit cells: [Lanes],
+  taps: [Lanes],
+) -> Lanes {
   var seen = no_lanes
   for eye in eyes {
-    seen = either(seen, both(eye.span.update(gap, edit wires, taps), wires[Int(eye.line) + 1]))
+    seen = either(seen, both(eye.span.update(gap, edit cells, taps), wires[Int(eye.line) + 1]))
   }
 
   seen
@@ -202,16 +234,17 @@ simd fn work_scenes(
   edit all_timers: [Timers],
   edit rings: [Lanes],
   edit wires: [Lanes],
+  edit cells: [Lanes],
   taps: [Lanes],
 ) -> (Lanes, Mask) {
-  require all_timers.size == props.size, props.size <= 64
+  require all_timers.size == props.size, props.size <= mask_bits, wires.size >= wire.first_long_line
 
   var ended = no_lanes, spoiled: Mask = 0
   for index, prop in props {
     cued = taps[prop.cue]
-    seen_early = seen_by(prop.early_eyes, gap, edit wires, taps)
-    seen = either(seen_early, seen_by(prop.late_eyes, gap, edit wires, taps))
-    edit own = wires[prop.first..Int(prop.first) + prop_wires]
+    seen_early = seen_by(prop.early_eyes, gap, wires, edit cells, taps)
+    seen = either(seen_early, seen_by(prop.late_eyes, gap, wires, edit cells, taps))
+    edit own = wires[wire.unready(index)..=wire.resetting(index)]
     var state = PropState {
       unready: either(own[0], taps[prop.hold]),
       playing: either(own[1], cued),

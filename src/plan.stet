@@ -7,6 +7,9 @@ pub const square_mm = 1000
 pub type Mask = u64
 pub const mask_bits = 64
 
+// The number of a door or a scene.
+pub type Index = Int where 0 <= it < mask_bits
+
 pub inline fn bit(index: Int) -> Mask {
   require 0 <= index < mask_bits
 

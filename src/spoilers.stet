@@ -14,13 +14,20 @@ pub type Spoilers {
 pub fn Spoilers.new() -> Spoilers { Spoilers {} }
 
 // Call this once the scene's cells are up to date, in every tick from the first that spoils it.
-pub inline fn Spoilers.count(edit self, prop: Prop, wires: [Lanes], taps: [Lanes], now: Int) {
+pub inline fn Spoilers.count(
+  edit self,
+  prop: Prop,
+  out: Lanes,
+  wires: [Lanes],
+  cells: [Lanes],
+  taps: [Lanes],
+  now: Int,
+) {
   if @known.is_empty() { @known = List.filled(prop.approach.size, no_lanes) }
-  out = wires[prop.out()]
   var census = Census.new(), anywhere = no_lanes, entering = no_lanes
   for index, stretch in prop.approach {
     eyes = prop.early_eyes[stretch.first_eye..stretch.end_eye]
-    seeing = any_of(eyes, eye => both(wires[eye.span.first_wire], wires[Int(eye.line) + 1]))
+    seeing = any_of(eyes, eye => both(cells[eye.span.first_cell], wires[Int(eye.line) + 1]))
     (before, leaving) = (@known[index], taps[stretch.leave])
     known = either(without(before, leaving), entering)
     spoiled = without(both(seeing, out), known)

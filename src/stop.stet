@@ -51,7 +51,8 @@ pub inline fn Stop.work(
   edit self,
   edit standing: Lanes,
   ahead: Lanes,
-  edit wires: [Lanes],
+  wires: [Lanes],
+  edit cells: [Lanes],
   edit taps: [Lanes],
   beat: Beat,
 ) -> Lanes {
@@ -61,18 +62,18 @@ pub inline fn Stop.work(
   var staying = both(cars, ahead), turning = no_lanes
   @queue.mark(beat, both(arriving, staying), waiting)
   if not @is_plain {
-    may_turn = without(parties, @watching(edit wires))
     for edit gate in @gates {
       liable = if gate.bar.stops_empty_cars { cars } else { parties }
-      barred = both(liable, both(wires[gate.bar.wire], wires[gate.bar.also]))
+      excused = any_of(gate.bar.unless, cell => cells[cell])
+      barred = both(without(liable, excused), both(wires[gate.bar.wire], wires[gate.bar.also]))
       gate.stopwatch.mark(beat, both(arriving, without(barred, staying)), waiting)
       staying = either(staying, barred)
     }
 
     if not @turned.is_empty() {
-      may_turn_away = both(may_turn, staying)
+      may_turn_away = without(both(parties, staying), @watching(wires, cells))
       staying = either(staying, @turned[1])
-      turning = @turn(edit wires, may_turn_away)
+      turning = @turn(wires, edit cells, may_turn_away)
     }
   }
 
@@ -84,20 +85,16 @@ pub inline fn Stop.work(
 }
 
 // Returns the lanes in which a scene is playing for the party here, if there is one.
-inline fn Stop.watching(self, edit wires: [Lanes]) -> Lanes {
-  var watching = no_lanes
-  for watch in @watches {
-    watched = without(wires[watch.playing], any_of(watch.behind, cell => wires[cell]))
-    wires[watch.watched] = watched
-    watching = either(watching, watched)
-  }
-
-  watching
+inline fn Stop.watching(self, wires: [Lanes], cells: [Lanes]) -> Lanes {
+  any_of(
+    @watches,
+    watch => without(wires[watch.playing], any_of(watch.behind, cell => cells[cell])),
+  )
 }
 
 // The cars that may do so turn away from any scene that's busy or spent, and the rest turn back.
 // None turns toward a reset. Returns those that turned.
-inline fn Stop.turn(edit self, edit wires: [Lanes], may_turn_away: Lanes) -> Lanes {
+inline fn Stop.turn(edit self, wires: [Lanes], edit cells: [Lanes], may_turn_away: Lanes) -> Lanes {
   edit turned = @turned[..]
   unwanted = any_of(@eyesores, sore => both(wires[sore.line], wires[sore.unready]))
   wishing = both(may_turn_away, unwanted)
@@ -115,7 +112,7 @@ inline fn Stop.turn(edit self, edit wires: [Lanes], may_turn_away: Lanes) -> Lan
   for notch in @notches {
     crossing =
       either(both(away, exactly(turned, notch.level - 1)), both(back, exactly(turned, notch.level)))
-    wires[notch.cell] = toggled(wires[notch.cell], crossing)
+    cells[notch.cell] = toggled(cells[notch.cell], crossing)
   }
 
   var less = all_lanes, this = turned[1]

@@ -57,7 +57,8 @@ fn Stops.lay_tripwires(edit self) {
 // Returns the lanes in which a car turned.
 pub simd fn Stops.work(
   edit self,
-  edit wires: [Lanes],
+  wires: [Lanes],
+  edit cells: [Lanes],
   edit taps: [Lanes],
   boarding: Lanes,
   beat: Beat,
@@ -74,8 +75,10 @@ pub simd fn Stops.work(
   var turning = no_lanes
   for edit stop in @list {
     ahead = standing[stop.position + gap]
-    turning =
-      either(turning, stop.work(edit standing[stop.position], ahead, edit wires, edit taps, beat))
+    turning = either(
+      turning,
+      stop.work(edit standing[stop.position], ahead, wires, edit cells, edit taps, beat),
+    )
   }
 
   turning

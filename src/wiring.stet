@@ -1,34 +1,16 @@
-// Turns a chart into a circuit, for running evenings side by side. Each fact about a door, a scene
-// or a stretch of track is a wire, which has a bit for each lane.
+// Turns a chart into a circuit, for running evenings side by side. Its parts are wires, for
+// the doors and scenes, and cells, for stretches of track. Each has a bit for each lane.
 import ./belt { Cell, Span, Tap, car_tap, party_tap }
 import ./chart { Chart }
 import ./glimpse { Givens, Glimpse, Outlook, givens, glimpses, scenes_of }
 import ./house { Obstacle }
-import ./plan { Mask, bit, each_bit }
+import ./plan { Index, Mask, bit, each_bit }
+import ./wire { Wire, always }
 
-// An index into a batch's wires.
-pub type Wire = u32
-
-// A sightline has two wires. The first says whether its doors are all ajar as a tick begins, and
-// the next whether they were when the doors last moved. This one has no doors.
-pub const always: Wire = 0
-
-// A door's wires are in a row, from `first`.
-pub data Door { number: Int, first: Wire, calls: List<Span>, risks: List<Risk> = [] }
-
-pub const door_wires = 4
-
-// It isn't fully open.
-pub inline fn Door.barred(self) -> Wire { @first }
-
-// The sightline through it. The wire before this says that it's closing.
-pub inline fn Door.line(self) -> Wire { @first + 2 }
+pub data Door { number: Index, calls: List<Span>, risks: List<Risk> = [] }
 
 // Opening a door would show a reset to a party in this cell, if these wires are all on.
 pub data Risk { cell: Cell, resetting: Wire, other_doors: List<Wire> }
-
-// A sightline through several doors.
-pub data LongLine { line: Wire, parts: List<Wire> }
 
 // The span has a party that's facing a scene, along this sightline.
 pub data Eye { span: Span, line: Wire }
@@ -36,9 +18,8 @@ pub data Eye { span: Span, line: Wire }
 // One cell's worth of the way to a scene's hold, and the range of its early eyes that are there.
 pub data Approach { leave: Tap, first_eye: u32, end_eye: u32 }
 
-// A scene. Its wires are in a row, from `first`.
+// A scene.
 pub data Prop {
-  first: Wire,
   hold: Tap,
   cue: Tap,
   early_eyes: List<Eye> = [],  // Those of parties that haven't had their turn.
@@ -46,41 +27,27 @@ pub data Prop {
   approach: List<Approach> = [],  // It has no gaps, from the first early eye to the last.
 }
 
-pub const prop_wires = 4
-
-pub inline fn Prop.unready(self) -> Wire { @first }
-
-pub inline fn Prop.playing(self) -> Wire { @first + 1 }
-
-pub inline fn Prop.out(self) -> Wire { @first + 2 }
-
-pub inline fn Prop.resetting(self) -> Wire { @first + 3 }
-
-// A stop puts here whether the scene is playing for its own party.
-fn Prop.watched(self) -> Wire { @first + prop_wires }
-
 // Finds the cars that might be stopped, at a position where none has stood lately.
 pub data Tripwire { position: u32, tap: Tap, wire: Wire, also: Wire = always }
 
 data Stretch { first: Int, last: Int }
 
 // Says which cell keeps track of a glimpse along a stretch.
-data Lookout { stretch: Stretch, doors: Mask, cell: Wire }
+data Lookout { stretch: Stretch, doors: Mask, cell: u32 }
 
 pub type Wiring {
   pub readonly chart: read Chart,
-  pub readonly wires: Int = 2,          // How many there are.
-  pub readonly doors: List<Door> = [],  // Only those that the track reaches, in order.
-  pub readonly long_lines: List<LongLine> = [],
+  pub readonly cells: Int = 0,               // How many there are.
+  pub readonly doors: List<Door> = [],       // Only those that the track reaches, in order.
+  pub readonly long_lines: List<Mask> = [],  // The doors of each sightline that has several.
   pub readonly props: List<Prop> = [],
   pub readonly tripwires: List<Tripwire> = [],
   givens: List<Givens>,
-  lines: Map<Mask, Wire>,
   lookouts: List<List<Lookout>> = [],  // For each scene.
 }
 
 pub fn Wiring.of(chart: Chart) -> Wiring {
-  var wiring = Wiring { chart, givens: givens(chart), lines: Map.of_pairs([(u64(0), always)]) }
+  var wiring = Wiring { chart, givens: givens(chart) }
   outlooks = List.filled_by(chart.posts.size, at => Outlook.at(chart, at, wiring.givens[at]))
   for number in 0..chart.ride.plan.doors.size { wiring.add_door(number) }
   for scene in 0..chart.stagings.size { wiring.add_prop(scene, outlooks) }
@@ -88,10 +55,7 @@ pub fn Wiring.of(chart: Chart) -> Wiring {
   wiring
 }
 
-fn Wiring.new_wires(edit self, count: Int) -> Wire {
-  @wires += count
-  u32(@wires - count)
-}
+pub fn Wiring.wires(self) -> Int { wire.first_long_line + 2 * @long_lines.size }
 
 fn Wiring.party_tap(self, position: Int) -> Tap { party_tap(@chart.posts.size, position) }
 
@@ -114,8 +78,8 @@ fn cut<K: Equal>(lap: Int, key: fn(Int) -> K?, longest: fn(K) -> Int) -> List<St
 }
 
 fn Wiring.new_span(edit self, enter: Tap, leave: Tap) -> Span {
-  span = Span { first_wire: u32(@wires), enter, leave }
-  @wires += span.cells(@chart.track.gap).size
+  span = Span { first_cell: u32(@cells), enter, leave }
+  @cells += span.cells(@chart.track.gap).size
   span
 }
 
@@ -127,12 +91,11 @@ fn Wiring.add_door(edit self, number: Int) {
     _ => posts.size,
   )
   if stretches.is_empty() { return }
-  var door = Door { number, first: @new_wires(door_wires), calls: [] }
+  var door = Door { number, calls: [] }
   for stretch in stretches {
     door.calls.push(@new_span(car_tap(stretch.first - 1), car_tap(stretch.last)))
   }
 
-  @lines[bit(number)] = door.line()
   @doors.push(door)
 }
 
@@ -140,16 +103,16 @@ fn Wiring.door(self, number: Int) -> edit Door {
   @doors.first_where(door => door.number == number) else panic("the track reaches this door")
 }
 
-fn Wiring.line(self, doors: Mask) -> Wire { @lines.get(doors) else panic("every line is wired") }
+fn Wiring.line(self, doors: Mask) -> Wire {
+  if doors == 0 { return always }
+  if doors & (doors - 1) == 0 { return wire.ajar(doors.trailing_zeros()) }
+  index = @long_lines.find(doors) else panic("every line is wired")
+  u32(wire.first_long_line + 2 * index)
+}
 
 fn Wiring.add_line(edit self, doors: Mask) -> Wire {
-  if @lines.get(doors) is some(line) { return line }
-  var parts = List<Wire>()
-  each_bit(doors, door => parts.push(@door(door).line()))
-  line = @new_wires(2)
-  @long_lines.push(LongLine { line, parts })
-  @lines[doors] = line
-  line
+  if doors.count_ones() > 1 { @long_lines.push_unique(doors) }
+  @line(doors)
 }
 
 // The doors of each of a scene's glimpses from one position, and whether it takes a turn to get it.
@@ -170,11 +133,7 @@ fn sightlines_to(scene: Int, outlook: Outlook) -> List<(Mask, Bool)> {
 
 fn Wiring.add_prop(edit self, scene: Int, outlooks: [Outlook]) {
   staging = @chart.stagings[scene]
-  var prop = Prop {
-    first: @new_wires(prop_wires + 1),
-    hold: @party_tap(staging.hold),
-    cue: @party_tap(staging.cue - 1),
-  }
+  var prop = Prop { hold: @party_tap(staging.hold), cue: @party_tap(staging.cue - 1) }
 
   var lookouts = List<Lookout>()
   shows = outlooks.map(outlook => not sightlines_to(scene, outlook).is_empty())
@@ -205,8 +164,8 @@ fn Wiring.add_prop(edit self, scene: Int, outlooks: [Outlook]) {
       for index, cell in span.cells(gap) {
         first = stretch.first + index * gap
         part = Stretch { first, last: min(first + gap - 1, stretch.last) }
-        lookouts.push(Lookout { stretch: part, doors, cell: cell.wire })
-        @add_risks(cell, prop.resetting(), doors)
+        lookouts.push(Lookout { stretch: part, doors, cell: cell.number })
+        @add_risks(cell, wire.resetting(scene), doors)
       }
     }
 
@@ -228,7 +187,7 @@ fn Wiring.add_risks(edit self, cell: Cell, resetting: Wire, doors: Mask) {
   each_bit(doors, door => {
     var other_doors = List<Wire>()
     each_bit(doors & ~bit(door), other => {
-      other_doors.push(@door(other).line() + if other < door { 1 } else { 0 })
+      other_doors.push(wire.ajar(other) + if other < door { 1 } else { 0 })
     })
 
     @door(door).risks.push(Risk { cell, resetting, other_doors })
@@ -260,12 +219,12 @@ fn Wiring.add_tripwires(edit self, at: Int, outlook: Outlook) {
   (position, cars, parties) = (u32(at), car_tap(at), @party_tap(at))
   each_bit(@chart.posts[at].lingers, scene => {
     if @may_be_playing(scene, at) {
-      @tripwires.push(Tripwire { position, tap: parties, wire: @props[scene].playing() })
+      @tripwires.push(Tripwire { position, tap: parties, wire: wire.playing(scene) })
     }
   })
 
   each_bit(@chart.posts[at].holds, scene => {
-    @tripwires.push(Tripwire { position, tap: cars, wire: @props[scene].unready() })
+    @tripwires.push(Tripwire { position, tap: cars, wire: wire.unready(scene) })
   })
 
   // Riders never see a reset, so there's none in a glimpse that they have already. But a car that
@@ -275,26 +234,32 @@ fn Wiring.add_tripwires(edit self, at: Int, outlook: Outlook) {
     also = @add_line(glimpse.doors)
     if is_last or not outlook.usual.any(had => had.covers(glimpse)) {
       tap = if is_last { cars } else { parties }
-      @tripwires.push(Tripwire { position, tap, wire: @props[glimpse.scene].resetting(), also })
+      @tripwires.push(Tripwire { position, tap, wire: wire.resetting(glimpse.scene), also })
     }
   }
 
   each_bit(@doors_ahead(at), door => {
-    @tripwires.push(Tripwire { position, tap: cars, wire: @door(door).barred() })
+    @tripwires.push(Tripwire { position, tap: cars, wire: wire.barred(door) })
   })
 }
 
-// Stops a car while both wires are on.
-pub data Bar { cause: Obstacle, wire: Wire, also: Wire = always, stops_empty_cars: Bool = true }
+// Stops a car while both wires are on, unless one of these cells has a party.
+pub data Bar {
+  cause: Obstacle,
+  wire: Wire,
+  also: Wire = always,
+  unless: List<u32> = [],
+  stops_empty_cars: Bool = true,
+}
 
 // A scene is playing for a party unless there's another between it and the cue.
-pub data Watch { playing: Wire, behind: List<Wire>, watched: Wire }
+pub data Watch { playing: Wire, behind: List<u32> }
 
 // A held party turns away while both wires are on.
 pub data Eyesore { line: Wire, unready: Wire }
 
 // An edge of a turn, with the wires of its glimpse.
-pub data Notch { level: Int, appears: Bool, cell: Wire, line: Wire, resetting: Wire }
+pub data Notch { level: Int, appears: Bool, cell: u32, line: Wire, resetting: Wire }
 
 // All that a stop needs to know, apart from where the car ahead is.
 pub data Duties {
@@ -308,16 +273,14 @@ pub data Duties {
 pub fn Wiring.duties(self, at: Int) -> Duties {
   outlook = Outlook.at(@chart, at, @givens[at])
   var watches = List<Watch>()
-  for scene, prop in @props {
-    if not @may_be_playing(scene, at) { continue }
-    behind = @lookouts[scene]
-      .filter(lookout => @chart.stagings[scene].cue <= lookout.stretch.last < at)
-      .map(lookout => lookout.cell)
-    watches.push(Watch { playing: prop.playing(), behind, watched: prop.watched() })
+  for scene in 0..@props.size {
+    if @may_be_playing(scene, at) {
+      watches.push(Watch { playing: wire.playing(scene), behind: @cells_behind(scene, at) })
+    }
   }
 
   eyesores = outlook.usual.map(glimpse => {
-    Eyesore { line: @line(glimpse.doors), unready: @props[glimpse.scene].unready() }
+    Eyesore { line: @line(glimpse.doors), unready: wire.unready(glimpse.scene) }
   })
 
   notches = outlook.edges.map(edge => {
@@ -330,11 +293,18 @@ pub fn Wiring.duties(self, at: Int) -> Duties {
       appears: edge.appears,
       cell: lookout.cell,
       line: @line(doors),
-      resetting: @props[scene].resetting(),
+      resetting: wire.resetting(scene),
     }
   })
 
   Duties { watches, bars: @bars(at, outlook), levels: outlook.levels, eyesores, notches }
+}
+
+// The cells that would have a party between this position and the scene's cue.
+fn Wiring.cells_behind(self, scene: Int, at: Int) -> List<u32> {
+  @lookouts[scene]
+    .filter(lookout => @chart.stagings[scene].cue <= lookout.stretch.last < at)
+    .map(lookout => lookout.cell)
 }
 
 fn Wiring.bars(self, at: Int, outlook: Outlook) -> List<Bar> {
@@ -344,7 +314,8 @@ fn Wiring.bars(self, at: Int, outlook: Outlook) -> List<Bar> {
     if @may_be_playing(scene, at) {
       bars.push(Bar {
         cause: :leap(bit(scene)),
-        wire: @props[scene].watched(),
+        wire: wire.playing(scene),
+        unless: @cells_behind(scene, at),
         stops_empty_cars: false,
       })
     }
@@ -358,19 +329,19 @@ fn Wiring.bars(self, at: Int, outlook: Outlook) -> List<Bar> {
 
   ahead = @glimpses_ahead(at).filter(glimpse => is_last or not kept.any(had => had.covers(glimpse)))
   each_bit(post.holds | scenes_of(ahead), scene => {
-    (cause, prop) = (Obstacle.scene(bit(scene)), @props[scene])
-    if post.holds & bit(scene) != 0 { bars.push(Bar { cause, wire: prop.unready() }) }
+    cause = Obstacle.scene(bit(scene))
+    if post.holds & bit(scene) != 0 { bars.push(Bar { cause, wire: wire.unready(scene) }) }
     for glimpse in ahead {
       if glimpse.scene != scene { continue }
       bars.push(Bar {
         cause,
-        wire: prop.resetting(),
+        wire: wire.resetting(scene),
         also: @line(glimpse.doors),
         stops_empty_cars: is_last,
       })
     }
   })
 
-  each_bit(@doors_ahead(at), door => bars.push(Bar { cause: :door, wire: @door(door).barred() }))
+  each_bit(@doors_ahead(at), door => bars.push(Bar { cause: :door, wire: wire.barred(door) }))
   bars
 }
