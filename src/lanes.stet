@@ -1,15 +1,25 @@
 // A set of evenings that run side by side, with a bit for each. One AND then asks a question of all
 // of them, in a single vector instruction where the processor has one that wide.
-import ./plan { bit }
+import ./plan { bit, has }
 
 pub const words = 8
 pub const lane_count = 64 * words
 
 pub type Lanes = [u64; words]
+pub type Lane = Int where 0 <= it < lane_count
 pub type Word = Int where 0 <= it < words
 
 pub const no_lanes: Lanes = [u64(0); words]
 pub const all_lanes: Lanes = [u64.max_value(); words]
+
+pub spec fn is_in(set: Lanes, lane: Lane) -> Bool {
+  opaque
+
+  claim if set == no_lanes { not result }
+  claim if set == all_lanes { result }
+
+  has(set[lane / 64], lane % 64)
+}
 
 // Makes a set a word at a time, as in `lanes(k => a[k] & ~b[k])`.
 pub inline fn lanes(word: fn(Word) -> u64) -> Lanes {
@@ -18,13 +28,31 @@ pub inline fn lanes(word: fn(Word) -> u64) -> Lanes {
   made
 }
 
-pub inline fn both(a: Lanes, b: Lanes) -> Lanes { lanes(k => a[k] & b[k]) }
+pub inline fn both(a: Lanes, b: Lanes) -> Lanes {
+  claim every lane: Lane { is_in(result, lane) == (is_in(a, lane) and is_in(b, lane)) }
 
-pub inline fn either(a: Lanes, b: Lanes) -> Lanes { lanes(k => a[k] | b[k]) }
+  lanes(k => a[k] & b[k])
+}
 
-pub inline fn without(a: Lanes, b: Lanes) -> Lanes { lanes(k => a[k] & ~b[k]) }
+pub inline fn either(a: Lanes, b: Lanes) -> Lanes {
+  claim every lane: Lane { is_in(result, lane) == (is_in(a, lane) or is_in(b, lane)) }
 
-pub inline fn toggled(a: Lanes, b: Lanes) -> Lanes { lanes(k => a[k] ^ b[k]) }
+  lanes(k => a[k] | b[k])
+}
+
+pub inline fn without(a: Lanes, b: Lanes) -> Lanes {
+  claim every lane: Lane {
+    is_in(result, lane) == (is_in(a, lane) and not is_in(b, lane))
+  }
+
+  lanes(k => a[k] & ~b[k])
+}
+
+pub inline fn toggled(a: Lanes, b: Lanes) -> Lanes {
+  claim every lane: Lane { is_in(result, lane) == (is_in(a, lane) != is_in(b, lane)) }
+
+  lanes(k => a[k] ^ b[k])
+}
 
 // Unites the sets of a few items. As a `for`, it would be unrolled, which only suits a long list.
 pub inline fn any_of<T: Any>(items: [T], set_of: fn(T) -> Lanes) -> Lanes {

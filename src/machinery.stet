@@ -1,7 +1,9 @@
 // The doors and scenes, in every lane. Each tick's work ends with the timers that run out as the
 // next begins.
 import ./belt { Cell }
-import ./lanes { Lanes, all_lanes, any_of, both, either, lanes, no_lanes, without, words }
+import ./lanes {
+  Lane, Lanes, all_lanes, any_of, both, either, is_in, lanes, no_lanes, without, words,
+}
 import ./plan { Index, Mask, bit, each_bit, mask_bits }
 import ./spoilers { Spoilers }
 import ./wire { always }
@@ -25,12 +27,16 @@ pub type Machinery {
   spoiled: Mask = 0,                      // The scenes that some lane has spoiled.
   pub readonly spoilers: List<Spoilers>,  // For each scene.
 }
+  // In every lane, each door is in one state alone.
+  claim every door: Index { has_one_state(@wires, door) }
 
 // Returns it with its wires as an evening begins, when these doors are open.
 pub fn Machinery.new(wiring: Wiring, open: Mask, evenings: Lanes) -> Machinery {
   var wires = List.filled(wiring.wires(), no_lanes)
   (wires[always], wires[always + 1]) = (all_lanes, all_lanes)
   for door in 0..mask_bits {
+    invariant every done in 0..door { has_one_state(wires, done) }
+
     ajar = if open & bit(door) != 0 { evenings } else { no_lanes }
     DoorState { barred: without(all_lanes, ajar), closing: no_lanes, ajar }.write(edit wires, door)
   }
@@ -89,9 +95,27 @@ pub inline fn Machinery.work(edit self, edit cells: [Lanes], taps: [Lanes], now:
   either(swung, ended)
 }
 
-data DoorState { barred: Lanes, closing: Lanes, ajar: Lanes }
+type DoorState { barred: Lanes, closing: Lanes, ajar: Lanes }
+  claim is_one_state(@barred, @closing, @ajar)
+
+// Of the eight ways to set a door's three wires, these mean shut, opening, open and closing.
+spec fn is_one_state(barred: Lanes, closing: Lanes, ajar: Lanes) -> Bool {
+  every lane: Lane {
+    (is_in(barred, lane), is_in(closing, lane), is_in(ajar, lane)) is (true, false, false)
+      | (true, false, true)
+      | (false, false, true)
+      | (true, true, true)
+  }
+}
+
+spec fn has_one_state(wires: [Lanes], door: Index) -> Bool {
+  wires.size >= wire.first_long_line
+    and is_one_state(wires[wire.barred(door)], wires[wire.closing(door)], wires[wire.ajar(door)])
+}
 
 inline fn DoorState.read(wires: [Lanes], door: Index) -> DoorState {
+  proved require has_one_state(wires, door)
+
   DoorState {
     barred: wires[wire.barred(door)],
     closing: wires[wire.closing(door)],
@@ -114,8 +138,8 @@ inline fn DoorState.begin_swings(edit self, called: Lanes, would_show_reset: Lan
     @ajar[k] & would_show_reset[k] == (old @ajar)[k] & would_show_reset[k]
   }
 
-  shutting = lanes(k => ~@barred[k] & ~called[k])
-  opening = lanes(k => called[k] & ~@ajar[k] & ~would_show_reset[k])
+  shutting = without(all_lanes, either(@barred, called))
+  opening = without(called, either(@ajar, would_show_reset))
   @barred = either(@barred, shutting)
   @closing = either(@closing, shutting)
   @ajar = either(@ajar, opening)
@@ -126,7 +150,7 @@ inline fn DoorState.finish(edit self, due: Lanes) {
   claim every k in 0..words { @barred[k] & ~(old @barred)[k] == 0 }
   claim every k in 0..words { @closing[k] & ~(old @closing)[k] == 0 }
 
-  @barred = without(@barred, without(due, @closing))
+  @barred = without(@barred, both(due, without(@ajar, @closing)))
   @ajar = without(@ajar, both(due, @closing))
   @closing = without(@closing, due)
 }
@@ -147,9 +171,13 @@ simd fn work_doors(
   taps: [Lanes],
 ) -> Lanes {
   require wires.size >= wire.first_long_line
+  proved require every door: Index { has_one_state(wires, door) }
+  claim every door: Index { has_one_state(wires, door) }
 
   var ended = no_lanes
   for index, door in doors {
+    invariant every number: Index { has_one_state(wires, number) }
+
     var called = no_lanes
     for span in door.calls { called = either(called, span.update(gap, edit cells, taps)) }
     var would_show_reset = no_lanes
@@ -174,6 +202,9 @@ simd fn work_doors(
 }
 
 inline fn join_lines(long_lines: [Mask], edit wires: [Lanes]) {
+  require wires.size >= wire.first_long_line
+  claim every w in 0..wire.first_long_line { wires[w] == (old wires)[w] }
+
   for index, doors in long_lines {
     var now = all_lanes, earlier = all_lanes
     each_bit(doors, door => {
