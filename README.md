@@ -72,10 +72,10 @@ These decisions are proved for every input, both in a batch and in an evening by
 - An open door doesn't begin to close while a car calls it.
 
 In a batch, it's also proved that a shut door doesn't begin to open if it's told that this would
-show a reset.
+show a reset, and that in every tick cars keep their order and the gap. In both, a door is proved to
+be in one state alone.
 
-These are proved for an evening by itself. In a batch, and so in most uses of `run`, they're only
-tested:
+These are proved for both as well:
 - Other cars aside, a car is stopped exactly when a scene at its hold isn't ready, its riders would
   leave a leap or see a reset, or a door that it needs isn't fully open.
 - A car that sets off stays a full gap behind the car ahead, even if that one stops for good.
@@ -83,7 +83,6 @@ tested:
 
 That these decisions are given the right facts is only tested, and so is all else: the geometry, the
 placing of holds, turning, the scheduling, the circuit and the report. On hundreds of random, badly
-designed rides, an audit checks every tick of an evening by itself against rules 1 to 6 in
-[NOTES.md](NOTES.md) with geometry of its own, and its figures have to equal those of a plain
-tick-by-tick version. A batch isn't audited, but its figures have to equal those of its evenings run
-one at a time, on the same rides, on rides with extreme settings and on the samples.
+designed rides, an audit checks every tick against rules 1 to 6 in [NOTES.md](NOTES.md), with a
+track and geometry of its own. It does so for an evening by itself and for one evening of a batch,
+and the two have to agree in every tick. Their figures have to equal those of a plain version.

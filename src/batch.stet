@@ -2,14 +2,15 @@
 // tick has the steps that src/evening.stet describes, and the figures come out the same.
 import ./belt { Belt, car_tap, party_tap }
 import ./evening
-import ./lanes { Lanes, all_lanes, both, either, first_lanes, has_lane }
+import ./lanes { Lane, Lanes, all_lanes, both, either, first_lanes, has_lane }
 import ./lanes { lane_count, lowest_lane, no_lanes, size_of, without }
 import ./machinery { Machinery }
 import ./plan { Mask }
 import ./station { Station }
-import ./stops { Stops }
+import ./stops { Stops, keeps_back }
 import ./stopwatch { Beat, block_ticks }
 import ./tally { Tally }
+import ./traffic { Traffic, distance, stays_spaced }
 import ./wiring { Wiring }
 
 pub type Batch {
@@ -28,6 +29,20 @@ pub type Batch {
   stirred: Lanes = no_lanes,  // Where a car turned or a timer ran out in the last tick.
   tally: Tally,
 }
+  claim @stops.lap == @lap and @belt.contents().size == 2 * @lap + 3
+
+  // Cars never come closer than the gap.
+  claim every lane: Lane { traffic_of(@stops, @belt, @station).is_spaced(lane) }
+
+spec fn traffic_of(stops: Stops, belt: Belt, station: Station) -> Traffic {
+  Traffic {
+    lap: stops.lap,
+    gap: stops.gap,
+    standing: stops.standing[..stops.lap],
+    taps: belt.contents(),
+    boarding: station.cars,
+  }
+}
 
 // The cars start empty, in a line that ends just before the station.
 pub fn Batch.new(wiring: Wiring, seed: Int, first_evening: Int, evenings: Size) -> Batch {
@@ -35,7 +50,7 @@ pub fn Batch.new(wiring: Wiring, seed: Int, first_evening: Int, evenings: Size) 
 
   chart = wiring.chart
   (lap, gap, in_use) = (chart.posts.size, chart.track.gap, first_lanes(evenings))
-  line = List.filled_by(chart.ride.cars, index => lap - 1 - index * gap)
+  line = starting_line(lap, gap, chart.ride.cars)
   var cells = List.filled(wiring.cells, no_lanes), open: Mask = 0
   for position in line { open |= chart.posts[position].needs }
   for door in wiring.doors {
@@ -59,6 +74,29 @@ pub fn Batch.new(wiring: Wiring, seed: Int, first_evening: Int, evenings: Size) 
   }
 }
 
+fn starting_line(lap: Int, gap: Int, cars: Int) -> List<Int> {
+  require gap >= 1, cars * gap < lap
+  claim every at in result { gap <= at < lap }
+  claim every from in result {
+    every to in result { distance(lap, from, to) >= gap }
+  }
+
+  var line = List<Int>(), next = lap - 1
+  for index in 0..cars {
+    invariant next == lap - 1 - index * gap and next < lap
+    invariant every at in line { gap <= at < lap and at >= next + gap }
+    invariant every from in line {
+      every to in line { distance(lap, from, to) >= gap }
+    }
+
+    prove (index + 1) * gap <= cars * gap
+    line.push(next)
+    next -= gap
+  }
+
+  line
+}
+
 // Runs at least this many ticks, unless every evening is over or jammed before then.
 pub fn Batch.run_for(edit self, ticks: Int) {
   start = @now
@@ -76,6 +114,18 @@ simd fn Batch.run_block(edit self) {
 }
 
 inline fn Batch.run_tick(edit self, beat: Beat) {
+  // Cars keep their order.
+  claim every lane: Lane {
+    traffic_of(@stops, @belt, @station)
+      .follows(traffic_of(old @stops, old @belt, old @station), lane)
+  }
+
+  // No car passes the hold of a scene that isn't ready, or enters a door that isn't fully open.
+  claim every at in 0..@lap {
+    keeps_back(@stops.wiring, at, (old @machinery).wires, @belt.contents())
+  }
+
+  spec before = traffic_of(@stops, @belt, @station)
   @belt.advance()
   edit taps = @belt.taps()
   boarding = @station.cars
@@ -86,6 +136,14 @@ inline fn Batch.run_tick(edit self, beat: Beat) {
   taps[party_tap(@lap, -1)] = @station.pull_in(@now, arriving)
   @stirred = either(turning, @machinery.work(edit @cells, taps, @now))
   @now += 1
+  spec after = traffic_of(@stops, @belt, @station)
+  prove every lane: Lane {
+    every at in 1..@lap { after.follows_at(before, at, lane) }
+  }
+
+  prove every lane: Lane { after.follows_at(before, 0, lane) }
+  prove every lane: Lane { after.follows(before, lane) }
+  prove every lane: Lane { after.is_spaced(lane) } by { stays_spaced(before, after, lane) }
 }
 
 // Adds up the block's holds, and tidies up if the belt has run out of slack.

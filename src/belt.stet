@@ -47,19 +47,32 @@ pub type Belt {
   pub readonly slack: Int,  // How many ticks it can run before it has to be wound back.
   start: Int,
 }
+  claim 0 <= @start <= @slack <= @slots.size
 
 // Winding back copies the whole belt, so a long one gets more slack.
 pub fn Belt.new(lap: Size) -> Belt {
+  claim result.contents().size == 2 * lap + 3
+  claim every set in result.contents() { set == no_lanes }
+
   slack = (lap / 8 + 1).round_up(256)
   Belt { slots: List.filled(slack + 2 * lap + 3, no_lanes), slack, start: slack }
 }
 
 pub inline fn Belt.taps(self) -> edit [Lanes] { @slots[@start..] }
 
+// What the taps have, without the slack that follows them.
+pub spec fn Belt.contents(self) -> [Lanes] { @slots[@start..@start + @slots.size - @slack] }
+
 // Begins a tick.
-pub inline fn Belt.advance(edit self) { @start -= 1 }
+pub inline fn Belt.advance(edit self) {
+  require @start > 0
+
+  @start -= 1
+}
 
 pub fn Belt.wind_back(edit self) {
+  claim @contents() == (old self).contents()
+
   @slots.copy_items(@start, @slack, @slots.size - @slack)
   @start = @slack
 }

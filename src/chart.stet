@@ -61,6 +61,19 @@ pub fn Chart.of(take ride: Ride) -> Chart {
   chart
 }
 
+pub inline fn Chart.after(self, at: Int) -> Int {
+  if 0 <= at < @posts.size - 1 { at + 1 } else { 0 }
+}
+
+// Off the track, it's a post with nothing at it.
+pub spec fn Chart.post(self, at: Int) -> Post {
+  if 0 <= at < @posts.size { @posts[at] } else { Post { view: 0, needs: 0, calls: 0 } }
+}
+
+pub spec fn Chart.next_post(self, at: Int) -> Post {
+  @post(if at + 1 < @posts.size { at + 1 } else { 0 })
+}
+
 // Returns the usual view from a spot, and each heading and view of a car that turns away there.
 fn outlook(ride: Ride, spot: Spot) -> (View, List<(Int, View)>) {
   lines = sightlines(ride, spot.point)

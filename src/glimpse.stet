@@ -1,11 +1,11 @@
 // Breaks views into their smallest parts, leaving out those that can make no difference. A circuit
 // has work to do for each part in every tick, so the fewer the better.
 import ./chart { Chart }
-import ./plan { Mask, bit, each_bit }
-import ./sight { View }
+import ./plan { Index, Mask, bits_of, has, is_within }
+import ./sight { View, shows }
 
 // The scene shows while all of these doors are ajar.
-pub data Glimpse { scene: Int, doors: Mask }
+pub data Glimpse { scene: Index, doors: Mask }
 
 // Says whether the other's scene shows whenever it does.
 pub fn Glimpse.covers(self, other: Glimpse) -> Bool {
@@ -18,6 +18,8 @@ pub data Givens {
   shut: Mask,    // The doors that the track doesn't reach.
   booked: Mask,  // Its own scenes, which can't be out or resetting.
 }
+
+pub spec fn Givens.allow(self, ajar: Mask) -> Bool { is_within(@open, ajar) and @shut & ajar == 0 }
 
 // Returns them for each position.
 pub fn givens(chart: Chart) -> List<Givens> {
@@ -32,29 +34,91 @@ pub fn givens(chart: Chart) -> List<Givens> {
   found
 }
 
+pub spec fn any_shows(list: [Glimpse], scene: Index, ajar: Mask) -> Bool {
+  any glimpse in list { glimpse.scene == scene and is_within(glimpse.doors, ajar) }
+}
+
 // Returns them in order of scene. None covers another.
 pub fn glimpses(view: View, given: Givens) -> List<Glimpse> {
-  var found = List<Glimpse>()
-  each_bit(view.clear & ~given.booked, scene => found.push(Glimpse { scene, doors: 0 }))
-  for veil in view.veils {
-    if veil.doors & given.shut != 0 { continue }
-    each_bit(veil.scenes & ~given.booked, scene => {
-      glimpse = Glimpse { scene, doors: veil.doors & ~given.open }
-      if not found.any(other => other.covers(glimpse)) {
-        found.retain(other => not glimpse.covers(other))
-        found.push(glimpse)
+  // They show just what the view's masks do, apart from the party's own scenes.
+  claim every ajar: Mask {
+    every scene: Index {
+      if given.allow(ajar) {
+        any_shows(result, scene, ajar)
+          == (view.has_in_sight(scene, ajar) and not has(given.booked, scene))
       }
-    })
+    }
   }
 
+  var found = List<Glimpse>()
+  add_scenes(edit found, view.clear & ~given.booked, 0)
+  for done, veil in view.veils {
+    invariant every ajar: Mask {
+      every scene: Index {
+        is_seen = has(view.clear, scene)
+          or any each in view.veils[..done] { shows(each, ajar, scene) }
+        if given.allow(ajar) {
+          any_shows(found, scene, ajar) == (is_seen and not has(given.booked, scene))
+        }
+      }
+    }
+
+    prove every ajar: Mask {
+      if given.allow(ajar) {
+        (veil.doors & ajar == veil.doors)
+          == (veil.doors & given.shut == 0 and is_within(veil.doors & ~given.open, ajar))
+      }
+    }
+
+    if veil.doors & given.shut != 0 { continue }
+    add_scenes(edit found, veil.scenes & ~given.booked, veil.doors & ~given.open)
+  }
+
+  spec unsorted = found
   found.sort_by(glimpse => (glimpse.scene, glimpse.doors))
+  prove every ajar: Mask {
+    every scene: Index {
+      any_shows(found, scene, ajar) == any_shows(unsorted, scene, ajar)
+    }
+  }
+
   found
 }
 
-pub fn scenes_of(list: [Glimpse]) -> Mask {
-  var scenes: Mask = 0
-  for glimpse in list { scenes |= bit(glimpse.scene) }
-  scenes
+fn add_scenes(edit list: List<Glimpse>, scenes: Mask, doors: Mask) {
+  claim every ajar: Mask {
+    every scene: Index {
+      any_shows(list, scene, ajar)
+        == (any_shows(old list, scene, ajar) or (has(scenes, scene) and is_within(doors, ajar)))
+    }
+  }
+
+  indexes = bits_of(scenes)
+  for done, index in indexes {
+    invariant every ajar: Mask {
+      every scene: Index {
+        any_shows(list, scene, ajar)
+          == (any_shows(old list, scene, ajar)
+            or (indexes[..done].has(scene) and is_within(doors, ajar)))
+      }
+    }
+
+    add(edit list, Glimpse { scene: index, doors })
+  }
+}
+
+fn add(edit list: List<Glimpse>, glimpse: Glimpse) {
+  claim every ajar: Mask {
+    every scene: Index {
+      any_shows(list, scene, ajar)
+        == (any_shows(old list, scene, ajar)
+          or (scene == glimpse.scene and is_within(glimpse.doors, ajar)))
+    }
+  }
+
+  if list.any(other => other.covers(glimpse)) { return }
+  list.retain(other => not glimpse.covers(other))
+  list.push(glimpse)
 }
 
 // A glimpse that comes or goes as a car turns from `level - 1` ticks' worth to `level`.

@@ -1,4 +1,5 @@
 import random
+import ./plan { bit }
 import ./samples { bride, random_chart, two_room_chart }
 
 test "a scene is the party's own from its hold to its cue, and a door is open while it's in it" {
@@ -8,6 +9,12 @@ test "a scene is the party's own from its hold to its cue, and a door is open wh
   expect usual == [[Glimpse { scene: 0, doors: 1 }], [], [], [Glimpse { scene: 0, doors: 0 }]]
   expect glimpses(chart.views[chart.posts[35].view], Givens { ..given[35], booked: 0 })
     == [Glimpse { scene: 0, doors: 0 }]
+}
+
+fn scenes_of(list: [Glimpse]) -> Mask {
+  var scenes: Mask = 0
+  for glimpse in list { scenes |= bit(glimpse.scene) }
+  scenes
 }
 
 test "glimpses show what the views do, at each step of a turn" (seed: u32) {

@@ -21,6 +21,10 @@ pub spec fn is_in(set: Lanes, lane: Lane) -> Bool {
   has(set[lane / 64], lane % 64)
 }
 
+pub spec fn is_on(sets: [Lanes], index: Int, lane: Lane) -> Bool {
+  0 <= index < sets.size and is_in(sets[index], lane)
+}
+
 // Makes a set a word at a time, as in `lanes(k => a[k] & ~b[k])`.
 pub inline fn lanes(word: fn(Word) -> u64) -> Lanes {
   var made = no_lanes

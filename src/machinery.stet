@@ -6,7 +6,7 @@ import ./lanes {
 }
 import ./plan { Index, Mask, bit, each_bit, mask_bits }
 import ./spoilers { Spoilers }
-import ./wire { always }
+import ./wire { always, are_joined, join_lines }
 import ./wiring { Door, Eye, Prop, Wiring }
 
 // A ring with a slot for each tick that it lasts, after the first.
@@ -27,13 +27,14 @@ pub type Machinery {
   spoiled: Mask = 0,                      // The scenes that some lane has spoiled.
   pub readonly spoilers: List<Spoilers>,  // For each scene.
 }
+  claim are_joined(@wiring.long_lines, @wires)
+
   // In every lane, each door is in one state alone.
   claim every door: Index { has_one_state(@wires, door) }
 
 // Returns it with its wires as an evening begins, when these doors are open.
 pub fn Machinery.new(wiring: Wiring, open: Mask, evenings: Lanes) -> Machinery {
   var wires = List.filled(wiring.wires(), no_lanes)
-  (wires[always], wires[always + 1]) = (all_lanes, all_lanes)
   for door in 0..mask_bits {
     invariant every done in 0..door { has_one_state(wires, done) }
 
@@ -41,6 +42,7 @@ pub fn Machinery.new(wiring: Wiring, open: Mask, evenings: Lanes) -> Machinery {
     DoorState { barred: without(all_lanes, ajar), closing: no_lanes, ajar }.write(edit wires, door)
   }
 
+  (wires[always], wires[always + 1]) = (all_lanes, all_lanes)
   join_lines(wiring.long_lines, edit wires)
   var slots: u32 = 0, timers = List<Timers>()
   for scene in wiring.chart.ride.scenes {
@@ -79,14 +81,18 @@ pub simd fn Machinery.busy(self) -> Lanes {
 }
 
 // Call this once the cars have moved. Returns the lanes in which a timer ran out.
-pub inline fn Machinery.work(edit self, edit cells: [Lanes], taps: [Lanes], now: Int) -> Lanes {
+pub simd fn Machinery.work(edit self, edit cells: [Lanes], taps: [Lanes], now: Int) -> Lanes {
+  claim every door: Index { has_one_state(@wires, door) }
+
   edit wires = @wires[..]
   (doors, props) = (@wiring.doors[..], @wiring.props[..])
   @swing_row = if @swing_row + doors.size >= @swings.size { 0 } else { @swing_row + doors.size }
   swung = work_doors(doors, @gap, edit @swings[@swing_row..], edit wires, edit cells, taps)
   join_lines(@wiring.long_lines, edit wires)
+  spec joined = wires
   (ended, spoiled) =
     work_scenes(props, @gap, edit @timers, edit @rings, edit wires, edit cells, taps)
+  proof wire.scenes_leave_lines_joined(@wiring.long_lines, joined, wires)
   @spoiled |= spoiled
   each_bit(@spoiled, scene => {
     @spoilers[scene].count(props[scene], wires[wire.out(scene)], wires, cells, taps, now)
@@ -173,10 +179,12 @@ simd fn work_doors(
   require wires.size >= wire.first_long_line
   proved require every door: Index { has_one_state(wires, door) }
   claim every door: Index { has_one_state(wires, door) }
+  claim wires[always] == (old wires)[always] and wires[always + 1] == (old wires)[always + 1]
 
   var ended = no_lanes
   for index, door in doors {
     invariant every number: Index { has_one_state(wires, number) }
+    invariant wires[always] == (old wires)[always] and wires[always + 1] == (old wires)[always + 1]
 
     var called = no_lanes
     for span in door.calls { called = either(called, span.update(gap, edit cells, taps)) }
@@ -199,22 +207,6 @@ simd fn work_doors(
   }
 
   ended
-}
-
-inline fn join_lines(long_lines: [Mask], edit wires: [Lanes]) {
-  require wires.size >= wire.first_long_line
-  claim every w in 0..wire.first_long_line { wires[w] == (old wires)[w] }
-
-  for index, doors in long_lines {
-    var now = all_lanes, earlier = all_lanes
-    each_bit(doors, door => {
-      now = both(now, wires[wire.ajar(door)])
-      earlier = both(earlier, wires[wire.ajar(door) + 1])
-    })
-
-    line = wire.first_long_line + 2 * index
-    (wires[line], wires[line + 1]) = (now, earlier)
-  }
 }
 
 // A scene that's unready but neither out nor resetting is booked.
@@ -269,9 +261,12 @@ simd fn work_scenes(
   taps: [Lanes],
 ) -> (Lanes, Mask) {
   require all_timers.size == props.size, props.size <= mask_bits, wires.size >= wire.first_long_line
+  claim wire.differ_only_in_scenes(old wires, wires)
 
   var ended = no_lanes, spoiled: Mask = 0
   for index, prop in props {
+    invariant wire.differ_only_in_scenes(old wires, wires)
+
     cued = taps[prop.cue]
     seen_early = seen_by(prop.early_eyes, gap, wires, edit cells, taps)
     seen = either(seen_early, seen_by(prop.late_eyes, gap, wires, edit cells, taps))

@@ -18,6 +18,37 @@ pub inline fn bit(index: Int) -> Mask {
 
 pub spec fn has(mask: Mask, index: Int) -> Bool { 0 <= index < 64 and (mask >> index) & 1 == 1 }
 
+pub spec fn is_within(part: Mask, whole: Mask) -> Bool { part & ~whole == 0 }
+
+pub proof fn within_by_bits(part: Mask, whole: Mask) {
+  claim is_within(part, whole) == every i in 0..64 { not has(part, i) or has(whole, i) } by bits
+}
+
+// Takes the lowest bit out of a mask, and returns its index.
+pub inline fn pop_bit(edit mask: Mask) -> Index {
+  require mask != 0
+  claim has(old mask, result) by bits
+  claim every i in 0..64 { has(mask, i) == (has(old mask, i) and i != result) } by bits
+
+  index = mask.trailing_zeros()
+  mask &= mask - 1
+  index
+}
+
+// Returns the index of each bit that's set, lowest first.
+pub fn bits_of(mask: Mask) -> List<Index> {
+  claim every i: Index { result.has(i) == has(mask, i) }
+
+  var found = List<Index>(), rest = mask
+  while rest != 0 {
+    invariant every i: Index { (found.has(i) or has(rest, i)) == has(mask, i) }
+
+    found.push(pop_bit(edit rest))
+  }
+
+  found
+}
+
 // Calls visit with the index of each bit that's set, lowest first.
 pub inline fn each_bit(mask: Mask, visit: fn(Int)) {
   var remaining = mask

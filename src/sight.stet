@@ -21,9 +21,7 @@ pub inline fn View.doors(self) -> Mask {
 
 // Returns the scenes that show while these doors are ajar and the rest are shut.
 pub inline fn View.scenes(self, ajar: Mask) -> Mask {
-  claim every scene in 0..64 {
-    has(result, scene) == (has(@clear, scene) or any veil in @veils { shows(veil, ajar, scene) })
-  }
+  claim every scene in 0..64 { has(result, scene) == @has_in_sight(scene, ajar) }
 
   var scenes = @clear
   for veil in @veils {
@@ -33,7 +31,11 @@ pub inline fn View.scenes(self, ajar: Mask) -> Mask {
   scenes
 }
 
-spec fn shows(veil: Veil, ajar: Mask, scene: Int) -> Bool {
+pub spec fn View.has_in_sight(self, scene: Int, ajar: Mask) -> Bool {
+  has(@clear, scene) or any veil in @veils { shows(veil, ajar, scene) }
+}
+
+pub spec fn shows(veil: Veil, ajar: Mask, scene: Int) -> Bool {
   has(veil.scenes, scene) and veil.doors & ajar == veil.doors
 }
 

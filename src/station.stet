@@ -5,7 +5,7 @@
 // drawn in advance, and arrivals are only logged, to be dealt with some ticks' worth at a time.
 import random
 import ./crowd { Crowd, Party, draw_party }
-import ./lanes { Lanes, add_lane, both, either, no_lanes, set_lane, without, words }
+import ./lanes { Lane, Lanes, add_lane, both, either, is_in, no_lanes, set_lane, without, words }
 import ./ride { Boarding, Ride }
 
 const most_logged_ticks = 32
@@ -34,6 +34,8 @@ pub type Station {
 }
 
 pub fn Station.new(ride: Ride, seed: Int, first_evening: Int, evenings: Size) -> Station {
+  claim result.cars == no_lanes
+
   rules = ride.boarding
   var turnstiles = List<Turnstile>(), waiting = no_lanes
   turnstiles.reserve(evenings)
@@ -58,8 +60,13 @@ pub fn Station.new(ride: Ride, seed: Int, first_evening: Int, evenings: Size) ->
 
 // Begins a tick. Returns the cars whose boarding is over, and those of them that have riders.
 pub inline fn Station.release(edit self) -> (Lanes, Lanes) {
+  claim every lane: Lane {
+    is_in(@cars, lane) == (is_in(old @cars, lane) and not is_in(result.0, lane))
+      and if is_in(result.0, lane) { is_in(old @cars, lane) }
+  }
+
   @slot = if @slot + 1 == @departures.size { 0 } else { @slot + 1 }
-  cars = replace(edit @departures[@slot], no_lanes)
+  cars = both(@cars, replace(edit @departures[@slot], no_lanes))
   parties = both(cars, @parties)
   @cars = without(@cars, cars)
   @parties = without(@parties, cars)
@@ -68,6 +75,10 @@ pub inline fn Station.release(edit self) -> (Lanes, Lanes) {
 
 // Takes in the cars that arrive in this tick, and returns those that a party boards.
 pub inline fn Station.pull_in(edit self, now: Int, cars: Lanes) -> Lanes {
+  claim every lane: Lane {
+    is_in(@cars, lane) == (is_in(old @cars, lane) or is_in(cars, lane))
+  }
+
   @cars = either(@cars, cars)
   if now >= @closes {
     edit due = @departures[(@slot + 1 + @rules.usual.least) % @departures.size]

@@ -1,23 +1,22 @@
 // A position at which cars have stood lately, in some lane. A stop takes a car off the belt for as
 // long as something is in its way, and turns it.
-import ./belt { Tap, car_tap, party_tap }
-import ./lanes { Lanes, all_lanes, any_of, both, either, lanes, no_lanes, toggled, without }
+import ./bars { Bar, keep_the_rule }
+import ./lanes {
+  Lane, Lanes, all_lanes, any_of, both, either, is_in, is_on, lanes, no_lanes, toggled, without,
+}
 import ./stopwatch { Beat, Stopwatch }
 import ./tally { Tally }
-import ./wiring { Bar, Duties, Eyesore, Notch, Watch, Wiring }
-
-data Gate { bar: Bar, stopwatch: Stopwatch }
+import ./wiring { Duties, Eyesore, Notch, Watch, Wiring }
 
 pub type Stop {
   pub readonly position: Int,
-  car_tap: Tap,
-  party_tap: Tap,
   pub readonly parties: Lanes = no_lanes,  // The cars that stand here with riders.
   queue: Stopwatch,
   is_plain: Bool,  // Nothing but the car ahead matters here.
   was_used: Bool = true,
   watches: List<Watch>,
-  gates: List<Gate>,
+  pub readonly bars: List<Bar>,
+  stopwatches: List<Stopwatch>,  // For each bar.
   eyesores: List<Eyesore>,
   notches: List<Notch>,
 
@@ -25,76 +24,133 @@ pub type Stop {
   // It's empty if cars can't turn here.
   pub readonly turned: List<Lanes>,
 }
+  claim if @is_plain { @bars.is_empty() and @turned.is_empty() }
 
 pub fn Stop.new(wiring: Wiring, position: Int) -> Stop {
+  claim result.position == position and keep_the_rule(result.bars, wiring, position)
+
   Duties { watches, bars, levels, eyesores, notches } = wiring.duties(position)
   var turned = List.filled(if levels == 0 { 0 } else { levels + 2 }, no_lanes)
   if levels > 0 { turned[0] = all_lanes }
   Stop {
     position,
-    car_tap: car_tap(position),
-    party_tap: party_tap(wiring.chart.posts.size, position),
     queue: Stopwatch.new(),
     is_plain: bars.is_empty() and levels == 0,
     watches,
-    gates: bars.map(bar => Gate { bar, stopwatch: Stopwatch.new() }),
+    stopwatches: List.filled(bars.size, Stopwatch.new()),
+    bars,
     eyesores,
     notches,
     turned,
   }
 }
 
-// Works it for one tick. `standing` has the cars that stand here, and `ahead` those that stand a
-// gap further on, since a moving car is never in another's way. Returns the lanes in which a car
-// turned.
+pub spec fn Stop.is_turned(self, lane: Lane) -> Bool { is_on(@turned, 1, lane) }
+
+// Some cars, and those of them that have riders.
+pub data Cars { all: Lanes, parties: Lanes }
+
+// Works it for one tick. `moving` has the cars that have just come, and is left with those that go.
+// `standing` has the cars that stand here, and `ahead` those that stand a gap further on. Returns
+// the lanes in which a car turned.
 pub inline fn Stop.work(
   edit self,
+  edit moving: Cars,
   edit standing: Lanes,
   ahead: Lanes,
   wires: [Lanes],
   edit cells: [Lanes],
-  edit taps: [Lanes],
   beat: Beat,
 ) -> Lanes {
-  (arriving, waiting) = (taps[@party_tap], @parties)
-  cars = either(taps[@car_tap], standing)
-  parties = either(arriving, waiting)
-  var staying = both(cars, ahead), turning = no_lanes
+  // A car stays exactly when the one ahead or a bar is in its way, or it has yet to turn back.
+  claim every lane: Lane {
+    has_car = is_in((old moving).all, lane) or is_in(old standing, lane)
+    has_riders = is_in((old moving).parties, lane) or is_in(old @parties, lane)
+    stays = is_in(ahead, lane)
+      or (any bar in @bars { bar.stops(wires, old cells, lane, has_riders) })
+      or (old self).is_turned(lane)
+    is_in(standing, lane) == (has_car and stays)
+      and is_in(moving.all, lane) == (has_car and not stays)
+  }
+
+  // Riders stay with their car.
+  claim every lane: Lane {
+    has_riders = is_in((old moving).parties, lane) or is_in(old @parties, lane)
+    is_in(@parties, lane) == (has_riders and is_in(standing, lane))
+      and is_in(moving.parties, lane) == (has_riders and not is_in(standing, lane))
+  }
+
+  claim @position == old @position and @bars == old @bars
+
+  (arriving, waiting) = (moving.parties, @parties)
+  here = Cars { all: either(moving.all, standing), parties: either(arriving, waiting) }
+  var staying = both(here.all, ahead), turning = no_lanes
   @queue.mark(beat, both(arriving, staying), waiting)
   if not @is_plain {
-    for edit gate in @gates {
-      liable = if gate.bar.stops_empty_cars { cars } else { parties }
-      excused = any_of(gate.bar.unless, cell => cells[cell])
-      barred = both(without(liable, excused), both(wires[gate.bar.wire], wires[gate.bar.also]))
-      gate.stopwatch.mark(beat, both(arriving, without(barred, staying)), waiting)
+    for index, bar in @bars {
+      invariant every lane: Lane {
+        is_barred = any earlier in @bars[..index] {
+          earlier.stops(wires, cells, lane, is_in(here.parties, lane))
+        }
+
+        is_in(staying, lane) == (is_in(here.all, lane) and (is_in(ahead, lane) or is_barred))
+      }
+
+      barred = stopped_by(bar, here, wires, cells)
+      @stopwatches[index].mark(beat, both(arriving, without(barred, staying)), waiting)
       staying = either(staying, barred)
     }
 
     if not @turned.is_empty() {
-      may_turn_away = without(both(parties, staying), @watching(wires, cells))
-      staying = either(staying, @turned[1])
+      may_turn_away = without(both(here.parties, staying), @watching(wires, cells))
+      staying = either(staying, both(here.all, @turned[1]))
       turning = @turn(wires, edit cells, may_turn_away)
     }
   }
 
   standing = staying
-  @parties = both(parties, staying)
-  taps[@car_tap] = without(cars, staying)
-  taps[@party_tap] = without(parties, staying)
+  @parties = both(here.parties, staying)
+  moving = Cars { all: without(here.all, staying), parties: without(here.parties, staying) }
   turning
+}
+
+inline fn stopped_by(bar: Bar, cars: Cars, wires: [Lanes], cells: [Lanes]) -> Lanes {
+  claim every lane: Lane {
+    is_in(result, lane)
+      == (is_in(cars.all, lane) and bar.stops(wires, cells, lane, is_in(cars.parties, lane)))
+  }
+
+  liable = if bar.stops_empty_cars { cars.all } else { both(cars.all, cars.parties) }
+  both(without(liable, any_cell(bar.unless, cells)), both(wires[bar.wire], wires[bar.also]))
+}
+
+inline fn any_cell(numbers: [u32], cells: [Lanes]) -> Lanes {
+  claim every lane: Lane {
+    is_in(result, lane) == any cell in numbers { is_on(cells, cell, lane) }
+  }
+
+  var found = no_lanes
+  for index, cell in numbers {
+    invariant every lane: Lane {
+      is_in(found, lane) == any done in numbers[..index] { is_on(cells, done, lane) }
+    }
+
+    found = either(found, cells[cell])
+  }
+
+  found
 }
 
 // Returns the lanes in which a scene is playing for the party here, if there is one.
 inline fn Stop.watching(self, wires: [Lanes], cells: [Lanes]) -> Lanes {
-  any_of(
-    @watches,
-    watch => without(wires[watch.playing], any_of(watch.behind, cell => cells[cell])),
-  )
+  any_of(@watches, watch => without(wires[watch.playing], any_cell(watch.behind, cells)))
 }
 
 // The cars that may do so turn away from any scene that's busy or spent, and the rest turn back.
 // None turns toward a reset. Returns those that turned.
 inline fn Stop.turn(edit self, wires: [Lanes], edit cells: [Lanes], may_turn_away: Lanes) -> Lanes {
+  claim @position == old @position and @bars == old @bars
+
   edit turned = @turned[..]
   unwanted = any_of(@eyesores, sore => both(wires[sore.line], wires[sore.unready]))
   wishing = both(may_turn_away, unwanted)
@@ -132,19 +188,19 @@ inline fn exactly(turned: [Lanes], level: Int) -> Lanes {
 pub fn Stop.add_block(edit self, edit tally: Tally) {
   @was_used = @was_used or @is_timing()
   @queue.add_block(edit tally.queues)
-  for edit gate in @gates {
-    gate.stopwatch.add_block(edit tally.holds_for(gate.bar.cause))
+  for index, bar in @bars {
+    @stopwatches[index].add_block(edit tally.holds_for(bar.cause))
   }
 }
 
 fn Stop.is_timing(self) -> Bool {
-  @queue.is_running() or @gates.any(gate => gate.stopwatch.is_running())
+  @queue.is_running() or @stopwatches.any(stopwatch => stopwatch.is_running())
 }
 
 pub fn Stop.forget_unfinished(self, edit tally: Tally) {
   @queue.forget_unfinished(edit tally.queues)
-  for gate in @gates {
-    gate.stopwatch.forget_unfinished(edit tally.holds_for(gate.bar.cause))
+  for index, bar in @bars {
+    @stopwatches[index].forget_unfinished(edit tally.holds_for(bar.cause))
   }
 }
 

@@ -2,18 +2,26 @@
 //
 // A car can be stopped almost anywhere, but at any time only a few positions have one standing in
 // any lane. So those alone have a Stop, and tripwires find the next position that needs one.
-import ./belt { car_tap }
-import ./lanes { Lanes, both, either, no_lanes }
-import ./stop { Stop }
+import ./bars {
+  Facts, Tripwire, a_held_car_is_stopped, is_held, keep_the_rule, miss_nothing, needs_stop,
+  tripwires_of,
+}
+import ./belt { car_tap, party_tap }
+import ./lanes { Lane, Lanes, all_lanes, both, either, is_in, is_on, no_lanes }
+import ./stop { Cars, Stop }
 import ./stopwatch { Beat }
 import ./tally { Tally }
-import ./wiring { Tripwire, Wiring }
+import ./traffic { gap_ahead }
+import ./wire { always }
+import ./wiring { Wiring }
 
 pub type Stops {
-  wiring: read Wiring,
-  lap: Int,
-  gap: Int,
-  pub readonly list: List<Stop> = [],  // In order of position. The station always has one.
+  pub readonly wiring: read Wiring,
+  all_tripwires: List<Tripwire>,
+  pub readonly lap: Int,
+  pub readonly gap: Int,
+  pub readonly list: List<Stop>,  // In order of position. The station always has one.
+  positions: ProofOnly<List<Int>>,
 
   // The cars that stand at each position. Stops are worked in order, so each finds the one ahead as
   // it was when the tick began. That fails across the station, so after the end of the lap there's
@@ -21,36 +29,159 @@ pub type Stops {
   pub readonly standing: List<Lanes>,
 
   // These are for the positions that have no stop.
-  tripwires: List<Tripwire> = [],
-  tails: List<Int> = [],  // Those that are a gap behind one, where a queue would grow.
+  tripwires: List<Tripwire>,
+  tails: List<Int>,  // Those that are a gap behind one, where a queue would grow.
+}
+  claim @lap == @wiring.chart.posts.size and @gap == @wiring.chart.track.gap
+  claim 1 <= @gap < @lap and @standing.size == @lap + @gap
+  claim are_at(@list, @positions, @wiring) and is_rising(@positions, @lap)
+
+  // Cars are still only at stops.
+  claim @positions.size > 0 and @positions[0] == 0
+  claim every at in 0..@lap { @positions.has(at) or @standing[at] == no_lanes }
+  claim every at in 1..@gap { @positions.has(at) or @standing[@lap + at] == no_lanes }
+
+  // Something looks out for each car that comes up behind a stop.
+  claim every at in @tails { 0 <= at < @lap }
+  claim every at in 0..@lap {
+    if @positions.has(gap_ahead(@lap, @gap, at)) { @positions.has(at) or @tails.has(at) }
+  }
+
+  // Something looks out for each car that has to be stopped for any other reason.
+  claim every at in 0..@lap { miss_nothing(@all_tripwires, @wiring, at) }
+  claim every tripwire in @all_tripwires { tripwire.position < @lap }
+  claim every tripwire in @tripwires { tripwire.position < @lap }
+  claim every tripwire in @all_tripwires {
+    @positions.has(tripwire.position) or @tripwires.has(tripwire)
+  }
+
+// There's a stop at each of these positions, with the bars that it should have.
+spec fn are_at(list: [Stop], positions: [Int], wiring: Wiring) -> Bool {
+  list.size == positions.size and every i in 0..list.size {
+    list[i].position == positions[i] and keep_the_rule(list[i].bars, wiring, positions[i])
+  }
+}
+
+spec fn is_rising(positions: [Int], lap: Int) -> Bool {
+  every j in 0..positions.size {
+    0 <= positions[j] < lap and every i in 0..j { positions[i] < positions[j] }
+  }
+}
+
+pub spec fn Stops.has_same_cars(self, other: Stops) -> Bool {
+  @lap == other.lap and @gap == other.gap and @standing[..@lap] == other.standing[..@lap]
 }
 
 // In these lanes, a car stands at each position in the line.
 pub fn Stops.new(wiring: Wiring, line: [Int], in_use: Lanes) -> Stops {
+  require 1 <= wiring.chart.track.gap < wiring.chart.posts.size
+  proved require every at in line { 0 <= at < wiring.chart.posts.size }
+  claim result.lap == wiring.chart.posts.size and result.gap == wiring.chart.track.gap
+  claim every at in 0..result.lap { line.has(at) or result.standing[at] == no_lanes }
+
   (lap, gap) = (wiring.chart.posts.size, wiring.chart.track.gap)
-  var stops = Stops { wiring, lap, gap, standing: List.filled(lap + gap, no_lanes) }
-  stops.add(line + [0])
-  for position in line { stops.standing[position] = in_use }
+  list: List<Stop> = [Stop.new(wiring, 0)]
+  all_tripwires = tripwires_of(wiring)
+  var stops = Stops {
+    wiring,
+    lap,
+    gap,
+    tripwires: tripwires_between(list, all_tripwires),
+    all_tripwires,
+    tails: tails_of(list, lap, gap),
+    list,
+    positions: proof_only([0]),
+    standing: List.filled(lap + gap, no_lanes),
+  }
+
+  stops.add(line)
+  for position in line {
+    invariant every at in 0..lap + gap { line.has(at) or stops.standing[at] == no_lanes }
+
+    stops.standing[position] = in_use
+  }
+
   stops
 }
 
-fn Stops.has_stop(self, position: Int) -> Bool {
-  @list.get(@list.partition_point(stop => stop.position < position))?.position == position
+// Returns the index that a stop at this position has, or would have.
+fn place_of(list: [Stop], position: Int) -> Size {
+  list.partition_point(stop => stop.position < position)
 }
 
-fn Stops.add(edit self, positions: [Int]) {
-  for position in positions {
-    if @has_stop(position) { continue }
-    index = @list.partition_point(stop => stop.position < position)
-    @list.insert(index, Stop.new(@wiring, position))
+fn has_stop(list: [Stop], position: Int) -> Bool {
+  claim if result {
+    any stop in list { stop.position == position }
   }
 
-  @lay_tripwires()
+  list.get(place_of(list, position))?.position == position
 }
 
-fn Stops.lay_tripwires(edit self) {
-  @tripwires = @wiring.tripwires.filter(tripwire => not @has_stop(tripwire.position))
-  @tails = @list.map(stop => (stop.position - @gap).floor_mod(@lap)).filter(at => not @has_stop(at))
+fn Stops.add(edit self, wanted: [Int]) {
+  proved require every at in wanted { 0 <= at < @lap }
+  claim @lap == old @lap and @gap == old @gap and @standing == old @standing
+  claim @all_tripwires == old @all_tripwires
+  claim every at in wanted { @positions.has(at) }
+  claim every at in old @positions { @positions.has(at) }
+
+  for done, position in wanted {
+    invariant are_at(@list, @positions, @wiring) and is_rising(@positions, @lap)
+    invariant every at in wanted[..done] { @positions.has(at) }
+    invariant every at in old @positions { @positions.has(at) }
+
+    index = place_of(@list, position)
+    if @list.get(index)?.position == position { continue }
+    prove index == 0 or @positions[index - 1] < position
+    prove index == @list.size or position < @positions[index]
+    @list.insert(index, Stop.new(@wiring, position))
+    @positions = proof_only(@positions[..index] + [position] + @positions[index..])
+  }
+
+  (@tripwires, @tails) = (tripwires_between(@list, @all_tripwires), tails_of(@list, @lap, @gap))
+}
+
+fn tripwires_between(list: [Stop], all: [Tripwire]) -> List<Tripwire> {
+  claim every tripwire in result { all.has(tripwire) }
+  claim every tripwire in all {
+    result.has(tripwire) or any stop in list { stop.position == tripwire.position }
+  }
+
+  var found = List<Tripwire>()
+  for done, tripwire in all {
+    invariant every each in found { all.has(each) }
+    invariant every each in all[..done] {
+      found.has(each) or any stop in list { stop.position == each.position }
+    }
+
+    if not has_stop(list, tripwire.position) { found.push(tripwire) }
+  }
+
+  found
+}
+
+fn tails_of(list: [Stop], lap: Int, gap: Int) -> List<Int> {
+  proved require 1 <= gap < lap, every stop in list { 0 <= stop.position < lap }
+  claim every at in result { 0 <= at < lap }
+  claim every stop in list { is_tailed(list, result, gap_behind(lap, gap, stop.position)) }
+
+  var tails = List<Int>()
+  for index, stop in list {
+    invariant every at in tails { 0 <= at < lap }
+    invariant every done in list[..index] {
+      is_tailed(list, tails, gap_behind(lap, gap, done.position))
+    }
+
+    behind = stop.position - gap + if stop.position < gap { lap } else { 0 }
+    if not has_stop(list, behind) { tails.push(behind) }
+  }
+
+  tails
+}
+
+spec fn gap_behind(lap: Int, gap: Int, at: Int) -> Int { gap_ahead(lap, lap - gap, at) }
+
+spec fn is_tailed(list: [Stop], tails: [Int], at: Int) -> Bool {
+  tails.has(at) or any stop in list { stop.position == at }
 }
 
 // Decides which cars move in this tick. `boarding` has those that were in the station as it began.
@@ -63,63 +194,325 @@ pub simd fn Stops.work(
   boarding: Lanes,
   beat: Beat,
 ) -> Lanes {
-  for stop in @list {
+  proved require taps.size > @lap, wires.get(always) == all_lanes
+  claim @lap == old @lap and @gap == old @gap
+
+  // Wherever a car is, it either stays or goes, and it stays if another is still, a gap ahead.
+  claim every at in 0..@lap {
+    every lane: Lane {
+      ahead = gap_ahead(@lap, @gap, at)
+      is_blocked = is_on(old @standing, ahead, lane) or (ahead == 0 and is_in(boarding, lane))
+      stays_or_goes(
+        is_on(old taps, at + 1, lane) or is_on(old @standing, at, lane),
+        is_blocked,
+        is_on(@standing, at, lane),
+        is_on(taps, at + 1, lane),
+      )
+    }
+  }
+
+  claim every at in 0..@lap { keeps_back(@wiring, at, wires, taps) }
+
+  @copy_first_gap(boarding)
+  @add_needed(wires, taps)
+  @work_each(wires, edit cells, edit taps, beat)
+}
+
+// No car goes on from here past a scene that isn't ready, or into a door that isn't fully open.
+pub spec fn keeps_back(wiring: Wiring, at: Int, wires: [Lanes], going: [Lanes]) -> Bool {
+  every lane: Lane {
+    not (is_on(going, at + 1, lane) and is_held(wiring.chart, at, wires, lane))
+  }
+}
+
+inline fn Stops.add_needed(edit self, wires: [Lanes], taps: [Lanes]) {
+  proved require @are_queues_known()
+  claim @standing == old @standing and @catches_all(taps)
+
+  // Each car that has to be stopped is at a stop.
+  claim every at in 0..@lap { @positions.has(at) or may_all_pass(@wiring, at, wires, taps) }
+
+  if @is_tripped(wires, taps) { @add_tripped(wires, taps) }
+  prove every tripwire in @all_tripwires {
+    @positions.has(tripwire.position) or not is_sprung(tripwire, wires, taps)
+  }
+}
+
+// The rule has nothing against the cars that have just come to this position.
+spec fn may_all_pass(wiring: Wiring, at: Int, wires: [Lanes], taps: [Lanes]) -> Bool {
+  every car: Facts {
+    has_riders = is_on(taps, wiring.chart.posts.size + 2 + at, car.lane)
+    if car.wires == wires and is_on(taps, at + 1, car.lane) and (has_riders or not car.has_riders) {
+      not needs_stop(wiring, at, car)
+    }
+  }
+}
+
+proof fn passing_cars_are_not_held(wiring: Wiring, at: Int, wires: [Lanes], taps: [Lanes]) {
+  require may_all_pass(wiring, at, wires, taps), wires.get(always) == all_lanes
+  claim keeps_back(wiring, at, wires, taps)
+
+  prove every lane: Lane {
+    if is_on(taps, at + 1, lane) { not is_held(wiring.chart, at, wires, lane) }
+  } by {
+    prove not needs_stop(wiring, at, Facts { wires, cells: [], lane, has_riders: false })
+  }
+}
+
+spec fn is_sprung(tripwire: Tripwire, wires: [Lanes], taps: [Lanes]) -> Bool {
+  any lane: Lane { is_sprung_in(tripwire, wires, taps, lane) }
+}
+
+spec fn is_sprung_in(tripwire: Tripwire, wires: [Lanes], taps: [Lanes], lane: Lane) -> Bool {
+  is_on(taps, tripwire.tap, lane)
+    and is_on(wires, tripwire.wire, lane)
+    and is_on(wires, tripwire.also, lane)
+}
+
+pub spec fn stays_or_goes(has_car: Bool, is_blocked: Bool, stays: Bool, goes: Bool) -> Bool {
+  has_car == (stays or goes) and if goes { not stays and not is_blocked }
+}
+
+inline fn Stops.copy_first_gap(edit self, boarding: Lanes) {
+  claim @lap == old @lap and @gap == old @gap
+  claim every at in 0..@lap { @standing[at] == (old @standing)[at] }
+  claim every at in @lap + 1..@lap + @gap { @standing[at] == @standing[at - @lap] }
+  claim every lane: Lane {
+    is_in(@standing[@lap], lane) == (is_in(@standing[0], lane) or is_in(boarding, lane))
+  }
+
+  for index, stop in @list {
+    invariant every at in 0..@lap { @standing[at] == (old @standing)[at] }
+    invariant every at in 1..@gap { @positions.has(at) or @standing[@lap + at] == no_lanes }
+    invariant every at in @positions[..index] {
+      at < @gap and @standing[@lap + at] == @standing[at]
+    }
+
     if stop.position >= @gap { break }
     @standing[@lap + stop.position] = @standing[stop.position]
   }
 
+  prove every at in 1..@gap { @standing[@lap + at] == @standing[at] }
   @standing[@lap] = either(@standing[0], boarding)
-  if @is_tripped(wires, taps) { @add_tripped(wires, taps) }
-  edit standing = @standing[..]
-  gap = @gap
+}
+
+spec fn Stops.are_queues_known(self) -> Bool {
+  every at in 0..@lap {
+    @positions.has(at) or @tails.has(at) or @standing[at + @gap] == no_lanes
+  }
+}
+
+// Each car that has come up behind one that's still is at a stop.
+spec fn Stops.catches_all(self, taps: [Lanes]) -> Bool {
+  every at in 0..@lap { @positions.has(at) or not @is_joined(at, taps) }
+}
+
+spec fn Stops.is_joined(self, at: Int, taps: [Lanes]) -> Bool {
+  any lane: Lane {
+    is_on(taps, at + 1, lane) and is_on(@standing, at + @gap, lane)
+  }
+}
+
+inline fn Stops.work_each(
+  edit self,
+  wires: [Lanes],
+  edit cells: [Lanes],
+  edit taps: [Lanes],
+  beat: Beat,
+) -> Lanes {
+  proved require taps.size > @lap, @catches_all(taps), wires.get(always) == all_lanes
+  proved require every at in 0..@lap {
+    @positions.has(at) or may_all_pass(@wiring, at, wires, taps)
+  }
+
+  claim every at in 0..@lap { keeps_back(@wiring, at, wires, taps) }
+  claim @lap == old @lap and @gap == old @gap
+  claim every at in 0..@lap {
+    is_worked(at, @gap, old @standing, old taps, @standing, taps)
+  }
+
+  (lap, gap) = (@lap, @gap)
+  prove every at in 0..lap {
+    if not @positions.has(at) { keeps_back(@wiring, at, wires, taps) }
+  } by {
+    passing_cars_are_not_held(@wiring, at, wires, taps)
+  }
+
   var turning = no_lanes
-  for edit stop in @list {
-    ahead = standing[stop.position + gap]
-    turning = either(
-      turning,
-      stop.work(edit standing[stop.position], ahead, wires, edit cells, edit taps, beat),
-    )
+  for index in 0..@list.size {
+    invariant every i in 0..index { keeps_back(@wiring, @positions[i], wires, taps) }
+    invariant are_at(@list, @positions, @wiring)
+    invariant every i in 0..index {
+      is_worked(@positions[i], gap, old @standing, old taps, @standing, taps)
+    }
+
+    invariant every at in 0..lap + gap {
+      @positions[..index].has(at) or @standing[at] == (old @standing)[at]
+    }
+
+    invariant every at in 0..lap {
+      @positions[..index].has(at) or taps[at + 1] == (old taps)[at + 1]
+    }
+
+    edit stop = @list[index]
+    position = stop.position
+    prove not @positions[..index].has(position) and not @positions[..index].has(position + gap)
+    prove every lane: Lane {
+      if is_held(@wiring.chart, position, wires, lane) {
+        any bar in stop.bars { bar.stops(wires, cells, lane, false) }
+      }
+    } by {
+      a_held_car_is_stopped(stop.bars, @wiring, position, wires, cells, lane)
+    }
+
+    var moving = Cars { all: taps[car_tap(position)], parties: taps[party_tap(lap, position)] }
+    ahead = @standing[position + gap]
+    turned = stop.work(edit moving, edit @standing[position], ahead, wires, edit cells, beat)
+    (taps[car_tap(position)], taps[party_tap(lap, position)]) = (moving.all, moving.parties)
+    turning = either(turning, turned)
+    prove keeps_back(@wiring, position, wires, taps)
+    prove is_worked(position, gap, old @standing, old taps, @standing, taps)
   }
 
   turning
 }
 
+spec fn is_worked(
+  at: Int,
+  gap: Int,
+  stood: [Lanes],
+  came: [Lanes],
+  standing: [Lanes],
+  going: [Lanes],
+) -> Bool {
+  every lane: Lane {
+    stays_or_goes(
+      is_on(came, at + 1, lane) or is_on(stood, at, lane),
+      is_on(stood, at + gap, lane),
+      is_on(standing, at, lane),
+      is_on(going, at + 1, lane),
+    )
+  }
+}
+
 inline fn tripping(tripwire: Tripwire, wires: [Lanes], taps: [Lanes]) -> Lanes {
+  claim every lane: Lane {
+    is_in(result, lane) == is_sprung_in(tripwire, wires, taps, lane)
+  }
+
   both(taps[tripwire.tap], both(wires[tripwire.wire], wires[tripwire.also]))
 }
 
 inline fn Stops.joining(self, tail: Int, taps: [Lanes]) -> Lanes {
+  claim every lane: Lane {
+    is_in(result, lane) == (is_on(taps, tail + 1, lane) and is_on(@standing, tail + @gap, lane))
+  }
+
   both(taps[car_tap(tail)], @standing[tail + @gap])
 }
 
 inline fn Stops.is_tripped(self, wires: [Lanes], taps: [Lanes]) -> Bool {
+  proved require @are_queues_known()
+  claim result or @catches_all(taps)
+  claim result or every tripwire in @tripwires { not is_sprung(tripwire, wires, taps) }
+
   var tripped = no_lanes
-  for tripwire in @tripwires { tripped = either(tripped, tripping(tripwire, wires, taps)) }
-  for tail in @tails { tripped = either(tripped, @joining(tail, taps)) }
+  for index, tripwire in @tripwires {
+    invariant every done in @tripwires[..index] {
+      every lane: Lane {
+        if is_sprung_in(done, wires, taps, lane) { is_in(tripped, lane) }
+      }
+    }
+
+    tripped = either(tripped, tripping(tripwire, wires, taps))
+  }
+
+  if tripped != no_lanes { return true }
+  for index, tail in @tails {
+    invariant every at in @tails[..index] {
+      every lane: Lane {
+        if is_on(taps, at + 1, lane) and is_on(@standing, at + @gap, lane) { is_in(tripped, lane) }
+      }
+    }
+
+    tripped = either(tripped, @joining(tail, taps))
+  }
+
   tripped != no_lanes
 }
 
 fn Stops.add_tripped(edit self, wires: [Lanes], taps: [Lanes]) {
-  tripped = @tripwires.filter(tripwire => tripping(tripwire, wires, taps) != no_lanes)
-  joined = @tails.filter(tail => @joining(tail, taps) != no_lanes)
-  @add(tripped.map(tripwire => Int(tripwire.position)) + joined)
+  proved require @are_queues_known()
+  claim @lap == old @lap and @gap == old @gap and @standing == old @standing
+  claim @catches_all(taps)
+  claim every tripwire in @all_tripwires {
+    @positions.has(tripwire.position) or not is_sprung(tripwire, wires, taps)
+  }
+
+  var wanted = List<Int>()
+  for index, tripwire in @tripwires {
+    invariant every done in @tripwires[..index] {
+      wanted.has(done.position) or not is_sprung(done, wires, taps)
+    }
+
+    invariant every at in wanted { 0 <= at < @lap }
+
+    if tripping(tripwire, wires, taps) != no_lanes { wanted.push(tripwire.position) }
+  }
+
+  for index, tail in @tails {
+    invariant every at in wanted { 0 <= at < @lap }
+    invariant every at in @tails[..index] { wanted.has(at) or not @is_joined(at, taps) }
+
+    if @joining(tail, taps) != no_lanes { wanted.push(tail) }
+  }
+
+  prove every tripwire in @tripwires {
+    wanted.has(tripwire.position) or not is_sprung(tripwire, wires, taps)
+  }
+
+  prove every tripwire in @all_tripwires {
+    @positions.has(tripwire.position)
+      or wanted.has(tripwire.position)
+      or not is_sprung(tripwire, wires, taps)
+  }
+
+  @add(wanted)
 }
 
 pub fn Stops.add_block(edit self, edit tally: Tally) {
-  for edit stop in @list { stop.add_block(edit tally) }
+  claim @has_same_cars(old self)
+
+  for index in 0..@list.size {
+    invariant are_at(@list, @positions, @wiring)
+
+    @list[index].add_block(edit tally)
+  }
 }
 
 // Drops each stop that has no car, and has had no party since the last call.
 pub fn Stops.drop_idle(edit self) {
+  claim @has_same_cars(old self)
+
   count = @list.size
   for index in reverse 1..count {
+    invariant are_at(@list, @positions, @wiring) and is_rising(@positions, @lap)
+    invariant @list.size < count or @positions == old @positions
+    invariant every at in 0..@lap { @standing[at] == (old @standing)[at] }
+    invariant every at in 0..@lap { @positions.has(at) or @standing[at] == no_lanes }
+    invariant every at in 1..@gap { @positions.has(at) or @standing[@lap + at] == no_lanes }
+
     position = @list[index].position
     if @list[index].was_used_lately() or @standing[position] != no_lanes { continue }
     _ = @list.remove(index)
+    spec before = @positions
+    @positions = proof_only(@positions.without(index))
+    prove every at in before { at == position or @positions.has(at) }
     if position < @gap { @standing[@lap + position] = no_lanes }
   }
 
-  if @list.size < count { @lay_tripwires() }
+  if @list.size == count { return }
+  (@tripwires, @tails) = (tripwires_between(@list, @all_tripwires), tails_of(@list, @lap, @gap))
 }
 
 // Call this on a core that takes them over. The stops' small lists lie among those of the core that

@@ -1,10 +1,11 @@
 // Turns a chart into a circuit, for running evenings side by side. Its parts are wires, for
 // the doors and scenes, and cells, for stretches of track. Each has a bit for each lane.
+import ./bars { Bar, bars_at, keep_the_rule }
 import ./belt { Cell, Span, Tap, car_tap, party_tap }
 import ./chart { Chart }
-import ./glimpse { Givens, Glimpse, Outlook, givens, glimpses, scenes_of }
-import ./house { Obstacle }
-import ./plan { Index, Mask, bit, each_bit }
+import ./glimpse { Givens, Glimpse, Outlook, any_shows, givens, glimpses }
+import ./lanes { Lane, Lanes, is_on }
+import ./plan { Index, Mask, bit, each_bit, has }
 import ./wire { Wire, always }
 
 pub data Door { number: Index, calls: List<Span>, risks: List<Risk> = [] }
@@ -27,9 +28,6 @@ pub data Prop {
   approach: List<Approach> = [],  // It has no gaps, from the first early eye to the last.
 }
 
-// Finds the cars that might be stopped, at a position where none has stood lately.
-pub data Tripwire { position: u32, tap: Tap, wire: Wire, also: Wire = always }
-
 data Stretch { first: Int, last: Int }
 
 // Says which cell keeps track of a glimpse along a stretch.
@@ -41,8 +39,7 @@ pub type Wiring {
   pub readonly doors: List<Door> = [],       // Only those that the track reaches, in order.
   pub readonly long_lines: List<Mask> = [],  // The doors of each sightline that has several.
   pub readonly props: List<Prop> = [],
-  pub readonly tripwires: List<Tripwire> = [],
-  givens: List<Givens>,
+  pub readonly givens: List<Givens>,
   lookouts: List<List<Lookout>> = [],  // For each scene.
 }
 
@@ -51,7 +48,10 @@ pub fn Wiring.of(chart: Chart) -> Wiring {
   outlooks = List.filled_by(chart.posts.size, at => Outlook.at(chart, at, wiring.givens[at]))
   for number in 0..chart.ride.plan.doors.size { wiring.add_door(number) }
   for scene in 0..chart.stagings.size { wiring.add_prop(scene, outlooks) }
-  for at, outlook in outlooks { wiring.add_tripwires(at, outlook) }
+  for at in 0..chart.posts.size {
+    for glimpse in wiring.glimpses_ahead(at) { _ = wiring.add_line(glimpse.doors) }
+  }
+
   wiring
 }
 
@@ -103,12 +103,7 @@ fn Wiring.door(self, number: Int) -> edit Door {
   @doors.first_where(door => door.number == number) else panic("the track reaches this door")
 }
 
-fn Wiring.line(self, doors: Mask) -> Wire {
-  if doors == 0 { return always }
-  if doors & (doors - 1) == 0 { return wire.ajar(doors.trailing_zeros()) }
-  index = @long_lines.find(doors) else panic("every line is wired")
-  u32(wire.first_long_line + 2 * index)
-}
+fn Wiring.line(self, doors: Mask) -> Wire { wire.line_through(@long_lines, doors) }
 
 fn Wiring.add_line(edit self, doors: Mask) -> Wire {
   if doors.count_ones() > 1 { @long_lines.push_unique(doors) }
@@ -195,61 +190,38 @@ fn Wiring.add_risks(edit self, cell: Cell, resetting: Wire, doors: Mask) {
 }
 
 // What riders would see if they went on. At a scene's hold, they'd be stopped before it mattered.
-fn Wiring.glimpses_ahead(self, at: Int) -> List<Glimpse> {
-  (given, next) = (@givens[at], @chart.posts[(at + 1) % @chart.posts.size])
+pub fn Wiring.glimpses_ahead(self, at: Int) -> List<Glimpse> {
+  claim 0 <= at < @givens.size
+    and 0 <= @chart.next_post(at).view < @chart.views.size
+    and every ajar: Mask {
+      every scene: Index {
+        is_own = has(@givens[at].booked | @chart.post(at).holds, scene)
+        is_seen = @chart.views[@chart.next_post(at).view].has_in_sight(scene, ajar)
+        if @givens[at].allow(ajar) { any_shows(result, scene, ajar) == (is_seen and not is_own) }
+      }
+    }
+
+  (given, next) = (@givens[at], @chart.posts[@chart.after(at)])
   glimpses(@chart.views[next.view], Givens {
     ..given,
     booked: given.booked | @chart.posts[at].holds,
   })
 }
 
-// A door that a car is in can't be in its way.
-fn Wiring.doors_ahead(self, at: Int) -> Mask {
-  @chart.posts[(at + 1) % @chart.posts.size].needs & ~@chart.posts[at].needs
-}
-
 // Says whether a scene can still be playing for a party that has got this far.
-fn Wiring.may_be_playing(self, scene: Int, at: Int) -> Bool {
+pub fn Wiring.may_be_playing(self, scene: Int, at: Int) -> Bool {
+  claim result == @is_in_reach(scene, at)
+
   staging = @chart.stagings[scene]
   staging.cue <= at <= staging.linger
     and at - staging.cue + 1 < @chart.ride.scenes[scene].play_ticks
 }
 
-fn Wiring.add_tripwires(edit self, at: Int, outlook: Outlook) {
-  (position, cars, parties) = (u32(at), car_tap(at), @party_tap(at))
-  each_bit(@chart.posts[at].lingers, scene => {
-    if @may_be_playing(scene, at) {
-      @tripwires.push(Tripwire { position, tap: parties, wire: wire.playing(scene) })
-    }
-  })
-
-  each_bit(@chart.posts[at].holds, scene => {
-    @tripwires.push(Tripwire { position, tap: cars, wire: wire.unready(scene) })
-  })
-
-  // Riders never see a reset, so there's none in a glimpse that they have already. But a car that
-  // pulls into the station may be about to fill.
-  is_last = at + 1 == @chart.posts.size
-  for glimpse in @glimpses_ahead(at) {
-    also = @add_line(glimpse.doors)
-    if is_last or not outlook.usual.any(had => had.covers(glimpse)) {
-      tap = if is_last { cars } else { parties }
-      @tripwires.push(Tripwire { position, tap, wire: wire.resetting(glimpse.scene), also })
-    }
-  }
-
-  each_bit(@doors_ahead(at), door => {
-    @tripwires.push(Tripwire { position, tap: cars, wire: wire.barred(door) })
-  })
-}
-
-// Stops a car while both wires are on, unless one of these cells has a party.
-pub data Bar {
-  cause: Obstacle,
-  wire: Wire,
-  also: Wire = always,
-  unless: List<u32> = [],
-  stops_empty_cars: Bool = true,
+// A car that's never stopped leaves the cue in the second tick of the play.
+pub spec fn Wiring.is_in_reach(self, scene: Int, at: Int) -> Bool {
+  staging = @chart.stagings.get(scene) else return false
+  details = @chart.ride.scenes.get(scene) else return false
+  staging.cue <= at <= min(staging.linger, staging.cue + details.play_ticks - 2)
 }
 
 // A scene is playing for a party unless there's another between it and the cue.
@@ -271,6 +243,8 @@ pub data Duties {
 }
 
 pub fn Wiring.duties(self, at: Int) -> Duties {
+  claim keep_the_rule(result.bars, self, at)
+
   outlook = Outlook.at(@chart, at, @givens[at])
   var watches = List<Watch>()
   for scene in 0..@props.size {
@@ -297,51 +271,27 @@ pub fn Wiring.duties(self, at: Int) -> Duties {
     }
   })
 
-  Duties { watches, bars: @bars(at, outlook), levels: outlook.levels, eyesores, notches }
+  // A glimpse that a party only loses at the end of its turn stops it from turning back anyway.
+  lost = outlook.edges.filter(edge => edge.level < outlook.levels).map(edge => edge.glimpse)
+  Duties { watches, bars: bars_at(self, at, lost), levels: outlook.levels, eyesores, notches }
 }
 
 // The cells that would have a party between this position and the scene's cue.
-fn Wiring.cells_behind(self, scene: Int, at: Int) -> List<u32> {
-  @lookouts[scene]
-    .filter(lookout => @chart.stagings[scene].cue <= lookout.stretch.last < at)
-    .map(lookout => lookout.cell)
+pub fn Wiring.cells_behind(self, scene: Int, at: Int) -> List<u32> {
+  claim every cell: u32 { result.has(cell) == @is_cell_behind(scene, at, cell) }
+
+  cue = @chart.stagings[scene].cue
+  @lookouts[scene].filter(lookout => cue <= lookout.stretch.last < at).map(lookout => lookout.cell)
 }
 
-fn Wiring.bars(self, at: Int, outlook: Outlook) -> List<Bar> {
-  post = @chart.posts[at]
-  var bars = List<Bar>()
-  each_bit(post.lingers, scene => {
-    if @may_be_playing(scene, at) {
-      bars.push(Bar {
-        cause: :leap(bit(scene)),
-        wire: wire.playing(scene),
-        unless: @cells_behind(scene, at),
-        stops_empty_cars: false,
-      })
-    }
-  })
+pub spec fn Wiring.is_cell_behind(self, scene: Int, at: Int, cell: u32) -> Bool {
+  0 <= scene < min(@lookouts.size, @chart.stagings.size) and any lookout in @lookouts[scene] {
+    lookout.cell == cell and @chart.stagings[scene].cue <= lookout.stretch.last < at
+  }
+}
 
-  // A glimpse that a party only loses at the end of its turn stops it from turning back anyway.
-  is_last = at + 1 == @chart.posts.size
-  kept = outlook.usual.filter(glimpse => {
-    not outlook.edges.any(edge => edge.glimpse == glimpse and edge.level < outlook.levels)
-  })
-
-  ahead = @glimpses_ahead(at).filter(glimpse => is_last or not kept.any(had => had.covers(glimpse)))
-  each_bit(post.holds | scenes_of(ahead), scene => {
-    cause = Obstacle.scene(bit(scene))
-    if post.holds & bit(scene) != 0 { bars.push(Bar { cause, wire: wire.unready(scene) }) }
-    for glimpse in ahead {
-      if glimpse.scene != scene { continue }
-      bars.push(Bar {
-        cause,
-        wire: wire.resetting(scene),
-        also: @line(glimpse.doors),
-        stops_empty_cars: is_last,
-      })
-    }
-  })
-
-  each_bit(@doors_ahead(at), door => bars.push(Bar { cause: :door, wire: wire.barred(door) }))
-  bars
+pub spec fn Wiring.has_party_behind(self, scene: Int, at: Int, cells: [Lanes], lane: Lane) -> Bool {
+  any cell: u32 {
+    @is_cell_behind(scene, at, cell) and is_on(cells, cell, lane)
+  }
 }

@@ -1,0 +1,107 @@
+// Where a batch's cars are between two ticks, for claims to speak of, and why they keep the gap.
+import ./lanes { Lane, Lanes, is_in, is_on }
+
+pub spec data Traffic {
+  lap: Int,
+  gap: Int,
+  standing: List<Lanes>,  // For each position.
+  taps: List<Lanes>,
+  boarding: Lanes,
+}
+
+// A car went from this position to the next in the last tick.
+pub spec fn Traffic.has_left(self, at: Int, lane: Lane) -> Bool { is_on(@taps, at + 1, lane) }
+
+pub spec fn Traffic.is_moving(self, at: Int, lane: Lane) -> Bool {
+  at > 0 and @has_left(at - 1, lane)
+}
+
+pub spec fn Traffic.is_still(self, at: Int, lane: Lane) -> Bool {
+  is_on(@standing, at, lane) or (at == 0 and is_in(@boarding, lane))
+}
+
+pub spec fn Traffic.has_car(self, at: Int, lane: Lane) -> Bool {
+  @is_moving(at, lane) or @is_still(at, lane)
+}
+
+// How far it is along the track from one position to another.
+pub spec fn distance(lap: Int, from: Int, to: Int) -> Int {
+  if to > from { to - from } else { to - from + lap }
+}
+
+pub spec fn gap_ahead(lap: Int, gap: Int, at: Int) -> Int {
+  if at + gap < lap { at + gap } else { at + gap - lap }
+}
+
+// No two cars share a position, or are less than a gap apart. One that's moving has more than a gap
+// behind it, which is why its follower needn't look out for it.
+pub spec fn Traffic.is_spaced(self, lane: Lane) -> Bool {
+  not (is_on(@standing, 0, lane) and is_in(@boarding, lane))
+    and (every at in 0..@lap { not (@is_moving(at, lane) and @is_still(at, lane)) })
+    and every from in 0..@lap {
+      every to in 0..@lap { @are_apart(from, to, lane) }
+    }
+}
+
+pub spec fn Traffic.are_apart(self, from: Int, to: Int, lane: Lane) -> Bool {
+  if @has_car(from, lane) and @has_car(to, lane) {
+    distance(@lap, from, to) >= @gap + if @is_moving(to, lane) { 1 } else { 0 }
+  }
+}
+
+// Each car has either stayed or gone one position, so none is lost, added or overtaken. None has
+// gone on while another was still, a gap ahead of it.
+pub spec fn Traffic.follows(self, before: Traffic, lane: Lane) -> Bool {
+  @lap == before.lap
+    and @gap == before.gap
+    and (every at in 0..@lap { @follows_at(before, at, lane) })
+    and if is_on(@standing, 0, lane) {
+      before.has_car(0, lane) and if is_in(@boarding, lane) { @has_left(@lap - 1, lane) }
+    }
+}
+
+pub spec fn Traffic.follows_at(self, before: Traffic, at: Int, lane: Lane) -> Bool {
+  has_stayed = before.has_car(at, lane) and not @has_left(at, lane)
+  @is_still(at, lane) == (has_stayed or (at == 0 and @has_left(@lap - 1, lane)))
+    and if @has_left(at, lane) {
+      before.has_car(at, lane) and not before.is_still(gap_ahead(@lap, @gap, at), lane)
+    }
+}
+
+pub proof fn stays_spaced(before: Traffic, after: Traffic, lane: Lane) {
+  require 1 <= before.gap < before.lap, before.is_spaced(lane), after.follows(before, lane)
+  claim after.is_spaced(lane)
+
+  spec lap = before.lap
+  prove every from in 0..lap {
+    every to in 0..lap { after.are_apart(from, to, lane) }
+  } by {
+    stay_apart(before, after, from, to, lane)
+  }
+
+  prove every at in 1..lap { not (after.is_moving(at, lane) and after.is_still(at, lane)) } by {
+    prove before.are_apart(at - 1, at, lane)
+    prove after.follows_at(before, at - 1, lane) and after.follows_at(before, at, lane)
+  }
+
+  prove before.are_apart(lap - 1, 0, lane)
+  prove after.follows_at(before, lap - 1, lane) and after.follows_at(before, 0, lane)
+}
+
+// Where the car that's at this position was a tick ago.
+spec fn Traffic.origin(self, at: Int, lane: Lane) -> Int {
+  behind = if at == 0 { @lap - 1 } else { at - 1 }
+  if @has_left(behind, lane) { behind } else { at }
+}
+
+proof fn stay_apart(before: Traffic, after: Traffic, from: Int, to: Int, lane: Lane) {
+  require 1 <= before.gap < before.lap, before.is_spaced(lane), after.follows(before, lane)
+  require 0 <= from < before.lap, 0 <= to < before.lap
+  claim after.are_apart(from, to, lane)
+
+  spec rear = after.origin(from, lane)
+  spec front = after.origin(to, lane)
+  prove before.are_apart(rear, front, lane)
+  prove after.follows_at(before, rear, lane) and after.follows_at(before, front, lane)
+  prove after.follows_at(before, from, lane) and after.follows_at(before, to, lane)
+}
