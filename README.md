@@ -67,22 +67,50 @@ With only AVX2, they take up to twice as long. A change to a rule has to be made
 in the tests' plain version.
 
 ## What's proved and what's tested
-These decisions are proved for every input, both in a batch and in an evening by itself:
+### Proved of every tick
+The rules are those in [NOTES.md](NOTES.md). Here "see", "in a door" and "the gap" mean what the
+chart says, which is the masks and positions that are worked out from the ride beforehand.
+
+| Rule | An evening by itself ([src/stage.stet](src/stage.stet)) | A batch ([src/batch.stet](src/batch.stet)) |
+|-|-|-|
+| 1. A reset begins only when no occupied car can see it | proved | tested |
+| 2. No rider sees a ghost creep back | proved | tested |
+| 3. Riders set off each scene whose cue they come to, and see it for as long as it plays | proved | tested |
+| 4. No car goes past the hold of a scene that isn't ready | proved | proved |
+| 5. Cars keep their order and the gap | proved | proved |
+| 6. No car enters a door that isn't fully open | proved | proved |
+| 6. No door shuts on a car | proved | tested |
+| A door is in one state alone | proved | proved |
+
+### Proved of one decision
+These hold in both ways of running an evening:
+- Other cars and its own turning aside, a car is stopped exactly when a scene at its hold isn't
+  ready, its riders would leave a leap or see a reset, or a door that it needs isn't fully open.
+- A view shows a scene exactly when it's in the clear, or all doors on a line to it are ajar.
 - A reset begins for exactly the spent scenes that aren't among those seen, and no timer begins one.
-- An open door doesn't begin to close while a car calls it.
+- An open door doesn't begin to close while it's called, and a shut one doesn't begin to open if
+  it's told that this would show a reset.
 
-In a batch, it's also proved that a shut door doesn't begin to open if it's told that this would
-show a reset, and that in every tick cars keep their order and the gap. In both, a door is proved to
-be in one state alone.
+A batch's proofs of these stop short in two ways:
+- It keeps a bit for each short stretch of track, which says whether a car or a party is there, and
+  facing a scene. Those bits tell it which scenes are seen, which doors are called or would show a
+  reset, and whom a leap is for. That they're wired and kept right is only tested, which is why the
+  table says "tested" where it does.
+- The first two take some things as given, which are only tested: a car's own doors are ajar, those
+  off the track are shut, a scene isn't ready while it resets, riders aren't seeing a reset already,
+  a party's own scene is hidden between its hold and its cue, and a play lasts no longer than stated.
 
-These are proved for both as well:
-- Other cars aside, a car is stopped exactly when a scene at its hold isn't ready, its riders would
-  leave a leap or see a reset, or a door that it needs isn't fully open.
-- A car that sets off stays a full gap behind the car ahead, even if that one stops for good.
-- A view's masks show a scene exactly when it's in the clear, or all doors on a line to it are ajar.
+### Checked on every run
+The proofs need a few facts about the chart, such as that a car calls each door that it's in, and
+that a ghost is in view from its cue to where a car waits for its leap to end. Those are checked as
+the chart is made. An evening by itself also checks that a scene is booked before it plays. A check
+that failed would stop the program.
 
-That these decisions are given the right facts is only tested, and so is all else: the geometry, the
-placing of holds, turning, the scheduling, the circuit and the report. On hundreds of random, badly
-designed rides, an audit checks every tick against rules 1 to 6 in [NOTES.md](NOTES.md), with a
-track and geometry of its own. It does so for an evening by itself and for one evening of a batch,
-and the two have to agree in every tick. Their figures have to equal those of a plain version.
+### Only tested
+All else is: the geometry, the placing of holds, which way a car turns, how long things last, that
+the ride keeps going, and the report, which is rule 7.
+- On hundreds of random, badly designed rides, an audit checks every tick against rules 1 to 6, with
+  a track and sightlines of its own. It shares only the parsed ride with the program.
+- It audits both an evening by itself and one evening of a batch, and those have to agree in every
+  tick. Batches are also audited on rides with extreme settings, and on the samples.
+- The figures of both have to equal each other's, and those of a plain tick-by-tick version.

@@ -20,7 +20,7 @@ pub data Frame {
 }
 
 pub fn frame_of(evening: Evening) -> Frame {
-  (scenes, doors) = (evening.scenes, evening.doors)
+  (scenes, doors) = (evening.stage.scenes, evening.stage.doors)
   Frame {
     cars: evening.snapshots().map(car => {
       Car { position: car.position, heading: car.heading, has_riders: car.riders > 0 }

@@ -1,6 +1,6 @@
 // All that an evening needs to know about each track position, worked out once.
 import parallel
-import ./plan { Mask, Plan, Point, bit }
+import ./plan { Mask, Plan, Point, bit, is_within }
 import ./ride { Mistake, Ride, Scene }
 import ./sight { View, every_door, sightlines, turn_away }
 import ./track { Spot, Track }
@@ -16,6 +16,7 @@ pub data Post {
   holds: Mask = 0,       // Scenes that have to be ready before a car goes on.
   cues: Mask = 0,        // Scenes that play when riders get here.
   lingers: Mask = 0,     // Scenes that riders might lose sight of if their car went on.
+  on_show: Mask = 0,     // Scenes that have been in sight all the way from their cue.
   plain_steps: Int = 0,  // How far a car can go from here with nothing to check or to set off.
 }
 
@@ -37,6 +38,48 @@ pub type Chart {
   pub readonly concerns: List<Concerns> = [],
   pub readonly stagings: List<Staging>,
 }
+  claim are_sound(@posts, @views)
+
+// All that the proofs about an evening need to know of a chart. It's checked as each one is made.
+fn are_sound(posts: [Post], views: [View]) -> Bool {
+  every at in 0..posts.size {
+    is_sound(posts[at], posts[if at + 1 < posts.size { at + 1 } else { 0 }], views)
+      and (0 < at < posts.size - 1 or posts[at].plain_steps == 0)
+      and (at > 0 or posts[at].on_show == 0)
+  }
+}
+
+pub fn is_sound(here: Post, next: Post, views: [View]) -> Bool {
+  0 <= here.view < views.size
+    and here.needs & ~here.calls == 0
+    and here.cues & ~here.on_show == 0
+    and here.on_show & ~here.lingers & ~next.on_show == 0
+    and here.on_show & ~views[here.view].scenes(here.needs) == 0
+    and (here.plain_steps <= 0
+      or (is_plain(here, next) and next.plain_steps == here.plain_steps - 1))
+}
+
+// Nothing that matters to a car changes in its plain steps.
+pub proof fn runs_are_plain(chart: Chart, from: Int, steps: Int) {
+  require 0 <= from < chart.posts.size,
+    0 <= steps,
+    steps == 0 or steps <= chart.posts[from].plain_steps
+  decreases steps
+  claim from + steps < chart.posts.size
+    and is_sound(chart.post(from + steps), chart.next_post(from + steps), chart.views)
+  claim if from == 0 { steps == 0 and chart.post(0).on_show == 0 }
+  claim every at in from..from + steps {
+    chart.post(at).holds == 0 and chart.post(at + 1).cues == 0
+  }
+
+  claim chart.post(from + steps).view == chart.post(from).view
+  claim chart.post(from + steps).calls == chart.post(from).calls
+  claim chart.post(from + steps).plain_steps == chart.post(from).plain_steps - steps
+  claim is_within(chart.post(from + steps).needs, chart.post(from).needs)
+  claim is_within(chart.post(from).on_show, chart.post(from + steps).on_show)
+
+  if steps > 0 { runs_are_plain(chart, from, steps - 1) }
+}
 
 pub fn Chart.of(take ride: Ride) -> Chart {
   track = Track.lay(ride)
@@ -54,9 +97,18 @@ pub fn Chart.of(take ride: Ride) -> Chart {
     }
   }
 
-  var chart = Chart { ride, track, views: numbers.keys(), posts, turns, stagings: [] }
-  for index in 0..chart.ride.scenes.size { chart.stage(index) }
-  count_plain_steps(edit chart.posts)
+  views = numbers.keys()
+  var stagings = List<Staging>()
+  for index, scene in ride.scenes {
+    stagings.push(stage(edit posts, views, scene, index, track.nearest(scene.cue)))
+  }
+
+  count_plain_steps(edit posts)
+  if not are_sound(posts, views) {
+    panic("the posts agree with one another, and with their views")
+  }
+
+  var chart = Chart { ride, track, views, posts, turns, stagings }
   chart.concerns = List.filled_by(chart.posts.size, at => chart.concerns_at(at))
   chart
 }
@@ -113,35 +165,35 @@ fn doors_beside(plan: Plan, middle: Point) -> Mask {
 
 // A car is held at the last place before the cue where it can't see the ghost, even through a door
 // that it has called. So it waits with that door shut, and doesn't keep the scene from resetting.
-fn Chart.stage(edit self, index: Int) {
-  scene = @ride.scenes[index]
-  cue = @track.nearest(scene.cue)
-  is_sure = @posts.map(post => @views[post.view].scenes(post.needs) & bit(index) != 0)
+fn stage(edit posts: [Post], views: [View], scene: Scene, index: Int, cue: Int) -> Staging {
+  is_sure = posts.map(post => views[post.view].scenes(post.needs) & bit(index) != 0)
   if not is_sure[cue] { fail mistake(scene, "can't be seen from its cue") }
-  hold = @posts[..cue].find_last_where(
-    post => @views[post.view].scenes(post.calls) & bit(index) == 0
-  )
+  hold = posts[..cue].find_last_where(post => views[post.view].scenes(post.calls) & bit(index) == 0)
     else fail mistake(
       scene,
       "is in view all the way from the station, so no car can be held before it",
     )
   linger = cue + (is_sure[cue..].find(false) else is_sure.size - cue) - 1
-  @posts[hold].holds |= bit(index)
-  @posts[cue].cues |= bit(index)
-  @posts[linger].lingers |= bit(index)
-  @stagings.push(Staging { hold, cue, linger })
+  posts[hold].holds |= bit(index)
+  posts[cue].cues |= bit(index)
+  posts[linger].lingers |= bit(index)
+  for edit post in posts[cue..=linger] { post.on_show |= bit(index) }
+  Staging { hold, cue, linger }
 }
 
 // The step into the station is never plain, and nor is the one out of it.
 fn count_plain_steps(edit posts: [Post]) {
   for at in reverse 1..posts.size - 1 {
     (here, next) = (posts[at], posts[at + 1])
-    is_plain = here.holds | here.lingers | next.cues == 0
-      and here.view == next.view
-      and here.calls == next.calls
-      and next.needs & ~here.needs == 0
-    if is_plain { posts[at].plain_steps = next.plain_steps + 1 }
+    if is_plain(here, next) { posts[at].plain_steps = next.plain_steps + 1 }
   }
+}
+
+fn is_plain(here: Post, next: Post) -> Bool {
+  here.holds | here.lingers | next.cues == 0
+    and here.view == next.view
+    and here.calls == next.calls
+    and next.needs & ~here.needs == 0
 }
 
 fn Chart.concerns_at(self, at: Int) -> Concerns {

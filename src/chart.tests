@@ -56,3 +56,18 @@ test "a car turns away by the shorter side, and not past another scene" {
   expect crowded.turns[70].map(turn => turn.heading) == [810, 720, 630]
   expect chart_with(bride).turns[200].is_empty()
 }
+
+test "the check on a chart catches each kind of slip" {
+  chart = chart_with(bride)
+  var posts = copy chart.posts
+  match each(0..6) {
+    0 => posts[40].calls = 0
+    1 => posts[69].cues = 1
+    2 => posts[103].lingers = 0
+    3 => posts[70].view = posts[200].view
+    4 => posts[20].plain_steps = 1
+    else => posts[10].view = chart.views.size
+  }
+
+  expect are_sound(chart.posts, chart.views) and not are_sound(posts, chart.views)
+}

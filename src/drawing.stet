@@ -70,7 +70,7 @@ pub fn moment(chart: Chart, seed: Int, number: Int, time: Elapsed) -> Text {
   }
 
   cars = evening.snapshots()
-  var canvas = Canvas.of(chart, evening.doors)
+  var canvas = Canvas.of(chart, evening.stage.doors)
   canvas.put(chart.ride.station, '@')
   for car in cars { canvas.put(square_at(chart, car.position), car_symbol(car)) }
   """
@@ -79,7 +79,7 @@ pub fn moment(chart: Chart, seed: Int, number: Int, time: Elapsed) -> Text {
     {canvas.text()}^>v< riders, as they face  o empty car  + shut  / swinging  _ open
 
     {car_table(chart, cars)}
-    {state_table(chart, evening.scenes)}
+    {state_table(chart, evening.stage.scenes)}
     """
 }
 

@@ -80,7 +80,7 @@ test "a held car turns its back, so that the scene can reset behind it" {
   while evening.now < 6000 {
     evening.run_until(evening.now + 1)
     has_turned_for_reset = has_turned_for_reset
-      or (evening.scenes.resetting != 0
+      or (evening.stage.scenes.resetting != 0
         and evening.snapshots().any(car => car.riders > 0 and 70 <= car.position < 100))
   }
 

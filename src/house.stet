@@ -31,14 +31,14 @@ pub fn Scenes.differences(self, other: Scenes) -> Mask {
 
 pub fn Scenes.book(edit self, scenes: Mask) {
   require scenes & @unready() == 0
-  claim @resetting == old @resetting
+  claim @resetting == old @resetting and @playing == old @playing
 
   @booked |= scenes
 }
 
 pub fn Scenes.play(edit self, scenes: Mask) {
   require scenes & ~@booked == 0
-  claim @resetting == old @resetting
+  claim @resetting == old @resetting and @playing == old @playing | scenes
 
   @booked &= ~scenes
   @playing |= scenes
@@ -46,7 +46,7 @@ pub fn Scenes.play(edit self, scenes: Mask) {
 
 // Ends the play or the reset of each scene whose time is up.
 pub fn Scenes.finish(edit self, due: Mask) {
-  claim @resetting & ~(old @resetting) == 0
+  claim @resetting == old @resetting & ~due and @playing == old @playing & ~due
 
   @spent |= @playing & due
   @playing &= ~due
@@ -59,7 +59,7 @@ pub fn Scenes.begin_resets(edit self, seen: Mask) -> Mask {
     has(result, scene) == (has(old @spent, scene) and not has(seen, scene))
   } by bits
 
-  claim @resetting == old @resetting | result
+  claim @resetting == old @resetting | result and result & seen == 0
 
   // No scene that's seen starts to creep back, and no leap is cut short.
   claim @resetting & seen == old @resetting & seen
@@ -91,7 +91,8 @@ pub fn Doors.differences(self, other: Doors) -> Mask {
 }
 
 pub fn Doors.finish(edit self, due: Mask) {
-  claim old @open & ~@open == 0 and @closing & ~(old @closing) == 0
+  claim @open == old @open | (old @opening & due)
+  claim @opening == old @opening & ~due and @closing == old @closing & ~due
 
   @open |= @opening & due
   @opening &= ~due
@@ -100,7 +101,7 @@ pub fn Doors.finish(edit self, due: Mask) {
 
 pub fn Doors.begin_opening(edit self, doors: Mask) {
   require doors & @ajar() == 0
-  claim @open == old @open and @closing == old @closing
+  claim @open == old @open and @closing == old @closing and @opening == old @opening | doors
 
   @opening |= doors
 }
@@ -110,6 +111,7 @@ pub fn Doors.begin_closing(edit self, called: Mask) -> Mask {
   // A door stays open for as long as any car calls it.
   claim @open & called == old @open & called
   claim @closing & called == old @closing & called
+  claim result & called == 0 and @ajar() == (old self).ajar()
 
   unwanted = @open & ~called
   @open &= called
@@ -140,6 +142,13 @@ pub inline fn obstacle(
       and not (has(would_see, i) and has(scenes.resetting, i))
       and not (has(next.needs, i) and not has(doors.open, i))
   } by bits
+
+  // The same, of whole masks.
+  claim (result is none)
+    == (here.lingers & watching == 0
+      and here.holds & scenes.unready() == 0
+      and would_see & scenes.resetting == 0
+      and next.needs & ~doors.open == 0)
 
   leaping = here.lingers & watching
   if leaping != 0 { return :leap(leaping) }

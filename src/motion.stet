@@ -23,9 +23,24 @@ pub inline fn next_run(from: Int, now: Int, wanted: Int, ahead: Run, gap: Int) -
     }
   }
 
+  claim if result is some(run) {
+    trails(run, ahead, gap, now) and run.arrives == now + run.end - from
+  }
+
   if ahead.distance_at(now) - from <= gap { return none }
   steps = min(wanted, ahead.end - from - gap)
   Run { end: from + steps, arrives: now + steps }
+}
+
+// From this tick on, a car on this run is at least a gap behind one on the other.
+pub spec fn trails(run: Run, ahead: Run, gap: Int, now: Int) -> Bool {
+  claim if result {
+    every tick: Int {
+      if tick >= now { where_at(ahead, tick) - where_at(run, tick) >= gap }
+    }
+  }
+
+  ahead.end - run.end >= gap and where_at(ahead, now) - where_at(run, now) >= gap
 }
 
 spec fn where_at(run: Run, tick: Int) -> Int {
