@@ -251,7 +251,7 @@ inline fn seen_by(
 }
 
 // Returns the lanes in which a play or a reset ended, and the scenes that are seen out too soon.
-simd fn work_scenes(
+inline fn work_scenes(
   props: [Prop],
   gap: u32,
   edit all_timers: [Timers],

@@ -9,7 +9,7 @@ import ./tally { Tally }
 import ./wiring { Duties, Eyesore, Notch, Watch, Wiring }
 
 pub type Stop {
-  pub readonly position: Int,
+  pub readonly position: u32,
   pub readonly parties: Lanes = no_lanes,  // The cars that stand here with riders.
   queue: Stopwatch,
   is_plain: Bool,  // Nothing but the car ahead matters here.
@@ -33,7 +33,7 @@ pub fn Stop.new(wiring: Wiring, position: Int) -> Stop {
   var turned = List.filled(if levels == 0 { 0 } else { levels + 2 }, no_lanes)
   if levels > 0 { turned[0] = all_lanes }
   Stop {
-    position,
+    position: u32(position),
     queue: Stopwatch.new(),
     is_plain: bars.is_empty() and levels == 0,
     watches,
@@ -101,7 +101,7 @@ pub inline fn Stop.work(
       staying = either(staying, barred)
     }
 
-    if not @turned.is_empty() {
+    if not @turned.is_empty() and either(staying, @turned[1]) != no_lanes {
       may_turn_away = without(both(here.parties, staying), @watching(wires, cells))
       staying = either(staying, both(here.all, @turned[1]))
       turning = @turn(wires, edit cells, may_turn_away)
@@ -121,7 +121,8 @@ inline fn stopped_by(bar: Bar, cars: Cars, wires: [Lanes], cells: [Lanes]) -> La
   }
 
   liable = if bar.stops_empty_cars { cars.all } else { both(cars.all, cars.parties) }
-  both(without(liable, any_cell(bar.unless, cells)), both(wires[bar.wire], wires[bar.also]))
+  raised = both(liable, both(wires[bar.wire], wires[bar.also]))
+  if bar.unless.is_empty() { raised } else { without(raised, any_cell(bar.unless, cells)) }
 }
 
 inline fn any_cell(numbers: [u32], cells: [Lanes]) -> Lanes {
@@ -129,13 +130,16 @@ inline fn any_cell(numbers: [u32], cells: [Lanes]) -> Lanes {
     is_in(result, lane) == any cell in numbers { is_on(cells, cell, lane) }
   }
 
-  var found = no_lanes
-  for index, cell in numbers {
+  // As in `any_of`, a `for` would be unrolled.
+  var found = no_lanes, rest = numbers
+  while not rest.is_empty() {
     invariant every lane: Lane {
-      is_in(found, lane) == any done in numbers[..index] { is_on(cells, done, lane) }
+      (is_in(found, lane) or any cell in rest { is_on(cells, cell, lane) })
+        == any cell in numbers { is_on(cells, cell, lane) }
     }
 
-    found = either(found, cells[cell])
+    found = either(found, cells[rest[0]])
+    rest = rest[1..]
   }
 
   found

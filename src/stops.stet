@@ -171,7 +171,7 @@ fn tails_of(list: [Stop], lap: Int, gap: Int) -> List<Int> {
       is_tailed(list, tails, gap_behind(lap, gap, done.position))
     }
 
-    behind = stop.position - gap + if stop.position < gap { lap } else { 0 }
+    behind = Int(stop.position) - gap + if stop.position < gap { lap } else { 0 }
     if not has_stop(list, behind) { tails.push(behind) }
   }
 
@@ -313,7 +313,7 @@ spec fn Stops.is_joined(self, at: Int, taps: [Lanes]) -> Bool {
   }
 }
 
-inline fn Stops.work_each(
+simd fn Stops.work_each(
   edit self,
   wires: [Lanes],
   edit cells: [Lanes],
@@ -331,31 +331,34 @@ inline fn Stops.work_each(
     is_worked(at, @gap, old @standing, old taps, @standing, taps)
   }
 
-  (lap, gap) = (@lap, @gap)
+  // With these narrowed, and the taps numbered in place, the loop has no sums to guard.
+  (lap, gap) = (Int(u32(@lap)), Int(u32(@gap)))
   prove every at in 0..lap {
     if not @positions.has(at) { keeps_back(@wiring, at, wires, taps) }
   } by {
     passing_cars_are_not_held(@wiring, at, wires, taps)
   }
 
+  edit list = @list[..]
+  edit standing = @standing[..]
   var turning = no_lanes
-  for index in 0..@list.size {
+  for index in 0..list.size {
     invariant every i in 0..index { keeps_back(@wiring, @positions[i], wires, taps) }
-    invariant are_at(@list, @positions, @wiring)
+    invariant are_at(list, @positions, @wiring)
     invariant every i in 0..index {
-      is_worked(@positions[i], gap, old @standing, old taps, @standing, taps)
+      is_worked(@positions[i], gap, old @standing, old taps, standing, taps)
     }
 
     invariant every at in 0..lap + gap {
-      @positions[..index].has(at) or @standing[at] == (old @standing)[at]
+      @positions[..index].has(at) or standing[at] == (old @standing)[at]
     }
 
     invariant every at in 0..lap {
       @positions[..index].has(at) or taps[at + 1] == (old taps)[at + 1]
     }
 
-    edit stop = @list[index]
-    position = stop.position
+    edit stop = list[index]
+    position = Int(stop.position)
     prove not @positions[..index].has(position) and not @positions[..index].has(position + gap)
     prove every lane: Lane {
       if is_held(@wiring.chart, position, wires, lane) {
@@ -365,13 +368,13 @@ inline fn Stops.work_each(
       a_held_car_is_stopped(stop.bars, @wiring, position, wires, cells, lane)
     }
 
-    var moving = Cars { all: taps[car_tap(position)], parties: taps[party_tap(lap, position)] }
-    ahead = @standing[position + gap]
-    turned = stop.work(edit moving, edit @standing[position], ahead, wires, edit cells, beat)
-    (taps[car_tap(position)], taps[party_tap(lap, position)]) = (moving.all, moving.parties)
+    var moving = Cars { all: taps[1 + position], parties: taps[lap + 2 + position] }
+    ahead = standing[position + gap]
+    turned = stop.work(edit moving, edit standing[position], ahead, wires, edit cells, beat)
+    (taps[1 + position], taps[lap + 2 + position]) = (moving.all, moving.parties)
     turning = either(turning, turned)
     prove keeps_back(@wiring, position, wires, taps)
-    prove is_worked(position, gap, old @standing, old taps, @standing, taps)
+    prove is_worked(position, gap, old @standing, old taps, standing, taps)
   }
 
   turning
