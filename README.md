@@ -78,8 +78,7 @@ chart says, which is the masks and positions that are worked out from the ride b
 | 3. Riders set off each scene whose cue they come to, and see it for as long as it plays | proved | tested |
 | 4. No car goes past the hold of a scene that isn't ready | proved | proved |
 | 5. Cars keep their order and the gap | proved | proved |
-| 6. No car enters a door that isn't fully open | proved | proved |
-| 6. No door shuts on a car | proved | tested |
+| 6. Every door that a car is in is fully open | proved | proved |
 | A door is in one state alone | proved | proved |
 
 ### Proved of one decision
@@ -92,10 +91,9 @@ These hold in both ways of running an evening:
   it's told that this would show a reset.
 
 A batch's proofs of these stop short in two ways:
-- It keeps a bit for each short stretch of track, which says whether a car or a party is there, and
-  facing a scene. Those bits tell it which scenes are seen, which doors are called or would show a
-  reset, and whom a leap is for. That they're wired and kept right is only tested, which is why the
-  table says "tested" where it does.
+- It keeps a bit for each short stretch of track, which says whether a party is there and facing a
+  scene. Those bits tell it which scenes are seen, which doors would show a reset, and whom a leap
+  is for. That they're wired and kept right is only tested, and so rules 1 to 3 are too.
 - The first two take some things as given, which are only tested: a car's own doors are ajar, those
   off the track are shut, a scene isn't ready while it resets, riders aren't seeing a reset already,
   a party's own scene is hidden between its hold and its cue, and a play lasts no longer than stated.

@@ -1,16 +1,19 @@
 // Runs up to 512 evenings side by side, a tick at a time, with a bit for each in every fact. Each
 // tick has the steps that src/evening.stet describes, and the figures come out the same.
 import ./belt { Belt, car_tap, party_tap }
+import ./chart { Chart, runs_are_plain }
 import ./evening
 import ./lanes { Lane, Lanes, all_lanes, both, either, first_lanes, has_lane }
-import ./lanes { lane_count, lowest_lane, no_lanes, size_of, without }
-import ./machinery { Machinery }
-import ./plan { Mask }
+import ./lanes { is_on, lane_count, lowest_lane, no_lanes, size_of, without }
+import ./machinery { Machinery, stay_open }
+import ./plan { Index, Mask, has, is_within, within_by_bits }
+import ./sensor { is_called }
 import ./station { Station }
 import ./stops { Stops, keeps_back }
 import ./stopwatch { Beat, block_ticks }
 import ./tally { Tally }
-import ./traffic { Traffic, distance, stays_spaced }
+import ./traffic { Step, Traffic, distance, stays_spaced }
+import ./wire
 import ./wiring { Wiring }
 
 pub type Batch {
@@ -34,6 +37,61 @@ pub type Batch {
   // Cars never come closer than the gap.
   claim every lane: Lane { traffic_of(@stops, @belt, @station).is_spaced(lane) }
 
+  // Every door that a car is in is fully open.
+  claim every at in 0..@lap {
+    has_doors_open(@stops.wiring.chart, traffic_of(@stops, @belt, @station), @machinery.wires, at)
+  }
+  claim identical(@machinery.wiring, @stops.wiring)
+  claim @machinery.senses(traffic_of(@stops, @belt, @station))
+
+spec fn has_doors_open(chart: Chart, cars: Traffic, wires: [Lanes], at: Int) -> Bool {
+  every door: Index {
+    every lane: Lane {
+      not (cars.has_car(at, lane)
+        and has(chart.post(at).needs, door)
+        and is_on(wires, wire.barred(door), lane))
+    }
+  }
+}
+
+// A car is either in a door already or is let into it, and then it calls it.
+proof fn doors_stay_open(wiring: Wiring, step: Step, before: [Lanes], after: [Lanes], at: Int) {
+  spec chart = wiring.chart
+  spec behind = if at == 0 { chart.posts.size - 1 } else { at - 1 }
+
+  require 0 <= at < chart.posts.size, step.before.lap == chart.posts.size
+  require every lane: Lane { step.after.follows(step.before, lane) }
+  require has_doors_open(chart, step.before, before, at),
+    has_doors_open(chart, step.before, before, behind)
+  require keeps_back(wiring, behind, before, step.after.taps),
+    stay_open(chart, step.after, before, after)
+
+  claim has_doors_open(chart, step.after, after, at)
+
+  prove every lane: Lane {
+    step.after.follows_at(step.before, at, lane)
+      and step.after.follows_at(step.before, behind, lane)
+  }
+
+  prove every door: Index {
+    if has(chart.post(at).needs, door) {
+      has(chart.post(behind).needs, door)
+        or has(chart.next_post(behind).needs & ~chart.post(behind).needs, door)
+    }
+  }
+
+  prove has_doors_open(chart, step.after, before, at)
+  runs_are_plain(chart, at, 0)
+  within_by_bits(chart.post(at).needs, chart.post(at).calls)
+  prove every door: Index {
+    every lane: Lane {
+      if step.after.has_car(at, lane) and has(chart.post(at).needs, door) {
+        is_called(chart, door, step.after, lane)
+      }
+    }
+  }
+}
+
 spec fn traffic_of(stops: Stops, belt: Belt, station: Station) -> Traffic {
   Traffic {
     lap: stops.lap,
@@ -51,12 +109,23 @@ pub fn Batch.new(wiring: Wiring, seed: Int, first_evening: Int, evenings: Size) 
   chart = wiring.chart
   (lap, gap, in_use) = (chart.posts.size, chart.track.gap, first_lanes(evenings))
   line = starting_line(lap, gap, chart.ride.cars)
-  var cells = List.filled(wiring.cells, no_lanes), open: Mask = 0
-  for position in line { open |= chart.posts[position].needs }
-  for door in wiring.doors {
-    for cell in door.calls.flat_map(span => span.cells(gap)) {
-      if line.any(at => cell.enter < car_tap(at) <= cell.leave) { cells[cell.number] = in_use }
+  var open: Mask = 0
+  for index, position in line {
+    invariant every at in line[..index] { is_within(chart.post(at).needs, open) }
+
+    open |= chart.posts[position].needs
+  }
+
+  (stops, belt) = (Stops.new(wiring, line, in_use), Belt.new(lap))
+  station = Station.new(chart.ride, seed, first_evening, evenings)
+  spec cars = traffic_of(stops, belt, station)
+  machinery = Machinery.new(wiring, open, in_use, stops.standing, proof_only(cars))
+  prove every at in line {
+    every door: Index {
+      if has(chart.post(at).needs, door) { has(open, door) }
     }
+  } by {
+    within_by_bits(chart.post(at).needs, open)
   }
 
   Batch {
@@ -65,11 +134,11 @@ pub fn Batch.new(wiring: Wiring, seed: Int, first_evening: Int, evenings: Size) 
     first_evening,
     evenings,
     lap,
-    cells,
-    belt: Belt.new(lap),
-    station: Station.new(chart.ride, seed, first_evening, evenings),
-    machinery: Machinery.new(wiring, open, in_use),
-    stops: Stops.new(wiring, line, in_use),
+    cells: List.filled(wiring.cells, no_lanes),
+    belt,
+    station,
+    machinery,
+    stops,
     tally: Tally.new(chart.ride.scenes.size),
   }
 }
@@ -134,8 +203,6 @@ inline fn Batch.run_tick(edit self, beat: Beat) {
   arriving = taps[car_tap(@lap - 1)]
   taps[car_tap(-1)] = arriving
   taps[party_tap(@lap, -1)] = @station.pull_in(@now, arriving)
-  @stirred = either(turning, @machinery.work(edit @cells, taps, @now))
-  @now += 1
   spec after = traffic_of(@stops, @belt, @station)
   prove every lane: Lane {
     every at in 1..@lap { after.follows_at(before, at, lane) }
@@ -144,6 +211,15 @@ inline fn Batch.run_tick(edit self, beat: Beat) {
   prove every lane: Lane { after.follows_at(before, 0, lane) }
   prove every lane: Lane { after.follows(before, lane) }
   prove every lane: Lane { after.is_spaced(lane) } by { stays_spaced(before, after, lane) }
+  spec step = Step { before, after }
+  prove every at in 0..@lap { keeps_back(@stops.wiring, at, @machinery.wires, after.taps) }
+  @stirred = either(turning, @machinery.work(edit @cells, @belt.taps(), @now, proof_only(step)))
+  @now += 1
+  prove every at in 0..@lap {
+    has_doors_open(@stops.wiring.chart, after, @machinery.wires, at)
+  } by {
+    doors_stay_open(@stops.wiring, step, (old @machinery).wires, @machinery.wires, at)
+  }
 }
 
 // Adds up the block's holds, and tidies up if the belt has run out of slack.

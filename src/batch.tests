@@ -4,7 +4,6 @@ import ./plain_evening
 import ./plan { bit }
 import ./ride { Ride }
 import ./samples { bride, extreme_chart, random_chart, two_room_chart }
-import ./wire
 
 // Returns the figures, once it has checked them against those of the evenings run one at a time.
 fn checked_outcome(chart: Chart, seed: Int, first: Int, evenings: Size) -> Tally {

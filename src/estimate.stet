@@ -22,7 +22,8 @@ fn likely_stops(chart: Chart) -> Int {
 
 // The cells and wires that are in use.
 fn parts(wiring: Wiring) -> Int {
-  wiring.cells + 4 * (wiring.doors.size + wiring.props.size) + 2 * wiring.long_lines.size
+  sensed = wiring.doors.sum(door => door.calling.ceil_div(wiring.chart.track.gap))
+  wiring.cells + sensed + 4 * (wiring.doors.size + wiring.props.size) + 2 * wiring.long_lines.size
 }
 
 // A batch works every part and stop in every tick.

@@ -1,11 +1,14 @@
 // The doors and scenes, in every lane. Each tick's work ends with the timers that run out as the
 // next begins.
 import ./belt { Cell }
+import ./chart { Chart }
 import ./lanes {
-  Lane, Lanes, all_lanes, any_of, both, either, is_in, lanes, no_lanes, without, words,
+  Lane, Lanes, all_lanes, any_of, both, either, is_in, is_on, lanes, no_lanes, without, words,
 }
-import ./plan { Index, Mask, bit, each_bit, mask_bits }
+import ./plan { Index, Mask, bit, each_bit, has, mask_bits }
+import ./sensor { Sensor, is_called }
 import ./spoilers { Spoilers }
+import ./traffic { Step, Traffic }
 import ./wire { always, are_joined, join_lines }
 import ./wiring { Door, Eye, Prop, Wiring }
 
@@ -15,7 +18,8 @@ data Timer { first: u32, end: u32, slot: u32 }
 data Timers { play: Timer, reset: Timer }
 
 pub type Machinery {
-  wiring: read Wiring,
+  pub readonly wiring: read Wiring,
+  sensors: List<Sensor>,  // For each of the wiring's doors.
   gap: u32,
   pub readonly wires: List<Lanes>,
 
@@ -32,11 +36,51 @@ pub type Machinery {
   // In every lane, each door is in one state alone.
   claim every door: Index { has_one_state(@wires, door) }
 
+pub spec fn Machinery.senses(self, cars: Traffic) -> Bool { all_sense(@sensors, @wiring, cars) }
+
+spec fn all_sense(sensors: [Sensor], wiring: Wiring, cars: Traffic) -> Bool {
+  sensors.size == wiring.doors.size and every i in 0..sensors.size {
+    sensors[i].is_right(wiring.chart, wiring.doors[i].number, cars)
+  }
+}
+
+// Each door that was fully open still is, if any of these cars calls it.
+pub spec fn stay_open(chart: Chart, cars: Traffic, before: [Lanes], after: [Lanes]) -> Bool {
+  every door: Index {
+    every lane: Lane {
+      if is_called(chart, door, cars, lane) and is_on(after, wire.barred(door), lane) {
+        is_on(before, wire.barred(door), lane)
+      }
+    }
+  }
+}
+
 // Returns it with its wires as an evening begins, when these doors are open.
-pub fn Machinery.new(wiring: Wiring, open: Mask, evenings: Lanes) -> Machinery {
+pub fn Machinery.new(
+  wiring: Wiring,
+  open: Mask,
+  evenings: Lanes,
+  standing: [Lanes],
+  cars: ProofOnly<Traffic>,
+) -> Machinery {
+  proved require cars.lap == wiring.chart.posts.size and cars.are_all_in(standing)
+  claim identical(result.wiring, wiring) and result.senses(cars)
+  claim every door: Index { starts_open(result.wires, door, open, evenings) }
+
+  var sensors = List<Sensor>()
+  for index, door in wiring.doors {
+    invariant sensors.size == index and every i in 0..index {
+      sensors[i].is_right(wiring.chart, wiring.doors[i].number, cars)
+    }
+
+    sensors.push(Sensor.new(wiring.chart, door.number, standing, cars))
+  }
+
   var wires = List.filled(wiring.wires(), no_lanes)
   for door in 0..mask_bits {
-    invariant every done in 0..door { has_one_state(wires, done) }
+    invariant every done in 0..door {
+      has_one_state(wires, done) and starts_open(wires, done, open, evenings)
+    }
 
     ajar = if open & bit(door) != 0 { evenings } else { no_lanes }
     DoorState { barred: without(all_lanes, ajar), closing: no_lanes, ajar }.write(edit wires, door)
@@ -53,11 +97,18 @@ pub fn Machinery.new(wiring: Wiring, open: Mask, evenings: Lanes) -> Machinery {
   Machinery {
     wiring,
     gap: u32(wiring.chart.track.gap),
+    sensors,
     wires,
     spoilers: List.filled(timers.size, Spoilers.new()),
     timers,
     rings: List.filled(slots, no_lanes),
     swings: List.filled(wiring.doors.size * (wiring.chart.ride.door_ticks - 1), no_lanes),
+  }
+}
+
+pub spec fn starts_open(wires: [Lanes], door: Index, open: Mask, evenings: Lanes) -> Bool {
+  every lane: Lane {
+    not (has(open, door) and is_in(evenings, lane) and is_on(wires, wire.barred(door), lane))
   }
 }
 
@@ -81,13 +132,21 @@ pub simd fn Machinery.busy(self) -> Lanes {
 }
 
 // Call this once the cars have moved. Returns the lanes in which a timer ran out.
-pub simd fn Machinery.work(edit self, edit cells: [Lanes], taps: [Lanes], now: Int) -> Lanes {
-  claim every door: Index { has_one_state(@wires, door) }
+pub simd fn Machinery.work(
+  edit self,
+  edit cells: [Lanes],
+  taps: [Lanes],
+  now: Int,
+  step: ProofOnly<Step>,
+) -> Lanes {
+  proved require @senses(step.before) and step.is_shown_by(taps, @wiring.chart)
+  claim @senses(step.after) and stay_open(@wiring.chart, step.after, old @wires, @wires)
 
   edit wires = @wires[..]
   (doors, props) = (@wiring.doors[..], @wiring.props[..])
   @swing_row = if @swing_row + doors.size >= @swings.size { 0 } else { @swing_row + doors.size }
-  swung = work_doors(doors, @gap, edit @swings[@swing_row..], edit wires, edit cells, taps)
+  swung =
+    work_doors(@wiring, edit @sensors, edit @swings[@swing_row..], edit wires, cells, taps, step)
   join_lines(@wiring.long_lines, edit wires)
   spec joined = wires
   (ended, spoiled) =
@@ -138,7 +197,10 @@ inline fn DoorState.write(self, edit wires: [Lanes], door: Index) {
 // Returns the swings that it began.
 inline fn DoorState.begin_swings(edit self, called: Lanes, would_show_reset: Lanes) -> Lanes {
   // An open door stays open while it's called, and a shut one stays shut if it would show a reset.
-  claim every k in 0..words { @barred[k] & called[k] == (old @barred)[k] & called[k] }
+  claim every lane: Lane {
+    if is_in(called, lane) { is_in(@barred, lane) == is_in(old @barred, lane) }
+  }
+
   claim every k in 0..words { @closing[k] & called[k] == (old @closing)[k] & called[k] }
   claim every k in 0..words {
     @ajar[k] & would_show_reset[k] == (old @ajar)[k] & would_show_reset[k]
@@ -153,7 +215,10 @@ inline fn DoorState.begin_swings(edit self, called: Lanes, would_show_reset: Lan
 }
 
 inline fn DoorState.finish(edit self, due: Lanes) {
-  claim every k in 0..words { @barred[k] & ~(old @barred)[k] == 0 }
+  claim every lane: Lane {
+    if is_in(@barred, lane) { is_in(old @barred, lane) }
+  }
+
   claim every k in 0..words { @closing[k] & ~(old @closing)[k] == 0 }
 
   @barred = without(@barred, both(due, without(@ajar, @closing)))
@@ -169,25 +234,34 @@ inline fn occupied(cell: Cell, cells: [Lanes], taps: [Lanes]) -> Lanes {
 
 // `swings` is empty if a swing takes just one tick. Returns the lanes in which one ended.
 simd fn work_doors(
-  doors: [Door],
-  gap: u32,
+  wiring: Wiring,
+  edit sensors: [Sensor],
   edit swings: [Lanes],
   edit wires: [Lanes],
-  edit cells: [Lanes],
+  cells: [Lanes],
   taps: [Lanes],
+  step: ProofOnly<Step>,
 ) -> Lanes {
   require wires.size >= wire.first_long_line
   proved require every door: Index { has_one_state(wires, door) }
+  proved require all_sense(sensors, wiring, step.before) and step.is_shown_by(taps, wiring.chart)
+  claim all_sense(sensors, wiring, step.after)
+    and stay_open(wiring.chart, step.after, old wires, wires)
   claim every door: Index { has_one_state(wires, door) }
   claim wires[always] == (old wires)[always] and wires[always + 1] == (old wires)[always + 1]
 
   var ended = no_lanes
-  for index, door in doors {
+  for index, door in wiring.doors {
+    invariant every i in 0..index {
+      sensors[i].is_right(wiring.chart, wiring.doors[i].number, step.after)
+    }
+
+    invariant every i in index..sensors.size { sensors[i] == (old sensors)[i] }
+    invariant stay_open(wiring.chart, step.after, old wires, wires)
     invariant every number: Index { has_one_state(wires, number) }
     invariant wires[always] == (old wires)[always] and wires[always + 1] == (old wires)[always + 1]
 
-    var called = no_lanes
-    for span in door.calls { called = either(called, span.update(gap, edit cells, taps)) }
+    called = sensors[index].update(taps, proof_only(wiring.chart), proof_only(door.number), step)
     var would_show_reset = no_lanes
     for risk in door.risks {
       hidden = any_of(risk.other_doors, other => without(all_lanes, wires[other]))

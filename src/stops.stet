@@ -76,6 +76,8 @@ pub spec fn Stops.has_same_cars(self, other: Stops) -> Bool {
 pub fn Stops.new(wiring: Wiring, line: [Int], in_use: Lanes) -> Stops {
   require 1 <= wiring.chart.track.gap < wiring.chart.posts.size
   proved require every at in line { 0 <= at < wiring.chart.posts.size }
+  claim identical(result.wiring, wiring)
+  claim every at in line { result.standing[at] == in_use }
   claim result.lap == wiring.chart.posts.size and result.gap == wiring.chart.track.gap
   claim every at in 0..result.lap { line.has(at) or result.standing[at] == no_lanes }
 
@@ -95,7 +97,8 @@ pub fn Stops.new(wiring: Wiring, line: [Int], in_use: Lanes) -> Stops {
   }
 
   stops.add(line)
-  for position in line {
+  for index, position in line {
+    invariant every at in line[..index] { stops.standing[at] == in_use }
     invariant every at in 0..lap + gap { line.has(at) or stops.standing[at] == no_lanes }
 
     stops.standing[position] = in_use

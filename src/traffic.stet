@@ -1,4 +1,5 @@
 // Where a batch's cars are between two ticks, for claims to speak of, and why they keep the gap.
+import ./chart { Chart }
 import ./lanes { Lane, Lanes, is_in, is_on }
 
 pub spec data Traffic {
@@ -104,4 +105,76 @@ proof fn stay_apart(before: Traffic, after: Traffic, from: Int, to: Int, lane: L
   prove before.are_apart(rear, front, lane)
   prove after.follows_at(before, rear, lane) and after.follows_at(before, front, lane)
   prove after.follows_at(before, from, lane) and after.follows_at(before, to, lane)
+}
+
+pub spec fn Traffic.are_all_in(self, sets: [Lanes]) -> Bool {
+  every at in 0..@lap {
+    every lane: Lane { @has_car(at, lane) == is_on(sets, at, lane) }
+  }
+}
+
+// The cars before and after one tick.
+pub spec data Step { before: Traffic, after: Traffic }
+
+// It keeps the rules on this chart's track, and the taps have the cars that moved.
+pub spec fn Step.is_shown_by(self, taps: [Lanes], chart: Chart) -> Bool {
+  lap = chart.posts.size
+  @before.lap == lap
+    and @before.gap == chart.track.gap
+    and 1 <= chart.track.gap < lap
+    and every lane: Lane {
+      @before.is_spaced(lane)
+        and @after.follows(@before, lane)
+        and is_on(taps, 0, lane) == @after.has_left(lap - 1, lane)
+        and every tap in 1..=lap { is_on(taps, tap, lane) == @after.has_left(tap - 1, lane) }
+    }
+}
+
+pub spec fn Traffic.has_car_in(self, first: Int, end: Int, lane: Lane) -> Bool {
+  any at in first..end { @has_car(at, lane) }
+}
+
+// A stretch of up to a gap changes between empty and not exactly when a car crosses one of its
+// ends.
+pub proof fn ends_tell_of_a_stretch(
+  before: Traffic,
+  after: Traffic,
+  first: Int,
+  end: Int,
+  lane: Lane,
+) {
+  require 1 <= before.gap < before.lap, before.is_spaced(lane), after.follows(before, lane)
+  require 0 <= first < end <= min(before.lap, first + before.gap)
+
+  spec behind = if first == 0 { before.lap - 1 } else { first - 1 }
+  claim (after.has_car_in(first, end, lane) != before.has_car_in(first, end, lane))
+    == (after.has_left(behind, lane) != after.has_left(end - 1, lane))
+
+  prove after.follows_at(before, behind, lane) and after.follows_at(before, first, lane)
+  prove after.follows_at(before, end - 1, lane)
+  prove if after.has_left(behind, lane) { after.has_car(first, lane) }
+  prove every at in first..end {
+    if before.has_car(at, lane) {
+      not after.has_left(behind, lane)
+        and if after.has_left(end - 1, lane) {
+          at == end - 1
+        } else {
+          after.has_car_in(first, end, lane)
+        }
+    }
+  } by {
+    prove before.are_apart(behind, at, lane) and before.are_apart(at, end - 1, lane)
+    prove after.follows_at(before, at, lane)
+    prove after.has_car(if after.has_left(at, lane) { at + 1 } else { at }, lane)
+  }
+
+  prove every at in first..end {
+    if after.has_car(at, lane) and not after.has_left(behind, lane) {
+      before.has_car_in(first, end, lane) and not after.has_left(end - 1, lane)
+    }
+  } by {
+    prove after.follows_at(before, at, lane)
+      and after.follows_at(before, after.origin(at, lane), lane)
+    prove first <= after.origin(at, lane) < end and before.has_car(after.origin(at, lane), lane)
+  }
 }

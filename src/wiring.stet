@@ -8,7 +8,8 @@ import ./lanes { Lane, Lanes, is_on }
 import ./plan { Index, Mask, bit, each_bit, has }
 import ./wire { Wire, always }
 
-pub data Door { number: Index, calls: List<Span>, risks: List<Risk> = [] }
+// `calling` is the number of positions that call it.
+pub data Door { number: Index, calling: Int, risks: List<Risk> = [] }
 
 // Opening a door would show a reset to a party in this cell, if these wires are all on.
 pub data Risk { cell: Cell, resetting: Wire, other_doors: List<Wire> }
@@ -84,19 +85,8 @@ fn Wiring.new_span(edit self, enter: Tap, leave: Tap) -> Span {
 }
 
 fn Wiring.add_door(edit self, number: Int) {
-  posts = @chart.posts[..]
-  stretches = cut(
-    posts.size,
-    at => if posts[at].calls & bit(number) != 0 { true } else { none },
-    _ => posts.size,
-  )
-  if stretches.is_empty() { return }
-  var door = Door { number, calls: [] }
-  for stretch in stretches {
-    door.calls.push(@new_span(car_tap(stretch.first - 1), car_tap(stretch.last)))
-  }
-
-  @doors.push(door)
+  calling = @chart.posts.count(post => post.calls & bit(number) != 0)
+  if calling > 0 { @doors.push(Door { number, calling }) }
 }
 
 fn Wiring.door(self, number: Int) -> edit Door {
