@@ -1,7 +1,7 @@
 import ./audit
 import ./plain_evening
 import ./ride { Ride }
-import ./samples { bride, jamming, random_chart, two_room_chart }
+import ./samples { bride, jamming, random_chart, two_room_chart, two_room_text }
 import ./tally { Holds }
 
 fn evening_of(lines: Str) -> Tally { outcome(two_room_chart("{lines}\nhours 0.1"), 1, 1) }
@@ -90,4 +90,13 @@ test "a held car turns its back, so that the scene can reset behind it" {
 test "the ride jams if riders can't be turned from a scene that they're waiting for" {
   tally = outcome(Chart.of(Ride.parse(jamming)), 1, 1)
   expect tally.jams == 1 and tally.first_jam?.scenes == 1
+}
+
+test "a ghost behind a door that never opens doesn't keep a held car from turning away" {
+  // To turn its back on the Bride, a car has to face the wall that the Groom is behind.
+  groom = "scene Groom ghost 7,5 cue 11,6 play 1 reset 1"
+  text = two_room_text("{bride}\n{groom}\n{long_queue}\nview 240\nhours 0.2")
+  with_door = text.replace("#.....######.###", "#.....#++++#.###")
+  expect outcome(Chart.of(Ride.parse(text)), 1, 1).jams == 0
+  expect outcome(Chart.of(Ride.parse(with_door)), 1, 1).jams == 0
 }
