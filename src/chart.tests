@@ -1,4 +1,7 @@
-import ./samples { bride, two_room_chart }
+import ./drawing
+import ./evening
+import ./plain_sight { PlainSight }
+import ./samples { bride, random_chart, two_room_chart }
 
 fn chart_with(scene: Str) -> Chart { two_room_chart("{scene}\ncars 2\nboard 5") }
 
@@ -70,4 +73,45 @@ test "the check on a chart catches each kind of slip" {
   }
 
   expect are_sound(chart.posts, chart.views) and not are_sound(posts, chart.views)
+}
+
+// The same ride, with a wall in place of each door that no car is ever in.
+fn walled_up(chart: Chart) -> Chart {
+  points = chart.track.spots.map(spot => spot.point)
+  sight = PlainSight.new(chart.ride, points)
+  reached = List.filled_by(points.size, at => copy sight.doors_at(at)).flat_map(doors => doors)
+  rows = chart.ride.plan.rows.map(row => {
+    var text = ""
+    for tile in row {
+      text.add(match tile {
+        :floor => "."
+        :door(door) if reached.has(door) => "+"
+        :door(_) | :wall => "#"
+      })
+    }
+
+    text
+  })
+
+  plan = Plan.parse(rows.map(row => row[..]))
+  Chart.of(Ride { ..chart.ride, plan })
+}
+
+fn turn_headings(chart: Chart) -> List<List<Int>> {
+  chart.turns.map(turns => turns.map(turn => turn.heading))
+}
+
+test "a door that the track doesn't reach is as good as a wall" {
+  set_time_limit(120s)
+  var changed = 0
+  for seed in 0..300 {
+    chart = random_chart(seed)
+    walled = walled_up(chart)
+    changed += Int(walled.ride.plan.doors.size < chart.ride.plan.doors.size)
+    expect turn_headings(chart) == turn_headings(walled)
+    expect evening.outcome(chart, seed, 1) == evening.outcome(walled, seed, 1)
+    expect drawing.map(chart).replace("+", "#") == drawing.map(walled).replace("+", "#")
+  }
+
+  expect changed >= 200
 }
