@@ -27,8 +27,8 @@
   field of view, and touches no wall or shut door, even at a corner. Distance doesn't matter, cars
   and ghosts hide nothing, and a swinging door hides nothing.
 - Anything outside the drawing is wall, including what's past the end of a short row.
-- Door squares that share a side are one door. A door that the track doesn't reach stays shut, and a
-  door always finishes its swing. For doors, a car is a square metre.
+- Door squares that share a side are one door. A door that the track doesn't reach stays shut, and
+  counts as a wall. A door always finishes its swing. For doors, a car is a square metre.
 - A scene serves one car at a time, from when that car passes the hold until the reset is over.
 - Empty cars are held before a scene like any other, but set nothing off and see nothing.
 - A held car turns away only if up to half a turn takes every scene out of view without bringing in

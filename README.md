@@ -94,9 +94,9 @@ A batch's proofs of these stop short in two ways:
 - It keeps a bit for each short stretch of track, which says whether a party is there and facing a
   scene. Those bits tell it which scenes are seen, which doors would show a reset, and whom a leap
   is for. That they're wired and kept right is only tested, and so rules 1 to 3 are too.
-- The first two take some things as given, which are only tested: a car's own doors are ajar, those
-  off the track are shut, a scene isn't ready while it resets, riders aren't seeing a reset already,
-  a party's own scene is hidden between its hold and its cue, and a play lasts no longer than stated.
+- The first two take some things as given, which are only tested: a car's own doors are ajar, a
+  scene isn't ready while it resets, riders aren't seeing a reset already, a party's own scene is
+  hidden between its hold and its cue, and a play lasts no longer than stated.
 
 ### Checked on every run
 The proofs need a few facts about the chart, such as that a car calls each door that it's in, and

@@ -84,8 +84,10 @@ pub proof fn runs_are_plain(chart: Chart, from: Int, steps: Int) {
 pub fn Chart.of(take ride: Ride) -> Chart {
   track = Track.lay(ride)
   for scene in ride.scenes { check_squares(ride.plan, track, scene) }
-  outlooks = parallel.map(track.spots, spot => outlook(ride, spot))
   needs = track.spots.map(spot => doors_beside(ride.plan, spot.point))
+  var reached: Mask = 0
+  for doors in needs { reached |= doors }
+  outlooks = parallel.map(track.spots, spot => outlook(ride, reached, spot))
   var numbers = Map<View, Int>(), posts = List<Post>(), turns = List<List<Turn>>()
   for at, (usual, turned) in outlooks {
     var calls: Mask = 0
@@ -127,8 +129,8 @@ pub spec fn Chart.next_post(self, at: Int) -> Post {
 }
 
 // Returns the usual view from a spot, and each heading and view of a car that turns away there.
-fn outlook(ride: Ride, spot: Spot) -> (View, List<(Int, View)>) {
-  lines = sightlines(ride, spot.point)
+fn outlook(ride: Ride, reached: Mask, spot: Spot) -> (View, List<(Int, View)>) {
+  lines = sightlines(ride, reached, spot.point)
   turned = turn_away(ride, lines, spot.heading)
     .map(heading => (heading, View.facing(lines, heading, ride.field_of_view)))
   (View.facing(lines, spot.heading, ride.field_of_view), turned)

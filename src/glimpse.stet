@@ -15,19 +15,17 @@ pub fn Glimpse.covers(self, other: Glimpse) -> Bool {
 // What's certain while a party is at some position.
 pub data Givens {
   open: Mask,    // The doors that its car is in.
-  shut: Mask,    // The doors that the track doesn't reach.
   booked: Mask,  // Its own scenes, which can't be out or resetting.
 }
 
-pub spec fn Givens.allow(self, ajar: Mask) -> Bool { is_within(@open, ajar) and @shut & ajar == 0 }
+pub spec fn Givens.allow(self, ajar: Mask) -> Bool { is_within(@open, ajar) }
 
 // Returns them for each position.
 pub fn givens(chart: Chart) -> List<Givens> {
-  var reached: Mask = 0, booked: Mask = 0, found = List<Givens>()
-  for post in chart.posts { reached |= post.needs }
+  var booked: Mask = 0, found = List<Givens>()
   for post in chart.posts {
     booked &= ~post.cues
-    found.push(Givens { open: post.needs, shut: ~reached, booked })
+    found.push(Givens { open: post.needs, booked })
     booked |= post.holds
   }
 
@@ -65,12 +63,10 @@ pub fn glimpses(view: View, given: Givens) -> List<Glimpse> {
 
     prove every ajar: Mask {
       if given.allow(ajar) {
-        (veil.doors & ajar == veil.doors)
-          == (veil.doors & given.shut == 0 and is_within(veil.doors & ~given.open, ajar))
+        (veil.doors & ajar == veil.doors) == is_within(veil.doors & ~given.open, ajar)
       }
     }
 
-    if veil.doors & given.shut != 0 { continue }
     add_scenes(edit found, veil.scenes & ~given.booked, veil.doors & ~given.open)
   }
 

@@ -22,7 +22,7 @@ test "glimpses show what the views do, at each step of a turn" (seed: u32) {
   var rng = random.new(seed)
   for at, given in givens(chart) {
     outlook = Outlook.at(chart, at, given)
-    ajar = (rng.next() | given.open) & ~given.shut
+    ajar = rng.next() | given.open
     var current = copy outlook.usual
     for level in 0..=outlook.levels {
       for edge in outlook.edges.filter(edge => edge.level == level) {

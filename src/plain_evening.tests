@@ -27,6 +27,7 @@ data Model {
   track: PlainTrack,
   sight: PlainSight,
   calls: List<List<Int>>,
+  can_open: List<Bool>,  // For each door.
   crowd: Crowd,
   number: Int,
   cars: List<Car>,
@@ -102,6 +103,7 @@ fn start(ride: Ride, seed: Int, number: Int) -> Model {
     track,
     sight,
     calls,
+    can_open: List.filled_by(doors.size, door => calls.any(called => called.has(door))),
     crowd,
     number,
     cars,
@@ -189,7 +191,9 @@ fn Model.blind_turn(self, position: Int) -> Int {
 fn Model.could_see(self, position: Int, turned: Int) -> List<Int> {
   List
     .filled_by(@props.size, scene => scene)
-    .filter(scene => @sight.sees(position, @heading(position, turned), scene, _ => true))
+    .filter(
+      scene => @sight.sees(position, @heading(position, turned), scene, door => @can_open[door])
+    )
 }
 
 fn Model.cause(self, index: Int) -> Cause? {

@@ -72,11 +72,13 @@ pub proof fn only_its_doors_matter(view: View, before: Mask, after: Mask) {
 // A line from an eye to one square of a ghost, with no wall in the way.
 pub data Sightline { scene: Int, doors: Mask, bearing: Int }
 
-pub fn sightlines(ride: Ride, eye: Point) -> List<Sightline> {
+// `reached` has the doors that the track reaches. The others never open, so they count as walls.
+pub fn sightlines(ride: Ride, reached: Mask, eye: Point) -> List<Sightline> {
   var lines = List<Sightline>()
   for index, scene in ride.scenes {
     for square in scene.ghost {
       doors = ride.plan.doors_between(eye, square.centre()) else continue
+      if doors & ~reached != 0 { continue }
       lines.push(Sightline { scene: index, doors, bearing: bearing(eye, square.centre()) })
     }
   }
