@@ -63,6 +63,15 @@ test "a track that can't be built is refused" {
   expect refusal("path 7,1\npath 7,5\npath 1,5").ends_with("has to end at the station")
 }
 
+test "a track that crosses or doubles back on itself beside the station is refused" {
+  (paths, expected) = each(
+    ("2,2 2,0 6,0 6,1 1,1", "5: the track runs into itself at 2,1"),
+    ("2,1 2,5 6,5 6,1 1,1", "5: the track runs into itself at 2,1"),
+    ("2,1 4,1 1,1", "3: the track runs into itself at 4,1"),
+  )
+  expect refusal("path {paths.replace(" ", "\npath ")}") == expected
+}
+
 test "the cars have to fit, with a position to spare" {
   expect lay(oblong, cars: 9).gap == 21
   expect lay(oblong, cars: 10) fails Mistake {
