@@ -142,3 +142,68 @@ test "a track comes out exactly as in the plain version" {
 
   expect compared >= 400
 }
+
+// Corners anywhere in a small room, so that most loops are tangled and many only just are.
+fn random_corners(seed: Int) -> List<Square> {
+  var rng = random.new(seed), corners = List<Square>()
+  for _ in 0..rng.between(3, 6) {
+    corners.push(Square { column: rng.below(6), row: rng.below(6) })
+  }
+
+  corners
+}
+
+// The last corner is the station.
+fn can_lay(corners: [Square]) -> Bool {
+  paths = corners.map(corner => "path {corner.label()}\n").join("")
+  station = corners[corners.size - 1].label()
+  settings = "cars 1\nseats 1\nspeed 1\ngap 0.1\nboard 1\nturn 1800"
+  ride = Ride.parse("plan\n{"......\n".repeat(6)}end\nstation {station}\n{paths}{settings}")
+  _ = Track.lay(ride) catch _ { return false }
+  true
+}
+
+// Which side of the line from a to b a square is on, or 0 if it's on the line.
+fn side(a: Square, b: Square, square: Square) -> Int {
+  (
+    (b.column - a.column) * (square.row - a.row) - (b.row - a.row) * (square.column - a.column)
+  ).sign()
+}
+
+fn is_between(a: Square, b: Square, square: Square) -> Bool {
+  side(a, b, square) == 0
+    and min(a.column, b.column) <= square.column <= max(a.column, b.column)
+    and min(a.row, b.row) <= square.row <= max(a.row, b.row)
+}
+
+// Two legs cross, or one goes through a corner that isn't one of its own two.
+fn is_tangled(corners: [Square]) -> Bool {
+  for leg, a in corners {
+    next = (leg + 1) % corners.size
+    b = corners[next]
+    for other, c in corners {
+      d = corners[(other + 1) % corners.size]
+      if other != leg and other != next and is_between(a, b, c) { return true }
+      if side(a, b, c) * side(a, b, d) < 0 and side(c, d, a) * side(c, d, b) < 0 { return true }
+    }
+  }
+
+  false
+}
+
+test "no track that's laid meets itself" {
+  laid = List.filled_by(20_000, seed => random_corners(seed)).filter(corners => can_lay(corners))
+  expect laid.first_where(corners => is_tangled(corners)) is none
+  expect laid.size >= 2000
+}
+
+test "whether a loop can be laid doesn't depend on its station, or on which way the cars go" {
+  for seed in 0..5000 {
+    var corners = random_corners(seed)
+    expected = can_lay(corners.reversed())
+    for _ in 0..corners.size {
+      expect can_lay(corners) == expected
+      corners.rotate_left(1)
+    }
+  }
+}
