@@ -8,8 +8,8 @@ pub data Spot { point: Point, heading: Int }
 pub type Track {
   pub readonly spots: List<Spot>,
   pub readonly length_mm: Int,
-  pub readonly gap: Int,      // In positions, rounded up.
-  squares: Map<Square, Int>,  // Each square that the track touches, and the first leg to do so.
+  pub readonly gap: Int,            // In positions, rounded up.
+  squares: Map<Square, List<Int>>,  // Each square that the track touches, and the legs that do.
 }
 
 pub fn Track.lay(ride: Ride) -> Track {
@@ -53,8 +53,8 @@ fn start_of(ride: Ride, leg: Int) -> Square {
 fn distance_squared(a: Point, b: Point) -> Int { (a.x - b.x).pow(2) + (a.y - b.y).pow(2) }
 
 // The gap is kept along the track, so it would be no protection at a crossing.
-fn touched_squares(ride: Ride) -> Map<Square, Int> {
-  var squares = Map<Square, Int>()
+fn touched_squares(ride: Ride) -> Map<Square, List<Int>> {
+  var squares = Map<Square, List<Int>>()
   for index, leg in ride.legs {
     from = start_of(ride, index)
     if from == leg.to {
@@ -63,22 +63,35 @@ fn touched_squares(ride: Ride) -> Map<Square, Int> {
 
     var problem = ""
     is_clear = all_touched(from.centre(), leg.to.centre(), square => {
-      first = squares.get_or_insert(square, index)
-      is_shared_corner = (first == index - 1 and is_beside(square, from))
-        or (first == 0 and index == ride.legs.size - 1 and is_beside(square, leg.to))
+      edit legs = squares.get_or_insert(square, [])
       if ride.plan.tile(square) is :wall {
         problem = "the path hits a wall at {square.label()}"
-      } else if first != index and not is_shared_corner {
+      } else if not legs.all(earlier => may_share(ride, earlier, index, square)) {
         problem = "the track runs into itself at {square.label()}"
       }
 
+      legs.push(index)
       problem.is_empty()
     })
 
     if not is_clear { fail Mistake { line: leg.line, message: problem } }
+    if index > 0 and doubles_back(start_of(ride, index - 1), from, leg.to) {
+      fail Mistake { line: leg.line, message: "the track runs into itself at {from.label()}" }
+    }
   }
 
   squares
+}
+
+// Two legs may touch the same square only beside a corner at which one ends and the other starts.
+fn may_share(ride: Ride, earlier: Int, later: Int, square: Square) -> Bool {
+  (earlier == later - 1 and is_beside(square, start_of(ride, later)))
+    or (earlier == 0 and later == ride.legs.size - 1 and is_beside(square, ride.station))
+}
+
+// Three short legs in one line share only squares that are beside their corners.
+fn doubles_back(from: Square, corner: Square, to: Square) -> Bool {
+  bearing(corner.centre(), from.centre()) == bearing(corner.centre(), to.centre())
 }
 
 fn is_beside(a: Square, b: Square) -> Bool {

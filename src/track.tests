@@ -67,7 +67,8 @@ test "a track that crosses or doubles back on itself beside the station is refus
   (paths, expected) = each(
     ("2,2 2,0 6,0 6,1 1,1", "5: the track runs into itself at 2,1"),
     ("2,1 2,5 6,5 6,1 1,1", "5: the track runs into itself at 2,1"),
-    ("2,1 4,1 1,1", "3: the track runs into itself at 4,1"),
+    ("2,1 4,1 1,1", "3: the track runs into itself at 2,1"),
+    ("2,1 3,1 1,1", "3: the track runs into itself at 3,1"),
   )
   expect refusal("path {paths.replace(" ", "\npath ")}") == expected
 }
