@@ -83,3 +83,11 @@ test "a jam is reported with its cause" {
   expect report_on(two_room_chart("{bride}\ncars 13\nboard 2")).contains("too many cars\n")
   expect report_on(two_room_chart("{bride}\ncars 12\nboard 2")).contains("Jammed evenings: 0\n")
 }
+
+test "a jam isn't blamed on a scene that no car is waiting for" {
+  // The second car is held before the Bride, with the spent Mob all round it.
+  mob = "scene Mob ghost 1,1 4,1 5,1 5,3 3,3 cue 3,2 play 1 reset 1"
+  expect report_on(two_room_chart("{bride}\n{mob}\ncars 13\nboard 2")).contains("too many cars\n")
+  expect report_on(two_room_chart("{bride}\n{mob}\ncars 12\nboard 2"))
+    .contains("Jammed evenings: 0\n")
+}
