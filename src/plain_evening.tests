@@ -45,12 +45,10 @@ pub fn outcome(ride: Ride, seed: Int, number: Int) -> Tally {
 
     // No ride in the tests has a wait of a minute, unless it's for ever.
     if model.now > model.last_move + 600 {
-      var spent: u64 = 0
-      for scene, prop in model.props { spent += u64(Int(prop.phase == :spent)) << scene }
       model.tally.jams = 1
       model.tally.first_jam = Jam {
         when: When { evening: number, tick: model.last_move },
-        scenes: spent,
+        scenes: model.to_blame(),
       }
 
       break
@@ -59,6 +57,24 @@ pub fn outcome(ride: Ride, seed: Int, number: Int) -> Tally {
 
   riders = model.tally.riders
   Tally { ..model.tally, evenings: 1, fewest_riders: riders, most_riders: riders }
+}
+
+// Tries what a designer would: it puts the spent ghosts back by hand, and sees which cars that
+// frees. The scenes to blame are those that they were held before.
+fn Model.to_blame(self) -> u64 {
+  var mended = copy self, scenes: u64 = 0
+  for edit prop in mended.props {
+    if prop.phase == :spent { prop.phase = :ready }
+  }
+
+  for index, car in @cars {
+    if mended.cause(index) is not none { continue }
+    for scene, prop in @props {
+      if prop.hold == car.position and prop.phase == :spent { scenes |= u64(1) << scene }
+    }
+  }
+
+  scenes
 }
 
 fn start(ride: Ride, seed: Int, number: Int) -> Model {
