@@ -44,4 +44,6 @@
 - A hold is an unbroken stop by an occupied car, apart from boarding, and includes turning back. It's
   put down to what first stopped the car. "Before" a scene includes waiting so as not to see it
   reset. The stops that a jam makes endless are reported as that jam, and not as holds.
+- A jam is put down to the spent scenes that are all that's in some car's way, and if there are none,
+  to too many cars.
 - A scene is spoiled at most once for each party. Seeing it again after one's own turn spoils nothing.

@@ -104,7 +104,20 @@ pub fn Evening.is_jammed(self) -> Bool { @tally.jams > 0 }
 fn Evening.record_jam(edit self) {
   tick = @stage.cars.map(car => car.run.arrives).max() else panic("a ride has cars")
   @tally.jams = 1
-  @tally.first_jam = Jam { when: When { evening: @number, tick }, scenes: @stage.scenes.spent }
+  @tally.first_jam = Jam { when: When { evening: @number, tick }, scenes: @jamming_scenes() }
+}
+
+// Returns the spent scenes that are all that's in some car's way. In a jam, a car that has room
+// ahead of it is at a hold.
+fn Evening.jamming_scenes(self) -> Mask {
+  var found: Mask = 0
+  for index, car in @stage.cars {
+    holds = @chart.posts[car.position].holds
+    has_room = @stage.run_ahead_of(index).end - car.run.end > @chart.track.gap
+    if has_room and holds & @stage.scenes.booked == 0 { found |= holds & @stage.scenes.spent }
+  }
+
+  found
 }
 
 inline fn Evening.run_tick(edit self) {

@@ -15,8 +15,9 @@ pub data SceneTally {
   lingers: Holds = Holds {},
 }
 
-// No car could move from this time on, since riders had these spent scenes in view. If there are
-// none, the queue for a booked scene went all the way round to the car that had booked it.
+// No car could move from this time on, since riders had in view these spent scenes, which cars were
+// waiting for. If there are none, the queue for a booked scene went all the way round to the car
+// that had booked it.
 pub data Jam { when: When, scenes: Mask }
 
 pub data Tally {
