@@ -100,3 +100,11 @@ test "a ghost behind a door that never opens doesn't keep a held car from turnin
   expect outcome(Chart.of(Ride.parse(text)), 1, 1).jams == 0
   expect outcome(Chart.of(Ride.parse(with_door)), 1, 1).jams == 0
 }
+
+test "a car doesn't go even a millimetre into a door that isn't fully open" {
+  // The cars go west through the door at 6,6, and one position is 999 mm from its middle.
+  text = two_room_text("cars 1\nboard 2\nhours 0.01").replace("speed 1", "speed 0.53")
+  chart = Chart.of(Ride.parse(text))
+  expect chart.track.spots.any(spot => spot.point.x == 7499 and spot.point.y == 6500)
+  audit.check_evening(chart, 1)
+}
