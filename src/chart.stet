@@ -1,6 +1,6 @@
 // All that an evening needs to know about each track position, worked out once.
 import parallel
-import ./plan { Mask, Plan, Point, bit, is_within }
+import ./plan { Index, Mask, Plan, Point, Square, bit, has, is_within }
 import ./ride { Mistake, Ride, Scene }
 import ./sight { View, every_door, sightlines, turn_away }
 import ./track { Spot, Track }
@@ -154,7 +154,20 @@ fn mistake(scene: Scene, problem: Str) -> Mistake {
   Mistake { line: scene.line, message: "{scene.name} {problem}" }
 }
 
+// Each is a square metre, so they overlap if their middles are less than a metre apart both ways.
+spec fn overlaps(car: Point, square: Square) -> Bool {
+  (square.column * 1000 + 500 - car.x).abs() < 1000
+    and (square.row * 1000 + 500 - car.y).abs() < 1000
+}
+
 fn doors_beside(plan: Plan, middle: Point) -> Mask {
+  // A car is in exactly the doors that it overlaps.
+  claim every door: Index {
+    has(result, door) == any square: Square {
+      overlaps(middle, square) and plan.tile(square) == :door(u8(door))
+    }
+  }
+
   reach = half_car_mm - 1
   var doors: Mask = 0
   for (east, south) in [(reach, reach), (reach, -reach), (-reach, reach), (-reach, -reach)] {
