@@ -168,11 +168,17 @@ fn doors_beside(plan: Plan, middle: Point) -> Mask {
     }
   }
 
-  reach = half_car_mm - 1
+  // A square has its west and north edges, but not the other two, and so does a car.
+  first = Point { x: middle.x - half_car_mm, y: middle.y - half_car_mm }.square()
+  last = Point { x: middle.x + half_car_mm - 1, y: middle.y + half_car_mm - 1 }.square()
   var doors: Mask = 0
-  for (east, south) in [(reach, reach), (reach, -reach), (-reach, reach), (-reach, -reach)] {
-    corner = Point { x: middle.x + east, y: middle.y + south }
-    if plan.tile(corner.square()) is :door(door) { doors |= bit(door) }
+  for square in [
+    first,
+    Square { ..first, row: last.row },
+    Square { ..last, row: first.row },
+    last,
+  ] {
+    if plan.tile(square) is :door(door) { doors |= bit(door) }
   }
 
   doors
