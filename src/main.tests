@@ -93,6 +93,15 @@ test "run exits with 1 only if a scene is spoiled or the ride jams" with scenari
   })
 }
 
+test "show says that the ride has jammed, at the moment that the report names" with scenarios {
+  with_tool(() => {
+    write_file("jamming", jamming)
+    expect run_command("run jamming -n 1").stdout.contains("First jam: evening 1 at 0:00:28.1,")
+    expect run_command("show jamming --at 0:00:28.1").stdout
+      .starts_with("Evening 1 at 0:00:28.1, jammed\n")
+  })
+}
+
 test "a seed repeats a report" with scenarios {
   with_tool(() => {
     report = run_command("run small -n 5 --seed 7")
