@@ -61,7 +61,7 @@ pub fn Audit.new(ride: Ride) -> Audit {
 pub fn check_evening(chart: Chart, seed: Int) {
   var evening = Evening.new(chart, seed, 1), before = frame_of(evening)
   var audit = Audit.new(chart.ride)
-  while not evening.is_over() and not evening.is_jammed() {
+  while not evening.is_over() and not evening.is_stuck() {
     evening.run_until(evening.now + 1)
     after = frame_of(evening)
     audit.check(before, after)

@@ -2,7 +2,7 @@
 import unicode
 import ./chart { Chart }
 import ./elapsed { Elapsed }
-import ./evening { Evening, Snapshot }
+import ./evening { Evening, Snapshot, outcome }
 import ./house { Doors, Obstacle, Scenes }
 import ./plan { Mask, Square, bit }
 import ./ride { full_turn, ticks_per_second }
@@ -73,8 +73,11 @@ pub fn moment(chart: Chart, seed: Int, number: Int, time: Elapsed) -> Text {
   var canvas = Canvas.of(chart, evening.stage.doors)
   canvas.put(chart.ride.station, '@')
   for car in cars { canvas.put(square_at(chart, car.position), car_symbol(car)) }
+
+  // A jam is only found once all else has come to rest, some time after the cars.
+  is_jammed = outcome(chart, seed, number).first_jam is some(jam) and jam.when.tick <= time.tick
   """
-    Evening {number} at {time}{if evening.is_jammed() { ", jammed" } else { "" }}
+    Evening {number} at {time}{if is_jammed { ", jammed" } else { "" }}
 
     {canvas.text()}^>v< riders, as they face  o empty car  + shut  / swinging  _ open
 

@@ -99,7 +99,8 @@ pub fn Evening.run_until(edit self, end: Int) {
 
 pub fn Evening.is_over(self) -> Bool { @aboard == 0 and @now >= @chart.ride.open_ticks }
 
-pub fn Evening.is_jammed(self) -> Bool { @tally.jams > 0 }
+// All has come to rest in a jam, which may have begun some time ago.
+pub fn Evening.is_stuck(self) -> Bool { @tally.jams > 0 }
 
 fn Evening.record_jam(edit self) {
   tick = @stage.cars.map(car => car.run.arrives).max() else panic("a ride has cars")

@@ -84,7 +84,7 @@ test "a held car turns its back, so that the scene can reset behind it" {
         and evening.snapshots().any(car => car.riders > 0 and 70 <= car.position < 100))
   }
 
-  expect has_turned_for_reset and not evening.is_jammed()
+  expect has_turned_for_reset and not evening.is_stuck()
 }
 
 test "the ride jams if riders can't be turned from a scene that they're waiting for" {
