@@ -52,6 +52,12 @@ test "a scene's ghost can cover several squares" {
     == ("Bride", "5,6", 25, 70)
 }
 
+test "a plan can have comments" {
+  commented = smallest.replace("..#\nend", "// Upstairs\n..#  // The hall\nend  // of the plan")
+  expect Ride.parse(commented).plan.rows == Ride.parse(smallest).plan.rows
+  expect Ride.parse("plan\n// Upstairs\n..\n.?\nend") fails Mistake { line: some(4), .. }
+}
+
 test "a mistake is reported with its line" {
   expect refusal("cars 3") == "12: `cars` is given twice"
   expect refusal("ghosts 3") == "12: `ghosts` isn't a setting"
