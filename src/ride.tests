@@ -83,3 +83,25 @@ test "there's a bit for each of 64 scenes, and no more" {
   expect with_line(scenes[..64].join("\n")).scenes.size == 64
   expect refusal(scenes.join("\n")) == "76: a ride has at most 64 scenes"
 }
+
+const rides = embed "../rides/"
+
+// Blanks the line numbers, which a comment on a line of its own would change.
+fn without_lines(take ride: Ride) -> Ride {
+  for edit leg in ride.legs { leg.line = 0 }
+  for edit scene in ride.scenes { scene.line = 0 }
+  ride
+}
+
+test "a comment changes nothing, wherever it is" {
+  (text, comment) =
+    (each(rides.map(((_, bytes)) => bytes.utf8_lossy())), each("//", "  // end #+ é"))
+  expected = without_lines(Ride.parse(text))
+  for at in 0..text.lines().size {
+    for before in ["", "\n"] {
+      var lines = text.lines().map(line => "{line}")
+      lines[at].add("{before}{comment}")
+      expect without_lines(Ride.parse(lines.join("\n"))) == expected
+    }
+  }
+}
