@@ -26,7 +26,8 @@
 - A ghost is seen if a line from the car's middle to the middle of any of its squares is within the
   field of view, and touches no wall or shut door, even at a corner. Distance doesn't matter, cars
   and ghosts hide nothing, and a swinging door hides nothing.
-- Anything outside the drawing is wall, including what's past the end of a short row.
+- Anything outside the drawing is wall, including what's past the end of a short row. The spaces
+  before a comment aren't floor, and a line that's only a comment isn't a row.
 - Door squares that share a side are one door. A door that the track doesn't reach stays shut, and
   counts as a wall. A door always finishes its swing. For doors, a car is a square metre.
 - A scene serves one car at a time, from when that car passes the hold until the reset is over.

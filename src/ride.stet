@@ -77,10 +77,10 @@ table Direction | look: Look {
 const required = ["plan", "station", "path", "cars", "seats", "speed", "gap", "board"]
 
 pub fn Ride.parse(text: Str) -> Ride {
-  lines = text.trim_prefix("\u{feff}").lines()
+  lines = without_comments(text.trim_prefix("\u{feff}"))
   var ride = defaults(), given = Set<Text>(), done = 0
   while done < lines.size {
-    var line = Line { number: done + 1, words: lines[done].cut_text("//").0.words().list() }
+    var line = Line { number: lines[done].number, words: lines[done].text.words().list() }
     done += 1
     if line.words.is_empty() { continue }
     keyword = line.word("a setting")
@@ -90,10 +90,10 @@ pub fn Ride.parse(text: Str) -> Ride {
 
     given.add(keyword)
     if keyword == "plan" {
-      height = lines[done..].find_where(row => row.trim() == "end")
+      height = lines[done..].find_where(row => row.text.trim() == "end")
         else fail line.mistake("the plan needs a line that says `end`")
-      ride.plan = Plan.parse(lines[done..done + height]) catch e {
-        fail Mistake { line: line.number + 1 + e.row, message: e.message }
+      ride.plan = Plan.parse(lines[done..done + height].map(row => row.text)) catch e {
+        fail Mistake { line: lines[done + e.row].number, message: e.message }
       }
 
       done += height + 1
@@ -109,6 +109,24 @@ pub fn Ride.parse(text: Str) -> Ride {
   }
 
   ride
+}
+
+data Numbered { number: Int, text: Str }
+
+// A comment takes the spaces before it along, and its line too if that's all there is. In a plan,
+// those would be floor and a row.
+fn without_comments(text: Str) -> List<Numbered> {
+  var lines = List<Numbered>()
+  for index, line in text.lines() {
+    (before, comment) = line.cut_text("//")
+    if comment is none {
+      lines.push(Numbered { number: index + 1, text: line })
+    } else if not before.is_blank() {
+      lines.push(Numbered { number: index + 1, text: before.trim_end() })
+    }
+  }
+
+  lines
 }
 
 // The zeros among the required settings are all replaced before a ride is returned.
