@@ -3,7 +3,7 @@ import ./chart { Chart }
 import ./plain_evening
 import ./plan { bit }
 import ./ride { Ride }
-import ./samples { bride, extreme_chart, random_chart, two_room_chart }
+import ./samples { bride, extreme_chart, random_chart, two_room_chart, varied_chart }
 
 // Returns the figures, once it has checked them against those of the evenings run one at a time.
 fn checked_outcome(chart: Chart, seed: Int, first: Int, evenings: Size) -> Tally {
@@ -187,6 +187,29 @@ test "batches pass the audit on many rides with extreme settings" {
   set_time_limit(120s)
   first = each(0..4) * 50
   for seed in first..first + 50 { check_ticks(extreme_chart(seed), seed, 1 + seed % 3) }
+}
+
+// Returns the figures, once the audit, a batch and the plain version have all agreed on them.
+fn checked_every_way(chart: Chart, seed: Int) -> Tally {
+  check_ticks(chart, seed, 3)
+  expect evening.outcome(chart, seed, 1) == plain_evening.outcome(chart.ride, seed, 1)
+  checked_outcome(chart, seed, 1, 3)
+}
+
+test "the rules hold on a loop of any shape" (seed: u32) {
+  set_time_limit(120s)
+  _ = checked_every_way(varied_chart(seed), seed)
+}
+
+test "the loops of any shape have every kind of trouble, and the rules hold on them" {
+  set_time_limit(120s)
+  charts = List.filled_by(200, seed => varied_chart(seed))
+  tallies = List.filled_by(charts.size, seed => checked_every_way(charts[seed], seed))
+  expect charts.count(chart => chart.posts[0].needs != 0) >= 10
+  expect charts.count(chart => chart.stagings.size > 4) >= 10
+  expect tallies.count(tally => tally.jams > 0) >= 10
+  expect tallies.count(tally => tally.spoiled() > 0) >= 10
+  expect tallies.count(tally => tally.doors.count > 0) >= 10
 }
 
 test "a full batch passes the audit on the sample rides" {

@@ -144,3 +144,65 @@ pub fn extreme_chart(seed: Int) -> Chart {
 
   chart
 }
+
+// A loop of any shape, run either way round, with doors anywhere, even at its station. It has up to
+// 10 scenes, and its speed uses both decimal places.
+pub fn varied_chart(seed: Int) -> Chart {
+  var rng = random.new(seed)
+  loop {
+    var text = varied_ride(edit rng)
+    var chart = Chart.of(Ride.parse(text)) catch _ { continue }
+    for attempt in 0..rng.between(10, 60) {
+      if chart.ride.scenes.size == 10 { break }
+      cue = chart.track.spots[rng.below(chart.posts.size)].point.square().label()
+      times = "play {rng.below(4)}.{rng.between(1, 9)} reset {rng.below(6)}.{rng.between(1, 9)}"
+      longer = "{text}scene S{attempt} ghost {rng.below(12)},{rng.below(10)} cue {cue} {times}\n"
+      chart = Chart.of(Ride.parse(longer)) catch _ { continue }
+      text = longer
+    }
+
+    return chart
+  }
+}
+
+// It has a corner in each quarter of its plan, and no scenes yet. Most are refused, for a wall.
+fn varied_ride(edit rng: random.Rng) -> Text {
+  (walls, doors) = (rng.below(20), rng.below(25))
+  var text = "plan\n", corners = List<Text>()
+  for _ in 0..10 {
+    for _ in 0..12 {
+      text.add(
+        if rng.below(100) < walls { "#" } else if rng.below(100) < doors { "+" } else { "." }
+      )
+    }
+
+    text.add("\n")
+  }
+
+  for (east, south) in [(0, 0), (6, 0), (6, 5), (0, 5)] {
+    corners.push("{east + rng.below(6)},{south + rng.below(5)}")
+  }
+
+  corners.rotate_left(rng.below(4))
+  if rng.below(2) == 0 { corners.reverse() }
+  text.add("end\nstation {corners[3]}\n")
+  for corner in corners {
+    looks = ["ahead", "left", "right", "back", "at 5,5", "{rng.below(360)}"]
+    text.add("path {corner} look {looks[rng.below(looks.size)]}\n")
+  }
+
+  """
+    {text}hours 0.02
+    seats 3
+    cars {rng.between(1, 12)}
+    speed {rng.between(1, 3)}.{rng.below(100).zero_pad(2)}
+    gap {rng.below(3)}.{rng.between(1, 9)}
+    view {rng.between(20, 300)}
+    turn {rng.between(60, 600)}
+    door {rng.below(2)}.{rng.between(1, 9)}
+    board 0.{rng.between(1, 9)} to {rng.between(1, 4)}
+    slow {rng.below(30)}% 2 to 15
+    empty {rng.below(50)}%
+
+    """
+}
