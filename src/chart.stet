@@ -75,7 +75,7 @@ pub proof fn runs_are_plain(chart: Chart, from: Int, steps: Int) {
   claim chart.post(from + steps).view == chart.post(from).view
   claim chart.post(from + steps).calls == chart.post(from).calls
   claim chart.post(from + steps).plain_steps == chart.post(from).plain_steps - steps
-  claim is_within(chart.post(from + steps).needs, chart.post(from).needs)
+  claim chart.post(from + steps).needs == chart.post(from).needs
   claim is_within(chart.post(from).on_show, chart.post(from + steps).on_show)
 
   if steps > 0 { runs_are_plain(chart, from, steps - 1) }
@@ -214,7 +214,7 @@ fn is_plain(here: Post, next: Post) -> Bool {
   here.holds | here.lingers | next.cues == 0
     and here.view == next.view
     and here.calls == next.calls
-    and next.needs & ~here.needs == 0
+    and here.needs == next.needs
 }
 
 fn Chart.concerns_at(self, at: Int) -> Concerns {
