@@ -55,34 +55,42 @@ There are two ways to run an evening, and they give the same figures.
   tick for all of them. `run` does this for more than about a hundred evenings of an ordinary ride.
 - **By itself** ([src/evening.stet](src/evening.stet)), an evening skips from one event to the next.
   That's for `show`, for a few evenings, and for rides that are mostly idle or whose batch would
-  take more than about 32 MB. [src/estimate.stet](src/estimate.stet) chooses.
+  take more than about 32 MB on each core. [src/estimate.stet](src/estimate.stet) chooses.
 
 | On four cores with AVX-512 | Evenings | Seconds | Peak MB |
 |-|-|-|-|
-| rides/manor.ride, 4 hours | 10,000 | 0.25 | 4 |
-| rides/leaky.ride, 4 hours | 10,000 | 0.35 | 4.5 |
-| rides/park.ride, 6 hours | 3,000 | 0.45 | 9.5 |
+| rides/manor.ride, 4 hours | 10,000 | 0.25 | 5 |
+| rides/leaky.ride, 4 hours | 10,000 | 0.35 | 5 |
+| rides/park.ride, 6 hours | 3,000 | 0.5 | 11 |
 
 With only AVX2, they take up to twice as long. A change to a rule has to be made in both ways, and
 in the tests' plain version.
 
 ## What's proved and what's tested
+The rules are those in [NOTES.md](NOTES.md). The proofs start from the chart, which is the masks and
+positions that are worked out from the ride beforehand. It's proved that a car at a given place is
+in exactly the doors that it overlaps. The rest of the chart is only tested: where the track goes,
+what can be seen from where, where the holds are, and how many positions make the gap.
+
 ### Proved of every tick
-The rules are those in [NOTES.md](NOTES.md). Here "see", "in a door" and "the gap" mean what the
-chart says, which is the masks and positions that are worked out from the ride beforehand.
+Most runs of more than about a hundred evenings use batches, so the last column is theirs.
 
 | Rule | An evening by itself ([src/stage.stet](src/stage.stet)) | A batch ([src/batch.stet](src/batch.stet)) |
 |-|-|-|
 | 1. A reset begins only when no occupied car can see it | proved | tested |
 | 2. No rider sees a ghost creep back | proved | tested |
 | 3. Riders set off each scene whose cue they come to, and see it for as long as it plays | proved | tested |
-| 4. No car goes past the hold of a scene that isn't ready | proved | proved |
-| 5. Cars keep their order and the gap | proved | proved |
+| 4. No car goes past the hold of a scene that isn't ready | proved | partly proved |
+| 5. Cars keep their order, and the gap along the track | proved | proved |
 | 6. Every door that a car is in is fully open | proved | proved |
-| A door is in one state alone | proved | proved |
+| A door is just one of shut, opening, open and closing | proved | proved |
+
+A batch keeps marks that say which scenes aren't ready, and where parties are facing one. It's
+proved that no car passes the hold of a scene that's marked as not ready. That the marks are right
+is only tested, and rules 1 to 4 depend on them.
 
 ### Proved of one decision
-These hold in both ways of running an evening:
+In both ways of running an evening, these decisions are right for the facts that they're given:
 - Other cars and its own turning aside, a car is stopped exactly when a scene at its hold isn't
   ready, its riders would leave a leap or see a reset, or a door that it needs isn't fully open.
 - A view shows a scene exactly when it's in the clear, or all doors on a line to it are ajar.
@@ -90,13 +98,9 @@ These hold in both ways of running an evening:
 - An open door doesn't begin to close while it's called, and a shut one doesn't begin to open if
   it's told that this would show a reset.
 
-A batch's proofs of these stop short in two ways:
-- It keeps a bit for each short stretch of track, which says whether a party is there and facing a
-  scene. Those bits tell it which scenes are seen, which doors would show a reset, and whom a leap
-  is for. That they're wired and kept right is only tested, and so rules 1 to 3 are too.
-- The first two take some things as given, which are only tested: a car's own doors are ajar, a
-  scene isn't ready while it resets, riders aren't seeing a reset already, a party's own scene is
-  hidden between its hold and its cue, and a play lasts no longer than stated.
+In a batch, the first two also assume some things that are only tested: a car's own doors are ajar,
+a scene isn't ready while it resets, riders aren't seeing a reset already, a party's own scene is
+hidden between its hold and its cue, and a play lasts no longer than stated.
 
 ### Checked on every run
 The proofs need a few facts about the chart, such as that a car calls each door that it's in, and
@@ -105,10 +109,11 @@ the chart is made. An evening by itself also checks that a scene is booked befor
 that failed would stop the program.
 
 ### Only tested
-All else is: the geometry, the placing of holds, which way a car turns, how long things last, that
-the ride keeps going, and the report, which is rule 7.
+All else is: reading and refusing a ride, which way a car turns, how long things last, that the ride
+keeps going, and the report, which is rule 7.
 - On hundreds of random, badly designed rides, an audit checks every tick against rules 1 to 6, with
   a track and sightlines of its own. It shares only the parsed ride with the program.
 - It audits both an evening by itself and one evening of a batch, and those have to agree in every
-  tick. Batches are also audited on rides with extreme settings, and on the samples.
+  tick. Batches are also audited on rides with extreme settings, on loops of many shapes, and on
+  the samples.
 - The figures of both have to equal each other's, and those of a plain tick-by-tick version.
