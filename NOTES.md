@@ -1,10 +1,18 @@
 # Notes
 
 ## Open questions
+- **When do riders get off?** In the tick that their car pulls in. So if it's going to leave empty,
+  a ghost that's in view from the station starts to creep back at once, and real riders would still
+  be in their seats. They could count as aboard until boarding is over, at the cost of later resets.
+- **May a held car turn toward another scene, if that does no harm just then?** Not now. Its turn is
+  planned as if every door on the track were open, and has to end with no scene in view, even one
+  that's ready. So a ride can be reported as jammed where a cleverer turn would have freed it.
 - **Does "car paths" mean several tracks?** It's taken to mean the legs of one closed loop with one
   station, since the cars keep their order. There are no switches or crossings.
 - **Is the gap measured along the track, or in a straight line?** Along the track, from the middle of
-  one car to the middle of the next. So two cars are nearer than that across a bend.
+  one car to the middle of the next. So two cars are nearer than that across a bend, and pass a
+  metre apart on legs in neighbouring rows, whatever the gap. A gap of less than a car's length is
+  accepted too.
 - **What is a spoiled scene, if the rules below always hold?** One whose ghost a party sees already
   out, for another car, before its own turn.
 
@@ -19,8 +27,9 @@
    seed give the same report.
 
 ## Other rules
-- Time moves in tenths of a second. A car starts and stops at once. The lap is cut into equal steps,
-  so the speed may be a little below the stated one, and the gap is rounded up to a whole step.
+- Time moves in tenths of a second, and nothing is seen between one tick and the next. A car starts
+  and stops at once. The lap is cut into equal steps, so the speed may be a little below the stated
+  one, and the gap is rounded up to a whole step.
 - Places are whole millimetres, rounded toward the start of their path. A car turns the shorter way,
   and clockwise in a tie. One that's on the very point that it should look at aims north.
 - A ghost is seen if a line from the car's middle to the middle of any of its squares is within the
@@ -32,11 +41,13 @@
   counts as a wall. A door always finishes its swing. For doors, a car is a square metre.
 - A scene serves one car at a time, from when that car passes the hold until the reset is over.
 - Empty cars are held before a scene like any other, but set nothing off and see nothing.
-- A held car turns away only if up to half a turn takes every scene out of view without bringing in
-  another. It doesn't while a ghost is leaping for its own riders.
+- A held car turns away only if up to half a turn, rounded up to a whole tick, takes every scene out
+  of view without bringing in another. It doesn't while a ghost is leaping for its own riders.
 - A ride is refused if its track hits a wall or itself, its cars don't fit, or they can't turn fast
   enough to face the same way on each lap. It's also refused if a ghost isn't on free floor, can't
   be seen from its cue, or is in view all the way from the station to its cue.
+- A track hits itself if it doubles back, or if two legs touch the same square, unless that's beside
+  the corner where they join.
 - An evening starts with empty cars lined up before the station. Nobody boards a car that pulls in
   after closing time, and those aboard finish their ride. A jam ends the evening.
 - Party sizes are equally likely from 1 to the number of seats, and so are times within a range. An
