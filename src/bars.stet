@@ -141,12 +141,6 @@ pub fn bars_at(wiring: Wiring, at: Int, lost: [Glimpse]) -> List<Bar> {
       == (car.is_lit(always) and is_held(wiring.chart, at, car.wires, car.lane))
   }
 
-  prove every car: Facts {
-    if is_as_given(wiring, at, car) {
-      car.is_lit(always) and any_stops(all, car) == must_stop(wiring, at, car)
-    }
-  }
-
   all
 }
 
@@ -161,9 +155,6 @@ fn in_order_of_blame(leaps: [Bar], holds: [Bar], resets: [Bar], doors: [Bar]) ->
 
   var waits = holds + resets
   waits.sort_by(bar => if bar.cause is :scene(scenes) { scenes } else { 0 })
-  prove every car: Facts {
-    any_stops(waits, car) == (any_stops(holds, car) or any_stops(resets, car))
-  }
 
   leaps + waits + doors
 }
@@ -191,11 +182,6 @@ fn leap_bars(wiring: Wiring, at: Int, lingers: Mask) -> List<Bar> {
       wire: wire.playing(scene),
       unless,
       stops_empty_cars: false,
-    }
-
-    prove every car: Facts {
-      bar.stops(car.wires, car.cells, car.lane, car.has_riders)
-        == (car.is_lit(always) and is_watching(wiring, scene, at, car))
     }
 
     found.push(bar)
@@ -246,45 +232,18 @@ fn reset_bars(wiring: Wiring, at: Int, lost: [Glimpse]) -> List<Bar> {
     if is_as_given(wiring, at, car) and not is_held(chart, at, car.wires, car.lane) {
       has_reset(ahead, car) == shows_reset(chart, chart.next_post(at).view, car)
     }
-  } by {
-    glimpses_show_resets(
-      ahead,
-      chart,
-      chart.next_post(at).view,
-      wiring.givens[at].booked | chart.post(at).holds,
-      car,
-    )
   }
 
   if at + 1 == chart.posts.size { return glimpse_bars(wiring, ahead, true) }
 
   usual = glimpses(chart.views[chart.posts[at].view], wiring.givens[at])
+
+  // This is why only the newcomers need bars.
   prove every car: Facts {
     if is_as_given(wiring, at, car) and car.has_riders { not has_reset(usual, car) }
-  } by {
-    glimpses_show_resets(usual, chart, chart.post(at).view, wiring.givens[at].booked, car)
   }
 
   glimpse_bars(wiring, newcomers(ahead, usual, lost), false)
-}
-
-proof fn glimpses_show_resets(list: [Glimpse], chart: Chart, view: Int, booked: Mask, car: Facts) {
-  require 0 <= view < chart.views.size
-  require every scene: Index {
-    not (has(booked, scene) and car.is_lit(wire.resetting(scene)))
-  }
-
-  require every scene: Index {
-    ajar = ajar_in(car.wires, car.lane)
-    any_shows(list, scene, ajar)
-      == (chart.views[view].has_in_sight(scene, ajar) and not has(booked, scene))
-  }
-
-  claim has_reset(list, car) == shows_reset(chart, view, car)
-
-  prove has_reset(list, car) == any scene: Index {
-    any_shows(list, scene, ajar_in(car.wires, car.lane)) and car.is_lit(wire.resetting(scene))
-  }
 }
 
 // Leaves out the glimpses that a car is sure to have already.
@@ -294,11 +253,7 @@ fn newcomers(ahead: [Glimpse], usual: [Glimpse], lost: [Glimpse]) -> List<Glimps
   }
 
   var found = List<Glimpse>()
-  for done, glimpse in ahead {
-    invariant every car: Facts {
-      has_reset(usual, car) or has_reset(found, car) == has_reset(ahead[..done], car)
-    }
-
+  for glimpse in ahead {
     if not usual.any(had => had.covers(glimpse) and not lost.has(had)) { found.push(glimpse) }
   }
 
@@ -368,12 +323,7 @@ pub fn tripwires_of(wiring: Wiring) -> List<Tripwire> {
 
   lap = wiring.chart.posts.size
   var found = List<Tripwire>()
-  for at in 0..lap {
-    invariant every tripwire in found { tripwire.position < lap }
-    invariant every done in 0..at { miss_nothing(found, wiring, done) }
-
-    found.append(tripwires_at(wiring, at))
-  }
+  for at in 0..lap { found.append(tripwires_at(wiring, at)) }
 
   found
 }
@@ -385,11 +335,6 @@ fn tripwires_at(wiring: Wiring, at: Int) -> List<Tripwire> {
 
   (position, cars, parties) = (u32(at), car_tap(at), party_tap(wiring.chart.posts.size, at))
   list = bars_at(wiring, at, [])
-  prove every car: Facts {
-    if needs_stop(wiring, at, car) { any_stops(list, car) }
-  } by {
-    unfold keep_the_rule(list, wiring, at)
-  }
 
   list.map(bar => {
     Tripwire {

@@ -124,8 +124,6 @@ pub fn Batch.new(wiring: Wiring, seed: Int, first_evening: Int, evenings: Size) 
     every door: Index {
       if has(chart.post(at).needs, door) { has(open, door) }
     }
-  } by {
-    within_by_bits(chart.post(at).needs, open)
   }
 
   Batch {
@@ -154,11 +152,7 @@ fn starting_line(lap: Int, gap: Int, cars: Int) -> List<Int> {
   for index in 0..cars {
     invariant next == lap - 1 - index * gap and next < lap
     invariant every at in line { gap <= at < lap and at >= next + gap }
-    invariant every from in line {
-      every to in line { distance(lap, from, to) >= gap }
-    }
 
-    prove (index + 1) * gap <= cars * gap
     line.push(next)
     next -= gap
   }

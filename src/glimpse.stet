@@ -61,22 +61,10 @@ pub fn glimpses(view: View, given: Givens) -> List<Glimpse> {
       }
     }
 
-    prove every ajar: Mask {
-      if given.allow(ajar) {
-        (veil.doors & ajar == veil.doors) == is_within(veil.doors & ~given.open, ajar)
-      }
-    }
-
     add_scenes(edit found, veil.scenes & ~given.booked, veil.doors & ~given.open)
   }
 
-  spec unsorted = found
   found.sort_by(glimpse => (glimpse.scene, glimpse.doors))
-  prove every ajar: Mask {
-    every scene: Index {
-      any_shows(found, scene, ajar) == any_shows(unsorted, scene, ajar)
-    }
-  }
 
   found
 }

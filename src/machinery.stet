@@ -252,14 +252,8 @@ simd fn work_doors(
 
   var ended = no_lanes
   for index, door in wiring.doors {
-    invariant every i in 0..index {
-      sensors[i].is_right(wiring.chart, wiring.doors[i].number, step.after)
-    }
-
     invariant every i in index..sensors.size { sensors[i] == (old sensors)[i] }
-    invariant stay_open(wiring.chart, step.after, old wires, wires)
     invariant every number: Index { has_one_state(wires, number) }
-    invariant wires[always] == (old wires)[always] and wires[always + 1] == (old wires)[always + 1]
 
     called = sensors[index].update(taps, proof_only(wiring.chart), proof_only(door.number), step)
     var would_show_reset = no_lanes
@@ -339,8 +333,6 @@ inline fn work_scenes(
 
   var ended = no_lanes, spoiled: Mask = 0
   for index, prop in props {
-    invariant wire.differ_only_in_scenes(old wires, wires)
-
     cued = taps[prop.cue]
     seen_early = seen_by(prop.early_eyes, gap, wires, edit cells, taps)
     seen = either(seen_early, seen_by(prop.late_eyes, gap, wires, edit cells, taps))

@@ -68,7 +68,6 @@ pub inline fn Roster.set(edit self, car: Int, mask: Mask) -> Mask {
     if @cars[index].is_empty() { @union &= ~bit(index) }
   }
 
-  prove every bits in @masks { is_within(bits, @union) } by { within_by_bits(bits, @union) }
   mask & ~before
 }
 

@@ -50,8 +50,6 @@ fn stretches_for(chart: Chart, door: Index) -> List<Stretch> {
 
   var found = List<Stretch>(), first = 0
   while first < chart.posts.size {
-    invariant 0 <= first <= chart.posts.size and cover(found, chart, door, first)
-
     var end = first + 1
     if calls(chart, first, door) {
       limit = min(chart.posts.size, first + chart.track.gap)
@@ -83,9 +81,7 @@ pub fn Sensor.new(
 
   stretches = stretches_for(chart, door)
   var cells = List<Lanes>()
-  for index, stretch in stretches {
-    invariant cells.size == index and every i in 0..index { tells_of(cells, i, stretches[i], cars) }
-
+  for stretch in stretches {
     var cell = no_lanes
     for at in Int(stretch.first)..Int(stretch.end) {
       invariant every lane: Lane {
@@ -118,7 +114,6 @@ pub inline fn Sensor.update(
   edit cells = @cells[..]
   var called = no_lanes
   for index, stretch in @stretches {
-    invariant every i in 0..index { tells_of(cells, i, @stretches[i], step.after) }
     invariant every i in index..@stretches.size { tells_of(cells, i, @stretches[i], step.before) }
     invariant every lane: Lane {
       is_in(called, lane)

@@ -17,11 +17,7 @@ pub inline fn View.doors(self) -> Mask {
   claim every veil in @veils { is_within(veil.doors, result) }
 
   var doors: Mask = 0
-  for done, veil in @veils {
-    invariant every each in @veils[..done] { is_within(each.doors, doors) }
-
-    doors |= veil.doors
-  }
+  for veil in @veils { doors |= veil.doors }
 
   doors
 }
@@ -49,24 +45,11 @@ pub spec fn shows(veil: Veil, ajar: Mask, scene: Int) -> Bool {
 pub proof fn more_doors_show_more(view: View, fewer: Mask, more: Mask) {
   require is_within(fewer & view.doors(), more)
   claim is_within(view.scenes(fewer), view.scenes(more))
-
-  prove every veil in view.veils {
-    if veil.doors & fewer == veil.doors { veil.doors & more == veil.doors }
-  }
-
-  prove every scene in 0..64 {
-    not has(view.scenes(fewer), scene) or has(view.scenes(more), scene)
-  }
-
-  within_by_bits(view.scenes(fewer), view.scenes(more))
 }
 
 pub proof fn only_its_doors_matter(view: View, before: Mask, after: Mask) {
   require (before ^ after) & view.doors() == 0
   claim view.scenes(before) == view.scenes(after)
-
-  more_doors_show_more(view, before, after)
-  more_doors_show_more(view, after, before)
 }
 
 // A line from an eye to one square of a ghost, with no wall in the way.

@@ -124,7 +124,6 @@ pub proof fn every_leap_is_seen(stage: Stage, scene: Index) {
     and has(seen_from(stage.chart, car, stage.doors.ajar()), scene)
 
   spec watcher = stage.cars[stage.audiences[scene]]
-  runs_are_plain(stage.chart, watcher.position, 0)
   more_doors_show_more(
     stage.chart.views[watcher.view],
     stage.chart.post(watcher.position).needs,
@@ -150,7 +149,6 @@ pub fn Stage.new(chart: Chart) -> Stage {
         and gap <= car.run.end < lap
     }
 
-    invariant every i, car in cars { callers.masks[i] == chart.post(car.position).calls }
     invariant every i in 1..index { cars[i - 1].run.end == cars[i].run.end + gap }
     invariant index == 0 or cars[index - 1].run.end == position + gap
 
@@ -247,7 +245,6 @@ fn look_again(
 
   var revealed: Mask = 0
   for done, index in listed {
-    invariant viewers.masks.size == cars.size
     invariant every i in 0..cars.size {
       if listed[..done].has(i) or not has(peerers.masks[i], door) {
         viewers.masks[i] == seen_from(chart, cars[i], ajar)
@@ -483,7 +480,6 @@ fn Stage.try_to_open(edit self, door: Index) -> Bool {
     others_see_the_same(@chart, @cars[i], door, before, ajar)
   }
 
-  prove every car in @cars { seen_from(@chart, car, ajar) & @scenes.resetting == 0 }
   @doors.begin_opening(bit(door))
   prove @doors.ajar() == ajar
   @revealed |= look_again(edit @viewers, @peerers, @chart, @cars, door, proof_only(before), ajar)
@@ -495,6 +491,7 @@ pub inline fn Stage.begin_resets(edit self) -> Mask {
   // A scene begins its reset only when no occupied car can see it.
   claim every car in @cars { seen_from(@chart, car, @doors.ajar()) & result == 0 }
 
+  // The union has all that any party sees.
   prove every index in 0..@cars.size { is_within(@viewers.masks[index], @viewers.union) }
   @scenes.begin_resets(@viewers.union)
 }

@@ -133,11 +133,6 @@ inline fn any_cell(numbers: [u32], cells: [Lanes]) -> Lanes {
   // As in `any_of`, a `for` would be unrolled.
   var found = no_lanes, rest = numbers
   while not rest.is_empty() {
-    invariant every lane: Lane {
-      (is_in(found, lane) or any cell in rest { is_on(cells, cell, lane) })
-        == any cell in numbers { is_on(cells, cell, lane) }
-    }
-
     found = either(found, cells[rest[0]])
     rest = rest[1..]
   }

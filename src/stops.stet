@@ -97,12 +97,7 @@ pub fn Stops.new(wiring: Wiring, line: [Int], in_use: Lanes) -> Stops {
   }
 
   stops.add(line)
-  for index, position in line {
-    invariant every at in line[..index] { stops.standing[at] == in_use }
-    invariant every at in 0..lap + gap { line.has(at) or stops.standing[at] == no_lanes }
-
-    stops.standing[position] = in_use
-  }
+  for position in line { stops.standing[position] = in_use }
 
   stops
 }
@@ -127,15 +122,12 @@ fn Stops.add(edit self, wanted: [Int]) {
   claim every at in wanted { @positions.has(at) }
   claim every at in old @positions { @positions.has(at) }
 
-  for done, position in wanted {
+  for position in wanted {
     invariant are_at(@list, @positions, @wiring) and is_rising(@positions, @lap)
-    invariant every at in wanted[..done] { @positions.has(at) }
-    invariant every at in old @positions { @positions.has(at) }
 
     index = place_of(@list, position)
     if @list.get(index)?.position == position { continue }
     prove index == 0 or @positions[index - 1] < position
-    prove index == @list.size or position < @positions[index]
     @list.insert(index, Stop.new(@wiring, position))
     @positions = proof_only(@positions[..index] + [position] + @positions[index..])
   }
@@ -150,12 +142,7 @@ fn tripwires_between(list: [Stop], all: [Tripwire]) -> List<Tripwire> {
   }
 
   var found = List<Tripwire>()
-  for done, tripwire in all {
-    invariant every each in found { all.has(each) }
-    invariant every each in all[..done] {
-      found.has(each) or any stop in list { stop.position == each.position }
-    }
-
+  for tripwire in all {
     if not has_stop(list, tripwire.position) { found.push(tripwire) }
   }
 
@@ -168,12 +155,7 @@ fn tails_of(list: [Stop], lap: Int, gap: Int) -> List<Int> {
   claim every stop in list { is_tailed(list, result, gap_behind(lap, gap, stop.position)) }
 
   var tails = List<Int>()
-  for index, stop in list {
-    invariant every at in tails { 0 <= at < lap }
-    invariant every done in list[..index] {
-      is_tailed(list, tails, gap_behind(lap, gap, done.position))
-    }
-
+  for stop in list {
     behind = Int(stop.position) - gap + if stop.position < gap { lap } else { 0 }
     if not has_stop(list, behind) { tails.push(behind) }
   }
@@ -285,8 +267,6 @@ inline fn Stops.copy_first_gap(edit self, boarding: Lanes) {
   }
 
   for index, stop in @list {
-    invariant every at in 0..@lap { @standing[at] == (old @standing)[at] }
-    invariant every at in 1..@gap { @positions.has(at) or @standing[@lap + at] == no_lanes }
     invariant every at in @positions[..index] {
       at < @gap and @standing[@lap + at] == @standing[at]
     }
@@ -295,7 +275,6 @@ inline fn Stops.copy_first_gap(edit self, boarding: Lanes) {
     @standing[@lap + stop.position] = @standing[stop.position]
   }
 
-  prove every at in 1..@gap { @standing[@lap + at] == @standing[at] }
   @standing[@lap] = either(@standing[0], boarding)
 }
 
@@ -362,7 +341,6 @@ simd fn Stops.work_each(
 
     edit stop = list[index]
     position = Int(stop.position)
-    prove not @positions[..index].has(position) and not @positions[..index].has(position + gap)
     prove every lane: Lane {
       if is_held(@wiring.chart, position, wires, lane) {
         any bar in stop.bars { bar.stops(wires, cells, lane, false) }
@@ -377,7 +355,6 @@ simd fn Stops.work_each(
     (taps[1 + position], taps[lap + 2 + position]) = (moving.all, moving.parties)
     turning = either(turning, turned)
     prove keeps_back(@wiring, position, wires, taps)
-    prove is_worked(position, gap, old @standing, old taps, standing, taps)
   }
 
   turning
@@ -461,13 +438,10 @@ fn Stops.add_tripped(edit self, wires: [Lanes], taps: [Lanes]) {
       wanted.has(done.position) or not is_sprung(done, wires, taps)
     }
 
-    invariant every at in wanted { 0 <= at < @lap }
-
     if tripping(tripwire, wires, taps) != no_lanes { wanted.push(tripwire.position) }
   }
 
   for index, tail in @tails {
-    invariant every at in wanted { 0 <= at < @lap }
     invariant every at in @tails[..index] { wanted.has(at) or not @is_joined(at, taps) }
 
     if @joining(tail, taps) != no_lanes { wanted.push(tail) }
@@ -477,23 +451,13 @@ fn Stops.add_tripped(edit self, wires: [Lanes], taps: [Lanes]) {
     wanted.has(tripwire.position) or not is_sprung(tripwire, wires, taps)
   }
 
-  prove every tripwire in @all_tripwires {
-    @positions.has(tripwire.position)
-      or wanted.has(tripwire.position)
-      or not is_sprung(tripwire, wires, taps)
-  }
-
   @add(wanted)
 }
 
 pub fn Stops.add_block(edit self, edit tally: Tally) {
   claim @has_same_cars(old self)
 
-  for index in 0..@list.size {
-    invariant are_at(@list, @positions, @wiring)
-
-    @list[index].add_block(edit tally)
-  }
+  for index in 0..@list.size { @list[index].add_block(edit tally) }
 }
 
 // Drops each stop that has no car, and has had no party since the last call.

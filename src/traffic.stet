@@ -79,14 +79,6 @@ pub proof fn stays_spaced(before: Traffic, after: Traffic, lane: Lane) {
   } by {
     stay_apart(before, after, from, to, lane)
   }
-
-  prove every at in 1..lap { not (after.is_moving(at, lane) and after.is_still(at, lane)) } by {
-    prove before.are_apart(at - 1, at, lane)
-    prove after.follows_at(before, at - 1, lane) and after.follows_at(before, at, lane)
-  }
-
-  prove before.are_apart(lap - 1, 0, lane)
-  prove after.follows_at(before, lap - 1, lane) and after.follows_at(before, 0, lane)
 }
 
 // Where the car that's at this position was a tick ago.
@@ -103,8 +95,6 @@ proof fn stay_apart(before: Traffic, after: Traffic, from: Int, to: Int, lane: L
   spec rear = after.origin(from, lane)
   spec front = after.origin(to, lane)
   prove before.are_apart(rear, front, lane)
-  prove after.follows_at(before, rear, lane) and after.follows_at(before, front, lane)
-  prove after.follows_at(before, from, lane) and after.follows_at(before, to, lane)
 }
 
 pub spec fn Traffic.are_all_in(self, sets: [Lanes]) -> Bool {
@@ -150,9 +140,6 @@ pub proof fn ends_tell_of_a_stretch(
   claim (after.has_car_in(first, end, lane) != before.has_car_in(first, end, lane))
     == (after.has_left(behind, lane) != after.has_left(end - 1, lane))
 
-  prove after.follows_at(before, behind, lane) and after.follows_at(before, first, lane)
-  prove after.follows_at(before, end - 1, lane)
-  prove if after.has_left(behind, lane) { after.has_car(first, lane) }
   prove every at in first..end {
     if before.has_car(at, lane) {
       not after.has_left(behind, lane)
@@ -162,19 +149,5 @@ pub proof fn ends_tell_of_a_stretch(
           after.has_car_in(first, end, lane)
         }
     }
-  } by {
-    prove before.are_apart(behind, at, lane) and before.are_apart(at, end - 1, lane)
-    prove after.follows_at(before, at, lane)
-    prove after.has_car(if after.has_left(at, lane) { at + 1 } else { at }, lane)
-  }
-
-  prove every at in first..end {
-    if after.has_car(at, lane) and not after.has_left(behind, lane) {
-      before.has_car_in(first, end, lane) and not after.has_left(end - 1, lane)
-    }
-  } by {
-    prove after.follows_at(before, at, lane)
-      and after.follows_at(before, after.origin(at, lane), lane)
-    prove first <= after.origin(at, lane) < end and before.has_car(after.origin(at, lane), lane)
   }
 }

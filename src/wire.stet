@@ -80,13 +80,9 @@ pub inline fn join_lines(long_lines: [Mask], edit wires: [Lanes]) {
   claim are_joined(long_lines, wires)
 
   for index, doors in long_lines {
-    invariant every w in 0..first_long_line { wires[w] == (old wires)[w] }
-    invariant every done in 0..index { is_joined(wires, done, long_lines[done], old wires) }
-
     line = first_long_line + 2 * index
     (now, earlier) = clear_lanes(wires, doors)
     (wires[line], wires[line + 1]) = (now, earlier)
-    prove is_joined(wires, index, doors, old wires)
   }
 }
 
