@@ -1,20 +1,7 @@
 # Notes
 
 ## Open questions
-- **When do riders get off?** In the tick that their car pulls in. So if it's going to leave empty,
-  a ghost that's in view from the station starts to creep back at once, and real riders would still
-  be in their seats. They could count as aboard until boarding is over, at the cost of later resets.
-- **May a held car turn toward another scene, if that does no harm just then?** Not now. Its turn is
-  planned as if every door on the track were open, and has to end with no scene in view, even one
-  that's ready. So a ride can be reported as jammed where a cleverer turn would have freed it.
-- **Does "car paths" mean several tracks?** It's taken to mean the legs of one closed loop with one
-  station, since the cars keep their order. There are no switches or crossings.
-- **Is the gap measured along the track, or in a straight line?** Along the track, from the middle of
-  one car to the middle of the next. So two cars are nearer than that across a bend, and pass a
-  metre apart on legs in neighbouring rows, whatever the gap. A gap of less than a car's length is
-  accepted too.
-- **What is a spoiled scene, if the rules below always hold?** One whose ghost a party sees already
-  out, for another car, before its own turn.
+None.
 
 ## Rules that must always hold
 1. A scene begins its reset only when no occupied car can see it.
@@ -25,8 +12,17 @@
 6. No car goes through a door that isn't fully open, and no door shuts on a car.
 7. The report hides nothing: every hold, spoiled scene and jam is counted, and the same ride and
    seed give the same report.
+8. No two parties ever leave the station closer together than the dispatch interval.
+9. Each row of `pace` says exactly what `run` would, with that row's cars and interval in the ride,
+   and the same evenings and seed.
+
+They all hold at every interval.
 
 ## Other rules
+- The track is one closed loop with one station, and has no switches or crossings.
+- The gap is measured along the track, from the middle of one car to the middle of the next. So two
+  cars are nearer than that across a bend, and pass a metre apart on legs in neighbouring rows. A gap
+  may be less than a car's length.
 - Time moves in tenths of a second, and nothing is seen between one tick and the next. A car starts
   and stops at once. The lap is cut into equal steps, so the speed may be a little below the stated
   one, and the gap is rounded up to a whole step.
@@ -42,7 +38,9 @@
 - A scene serves one car at a time, from when that car passes the hold until the reset is over.
 - Empty cars are held before a scene like any other, but set nothing off and see nothing.
 - A held car turns away only if up to half a turn, rounded up to a whole tick, takes every scene out
-  of view without bringing in another. It doesn't while a ghost is leaping for its own riders.
+  of view without bringing in another, even one that's ready. The turn is planned as if every door on
+  the track were open, so a ride can jam where a cleverer turn would have freed it. A car doesn't
+  turn away while a ghost is leaping for its own riders.
 - A ride is refused if its track hits a wall or itself, its cars don't fit, or they can't turn fast
   enough to face the same way on each lap. It's also refused if a ghost isn't on free floor, can't
   be seen from its cue, or is in view all the way from the station to its cue.
@@ -50,12 +48,28 @@
   the corner where they join.
 - An evening starts with empty cars lined up before the station. Nobody boards a car that pulls in
   after closing time, and those aboard finish their ride. A jam ends the evening.
+- Riders get off in the tick that their car pulls in. If it's going to leave empty, a ghost that's in
+  view from the station can start to reset at once.
+- The interval runs from when the last car with riders actually left. An evening's first party
+  doesn't wait, and empty cars neither wait for the interval nor restart it.
+- A car whose boarding ends before the interval does is held "for dispatch", whatever else is in its
+  way. It turns away and back as any held car does, so it may leave some time after the interval.
+- A wait that the interval will end is never a jam, even after closing time. If the car can't move
+  then either, the jam is dated from when the last car stopped, like any other.
 - Party sizes are equally likely from 1 to the number of seats, and so are times within a range. An
   empty car stands for the shortest boarding time.
 - Riders per hour is the riders who got to the end, divided by the stated hours, even after a jam.
+- A ride time runs from leaving the station to pulling in, so it leaves out boarding and any hold at
+  the station. Only parties that got to the end count. The mean is per party, rounded half up.
 - A hold is an unbroken stop by an occupied car, apart from boarding, and includes turning back. It's
   put down to what first stopped the car. "Before" a scene includes waiting so as not to see it
   reset. The stops that a jam makes endless are reported as that jam, and not as holds.
 - A jam is put down to the spent scenes that are all that's in some car's way, and if there are none,
   to too many cars.
-- A scene is spoiled at most once for each party. Seeing it again after one's own turn spoils nothing.
+- A scene is spoiled for a party that sees its ghost already out, for another car, before its own
+  turn. That counts at most once for each party, and seeing it again afterward spoils nothing.
+- In a list for `pace`, both ends of a range have to be values that the ride could state, even an end
+  that the range doesn't land on. A list has no spaces. Repeats don't count toward the 1,000 pairs.
+- `pace` refuses a ride whose own cars don't fit, even if `--cars` asks for fewer.
+- `pace` compares rows by their exact number of riders, and not by the rounded riders per hour. It
+  writes a number of cars as a ride file does, with no comma.
