@@ -5,18 +5,14 @@
 // drawn in advance, and arrivals are only logged, to be dealt with some ticks' worth at a time.
 import random
 import ./crowd { Crowd, Party, draw_party }
-import ./lanes { Lane, Lanes, add_lane, both, either, is_in, no_lanes, set_lane, without, words }
+import ./events { Events, log_ticks }
+import ./lanes { Lane, Lanes, add_lane, both, either, is_in, no_lanes, set_lane, without }
 import ./ride { Boarding, Ride }
-
-const most_logged_ticks = 32
 
 // One evening's crowd, and how much of it has boarded.
 data Turnstile { rng: random.Rng, next: Party, riders: Int = 0, parties: Int = 0 }
 
 pub data Takings { riders: Int, parties: Int }
-
-// Some of the lanes of one word, which had an arrival in a tick. `place` is `tick * words + word`.
-data Arrivals { lanes: u64, place: Int }
 
 pub type Station {
   rules: Boarding,
@@ -53,7 +49,7 @@ pub fn Station.new(ride: Ride, seed: Int, first_evening: Int, evenings: Size) ->
     first_evening,
     turnstiles,
     waiting,
-    log: List.filled(min(rules.usual.least + 1, most_logged_ticks), no_lanes),
+    log: List.filled(log_ticks(rules), no_lanes),
     departures: List.filled(2 + rules.usual.most + rules.slow_extra.most, no_lanes),
   }
 }
@@ -94,31 +90,13 @@ pub inline fn Station.pull_in(edit self, now: Int, cars: Lanes) -> Lanes {
   boarded
 }
 
-// Books a departure for each logged arrival, and draws that lane's next party. The loops have few
-// branches, since the processor can't predict which lanes had one.
+// Books a departure for each logged arrival, and draws that lane's next party.
 simd fn Station.catch_up(edit self) {
-  var pending = [Arrivals { lanes: 0, place: 0 }; most_logged_ticks * words], count = 0
-  for tick, cars in @log[..@logged] {
-    for k in 0..words {
-      pending[count] = Arrivals { lanes: cars[k], place: tick * words + k }
-      count += Int(cars[k] != 0)
-    }
-  }
-
   // A car that arrived in the log's first tick would leave from this slot, if boarding took no
   // time.
-  soonest = @slot + 2 - replace(edit @logged, 0)
-  while count > 0 {
-    var left = 0
-    for index in 0..count {
-      Arrivals { lanes, place } = pending[index]
-      @board(64 * (place & (words - 1)) + lanes.trailing_zeros(), soonest + place / words)
-      pending[left] = Arrivals { lanes: lanes & (lanes - 1), place }
-      left += Int(lanes & (lanes - 1) != 0)
-    }
-
-    count = left
-  }
+  soonest = @slot + 2 - @logged
+  var events = Events.of(@log[..replace(edit @logged, 0)])
+  events.each((tick, lane) => @board(lane, soonest + tick))
 }
 
 inline fn Station.board(edit self, lane: Int, soonest: Int) {
