@@ -12,6 +12,7 @@ import ./station { Station }
 import ./stops { Stops, keeps_back }
 import ./stopwatch { Beat, block_ticks }
 import ./tally { Tally }
+import ./timekeeper { Timekeeper }
 import ./traffic { Step, Traffic, distance, stays_spaced }
 import ./wire
 import ./wiring { Wiring }
@@ -29,6 +30,7 @@ pub type Batch {
   station: Station,
   machinery: Machinery,
   stops: Stops,
+  timekeeper: Timekeeper,
   stirred: Lanes = no_lanes,  // Where a car turned or a timer ran out in the last tick.
   tally: Tally,
 }
@@ -137,6 +139,7 @@ pub fn Batch.new(wiring: Wiring, seed: Int, first_evening: Int, evenings: Size) 
     station,
     machinery,
     stops,
+    timekeeper: Timekeeper.new(chart.ride, evenings),
     tally: Tally.new(chart.ride.scenes.size),
   }
 }
@@ -194,6 +197,7 @@ inline fn Batch.run_tick(edit self, beat: Beat) {
   boarding = @station.cars
   (taps[car_tap(0)], taps[party_tap(@lap, 0)]) = @station.release()
   turning = @stops.work(@machinery.wires, edit @cells, edit taps, boarding, beat)
+  @timekeeper.record(taps[party_tap(@lap, 0)], taps[party_tap(@lap, @lap - 1)])
   arriving = taps[car_tap(@lap - 1)]
   taps[car_tap(-1)] = arriving
   taps[party_tap(@lap, -1)] = @station.pull_in(@now, arriving)
@@ -254,6 +258,7 @@ pub fn Batch.outcome(edit self) -> Tally {
     tally.first_jam = evening.outcome(@wiring.chart, @seed, @first_evening + lane).first_jam
   }
 
+  @timekeeper.report(edit tally)
   for stop in @stops.list { stop.forget_unfinished(edit tally) }
   for lane in 0..@evenings {
     takings = @station.takings(lane, @stops.list.count(stop => has_lane(stop.parties, lane)))

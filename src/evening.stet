@@ -23,6 +23,7 @@ data Trip {
   booked: Mask = 0,
   known: Mask = 0,  // Scenes that can no longer surprise its riders.
   hold: Hold? = none,
+  left_at: Int = 0,         // The tick in which its riders left the station.
   is_parked: Bool = false,  // It isn't on the wheel, so something else has to wake it.
 }
 
@@ -222,6 +223,7 @@ fn Evening.follow_up(edit self, index: Int, from: Int) {
   edit trip = @trips[index]
   if trip.hold.take() is some(hold) { @tally.add_hold(hold.cause, @now - hold.since) }
   if @stage.cars[index].riders > 0 {
+    if from == 0 { trip.left_at = @now }
     cues = @chart.posts[@chart.after(from)].cues
     trip.booked = (trip.booked | @chart.posts[from].holds) & ~cues
     trip.known |= cues
@@ -245,8 +247,7 @@ fn Evening.pull_in(edit self, index: Int) -> Int {
   ride = @chart.ride
   party = if @now < ride.open_ticks { @crowd.next_party() } else { nobody(ride.boarding) }
   leaving = @stage.cars[index].riders
-  @tally.riders += leaving
-  @tally.parties += Int(leaving > 0)
+  if leaving > 0 { @tally.add_ride(leaving, @now + 1 - @trips[index].left_at) }
   @aboard += party.riders - leaving
   @stage.board(index, party.riders)
   @trips[index].known = 0

@@ -15,6 +15,13 @@ test "one car goes round without a hold, and the last party rides to the end" {
   )
 }
 
+test "an unheld ride takes a lap, and a hold on the way adds to it" {
+  unheld = evening_of("{bride}\ncars 1\nboard 2 to 9\nempty 30%")
+  expect (unheld.ride_ticks, unheld.longest_ride) == (unheld.parties * 280, 280)
+  lingering = evening_of("scene Bride ghost 14,2 cue 9,2 play 5 reset 1\ncars 1\nboard 2")
+  expect (lingering.ride_ticks, lingering.longest_ride) == (12 * 296, 296)
+}
+
 test "a car lingers until a long leap is over" {
   // The ghost is in view for 3.4 seconds of its 5.
   tally = evening_of("scene Bride ghost 14,2 cue 9,2 play 5 reset 1\ncars 1\nboard 2")

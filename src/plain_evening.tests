@@ -18,6 +18,7 @@ data Car {
   turned: Int = 0,
   riders: Int = 0,
   boards_until: Int = 0,
+  on_track_for: Int = 0,  // Ticks since it began to leave the station.
   known: List<Int> = [],
   hold: (Cause, Int)? = none,
 }
@@ -144,6 +145,12 @@ fn Model.tick(edit self) {
   causes = List.filled_by(@cars.size, index => @cause(index))
   turns = List.filled_by(@cars.size, index => @next_turn(index, causes[index] is not none))
   for index, cause in causes {
+    @cars[index].on_track_for = if @cars[index].position == 0 {
+      1
+    } else {
+      @cars[index].on_track_for + 1
+    }
+
     if @now < @cars[index].boards_until { continue }
     if cause is none and @cars[index].turned == 0 {
       @advance(index)
@@ -259,7 +266,12 @@ fn Model.advance(edit self, index: Int) {
   @last_move = @now + 1
   if car.position == @track.points.size {
     @tally.riders += car.riders
-    if car.riders > 0 { @tally.parties += 1 }
+    if car.riders > 0 {
+      @tally.parties += 1
+      @tally.ride_ticks += car.on_track_for
+      @tally.longest_ride = max(@tally.longest_ride, car.on_track_for)
+    }
+
     party = if @now < @ride.open_ticks {
       @crowd.next_party()
     } else {

@@ -91,6 +91,7 @@ pub fn report(chart: Chart, tally: Tally) -> Text {
   var text = """
     {tally.evenings.with_noun("evening", "evenings")}, {tally.riders.with_commas()} riders in {tally.parties.with_commas()} parties
     Riders per hour: {hourly(chart, tally.riders, tally.evenings)} (worst evening {hourly(chart, fewest, 1)}, best {hourly(chart, tally.most_riders, 1)})
+    Ride time (s): {ride_times(tally)}
     Spoiled scenes: {tally.spoiled().with_commas()}
     Jammed evenings: {tally.jams.with_commas()}
 
@@ -101,6 +102,11 @@ pub fn report(chart: Chart, tally: Tally) -> Text {
   }
 
   "{text}\n{scene_table(chart, tally)}\n{hold_table(chart, tally)}"
+}
+
+fn ride_times(tally: Tally) -> Text {
+  mean = tally.mean_ride() else return "-"
+  "mean {seconds(mean)}, longest {seconds(tally.longest_ride)}"
 }
 
 fn jam_cause(chart: Chart, jam: Jam) -> Text {

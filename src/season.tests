@@ -9,6 +9,8 @@ test "a season's figures are those of its evenings" (seed: u16, count: u8) {
   expect (total.evenings, total.riders) == (each_one.size, riders.sum())
   expect total.fewest_riders == riders.min() and total.most_riders == riders.max()
   expect total.parties == each_one.sum(one => one.parties)
+  expect total.ride_ticks == each_one.sum(one => one.ride_ticks)
+  expect total.longest_ride == each_one.map(one => one.longest_ride).max()
   expect total.jams == each_one.sum(one => one.jams)
   expect total.first_jam == each_one.filter_map(one => one.first_jam).first()
   expect total.queues == summed(each_one.map(one => one.queues))
@@ -49,6 +51,8 @@ test "the report gives rates and means, and where trouble was first seen" {
     evenings: 4,
     riders: 1004,
     parties: 500,
+    ride_ticks: 642_750,
+    longest_ride: 2364,
     fewest_riders: 100,
     most_riders: 400,
   }
@@ -61,6 +65,7 @@ test "the report gives rates and means, and where trouble was first seen" {
   expect report(two_room_chart("{bride}\ncars 1\nboard 1\nhours 2"), tally) == """
     4 evenings, 1,004 riders in 500 parties
     Riders per hour: 125.5 (worst evening 50.0, best 200.0)
+    Ride time (s): mean 128.6, longest 236.4
     Spoiled scenes: 7
     Jammed evenings: 0
 
@@ -75,6 +80,11 @@ test "the report gives rates and means, and where trouble was first seen" {
 }
 
 fn report_on(chart: Chart) -> Text { report(chart, run(chart, 1, 2, 4)) }
+
+test "there's no ride time if no party got to the end" {
+  chart = two_room_chart("{bride}\nboard 2\n{each("cars 13", "cars 2\nempty 100%")}")
+  expect report_on(chart).contains("\nRide time (s): -\n")
+}
 
 test "a jam is reported with its cause" {
   expect report_on(Chart.of(Ride.parse(jamming))).contains("unable to look away from Bride\n")

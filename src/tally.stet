@@ -22,8 +22,10 @@ pub data Jam { when: When, scenes: Mask }
 
 pub data Tally {
   evenings: Int = 0,
-  riders: Int = 0,  // Only those who got to the end count, here and in `parties`.
+  riders: Int = 0,  // Only those who got to the end count, here and in the next three.
   parties: Int = 0,
+  ride_ticks: Int = 0,  // The sum of the parties' times, from leaving the station to pulling in.
+  longest_ride: Int = 0,
   fewest_riders: Int? = none,
   most_riders: Int = 0,
   queues: Holds = Holds {},
@@ -34,6 +36,13 @@ pub data Tally {
 }
 
 pub fn Tally.new(scenes: Size) -> Tally { Tally { scenes: List.filled(scenes, SceneTally {}) } }
+
+pub fn Tally.add_ride(edit self, riders: Int, ticks: Int) {
+  @riders += riders
+  @parties += 1
+  @ride_ticks += ticks
+  @longest_ride = max(@longest_ride, ticks)
+}
 
 pub fn Tally.add_hold(edit self, cause: Obstacle, ticks: Int) {
   @holds_for(cause).add(Holds { count: 1, ticks, longest: ticks })
@@ -60,6 +69,8 @@ pub fn Tally.add(edit self, later: Tally) {
   @evenings += later.evenings
   @riders += later.riders
   @parties += later.parties
+  @ride_ticks += later.ride_ticks
+  @longest_ride = max(@longest_ride, later.longest_ride)
   if later.fewest_riders is some(fewest) {
     @fewest_riders = min(@fewest_riders else fewest, fewest)
   }
@@ -81,3 +92,8 @@ fn SceneTally.add(edit self, later: SceneTally) {
 }
 
 pub fn Tally.spoiled(self) -> Int { @scenes.sum(scene => scene.spoiled) }
+
+// In ticks, rounded half up. It's none if no party got to the end.
+pub fn Tally.mean_ride(self) -> Int? {
+  if @parties == 0 { none } else { (@ride_ticks + @parties / 2) / @parties }
+}
