@@ -44,6 +44,7 @@ pub type Audit {
   sight: PlainSight,
   watched: List<List<Int>>,
   reset_for: List<Int>,
+  since_departure: Int? = none,  // Ticks since a party last left the station.
 }
 
 pub fn Audit.new(ride: Ride) -> Audit {
@@ -72,6 +73,7 @@ pub fn check_evening(chart: Chart, seed: Int) {
 // Call this for each of an evening's ticks in turn.
 pub fn Audit.check(edit self, before: Frame, after: Frame) {
   @check_cars(before, after)
+  @check_departures(before, after)
   @check_resets(before, after)
   @check_scenes(before, after)
 }
@@ -95,6 +97,16 @@ fn Audit.check_cars(self, before: Frame, after: Frame) {
   }
 
   expect laps == size and after.cars.size == @ride.cars
+}
+
+fn Audit.check_departures(edit self, before: Frame, after: Frame) {
+  if edit @since_departure is some(ticks) { ticks += 1 }
+  for index, car in after.cars {
+    if car.has_riders and car.position == 1 and before.cars[index].position == 0 {
+      if @since_departure is some(ticks) { expect ticks >= @ride.dispatch_ticks }
+      @since_departure = 0
+    }
+  }
 }
 
 // A ghost that has leapt gets back only by a whole reset, which may end in the tick of its next

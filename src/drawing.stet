@@ -109,6 +109,7 @@ fn car_table(chart: Chart, cars: [Snapshot]) -> Text {
 
 pub fn describe(chart: Chart, cause: Obstacle) -> Text {
   match cause {
+    :dispatch => "for dispatch"
     :car_ahead => "behind a car"
     :door => "at a door"
     :scene(scenes) => "before {names(chart, scenes)}"

@@ -38,6 +38,10 @@ pub type Evening {
   tally: Tally,
   aboard: Int = 0,
 
+  // The car that's waiting for the interval to end. That isn't on the wheel, which would need a
+  // slot for each tick of up to an hour.
+  early_car: Int? = none,
+
   // The scenes and doors for which each parked car listens, and their state when cars last acted.
   scene_listeners: Roster,
   door_listeners: Roster,
@@ -83,7 +87,7 @@ pub fn outcome(chart: Chart, seed: Int, number: Int) -> Tally {
 // Runs the ticks before `end`. It stops early if the evening is over, but time goes on in a jam.
 pub fn Evening.run_until(edit self, end: Int) {
   while @now < end and not @is_over() {
-    tick = @wheel.next_due(@now) else {
+    tick = @next_due() else {
       @record_jam()
       @now = end
       return
@@ -96,6 +100,11 @@ pub fn Evening.run_until(edit self, end: Int) {
       @now += 1
     }
   }
+}
+
+inline fn Evening.next_due(self) -> Int? {
+  due = @wheel.next_due(@now)
+  if @early_car is none { due } else { min(due else @stage.next_dispatch, @stage.next_dispatch) }
 }
 
 pub fn Evening.is_over(self) -> Bool { @aboard == 0 and @now >= @chart.ride.open_ticks }
@@ -123,6 +132,10 @@ fn Evening.jamming_scenes(self) -> Mask {
 }
 
 inline fn Evening.run_tick(edit self) {
+  if @now == @stage.next_dispatch and @early_car.take() is some(index) {
+    wake(edit @trips[index], edit @wheel, @now, index)
+  }
+
   due = @wheel.remove(@now)
   @stage.begin_tick(@now, due.scenes, due.doors)
   news = @news()
@@ -179,6 +192,10 @@ fn Evening.act(edit self, index: Int) {
     :went => @follow_up(index, from)
     :held(:car_ahead) =>
       @stand(index, :car_ahead, retries: @stage.run_ahead_of(index).arrives > @now)
+    :held(:dispatch) => {
+      @early_car = index
+      @stand(index, :dispatch)
+    }
     :held(cause) => @stand(index, cause)
     :must_turn_back => @stand(index, none)
   }

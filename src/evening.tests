@@ -1,7 +1,7 @@
 import ./audit
 import ./plain_evening
 import ./ride { Ride }
-import ./samples { bride, jamming, random_chart, two_room_chart, two_room_text }
+import ./samples { bride, jamming, paced, random_chart, two_room_chart, two_room_text }
 import ./tally { Holds }
 
 fn evening_of(lines: Str) -> Tally { outcome(two_room_chart("{lines}\nhours 0.1"), 1, 1) }
@@ -114,4 +114,55 @@ test "a car doesn't go even a millimetre into a door that isn't fully open" {
   chart = Chart.of(Ride.parse(text))
   expect chart.track.spots.any(spot => spot.point.x == 7499 and spot.point.y == 6500)
   audit.check_evening(chart, 1)
+}
+
+test "every party but the first waits for the interval, even after closing time" {
+  // The car is ready 30 seconds after it left. It leaves at 2.1, 47.1 and so on up to 362.1.
+  tally = evening_of("{bride}\ncars 1\nboard 2\ndispatch 45")
+  expect tally.dispatches == Holds { count: 8, ticks: 8 * 150, longest: 150 }
+  expect (tally.parties, tally.longest_ride, tally.jams) == (9, 280, 0)
+}
+
+test "an interval that's over when boarding is holds nobody" {
+  lines = "{bride}\ncars 1\nboard 2"
+  expect evening_of("{lines}\ndispatch 30") == evening_of(lines)
+  expect evening_of("{lines}\ndispatch 30.1").dispatches
+    == Holds { count: 11, ticks: 11, longest: 1 }
+}
+
+test "empty cars neither wait for the interval nor restart it" {
+  // A lap and a stop take 30 seconds, so only a party that follows another straight away waits.
+  chart = two_room_chart("cars 1\nboard 2\nempty 50%\nhours 1\ndispatch 40")
+  tally = outcome(chart, 1, 1)
+  var crowd = Crowd.new(chart.ride.boarding, 1, 1), full = List<Bool>()
+  while full.count(is_full => is_full) < tally.parties { full.push(crowd.next_party().riders > 0) }
+  waits = List.filled_by(full.size - 1, i => full[i] and full[i + 1]).count(is_next => is_next)
+  expect waits > 10 and tally.dispatches == Holds { count: waits, ticks: waits * 100, longest: 100 }
+}
+
+test "a hold is put down to dispatch whatever else is in the way, and lasts until the car moves" {
+  // The third party is ready 4.1 seconds after the second left, and has that one in its way.
+  lines = "{bride}\ncars 3\nboard 2\nhours 0.01"
+  expect outcome(two_room_chart("{lines}\ndispatch 4.1"), 1, 1).dispatches.count == 0
+  expect outcome(two_room_chart("{lines}\ndispatch 4.2"), 1, 1).dispatches.longest > 42
+}
+
+test "a car that's held for dispatch turns away, and has to turn back before it leaves" {
+  // The second party waits from 6.2 to 42.1, facing a ghost that leaps for the first at about 27.
+  chart = two_room_chart(
+    "scene X ghost 2,1 cue 2,5 play 1 reset 20\ncars 2\nboard 2\nhours 0.01\ndispatch 40"
+  )
+  var evening = Evening.new(chart, 1, 1)
+  evening.run_until(450)
+  car = evening.snapshots()[1]
+  expect (car.position, car.sees, evening.stage.scenes.resetting) == (0, 0, 1)
+  expect car.held_by == :dispatch
+  tally = outcome(chart, 1, 1)
+  expect tally.dispatches.longest > 450 - 62 and tally == plain_evening.outcome(chart.ride, 1, 1)
+}
+
+test "an evening with an interval keeps the rules, and is as in the plain version" (seed: u32) {
+  chart = paced(random_chart(seed), seed)
+  expect outcome(chart, seed, 1) == plain_evening.outcome(chart.ride, seed, 1)
+  audit.check_evening(chart, seed)
 }

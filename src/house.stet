@@ -121,13 +121,15 @@ pub fn Doors.begin_closing(edit self, called: Mask) -> Mask {
 
 // Why a car can't go on. If there are several reasons, the first here is the one that's given.
 pub type Obstacle =
+  | dispatch  // It has riders, and the last party left the station too lately.
   | car_ahead
   | leap(Mask)   // Its riders would lose sight of these scenes while they play.
   | scene(Mask)  // These scenes aren't ready, or would be seen to reset.
   | door
 
-// What stops a car from going from one position to the next, apart from other cars. `watching` has
-// the scenes that are playing for its riders, and `would_see` those that they'd see if it went.
+// What stops a car from going from one position to the next, apart from other cars and the dispatch
+// interval. `watching` has the scenes that are playing for its riders, and `would_see` those that
+// they'd see if it went.
 pub inline fn obstacle(
   scenes: Scenes,
   doors: Doors,

@@ -8,7 +8,7 @@ import ./tally { Holds, Jam, Tally, When }
 
 type Phase = ready | booked | playing | spent | resetting
 type Swing = shut | opening | open | closing
-type Cause = queue | door | wait(Int) | linger(Int)
+type Cause = dispatch | queue | door | wait(Int) | linger(Int)
 
 data Prop { hold: Int, cue: Int, linger: Int, phase: Phase = :ready, until: Int = 0, car: Int = 0 }
 data Door { swing: Swing, until: Int = 0 }
@@ -37,6 +37,7 @@ data Model {
   tally: Tally,
   now: Int = 0,
   last_move: Int = 0,
+  last_departure: Int? = none,  // Of a car with riders.
 }
 
 pub fn outcome(ride: Ride, seed: Int, number: Int) -> Tally {
@@ -44,8 +45,8 @@ pub fn outcome(ride: Ride, seed: Int, number: Int) -> Tally {
   while model.now < ride.open_ticks or model.cars.any(car => car.riders > 0) {
     model.tick()
 
-    // No ride in the tests has a wait of a minute, unless it's for ever.
-    if model.now > model.last_move + 600 {
+    // No ride in the tests has a wait of a minute more than its interval, unless it's for ever.
+    if model.now > model.last_move + ride.dispatch_ticks + 600 {
       model.tally.jams = 1
       model.tally.first_jam = Jam {
         when: When { evening: number, tick: model.last_move },
@@ -221,6 +222,13 @@ fn Model.could_see(self, position: Int, turned: Int) -> List<Int> {
 
 fn Model.cause(self, index: Int) -> Cause? {
   car = @cars[index]
+  if car.position == 0
+      and car.riders > 0
+      and @last_departure is some(tick)
+      and @now - tick < @ride.dispatch_ticks {
+    return :dispatch
+  }
+
   size = @track.points.size
   next = (car.position + 1) % size
   ahead = @cars[(index - 1).floor_mod(@cars.size)]
@@ -245,6 +253,7 @@ fn Model.advance(edit self, index: Int) {
   edit car = @cars[index]
   if car.hold.take() is some((cause, since)) {
     match cause {
+      :dispatch => count(edit @tally.dispatches, @now - since)
       :queue => count(edit @tally.queues, @now - since)
       :door => count(edit @tally.doors, @now - since)
       :wait(scene) => count(edit @tally.scenes[scene].waits, @now - since)
@@ -262,6 +271,7 @@ fn Model.advance(edit self, index: Int) {
     }
   }
 
+  if car.position == 0 and car.riders > 0 { @last_departure = @now }
   car.position += 1
   @last_move = @now + 1
   if car.position == @track.points.size {

@@ -46,6 +46,7 @@ pub data Ride {
   turn_per_tick: Int,
   door_ticks: Int,
   open_ticks: Int,
+  dispatch_ticks: Int,  // The least time between two parties leaving the station.
   boarding: Boarding,
 }
 
@@ -59,6 +60,7 @@ table Number | places: Int | least: Int | most: Int | wanted: Str {
   bearing    | 1           | 0          | 3600      | "a direction, `at` a square, or degrees from 0 to 360"
   turn_rate  | 0           | 10         | 1800      | "whole degrees a second, from 10 to 1800"
   seconds    | 1           | 1          | 36_000    | "seconds, from 0.1 to 3600"
+  interval   | 1           | 0          | 36_000    | "seconds, from 0 to 3600"
   hours      | 2           | 1          | 2400      | "hours, from 0.01 to 24"
   percent    | 1           | 0          | 1000      | "a percentage, from 0 to 100"
 }
@@ -144,6 +146,7 @@ fn defaults() -> Ride {
     turn_per_tick: 90,
     door_ticks: ticks_per_second,
     open_ticks: 4 * ticks_per_hour,
+    dispatch_ticks: 0,
     boarding: Boarding {
       seats: 0,
       usual: no_time,
@@ -164,6 +167,7 @@ fn Ride.set(edit self, keyword: Str, edit line: Line) {
     "turn" => @turn_per_tick = line.read(:turn_rate)
     "door" => @door_ticks = line.read(:seconds)
     "hours" => @open_ticks = line.read(:hours) * ticks_per_hour / 100
+    "dispatch" => @dispatch_ticks = line.read(:interval)
     "board" => @boarding.usual = line.ticks()
     "empty" => @boarding.empty_per_mille = line.read(:percent)
     "slow" => {

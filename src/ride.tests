@@ -33,6 +33,15 @@ test "numbers are read in the simulation's units" {
   }
 }
 
+test "a dispatch interval is in tenths, from 0 to 3600 seconds" {
+  expect with_line("").dispatch_ticks == 0 and with_line("dispatch 0").dispatch_ticks == 0
+  expect with_line("dispatch 20.5").dispatch_ticks == 205
+  expect with_line("dispatch 3600").dispatch_ticks == 36_000
+  expect refusal("dispatch 1\ndispatch 1") == "13: `dispatch` is given twice"
+  word = each("3600.1", "0.05", "-1")
+  expect refusal("dispatch {word}") == "12: expected seconds, from 0 to 3600, not `{word}`"
+}
+
 test "each way to say where cars look" {
   ride =
     with_line("path 2,0 look left\npath 3,0 look south\npath 4,0 look 22.5\npath 5,0 look at 7,8")

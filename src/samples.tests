@@ -206,3 +206,11 @@ fn varied_ride(edit rng: random.Rng) -> Text {
 
     """
 }
+
+// One of the random rides above, with a dispatch interval. Some intervals are too short to matter,
+// and some outlast the evening.
+pub fn paced(chart: Chart, seed: Int) -> Chart {
+  var rng = random.stream(seed, 0)
+  longest = [4, 40, 80, 80, 200, 200, 1500][rng.below(7)]
+  Chart.of(Ride { ..chart.ride, dispatch_ticks: rng.between(1, longest) })
+}

@@ -18,7 +18,8 @@ const most_parts = 64
 
 // Evenings are numbered from 1. The number of cores only decides how the work is shared.
 pub fn run(chart: Chart, seed: Int, evenings: Int, cores: Int) -> Tally {
-  if evenings >= fewest_batched {
+  // A batch doesn't keep an interval yet.
+  if evenings >= fewest_batched and chart.ride.dispatch_ticks == 0 {
     wiring = Wiring.of(chart)
     if pays_to_batch(wiring, evenings / cores) { return run_batches(wiring, seed, evenings, cores) }
   }
@@ -141,7 +142,11 @@ fn scene_table(chart: Chart, tally: Tally) -> Text {
 
 // Leaves out the causes that never held a car.
 fn hold_table(chart: Chart, tally: Tally) -> Text {
-  var causes: List<(Obstacle, Holds)> = [(:car_ahead, tally.queues), (:door, tally.doors)]
+  var causes: List<(Obstacle, Holds)> = [
+    (:dispatch, tally.dispatches),
+    (:car_ahead, tally.queues),
+    (:door, tally.doors),
+  ]
   for index, scene in tally.scenes {
     causes.push((:scene(bit(index)), scene.waits))
     causes.push((:leap(bit(index)), scene.lingers))

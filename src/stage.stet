@@ -24,6 +24,7 @@ pub type Stage {
   pub readonly scenes: Scenes,
   pub readonly doors: Doors,
   now: Int = 0,
+  pub readonly next_dispatch: Int = 0,  // The first tick in which another party may leave.
   callers: Roster,  // The doors that each car calls.
   pub readonly viewers: Roster,  // The scenes that each car's riders see.
   peerers: Roster,  // The doors through which they might see one.
@@ -265,6 +266,8 @@ pub inline fn Stage.run_ahead_of(self, index: Int) -> Run {
 
 pub inline fn Stage.visible(self, view: Int) -> Mask { @chart.views[view].scenes(@doors.ajar()) }
 
+inline fn is_party_at_station(car: Car) -> Bool { car.position == 0 and car.riders > 0 }
+
 pub type Attempt = went | held(Obstacle) | must_turn_back
 
 // Sends a car on a run, if nothing is in its way.
@@ -284,6 +287,7 @@ pub inline fn Stage.try_to_go(edit self, index: Int) -> Attempt {
 
   posts = @chart.posts[..]
   car = @cars[index]
+  if is_party_at_station(car) and @now < @next_dispatch { return :held(:dispatch) }
   to = @chart.after(car.position)
   run = next_run(
     car.run.end,
@@ -340,6 +344,7 @@ fn Stage.go(edit self, index: Int, to: Int, run: Run, seen: Mask) {
   @scenes.book(if was.riders > 0 { here.holds } else { 0 })
   @scenes.play(cues)
   seat(edit @audiences, cues, index)
+  if is_party_at_station(was) { @next_dispatch = @now + @chart.ride.dispatch_ticks }
   @cars[index] = car
   _ = @callers.set(index, next.calls)
   @revealed |= cues | @viewers.set(index, seen)

@@ -28,6 +28,7 @@ pub data Tally {
   longest_ride: Int = 0,
   fewest_riders: Int? = none,
   most_riders: Int = 0,
+  dispatches: Holds = Holds {},
   queues: Holds = Holds {},
   doors: Holds = Holds {},
   scenes: List<SceneTally>,
@@ -51,6 +52,7 @@ pub fn Tally.add_hold(edit self, cause: Obstacle, ticks: Int) {
 // A hold is put down to what first stopped the car, and among scenes, to the first in the file.
 pub fn Tally.holds_for(self, cause: Obstacle) -> edit Holds {
   match cause {
+    :dispatch => @dispatches
     :car_ahead => @queues
     :door => @doors
     :scene(scenes) => @scenes[scenes.trailing_zeros()].waits
@@ -76,6 +78,7 @@ pub fn Tally.add(edit self, later: Tally) {
   }
 
   @most_riders = max(@most_riders, later.most_riders)
+  @dispatches.add(later.dispatches)
   @queues.add(later.queues)
   @doors.add(later.doors)
   for index, scene in later.scenes { @scenes[index].add(scene) }
