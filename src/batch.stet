@@ -2,6 +2,7 @@
 // tick has the steps that src/evening.stet describes, and the figures come out the same.
 import ./belt { Belt, car_tap, party_tap }
 import ./chart { Chart, runs_are_plain }
+import ./dispatcher { Dispatcher }
 import ./evening
 import ./lanes { Lane, Lanes, all_lanes, both, either, first_lanes, has_lane }
 import ./lanes { is_on, lane_count, lowest_lane, no_lanes, size_of, without }
@@ -28,10 +29,12 @@ pub type Batch {
   cells: List<Lanes>,
   belt: Belt,
   station: Station,
+  dispatcher: Dispatcher,
   machinery: Machinery,
   stops: Stops,
   timekeeper: Timekeeper,
-  stirred: Lanes = no_lanes,  // Where a car turned or a timer ran out in the last tick.
+  // Where a car turned, a timer ran out or the interval was running in the last tick.
+  stirred: Lanes = no_lanes,
   tally: Tally,
 }
   claim @stops.lap == @lap and @belt.contents().size == 2 * @lap + 3
@@ -137,6 +140,7 @@ pub fn Batch.new(wiring: Wiring, seed: Int, first_evening: Int, evenings: Size) 
     cells: List.filled(wiring.cells, no_lanes),
     belt,
     station,
+    dispatcher: Dispatcher.new(chart.ride.dispatch_ticks),
     machinery,
     stops,
     timekeeper: Timekeeper.new(chart.ride, evenings),
@@ -194,10 +198,12 @@ inline fn Batch.run_tick(edit self, beat: Beat) {
   spec before = traffic_of(@stops, @belt, @station)
   @belt.advance()
   edit taps = @belt.taps()
-  boarding = @station.cars
+  (boarding, too_soon) = (@station.cars, @dispatcher.too_soon)
   (taps[car_tap(0)], taps[party_tap(@lap, 0)]) = @station.release()
-  turning = @stops.work(@machinery.wires, edit @cells, edit taps, boarding, beat)
-  @timekeeper.record(taps[party_tap(@lap, 0)], taps[party_tap(@lap, @lap - 1)])
+  turning = @stops.work(@machinery.wires, edit @cells, edit taps, boarding, too_soon, beat)
+  leaving = both(taps[car_tap(0)], taps[party_tap(@lap, 0)])
+  @dispatcher.record(leaving)
+  @timekeeper.record(leaving, taps[party_tap(@lap, @lap - 1)])
   arriving = taps[car_tap(@lap - 1)]
   taps[car_tap(-1)] = arriving
   taps[party_tap(@lap, -1)] = @station.pull_in(@now, arriving)
@@ -211,7 +217,8 @@ inline fn Batch.run_tick(edit self, beat: Beat) {
   prove every lane: Lane { after.is_spaced(lane) } by { stays_spaced(before, after, lane) }
   spec step = Step { before, after }
   prove every at in 0..@lap { keeps_back(@stops.wiring, at, @machinery.wires, after.taps) }
-  @stirred = either(turning, @machinery.work(edit @cells, @belt.taps(), @now, proof_only(step)))
+  ended = @machinery.work(edit @cells, @belt.taps(), @now, proof_only(step))
+  @stirred = either(either(turning, ended), too_soon)
   @now += 1
   prove every at in 0..@lap {
     has_doors_open(@stops.wiring.chart, after, @machinery.wires, at)

@@ -3,7 +3,7 @@ import ./chart { Chart }
 import ./plain_evening
 import ./plan { bit }
 import ./ride { Ride }
-import ./samples { bride, extreme_chart, random_chart, two_room_chart, varied_chart }
+import ./samples { bride, extreme_chart, paced, random_chart, two_room_chart, varied_chart }
 
 // Returns the figures, once it has checked them against those of the evenings run one at a time.
 fn checked_outcome(chart: Chart, seed: Int, first: Int, evenings: Size) -> Tally {
@@ -220,5 +220,41 @@ test "a full batch passes the audit on the sample rides" {
       1,
       lane_count,
     )
+  }
+}
+
+test "the rules hold at any interval, however an evening is run" (seed: u32) {
+  set_time_limit(120s)
+  chart = if seed % 2 == 0 { random_chart(seed) } else { varied_chart(seed) }
+  _ = checked_every_way(paced(chart, seed), seed)
+}
+
+test "rides with an interval have every kind of trouble, and the rules hold on them" {
+  set_time_limit(120s)
+  tallies = List.filled_by(200, seed => checked_every_way(paced(varied_chart(seed), seed), seed))
+  held = tallies.filter(tally => tally.dispatches.count > 0)
+  expect held.size >= 100 and held.count(tally => tally.jams > 0) >= 5
+  expect held.count(tally => tally.spoiled() > 0) >= 10
+  expect held.count(tally => tally.doors.count > 0) >= 10
+}
+
+test "the rules hold at any interval, with extreme settings" (seed: u32, count: u8) {
+  set_time_limit(120s)
+  chart = paced(extreme_chart(seed), seed)
+  check_ticks(chart, seed, count % 10 + 1)
+  _ = checked_outcome(chart, seed, 1, count % 10 + 1)
+}
+
+test "every lane keeps an interval of its own" {
+  chart = two_room_chart("{bride}\ncars 4\nboard 2 to 9\nempty 20%\nhours 0.1\ndispatch 15.5")
+  expect checked_outcome(chart, 1, 1, lane_count).dispatches.count > 0
+}
+
+test "a batch doesn't take a wait for the interval for a jam, whenever it ends" {
+  // All else is at rest, and one of these intervals ends just as the batch looks for jams.
+  chart = two_room_chart("cars 1\nboard 1\nhours 0.01")
+  for ticks in 400..400 + 256 {
+    tally = checked_outcome(Chart.of(Ride { ..chart.ride, dispatch_ticks: ticks }), 1, 1, 1)
+    expect (tally.dispatches.count, tally.parties, tally.jams) == (1, 2, 0)
   }
 }

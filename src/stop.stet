@@ -11,8 +11,9 @@ import ./wiring { Duties, Eyesore, Notch, Watch, Wiring }
 pub type Stop {
   pub readonly position: u32,
   pub readonly parties: Lanes = no_lanes,  // The cars that stand here with riders.
+  dispatch: Stopwatch,                     // Only the station's is used.
   queue: Stopwatch,
-  is_plain: Bool,  // Nothing but the car ahead matters here.
+  is_plain: Bool,  // It has no bars, and cars can't turn here.
   was_used: Bool = true,
   watches: List<Watch>,
   pub readonly bars: List<Bar>,
@@ -34,6 +35,7 @@ pub fn Stop.new(wiring: Wiring, position: Int) -> Stop {
   if levels > 0 { turned[0] = all_lanes }
   Stop {
     position: u32(position),
+    dispatch: Stopwatch.new(),
     queue: Stopwatch.new(),
     is_plain: bars.is_empty() and levels == 0,
     watches,
@@ -51,22 +53,25 @@ pub spec fn Stop.is_turned(self, lane: Lane) -> Bool { is_on(@turned, 1, lane) }
 pub data Cars { all: Lanes, parties: Lanes }
 
 // Works it for one tick. `moving` has the cars that have just come, and is left with those that go.
-// `standing` has the cars that stand here, and `ahead` those that stand a gap further on. Returns
-// the lanes in which a car turned.
+// `standing` has the cars that stand here, and `ahead` those that stand a gap further on. No party
+// may leave the station in the lanes that are `too_soon`. Returns the lanes in which a car turned.
 pub inline fn Stop.work(
   edit self,
   edit moving: Cars,
   edit standing: Lanes,
   ahead: Lanes,
+  too_soon: Lanes,
   wires: [Lanes],
   edit cells: [Lanes],
   beat: Beat,
 ) -> Lanes {
-  // A car stays exactly when the one ahead or a bar is in its way, or it has yet to turn back.
+  // A car stays exactly when the interval, the one ahead or a bar is in its way, or it has yet to
+  // turn back.
   claim every lane: Lane {
     has_car = is_in((old moving).all, lane) or is_in(old standing, lane)
     has_riders = is_in((old moving).parties, lane) or is_in(old @parties, lane)
-    stays = is_in(ahead, lane)
+    stays = (@position == 0 and has_riders and is_in(too_soon, lane))
+      or is_in(ahead, lane)
       or (any bar in @bars { bar.stops(wires, old cells, lane, has_riders) })
       or (old self).is_turned(lane)
     is_in(standing, lane) == (has_car and stays)
@@ -84,8 +89,14 @@ pub inline fn Stop.work(
 
   (arriving, waiting) = (moving.parties, @parties)
   here = Cars { all: either(moving.all, standing), parties: either(arriving, waiting) }
-  var staying = both(here.all, ahead), turning = no_lanes
-  @queue.mark(beat, both(arriving, staying), waiting)
+  var early = no_lanes
+  if @position == 0 {
+    early = both(here.parties, too_soon)
+    @dispatch.mark(beat, both(arriving, early), waiting)
+  }
+
+  var staying = both(here.all, either(early, ahead)), turning = no_lanes
+  @queue.mark(beat, both(arriving, without(staying, early)), waiting)
   if not @is_plain {
     for index, bar in @bars {
       invariant every lane: Lane {
@@ -93,7 +104,8 @@ pub inline fn Stop.work(
           earlier.stops(wires, cells, lane, is_in(here.parties, lane))
         }
 
-        is_in(staying, lane) == (is_in(here.all, lane) and (is_in(ahead, lane) or is_barred))
+        is_in(staying, lane)
+          == (is_in(here.all, lane) and (is_in(early, lane) or is_in(ahead, lane) or is_barred))
       }
 
       barred = stopped_by(bar, here, wires, cells)
@@ -186,6 +198,7 @@ inline fn exactly(turned: [Lanes], level: Int) -> Lanes {
 
 pub fn Stop.add_block(edit self, edit tally: Tally) {
   @was_used = @was_used or @is_timing()
+  @dispatch.add_block(edit tally.dispatches)
   @queue.add_block(edit tally.queues)
   for index, bar in @bars {
     @stopwatches[index].add_block(edit tally.holds_for(bar.cause))
@@ -197,6 +210,7 @@ fn Stop.is_timing(self) -> Bool {
 }
 
 pub fn Stop.forget_unfinished(self, edit tally: Tally) {
+  @dispatch.forget_unfinished(edit tally.dispatches)
   @queue.forget_unfinished(edit tally.queues)
   for index, bar in @bars {
     @stopwatches[index].forget_unfinished(edit tally.holds_for(bar.cause))

@@ -169,14 +169,15 @@ spec fn is_tailed(list: [Stop], tails: [Int], at: Int) -> Bool {
   tails.has(at) or any stop in list { stop.position == at }
 }
 
-// Decides which cars move in this tick. `boarding` has those that were in the station as it began.
-// Returns the lanes in which a car turned.
+// Decides which cars move in this tick. `boarding` has those that were in the station as it began,
+// and `too_soon` the lanes in which no party may leave it. Returns the lanes in which a car turned.
 pub simd fn Stops.work(
   edit self,
   wires: [Lanes],
   edit cells: [Lanes],
   edit taps: [Lanes],
   boarding: Lanes,
+  too_soon: Lanes,
   beat: Beat,
 ) -> Lanes {
   proved require taps.size > @lap, wires.get(always) == all_lanes
@@ -200,7 +201,7 @@ pub simd fn Stops.work(
 
   @copy_first_gap(boarding)
   @add_needed(wires, taps)
-  @work_each(wires, edit cells, edit taps, beat)
+  @work_each(wires, edit cells, edit taps, too_soon, beat)
 }
 
 // No car goes on from here past a scene that isn't ready, or into a door that isn't fully open.
@@ -300,6 +301,7 @@ simd fn Stops.work_each(
   wires: [Lanes],
   edit cells: [Lanes],
   edit taps: [Lanes],
+  too_soon: Lanes,
   beat: Beat,
 ) -> Lanes {
   proved require taps.size > @lap, @catches_all(taps), wires.get(always) == all_lanes
@@ -351,7 +353,8 @@ simd fn Stops.work_each(
 
     var moving = Cars { all: taps[1 + position], parties: taps[lap + 2 + position] }
     ahead = standing[position + gap]
-    turned = stop.work(edit moving, edit standing[position], ahead, wires, edit cells, beat)
+    turned =
+      stop.work(edit moving, edit standing[position], ahead, too_soon, wires, edit cells, beat)
     (taps[1 + position], taps[lap + 2 + position]) = (moving.all, moving.parties)
     turning = either(turning, turned)
     prove keeps_back(@wiring, position, wires, taps)
