@@ -26,10 +26,11 @@ fn parts(wiring: Wiring) -> Int {
   wiring.cells + sensed + 4 * (wiring.doors.size + wiring.props.size) + 2 * wiring.long_lines.size
 }
 
-// A batch works every part and stop in every tick.
+// A batch works every part and stop in every tick, until the last party has waited and gone round.
 fn batch_time(wiring: Wiring) -> Int {
   chart = wiring.chart
-  (chart.ride.open_ticks + chart.posts.size) * (60 + 2 * parts(wiring) + 8 * likely_stops(chart))
+  ticks = chart.ride.open_ticks + chart.ride.dispatch_ticks + chart.posts.size
+  ticks * (60 + 2 * parts(wiring) + 8 * likely_stops(chart))
 }
 
 fn batch_bytes(wiring: Wiring) -> Int {
@@ -38,7 +39,10 @@ fn batch_bytes(wiring: Wiring) -> Int {
     + wiring.doors.size * ride.door_ticks
     + ride.boarding.usual.most
     + ride.boarding.slow_extra.most
-  (3 * chart.posts.size + parts(wiring) + timers + 64 * likely_stops(chart)) * lane_count / 8
+    + ride.dispatch_ticks
+  ride_times = 64 * ride.cars
+  (3 * chart.posts.size + parts(wiring) + timers + ride_times + 64 * likely_stops(chart))
+    * lane_count / 8
 }
 
 // An evening by itself only takes time where a car has something to decide.
@@ -48,6 +52,7 @@ fn evening_time(chart: Chart) -> Int {
   boarding = (rules.usual.least + rules.usual.most) / 2
     + (rules.slow_extra.least + rules.slow_extra.most) * rules.slow_per_mille / 2000
   var headway = max(boarding + chart.track.gap, (lap + boarding) / ride.cars)
+  headway = max(headway, ride.dispatch_ticks * (1000 - rules.empty_per_mille) / 1000)
   for index, scene in ride.scenes {
     staging = chart.stagings[index]
     serving = max(scene.play_ticks, staging.linger - staging.cue) + scene.reset_ticks

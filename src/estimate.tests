@@ -11,3 +11,10 @@ test "batches are for many evenings of a busy ride" {
   expect not pays(busy, 8)
   expect not pays("{bride}\ncars 1\nboard 3600", 100_000)
 }
+
+test "a long interval leaves a ride too idle for batches" {
+  busy = "{bride}\ncars 3\nboard 5 to 9"
+  expect pays("{busy}\ndispatch 20", 1000)
+  expect not pays("{busy}\ndispatch 3600", 100_000)
+  expect not pays("{busy}\ndispatch 600\nhours 0.01", 100_000)
+}
