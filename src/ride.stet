@@ -52,17 +52,17 @@ pub data Ride {
 
 // Each kind of number is read as a whole count of its last decimal place, which is the unit that
 // the simulation uses. For example, hundredths of a metre a second are millimetres a tick.
-table Number | places: Int | least: Int | most: Int | wanted: Str {
-  count      | 0           | 1          | 10_000    | "a whole number from 1 to 10000"
-  speed      | 2           | 1          | 1000      | "metres a second, from 0.01 to 10"
-  metres     | 3           | 1          | 1_000_000 | "metres, from 0.001 to 1000"
-  field      | 1           | 10         | 3600      | "degrees, from 1 to 360"
-  bearing    | 1           | 0          | 3600      | "a direction, `at` a square, or degrees from 0 to 360"
-  turn_rate  | 0           | 10         | 1800      | "whole degrees a second, from 10 to 1800"
-  seconds    | 1           | 1          | 36_000    | "seconds, from 0.1 to 3600"
-  interval   | 1           | 0          | 36_000    | "seconds, from 0 to 3600"
-  hours      | 2           | 1          | 2400      | "hours, from 0.01 to 24"
-  percent    | 1           | 0          | 1000      | "a percentage, from 0 to 100"
+pub table Number | places: Int | least: Int | most: Int | wanted: Str {
+  count          | 0           | 1          | 10_000    | "a whole number from 1 to 10000"
+  speed          | 2           | 1          | 1000      | "metres a second, from 0.01 to 10"
+  metres         | 3           | 1          | 1_000_000 | "metres, from 0.001 to 1000"
+  field          | 1           | 10         | 3600      | "degrees, from 1 to 360"
+  bearing        | 1           | 0          | 3600      | "a direction, `at` a square, or degrees from 0 to 360"
+  turn_rate      | 0           | 10         | 1800      | "whole degrees a second, from 10 to 1800"
+  seconds        | 1           | 1          | 36_000    | "seconds, from 0.1 to 3600"
+  interval       | 1           | 0          | 36_000    | "seconds, from 0 to 3600"
+  hours          | 2           | 1          | 2400      | "hours, from 0.01 to 24"
+  percent        | 1           | 0          | 1000      | "a percentage, from 0 to 100"
 }
 
 table Direction | look: Look {
@@ -214,11 +214,12 @@ fn Line.skip(edit self, word: Str) {
 fn Line.read(edit self, kind: Number) -> Int {
   word = @word(kind.wanted)
   digits = if kind is :percent { word.trim_suffix("%") } else { word[..] }
-  if scaled(digits, kind.places) is some(value) and kind.least <= value <= kind.most {
-    return value
-  }
+  kind.read(digits) else fail @mistake("expected {kind.wanted}, not `{word}`")
+}
 
-  fail @mistake("expected {kind.wanted}, not `{word}`")
+pub fn Number.read(self, digits: Str) -> Int? {
+  value = try scaled(digits, @places)
+  if @least <= value <= @most { value } else { none }
 }
 
 // Reads a decimal as a count of its last allowed place, so "1.5" with two places is 150.
