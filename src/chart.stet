@@ -115,6 +115,12 @@ pub fn Chart.of(take ride: Ride) -> Chart {
   chart
 }
 
+// Nothing else in a chart depends on these two settings, so it needn't be worked out again.
+pub fn Chart.set_pace(edit self, cars: Int, dispatch_ticks: Int) {
+  @track.check_room(cars)
+  (@ride.cars, @ride.dispatch_ticks) = (cars, dispatch_ticks)
+}
+
 pub inline fn Chart.after(self, at: Int) -> Int {
   if 0 <= at < @posts.size - 1 { at + 1 } else { 0 }
 }

@@ -1,6 +1,7 @@
-// The lists that `pace` takes, as in 0,18-21,24.5. Their values are read as a ride file's are.
+// What `pace` is asked to try. A list is written as in 0,18-21,24.5, and its values are read as a
+// ride file's are.
 import ./drawing { seconds }
-import ./ride { Number }
+import ./ride { Number, scaled }
 
 // In both, the values are in rising order, with no repeats.
 pub data Fleets { cars: List<Int> }
@@ -38,4 +39,20 @@ fn read_list(text: Str, kind: Number) -> List<Int>? {
   }
 
   values.keys().sorted()
+}
+
+// The longest mean ride that will do.
+pub data MeanRide { ticks: Int }
+
+pub MeanRide is Shown {
+  fn text(self) -> Text { seconds(@ticks) }
+}
+
+pub MeanRide is FromText {
+  misfit = "must be seconds in tenths, from 0.1 up"
+
+  fn read(text: Str) -> MeanRide? {
+    ticks = try scaled(text, 1)
+    if ticks >= 1 { MeanRide { ticks } } else { none }
+  }
 }

@@ -21,3 +21,8 @@ test "a value that a ride couldn't state is refused" {
     text => Intervals.read(text) is none
   )
 }
+
+test "a mean ride is in tenths, from 0.1 up" {
+  expect MeanRide.read("0.1")?.ticks == 1 and MeanRide.read("100000")?.text() == "100000.0"
+  expect ["0", "0.0", "35.05", "-1", "1-2", ""].all(text => MeanRide.read(text) is none)
+}

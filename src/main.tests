@@ -148,3 +148,54 @@ test "show draws the cars, doors and scenes at one moment" with scenarios {
       .starts_with("Evening 1 at 1:00:00.0, jammed")
   })
 }
+
+// Picks out of a report the figures that a row of `pace` has.
+fn figures_in(report: Str) -> List<Text> {
+  words = report.lines()[1..5].map(line => line.words().map(word => "{word.trim_suffix(",")}"))
+  (mean, longest) = if words[1][3] == "-" { ("-", "-") } else { (words[1][4][..], words[1][6][..]) }
+  [words[0][3], mean, longest, words[2][2], words[3][2]]
+}
+
+test "each row of pace says what run would, with those settings in the ride" with scenarios {
+  set_time_limit(120s)
+
+  // With 13 cars it jams, and with this cue it's spoiled. The larger number is run in batches.
+  (cue, options) = (each("9,2", "7,2"), each("-n 2 --seed 5", "-n 700"))
+  ride = small_ride().replace("cue 9,2", "cue {cue}")
+  with_tool(() => {
+    write_file("ride", "{ride}\ndispatch 7")
+    printed = run_command("pace ride --cars 13,1,4 --dispatch 0,12.5,400 {options}").stdout
+    rows = printed.lines()[1..10].map(line => line.words().map(word => "{word}"))
+    for index, row in rows {
+      expect (row[0], row[1]) == (["1", "4", "13"][index / 3], ["0.0", "12.5", "400.0"][index % 3])
+      write_file("edited", "{ride.replace("cars 3", "cars {row[0]}")}\ndispatch {row[1]}")
+      expect row[2..] == figures_in(run_command("run edited {options}").stdout)
+    }
+  })
+}
+
+test "pace exits with 2 for bad input, and prints no table" with scenarios {
+  (arguments, complaint) = each(
+    ("crowded --cars 2", "haunt: crowded: at that gap, the track has room for 13 cars\n"),
+    ("small --cars 2,14", "haunt: small: at that gap, the track has room for 13 cars\n"),
+    ("small --cars 3-2", "--cars must list"),
+    ("small --dispatch 1,,2", "--dispatch must list"),
+    ("small --mean-ride 0", "--mean-ride must be"),
+    ("small --dispatch 0-1000", "more than 1,000 pairs"),
+    ("small --cars 1-7 --dispatch 1-143", "more than 1,000 pairs"),
+    ("small -n 0", "--evenings must be at least 1"),
+  )
+  with_tool(() => {
+    write_file("crowded", small_ride().replace("cars 3", "cars 14"))
+    refusal = run_command("pace {arguments}")
+    expect refusal.exit_code == 2 and refusal.stdout == "" and refusal.stderr.contains(complaint)
+  })
+}
+
+test "pace takes 1,000 pairs, not counting repeats" with scenarios {
+  with_tool(() => {
+    write_file("brief", small_ride().replace("hours 0.1", "hours 0.01"))
+    result = run_command("pace brief --cars 1-2,2 --dispatch 1-500,1-9 -n 1")
+    expect result.exit_code == 0 and result.stdout.lines().size == 1003
+  })
+}

@@ -117,7 +117,7 @@ fn jam_cause(chart: Chart, jam: Jam) -> Text {
   "with riders unable to look away from {names(chart, jam.scenes)}"
 }
 
-fn hourly(chart: Chart, riders: Int, evenings: Int) -> Text {
+pub fn hourly(chart: Chart, riders: Int, evenings: Int) -> Text {
   hours = F64(evenings) * F64(chart.ride.open_ticks) / F64(ticks_per_hour)
   (F64(riders) / hours).to_fixed(1)
 }

@@ -28,15 +28,20 @@ pub fn Track.lay(ride: Ride) -> Track {
     fail Mistake { message: "a lap would take more than an hour" }
   }
 
-  // Unless there's a position to spare, no car could ever move.
   gap = (ride.gap_mm * size).ceil_div(length_mm)
-  if ride.cars * gap >= size {
-    fail Mistake { message: "at that gap, the track has room for {(size - 1) / gap} cars" }
-  }
-
+  check_fit(ride.cars, gap, size)
   var spots = aimed_spots(ride, lengths, size)
   limit_turning(edit spots, ride.turn_per_tick)
   Track { spots, length_mm, gap, squares }
+}
+
+pub fn Track.check_room(self, cars: Int) { check_fit(cars, @gap, @spots.size) }
+
+// Unless there's a position to spare, no car could ever move.
+fn check_fit(cars: Int, gap: Int, size: Int) {
+  if cars * gap >= size {
+    fail Mistake { message: "at that gap, the track has room for {(size - 1) / gap} cars" }
+  }
 }
 
 pub fn Track.touches(self, square: Square) -> Bool { @squares.has(square) }

@@ -1,0 +1,91 @@
+// Runs a ride with each of several fleets and dispatch intervals, and chooses among them.
+import unicode
+import ./chart { Chart }
+import ./drawing { seconds }
+import ./season { hourly }
+
+// The figures for one pair of settings. Times are in ticks, and so are just as they're printed.
+pub data Row {
+  cars: Int,
+  interval: Int,
+  riders: Int,
+  mean_ride: Int?,  // It's none if no party got to the end.
+  longest_ride: Int,
+  spoiled: Int,
+  jams: Int,
+}
+
+// Fails before it runs any evening if some fleet doesn't fit.
+pub fn try_all(
+  take chart: Chart,
+  fleets: [Int],
+  intervals: [Int],
+  seed: Int,
+  evenings: Int,
+  cores: Int,
+) -> List<Row> {
+  for cars in fleets { chart.track.check_room(cars) }
+  var rows = List<Row>()
+  for cars in fleets {
+    for interval in intervals {
+      chart.set_pace(cars, interval)
+      tally = season.run(chart, seed, evenings, cores)
+      rows.push(Row {
+        cars,
+        interval,
+        riders: tally.riders,
+        mean_ride: tally.mean_ride(),
+        longest_ride: tally.longest_ride,
+        spoiled: tally.spoiled(),
+        jams: tally.jams,
+      })
+    }
+  }
+
+  rows
+}
+
+// Returns the index of the best row that will do. `limit` is the longest mean ride that's wanted.
+pub fn best(rows: [Row], limit: Int?) -> Int? {
+  var found: (Int, Int)? = none  // An index, and its mean ride.
+  for index, row in rows {
+    mean = row.mean_ride else continue
+    if row.spoiled > 0 or row.jams > 0 or mean > (limit else mean) { continue }
+    if found is some((leader, its_mean)) and (row.riders, its_mean) <= (rows[leader].riders, mean) {
+      continue
+    }
+
+    found = (index, mean)
+  }
+
+  found?.0
+}
+
+pub fn report(chart: Chart, evenings: Int, rows: [Row], chosen: Int?) -> Text {
+  var lines: List<List<Text>> = [
+    [
+      "Cars", "Dispatch (s)", "Riders per hour", "Mean ride (s)", "Longest ride (s)", "Spoiled",
+      "Jammed",
+    ],
+  ]
+
+  for row in rows {
+    lines.push([
+      "{row.cars}",
+      seconds(row.interval),
+      hourly(chart, row.riders, evenings),
+      row.mean_ride.map(mean => seconds(mean)) else "-",
+      if row.mean_ride is none { "-" } else { seconds(row.longest_ride) },
+      row.spoiled.with_commas(),
+      row.jams.with_commas(),
+    ])
+  }
+
+  verdict = if chosen is some(index) {
+    "Best: cars {rows[index].cars}, dispatch {seconds(rows[index].interval)}"
+  } else {
+    "No setting will do."
+  }
+
+  "{unicode.format_table(lines, [:right; 7])}\n{verdict}\n"
+}
