@@ -199,3 +199,210 @@ test "pace takes 1,000 pairs, not counting repeats" with scenarios {
     expect result.exit_code == 0 and result.stdout.lines().size == 1003
   })
 }
+
+const house = """
+  plan
+  ###############
+  #......#......#
+  #......+......#
+  #......#......#
+  ##+#########+##
+  #......#......#
+  #......+......#
+  #......#......#
+  ###############
+  end
+  station 4,2
+  path 12,2 look at 13,1
+  path 12,6
+  path 2,6 look at 1,7
+  path 2,2
+  path 4,2
+  scene Bride ghost 13,1 cue 9,2 play 2 reset 4
+  scene Hound ghost 1,7 cue 5,6 play 2 reset 4
+  speed 1
+  gap 2
+  """
+
+const steady = "seats 1\nboard 3\nhours 0.05"
+const varied = "seats 4\nboard 2 to 5\nslow 10% 5 to 20\nempty 20%\nhours 0.1"
+
+// The same house, with no wall to hide the Bride from the station.
+fn open_house() -> Text {
+  house
+    .replace(
+      "#......#......#\n#......+......#\n#......#......#\n##+",
+      "#.............#\n#.............#\n#......#......#\n##+",
+    )
+    .replace("path 12,2", "path 5,2 look left\npath 12,2")
+}
+
+fn expect_answer(command: Str, ride: Str, exit_code: Int, stdout: Str) {
+  with_tool(() => {
+    write_file("house.ride", ride)
+    expect run_command(command) == CommandResult { exit_code, stdout }
+  })
+}
+
+test "run gives the mean and the longest ride time" with scenarios {
+  expected = """
+    1 evening, 12 riders in 12 parties
+    Riders per hour: 240.0 (worst evening 240.0, best 240.0)
+    Ride time (s): mean 28.5, longest 34.2
+    Spoiled scenes: 0
+    Jammed evenings: 0
+
+    Scene  Leaps  Spoiled  First spoiled
+    Bride     12        0  -
+    Hound     12        0  -
+
+    Holds         Count  Per evening  Mean (s)  Longest (s)
+    before Bride      1          1.0       6.2          6.2
+
+    """
+  ride = "{house}\n{steady}\ncars 2"
+  expect_answer("run house.ride -n 1 --seed 1", ride, 0, expected)
+}
+
+test "run lists the holds for dispatch" with scenarios {
+  expected = """
+    1 evening, 10 riders in 10 parties
+    Riders per hour: 200.0 (worst evening 200.0, best 200.0)
+    Ride time (s): mean 28.0, longest 28.0
+    Spoiled scenes: 0
+    Jammed evenings: 0
+
+    Scene  Leaps  Spoiled  First spoiled
+    Bride     10        0  -
+    Hound     10        0  -
+
+    Holds         Count  Per evening  Mean (s)  Longest (s)
+    for dispatch      9          9.0       9.7         14.9
+
+    """
+  ride = "{house}\n{steady}\ncars 2\ndispatch 20"
+  expect_answer("run house.ride -n 1 --seed 1", ride, 0, expected)
+}
+
+test "show names a hold for dispatch" with scenarios {
+  expected = """
+    Evening 1 at 0:00:10.0
+
+      0    5    10
+    0 ###############
+    1 #      #     B#
+    2 # ..>..+...>. #
+    3 # .    #    . #
+    4 ##+#########+##
+    5 # .    #    . #
+    6 # .....+..... #
+    7 #H     #      #
+    8 ###############
+    ^>v< riders, as they face  o empty car  + shut  / swinging  _ open
+
+    Car  Riders  Faces  At            Sees   Held
+      1       1     63  11,2 (7.0 m)  Bride  -
+      2       1     83  4,2 (0.0 m)   -      for dispatch
+
+    State      Scenes
+    ready      Hound
+    booked     -
+    playing    -
+    spent      Bride
+    resetting  -
+
+    """
+  ride = "{house}\n{steady}\ncars 2\ndispatch 20"
+  expect_answer("show house.ride --at 0:00:10.0", ride, 0, expected)
+}
+
+test "an interval that outlasts the evening isn't a jam" with scenarios {
+  expected = """
+    1 evening, 2 riders in 2 parties
+    Riders per hour: 40.0 (worst evening 40.0, best 40.0)
+    Ride time (s): mean 1815.1, longest 3602.1
+    Spoiled scenes: 0
+    Jammed evenings: 0
+
+    Scene  Leaps  Spoiled  First spoiled
+    Bride      2        0  -
+    Hound      2        0  -
+
+    Holds         Count  Per evening  Mean (s)  Longest (s)
+    for dispatch      1          1.0    3594.9       3594.9
+    behind a car      1          1.0    3574.1       3574.1
+
+    """
+  ride = "{house}\n{steady}\ncars 2\ndispatch 3600"
+  expect_answer("run house.ride -n 1 --seed 1", ride, 0, expected)
+}
+
+test "many evenings with an interval, slow parties and empty cars" with scenarios {
+  expected = """
+    600 evenings, 31,932 riders in 12,711 parties
+    Riders per hour: 532.2 (worst evening 330.0, best 730.0)
+    Ride time (s): mean 33.0, longest 63.4
+    Spoiled scenes: 8,290
+    Jammed evenings: 0
+
+    Scene   Leaps  Spoiled  First spoiled
+    Bride  12,711    8,290  evening 1 at 0:00:08.6
+    Hound  12,711        0  -
+
+    Holds         Count  Per evening  Mean (s)  Longest (s)
+    for dispatch  8,492         14.2       9.0         11.4
+    behind a car  9,549         15.9       5.7         23.3
+    before Bride  3,302          5.5       2.6          4.5
+
+    """
+  ride = "{open_house()}\n{varied}\ncars 3\ndispatch 15.5"
+  expect_answer("run house.ride -n 600 --seed 7", ride, 1, expected)
+}
+
+test "pace chooses the shortest ride among those with the most riders" with scenarios {
+  expected = """
+    Cars  Dispatch (s)  Riders per hour  Mean ride (s)  Longest ride (s)  Spoiled  Jammed
+       3           0.0            606.7           32.1              45.7        0       0
+       3           9.5            606.7           31.3              45.7        0       0
+       3          10.5            606.7           30.8              45.7        0       0
+       4           0.0            690.0           40.1              53.6        0       0
+       4           9.5            690.0           39.3              53.4        0       0
+       4          10.5            690.0           38.4              50.9        0       0
+       5           0.0            690.0           50.5              64.9        0       0
+       5           9.5            690.0           49.5              64.7        0       0
+       5          10.5            690.0           48.5              62.2        0       0
+
+    Best: cars 3, dispatch 10.5
+
+    """
+  ride = "{house}\n{varied}\ncars 2\ndispatch 30"
+  expect_answer(
+    "pace house.ride --cars 5,3-4,3 --dispatch 0,9.5-11 --mean-ride 35 -n 3 --seed 1",
+    ride,
+    0,
+    expected,
+  )
+}
+
+test "pace uses the ride's own interval, and exits with 1 if no setting will do" with scenarios {
+  expected = """
+    Cars  Dispatch (s)  Riders per hour  Mean ride (s)  Longest ride (s)  Spoiled  Jammed
+       2          12.0            400.0           30.2              40.6       15       0
+       3          12.0            586.7           31.4              47.9       56       0
+
+    No setting will do.
+
+    """
+  ride = "{open_house()}\n{varied}\ncars 2\ndispatch 12"
+  expect_answer("pace house.ride --cars 2-3 -n 3 --seed 1", ride, 1, expected)
+}
+
+test "pace refuses more cars than fit, as run does" with scenarios {
+  with_tool(() => {
+    write_file("house.ride", "{house}\n{steady}\ncars 2")
+    expect run_command("pace house.ride --cars 12-14 --dispatch 0,20") == CommandResult {
+      exit_code: 2,
+      stderr: "haunt: house.ride: at that gap, the track has room for 13 cars\n",
+    }
+  })
+}

@@ -35,3 +35,12 @@ expect_clean large.ride -n 8
 # This many are run in batches.
 sed 's/^hours 24/hours 2/' large.ride > shorter.ride
 expect_clean shorter.ride -n 2000
+
+# The longest interval. Its queue reaches back through many scenes, and still none jams.
+{ cat large.ride; echo 'dispatch 3600'; } > paced.ride
+expect_clean paced.ride -n 8
+
+# The most pairs.
+sed 's/^hours 24/hours 0.01/' large.ride > brief.ride
+"$PROGRAM" pace brief.ride --cars 1-10 --dispatch 3501-3600 -n 1 > out
+[ "$(wc -l < out)" = 1003 ]

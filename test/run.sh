@@ -40,3 +40,12 @@ expect_exit 0 show "$rides/leaky.ride" --evening 1 --at "$time"
 
 expect_exit 0 map "$rides/park.ride"
 expect_text out 'A lap is 274.0 m'
+
+# A row of `pace` has the figures that `run` gives with the same settings.
+expect_exit 0 pace "$rides/manor.ride" --cars 6 --dispatch 0,19 --mean-ride 112
+expect_text out '^Best: cars 6, dispatch 19.0$'
+set -- $(grep '^ *6  *19.0 ' out)
+{ sed 's/^cars 7/cars 6/' "$rides/manor.ride"; echo 'dispatch 19'; } > paced.ride
+expect_exit 0 run paced.ride
+expect_text out "^Riders per hour: $3 "
+expect_text out "^Ride time .s.: mean $4, longest $5\$"
