@@ -42,6 +42,9 @@ pub type Batch {
   // Cars never come closer than the gap.
   claim every lane: Lane { traffic_of(@stops, @belt, @station).is_spaced(lane) }
 
+  // The interval that the dispatcher keeps between parties is the ride's.
+  claim @dispatcher.interval == @stops.wiring.chart.ride.dispatch_ticks
+
   // Every door that a car is in is fully open.
   claim every at in 0..@lap {
     has_doors_open(@stops.wiring.chart, traffic_of(@stops, @belt, @station), @machinery.wires, at)
@@ -194,6 +197,10 @@ inline fn Batch.run_tick(edit self, beat: Beat) {
   claim every at in 0..@lap {
     keeps_back(@stops.wiring, at, (old @machinery).wires, @belt.contents())
   }
+
+  // The dispatcher hears of just the cars with riders that left the station, in every tick.
+  claim @dispatcher.departures
+    == (old @dispatcher).departures + [both(@belt.contents()[1], @belt.contents()[@lap + 2])]
 
   spec before = traffic_of(@stops, @belt, @station)
   @belt.advance()

@@ -11,8 +11,8 @@ pub data Row {
   riders: Int,
   mean_ride: Int?,  // It's none if no party got to the end.
   longest_ride: Int,
-  spoiled: Int,
-  jams: Int,
+  spoiled: Size,
+  jams: Size,
 }
 
 // Fails before it runs any evening if some fleet doesn't fit.
@@ -47,8 +47,17 @@ pub fn try_all(
 
 // Returns the index of the best row that will do. `limit` is the longest mean ride that's wanted.
 pub fn best(rows: [Row], limit: Int?) -> Int? {
+  claim (result is none) == every row in rows { not will_do(row, limit) }
+  claim if result is some(index) { is_best(rows, index, limit) }
+
   var found: (Int, Int)? = none  // An index, and its mean ride.
   for index, row in rows {
+    invariant if found is some((leader, its_mean)) {
+      is_best(rows[..index], leader, limit) and rows[leader].mean_ride == its_mean
+    } else {
+      every earlier in rows[..index] { not will_do(earlier, limit) }
+    }
+
     mean = row.mean_ride else continue
     if row.spoiled > 0 or row.jams > 0 or mean > (limit else mean) { continue }
     if found is some((leader, its_mean)) and (row.riders, its_mean) <= (rows[leader].riders, mean) {
@@ -59,6 +68,29 @@ pub fn best(rows: [Row], limit: Int?) -> Int? {
   }
 
   found?.0
+}
+
+spec fn will_do(row: Row, limit: Int?) -> Bool {
+  row.mean_ride is some(mean)
+    and row.spoiled == 0
+    and row.jams == 0
+    and if limit is some(most) { mean <= most }
+}
+
+spec fn is_best(rows: [Row], index: Int, limit: Int?) -> Bool {
+  0 <= index < rows.size and will_do(rows[index], limit) and every other, row in rows {
+    if other != index and will_do(row, limit) {
+      beats(rows[index], row) or (index < other and not beats(row, rows[index]))
+    }
+  }
+}
+
+spec fn beats(a: Row, b: Row) -> Bool {
+  a.riders > b.riders
+    or (a.riders == b.riders
+      and a.mean_ride is some(ours)
+      and b.mean_ride is some(theirs)
+      and ours < theirs)
 }
 
 pub fn report(chart: Chart, evenings: Int, rows: [Row], chosen: Int?) -> Text {

@@ -1,7 +1,7 @@
 import ./ride { Mistake }
 import ./samples { bride, two_room_chart }
 
-fn row(riders: Int, mean_ride: Int?, spoiled: Int = 0, jams: Int = 0) -> Row {
+fn row(riders: Int, mean_ride: Int?, spoiled: Size = 0, jams: Size = 0) -> Row {
   Row { cars: 1, interval: 0, riders, mean_ride, longest_ride: 999, spoiled, jams }
 }
 

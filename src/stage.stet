@@ -25,6 +25,7 @@ pub type Stage {
   pub readonly doors: Doors,
   now: Int = 0,
   pub readonly next_dispatch: Int = 0,  // The first tick in which another party may leave.
+  departures: ProofOnly<List<Int>> = proof_only([]),  // The tick in which each party left.
   callers: Roster,  // The doors that each car calls.
   pub readonly viewers: Roster,  // The scenes that each car's riders see.
   peerers: Roster,  // The doors through which they might see one.
@@ -52,6 +53,19 @@ pub type Stage {
 
   // Every door that a car is in is fully open.
   claim every car in @cars { is_within(@chart.post(car.position).needs, @doors.open) }
+
+  // No two parties leave the station closer together than the interval.
+  claim every later in 0..@departures.size {
+    every earlier in 0..later {
+      @departures[later] - @departures[earlier] >= @chart.ride.dispatch_ticks
+    }
+  }
+  claim every tick in @departures {
+    tick <= @now and tick + @chart.ride.dispatch_ticks <= @next_dispatch
+  }
+  claim @now >= 0
+    and @next_dispatch
+      == if @departures.last() is some(tick) { tick + @chart.ride.dispatch_ticks } else { 0 }
 
   // What's kept about each car is up to date.
   claim every car in @cars { is_placed(@chart, car) }
@@ -285,6 +299,14 @@ pub inline fn Stage.try_to_go(edit self, index: Int) -> Attempt {
     @chart.post((old @cars)[index].position).holds & (old @scenes).unready() == 0
   }
 
+  // Each party that leaves the station is recorded. Only a party waits for the interval, and only
+  // while it's running, and then that's the cause that's given.
+  spec is_due_out = (old @cars)[index].position == 0 and (old @cars)[index].riders > 0
+  claim @departures
+    == if result is :went and is_due_out { old @departures + [@now] } else { old @departures }
+  claim (result is :held(:dispatch))
+    == (is_due_out and any tick in old @departures { @now - tick < @chart.ride.dispatch_ticks })
+
   posts = @chart.posts[..]
   car = @cars[index]
   if is_party_at_station(car) and @now < @next_dispatch { return :held(:dispatch) }
@@ -344,7 +366,11 @@ fn Stage.go(edit self, index: Int, to: Int, run: Run, seen: Mask) {
   @scenes.book(if was.riders > 0 { here.holds } else { 0 })
   @scenes.play(cues)
   seat(edit @audiences, cues, index)
-  if is_party_at_station(was) { @next_dispatch = @now + @chart.ride.dispatch_ticks }
+  if is_party_at_station(was) {
+    @next_dispatch = @now + @chart.ride.dispatch_ticks
+    @departures = proof_only(@departures + [@now])
+  }
+
   @cars[index] = car
   _ = @callers.set(index, next.calls)
   @revealed |= cues | @viewers.set(index, seen)
@@ -359,6 +385,7 @@ spec fn Stage.is_safe(self, index: Int, to: Int, run: Run, seen: Mask) -> Bool {
   steps = run.end - car.run.end
   ahead = @cars[if index > 0 { index - 1 } else { @cars.size - 1 }].run
   to == @chart.after(car.position)
+    and (@now >= @next_dispatch or not is_party_at_station(car))
     and car.turned == 0
     and 1 <= steps <= 1 + next.plain_steps
     and run.arrives == @now + steps

@@ -198,6 +198,7 @@ pub simd fn Stops.work(
   }
 
   claim every at in 0..@lap { keeps_back(@wiring, at, wires, taps) }
+  claim keeps_parties_in(@lap, taps, too_soon)
 
   @copy_first_gap(boarding)
   @add_needed(wires, taps)
@@ -208,6 +209,13 @@ pub simd fn Stops.work(
 pub spec fn keeps_back(wiring: Wiring, at: Int, wires: [Lanes], going: [Lanes]) -> Bool {
   every lane: Lane {
     not (is_on(going, at + 1, lane) and is_held(wiring.chart, at, wires, lane))
+  }
+}
+
+// No car with riders leaves the station in these lanes.
+spec fn keeps_parties_in(lap: Int, going: [Lanes], too_soon: Lanes) -> Bool {
+  every lane: Lane {
+    not (is_on(going, 1, lane) and is_on(going, lap + 2, lane) and is_in(too_soon, lane))
   }
 }
 
@@ -310,6 +318,7 @@ simd fn Stops.work_each(
   }
 
   claim every at in 0..@lap { keeps_back(@wiring, at, wires, taps) }
+  claim keeps_parties_in(@lap, taps, too_soon)
   claim @lap == old @lap and @gap == old @gap
   claim every at in 0..@lap {
     is_worked(at, @gap, old @standing, old taps, @standing, taps)
@@ -328,6 +337,7 @@ simd fn Stops.work_each(
   var turning = no_lanes
   for index in 0..list.size {
     invariant every i in 0..index { keeps_back(@wiring, @positions[i], wires, taps) }
+    invariant index == 0 or keeps_parties_in(lap, taps, too_soon)
     invariant are_at(list, @positions, @wiring)
     invariant every i in 0..index {
       is_worked(@positions[i], gap, old @standing, old taps, standing, taps)

@@ -98,5 +98,10 @@ pub fn Tally.spoiled(self) -> Int { @scenes.sum(scene => scene.spoiled) }
 
 // In ticks, rounded half up. It's none if no party got to the end.
 pub fn Tally.mean_ride(self) -> Int? {
+  claim (result is none) == (@parties == 0)
+  claim if result is some(mean) and @parties > 0 and @ride_ticks >= 0 {
+    (2 * mean - 1) * @parties <= 2 * @ride_ticks < (2 * mean + 1) * @parties
+  }
+
   if @parties == 0 { none } else { (@ride_ticks + @parties / 2) / @parties }
 }
