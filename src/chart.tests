@@ -115,3 +115,15 @@ test "a door that the track doesn't reach is as good as a wall" {
 
   expect changed >= 200
 }
+
+test "a chart with a new pace is the one that the edited ride would have" (seed: u32, cars: u8) {
+  var chart = random_chart(seed)
+  ride = Ride { ..chart.ride, cars: cars % 20 + 1, dispatch_ticks: seed % 36_001 }
+  expected = Chart.of(ride) catch refusal {
+    expect chart.set_pace(ride.cars, ride.dispatch_ticks) fails refusal
+    return
+  }
+
+  chart.set_pace(ride.cars, ride.dispatch_ticks)
+  expect chart == expected
+}
