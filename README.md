@@ -5,14 +5,15 @@ boarding. It works out what can be seen from each track position as bit masks, a
 doors and ghosts together through many evenings.
 
     stet build -o haunt
-    ./haunt run rides/manor.ride                  # 1,000 evenings: holds, spoiled scenes, riders per hour
+    ./haunt run rides/manor.ride                  # 1,000 evenings: riders per hour, ride time, holds
     ./haunt run rides/leaky.ride -n 50 --seed 1   # the same house, with a window in the wrong place
     ./haunt show rides/leaky.ride --evening 1 --at 0:00:41.6   # the moment that its report names
     ./haunt run rides/park.ride -n 3000           # a park-sized ride, with 20 scenes
     ./haunt map rides/leaky.ride                  # the plan, and what's seen from where
+    ./haunt pace rides/manor.ride --cars 5-8 --dispatch 0,18-21 --mean-ride 112   # the best setting
 
-`run` exits with 1 if a scene was spoiled or the ride jammed. Every command exits with 2 for bad
-input, and with 3 if its output was lost.
+`run` exits with 1 if a scene was spoiled or the ride jammed, and `pace` if no setting will do. Every
+command exits with 2 for bad input, and with 3 if its output was lost.
 
 ## How the ride behaves
 - **Scenes.** A ghost leaps when an occupied car reaches its cue. It stays out until no occupied car
@@ -20,12 +21,26 @@ input, and with 3 if its output was lost.
 - **Holds.** Until a scene is ready, cars wait at the last place before its cue from which they can't
   see it, with its door shut. A car also stops if going on would cut its riders' view of a leap
   short, or show them a reset.
+- **Dispatch.** A party that has boarded is held at the station until the interval has passed since
+  the last party left. Empty cars ignore it.
 - **Doors** open for a car as it comes up, unless that would show anyone a reset.
 - **Cars** turn toward each path's viewing direction as they go. A held car turns its back on a scene
   that's in use or spent, so that it can reset, and turns back before it moves.
 
 What's left for the designer to fix is in the report. A scene is **spoiled** for a party that sees
-its ghost out before their own turn. The ride **jams** if no car can ever move again.
+its ghost out before their own turn. The ride **jams** if no car can ever move again. The
+**ride time** is from leaving the station to pulling in, for the parties that got to the end.
+
+## Choosing a fleet and an interval
+    haunt pace RIDE [--cars LIST] [--dispatch LIST] [--mean-ride SECONDS] [-n EVENINGS] [--seed N]
+
+This runs the ride with each pair of values, up to 1,000 pairs, and prints a row of `run`'s figures
+for each. A list has values and ranges between commas, as in `0,18-21,24.5`, and a range goes up in
+ones. A list that's left out means the ride's own value.
+
+A row will do if some party got to the end, nothing was spoiled, no evening jammed, and its mean ride
+is within any `--mean-ride`. The best of those carried the most riders. Ties go to the shorter mean
+ride, as it's printed, and then to the earlier row.
 
 ## A ride file
 [rides/manor.ride](rides/manor.ride) is a whole one. Lines can be in any order, apart from the paths,
@@ -42,6 +57,7 @@ and `//` starts a comment. A square is written `column,row`, from `0,0` at the t
 | `board 8 to 12` | Seconds that a car stands at the station | |
 | `slow 6% 20 to 60` | The share of parties that are slow, and their extra seconds | none |
 | `empty 5%` | The share of cars that leave empty | `0%` |
+| `dispatch 20` | The least seconds between two parties leaving the station, up to 3600 | `0` |
 | `view 100`, `turn 90` | Degrees that riders see, and degrees a second that a car turns | `100`, `90` |
 | `door 1` | Seconds for a door to open or shut | `1` |
 | `hours 4` | How long an evening lasts | `4` |
@@ -60,11 +76,12 @@ There are two ways to run an evening, and they give the same figures.
 | On four cores with AVX-512 | Evenings | Seconds | Peak MB |
 |-|-|-|-|
 | rides/manor.ride, 4 hours | 10,000 | 0.25 | 5 |
-| rides/leaky.ride, 4 hours | 10,000 | 0.35 | 5 |
-| rides/park.ride, 6 hours | 3,000 | 0.5 | 11 |
+| rides/leaky.ride, 4 hours | 10,000 | 0.4 | 5 |
+| rides/park.ride, 6 hours | 3,000 | 0.5 | 12 |
 
-With only AVX2, they take up to twice as long. A change to a rule has to be made in both ways, and
-in the tests' plain version.
+With only AVX2, they take up to twice as long. A dispatch interval costs next to nothing, and `pace`
+takes one such run for each pair. A change to a rule has to be made in both ways, and in the tests'
+plain version.
 
 ## What's proved and what's tested
 The rules are those in [NOTES.md](NOTES.md). The proofs start from the chart, which is the masks and
@@ -83,17 +100,22 @@ Most runs of more than about a hundred evenings use batches, so the last column 
 | 4. No car goes past the hold of a scene that isn't ready | proved | partly proved |
 | 5. Cars keep their order, and the gap along the track | proved | proved |
 | 6. Every door that a car is in is fully open | proved | proved |
+| 8. No two parties leave the station closer together than the interval | proved | proved |
 | A door is just one of shut, opening, open and closing | proved | proved |
 
 A batch keeps marks that say which scenes aren't ready, and where parties are facing one. It's
 proved that no car passes the hold of a scene that's marked as not ready. That the marks are right
-is only tested, and rules 1 to 4 depend on them.
+is only tested, and rules 1 to 4 depend on them. So is that its mark of which cars have riders is
+right, which rule 8 depends on.
 
 ### Proved of one decision
 In both ways of running an evening, these decisions are right for the facts that they're given:
-- Other cars and its own turning aside, a car is stopped exactly when a scene at its hold isn't
-  ready, its riders would leave a leap or see a reset, or a door that it needs isn't fully open.
+- Other cars, the interval and its own turning aside, a car is stopped exactly when a scene at its
+  hold isn't ready, its riders would leave a leap or see a reset, or a door that it needs isn't fully
+  open.
 - A view shows a scene exactly when it's in the clear, or all doors on a line to it are ajar.
+- The interval stops a car exactly when it has riders, is at the station, and the last party left
+  less than an interval ago. That it's sent off promptly afterward is only tested.
 - A reset begins for exactly the spent scenes that aren't among those seen, and no timer begins one.
 - An open door doesn't begin to close while it's called, and a shut one doesn't begin to open if
   it's told that this would show a reset.
@@ -101,6 +123,11 @@ In both ways of running an evening, these decisions are right for the facts that
 In a batch, the first two also assume some things that are only tested: a car's own doors are ajar,
 a scene isn't ready while it resets, riders aren't seeing a reset already, a party's own scene is
 hidden between its hold and its cue, and a play lasts no longer than stated.
+
+### Proved of the figures
+Given its rows, `pace` chooses the best of those that will do, and chooses none only if none will. The
+mean ride is the total time over the number of parties, rounded half up. Timing the rides and filling
+in the rows are only tested.
 
 ### Checked on every run
 The proofs need a few facts about the chart, such as that a car calls each door that it's in, and
@@ -110,10 +137,11 @@ that failed would stop the program.
 
 ### Only tested
 All else is: reading and refusing a ride, which way a car turns, how long things last, that the ride
-keeps going, and the report, which is rule 7.
-- On hundreds of random, badly designed rides, an audit checks every tick against rules 1 to 6, with
-  a track and sightlines of its own. It shares only the parsed ride with the program.
+keeps going, the report, which is rule 7, and that `pace` agrees with `run`, which is rule 9.
+- On hundreds of random, badly designed rides, an audit checks every tick against rules 1 to 6 and
+  8, with a track and sightlines of its own. It shares only the parsed ride with the program.
 - It audits both an evening by itself and one evening of a batch, and those have to agree in every
-  tick. Batches are also audited on rides with extreme settings, on loops of many shapes, and on
-  the samples.
+  tick. Batches are also audited on rides with extreme settings, on loops of many shapes, with
+  dispatch intervals, and on the samples.
 - The figures of both have to equal each other's, and those of a plain tick-by-tick version.
+- Rows of `pace` are compared with `run` on the edited ride, both singly and in batches.
