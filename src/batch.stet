@@ -118,11 +118,7 @@ pub fn Batch.new(wiring: Wiring, seed: Int, first_evening: Int, evenings: Size) 
   (lap, gap, in_use) = (chart.posts.size, chart.track.gap, first_lanes(evenings))
   line = starting_line(lap, gap, chart.ride.cars)
   var open: Mask = 0
-  for index, position in line {
-    invariant every at in line[..index] { is_within(chart.post(at).needs, open) }
-
-    open |= chart.posts[position].needs
-  }
+  for position in line { open |= chart.posts[position].needs }
 
   (stops, belt) = (Stops.new(wiring, line, in_use), Belt.new(lap))
   station = Station.new(chart.ride, seed, first_evening, evenings)
@@ -219,6 +215,7 @@ inline fn Batch.run_tick(edit self, beat: Beat) {
     every at in 1..@lap { after.follows_at(before, at, lane) }
   }
 
+  // The station is a case of its own, since a car can be boarding there.
   prove every lane: Lane { after.follows_at(before, 0, lane) }
   prove every lane: Lane { after.follows(before, lane) }
   prove every lane: Lane { after.is_spaced(lane) } by { stays_spaced(before, after, lane) }

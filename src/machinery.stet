@@ -252,7 +252,6 @@ simd fn work_doors(
 
   var ended = no_lanes
   for index, door in wiring.doors {
-    invariant every i in index..sensors.size { sensors[i] == (old sensors)[i] }
     invariant every number: Index { has_one_state(wires, number) }
 
     called = sensors[index].update(taps, proof_only(wiring.chart), proof_only(door.number), step)

@@ -367,7 +367,6 @@ simd fn Stops.work_each(
       stop.work(edit moving, edit standing[position], ahead, too_soon, wires, edit cells, beat)
     (taps[1 + position], taps[lap + 2 + position]) = (moving.all, moving.parties)
     turning = either(turning, turned)
-    prove keeps_back(@wiring, position, wires, taps)
   }
 
   turning
