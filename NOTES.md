@@ -15,8 +15,11 @@ None.
 8. No two parties ever leave the station closer together than the dispatch interval.
 9. Each row of `pace` says exactly what `run` would, with that row's cars and interval in the ride,
    and the same evenings and seed.
+10. A party that's never held takes exactly the lap time that `map` gives.
+11. If all paths have the same speed, every answer is that of a ride with that `speed` and none on
+    its paths, and comes as fast.
 
-They all hold at every interval.
+They all hold at every interval, and with any mix of speeds.
 
 ## Other rules
 - The track is one closed loop with one station, and has no switches or crossings.
@@ -24,8 +27,16 @@ They all hold at every interval.
   cars are nearer than that across a bend, and pass a metre apart on legs in neighbouring rows. A gap
   may be less than a car's length.
 - Time moves in tenths of a second, and nothing is seen between one tick and the next. A car starts
-  and stops at once. The lap is cut into equal steps, so the speed may be a little below the stated
-  one, and the gap is rounded up to a whole step.
+  and stops at once, and changes speed at once.
+- Paths in a row with the same speed are one stretch, whether they state it or not, but no stretch
+  goes through the station. Each is cut into equal steps, so its speed may be a little below the
+  stated one. A car turns at the same rate on all of them.
+- The gap is the same number of metres at every speed. A car takes a step only if that leaves it a
+  gap behind where the car ahead was as the tick began. So the gap is rounded up to a whole step.
+- A car goes at its path's speed or not at all. One that catches up with a slower car follows it in
+  stops and starts, and each of those stops is a hold "behind a car".
+- Cars fit if a queue of them all, with its tail anywhere on the track, would leave its first car
+  room for a step. Any more would be sure to jam in their first lap.
 - Places are whole millimetres, rounded toward the start of their path. A car turns the shorter way,
   and clockwise in a tie. One that's on the very point that it should look at aims north.
 - A ghost is seen if a line from the car's middle to the middle of any of its squares is within the
