@@ -92,7 +92,7 @@ fn Audit.check_cars(self, before: Frame, after: Frame) {
     ahead = after.cars[(index - 1).floor_mod(after.cars.size)]
     space = (ahead.position - car.position - 1).floor_mod(size) + 1
     laps += space
-    expect space * @track.length_mm >= @ride.gap_mm * size
+    expect @track.are_apart(car.position, ahead.position, @ride.gap_mm)
     expect @sight.doors_at(car.position).all(door => has(after.open, door))
   }
 

@@ -144,7 +144,7 @@ fn square_at(chart: Chart, position: Int) -> Square { chart.track.spots[position
 
 // Gives a position's square, and how far along the track it is.
 fn place(chart: Chart, position: Int) -> Text {
-  along = position * chart.track.length_mm / chart.posts.size
+  along = chart.track.spots[position].along_mm
   "{square_at(chart, position).label()} ({metres(along)} m)"
 }
 

@@ -406,3 +406,180 @@ test "pace refuses more cars than fit, as run does" with scenarios {
     }
   })
 }
+
+// The house, with these endings for its five paths.
+fn house_with(endings: [Str]) -> Text {
+  var lines = house.lines().map(line => "{line}")
+  first = lines.find_where(line => line.starts_with("path")) else panic("the house has paths")
+  for index, ending in endings { lines[first + index].add(" {ending}") }
+  lines.join("\n")
+}
+
+fn creeping_house() -> Text { house_with(["speed 0.5", "speed 2", "", "speed 2", ""]) }
+
+test "map gives the lap time at the paths' speeds, and metres along the track" with scenarios {
+  expected = """
+      0    5    10
+    0 ###############
+    1 #      #     B#
+    2 # ..@.!+.*... #
+    3 # .    #    . #
+    4 ##+#########+##
+    5 # .    #    . #
+    6 # ...*.+.!... #
+    7 #H     #      #
+    8 ###############
+    @ station  ! hold  * cue  + door  . track  A-Z ghost
+
+    A lap is 28.0 m, and takes 32.0 s without a stop.
+
+    Scene  Hold          Cue           In view until  For (s)  Plays (s)
+    Bride  6,2 (1.5 m)   9,2 (5.0 m)   12,2 (8.4 m)       6.3        2.0
+    Hound  9,6 (15.0 m)  5,6 (19.0 m)  2,6 (22.4 m)       3.3        2.0
+
+    From           To            Sees   Through open doors
+    4,2 (0.0 m)    8,2 (3.5 m)   -      Bride
+    8,2 (3.5 m)    12,2 (8.4 m)  Bride  -
+    12,6 (12.3 m)  7,6 (17.5 m)  -      Hound
+    6,6 (17.6 m)   2,6 (22.4 m)  Hound  -
+    2,2 (26.3 m)   4,2 (27.9 m)  -      Bride
+
+    """
+  ride = "{creeping_house()}\n{steady}\ncars 1"
+  expect_answer("map house.ride", ride, 0, expected)
+}
+
+test "a party that's never held takes the lap time that map gives" with scenarios {
+  expected = """
+    1 evening, 6 riders in 6 parties
+    Riders per hour: 120.0 (worst evening 120.0, best 120.0)
+    Ride time (s): mean 32.0, longest 32.0
+    Spoiled scenes: 0
+    Jammed evenings: 0
+
+    Scene  Leaps  Spoiled  First spoiled
+    Bride      6        0  -
+    Hound      6        0  -
+
+    No car was held.
+
+    """
+  ride = "{creeping_house()}\n{steady}\ncars 1"
+  expect_answer("run house.ride -n 1 --seed 1", ride, 0, expected)
+}
+
+test "show puts a car where its paths' speeds have brought it" with scenarios {
+  expected = """
+    Evening 1 at 0:00:20.0
+
+      0    5    10
+    0 ###############
+    1 #      #     B#
+    2 # ..@..+..... #
+    3 # .    #    . #
+    4 ##+#########v##
+    5 # .    #    . #
+    6 # .....+..... #
+    7 #H     #      #
+    8 ###############
+    ^>v< riders, as they face  o empty car  + shut  / swinging  _ open
+
+    Car  Riders  Faces  At             Sees  Held
+      1       1    145  12,4 (10.0 m)  -     -
+
+    State      Scenes
+    ready      Hound
+    booked     -
+    playing    -
+    spent      -
+    resetting  Bride
+
+    """
+  ride = "{creeping_house()}\n{steady}\ncars 1"
+  expect_answer("show house.ride --at 0:00:20.0", ride, 0, expected)
+}
+
+test "many evenings with a faster path, and one that states the ride's speed" with scenarios {
+  expected = """
+    600 evenings, 14,087 riders in 5,649 parties
+    Riders per hour: 234.8 (worst evening 90.0, best 420.0)
+    Ride time (s): mean 28.0, longest 28.0
+    Spoiled scenes: 0
+    Jammed evenings: 0
+
+    Scene  Leaps  Spoiled  First spoiled
+    Bride  5,649        0  -
+    Hound  5,649        0  -
+
+    No car was held.
+
+    """
+  paths = house_with(["", "speed 0.85", "speed 1.5", "", ""])
+  ride = "{paths.replace("\nspeed 1", "\nspeed 0.85")}\n{varied}\ncars 1"
+  expect_answer("run house.ride -n 600 --seed 7", ride, 0, expected)
+}
+
+test "pace uses the paths' speeds" with scenarios {
+  expected = """
+    Cars  Dispatch (s)  Riders per hour  Mean ride (s)  Longest ride (s)  Spoiled  Jammed
+       1           0.0            200.0           32.0              32.0        0       0
+       1          40.0            180.0           32.0              32.0        0       0
+
+    Best: cars 1, dispatch 0.0
+
+    """
+  ride = "{creeping_house()}\n{varied}\ncars 1"
+  expect_answer("pace house.ride --dispatch 0,40 -n 3 --seed 1", ride, 0, expected)
+}
+
+test "paths that all have one speed run as a ride of that speed does" with scenarios {
+  expected = """
+    3 evenings, 218 riders in 86 parties
+    Riders per hour: 726.7 (worst evening 640.0, best 790.0)
+    Ride time (s): mean 26.9, longest 40.1
+    Spoiled scenes: 59
+    Jammed evenings: 0
+
+    Scene  Leaps  Spoiled  First spoiled
+    Bride     86       59  evening 1 at 0:00:21.5
+    Hound     86        0  -
+
+    Holds         Count  Per evening  Mean (s)  Longest (s)
+    behind a car     27          9.0       5.2         12.8
+    before Bride     58         19.3       4.3          6.4
+
+    """
+  paths = house_with(["speed 1.25"; 5])
+  ride = "{paths.replace("\nspeed 1", "\nspeed 0.5")}\n{varied}\ncars 3"
+  expect_answer("run house.ride -n 3 --seed 1", ride, 1, expected)
+}
+
+test "a path's speed is refused with its line" with scenarios {
+  with_tool(() => {
+    write_file("house.ride", "{house_with(["", "speed 10.01"])}\n{steady}\ncars 1")
+    expect run_command("run house.ride") == CommandResult {
+      exit_code: 2,
+      stderr: "haunt: house.ride:14: expected metres a second, from 0.01 to 10, not `10.01`\n",
+    }
+  })
+}
+
+// Its first path takes 100 seconds for each metre.
+fn crawling_ride(metres: Int) -> Text {
+  plan = "plan\n{"{".".repeat(40)}\n".repeat(3)}end"
+  paths = "path {metres},0 speed 0.01\npath {metres},2\npath 0,2\npath 0,0"
+  "{plan}\nstation 0,0\n{paths}\ncars 1\nseats 1\nspeed 10\ngap 2\nboard 3"
+}
+
+test "the stretches together may not take more than an hour" with scenarios {
+  with_tool(() => {
+    write_file("house.ride", crawling_ride(36))
+    expect run_command("map house.ride") == CommandResult {
+      exit_code: 2,
+      stderr: "haunt: house.ride: a lap would take more than an hour\n",
+    }
+
+    write_file("house.ride", crawling_ride(35))
+    expect run_command("map house.ride").stdout.contains("A lap is 74.0 m, and takes 3503.9 s")
+  })
+}

@@ -3,19 +3,28 @@
 import ./plan { Point, Square }
 import ./ride { Look, Ride }
 
-pub data PlainTrack { points: List<Point>, headings: List<Int>, length_mm: Int, gap: Int }
+// It's `steps` of the `of` equal steps along a stretch that has this start and length.
+data Place { start_mm: Int, length_mm: Int, steps: Int, of: Int }
+
+pub data PlainTrack {
+  places: List<Place>,
+  points: List<Point>,
+  headings: List<Int>,
+  length_mm: Int,
+  gap: Int,
+}
 
 pub fn PlainTrack.new(ride: Ride) -> PlainTrack {
   corners = ([ride.station] + ride.legs.map(leg => leg.to)).map(middle_of)
   lengths = List.filled_by(ride.legs.size, leg => whole(distance(corners[leg], corners[leg + 1])))
   length_mm = lengths.sum()
-  var size = 1, gap = 1
-  while size * ride.mm_per_tick < length_mm { size += 1 }
-  while gap * length_mm < ride.gap_mm * size { gap += 1 }
+  places = places_of(ride, lengths)
+  var gap = 1
+  while places.any(place => gap * place.length_mm < ride.gap_mm * place.of) { gap += 1 }
 
   var points = List<Point>(), aims = List<Int>()
-  for position in 0..size {
-    var leg = 0, along = whole(F64(position * length_mm) / F64(size))
+  for place in places {
+    var leg = 0, along = place.start_mm + whole(F64(place.steps * place.length_mm) / F64(place.of))
     while along >= lengths[leg] {
       along -= lengths[leg]
       leg += 1
@@ -42,7 +51,31 @@ pub fn PlainTrack.new(ride: Ride) -> PlainTrack {
     headings.push(heading)
   }
 
-  PlainTrack { points, headings: headings[size..], length_mm, gap }
+  PlainTrack { places, points, headings: headings[places.size..], length_mm, gap }
+}
+
+// A stretch ends at the station, and wherever the next path has another speed.
+fn places_of(ride: Ride, lengths: [Int]) -> List<Place> {
+  speeds = ride.legs.map(leg => leg.mm_per_tick else ride.mm_per_tick)
+  var places = List<Place>(), first = 0
+  for last, speed in speeds {
+    if speeds.get(last + 1) == speed { continue }
+    (start_mm, length_mm) = (lengths[..first].sum(), lengths[first..=last].sum())
+    var of = 1
+    while of * speed < length_mm { of += 1 }
+    for steps in 0..of { places.push(Place { start_mm, length_mm, steps, of }) }
+    first = last + 1
+  }
+
+  places
+}
+
+// Whether one position is at least this far on from another. From one to itself is a lap. It's in
+// whole numbers, since it's often exactly that far.
+pub fn PlainTrack.are_apart(self, from: Int, to: Int, mm: Int) -> Bool {
+  (a, b) = (@places[from], @places[to])
+  between_starts = b.start_mm - a.start_mm + if to <= from { @length_mm } else { 0 }
+  b.steps * b.length_mm * a.of - a.steps * a.length_mm * b.of >= (mm - between_starts) * a.of * b.of
 }
 
 // The first of the positions that are nearest to the square's middle.

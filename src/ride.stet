@@ -12,7 +12,8 @@ pub data Mistake { line: Int? = none, message: Text }
 // Angles go clockwise, and north is the top of the plan.
 pub type Look = from_travel(Int) | from_north(Int) | at(Square)
 
-pub data Leg { line: Int, to: Square, look: Look }
+// A leg with no speed of its own has the ride's.
+pub data Leg { line: Int, to: Square, look: Look, mm_per_tick: Int? }
 
 pub data Scene {
   line: Int,
@@ -253,7 +254,8 @@ fn coordinate(digits: Str) -> Int? { Int(try u16.of(try digits.parse_digits(10))
 
 fn Line.leg(edit self) -> Leg {
   to = @square()
-  Leg { line: @number, to, look: if @accepts("look") { @look() } else { Direction.ahead.look } }
+  look = if @accepts("look") { @look() } else { Direction.ahead.look }
+  Leg { line: @number, to, look, mm_per_tick: if @accepts("speed") { @read(:speed) } else { none } }
 }
 
 fn Line.look(edit self) -> Look {

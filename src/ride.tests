@@ -54,6 +54,22 @@ test "each way to say where cars look" {
   ]
 }
 
+test "a path may end with a speed, which has the limits of the ride's" {
+  ride = with_line("path 2,0 speed 0.01\npath 3,0 look at 7,8 speed 10\npath 4,0 look 90 speed 1.5")
+  expect ride.legs.map(leg => leg.mm_per_tick) == [none, 1, 1000, 150] and ride.mm_per_tick == 75
+  expect refusal("path 2,0 speed") == "12: expected metres a second, from 0.01 to 10"
+  expect refusal("path 2,0 speed 1 look left") == "12: unexpected `look`"
+  expect refusal("path 2,0 speed 1 speed 1") == "12: unexpected `speed`"
+  expect Ride.parse("{smallest.replace("speed 0.75", "")} speed 1") fails Mistake {
+    message: "`speed` is missing",
+    ..,
+  }
+
+  word = each("0", "0.005", "10.01", "-1", "fast")
+  expect refusal("path 2,0 speed {word}")
+    == "12: expected metres a second, from 0.01 to 10, not `{word}`"
+}
+
 test "a scene's ghost can cover several squares" {
   [scene] = with_line("scene Bride ghost 1,2 3,4 cue 5,6 play 2.5 reset 7").scenes else panic("one")
   expect scene.ghost.map(square => square.label()) == ["1,2", "3,4"]

@@ -214,3 +214,16 @@ pub fn paced(chart: Chart, seed: Int) -> Chart {
   longest = [4, 40, 80, 80, 200, 200, 1500][rng.below(7)]
   Chart.of(Ride { ..chart.ride, dispatch_ticks: rng.between(1, longest) })
 }
+
+// Gives most paths a speed of their own. Some are the ride's, some are all but that, and some are
+// many times another's.
+pub fn with_random_speeds(take ride: Ride, seed: Int) -> Ride {
+  var rng = random.stream(seed, 1)
+  usual = ride.mm_per_tick
+  for edit leg in ride.legs {
+    speeds = [usual, usual + 1, 50, 100, 200, 1000, rng.between(40, 400), rng.between(40, 400)]
+    leg.mm_per_tick = speeds.get(rng.below(speeds.size + 2))
+  }
+
+  ride
+}

@@ -1,9 +1,10 @@
-// Cuts the loop into evenly spaced positions, a tick's travel apart, and works out which way a car
-// faces at each. Position 0 is the station.
+// Cuts the loop into positions, a tick's travel apart, and works out which way a car faces at each.
+// Position 0 is the station.
 import ./plan { Point, Square, all_touched }
 import ./ride { Leg, Mistake, Ride, full_turn, ticks_per_hour }
+import ./ruler { Mark, stretches_of, marks_of }
 
-pub data Spot { point: Point, heading: Int }
+pub data Spot { point: Point, heading: Int, along_mm: Int }
 
 pub type Track {
   pub readonly spots: List<Spot>,
@@ -23,14 +24,16 @@ pub fn Track.lay(ride: Ride) -> Track {
   })
 
   length_mm = lengths.sum()
-  size = length_mm.ceil_div(ride.mm_per_tick)
+  stretches = stretches_of(lengths, ride.legs.map(leg => leg.mm_per_tick else ride.mm_per_tick))
+  size = stretches.sum(stretch => stretch.steps())
   if size > ticks_per_hour {
     fail Mistake { message: "a lap would take more than an hour" }
   }
 
-  gap = (ride.gap_mm * size).ceil_div(length_mm)
+  gap = stretches.map(stretch => (ride.gap_mm * stretch.steps()).ceil_div(stretch.length_mm)).max()
+    else panic("a track has paths")
   check_fit(ride.cars, gap, size)
-  var spots = aimed_spots(ride, lengths, size)
+  var spots = aimed_spots(ride, lengths, marks_of(stretches))
   limit_turning(edit spots, ride.turn_per_tick)
   Track { spots, length_mm, gap, squares }
 }
@@ -104,19 +107,22 @@ fn is_beside(a: Square, b: Square) -> Bool {
 }
 
 // Returns the positions, each with the heading that its leg asks for.
-fn aimed_spots(ride: Ride, lengths: [Int], size: Int) -> List<Spot> {
-  total = lengths.sum()
+fn aimed_spots(ride: Ride, lengths: [Int], marks: [Mark]) -> List<Spot> {
   var spots = List<Spot>(), leg_start = 0
   for index, leg in ride.legs {
     (from, to) = (start_of(ride, index).centre(), leg.to.centre())
-    while spots.size * total < (leg_start + lengths[index]) * size {
-      along = spots.size * total / size - leg_start
+    while marks.get(spots.size) is some(mark) and mark.whole_mm() < leg_start + lengths[index] {
+      along = mark.whole_mm() - leg_start
       point = Point {
         x: from.x + (to.x - from.x) * along / lengths[index],
         y: from.y + (to.y - from.y) * along / lengths[index],
       }
 
-      spots.push(Spot { point, heading: aim(leg, bearing(from, to), point) })
+      spots.push(Spot {
+        point,
+        heading: aim(leg, bearing(from, to), point),
+        along_mm: mark.whole_mm(),
+      })
     }
 
     leg_start += lengths[index]

@@ -1,5 +1,6 @@
 import random
 import ./plain_track { PlainTrack }
+import ./samples { with_random_speeds }
 
 // The room is 9 by 7, with a pillar at 4,3.
 fn lay(lines: Str, cars: Int = 2, speed: Str = "1") -> Track {
@@ -32,6 +33,36 @@ test "a car turns to each leg's direction at its turning speed" {
   expect (headings[78], headings[79], headings[99]) == (2610, 2700, 2700)
   expect headings[130] == 0
   expect headings[199] == 900
+}
+
+// The oblong, with these endings for its paths, which are 6, 4, 6 and 4 metres long.
+fn with_speeds(endings: [Str]) -> Text {
+  List.filled_by(4, leg => "{oblong.lines()[leg]} {endings[leg]}").join("\n")
+}
+
+test "each stretch is cut into equal steps of its own" {
+  spots = lay(with_speeds(["speed 0.5", "speed 3", "", ""])).spots
+  expect spots.size == 120 + 14 + 100
+  expect spots[119..123].map(spot => spot.along_mm) == [5950, 6000, 6285, 6571]
+  expect spots[133..136].map(spot => spot.along_mm) == [9714, 10_000, 10_100]
+  expect spots[121].point == Point { x: 7500, y: 1785 }
+
+  // A car turns by 9 degrees a tick at any speed.
+  expect spots[119..122].map(spot => spot.heading) == [900, 990, 1080]
+}
+
+test "paths in a row with one speed are one stretch, but not across the station" {
+  // At 0.9, 6 metres take 66.7 ticks, 4 take 44.4, and 10 take 111.1.
+  expect lay(with_speeds(["speed 2", "speed 2", "", ""]), speed: "0.9").spots.size == 50 + 112
+  expect lay(with_speeds(["speed 2", "", "speed 0.9", ""]), speed: "0.9").spots.size == 30 + 156
+  expect lay(with_speeds(["", "speed 2", "", ""]), speed: "0.7").spots.size == 86 + 20 + 143
+  expect lay(with_speeds(["", "speed 2", "speed 2", ""]), speed: "0.7").spots.size == 86 + 50 + 58
+}
+
+test "a track whose paths all have one speed is the track at that speed" {
+  endings = List.filled_by(4, _ => each("", "speed 0.73"))
+  expect lay(with_speeds(endings), speed: "0.73") == lay(oblong, speed: "0.73")
+  expect lay(with_speeds(["speed 0.73"; 4]), speed: "0.01") == lay(oblong, speed: "0.73")
 }
 
 type Digit = Int where 1 <= it <= 9
@@ -129,8 +160,9 @@ fn random_loop(seed: Int) -> Ride {
 
 test "a track comes out exactly as in the plain version" {
   var compared = 0
+  has_speeds = each(false, true)
   for seed in 0..500 {
-    ride = random_loop(seed)
+    ride = if has_speeds { with_random_speeds(random_loop(seed), seed) } else { random_loop(seed) }
     track = Track.lay(ride) catch _ { continue }
     plain = PlainTrack.new(ride)
     expect track.spots.map(spot => spot.point) == plain.points
