@@ -35,8 +35,8 @@ They all hold at every interval, and with any mix of speeds.
   gap behind where the car ahead was as the tick began. So the gap is rounded up to a whole step.
 - A car goes at its path's speed or not at all. One that catches up with a slower car follows it in
   stops and starts, and each of those stops is a hold "behind a car".
-- Cars fit if a queue of them all, with its tail anywhere on the track, would leave its first car
-  room for a step. Any more would be sure to jam in their first lap.
+- Cars fit if the first still has room for a step with all the rest queued behind it, wherever on the
+  track it stands. Any more would be sure to jam in their first lap.
 - Places are whole millimetres, rounded toward the start of their path. A car turns the shorter way,
   and clockwise in a tie. One that's on the very point that it should look at aims north.
 - A ghost is seen if a line from the car's middle to the middle of any of its squares is within the

@@ -11,6 +11,7 @@ const half_car_mm = 500
 // One track position.
 pub data Post {
   view: Int,             // An index into the chart's views.
+  gap: Int,              // How many positions a car here has to be behind the one ahead.
   needs: Mask,           // Doors that have to be fully open for a car to be here.
   calls: Mask,           // Doors that a car here asks for, early enough that it needn't stop.
   holds: Mask = 0,       // Scenes that have to be ready before a car goes on.
@@ -73,6 +74,7 @@ pub proof fn runs_are_plain(chart: Chart, from: Int, steps: Int) {
   }
 
   claim chart.post(from + steps).view == chart.post(from).view
+  claim chart.post(from + steps).gap == chart.post(from).gap
   claim chart.post(from + steps).calls == chart.post(from).calls
   claim chart.post(from + steps).plain_steps == chart.post(from).plain_steps - steps
   claim chart.post(from + steps).needs == chart.post(from).needs
@@ -92,7 +94,13 @@ pub fn Chart.of(take ride: Ride) -> Chart {
   for at, (usual, turned) in outlooks {
     var calls: Mask = 0
     for ahead in 0..=min(ride.door_ticks, needs.size) { calls |= needs[(at + ahead) % needs.size] }
-    posts.push(Post { view: number_of(edit numbers, usual), needs: needs[at], calls })
+    posts.push(Post {
+      view: number_of(edit numbers, usual),
+      gap: track.gaps[at],
+      needs: needs[at],
+      calls,
+    })
+
     turns.push([])
     for (heading, view) in turned {
       turns[at].push(Turn { heading, view: number_of(edit numbers, view) })
@@ -121,13 +129,29 @@ pub fn Chart.set_pace(edit self, cars: Int, dispatch_ticks: Int) {
   (@ride.cars, @ride.dispatch_ticks) = (cars, dispatch_ticks)
 }
 
+// The cars start empty, in a line that ends just before the station. Returns their positions.
+pub fn Chart.starting_line(self) -> List<Int> {
+  lap = @posts.size
+  var line: List<Int> = [lap - 1]
+  for at in reverse 0..lap - 1 {
+    if line.size == @ride.cars { break }
+    if at + @posts[at].gap <= line[line.size - 1] { line.push(at) }
+  }
+
+  if line.size != @ride.cars or line[line.size - 1] < @posts[0].gap { panic("the cars fit") }
+  line
+}
+
 pub inline fn Chart.after(self, at: Int) -> Int {
   if 0 <= at < @posts.size - 1 { at + 1 } else { 0 }
 }
 
+// A car can go on from here unless there's another within this many positions.
+pub inline fn Chart.reach(self, at: Int) -> Int { @posts[@after(at)].gap }
+
 // Off the track, it's a post with nothing at it.
 pub spec fn Chart.post(self, at: Int) -> Post {
-  if 0 <= at < @posts.size { @posts[at] } else { Post { view: 0, needs: 0, calls: 0 } }
+  if 0 <= at < @posts.size { @posts[at] } else { Post { view: 0, gap: 0, needs: 0, calls: 0 } }
 }
 
 pub spec fn Chart.next_post(self, at: Int) -> Post {
@@ -219,6 +243,7 @@ fn count_plain_steps(edit posts: [Post]) {
 fn is_plain(here: Post, next: Post) -> Bool {
   here.holds | here.lingers | next.cues == 0
     and here.view == next.view
+    and here.gap == next.gap
     and here.calls == next.calls
     and here.needs == next.needs
 }

@@ -124,7 +124,7 @@ fn Evening.jamming_scenes(self) -> Mask {
   var found: Mask = 0
   for index, car in @stage.cars {
     holds = @chart.posts[car.position].holds
-    has_room = @stage.run_ahead_of(index).end - car.run.end > @chart.track.gap
+    has_room = @stage.run_ahead_of(index).end - car.run.end > @chart.reach(car.position)
     if has_room and holds & @stage.scenes.booked == 0 { found |= holds & @stage.scenes.spent }
   }
 

@@ -1,7 +1,8 @@
 import ./audit
 import ./plain_evening
+import ./plain_track { PlainTrack }
 import ./ride { Ride }
-import ./samples { bride, jamming, paced, random_chart, two_room_chart, two_room_text }
+import ./samples { bride, jamming, paced, random_chart, two_room_chart, two_room_text, uneven }
 import ./tally { Holds }
 
 fn evening_of(lines: Str) -> Tally { outcome(two_room_chart("{lines}\nhours 0.1"), 1, 1) }
@@ -165,4 +166,47 @@ test "an evening with an interval keeps the rules, and is as in the plain versio
   chart = paced(random_chart(seed), seed)
   expect outcome(chart, seed, 1) == plain_evening.outcome(chart.ride, seed, 1)
   audit.check_evening(chart, seed)
+}
+
+// The two rooms, where the cars creep along the second path at a quarter of their speed.
+fn creeping_chart(lines: Str) -> Chart {
+  Chart.of(Ride.parse(two_room_text(lines).replace("path 12,6", "path 12,6 speed 0.25")))
+}
+
+test "a car that catches up with a slower one follows it in stops and starts" {
+  // The second party leaves 4.1 metres behind the first, and closes up to 2. For each step of the
+  // last 2 metres before the slow path, the first has to take four.
+  tally = outcome(creeping_chart("cars 2\nboard 2\nhours 0.01"), 1, 1)
+  expect tally.queues == Holds { count: 14, ticks: 40, longest: 3 }
+  expect (tally.parties, tally.ride_ticks, tally.longest_ride) == (2, 400 + 440, 440)
+}
+
+test "a queue is as tight on a slow path as on a fast one" {
+  chart = creeping_chart("cars 13\nboard 600")
+  var evening = Evening.new(chart, 1, 1)
+  evening.run_until(3000)
+  expect evening.snapshots().map(car => chart.track.spots[car.position].along_mm)
+    == List.filled_by(13, index => (28_000 - 2000 * index) % 28_000)
+}
+
+test "an evening with several speeds keeps the rules, and is as in the plain version" (seed: u32) {
+  set_time_limit(120s)
+  chart = uneven(random_chart(seed), seed)
+  expect outcome(chart, seed, 1) == plain_evening.outcome(chart.ride, seed, 1)
+  audit.check_evening(chart, seed)
+}
+
+test "as many cars as fit never jam a ride that has no scenes" (seed: u32) {
+  set_time_limit(120s)
+  chart = uneven(random_chart(seed), seed)
+  full = Chart.of(Ride { ..chart.ride, scenes: [], cars: chart.track.room })
+  expect outcome(full, seed, 1).jams == 0
+  audit.check_evening(full, seed)
+}
+
+test "a party that's never held takes a lap, at any speeds" (seed: u32) {
+  ride = Ride { ..uneven(random_chart(seed), seed).ride, scenes: [], cars: 1, door_ticks: 1 }
+  tally = outcome(Chart.of(ride), seed, 1)
+  lap = PlainTrack.new(ride).points.size
+  expect tally.doors.count == 0 and tally.ride_ticks == tally.parties * lap
 }

@@ -21,7 +21,7 @@ test "a door can be seen through from when it starts to open until it has shut" 
 }
 
 test "each obstacle is named" {
-  post = Post { view: 0, needs: 0b1, calls: 0b1, holds: 0b10, lingers: 0b100 }
+  post = Post { view: 0, gap: 1, needs: 0b1, calls: 0b1, holds: 0b10, lingers: 0b100 }
   (ready, open) = (Scenes.all_ready(), Doors.new(1))
   expect obstacle(ready, open, post, post, 0b1, 0b111) is none
   expect obstacle(ready, open, post, post, 0b101, 0) == :leap(0b100)

@@ -83,7 +83,8 @@ fn start(ride: Ride, seed: Int, number: Int) -> Model {
   track = PlainTrack.new(ride)
   size = track.points.size
   sight = PlainSight.new(ride, track.points)
-  cars = List.filled_by(ride.cars, index => Car { position: size - 1 - index * track.gap })
+  line = track.queue(size - 1, ride.cars, ride.gap_mm) else panic("the cars fit")
+  cars = line.map(position => Car { position })
   calls = List.filled_by(size, at => {
     var doors = List<Int>()
     for ahead in 0..=ride.door_ticks { doors.extend(sight.doors_at((at + ahead) % size)) }
@@ -232,7 +233,7 @@ fn Model.cause(self, index: Int) -> Cause? {
   size = @track.points.size
   next = (car.position + 1) % size
   ahead = @cars[(index - 1).floor_mod(@cars.size)]
-  if (ahead.position - next).floor_mod(size) < @track.gap { return :queue }
+  if not @track.has_room(car.position, ahead.position, @ride.gap_mm) { return :queue }
   for scene, prop in @props {
     if prop.linger == car.position and prop.phase == :playing and prop.car == index {
       return :linger(scene)

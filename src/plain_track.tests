@@ -11,7 +11,6 @@ pub data PlainTrack {
   points: List<Point>,
   headings: List<Int>,
   length_mm: Int,
-  gap: Int,
 }
 
 pub fn PlainTrack.new(ride: Ride) -> PlainTrack {
@@ -19,8 +18,6 @@ pub fn PlainTrack.new(ride: Ride) -> PlainTrack {
   lengths = List.filled_by(ride.legs.size, leg => whole(distance(corners[leg], corners[leg + 1])))
   length_mm = lengths.sum()
   places = places_of(ride, lengths)
-  var gap = 1
-  while places.any(place => gap * place.length_mm < ride.gap_mm * place.of) { gap += 1 }
 
   var points = List<Point>(), aims = List<Int>()
   for place in places {
@@ -51,7 +48,7 @@ pub fn PlainTrack.new(ride: Ride) -> PlainTrack {
     headings.push(heading)
   }
 
-  PlainTrack { places, points, headings: headings[places.size..], length_mm, gap }
+  PlainTrack { places, points, headings: headings[places.size..], length_mm }
 }
 
 // A stretch ends at the station, and wherever the next path has another speed.
@@ -110,4 +107,22 @@ fn compass(from: Point, to: Point) -> Int {
   if from == to { return 0 }
   off_north = whole((F64(from.y - to.y) / distance(from, to)).acos().to_degrees() * 10.0 + 0.5)
   if to.x >= from.x { off_north } else { (3600 - off_north) % 3600 }
+}
+
+// Whether a car would still be a gap behind the one ahead, if it took a step.
+pub fn PlainTrack.has_room(self, position: Int, ahead: Int, gap_mm: Int) -> Bool {
+  next = (position + 1) % @places.size
+  next != ahead and @are_apart(next, ahead, gap_mm)
+}
+
+// The positions of cars that have closed up behind the first. It's none if they don't all fit.
+pub fn PlainTrack.queue(self, first: Int, cars: Int, gap_mm: Int) -> List<Int>? {
+  var queue: List<Int> = [first]
+  for back in 1..@places.size {
+    position = (first - back).floor_mod(@places.size)
+    if queue.size == cars { break }
+    if @are_apart(position, queue[queue.size - 1], gap_mm) { queue.push(position) }
+  }
+
+  if queue.size == cars { queue } else { none }
 }

@@ -227,3 +227,12 @@ pub fn with_random_speeds(take ride: Ride, seed: Int) -> Ride {
 
   ride
 }
+
+// One of the random rides above, with speeds for its paths, unless every try is refused.
+pub fn uneven(chart: Chart, seed: Int) -> Chart {
+  for attempt in 0..20 {
+    return Chart.of(with_random_speeds(chart.ride, 20 * seed + attempt)) catch _ { continue }
+  }
+
+  chart
+}

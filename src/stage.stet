@@ -99,11 +99,12 @@ proof fn positions_wrap(distance: Int, lap: Int, position: Int, steps: Int) {
 spec fn keeps_gap(chart: Chart, cars: [Car], index: Int, now: Int) -> Bool {
   require 0 <= index < cars.size
 
+  gap = chart.post(cars[index].position).gap
   if index > 0 {
-    return trails(cars[index].run, cars[index - 1].run, chart.track.gap, now)
+    return trails(cars[index].run, cars[index - 1].run, gap, now)
   }
 
-  trails(cars[0].run, cars[cars.size - 1].run, chart.track.gap - chart.posts.size, now)
+  trails(cars[0].run, cars[cars.size - 1].run, gap - chart.posts.size, now)
 }
 
 pub spec fn in_view(chart: Chart, view: Int, ajar: Mask) -> Mask {
@@ -146,35 +147,28 @@ pub proof fn every_leap_is_seen(stage: Stage, scene: Index) {
   )
 }
 
-// The cars start empty, in a line that ends just before the station.
 pub fn Stage.new(chart: Chart) -> Stage {
-  require chart.track.gap >= 1, chart.ride.cars * chart.track.gap < chart.posts.size
-
-  (count, lap, gap) = (chart.ride.cars, chart.posts.size, chart.track.gap)
-  var cars = List<Car>(), callers = Roster.new(count), open: Mask = 0, position = lap - 1
-  for index in 0..count {
+  line = chart.starting_line()
+  count = line.size
+  var cars = List<Car>(), callers = Roster.new(count), open: Mask = 0
+  for index, position in line {
     invariant cars.size == index and callers.masks.size == count
-    invariant position == lap - 1 - index * gap and 0 <= position < lap
     invariant every car in cars {
       is_placed(chart, car)
         and is_within(chart.post(car.position).needs, open)
         and car.riders == 0
         and car.watching == 0
         and car.run.arrives == 0
-        and gap <= car.run.end < lap
     }
 
-    invariant every i in 1..index { cars[i - 1].run.end == cars[i].run.end + gap }
-    invariant index == 0 or cars[index - 1].run.end == position + gap
+    invariant every i in 0..index { cars[i].position == line[i] and cars[i].run.end == line[i] }
 
-    prove (index + 1) * gap <= count * gap
-    prove is_position_of(position, lap, position)
+    prove is_position_of(position, chart.posts.size, position)
     proof runs_are_plain(chart, position, 0)
     post = chart.posts[position]
     cars.push(Car { run: Run { end: position, arrives: 0 }, position, view: post.view })
     _ = callers.set(index, post.calls)
     open |= post.needs
-    position -= gap
   }
 
   Stage {
@@ -311,13 +305,8 @@ pub inline fn Stage.try_to_go(edit self, index: Int) -> Attempt {
   car = @cars[index]
   if is_party_at_station(car) and @now < @next_dispatch { return :held(:dispatch) }
   to = @chart.after(car.position)
-  run = next_run(
-    car.run.end,
-    @now,
-    1 + posts[to].plain_steps,
-    @run_ahead_of(index),
-    @chart.track.gap,
-  ) else return :held(:car_ahead)
+  run = next_run(car.run.end, @now, 1 + posts[to].plain_steps, @run_ahead_of(index), posts[to].gap)
+    else return :held(:car_ahead)
 
   // A car that pulls into the station may be about to fill.
   would_see = if car.riders > 0 or to == 0 { @visible(posts[to].view) } else { 0 }
@@ -389,7 +378,7 @@ spec fn Stage.is_safe(self, index: Int, to: Int, run: Run, seen: Mask) -> Bool {
     and car.turned == 0
     and 1 <= steps <= 1 + next.plain_steps
     and run.arrives == @now + steps
-    and trails(run, ahead, @chart.track.gap - if index > 0 { 0 } else { @chart.posts.size }, @now)
+    and trails(run, ahead, next.gap - if index > 0 { 0 } else { @chart.posts.size }, @now)
     and seen == (if car.riders > 0 { in_view(@chart, next.view, @doors.ajar()) } else { 0 })
     and seen & @scenes.resetting == 0
     and here.holds & @scenes.unready() == 0

@@ -2,14 +2,16 @@
 // Position 0 is the station.
 import ./plan { Point, Square, all_touched }
 import ./ride { Leg, Mistake, Ride, full_turn, ticks_per_hour }
-import ./ruler { Mark, stretches_of, marks_of }
+import ./ruler { Mark, gaps_of, marks_of, room_for_cars, stretches_of }
 
 pub data Spot { point: Point, heading: Int, along_mm: Int }
 
 pub type Track {
   pub readonly spots: List<Spot>,
   pub readonly length_mm: Int,
-  pub readonly gap: Int,            // In positions, rounded up.
+  pub readonly gaps: List<Int>,     // How far a car at each position keeps from the one ahead.
+  pub readonly gap: Int,            // The widest of them.
+  pub readonly room: Int,           // The most cars that fit.
   squares: Map<Square, List<Int>>,  // Each square that the track touches, and the legs that do.
 }
 
@@ -25,25 +27,31 @@ pub fn Track.lay(ride: Ride) -> Track {
 
   length_mm = lengths.sum()
   stretches = stretches_of(lengths, ride.legs.map(leg => leg.mm_per_tick else ride.mm_per_tick))
-  size = stretches.sum(stretch => stretch.steps())
-  if size > ticks_per_hour {
+  if stretches.sum(stretch => stretch.steps()) > ticks_per_hour {
     fail Mistake { message: "a lap would take more than an hour" }
   }
 
-  gap = stretches.map(stretch => (ride.gap_mm * stretch.steps()).ceil_div(stretch.length_mm)).max()
-    else panic("a track has paths")
-  check_fit(ride.cars, gap, size)
-  var spots = aimed_spots(ride, lengths, marks_of(stretches))
+  marks = marks_of(stretches)
+  gaps = gaps_of(marks, length_mm, ride.gap_mm)
+  room = room_for_cars(gaps)
+  check_fit(ride.cars, room)
+  var spots = aimed_spots(ride, lengths, marks)
   limit_turning(edit spots, ride.turn_per_tick)
-  Track { spots, length_mm, gap, squares }
+  Track {
+    spots,
+    length_mm,
+    gaps,
+    gap: gaps.max() else panic("a track has positions"),
+    room,
+    squares,
+  }
 }
 
-pub fn Track.check_room(self, cars: Int) { check_fit(cars, @gap, @spots.size) }
+pub fn Track.check_room(self, cars: Int) { check_fit(cars, @room) }
 
-// Unless there's a position to spare, no car could ever move.
-fn check_fit(cars: Int, gap: Int, size: Int) {
-  if cars * gap >= size {
-    fail Mistake { message: "at that gap, the track has room for {(size - 1) / gap} cars" }
+fn check_fit(cars: Int, room: Int) {
+  if cars > room {
+    fail Mistake { message: "at that gap, the track has room for {room} cars" }
   }
 }
 

@@ -21,7 +21,7 @@ fn refusal(lines: Str) -> Text {
 
 test "positions are a tick apart, and the gap is rounded up" {
   track = lay(oblong)
-  expect (track.length_mm, track.spots.size, track.gap) == (20_000, 200, 21)
+  expect (track.length_mm, track.spots.size) == (20_000, 200) and track.gaps.all(gap => gap == 21)
   expect track.spots[0].point == Point { x: 1500, y: 1500 }
   expect track.spots[65].point == Point { x: 7500, y: 2000 }
   expect track.nearest(Square { column: 4, row: 5 }) == 130
@@ -65,6 +65,20 @@ test "a track whose paths all have one speed is the track at that speed" {
   expect lay(with_speeds(["speed 0.73"; 4]), speed: "0.01") == lay(oblong, speed: "0.73")
 }
 
+test "the gap is as many metres at any speed, and across a change of speed" {
+  track = lay(with_speeds(["speed 0.5", "speed 2", "", ""]))
+  expect (track.gaps[0], track.gaps[120], track.gaps[140]) == (41, 11, 21)
+
+  // From a metre before the end of the first path, and from a metre before the station.
+  expect (track.gaps[100], track.gaps[230]) == (20 + 6, 10 + 21)
+  expect track.room == 9
+}
+
+test "no car fits if the gap is longer than the lap" {
+  ride = Ride { ..with_random_speeds(random_loop(1), 1), gap_mm: 1_000_000 }
+  expect Track.lay(ride) fails Mistake { message: "at that gap, the track has room for 0 cars", .. }
+}
+
 type Digit = Int where 1 <= it <= 9
 type TurnRate = Int where 90 <= it <= 400
 
@@ -105,7 +119,7 @@ test "a track that crosses or doubles back on itself beside the station is refus
 }
 
 test "the cars have to fit, with a position to spare" {
-  expect lay(oblong, cars: 9).gap == 21
+  expect lay(oblong, cars: 9).gaps[0] == 21
   expect lay(oblong, cars: 10) fails Mistake {
     message: "at that gap, the track has room for 9 cars",
     ..,
@@ -167,13 +181,40 @@ test "a track comes out exactly as in the plain version" {
     plain = PlainTrack.new(ride)
     expect track.spots.map(spot => spot.point) == plain.points
     expect track.spots.map(spot => spot.heading) == plain.headings
-    expect (track.length_mm, track.gap) == (plain.length_mm, plain.gap)
+    expect track.length_mm == plain.length_mm
+    for at, gap in track.gaps {
+      expect plain.are_apart(at, (at + gap) % track.gaps.size, ride.gap_mm)
+      expect gap == 1 or not plain.are_apart(at, (at + gap - 1) % track.gaps.size, ride.gap_mm)
+    }
+
     square = plain.points[seed % plain.points.size].square()
     expect track.nearest(square) == plain.nearest(square)
     compared += 1
   }
 
   expect compared >= 400
+}
+
+// Whether the first car could move, with all the rest queued behind it.
+fn can_lead(plain: PlainTrack, first: Int, cars: Int, gap_mm: Int) -> Bool {
+  queue = plain.queue(first, cars, gap_mm) else return false
+  plain.has_room(first, queue[cars - 1], gap_mm)
+}
+
+test "cars fit exactly if no queue of them would block its own first car" {
+  set_time_limit(120s)
+  var only_fit_at_first = 0
+  for seed in 0..100 {
+    ride = with_random_speeds(random_loop(seed), seed)
+    room = (Track.lay(ride) catch _ { continue }).room
+    plain = PlainTrack.new(ride)
+    firsts = List.filled_by(plain.points.size, at => at)
+    expect firsts.all(first => can_lead(plain, first, room, ride.gap_mm))
+    expect not firsts.all(first => can_lead(plain, first, room + 1, ride.gap_mm))
+    only_fit_at_first += Int(can_lead(plain, firsts.size - 1, room + 1, ride.gap_mm))
+  }
+
+  expect only_fit_at_first >= 5
 }
 
 // Corners anywhere in a small room, so that most loops are tangled and many only just are.
