@@ -14,7 +14,7 @@ import ./stops { Stops, keeps_back }
 import ./stopwatch { Beat, block_ticks }
 import ./tally { Tally }
 import ./timekeeper { Timekeeper }
-import ./traffic { Step, Traffic, distance, stays_spaced }
+import ./traffic { Step, Traffic, stays_spaced }
 import ./wire
 import ./wiring { Wiring }
 
@@ -103,20 +103,19 @@ proof fn doors_stay_open(wiring: Wiring, step: Step, before: [Lanes], after: [La
 spec fn traffic_of(stops: Stops, belt: Belt, station: Station) -> Traffic {
   Traffic {
     lap: stops.lap,
-    gap: stops.gap,
+    posts: stops.wiring.chart.posts,
     standing: stops.standing[..stops.lap],
     taps: belt.contents(),
     boarding: station.cars,
   }
 }
 
-// The cars start empty, in a line that ends just before the station.
 pub fn Batch.new(wiring: Wiring, seed: Int, first_evening: Int, evenings: Size) -> Batch {
   require 1 <= evenings <= lane_count
 
   chart = wiring.chart
-  (lap, gap, in_use) = (chart.posts.size, chart.track.gap, first_lanes(evenings))
-  line = starting_line(lap, gap, chart.ride.cars)
+  (lap, in_use) = (chart.posts.size, first_lanes(evenings))
+  line = chart.starting_line()
   var open: Mask = 0
   for position in line { open |= chart.posts[position].needs }
 
@@ -145,25 +144,6 @@ pub fn Batch.new(wiring: Wiring, seed: Int, first_evening: Int, evenings: Size) 
     timekeeper: Timekeeper.new(chart.ride, evenings),
     tally: Tally.new(chart.ride.scenes.size),
   }
-}
-
-fn starting_line(lap: Int, gap: Int, cars: Int) -> List<Int> {
-  require gap >= 1, cars * gap < lap
-  claim every at in result { gap <= at < lap }
-  claim every from in result {
-    every to in result { distance(lap, from, to) >= gap }
-  }
-
-  var line = List<Int>(), next = lap - 1
-  for index in 0..cars {
-    invariant next == lap - 1 - index * gap and next < lap
-    invariant every at in line { gap <= at < lap and at >= next + gap }
-
-    line.push(next)
-    next -= gap
-  }
-
-  line
 }
 
 // Runs at least this many ticks, unless every evening is over or jammed before then.
@@ -203,7 +183,15 @@ inline fn Batch.run_tick(edit self, beat: Beat) {
   edit taps = @belt.taps()
   (boarding, too_soon) = (@station.cars, @dispatcher.too_soon)
   (taps[car_tap(0)], taps[party_tap(@lap, 0)]) = @station.release()
-  turning = @stops.work(@machinery.wires, edit @cells, edit taps, boarding, too_soon, beat)
+  turning = @stops.work(
+    @machinery.wires,
+    edit @cells,
+    edit taps,
+    boarding,
+    too_soon,
+    beat,
+    proof_only(before),
+  )
   leaving = both(taps[car_tap(0)], taps[party_tap(@lap, 0)])
   @dispatcher.record(leaving)
   @timekeeper.record(leaving, taps[party_tap(@lap, @lap - 1)])

@@ -4,6 +4,7 @@ import ./plain_evening
 import ./plan { bit }
 import ./ride { Ride }
 import ./samples { bride, extreme_chart, paced, random_chart, two_room_chart, varied_chart }
+import ./samples { two_room_text, uneven }
 
 // Returns the figures, once it has checked them against those of the evenings run one at a time.
 fn checked_outcome(chart: Chart, seed: Int, first: Int, evenings: Size) -> Tally {
@@ -257,4 +258,44 @@ test "a batch doesn't take a wait for the interval for a jam, whenever it ends" 
     tally = checked_outcome(Chart.of(Ride { ..chart.ride, dispatch_ticks: ticks }), 1, 1, 1)
     expect (tally.dispatches.count, tally.parties, tally.jams) == (1, 2, 0)
   }
+}
+
+test "the rules hold at any speeds, however an evening is run" (seed: u32) {
+  set_time_limit(120s)
+  chart = uneven(if seed % 2 == 0 { random_chart(seed) } else { varied_chart(seed) }, seed)
+  _ = checked_every_way(if seed % 3 == 0 { paced(chart, seed) } else { chart }, seed)
+}
+
+test "rides with several speeds have every kind of trouble, and the rules hold on them" {
+  set_time_limit(120s)
+  first = each(0..3) * 100
+  charts = List.filled_by(100, index => uneven(varied_chart(first + index), first + index))
+  tallies = List.filled_by(charts.size, index => checked_every_way(charts[index], first + index))
+  expect charts.count(chart => chart.posts[chart.posts.size - 1].gap < chart.posts[0].gap) >= 10
+  expect charts.count(chart => chart.posts[chart.posts.size - 1].gap > chart.posts[0].gap) >= 10
+  expect tallies.count(tally => tally.jams > 0) >= 5
+  expect tallies.count(tally => tally.spoiled() > 0) >= 10
+  expect tallies.count(tally => tally.doors.count > 0) >= 10
+}
+
+test "the rules hold at any speeds, with extreme settings" (seed: u32, count: u8) {
+  set_time_limit(120s)
+  chart = uneven(extreme_chart(seed), seed)
+  check_ticks(chart, seed, count % 10 + 1)
+  _ = checked_outcome(chart, seed, 1, count % 10 + 1)
+}
+
+test "a batch keeps the gap on a full track, at any speeds" (seed: u32) {
+  set_time_limit(120s)
+  chart = uneven(varied_chart(seed), seed)
+  _ = checked_every_way(Chart.of(Ride { ..chart.ride, cars: chart.track.room }), seed)
+}
+
+test "every lane keeps the gap, on whichever path the cars creep" {
+  set_time_limit(120s)
+  path = each("path 12,2", "path 12,6", "path 2,6", "path 2,2")
+  text = two_room_text("{bride}\ncars 9\nboard 1 to 9\nempty 20%\nhours 0.05")
+  chart = Chart.of(Ride.parse(text.replace(path, "{path} speed 0.3")))
+  expect checked_outcome(chart, 1, 1, lane_count).queues.count > 0
+  check_ticks(chart, 1, lane_count)
 }

@@ -15,9 +15,10 @@ pub fn party_tap(lap: Int, position: Int) -> Tap { u32(lap + 2 + position) }
 pub data Cell { number: u32, enter: Tap, leave: Tap }
 
 // Cells that follow one another, and whose numbers do. Each but the last is a gap long.
-pub data Span { first_cell: u32, enter: Tap, leave: Tap }
+pub data Span { first_cell: u32, enter: Tap, leave: Tap, gap: u32 }
 
-pub fn Span.cells(self, gap: Int) -> List<Cell> {
+pub fn Span.cells(self) -> List<Cell> {
+  gap = Int(@gap)
   List.filled_by(max(Int(@leave - @enter).ceil_div(gap), 1), index => {
     enter = @enter + index * gap
     Cell {
@@ -29,10 +30,10 @@ pub fn Span.cells(self, gap: Int) -> List<Cell> {
 }
 
 // Brings its cells up to date, once the cars have moved. Returns the lanes in which any has a car.
-pub inline fn Span.update(self, gap: u32, edit cells: [Lanes], taps: [Lanes]) -> Lanes {
+pub inline fn Span.update(self, edit cells: [Lanes], taps: [Lanes]) -> Lanes {
   var found = no_lanes, cell = Int(@first_cell), tap = @enter, entering = taps[tap]
   loop {
-    tap = u32(min(Int(tap) + gap, @leave))
+    tap = u32(min(Int(tap) + @gap, @leave))
     (before, leaving) = (cells[cell], taps[tap])
     after = lanes(k => before[k] ^ entering[k] ^ leaving[k])
     cells[cell] = after

@@ -47,11 +47,13 @@ fn are_sound(posts: [Post], views: [View]) -> Bool {
     is_sound(posts[at], posts[if at + 1 < posts.size { at + 1 } else { 0 }], views)
       and (0 < at < posts.size - 1 or posts[at].plain_steps == 0)
       and (at > 0 or posts[at].on_show == 0)
+      and posts[at].gap < posts.size
   }
 }
 
 pub fn is_sound(here: Post, next: Post, views: [View]) -> Bool {
   0 <= here.view < views.size
+    and 1 <= here.gap <= next.gap + 1
     and here.needs & ~here.calls == 0
     and here.cues & ~here.on_show == 0
     and here.on_show & ~here.lingers & ~next.on_show == 0

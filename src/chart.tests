@@ -63,12 +63,14 @@ test "a car turns away by the shorter side, and not past another scene" {
 test "the check on a chart catches each kind of slip" {
   chart = chart_with(bride)
   var posts = copy chart.posts
-  match each(0..6) {
+  match each(0..8) {
     0 => posts[40].calls = 0
     1 => posts[69].cues = 1
     2 => posts[103].lingers = 0
     3 => posts[70].view = posts[200].view
     4 => posts[20].plain_steps = 1
+    5 => posts[0].gap = 22
+    6 => posts[200].gap = 19
     else => posts[10].view = chart.views.size
   }
 

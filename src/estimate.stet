@@ -22,7 +22,7 @@ fn likely_stops(chart: Chart) -> Int {
 
 // The cells and wires that are in use.
 fn parts(wiring: Wiring) -> Int {
-  sensed = wiring.doors.sum(door => door.calling.ceil_div(wiring.chart.track.gap))
+  sensed = wiring.doors.sum(door => door.cells)
   wiring.cells + sensed + 4 * (wiring.doors.size + wiring.props.size) + 2 * wiring.long_lines.size
 }
 
@@ -51,7 +51,7 @@ fn evening_time(chart: Chart) -> Int {
   rules = ride.boarding
   boarding = (rules.usual.least + rules.usual.most) / 2
     + (rules.slow_extra.least + rules.slow_extra.most) * rules.slow_per_mille / 2000
-  var headway = max(boarding + chart.track.gap, (lap + boarding) / ride.cars)
+  var headway = max(boarding + chart.track.gaps[0], (lap + boarding) / ride.cars)
   headway = max(headway, ride.dispatch_ticks * (1000 - rules.empty_per_mille) / 1000)
   for index, scene in ride.scenes {
     staging = chart.stagings[index]

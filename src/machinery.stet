@@ -20,7 +20,6 @@ data Timers { play: Timer, reset: Timer }
 pub type Machinery {
   pub readonly wiring: read Wiring,
   sensors: List<Sensor>,  // For each of the wiring's doors.
-  gap: u32,
   pub readonly wires: List<Lanes>,
 
   // Every door's swing is as long, so they share a ring, with a row for each slot.
@@ -96,7 +95,6 @@ pub fn Machinery.new(
 
   Machinery {
     wiring,
-    gap: u32(wiring.chart.track.gap),
     sensors,
     wires,
     spoilers: List.filled(timers.size, Spoilers.new()),
@@ -149,8 +147,7 @@ pub simd fn Machinery.work(
     work_doors(@wiring, edit @sensors, edit @swings[@swing_row..], edit wires, cells, taps, step)
   join_lines(@wiring.long_lines, edit wires)
   spec joined = wires
-  (ended, spoiled) =
-    work_scenes(props, @gap, edit @timers, edit @rings, edit wires, edit cells, taps)
+  (ended, spoiled) = work_scenes(props, edit @timers, edit @rings, edit wires, edit cells, taps)
   proof wire.scenes_leave_lines_joined(@wiring.long_lines, joined, wires)
   @spoiled |= spoiled
   each_bit(@spoiled, scene => {
@@ -302,16 +299,10 @@ inline fn PropState.finish(edit self, played: Lanes, reset: Lanes) {
   @unready = without(@unready, reset)
 }
 
-inline fn seen_by(
-  eyes: [Eye],
-  gap: u32,
-  wires: [Lanes],
-  edit cells: [Lanes],
-  taps: [Lanes],
-) -> Lanes {
+inline fn seen_by(eyes: [Eye], wires: [Lanes], edit cells: [Lanes], taps: [Lanes]) -> Lanes {
   var seen = no_lanes
   for eye in eyes {
-    seen = either(seen, both(eye.span.update(gap, edit cells, taps), wires[Int(eye.line) + 1]))
+    seen = either(seen, both(eye.span.update(edit cells, taps), wires[Int(eye.line) + 1]))
   }
 
   seen
@@ -320,7 +311,6 @@ inline fn seen_by(
 // Returns the lanes in which a play or a reset ended, and the scenes that are seen out too soon.
 inline fn work_scenes(
   props: [Prop],
-  gap: u32,
   edit all_timers: [Timers],
   edit rings: [Lanes],
   edit wires: [Lanes],
@@ -333,8 +323,8 @@ inline fn work_scenes(
   var ended = no_lanes, spoiled: Mask = 0
   for index, prop in props {
     cued = taps[prop.cue]
-    seen_early = seen_by(prop.early_eyes, gap, wires, edit cells, taps)
-    seen = either(seen_early, seen_by(prop.late_eyes, gap, wires, edit cells, taps))
+    seen_early = seen_by(prop.early_eyes, wires, edit cells, taps)
+    seen = either(seen_early, seen_by(prop.late_eyes, wires, edit cells, taps))
     edit own = wires[wire.unready(index)..=wire.resetting(index)]
     var state = PropState {
       unready: either(own[0], taps[prop.hold]),

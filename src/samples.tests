@@ -129,7 +129,7 @@ pub fn extreme_chart(seed: Int) -> Chart {
     var ride = copy chart.ride
     match rng.below(9) {
       0 => ride.gap_mm = [1, 300, 700, 5000, 12_000][rng.below(5)]
-      1 => ride.cars = rng.between(1, (chart.posts.size - 1) / chart.track.gap)
+      1 => ride.cars = rng.between(1, chart.track.room)
       2 => ride.door_ticks = [1, 2, 40, 300][rng.below(4)]
       3 => ride.turn_per_tick = [40, 70, 1800][rng.below(3)]
       4 => ride.field_of_view = [100, 2500, 3000][rng.below(3)]

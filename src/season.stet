@@ -18,8 +18,7 @@ const most_parts = 64
 
 // Evenings are numbered from 1. The number of cores only decides how the work is shared.
 pub fn run(chart: Chart, seed: Int, evenings: Int, cores: Int) -> Tally {
-  // A batch keeps one gap all the way round.
-  if evenings >= fewest_batched and chart.posts.all(post => post.gap == chart.track.gap) {
+  if evenings >= fewest_batched {
     wiring = Wiring.of(chart)
     if pays_to_batch(wiring, evenings / cores) { return run_batches(wiring, seed, evenings, cores) }
   }

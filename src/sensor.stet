@@ -30,7 +30,9 @@ spec fn tells_of(cells: [Lanes], index: Int, stretch: Stretch, cars: Traffic) ->
 // Below `end`, they have just the positions that call the door.
 spec fn cover(stretches: [Stretch], chart: Chart, door: Index, end: Int) -> Bool {
   (every stretch in stretches {
-    stretch.first < stretch.end <= min(end, stretch.first + chart.track.gap)
+    stretch.first < stretch.end <= end and every at in Int(stretch.first)..Int(stretch.end) {
+      stretch.end <= at + chart.post(at).gap
+    }
   })
     and every at in 0..end {
       has(chart.post(at).calls, door)
@@ -45,14 +47,13 @@ fn calls(chart: Chart, at: Int, door: Index) -> Bool {
 }
 
 fn stretches_for(chart: Chart, door: Index) -> List<Stretch> {
-  require chart.track.gap >= 1
   claim cover(result, chart, door, chart.posts.size)
 
   var found = List<Stretch>(), first = 0
   while first < chart.posts.size {
     var end = first + 1
     if calls(chart, first, door) {
-      limit = min(chart.posts.size, first + chart.track.gap)
+      limit = min(chart.posts.size, first + chart.posts[first].gap)
       while end < limit and calls(chart, end, door) {
         invariant first < end <= limit
           and every at in first..end { has(chart.post(at).calls, door) }

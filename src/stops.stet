@@ -7,11 +7,13 @@ import ./bars {
   tripwires_of,
 }
 import ./belt { car_tap, party_tap }
+import ./chart { Chart }
 import ./lanes { Lane, Lanes, all_lanes, both, either, is_in, is_on, no_lanes }
+import ./lookahead { Lookahead }
 import ./stop { Cars, Stop }
 import ./stopwatch { Beat }
 import ./tally { Tally }
-import ./traffic { gap_ahead }
+import ./traffic { Traffic, wrapped }
 import ./wire { always }
 import ./wiring { Wiring }
 
@@ -19,32 +21,34 @@ pub type Stops {
   pub readonly wiring: read Wiring,
   all_tripwires: List<Tripwire>,
   pub readonly lap: Int,
-  pub readonly gap: Int,
+  first_gap: Int,
+  lookahead: Lookahead,
   pub readonly list: List<Stop>,  // In order of position. The station always has one.
   positions: ProofOnly<List<Int>>,
 
   // The cars that stand at each position. Stops are worked in order, so each finds the one ahead as
   // it was when the tick began. That fails across the station, so after the end of the lap there's
-  // a copy of its first gap.
+  // a copy of its first gap. After that come the cars that are in the way of each squeeze.
   pub readonly standing: List<Lanes>,
 
   // These are for the positions that have no stop.
   tripwires: List<Tripwire>,
-  tails: List<Int>,  // Those that are a gap behind one, where a queue would grow.
+  // The squeezes, and those that are a gap behind a stop, where a queue would grow.
+  tails: List<Int>,
 }
-  claim @lap == @wiring.chart.posts.size and @gap == @wiring.chart.track.gap
-  claim 1 <= @gap < @lap and @standing.size == @lap + @gap
+  claim @lap == @wiring.chart.posts.size and @first_gap == @wiring.chart.post(0).gap
+  claim 1 <= @first_gap < @lap and @standing.size == @lap + @first_gap + @lookahead.squeezes.size
   claim are_at(@list, @positions, @wiring) and is_rising(@positions, @lap)
 
   // Cars are still only at stops.
   claim @positions.size > 0 and @positions[0] == 0
   claim every at in 0..@lap { @positions.has(at) or @standing[at] == no_lanes }
-  claim every at in 1..@gap { @positions.has(at) or @standing[@lap + at] == no_lanes }
+  claim every at in 1..@first_gap { @positions.has(at) or @standing[@lap + at] == no_lanes }
 
   // Something looks out for each car that comes up behind a stop.
   claim every at in @tails { 0 <= at < @lap }
   claim every at in 0..@lap {
-    if @positions.has(gap_ahead(@lap, @gap, at)) { @positions.has(at) or @tails.has(at) }
+    if needs_tail(@wiring.chart, @positions, at) { @positions.has(at) or @tails.has(at) }
   }
 
   // Something looks out for each car that has to be stopped for any other reason.
@@ -62,6 +66,11 @@ spec fn are_at(list: [Stop], positions: [Int], wiring: Wiring) -> Bool {
   }
 }
 
+spec fn needs_tail(chart: Chart, positions: [Int], at: Int) -> Bool {
+  (gap, reach) = (chart.post(at).gap, chart.next_post(at).gap)
+  gap < reach or (gap == reach and positions.has(wrapped(chart.posts.size, at + gap)))
+}
+
 spec fn is_rising(positions: [Int], lap: Int) -> Bool {
   every j in 0..positions.size {
     0 <= positions[j] < lap and every i in 0..j { positions[i] < positions[j] }
@@ -69,31 +78,34 @@ spec fn is_rising(positions: [Int], lap: Int) -> Bool {
 }
 
 pub spec fn Stops.has_same_cars(self, other: Stops) -> Bool {
-  @lap == other.lap and @gap == other.gap and @standing[..@lap] == other.standing[..@lap]
+  @lap == other.lap
+    and identical(@wiring, other.wiring)
+    and @standing[..@lap] == other.standing[..@lap]
 }
 
 // In these lanes, a car stands at each position in the line.
 pub fn Stops.new(wiring: Wiring, line: [Int], in_use: Lanes) -> Stops {
-  require 1 <= wiring.chart.track.gap < wiring.chart.posts.size
   proved require every at in line { 0 <= at < wiring.chart.posts.size }
   claim identical(result.wiring, wiring)
   claim every at in line { result.standing[at] == in_use }
-  claim result.lap == wiring.chart.posts.size and result.gap == wiring.chart.track.gap
+  claim result.lap == wiring.chart.posts.size
   claim every at in 0..result.lap { line.has(at) or result.standing[at] == no_lanes }
 
-  (lap, gap) = (wiring.chart.posts.size, wiring.chart.track.gap)
+  (lap, first_gap) = (wiring.chart.posts.size, wiring.chart.posts[0].gap)
+  lookahead = Lookahead.of(wiring.chart)
   list: List<Stop> = [Stop.new(wiring, 0)]
   all_tripwires = tripwires_of(wiring)
   var stops = Stops {
     wiring,
     lap,
-    gap,
+    first_gap,
     tripwires: tripwires_between(list, all_tripwires),
     all_tripwires,
-    tails: tails_of(list, lap, gap),
+    tails: tails_of(list, lookahead),
     list,
     positions: proof_only([0]),
-    standing: List.filled(lap + gap, no_lanes),
+    standing: List.filled(lap + first_gap + lookahead.squeezes.size, no_lanes),
+    lookahead,
   }
 
   stops.add(line)
@@ -117,7 +129,7 @@ fn has_stop(list: [Stop], position: Int) -> Bool {
 
 fn Stops.add(edit self, wanted: [Int]) {
   proved require every at in wanted { 0 <= at < @lap }
-  claim @lap == old @lap and @gap == old @gap and @standing == old @standing
+  claim @lap == old @lap and @standing == old @standing
   claim @all_tripwires == old @all_tripwires
   claim every at in wanted { @positions.has(at) }
   claim every at in old @positions { @positions.has(at) }
@@ -132,7 +144,7 @@ fn Stops.add(edit self, wanted: [Int]) {
     @positions = proof_only(@positions[..index] + [position] + @positions[index..])
   }
 
-  (@tripwires, @tails) = (tripwires_between(@list, @all_tripwires), tails_of(@list, @lap, @gap))
+  (@tripwires, @tails) = (tripwires_between(@list, @all_tripwires), tails_of(@list, @lookahead))
 }
 
 fn tripwires_between(list: [Stop], all: [Tripwire]) -> List<Tripwire> {
@@ -149,24 +161,19 @@ fn tripwires_between(list: [Stop], all: [Tripwire]) -> List<Tripwire> {
   found
 }
 
-fn tails_of(list: [Stop], lap: Int, gap: Int) -> List<Int> {
-  proved require 1 <= gap < lap, every stop in list { 0 <= stop.position < lap }
-  claim every at in result { 0 <= at < lap }
-  claim every stop in list { is_tailed(list, result, gap_behind(lap, gap, stop.position)) }
-
+fn tails_of(list: [Stop], lookahead: Lookahead) -> List<Int> {
   var tails = List<Int>()
   for stop in list {
-    behind = Int(stop.position) - gap + if stop.position < gap { lap } else { 0 }
-    if not has_stop(list, behind) { tails.push(behind) }
+    if lookahead.followers[stop.position] is some(behind) and not has_stop(list, behind) {
+      tails.push(behind)
+    }
+  }
+
+  for squeeze in lookahead.squeezes {
+    if not has_stop(list, squeeze.position) { tails.push(squeeze.position) }
   }
 
   tails
-}
-
-spec fn gap_behind(lap: Int, gap: Int, at: Int) -> Int { gap_ahead(lap, lap - gap, at) }
-
-spec fn is_tailed(list: [Stop], tails: [Int], at: Int) -> Bool {
-  tails.has(at) or any stop in list { stop.position == at }
 }
 
 // Decides which cars move in this tick. `boarding` has those that were in the station as it began,
@@ -179,18 +186,17 @@ pub simd fn Stops.work(
   boarding: Lanes,
   too_soon: Lanes,
   beat: Beat,
+  cars: ProofOnly<Traffic>,
 ) -> Lanes {
   proved require taps.size > @lap, wires.get(always) == all_lanes
-  claim @lap == old @lap and @gap == old @gap
+  claim @lap == old @lap
 
-  // Wherever a car is, it either stays or goes, and it stays if another is still, a gap ahead.
+  // Wherever a car is, it either stays or goes, and it stays if another is in its way.
   claim every at in 0..@lap {
     every lane: Lane {
-      ahead = gap_ahead(@lap, @gap, at)
-      is_blocked = is_on(old @standing, ahead, lane) or (ahead == 0 and is_in(boarding, lane))
       stays_or_goes(
         is_on(old taps, at + 1, lane) or is_on(old @standing, at, lane),
-        is_blocked,
+        cars.is_blocked(at, lane),
         is_on(@standing, at, lane),
         is_on(taps, at + 1, lane),
       )
@@ -201,6 +207,7 @@ pub simd fn Stops.work(
   claim keeps_parties_in(@lap, taps, too_soon)
 
   @copy_first_gap(boarding)
+  @scan_squeezes(taps)
   @add_needed(wires, taps)
   @work_each(wires, edit cells, edit taps, too_soon, beat)
 }
@@ -268,28 +275,41 @@ pub spec fn stays_or_goes(has_car: Bool, is_blocked: Bool, stays: Bool, goes: Bo
 }
 
 inline fn Stops.copy_first_gap(edit self, boarding: Lanes) {
-  claim @lap == old @lap and @gap == old @gap
+  claim @lap == old @lap
   claim every at in 0..@lap { @standing[at] == (old @standing)[at] }
-  claim every at in @lap + 1..@lap + @gap { @standing[at] == @standing[at - @lap] }
+  claim every at in @lap + 1..@lap + @first_gap { @standing[at] == @standing[at - @lap] }
   claim every lane: Lane {
     is_in(@standing[@lap], lane) == (is_in(@standing[0], lane) or is_in(boarding, lane))
   }
 
   for index, stop in @list {
     invariant every at in @positions[..index] {
-      at < @gap and @standing[@lap + at] == @standing[at]
+      at < @first_gap and @standing[@lap + at] == @standing[at]
     }
 
-    if stop.position >= @gap { break }
+    if stop.position >= @first_gap { break }
     @standing[@lap + stop.position] = @standing[stop.position]
   }
 
   @standing[@lap] = either(@standing[0], boarding)
 }
 
+// Call this once the first gap is copied, and before any car moves.
+inline fn Stops.scan_squeezes(edit self, taps: [Lanes]) {
+  for index, squeeze in @lookahead.squeezes {
+    var cars = no_lanes
+    for at in Int(squeeze.first)..Int(squeeze.last) + 1 {
+      moving = taps[car_tap(if at < @lap { at } else { at - @lap })]
+      cars = either(cars, either(moving, @standing[at]))
+    }
+
+    @standing[@lap + @first_gap + index] = cars
+  }
+}
+
 spec fn Stops.are_queues_known(self) -> Bool {
   every at in 0..@lap {
-    @positions.has(at) or @tails.has(at) or @standing[at + @gap] == no_lanes
+    @positions.has(at) or @tails.has(at) or @standing[@lookahead.slots[at]] == no_lanes
   }
 }
 
@@ -300,7 +320,7 @@ spec fn Stops.catches_all(self, taps: [Lanes]) -> Bool {
 
 spec fn Stops.is_joined(self, at: Int, taps: [Lanes]) -> Bool {
   any lane: Lane {
-    is_on(taps, at + 1, lane) and is_on(@standing, at + @gap, lane)
+    is_on(taps, at + 1, lane) and is_on(@standing, @lookahead.slots[at], lane)
   }
 }
 
@@ -319,13 +339,14 @@ simd fn Stops.work_each(
 
   claim every at in 0..@lap { keeps_back(@wiring, at, wires, taps) }
   claim keeps_parties_in(@lap, taps, too_soon)
-  claim @lap == old @lap and @gap == old @gap
+  claim @lap == old @lap
   claim every at in 0..@lap {
-    is_worked(at, @gap, old @standing, old taps, @standing, taps)
+    is_worked(at, @lookahead.slots[at], old @standing, old taps, @standing, taps)
   }
 
-  // With these narrowed, and the taps numbered in place, the loop has no sums to guard.
-  (lap, gap) = (Int(u32(@lap)), Int(u32(@gap)))
+  // With this narrowed, and the taps numbered in place, the loop has no sums to guard.
+  lap = Int(u32(@lap))
+  slots = @lookahead.slots[..]
   prove every at in 0..lap {
     if not @positions.has(at) { keeps_back(@wiring, at, wires, taps) }
   } by {
@@ -340,10 +361,10 @@ simd fn Stops.work_each(
     invariant index == 0 or keeps_parties_in(lap, taps, too_soon)
     invariant are_at(list, @positions, @wiring)
     invariant every i in 0..index {
-      is_worked(@positions[i], gap, old @standing, old taps, standing, taps)
+      is_worked(@positions[i], slots[@positions[i]], old @standing, old taps, standing, taps)
     }
 
-    invariant every at in 0..lap + gap {
+    invariant every at in 0..standing.size {
       @positions[..index].has(at) or standing[at] == (old @standing)[at]
     }
 
@@ -362,7 +383,7 @@ simd fn Stops.work_each(
     }
 
     var moving = Cars { all: taps[1 + position], parties: taps[lap + 2 + position] }
-    ahead = standing[position + gap]
+    ahead = standing[slots[position]]
     turned =
       stop.work(edit moving, edit standing[position], ahead, too_soon, wires, edit cells, beat)
     (taps[1 + position], taps[lap + 2 + position]) = (moving.all, moving.parties)
@@ -374,7 +395,7 @@ simd fn Stops.work_each(
 
 spec fn is_worked(
   at: Int,
-  gap: Int,
+  ahead: Int,
   stood: [Lanes],
   came: [Lanes],
   standing: [Lanes],
@@ -383,7 +404,7 @@ spec fn is_worked(
   every lane: Lane {
     stays_or_goes(
       is_on(came, at + 1, lane) or is_on(stood, at, lane),
-      is_on(stood, at + gap, lane),
+      is_on(stood, ahead, lane),
       is_on(standing, at, lane),
       is_on(going, at + 1, lane),
     )
@@ -400,10 +421,11 @@ inline fn tripping(tripwire: Tripwire, wires: [Lanes], taps: [Lanes]) -> Lanes {
 
 inline fn Stops.joining(self, tail: Int, taps: [Lanes]) -> Lanes {
   claim every lane: Lane {
-    is_in(result, lane) == (is_on(taps, tail + 1, lane) and is_on(@standing, tail + @gap, lane))
+    is_in(result, lane)
+      == (is_on(taps, tail + 1, lane) and is_on(@standing, @lookahead.slots[tail], lane))
   }
 
-  both(taps[car_tap(tail)], @standing[tail + @gap])
+  both(taps[car_tap(tail)], @standing[@lookahead.slots[tail]])
 }
 
 inline fn Stops.is_tripped(self, wires: [Lanes], taps: [Lanes]) -> Bool {
@@ -426,7 +448,9 @@ inline fn Stops.is_tripped(self, wires: [Lanes], taps: [Lanes]) -> Bool {
   for index, tail in @tails {
     invariant every at in @tails[..index] {
       every lane: Lane {
-        if is_on(taps, at + 1, lane) and is_on(@standing, at + @gap, lane) { is_in(tripped, lane) }
+        if is_on(taps, at + 1, lane) and is_on(@standing, @lookahead.slots[at], lane) {
+          is_in(tripped, lane)
+        }
       }
     }
 
@@ -438,7 +462,7 @@ inline fn Stops.is_tripped(self, wires: [Lanes], taps: [Lanes]) -> Bool {
 
 fn Stops.add_tripped(edit self, wires: [Lanes], taps: [Lanes]) {
   proved require @are_queues_known()
-  claim @lap == old @lap and @gap == old @gap and @standing == old @standing
+  claim @lap == old @lap and @standing == old @standing
   claim @catches_all(taps)
   claim every tripwire in @all_tripwires {
     @positions.has(tripwire.position) or not is_sprung(tripwire, wires, taps)
@@ -482,7 +506,7 @@ pub fn Stops.drop_idle(edit self) {
     invariant @list.size < count or @positions == old @positions
     invariant every at in 0..@lap { @standing[at] == (old @standing)[at] }
     invariant every at in 0..@lap { @positions.has(at) or @standing[at] == no_lanes }
-    invariant every at in 1..@gap { @positions.has(at) or @standing[@lap + at] == no_lanes }
+    invariant every at in 1..@first_gap { @positions.has(at) or @standing[@lap + at] == no_lanes }
 
     position = @list[index].position
     if @list[index].was_used_lately() or @standing[position] != no_lanes { continue }
@@ -490,11 +514,11 @@ pub fn Stops.drop_idle(edit self) {
     spec before = @positions
     @positions = proof_only(@positions.without(index))
     prove every at in before { at == position or @positions.has(at) }
-    if position < @gap { @standing[@lap + position] = no_lanes }
+    if position < @first_gap { @standing[@lap + position] = no_lanes }
   }
 
   if @list.size == count { return }
-  (@tripwires, @tails) = (tripwires_between(@list, @all_tripwires), tails_of(@list, @lap, @gap))
+  (@tripwires, @tails) = (tripwires_between(@list, @all_tripwires), tails_of(@list, @lookahead))
 }
 
 // Call this on a core that takes them over. The stops' small lists lie among those of the core that

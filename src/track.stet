@@ -10,7 +10,6 @@ pub type Track {
   pub readonly spots: List<Spot>,
   pub readonly length_mm: Int,
   pub readonly gaps: List<Int>,     // How far a car at each position keeps from the one ahead.
-  pub readonly gap: Int,            // The widest of them.
   pub readonly room: Int,           // The most cars that fit.
   squares: Map<Square, List<Int>>,  // Each square that the track touches, and the legs that do.
 }
@@ -37,14 +36,7 @@ pub fn Track.lay(ride: Ride) -> Track {
   check_fit(ride.cars, room)
   var spots = aimed_spots(ride, lengths, marks)
   limit_turning(edit spots, ride.turn_per_tick)
-  Track {
-    spots,
-    length_mm,
-    gaps,
-    gap: gaps.max() else panic("a track has positions"),
-    room,
-    squares,
-  }
+  Track { spots, length_mm, gaps, room, squares }
 }
 
 pub fn Track.check_room(self, cars: Int) { check_fit(cars, @room) }

@@ -1,10 +1,10 @@
 // Where a batch's cars are between two ticks, for claims to speak of, and why they keep the gap.
-import ./chart { Chart }
+import ./chart { Chart, Post }
 import ./lanes { Lane, Lanes, is_in, is_on }
 
 pub spec data Traffic {
   lap: Int,
-  gap: Int,
+  posts: List<Post>,
   standing: List<Lanes>,  // For each position.
   taps: List<Lanes>,
   boarding: Lanes,
@@ -30,12 +30,28 @@ pub spec fn distance(lap: Int, from: Int, to: Int) -> Int {
   if to > from { to - from } else { to - from + lap }
 }
 
-pub spec fn gap_ahead(lap: Int, gap: Int, at: Int) -> Int {
-  if at + gap < lap { at + gap } else { at + gap - lap }
+// The position of a place that may be in the next lap.
+pub spec fn wrapped(lap: Int, at: Int) -> Int {
+  if at < lap { at } else { at - lap }
+}
+
+pub spec fn Traffic.gap(self, at: Int) -> Int {
+  if 0 <= at < @posts.size { @posts[at].gap } else { 0 }
+}
+
+pub spec fn Traffic.has_gaps(self) -> Bool {
+  every at in 0..@lap { 1 <= @gap(at) < @lap }
+}
+
+// A step from here would bring a car within the gap of another, as that one is now.
+pub spec fn Traffic.is_blocked(self, at: Int, lane: Lane) -> Bool {
+  any to in 0..@lap {
+    @has_car(to, lane) and distance(@lap, at, to) <= @gap(wrapped(@lap, at + 1))
+  }
 }
 
 // No two cars share a position, or are less than a gap apart. One that's moving has more than a gap
-// behind it, which is why its follower needn't look out for it.
+// behind it, which is why its follower needn't look out for it unless the gap grows.
 pub spec fn Traffic.is_spaced(self, lane: Lane) -> Bool {
   not (is_on(@standing, 0, lane) and is_in(@boarding, lane))
     and (every at in 0..@lap { not (@is_moving(at, lane) and @is_still(at, lane)) })
@@ -46,15 +62,15 @@ pub spec fn Traffic.is_spaced(self, lane: Lane) -> Bool {
 
 pub spec fn Traffic.are_apart(self, from: Int, to: Int, lane: Lane) -> Bool {
   if @has_car(from, lane) and @has_car(to, lane) {
-    distance(@lap, from, to) >= @gap + if @is_moving(to, lane) { 1 } else { 0 }
+    distance(@lap, from, to) >= @gap(from) + if @is_moving(to, lane) { 1 } else { 0 }
   }
 }
 
 // Each car has either stayed or gone one position, so none is lost, added or overtaken. None has
-// gone on while another was still, a gap ahead of it.
+// gone on while another was in its way.
 pub spec fn Traffic.follows(self, before: Traffic, lane: Lane) -> Bool {
   @lap == before.lap
-    and @gap == before.gap
+    and identical(@posts, before.posts)
     and (every at in 0..@lap { @follows_at(before, at, lane) })
     and if is_on(@standing, 0, lane) {
       before.has_car(0, lane) and if is_in(@boarding, lane) { @has_left(@lap - 1, lane) }
@@ -64,13 +80,11 @@ pub spec fn Traffic.follows(self, before: Traffic, lane: Lane) -> Bool {
 pub spec fn Traffic.follows_at(self, before: Traffic, at: Int, lane: Lane) -> Bool {
   has_stayed = before.has_car(at, lane) and not @has_left(at, lane)
   @is_still(at, lane) == (has_stayed or (at == 0 and @has_left(@lap - 1, lane)))
-    and if @has_left(at, lane) {
-      before.has_car(at, lane) and not before.is_still(gap_ahead(@lap, @gap, at), lane)
-    }
+    and if @has_left(at, lane) { before.has_car(at, lane) and not before.is_blocked(at, lane) }
 }
 
 pub proof fn stays_spaced(before: Traffic, after: Traffic, lane: Lane) {
-  require 1 <= before.gap < before.lap, before.is_spaced(lane), after.follows(before, lane)
+  require before.has_gaps(), before.is_spaced(lane), after.follows(before, lane)
   claim after.is_spaced(lane)
 
   spec lap = before.lap
@@ -88,7 +102,7 @@ spec fn Traffic.origin(self, at: Int, lane: Lane) -> Int {
 }
 
 proof fn stay_apart(before: Traffic, after: Traffic, from: Int, to: Int, lane: Lane) {
-  require 1 <= before.gap < before.lap, before.is_spaced(lane), after.follows(before, lane)
+  require before.has_gaps(), before.is_spaced(lane), after.follows(before, lane)
   require 0 <= from < before.lap, 0 <= to < before.lap
   claim after.are_apart(from, to, lane)
 
@@ -110,8 +124,8 @@ pub spec data Step { before: Traffic, after: Traffic }
 pub spec fn Step.is_shown_by(self, taps: [Lanes], chart: Chart) -> Bool {
   lap = chart.posts.size
   @before.lap == lap
-    and @before.gap == chart.track.gap
-    and 1 <= chart.track.gap < lap
+    and identical(@before.posts, chart.posts)
+    and @before.has_gaps()
     and every lane: Lane {
       @before.is_spaced(lane)
         and @after.follows(@before, lane)
@@ -133,8 +147,8 @@ pub proof fn ends_tell_of_a_stretch(
   end: Int,
   lane: Lane,
 ) {
-  require 1 <= before.gap < before.lap, before.is_spaced(lane), after.follows(before, lane)
-  require 0 <= first < end <= min(before.lap, first + before.gap)
+  require before.has_gaps(), before.is_spaced(lane), after.follows(before, lane)
+  require 0 <= first < end <= before.lap, every at in first..end { end <= at + before.gap(at) }
 
   spec behind = if first == 0 { before.lap - 1 } else { first - 1 }
   claim (after.has_car_in(first, end, lane) != before.has_car_in(first, end, lane))

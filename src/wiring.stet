@@ -8,8 +8,8 @@ import ./lanes { Lane, Lanes, is_on }
 import ./plan { Index, Mask, bit, each_bit, has }
 import ./wire { Wire, always }
 
-// `calling` is the number of positions that call it.
-pub data Door { number: Index, calling: Int, risks: List<Risk> = [] }
+// `cells` is about how many its sensor has.
+pub data Door { number: Index, cells: Int, risks: List<Risk> = [] }
 
 // Opening a door would show a reset to a party in this cell, if these wires are all on.
 pub data Risk { cell: Cell, resetting: Wire, other_doors: List<Wire> }
@@ -60,15 +60,20 @@ pub fn Wiring.wires(self) -> Int { wire.first_long_line + 2 * @long_lines.size }
 
 fn Wiring.party_tap(self, position: Int) -> Tap { party_tap(@chart.posts.size, position) }
 
-// Cuts the positions that have a key into stretches with one key each, and no longer than it
-// allows.
-fn cut<K: Equal>(lap: Int, key: fn(Int) -> K?, longest: fn(K) -> Int) -> List<Stretch> {
+// Cuts the positions that have a key into stretches with one key each. A stretch is a gap long at
+// most, unless its key allows several cells. Then it goes on for as long as the gap stays the same.
+fn cut<K: Equal>(gaps: [Int], key: fn(Int) -> K?, is_one_cell: fn(K) -> Bool) -> List<Stretch> {
   var stretches = List<Stretch>(), first = 0
-  while first < lap {
+  while first < gaps.size {
     var last = first
     if key(first) is some(shared) {
-      end = min(lap, first + longest(shared))
-      while last + 1 < end and key(last + 1) == shared { last += 1 }
+      (gap, is_short) = (gaps[first], is_one_cell(shared))
+      for next in first + 1..gaps.size {
+        fits = next < first + gap or (not is_short and gaps[next] == gap)
+        if not fits or key(next) != shared { break }
+        last = next
+      }
+
       stretches.push(Stretch { first, last })
     }
 
@@ -78,15 +83,19 @@ fn cut<K: Equal>(lap: Int, key: fn(Int) -> K?, longest: fn(K) -> Int) -> List<St
   stretches
 }
 
-fn Wiring.new_span(edit self, enter: Tap, leave: Tap) -> Span {
-  span = Span { first_cell: u32(@cells), enter, leave }
-  @cells += span.cells(@chart.track.gap).size
+fn Wiring.new_span(edit self, enter: Tap, leave: Tap, gap: Int) -> Span {
+  span = Span { first_cell: u32(@cells), enter, leave, gap: u32(gap) }
+  @cells += span.cells().size
   span
 }
 
 fn Wiring.add_door(edit self, number: Int) {
-  calling = @chart.posts.count(post => post.calls & bit(number) != 0)
-  if calling > 0 { @doors.push(Door { number, calling }) }
+  calling = @chart.posts.filter(post => post.calls & bit(number) != 0)
+  if calling.is_empty() { return }
+  @doors.push(Door {
+    number,
+    cells: calling.size.ceil_div(calling.sum(post => post.gap) / calling.size),
+  })
 }
 
 fn Wiring.door(self, number: Int) -> edit Door {
@@ -124,29 +133,24 @@ fn Wiring.add_prop(edit self, scene: Int, outlooks: [Outlook]) {
   shows = outlooks.map(outlook => not sightlines_to(scene, outlook).is_empty())
   early = shows[..=staging.hold]
   (from, to) = (early.find(true) else 0, early.find_last_where(shown => shown) else -1)
-  (lap, gap) = (outlooks.size, @chart.track.gap)
   stretches = cut(
-    lap,
+    @chart.track.gaps,
     at => if shows[at] or from <= at <= to {
       (at <= to, sightlines_to(scene, outlooks[at]))
     } else {
       none
     },
-    ((is_early, lines)) => if is_early or lines.any(((_, takes_turn)) => takes_turn) {
-      gap
-    } else {
-      lap
-    },
+    ((is_early, lines)) => is_early or lines.any(((_, takes_turn)) => takes_turn),
   )
 
   for stretch in stretches {
     var eyes = List<Eye>()
-    leave = @party_tap(stretch.last)
+    (leave, gap) = (@party_tap(stretch.last), @chart.track.gaps[stretch.first])
     for (doors, takes_turn) in sightlines_to(scene, outlooks[stretch.first]) {
       // A party that only gets a glimpse by turning is put in the cell by its stop.
-      span = @new_span(if takes_turn { leave } else { @party_tap(stretch.first - 1) }, leave)
+      span = @new_span(if takes_turn { leave } else { @party_tap(stretch.first - 1) }, leave, gap)
       eyes.push(Eye { span, line: @add_line(doors) })
-      for index, cell in span.cells(gap) {
+      for index, cell in span.cells() {
         first = stretch.first + index * gap
         part = Stretch { first, last: min(first + gap - 1, stretch.last) }
         lookouts.push(Lookout { stretch: part, doors, cell: cell.number })
