@@ -10,6 +10,7 @@ import ./wiring { Duties, Eyesore, Notch, Watch, Wiring }
 
 pub type Stop {
   pub readonly position: u32,
+  pub readonly slot: u32,                  // Where it looks for the car ahead.
   pub readonly parties: Lanes = no_lanes,  // The cars that stand here with riders.
   dispatch: Stopwatch,                     // Only the station's is used.
   queue: Stopwatch,
@@ -35,6 +36,7 @@ pub fn Stop.new(wiring: Wiring, position: Int) -> Stop {
   if levels > 0 { turned[0] = all_lanes }
   Stop {
     position: u32(position),
+    slot: wiring.lookahead.slots[position],
     dispatch: Stopwatch.new(),
     queue: Stopwatch.new(),
     is_plain: bars.is_empty() and levels == 0,
@@ -53,7 +55,7 @@ pub spec fn Stop.is_turned(self, lane: Lane) -> Bool { is_on(@turned, 1, lane) }
 pub data Cars { all: Lanes, parties: Lanes }
 
 // Works it for one tick. `moving` has the cars that have just come, and is left with those that go.
-// `standing` has the cars that stand here, and `ahead` those that stand a gap further on. No party
+// `standing` has the cars that stand here, and `ahead` those that would be in their way. No party
 // may leave the station in the lanes that are `too_soon`. Returns the lanes in which a car turned.
 pub inline fn Stop.work(
   edit self,

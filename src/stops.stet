@@ -22,7 +22,6 @@ pub type Stops {
   all_tripwires: List<Tripwire>,
   pub readonly lap: Int,
   first_gap: Int,
-  lookahead: Lookahead,
   pub readonly list: List<Stop>,  // In order of position. The station always has one.
   positions: ProofOnly<List<Int>>,
 
@@ -37,7 +36,8 @@ pub type Stops {
   tails: List<Int>,
 }
   claim @lap == @wiring.chart.posts.size and @first_gap == @wiring.chart.post(0).gap
-  claim 1 <= @first_gap < @lap and @standing.size == @lap + @first_gap + @lookahead.squeezes.size
+  claim 1 <= @first_gap < @lap
+    and @standing.size == @lap + @first_gap + @wiring.lookahead.squeezes.size
   claim are_at(@list, @positions, @wiring) and is_rising(@positions, @lap)
 
   // Cars are still only at stops.
@@ -92,7 +92,6 @@ pub fn Stops.new(wiring: Wiring, line: [Int], in_use: Lanes) -> Stops {
   claim every at in 0..result.lap { line.has(at) or result.standing[at] == no_lanes }
 
   (lap, first_gap) = (wiring.chart.posts.size, wiring.chart.posts[0].gap)
-  lookahead = Lookahead.of(wiring.chart)
   list: List<Stop> = [Stop.new(wiring, 0)]
   all_tripwires = tripwires_of(wiring)
   var stops = Stops {
@@ -101,11 +100,10 @@ pub fn Stops.new(wiring: Wiring, line: [Int], in_use: Lanes) -> Stops {
     first_gap,
     tripwires: tripwires_between(list, all_tripwires),
     all_tripwires,
-    tails: tails_of(list, lookahead),
+    tails: tails_of(list, wiring.lookahead),
     list,
     positions: proof_only([0]),
-    standing: List.filled(lap + first_gap + lookahead.squeezes.size, no_lanes),
-    lookahead,
+    standing: List.filled(lap + first_gap + wiring.lookahead.squeezes.size, no_lanes),
   }
 
   stops.add(line)
@@ -144,7 +142,8 @@ fn Stops.add(edit self, wanted: [Int]) {
     @positions = proof_only(@positions[..index] + [position] + @positions[index..])
   }
 
-  (@tripwires, @tails) = (tripwires_between(@list, @all_tripwires), tails_of(@list, @lookahead))
+  (@tripwires, @tails) =
+    (tripwires_between(@list, @all_tripwires), tails_of(@list, @wiring.lookahead))
 }
 
 fn tripwires_between(list: [Stop], all: [Tripwire]) -> List<Tripwire> {
@@ -209,7 +208,7 @@ pub simd fn Stops.work(
   @copy_first_gap(boarding)
   @scan_squeezes(taps)
   @add_needed(wires, taps)
-  @work_each(wires, edit cells, edit taps, too_soon, beat)
+  @work_all(wires, edit cells, edit taps, too_soon, beat)
 }
 
 // No car goes on from here past a scene that isn't ready, or into a door that isn't fully open.
@@ -296,7 +295,7 @@ inline fn Stops.copy_first_gap(edit self, boarding: Lanes) {
 
 // Call this once the first gap is copied, and before any car moves.
 inline fn Stops.scan_squeezes(edit self, taps: [Lanes]) {
-  for index, squeeze in @lookahead.squeezes {
+  for index, squeeze in @wiring.lookahead.squeezes {
     var cars = no_lanes
     for at in Int(squeeze.first)..Int(squeeze.last) + 1 {
       moving = taps[car_tap(if at < @lap { at } else { at - @lap })]
@@ -309,7 +308,7 @@ inline fn Stops.scan_squeezes(edit self, taps: [Lanes]) {
 
 spec fn Stops.are_queues_known(self) -> Bool {
   every at in 0..@lap {
-    @positions.has(at) or @tails.has(at) or @standing[@lookahead.slots[at]] == no_lanes
+    @positions.has(at) or @tails.has(at) or @standing[@wiring.lookahead.slots[at]] == no_lanes
   }
 }
 
@@ -320,11 +319,11 @@ spec fn Stops.catches_all(self, taps: [Lanes]) -> Bool {
 
 spec fn Stops.is_joined(self, at: Int, taps: [Lanes]) -> Bool {
   any lane: Lane {
-    is_on(taps, at + 1, lane) and is_on(@standing, @lookahead.slots[at], lane)
+    is_on(taps, at + 1, lane) and is_on(@standing, @wiring.lookahead.slots[at], lane)
   }
 }
 
-simd fn Stops.work_each(
+inline fn Stops.work_all(
   edit self,
   wires: [Lanes],
   edit cells: [Lanes],
@@ -341,52 +340,75 @@ simd fn Stops.work_each(
   claim keeps_parties_in(@lap, taps, too_soon)
   claim @lap == old @lap
   claim every at in 0..@lap {
-    is_worked(at, @lookahead.slots[at], old @standing, old taps, @standing, taps)
+    is_worked(at, @wiring.lookahead.slots[at], old @standing, old taps, @standing, taps)
   }
 
-  // With this narrowed, and the taps numbered in place, the loop has no sums to guard.
-  lap = Int(u32(@lap))
-  slots = @lookahead.slots[..]
-  prove every at in 0..lap {
+  prove every at in 0..@lap {
     if not @positions.has(at) { keeps_back(@wiring, at, wires, taps) }
   } by {
     passing_cars_are_not_held(@wiring, at, wires, taps)
   }
 
-  edit list = @list[..]
-  edit standing = @standing[..]
+  work_each(
+    edit @list,
+    edit @standing,
+    u32(@lap),
+    wires,
+    edit cells,
+    edit taps,
+    too_soon,
+    beat,
+    proof_only(@wiring),
+    @positions,
+  )
+}
+
+// As a method, it would fetch its lists again for each stop.
+simd fn work_each(
+  edit list: [Stop],
+  edit standing: [Lanes],
+  lap: u32,
+  wires: [Lanes],
+  edit cells: [Lanes],
+  edit taps: [Lanes],
+  too_soon: Lanes,
+  beat: Beat,
+  wiring: ProofOnly<Wiring>,
+  positions: ProofOnly<List<Int>>,
+) -> Lanes {
   var turning = no_lanes
   for index in 0..list.size {
-    invariant every i in 0..index { keeps_back(@wiring, @positions[i], wires, taps) }
+    invariant every i in 0..index { keeps_back(wiring, positions[i], wires, taps) }
     invariant index == 0 or keeps_parties_in(lap, taps, too_soon)
-    invariant are_at(list, @positions, @wiring)
+    invariant are_at(list, positions, wiring)
     invariant every i in 0..index {
-      is_worked(@positions[i], slots[@positions[i]], old @standing, old taps, standing, taps)
+      is_worked(positions[i], list[i].slot, old standing, old taps, standing, taps)
     }
 
     invariant every at in 0..standing.size {
-      @positions[..index].has(at) or standing[at] == (old @standing)[at]
+      positions[..index].has(at) or standing[at] == (old standing)[at]
     }
 
-    invariant every at in 0..lap {
-      @positions[..index].has(at) or taps[at + 1] == (old taps)[at + 1]
+    invariant every at in 0..Int(lap) {
+      positions[..index].has(at) or taps[at + 1] == (old taps)[at + 1]
     }
 
+    // With the lap narrowed, and the taps numbered in place, there are no sums to guard.
     edit stop = list[index]
     position = Int(stop.position)
     prove every lane: Lane {
-      if is_held(@wiring.chart, position, wires, lane) {
+      if is_held(wiring.chart, position, wires, lane) {
         any bar in stop.bars { bar.stops(wires, cells, lane, false) }
       }
     } by {
-      a_held_car_is_stopped(stop.bars, @wiring, position, wires, cells, lane)
+      a_held_car_is_stopped(stop.bars, wiring, position, wires, cells, lane)
     }
 
-    var moving = Cars { all: taps[1 + position], parties: taps[lap + 2 + position] }
-    ahead = standing[slots[position]]
+    var moving = Cars { all: taps[1 + position], parties: taps[Int(lap) + 2 + position] }
+    ahead = standing[stop.slot]
     turned =
       stop.work(edit moving, edit standing[position], ahead, too_soon, wires, edit cells, beat)
-    (taps[1 + position], taps[lap + 2 + position]) = (moving.all, moving.parties)
+    (taps[1 + position], taps[Int(lap) + 2 + position]) = (moving.all, moving.parties)
     turning = either(turning, turned)
   }
 
@@ -422,10 +444,10 @@ inline fn tripping(tripwire: Tripwire, wires: [Lanes], taps: [Lanes]) -> Lanes {
 inline fn Stops.joining(self, tail: Int, taps: [Lanes]) -> Lanes {
   claim every lane: Lane {
     is_in(result, lane)
-      == (is_on(taps, tail + 1, lane) and is_on(@standing, @lookahead.slots[tail], lane))
+      == (is_on(taps, tail + 1, lane) and is_on(@standing, @wiring.lookahead.slots[tail], lane))
   }
 
-  both(taps[car_tap(tail)], @standing[@lookahead.slots[tail]])
+  both(taps[car_tap(tail)], @standing[@wiring.lookahead.slots[tail]])
 }
 
 inline fn Stops.is_tripped(self, wires: [Lanes], taps: [Lanes]) -> Bool {
@@ -448,7 +470,7 @@ inline fn Stops.is_tripped(self, wires: [Lanes], taps: [Lanes]) -> Bool {
   for index, tail in @tails {
     invariant every at in @tails[..index] {
       every lane: Lane {
-        if is_on(taps, at + 1, lane) and is_on(@standing, @lookahead.slots[at], lane) {
+        if is_on(taps, at + 1, lane) and is_on(@standing, @wiring.lookahead.slots[at], lane) {
           is_in(tripped, lane)
         }
       }
@@ -518,7 +540,8 @@ pub fn Stops.drop_idle(edit self) {
   }
 
   if @list.size == count { return }
-  (@tripwires, @tails) = (tripwires_between(@list, @all_tripwires), tails_of(@list, @lookahead))
+  (@tripwires, @tails) =
+    (tripwires_between(@list, @all_tripwires), tails_of(@list, @wiring.lookahead))
 }
 
 // Call this on a core that takes them over. The stops' small lists lie among those of the core that

@@ -5,6 +5,7 @@ import ./belt { Cell, Span, Tap, car_tap, party_tap }
 import ./chart { Chart }
 import ./glimpse { Givens, Glimpse, Outlook, any_shows, givens, glimpses }
 import ./lanes { Lane, Lanes, is_on }
+import ./lookahead { Lookahead }
 import ./plan { Index, Mask, bit, each_bit, has }
 import ./wire { Wire, always }
 
@@ -41,11 +42,12 @@ pub type Wiring {
   pub readonly long_lines: List<Mask> = [],  // The doors of each sightline that has several.
   pub readonly props: List<Prop> = [],
   pub readonly givens: List<Givens>,
+  pub readonly lookahead: Lookahead,
   lookouts: List<List<Lookout>> = [],  // For each scene.
 }
 
 pub fn Wiring.of(chart: Chart) -> Wiring {
-  var wiring = Wiring { chart, givens: givens(chart) }
+  var wiring = Wiring { chart, givens: givens(chart), lookahead: Lookahead.of(chart) }
   outlooks = List.filled_by(chart.posts.size, at => Outlook.at(chart, at, wiring.givens[at]))
   for number in 0..chart.ride.plan.doors.size { wiring.add_door(number) }
   for scene in 0..chart.stagings.size { wiring.add_prop(scene, outlooks) }
