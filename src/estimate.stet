@@ -16,8 +16,9 @@ pub fn pays_to_batch(wiring: Wiring, evenings_per_core: Int) -> Bool {
     and batch_time(wiring) < share * evening_time(wiring.chart)
 }
 
-fn likely_stops(chart: Chart) -> Int {
-  min(3 * chart.ride.cars + chart.ride.scenes.size, chart.posts.size)
+fn likely_stops(wiring: Wiring) -> Int {
+  (ride, squeezes) = (wiring.chart.ride, wiring.lookahead.squeezes.size)
+  min(3 * ride.cars + ride.scenes.size + squeezes / 2, wiring.chart.posts.size)
 }
 
 // The cells and wires that are in use.
@@ -30,7 +31,8 @@ fn parts(wiring: Wiring) -> Int {
 fn batch_time(wiring: Wiring) -> Int {
   chart = wiring.chart
   ticks = chart.ride.open_ticks + chart.ride.dispatch_ticks + chart.posts.size
-  ticks * (60 + 2 * parts(wiring) + 8 * likely_stops(chart))
+  scanned = wiring.lookahead.squeezes.sum(squeeze => Int(squeeze.last - squeeze.first) + 1)
+  ticks * (60 + 2 * parts(wiring) + 8 * likely_stops(wiring) + scanned)
 }
 
 fn batch_bytes(wiring: Wiring) -> Int {
@@ -41,7 +43,7 @@ fn batch_bytes(wiring: Wiring) -> Int {
     + ride.boarding.slow_extra.most
     + ride.dispatch_ticks
   ride_times = 64 * ride.cars
-  (3 * chart.posts.size + parts(wiring) + timers + ride_times + 64 * likely_stops(chart))
+  (3 * chart.posts.size + parts(wiring) + timers + ride_times + 64 * likely_stops(wiring))
     * lane_count / 8
 }
 
@@ -53,6 +55,7 @@ fn evening_time(chart: Chart) -> Int {
     + (rules.slow_extra.least + rules.slow_extra.most) * rules.slow_per_mille / 2000
   var headway = max(boarding + chart.track.gaps[0], (lap + boarding) / ride.cars)
   headway = max(headway, ride.dispatch_ticks * (1000 - rules.empty_per_mille) / 1000)
+  for gap in chart.track.gaps { headway = max(headway, gap) }
   for index, scene in ride.scenes {
     staging = chart.stagings[index]
     serving = max(scene.play_ticks, staging.linger - staging.cue) + scene.reset_ticks
