@@ -85,6 +85,15 @@ pub proof fn runs_are_plain(chart: Chart, from: Int, steps: Int) {
   if steps > 0 { runs_are_plain(chart, from, steps - 1) }
 }
 
+// The further on a car is, the further on its gap ends.
+pub proof fn gaps_end_in_order(chart: Chart, from: Int, to: Int) {
+  require 0 <= from <= to < chart.posts.size
+  decreases to - from
+  claim from + chart.post(from).gap <= to + chart.post(to).gap
+
+  if from < to { gaps_end_in_order(chart, from, to - 1) }
+}
+
 pub fn Chart.of(take ride: Ride) -> Chart {
   track = Track.lay(ride)
   for scene in ride.scenes { check_squares(ride.plan, track, scene) }
@@ -133,15 +142,29 @@ pub fn Chart.set_pace(edit self, cars: Int, dispatch_ticks: Int) {
 
 // The cars start empty, in a line that ends just before the station. Returns their positions.
 pub fn Chart.starting_line(self) -> List<Int> {
-  lap = @posts.size
+  claim result.size == @ride.cars and result.first() == @posts.size - 1
+  claim every at in result { @post(0).gap <= at < @posts.size }
+  claim is_in_line(self, result)
+
+  (lap, first_gap) = (@posts.size, @posts[0].gap)
   var line: List<Int> = [lap - 1]
   for at in reverse 0..lap - 1 {
+    invariant line.first() == lap - 1 and is_in_line(self, line)
+    invariant every car in line { 0 <= line[line.size - 1] <= car < lap }
+
     if line.size == @ride.cars { break }
     if at + @posts[at].gap <= line[line.size - 1] { line.push(at) }
   }
 
-  if line.size != @ride.cars or line[line.size - 1] < @posts[0].gap { panic("the cars fit") }
+  if line.size != @ride.cars or line[line.size - 1] < first_gap { panic("the cars fit") }
   line
+}
+
+// Each is at least a gap behind all of those before it.
+pub spec fn is_in_line(chart: Chart, line: [Int]) -> Bool {
+  every rear in 0..line.size {
+    every front in 0..rear { line[rear] + chart.post(line[rear]).gap <= line[front] }
+  }
 }
 
 pub inline fn Chart.after(self, at: Int) -> Int {

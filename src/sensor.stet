@@ -1,6 +1,6 @@
 // Says in which lanes some car calls one door. It only looks at the ends of each stretch of the
 // track that calls it, and so relies on the gap: no stretch is long enough for two cars.
-import ./chart { Chart }
+import ./chart { Chart, gaps_end_in_order }
 import ./lanes { Lane, Lanes, either, is_in, is_on, no_lanes, toggled }
 import ./plan { Index, bit, has }
 import ./traffic { Step, Traffic, ends_tell_of_a_stretch }
@@ -59,6 +59,10 @@ fn stretches_for(chart: Chart, door: Index) -> List<Stretch> {
           and every at in first..end { has(chart.post(at).calls, door) }
 
         end += 1
+      }
+
+      prove every at in first..end { end <= at + chart.post(at).gap } by {
+        gaps_end_in_order(chart, first, at)
       }
 
       found.push(Stretch { first: u32(first), end: u32(end) })

@@ -351,6 +351,8 @@ fn Stage.go(edit self, index: Int, to: Int, run: Run, seen: Mask) {
   cues: Mask = if was.riders > 0 { next.cues } else { 0 }
   car = Car { ..was, run, position: to + steps - 1, view: next.view, watching: was.watching | cues }
   prove is_placed(@chart, car)
+  prove is_within(was.watching, here.on_show & ~here.lingers)
+  prove is_within(car.watching, next.on_show)
   prove is_within(car.watching, @chart.post(car.position).on_show)
   @scenes.book(if was.riders > 0 { here.holds } else { 0 })
   @scenes.play(cues)

@@ -29,6 +29,7 @@ pub type Stop {
   claim if @is_plain { @bars.is_empty() and @turned.is_empty() }
 
 pub fn Stop.new(wiring: Wiring, position: Int) -> Stop {
+  claim wiring.lookahead.slots.get(position) == result.slot
   claim result.position == position and keep_the_rule(result.bars, wiring, position)
 
   Duties { watches, bars, levels, eyesores, notches } = wiring.duties(position)
@@ -87,7 +88,7 @@ pub inline fn Stop.work(
       and is_in(moving.parties, lane) == (has_riders and not is_in(standing, lane))
   }
 
-  claim @position == old @position and @bars == old @bars
+  claim @position == old @position and @slot == old @slot and @bars == old @bars
 
   (arriving, waiting) = (moving.parties, @parties)
   here = Cars { all: either(moving.all, standing), parties: either(arriving, waiting) }
@@ -162,7 +163,7 @@ inline fn Stop.watching(self, wires: [Lanes], cells: [Lanes]) -> Lanes {
 // The cars that may do so turn away from any scene that's busy or spent, and the rest turn back.
 // None turns toward a reset. Returns those that turned.
 inline fn Stop.turn(edit self, wires: [Lanes], edit cells: [Lanes], may_turn_away: Lanes) -> Lanes {
-  claim @position == old @position and @bars == old @bars
+  claim @position == old @position and @slot == old @slot and @bars == old @bars
 
   edit turned = @turned[..]
   unwanted = any_of(@eyesores, sore => both(wires[sore.line], wires[sore.unready]))

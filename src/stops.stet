@@ -9,7 +9,7 @@ import ./bars {
 import ./belt { car_tap, party_tap }
 import ./chart { Chart }
 import ./lanes { Lane, Lanes, all_lanes, both, either, is_in, is_on, no_lanes }
-import ./lookahead { Lookahead }
+import ./lookahead { Lookahead, a_car_in_the_way_is_seen }
 import ./stop { Cars, Stop }
 import ./stopwatch { Beat }
 import ./tally { Tally }
@@ -62,7 +62,9 @@ pub type Stops {
 // There's a stop at each of these positions, with the bars that it should have.
 spec fn are_at(list: [Stop], positions: [Int], wiring: Wiring) -> Bool {
   list.size == positions.size and every i in 0..list.size {
-    list[i].position == positions[i] and keep_the_rule(list[i].bars, wiring, positions[i])
+    list[i].position == positions[i]
+      and wiring.lookahead.slots.get(positions[i]) == list[i].slot
+      and keep_the_rule(list[i].bars, wiring, positions[i])
   }
 }
 
@@ -70,6 +72,8 @@ spec fn needs_tail(chart: Chart, positions: [Int], at: Int) -> Bool {
   (gap, reach) = (chart.post(at).gap, chart.next_post(at).gap)
   gap < reach or (gap == reach and positions.has(wrapped(chart.posts.size, at + gap)))
 }
+
+spec fn slot_of(wiring: Wiring, at: Int) -> Int { wiring.lookahead.slot(wiring.chart, at) }
 
 spec fn is_rising(positions: [Int], lap: Int) -> Bool {
   every j in 0..positions.size {
@@ -161,6 +165,14 @@ fn tripwires_between(list: [Stop], all: [Tripwire]) -> List<Tripwire> {
 }
 
 fn tails_of(list: [Stop], lookahead: Lookahead) -> List<Int> {
+  claim every at in result {
+    (any follower in lookahead.followers { follower is some(behind) and behind == at })
+      or any squeeze in lookahead.squeezes { squeeze.position == at }
+  }
+
+  claim every stop in list { is_followed(list, result, lookahead, stop.position) }
+  claim every squeeze in lookahead.squeezes { is_tailed(list, result, squeeze.position) }
+
   var tails = List<Int>()
   for stop in list {
     if lookahead.followers[stop.position] is some(behind) and not has_stop(list, behind) {
@@ -173,6 +185,14 @@ fn tails_of(list: [Stop], lookahead: Lookahead) -> List<Int> {
   }
 
   tails
+}
+
+spec fn is_tailed(list: [Stop], tails: [Int], at: Int) -> Bool {
+  tails.has(at) or any stop in list { stop.position == at }
+}
+
+spec fn is_followed(list: [Stop], tails: [Int], lookahead: Lookahead, at: Int) -> Bool {
+  if lookahead.followers.get(at) is some(some(behind)) { is_tailed(list, tails, behind) }
 }
 
 // Decides which cars move in this tick. `boarding` has those that were in the station as it began,
@@ -188,6 +208,9 @@ pub simd fn Stops.work(
   cars: ProofOnly<Traffic>,
 ) -> Lanes {
   proved require taps.size > @lap, wires.get(always) == all_lanes
+  proved require cars.is_on_track(@wiring.chart) and are_moving(cars, taps)
+  proved require cars.standing == @standing[..@lap] and cars.boarding == boarding
+  proved require every lane: Lane { cars.is_spaced(lane) }
   claim @lap == old @lap
 
   // Wherever a car is, it either stays or goes, and it stays if another is in its way.
@@ -195,7 +218,7 @@ pub simd fn Stops.work(
     every lane: Lane {
       stays_or_goes(
         is_on(old taps, at + 1, lane) or is_on(old @standing, at, lane),
-        cars.is_blocked(at, lane),
+        cars.has_car(at, lane) and cars.is_blocked(at, lane),
         is_on(@standing, at, lane),
         is_on(taps, at + 1, lane),
       )
@@ -206,9 +229,36 @@ pub simd fn Stops.work(
   claim keeps_parties_in(@lap, taps, too_soon)
 
   @copy_first_gap(boarding)
-  @scan_squeezes(taps)
+  @scan_squeezes(taps, cars)
+  prove every at in 0..@lap {
+    every lane: Lane {
+      if cars.has_car(at, lane) and cars.is_blocked(at, lane) {
+        is_on(@standing, slot_of(@wiring, at), lane)
+      }
+    }
+  } by {
+    a_car_in_the_way_is_seen(@wiring.lookahead, @wiring.chart, cars, @standing, at, lane)
+  }
+
   @add_needed(wires, taps)
   @work_all(wires, edit cells, edit taps, too_soon, beat)
+}
+
+// The taps have each of these cars that has just come to a position.
+spec fn are_moving(cars: Traffic, taps: [Lanes]) -> Bool {
+  every at in 0..cars.lap {
+    every lane: Lane {
+      if cars.is_moving(at, lane) { is_on(taps, at + 1, lane) }
+    }
+  }
+}
+
+spec fn are_still(cars: Traffic, standing: [Lanes], end: Int) -> Bool {
+  every at in 1..end {
+    every lane: Lane {
+      if cars.is_still(wrapped(cars.lap, at), lane) { is_on(standing, at, lane) }
+    }
+  }
 }
 
 // No car goes on from here past a scene that isn't ready, or into a door that isn't fully open.
@@ -294,21 +344,44 @@ inline fn Stops.copy_first_gap(edit self, boarding: Lanes) {
 }
 
 // Call this once the first gap is copied, and before any car moves.
-inline fn Stops.scan_squeezes(edit self, taps: [Lanes]) {
-  for index, squeeze in @wiring.lookahead.squeezes {
-    var cars = no_lanes
-    for at in Int(squeeze.first)..Int(squeeze.last) + 1 {
-      moving = taps[car_tap(if at < @lap { at } else { at - @lap })]
-      cars = either(cars, either(moving, @standing[at]))
+inline fn Stops.scan_squeezes(edit self, taps: [Lanes], cars: ProofOnly<Traffic>) {
+  proved require cars.lap == @lap and are_moving(cars, taps)
+  proved require are_still(cars, @standing, @lap + @first_gap)
+  claim every at in 0..@lap + @first_gap { @standing[at] == (old @standing)[at] }
+  claim every lane: Lane {
+    @wiring.lookahead.shows(@wiring.chart, cars, @standing, lane)
+  }
+
+  squeezes = @wiring.lookahead.squeezes[..]
+  for index, squeeze in squeezes {
+    invariant every at in 0..@lap + @first_gap { @standing[at] == (old @standing)[at] }
+    invariant every done in 0..index {
+      every lane: Lane {
+        if squeezes[done].has_car(cars, Int(squeezes[done].last) + 1, lane) {
+          is_on(@standing, @lap + @first_gap + done, lane)
+        }
+      }
     }
 
-    @standing[@lap + @first_gap + index] = cars
+    var found = no_lanes
+    for at in Int(squeeze.first)..Int(squeeze.last) + 1 {
+      invariant every lane: Lane {
+        if squeeze.has_car(cars, at, lane) { is_in(found, lane) }
+      }
+
+      moving = taps[car_tap(if at < @lap { at } else { at - @lap })]
+      found = either(found, either(moving, @standing[at]))
+    }
+
+    @standing[@lap + @first_gap + index] = found
   }
 }
 
 spec fn Stops.are_queues_known(self) -> Bool {
   every at in 0..@lap {
-    @positions.has(at) or @tails.has(at) or @standing[@wiring.lookahead.slots[at]] == no_lanes
+    @positions.has(at)
+      or @tails.has(at)
+      or every lane: Lane { not is_on(@standing, slot_of(@wiring, at), lane) }
   }
 }
 
@@ -319,7 +392,7 @@ spec fn Stops.catches_all(self, taps: [Lanes]) -> Bool {
 
 spec fn Stops.is_joined(self, at: Int, taps: [Lanes]) -> Bool {
   any lane: Lane {
-    is_on(taps, at + 1, lane) and is_on(@standing, @wiring.lookahead.slots[at], lane)
+    is_on(taps, at + 1, lane) and is_on(@standing, slot_of(@wiring, at), lane)
   }
 }
 
@@ -340,7 +413,7 @@ inline fn Stops.work_all(
   claim keeps_parties_in(@lap, taps, too_soon)
   claim @lap == old @lap
   claim every at in 0..@lap {
-    is_worked(at, @wiring.lookahead.slots[at], old @standing, old taps, @standing, taps)
+    is_worked(at, slot_of(@wiring, at), old @standing, old taps, @standing, taps)
   }
 
   prove every at in 0..@lap {
@@ -376,13 +449,25 @@ simd fn work_each(
   wiring: ProofOnly<Wiring>,
   positions: ProofOnly<List<Int>>,
 ) -> Lanes {
+  proved require taps.size > lap, standing.size > lap, wires.get(always) == all_lanes
+  proved require lap == wiring.chart.posts.size and positions.first() == 0
+  proved require are_at(list, positions, wiring) and is_rising(positions, lap)
+  claim are_at(list, positions, wiring) and keeps_parties_in(lap, taps, too_soon)
+  claim every at in positions {
+    keeps_back(wiring, at, wires, taps)
+      and is_worked(at, slot_of(wiring, at), old standing, old taps, standing, taps)
+  }
+
+  claim every at in 0..standing.size { positions.has(at) or standing[at] == (old standing)[at] }
+  claim every at in 0..Int(lap) { positions.has(at) or taps[at + 1] == (old taps)[at + 1] }
+
   var turning = no_lanes
   for index in 0..list.size {
     invariant every i in 0..index { keeps_back(wiring, positions[i], wires, taps) }
     invariant index == 0 or keeps_parties_in(lap, taps, too_soon)
     invariant are_at(list, positions, wiring)
     invariant every i in 0..index {
-      is_worked(positions[i], list[i].slot, old standing, old taps, standing, taps)
+      is_worked(positions[i], slot_of(wiring, positions[i]), old standing, old taps, standing, taps)
     }
 
     invariant every at in 0..standing.size {

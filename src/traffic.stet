@@ -40,7 +40,11 @@ pub spec fn Traffic.gap(self, at: Int) -> Int {
 }
 
 pub spec fn Traffic.has_gaps(self) -> Bool {
-  every at in 0..@lap { 1 <= @gap(at) < @lap }
+  @lap > 1 and every at in 0..@lap { 1 <= @gap(at) < @lap }
+}
+
+pub spec fn Traffic.is_on_track(self, chart: Chart) -> Bool {
+  @lap == chart.posts.size and identical(@posts, chart.posts)
 }
 
 // A step from here would bring a car within the gap of another, as that one is now.
@@ -123,15 +127,12 @@ pub spec data Step { before: Traffic, after: Traffic }
 // It keeps the rules on this chart's track, and the taps have the cars that moved.
 pub spec fn Step.is_shown_by(self, taps: [Lanes], chart: Chart) -> Bool {
   lap = chart.posts.size
-  @before.lap == lap
-    and identical(@before.posts, chart.posts)
-    and @before.has_gaps()
-    and every lane: Lane {
-      @before.is_spaced(lane)
-        and @after.follows(@before, lane)
-        and is_on(taps, 0, lane) == @after.has_left(lap - 1, lane)
-        and every tap in 1..=lap { is_on(taps, tap, lane) == @after.has_left(tap - 1, lane) }
-    }
+  @before.is_on_track(chart) and @before.has_gaps() and every lane: Lane {
+    @before.is_spaced(lane)
+      and @after.follows(@before, lane)
+      and is_on(taps, 0, lane) == @after.has_left(lap - 1, lane)
+      and every tap in 1..=lap { is_on(taps, tap, lane) == @after.has_left(tap - 1, lane) }
+  }
 }
 
 pub spec fn Traffic.has_car_in(self, first: Int, end: Int, lane: Lane) -> Bool {

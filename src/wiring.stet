@@ -45,6 +45,7 @@ pub type Wiring {
   pub readonly lookahead: Lookahead,
   lookouts: List<List<Lookout>> = [],  // For each scene.
 }
+  claim @lookahead.is_for(@chart)
 
 pub fn Wiring.of(chart: Chart) -> Wiring {
   var wiring = Wiring { chart, givens: givens(chart), lookahead: Lookahead.of(chart) }
