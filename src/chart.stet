@@ -149,7 +149,6 @@ pub fn Chart.starting_line(self) -> List<Int> {
   (lap, first_gap) = (@posts.size, @posts[0].gap)
   var line: List<Int> = [lap - 1]
   for at in reverse 0..lap - 1 {
-    invariant line.first() == lap - 1 and is_in_line(self, line)
     invariant every car in line { 0 <= line[line.size - 1] <= car < lap }
 
     if line.size == @ride.cars { break }

@@ -91,13 +91,11 @@ pub proof fn a_car_in_the_way_is_seen(
   require 0 <= at < cars.lap, cars.has_car(at, lane), cars.is_blocked(at, lane)
   claim is_on(slots, lookahead.slot(chart, at), lane)
 
-  prove lookahead.is_right_at(chart, at)
   prove every to in 0..cars.lap {
     if cars.has_car(to, lane) and distance(cars.lap, at, to) <= chart.next_post(at).gap {
       is_on(slots, lookahead.slot(chart, at), lane)
     }
   } by {
-    prove cars.are_apart(at, to, lane)
     prove cars.has_car(wrapped(cars.lap, at + distance(cars.lap, at, to)), lane)
   }
 }
@@ -116,8 +114,6 @@ pub fn Lookahead.of(chart: Chart) -> Lookahead {
     invariant every follower in followers {
       if follower is some(done) { done < lap }
     }
-
-    invariant every squeeze in squeezes { squeeze.is_on_track(chart) }
 
     prove every done in 0..=at { is_seen_after(chart, done, at) } by {
       sightings_are_in_order(chart, done, at)

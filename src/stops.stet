@@ -355,13 +355,6 @@ inline fn Stops.scan_squeezes(edit self, taps: [Lanes], cars: ProofOnly<Traffic>
   squeezes = @wiring.lookahead.squeezes[..]
   for index, squeeze in squeezes {
     invariant every at in 0..@lap + @first_gap { @standing[at] == (old @standing)[at] }
-    invariant every done in 0..index {
-      every lane: Lane {
-        if squeezes[done].has_car(cars, Int(squeezes[done].last) + 1, lane) {
-          is_on(@standing, @lap + @first_gap + done, lane)
-        }
-      }
-    }
 
     var found = no_lanes
     for at in Int(squeeze.first)..Int(squeeze.last) + 1 {
