@@ -22,6 +22,10 @@ pub type Machinery {
   sensors: List<Sensor>,  // For each of the wiring's doors.
   pub readonly wires: List<Lanes>,
 
+  // A copy of the wiring's. Its small lists lie among those that the first core writes in each
+  // tick, so other cores that read them would slow that one down.
+  props: List<Prop>,
+
   // Every door's swing is as long, so they share a ring, with a row for each slot.
   swings: List<Lanes>,
   swing_row: Int = 0,
@@ -97,6 +101,7 @@ pub fn Machinery.new(
     wiring,
     sensors,
     wires,
+    props: wiring.props,
     spoilers: List.filled(timers.size, Spoilers.new()),
     timers,
     rings: List.filled(slots, no_lanes),
@@ -141,7 +146,7 @@ pub simd fn Machinery.work(
   claim @senses(step.after) and stay_open(@wiring.chart, step.after, old @wires, @wires)
 
   edit wires = @wires[..]
-  (doors, props) = (@wiring.doors[..], @wiring.props[..])
+  (doors, props) = (@wiring.doors[..], @props[..])
   @swing_row = if @swing_row + doors.size >= @swings.size { 0 } else { @swing_row + doors.size }
   swung =
     work_doors(@wiring, edit @sensors, edit @swings[@swing_row..], edit wires, cells, taps, step)
