@@ -44,3 +44,14 @@ expect_clean paced.ride -n 8
 sed 's/^hours 24/hours 0.01/' large.ride > brief.ride
 "$PROGRAM" pace brief.ride --cars 1-10 --dispatch 3501-3600 -n 1 > out
 [ "$(wc -l < out)" = 1003 ]
+
+# A lap of nearly an hour in 129 stretches, which creeps through each room and hurries to the next.
+awk '/^path 1290,2/ {
+    for (i = 1; i <= 64; i++) print "path " 20 * i + 2 ",2 speed 3\npath " 20 * i + 14 ",2 speed 0.25"
+  }
+  { sub(/^path 1290/, "path 1296"); sub(/^speed 0.72/, "speed 10"); print }' large.ride > uneven.ride
+"$PROGRAM" map uneven.ride > out
+grep -q 'takes 3379.4 s' out
+expect_clean uneven.ride -n 8
+sed 's/^hours 24/hours 2/' uneven.ride > shorter.ride
+expect_clean shorter.ride -n 2000

@@ -18,3 +18,8 @@ expect_report leaky 10000 '1 3451171427 684, mean 142.8, longest 390.7'
 # The work is shared differently on other numbers of cores.
 export STET_CORES=3
 expect_report leaky 10000 '1 3451171427 684, mean 142.8, longest 390.7'
+
+# The cars creep along each path that looks at a ghost, and hurry along the rest.
+sed 's/^path .* look .*/& speed 0.4/; s/^speed .*/speed 1.5/' "$rides/leaky.ride" > creeping.ride
+rides=.
+expect_report creeping 2000 '1 431281873 840, mean 163.2, longest 356.4'
