@@ -1,7 +1,9 @@
 # Notes
 
 ## Open questions
-None.
+- A car that catches up with a slower one follows it in stops and starts. Should that count as one
+  hold? For now each stop is one, as a hold has always been an unbroken stop. So a ride with slow
+  paths can report many short holds "behind a car".
 
 ## Rules that must always hold
 1. A scene begins its reset only when no occupied car can see it.

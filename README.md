@@ -23,6 +23,9 @@ command exits with 2 for bad input, and with 3 if its output was lost.
   short, or show them a reset.
 - **Dispatch.** A party that has boarded is held at the station until the interval has passed since
   the last party left. Empty cars ignore it.
+- **Speeds.** A path can have a speed of its own, and a car changes speed at once. Cars keep the same
+  gap in metres everywhere, so one that catches up with a slower car follows it in stops and starts.
+  Each of those stops is a hold.
 - **Doors** open for a car as it comes up, unless that would show anyone a reset.
 - **Cars** turn toward each path's viewing direction as they go. A held car turns its back on a scene
   that's in use or spent, so that it can reset, and turns back before it moves.
@@ -51,9 +54,10 @@ and `//` starts a comment. A square is written `column,row`, from `0,0` at the t
 | `plan`, a drawing, `end` | Each character is a square metre: `#` wall, `+` door, `.` or space floor | |
 | `station 7,4` | Where riders get off and on | |
 | `path 21,4 look at 19,1` | A straight leg to this square. The last ends at the station. Cars look `ahead`, `back`, `left`, `right`, `north`, `east`, `south`, `west`, `at` a square, or a number of degrees from north | `look ahead` |
+| `path 21,4 look left speed 0.5` | A path may end with its own speed, from 0.01 to 10 like the ride's | the ride's `speed` |
 | `scene Bride ghost 19,1 cue 16,4 play 3 reset 5` | One or more squares for the ghost, a square of track for its cue, and its times in seconds | none |
 | `cars 7`, `seats 4` | How many cars, and seats in each | |
-| `speed 0.8`, `gap 2.5` | Metres a second, and the least metres between cars | |
+| `speed 0.8`, `gap 2.5` | Metres a second on each path that gives no speed, and the least metres between cars | |
 | `board 8 to 12` | Seconds that a car stands at the station | |
 | `slow 6% 20 to 60` | The share of parties that are slow, and their extra seconds | none |
 | `empty 5%` | The share of cars that leave empty | `0%` |
@@ -61,6 +65,9 @@ and `//` starts a comment. A square is written `column,row`, from `0,0` at the t
 | `view 100`, `turn 90` | Degrees that riders see, and degrees a second that a car turns | `100`, `90` |
 | `door 1` | Seconds for a door to open or shut | `1` |
 | `hours 4` | How long an evening lasts | `4` |
+
+Paths in a row with the same speed form a stretch, and the station always ends one. A stretch takes
+its length over its speed, rounded up to a tenth of a second, and the lap takes the sum of those.
 
 A ride can have up to 64 scenes and 64 doors, one for each bit of a mask, and a lap of up to an hour.
 
@@ -80,14 +87,17 @@ There are two ways to run an evening, and they give the same figures.
 | rides/park.ride, 6 hours | 3,000 | 0.5 | 12 |
 
 With only AVX2, they take up to twice as long. A dispatch interval costs next to nothing, and `pace`
-takes one such run for each pair. A change to a rule has to be made in both ways, and in the tests'
-plain version.
+takes one such run for each pair. Changes of speed do cost time, since the gap is then a different
+number of positions from place to place ([src/lookahead.stet](src/lookahead.stet)). With 0.4 past
+its ghosts and 1.5 elsewhere, the manor takes nearly three times as long. A change to a rule has to
+be made in both ways, and in the tests' plain version.
 
 ## What's proved and what's tested
 The rules are those in [NOTES.md](NOTES.md). The proofs start from the chart, which is the masks and
 positions that are worked out from the ride beforehand. It's proved that a car at a given place is
 in exactly the doors that it overlaps. The rest of the chart is only tested: where the track goes,
-what can be seen from where, where the holds are, and how many positions make the gap.
+what can be seen from where, where the holds are, and how many positions make the gap at each
+place.
 
 ### Proved of every tick
 Most runs of more than about a hundred evenings use batches, so the last column is theirs.
@@ -98,7 +108,7 @@ Most runs of more than about a hundred evenings use batches, so the last column 
 | 2. No rider sees a ghost creep back | proved | tested |
 | 3. Riders set off each scene whose cue they come to, and see it for as long as it plays | proved | tested |
 | 4. No car goes past the hold of a scene that isn't ready | proved | partly proved |
-| 5. Cars keep their order, and the gap along the track | proved | proved |
+| 5. Cars keep their order, and the gap that the chart gives for their place | proved | proved |
 | 6. Every door that a car is in is fully open | proved | proved |
 | 8. No two parties leave the station closer together than the interval | proved | proved |
 | A door is just one of shut, opening, open and closing | proved | proved |
@@ -132,16 +142,18 @@ in the rows are only tested.
 ### Checked on every run
 The proofs need a few facts about the chart, such as that a car calls each door that it's in, and
 that a ghost is in view from its cue to where a car waits for its leap to end. Those are checked as
-the chart is made. An evening by itself also checks that a scene is booked before it plays. A check
-that failed would stop the program.
+the chart is made. It's also checked that the cars' starting line fits on the track, and in an
+evening by itself, that a scene is booked before it plays. A check that failed would stop the program.
 
 ### Only tested
 All else is: reading and refusing a ride, which way a car turns, how long things last, that the ride
-keeps going, the report, which is rule 7, and that `pace` agrees with `run`, which is rule 9.
+keeps going, the report, which is rule 7, that `pace` agrees with `run`, which is rule 9, and the lap
+time and rides of one speed, which are rules 10 and 11. Rule 11's "as fast" was timed by hand.
 - On hundreds of random, badly designed rides, an audit checks every tick against rules 1 to 6 and
-  8, with a track and sightlines of its own. It shares only the parsed ride with the program.
+  8, with a track and sightlines of its own. It measures the gap in metres, and shares only the
+  parsed ride with the program.
 - It audits both an evening by itself and one evening of a batch, and those have to agree in every
   tick. Batches are also audited on rides with extreme settings, on loops of many shapes, with
-  dispatch intervals, and on the samples.
+  dispatch intervals, with several speeds, and on the samples.
 - The figures of both have to equal each other's, and those of a plain tick-by-tick version.
 - Rows of `pace` are compared with `run` on the edited ride, both singly and in batches.
