@@ -210,3 +210,12 @@ test "a party that's never held takes a lap, at any speeds" (seed: u32) {
   lap = PlainTrack.new(ride).points.size
   expect tally.doors.count == 0 and tally.ride_ticks == tally.parties * lap
 }
+
+test "a jam is blamed rightly when a hold is where the gap changes" {
+  // In these two, whether a held car has room depends on the gap at its next position.
+  seed = each(617, 2806)
+  chart = uneven(random_chart(seed), seed)
+  full = Chart.of(Ride { ..chart.ride, cars: chart.track.room })
+  tally = outcome(full, seed, 1)
+  expect tally.jams == 1 and tally == plain_evening.outcome(full.ride, seed, 1)
+}
