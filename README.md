@@ -57,7 +57,7 @@ and `//` starts a comment. A square is written `column,row`, from `0,0` at the t
 | `path 21,4 look left speed 0.5` | A path may end with its own speed, from 0.01 to 10 like the ride's | the ride's `speed` |
 | `scene Bride ghost 19,1 cue 16,4 play 3 reset 5` | One or more squares for the ghost, a square of track for its cue, and its times in seconds | none |
 | `cars 7`, `seats 4` | How many cars, and seats in each | |
-| `speed 0.8`, `gap 2.5` | Metres a second on each path that gives no speed, and the least metres between cars | |
+| `speed 0.8`, `gap 2.5` | Metres a second on each path that gives no speed, and the least metres between cars, along the track | |
 | `board 8 to 12` | Seconds that a car stands at the station | |
 | `slow 6% 20 to 60` | The share of parties that are slow, and their extra seconds | none |
 | `empty 5%` | The share of cars that leave empty | `0%` |
@@ -93,46 +93,47 @@ its ghosts and 1.5 elsewhere, the manor takes nearly three times as long. A chan
 be made in both ways, and in the tests' plain version.
 
 ## What's proved and what's tested
-The rules are those in [NOTES.md](NOTES.md). The proofs start from the chart, which is the masks and
-positions that are worked out from the ride beforehand. It's proved that a car at a given place is
-in exactly the doors that it overlaps. The rest of the chart is only tested: where the track goes,
-what can be seen from where, where the holds are, and how many positions make the gap at each
-place.
+The rules are numbered as in [NOTES.md](NOTES.md). Less is proved of a batch than of an evening by
+itself, and `run` and `pace` usually use batches for their default of 1,000 evenings.
 
 ### Proved of every tick
-Most runs of more than about a hundred evenings use batches, so the last column is theirs.
-
 | Rule | An evening by itself ([src/stage.stet](src/stage.stet)) | A batch ([src/batch.stet](src/batch.stet)) |
 |-|-|-|
 | 1. A reset begins only when no occupied car can see it | proved | tested |
 | 2. No rider sees a ghost creep back | proved | tested |
 | 3. Riders set off each scene whose cue they come to, and see it for as long as it plays | proved | tested |
-| 4. No car goes past the hold of a scene that isn't ready | proved | partly proved |
-| 5. Cars keep their order, and the gap that the chart gives for their place | proved | proved |
+| 4. No car goes past the hold of a scene that isn't ready | partly proved | partly proved |
+| 5. Cars keep their order, and their gap along the track | proved | proved |
 | 6. Every door that a car is in is fully open | proved | proved |
 | 8. No two parties leave the station closer together than the interval | proved | proved |
 | A door is just one of shut, opening, open and closing | proved | proved |
 
-A batch keeps marks that say which scenes aren't ready, and where parties are facing one. It's
-proved that no car passes the hold of a scene that's marked as not ready. That the marks are right
-is only tested, and rules 1 to 4 depend on them. So is that its mark of which cars have riders is
-right, which rule 8 depends on.
+These proofs say nothing of the time between two ticks. They also rely on four things that are only
+tested:
+- **The chart,** which is worked out from the ride beforehand. It says where the track goes, what
+  can be seen from where, where the holds and doors are, and how many steps make the gap at each
+  place. Finding the doors that a car overlaps at a given point is the one part that's proved.
+- **That a scene is marked as ready only when it is.** For rule 4, it's proved that cars wait for
+  that mark. But the proofs would allow a ghost that has leapt to be marked as ready with no reset.
+- **What a held car sees as it turns away and back.** The proofs would allow it to be given the view
+  for the wrong direction.
+- **That a batch knows which cars have riders,** which rule 8 depends on.
 
 ### Proved of one decision
 In both ways of running an evening, these decisions are right for the facts that they're given:
-- Other cars, the interval and its own turning aside, a car is stopped exactly when a scene at its
-  hold isn't ready, its riders would leave a leap or see a reset, or a door that it needs isn't fully
-  open.
-- A view shows a scene exactly when it's in the clear, or all doors on a line to it are ajar.
+- A car is stopped when a scene at its hold isn't ready, its riders would leave a leap or see a
+  reset, or a door that it needs isn't fully open. An empty car that's pulling into the station waits
+  out a reset too. No scene or door stops a car for any other reason.
+- A scene is in view exactly when one of the chart's lines of sight to it has no shut door.
 - The interval stops a car exactly when it has riders, is at the station, and the last party left
   less than an interval ago. That it's sent off promptly afterward is only tested.
 - A reset begins for exactly the spent scenes that aren't among those seen, and no timer begins one.
-- An open door doesn't begin to close while it's called, and a shut one doesn't begin to open if
-  it's told that this would show a reset.
+- An open door doesn't begin to close while a car calls for it, and a shut one doesn't begin to open
+  if it's told that this would show a reset.
 
-In a batch, the first two also assume some things that are only tested: a car's own doors are ajar,
-a scene isn't ready while it resets, riders aren't seeing a reset already, a party's own scene is
-hidden between its hold and its cue, and a play lasts no longer than stated.
+In a batch, the first two also assume some things that are only tested: a car's own doors aren't
+shut, a scene isn't ready while it resets, riders aren't seeing a reset already, a party's own scene
+is hidden between its hold and its cue, and a play lasts no longer than stated.
 
 ### Proved of the figures
 Given its rows, `pace` chooses the best of those that will do, and chooses none only if none will. The
@@ -146,9 +147,10 @@ the chart is made. It's also checked that the cars' starting line fits on the tr
 evening by itself, that a scene is booked before it plays. A check that failed would stop the program.
 
 ### Only tested
-All else is: reading and refusing a ride, which way a car turns, how long things last, that the ride
-keeps going, the report, which is rule 7, that `pace` agrees with `run`, which is rule 9, and the lap
-time and rides of one speed, which are rules 10 and 11. Rule 11's "as fast" was timed by hand.
+Everything else is only tested. That includes reading and refusing a ride, which way a car turns, how
+long a play, a reset or a door's swing lasts, and that the ride keeps going. So are the report
+(rule 7), that `pace` agrees with `run` (rule 9), the lap time (rule 10) and rides of one speed
+(rule 11). Rule 11's "as fast" was timed by hand.
 - On hundreds of random, badly designed rides, an audit checks every tick against rules 1 to 6 and
   8, with a track and sightlines of its own. It measures the gap in metres, and shares only the
   parsed ride with the program.
