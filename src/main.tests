@@ -583,3 +583,80 @@ test "the stretches together may not take more than an hour" with scenarios {
     expect run_command("map house.ride").stdout.contains("A lap is 74.0 m, and takes 3503.9 s")
   })
 }
+
+// The Imp is behind the door at 5,1.
+fn imp_ride(cue: Str, settings: Str) -> Text {
+  """
+    plan
+    .....#.....
+    .....+.....
+    .....#.....
+    .###.#####.
+    ...........
+    end
+    station 0,1
+    path 10,1
+    path 10,4
+    path 0,4
+    path 0,1
+    scene Imp ghost 9,0 cue {cue} play 2 reset 4
+    cars 1
+    seats 4
+    gap 2
+    hours 0.05
+    {settings}
+    """
+}
+
+test "a ghost may leap as its door swings open" with scenarios {
+  expected = """
+    1 evening, 15 riders in 6 parties
+    Riders per hour: 300.0 (worst evening 300.0, best 300.0)
+    Ride time (s): mean 26.0, longest 26.0
+    Spoiled scenes: 0
+    Jammed evenings: 0
+
+    Scene  Leaps  Spoiled  First spoiled
+    Imp        6        0  -
+
+    No car was held.
+
+    """
+  expect_answer("run house.ride -n 1 --seed 1", imp_ride("4,1", "speed 1\nboard 5"), 0, expected)
+}
+
+test "a cue just before a door will do at any speed" with scenarios {
+  with_tool(() => {
+    write_file("house.ride", imp_ride("4,1", "speed {each("0.5", "0.6", "0.9", "1.3")}\nboard 5"))
+    result = run_command("run house.ride -n 1")
+    expect result.exit_code == 0 and result.stdout.ends_with("No car was held.\n")
+  })
+}
+
+test "many evenings with a ghost that leaps as a slow door opens" with scenarios {
+  expected = """
+    600 evenings, 6,683 riders in 2,667 parties
+    Riders per hour: 222.8 (worst evening 60.0, best 400.0)
+    Ride time (s): mean 32.5, longest 32.5
+    Spoiled scenes: 0
+    Jammed evenings: 0
+
+    Scene  Leaps  Spoiled  First spoiled
+    Imp    2,667        0  -
+
+    No car was held.
+
+    """
+  ride = imp_ride("3,1", "speed 0.8\nboard 2 to 5\nslow 10% 5 to 20\nempty 20%\ndoor 2")
+  expect_answer("run house.ride -n 600 --seed 7", ride, 0, expected)
+}
+
+test "a ghost that's still behind a shut door is refused" with scenarios {
+  with_tool(() => {
+    write_file("house.ride", imp_ride("3,1", "speed 0.5\nboard 5"))
+    expect run_command("map house.ride") == CommandResult {
+      exit_code: 2,
+      stderr: "haunt: house.ride:13: Imp can't be seen from its cue\n",
+    }
+  })
+}
