@@ -1,7 +1,9 @@
+import random
 import ./drawing
-import ./evening
+import ./evening { Evening }
 import ./plain_sight { PlainSight }
-import ./samples { bride, random_chart, two_room_chart }
+import ./plain_track { PlainTrack }
+import ./samples { bride, random_chart, two_room_chart, uneven, varied_chart }
 
 fn chart_with(scene: Str) -> Chart { two_room_chart("{scene}\ncars 2\nboard 5") }
 
@@ -41,6 +43,56 @@ test "a scene that couldn't be shown properly is refused" {
   for ghost in ["15,2", "6,2", "10,2", "99,99"] {
     expect refusal(ghost, "9,2").starts_with("X needs floor for its ghost")
   }
+}
+
+// Sends one car round a ride that has no scenes. For each position, it returns the doors that have
+// begun to open while the car is there, and not yet to close. It's none if the car has to stop.
+fn doors_on_a_lap(ride: Ride) -> List<Mask>? {
+  chart = Chart.of(ride)
+  var lap = Evening.new(chart, 1, 1), doors = List<Mask>()
+  while doors.size < chart.posts.size {
+    lap.run_until(lap.now + 1)
+    car = lap.snapshots()[0]
+    if car.held_by is not none { return none }
+    if car.position == doors.size { doors.push(lap.stage.doors.opening | lap.stage.doors.open) }
+  }
+
+  doors
+}
+
+test "a ghost is refused as unseen just if a car that never stops wouldn't see it from the cue" {
+  set_time_limit(120s)
+  var through_a_swing = 0, behind_a_door = 0
+  for seed in 0..200 {
+    drawn = if seed % 2 == 0 { varied_chart(seed) } else { uneven(random_chart(seed), seed) }
+    var ride = Ride { ..drawn.ride, scenes: [], cars: 1 }, rng = random.new(seed)
+    ride.boarding.empty_per_mille = 0
+    doors = doors_on_a_lap(ride) else continue
+    track = PlainTrack.new(ride)
+    for _ in 0..30 {
+      ghost = Square { column: rng.below(12), row: rng.below(9) }
+      cue = track.points[rng.below(track.points.size)].square()
+      at = track.nearest(cue)
+      if at == 0 or ride.plan.tile(ghost) is not :floor or drawn.track.touches(ghost) { continue }
+      ride.scenes = [
+        Scene { line: 1, name: "X", ghost: [ghost], cue, play_ticks: 1, reset_ticks: 1 },
+      ]
+      (sight, heading) = (PlainSight.new(ride, [track.points[at]]), track.headings[at])
+      is_seen = sight.sees(0, heading, 0, door => doors[at] & bit(door) != 0)
+      expect (verdict(ride) == "X can't be seen from its cue") == not is_seen
+      through_a_swing += Int(
+        is_seen and not sight.sees(0, heading, 0, door => sight.doors_at(0).has(door))
+      )
+      behind_a_door += Int(not is_seen and sight.sees(0, heading, 0, _ => true))
+    }
+  }
+
+  expect through_a_swing >= 20 and behind_a_door >= 20
+}
+
+fn verdict(ride: Ride) -> Text {
+  _ = Chart.of(ride) catch e { return e.message }
+  "accepted"
 }
 
 test "a car can be held at the station, if it faces away from the ghost there" {
