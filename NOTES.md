@@ -8,7 +8,7 @@
 ## Rules that must always hold
 1. A scene begins its reset only when no occupied car can see it.
 2. No rider ever sees a ghost creep back.
-3. Every rider sees each ghost's whole leap.
+3. Every rider sees each ghost's whole leap, wherever its cue is.
 4. A car is held before a scene that isn't ready.
 5. Cars keep their order, and never come closer than the stated gap.
 6. No car goes through a door that isn't fully open, and no door shuts on a car.
@@ -48,6 +48,13 @@ They all hold at every interval, and with any mix of speeds.
   before a comment aren't floor, and a line that's only a comment isn't a row.
 - Door squares that share a side are one door. A door that the track doesn't reach stays shut, and
   counts as a wall. A door always finishes its swing. For doors, a car is a square metre.
+- A door begins to open one swing before the car would be in it. A ghost is seen from its cue through
+  any door that has begun to by then, but not through one that's closing behind the car. If the door
+  would begin just at the cue, it begins a step sooner, so the hold is a step sooner too.
+- If a ghost is only seen from its cue through opening doors, then opening doors count for the rest
+  of its time in view as well. Riders wait "at a door" until all those that would show it at their
+  next step have begun to open, which one that's closing hasn't. Empty cars don't wait for that. For
+  any other scene, only the doors that the car is in count.
 - A scene serves one car at a time, from when that car passes the hold until the reset is over.
 - Empty cars are held before a scene like any other, but set nothing off and see nothing.
 - A held car turns away only if up to half a turn, rounded up to a whole tick, takes every scene out

@@ -17,7 +17,8 @@ command exits with 2 for bad input, and with 3 if its output was lost.
 
 ## How the ride behaves
 - **Scenes.** A ghost leaps when an occupied car reaches its cue. It stays out until no occupied car
-  can see it, and then resets.
+  can see it, and then resets. It has to be in view from its cue, if only through doors that have
+  begun to open for that car. If such a door is kept shut, riders wait for it a step short of the cue.
 - **Holds.** Until a scene is ready, cars wait at the last place before its cue from which they can't
   see it, with its door shut. A car also stops if going on would cut its riders' view of a leap
   short, or show them a reset.
@@ -122,8 +123,9 @@ tested:
 ### Proved of one decision
 In both ways of running an evening, these decisions are right for the facts that they're given:
 - A car is stopped when a scene at its hold isn't ready, its riders would leave a leap or see a
-  reset, or a door that it needs isn't fully open. An empty car that's pulling into the station waits
-  out a reset too. No scene or door stops a car for any other reason.
+  reset, a door that it needs isn't fully open, or one that the chart says will show its riders a
+  leap is shut or closing. An empty car that's pulling into the station waits out a reset too. No
+  scene or door stops a car for any other reason.
 - A scene is in view exactly when one of the chart's lines of sight to it has no shut door.
 - The interval stops a car exactly when it has riders, is at the station, and the last party left
   less than an interval ago. That it's sent off promptly afterward is only tested.
@@ -132,8 +134,9 @@ In both ways of running an evening, these decisions are right for the facts that
   if it's told that this would show a reset.
 
 In a batch, the first two also assume some things that are only tested: a car's own doors aren't
-shut, a scene isn't ready while it resets, riders aren't seeing a reset already, a party's own scene
-is hidden between its hold and its cue, and a play lasts no longer than stated.
+shut, nor are those that its riders have already waited for, a scene isn't ready while it resets,
+riders aren't seeing a reset already, a party's own scene is hidden between its hold and its cue,
+and a play lasts no longer than stated.
 
 ### Proved of the figures
 Given its rows, `pace` chooses the best of those that will do, and chooses none only if none will. The
@@ -156,6 +159,6 @@ long a play, a reset or a door's swing lasts, and that the ride keeps going. So 
   parsed ride with the program.
 - It audits both an evening by itself and one evening of a batch, and those have to agree in every
   tick. Batches are also audited on rides with extreme settings, on loops of many shapes, with
-  dispatch intervals, with several speeds, and on the samples.
+  dispatch intervals, with several speeds, with cues at opening doors, and on the samples.
 - The figures of both have to equal each other's, and those of a plain tick-by-tick version.
 - Rows of `pace` are compared with `run` on the edited ride, both singly and in batches.

@@ -45,6 +45,14 @@ pub spec fn is_held(chart: Chart, at: Int, wires: [Lanes], lane: Lane) -> Bool {
     }
 }
 
+// Riders would come to depend on a door that hasn't begun to open, for their view of a leap.
+spec fn awaits_door(chart: Chart, at: Int, car: Facts) -> Bool {
+  car.has_riders and any door: Index {
+    has(chart.next_post(at).awaits & ~chart.post(at).awaits, door)
+      and car.is_lit(wire.unopened(door))
+  }
+}
+
 spec fn shows_reset(chart: Chart, view: Int, car: Facts) -> Bool {
   0 <= view < chart.views.size and any scene: Index {
     chart.views[view].has_in_sight(scene, ajar_in(car.wires, car.lane))
@@ -68,6 +76,7 @@ spec fn is_watching(wiring: Wiring, scene: Index, at: Int, car: Facts) -> Bool {
 // The rule.
 spec fn must_stop(wiring: Wiring, at: Int, car: Facts) -> Bool {
   is_held(wiring.chart, at, car.wires, car.lane)
+    or awaits_door(wiring.chart, at, car)
     or would_see_reset(wiring.chart, at, car)
     or any scene: Index {
       has(wiring.chart.post(at).lingers, scene) and is_watching(wiring, scene, at, car)
@@ -135,7 +144,8 @@ pub fn bars_at(wiring: Wiring, at: Int, lost: [Glimpse]) -> List<Bar> {
   holds = hold_bars(here.holds)
   resets = reset_bars(wiring, at, lost)
   doors = door_bars(next.needs & ~here.needs)
-  all = in_order_of_blame(leaps, holds, resets, doors)
+  swings = swing_bars(next.awaits & ~here.awaits)
+  all = in_order_of_blame(leaps, holds, resets, doors, swings)
   prove every car: Facts {
     (any_stops(holds, car) or any_stops(doors, car))
       == (car.is_lit(always) and is_held(wiring.chart, at, car.wires, car.lane))
@@ -144,19 +154,26 @@ pub fn bars_at(wiring: Wiring, at: Int, lost: [Glimpse]) -> List<Bar> {
   all
 }
 
-fn in_order_of_blame(leaps: [Bar], holds: [Bar], resets: [Bar], doors: [Bar]) -> List<Bar> {
+fn in_order_of_blame(
+  leaps: [Bar],
+  holds: [Bar],
+  resets: [Bar],
+  doors: [Bar],
+  swings: [Bar],
+) -> List<Bar> {
   claim every car: Facts {
     any_stops(result, car)
       == (any_stops(leaps, car)
         or any_stops(holds, car)
         or any_stops(resets, car)
-        or any_stops(doors, car))
+        or any_stops(doors, car)
+        or any_stops(swings, car))
   }
 
   var waits = holds + resets
   waits.sort_by(bar => if bar.cause is :scene(scenes) { scenes } else { 0 })
 
-  leaps + waits + doors
+  leaps + waits + doors + swings
 }
 
 fn leap_bars(wiring: Wiring, at: Int, lingers: Mask) -> List<Bar> {
@@ -208,6 +225,18 @@ fn door_bars(doors: Mask) -> List<Bar> {
   }
 
   bits_of(doors).map(door => Bar { cause: :door, wire: wire.barred(door) })
+}
+
+fn swing_bars(doors: Mask) -> List<Bar> {
+  claim every car: Facts {
+    any_stops(result, car)
+      == (car.is_lit(always)
+        and car.has_riders
+        and any door: Index { has(doors, door) and car.is_lit(wire.unopened(door)) })
+  }
+
+  bits_of(doors)
+    .map(door => Bar { cause: :door, wire: wire.unopened(door), stops_empty_cars: false })
 }
 
 spec fn has_reset(list: [Glimpse], car: Facts) -> Bool {

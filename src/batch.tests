@@ -4,7 +4,7 @@ import ./plain_evening
 import ./plan { bit }
 import ./ride { Ride }
 import ./samples { bride, extreme_chart, paced, random_chart, two_room_chart, varied_chart }
-import ./samples { two_room_text, uneven }
+import ./samples { two_room_text, uneven, with_cues_at_doors }
 
 // Returns the figures, once it has checked them against those of the evenings run one at a time.
 fn checked_outcome(chart: Chart, seed: Int, first: Int, evenings: Size) -> Tally {
@@ -298,4 +298,56 @@ test "every lane keeps the gap, on whichever path the cars creep" {
   chart = Chart.of(Ride.parse(text.replace(path, "{path} speed 0.3")))
   expect checked_outcome(chart, 1, 1, lane_count).queues.count > 0
   check_ticks(chart, 1, lane_count)
+}
+
+fn swinging_chart(seed: Int) -> Chart {
+  chart = match seed % 4 {
+    0 => random_chart(seed)
+    1 => paced(random_chart(seed), seed)
+    2 => uneven(varied_chart(seed), seed)
+    else => varied_chart(seed)
+  }
+
+  with_cues_at_doors(chart, seed)
+}
+
+test "the rules hold when ghosts leap through opening doors" (seed: u32) {
+  set_time_limit(120s)
+  _ = checked_every_way(swinging_chart(seed), seed)
+}
+
+// The states of the doors that keep some party from a cue in an evening.
+fn doors_awaited(chart: Chart, seed: Int) -> Set<Text> {
+  var alone = evening.Evening.new(chart, seed, 1), states = Set<Text>()
+  while not alone.is_over() and not alone.is_stuck() {
+    alone.run_until(alone.now + 1)
+    for car in alone.snapshots() {
+      if car.held_by != :door { continue }
+      (next, doors) = (chart.posts[chart.after(car.position)], alone.stage.doors)
+      if next.awaits & ~doors.ajar() != 0 { states.add("shut") }
+      if next.awaits & doors.closing != 0 { states.add("closing") }
+    }
+  }
+
+  states
+}
+
+test "the rules hold when such doors are kept shut, or are still closing" {
+  set_time_limit(120s)
+  var awaited = List<Set<Text>>()
+  for seed in 0..800 {
+    chart = swinging_chart(seed)
+    awaited.push(doors_awaited(chart, seed))
+    if not awaited[seed].is_empty() { _ = checked_every_way(chart, seed) }
+  }
+
+  expect awaited.count(states => states.has("shut")) >= 10
+  expect awaited.count(states => states.has("closing")) >= 10
+}
+
+test "the rules hold when ghosts leap through opening doors, with extreme settings" (seed: u32) {
+  set_time_limit(120s)
+  chart = with_cues_at_doors(extreme_chart(seed), seed)
+  check_ticks(chart, seed, 3)
+  _ = checked_outcome(chart, seed, 1, 3)
 }

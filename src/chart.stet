@@ -14,6 +14,7 @@ pub data Post {
   gap: Int,              // How many positions a car here has to be behind the one ahead.
   needs: Mask,           // Doors that have to be fully open for a car to be here.
   calls: Mask,           // Doors that a car here asks for, early enough that it needn't stop.
+  awaits: Mask = 0,      // Doors that have to be opening or open for riders to be here.
   holds: Mask = 0,       // Scenes that have to be ready before a car goes on.
   cues: Mask = 0,        // Scenes that play when riders get here.
   lingers: Mask = 0,     // Scenes that riders might lose sight of if their car went on.
@@ -46,7 +47,7 @@ fn are_sound(posts: [Post], views: [View]) -> Bool {
   every at in 0..posts.size {
     is_sound(posts[at], posts[if at + 1 < posts.size { at + 1 } else { 0 }], views)
       and (0 < at < posts.size - 1 or posts[at].plain_steps == 0)
-      and (at > 0 or posts[at].on_show == 0)
+      and (at > 0 or (posts[at].on_show == 0 and posts[at].awaits == 0))
       and posts[at].gap < posts.size
   }
 }
@@ -55,9 +56,10 @@ pub fn is_sound(here: Post, next: Post, views: [View]) -> Bool {
   0 <= here.view < views.size
     and 1 <= here.gap <= next.gap + 1
     and here.needs & ~here.calls == 0
+    and (here.awaits | next.awaits) & ~here.calls == 0
     and here.cues & ~here.on_show == 0
     and here.on_show & ~here.lingers & ~next.on_show == 0
-    and here.on_show & ~views[here.view].scenes(here.needs) == 0
+    and here.on_show & ~views[here.view].scenes(here.needs | here.awaits) == 0
     and (here.plain_steps <= 0
       or (is_plain(here, next) and next.plain_steps == here.plain_steps - 1))
 }
@@ -70,7 +72,10 @@ pub proof fn runs_are_plain(chart: Chart, from: Int, steps: Int) {
   decreases steps
   claim from + steps < chart.posts.size
     and is_sound(chart.post(from + steps), chart.next_post(from + steps), chart.views)
-  claim if from == 0 { steps == 0 and chart.post(0).on_show == 0 }
+  claim if from == 0 {
+    steps == 0 and chart.post(0).on_show == 0 and chart.post(0).awaits == 0
+  }
+
   claim every at in from..from + steps {
     chart.post(at).holds == 0 and chart.post(at + 1).cues == 0
   }
@@ -80,6 +85,7 @@ pub proof fn runs_are_plain(chart: Chart, from: Int, steps: Int) {
   claim chart.post(from + steps).calls == chart.post(from).calls
   claim chart.post(from + steps).plain_steps == chart.post(from).plain_steps - steps
   claim chart.post(from + steps).needs == chart.post(from).needs
+  claim chart.post(from + steps).awaits == chart.post(from).awaits
   claim is_within(chart.post(from).on_show, chart.post(from + steps).on_show)
 
   if steps > 0 { runs_are_plain(chart, from, steps - 1) }
@@ -119,9 +125,11 @@ pub fn Chart.of(take ride: Ride) -> Chart {
   }
 
   views = numbers.keys()
+  cues = ride.scenes.map(scene => track.nearest(scene.cue))
+  call_before_cues(edit posts, views, cues)
   var stagings = List<Staging>()
   for index, scene in ride.scenes {
-    stagings.push(stage(edit posts, views, scene, index, track.nearest(scene.cue)))
+    stagings.push(stage(edit posts, views, scene, index, cues[index]))
   }
 
   count_plain_steps(edit posts)
@@ -238,10 +246,44 @@ fn doors_beside(plan: Plan, middle: Point) -> Mask {
   doors
 }
 
+// Returns the doors that riders here depend on to see a scene, when these are opening or open. They
+// depend on none if the doors that their car is in will do.
+fn doors_to_await(post: Post, views: [View], scene: Int, opened: Mask) -> Mask {
+  view = views[post.view]
+  if view.scenes(post.needs) & bit(scene) != 0 { return 0 }
+  var doors: Mask = 0
+  for veil in view.veils {
+    if veil.scenes & bit(scene) != 0 and veil.doors & ~opened == 0 { doors |= veil.doors }
+  }
+
+  doors & ~post.needs
+}
+
+// Riders wait a step short of a cue for the doors that show its ghost. So their car has to call
+// those from there, even one that it wouldn't have called until the cue.
+fn call_before_cues(edit posts: [Post], views: [View], cues: [Int]) {
+  wanted = List.filled_by(cues.size, scene => {
+    doors_to_await(posts[cues[scene]], views, scene, posts[cues[scene]].calls)
+  })
+
+  for scene, cue in cues {
+    posts[(cue - 1).floor_mod(posts.size)].calls |= wanted[scene]
+  }
+}
+
 // A car is held at the last place before the cue where it can't see the ghost, even through a door
 // that it has called. So it waits with that door shut, and doesn't keep the scene from resetting.
 fn stage(edit posts: [Post], views: [View], scene: Scene, index: Int, cue: Int) -> Staging {
-  is_sure = posts.map(post => views[post.view].scenes(post.needs) & bit(index) != 0)
+  // Only a leap that begins through an opening door counts on such doors. Any other counts on just
+  // those that the car is in, so it never has its riders wait for one.
+  begins_in_swing = doors_to_await(posts[cue], views, index, posts[cue].calls) != 0
+  opened = List.filled_by(posts.size, at => {
+    before = posts[(at - 1).floor_mod(posts.size)]
+    if begins_in_swing { before.calls & posts[at].calls } else { posts[at].needs }
+  })
+
+  is_sure =
+    List.filled_by(posts.size, at => views[posts[at].view].scenes(opened[at]) & bit(index) != 0)
   if not is_sure[cue] { fail mistake(scene, "can't be seen from its cue") }
   hold = posts[..cue].find_last_where(post => views[post.view].scenes(post.calls) & bit(index) == 0)
     else fail mistake(
@@ -252,7 +294,11 @@ fn stage(edit posts: [Post], views: [View], scene: Scene, index: Int, cue: Int) 
   posts[hold].holds |= bit(index)
   posts[cue].cues |= bit(index)
   posts[linger].lingers |= bit(index)
-  for edit post in posts[cue..=linger] { post.on_show |= bit(index) }
+  for at in cue..=linger {
+    posts[at].on_show |= bit(index)
+    posts[at].awaits |= doors_to_await(posts[at], views, index, opened[at])
+  }
+
   Staging { hold, cue, linger }
 }
 
@@ -270,11 +316,12 @@ fn is_plain(here: Post, next: Post) -> Bool {
     and here.gap == next.gap
     and here.calls == next.calls
     and here.needs == next.needs
+    and here.awaits == next.awaits
 }
 
 fn Chart.concerns_at(self, at: Int) -> Concerns {
   (here, next) = (@posts[at], @posts[(at + 1) % @posts.size])
-  var concerns = Concerns { scenes: here.holds | here.lingers, doors: next.needs }
+  var concerns = Concerns { scenes: here.holds | here.lingers, doors: next.needs | next.awaits }
   for view in @turns[at].map(turn => turn.view) + [here.view, next.view] {
     concerns.scenes |= @views[view].scenes(every_door)
     concerns.doors |= @views[view].doors()

@@ -30,6 +30,21 @@ test "a car is held before it calls the door, and lingers until it turns the cor
   expect (chart.posts[20].holds, chart.posts[70].cues, chart.posts[103].lingers) == (1, 1, 1)
 }
 
+test "riders await the door that a ghost leaps through, until their car is in it" {
+  chart = chart_with(bride.replace("cue 9,2", "cue 5,2"))
+  expect chart.stagings == [Staging { hold: 20, cue: 30, linger: 103 }]
+  expect positions(chart, post => post.awaits == 0b01) == (30, 30)
+  expect chart_with(bride).posts.all(post => post.awaits == 0)
+}
+
+test "a door that would begin to open just at the cue is called a step sooner" {
+  scene = "{bride.replace("cue 9,2", "cue 4,2")}\ndoor 1.1"
+  chart = chart_with(scene)
+  expect chart.stagings == [Staging { hold: 18, cue: 20, linger: 103 }]
+  expect positions(chart, post => post.calls == 0b01) == (19, 49)
+  expect positions(chart, post => post.awaits == 0b01) == (20, 30)
+}
+
 fn refusal(ghost: Str, cue: Str) -> Text {
   _ = chart_with("scene X ghost {ghost} cue {cue} play 1 reset 1") catch e { return e.message }
   "accepted"
@@ -115,7 +130,7 @@ test "a car turns away by the shorter side, and not past another scene" {
 test "the check on a chart catches each kind of slip" {
   chart = chart_with(bride)
   var posts = copy chart.posts
-  match each(0..8) {
+  match each(0..11) {
     0 => posts[40].calls = 0
     1 => posts[69].cues = 1
     2 => posts[103].lingers = 0
@@ -123,6 +138,9 @@ test "the check on a chart catches each kind of slip" {
     4 => posts[20].plain_steps = 1
     5 => posts[0].gap = 22
     6 => posts[200].gap = 19
+    7 => posts[21].awaits = 1
+    8 => posts[50].awaits = 1
+    9 => (posts[30].on_show, posts[30].lingers) = (1, 1)
     else => posts[10].view = chart.views.size
   }
 

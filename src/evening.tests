@@ -51,7 +51,8 @@ test "the rules hold in every tick, however badly a ride is designed" (seed: u32
 }
 
 test "a car can reach a cue in the tick that the reset ends" {
-  chart = random_chart(1_095_620_051)
+  ride = random_chart(1_095_620_051).ride
+  chart = Chart.of(Ride { ..ride, scenes: ride.scenes.filter(scene => scene.name == "S14") })
   expect chart.stagings[0].hold + 1 == chart.stagings[0].cue
   audit.check_evening(chart, 1_095_620_051)
 }

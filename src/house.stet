@@ -86,6 +86,9 @@ pub fn Doors.new(open: Mask) -> Doors { Doors { open } }
 // The doors that can be seen through.
 pub fn Doors.ajar(self) -> Mask { @opening | @open | @closing }
 
+// The doors that stay ajar for as long as they're called. A closing one may shut and stay shut.
+pub fn Doors.opened(self) -> Mask { @opening | @open }
+
 pub fn Doors.differences(self, other: Doors) -> Mask {
   (@opening ^ other.opening) | (@open ^ other.open) | (@closing ^ other.closing)
 }
@@ -135,6 +138,7 @@ pub inline fn obstacle(
   doors: Doors,
   here: Post,
   next: Post,
+  has_riders: Bool,
   watching: Mask,
   would_see: Mask,
 ) -> Obstacle? {
@@ -143,6 +147,7 @@ pub inline fn obstacle(
       and not (has(here.holds, i) and not is_ready(scenes, i))
       and not (has(would_see, i) and has(scenes.resetting, i))
       and not (has(next.needs, i) and not has(doors.open, i))
+      and not (has_riders and has(next.awaits, i) and not has(doors.opening | doors.open, i))
   } by bits
 
   // The same, of whole masks.
@@ -150,13 +155,15 @@ pub inline fn obstacle(
     == (here.lingers & watching == 0
       and here.holds & scenes.unready() == 0
       and would_see & scenes.resetting == 0
-      and next.needs & ~doors.open == 0)
+      and next.needs & ~doors.open == 0
+      and (not has_riders or next.awaits & ~doors.opened() == 0))
 
   leaping = here.lingers & watching
   if leaping != 0 { return :leap(leaping) }
   awaited = (here.holds & scenes.unready()) | (would_see & scenes.resetting)
   if awaited != 0 { return :scene(awaited) }
   if next.needs & ~doors.open != 0 { return :door }
+  if has_riders and next.awaits & ~doors.opened() != 0 { return :door }
   none
 }
 

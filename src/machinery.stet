@@ -3,7 +3,7 @@
 import ./belt { Cell }
 import ./chart { Chart }
 import ./lanes {
-  Lane, Lanes, all_lanes, any_of, both, either, is_in, is_on, lanes, no_lanes, without, words,
+  Lane, Lanes, Word, all_lanes, any_of, both, either, is_in, is_on, lanes, no_lanes, without, words,
 }
 import ./plan { Index, Mask, bit, each_bit, has, mask_bits }
 import ./sensor { Sensor, is_called }
@@ -86,7 +86,8 @@ pub fn Machinery.new(
     }
 
     ajar = if open & bit(door) != 0 { evenings } else { no_lanes }
-    DoorState { barred: without(all_lanes, ajar), closing: no_lanes, ajar }.write(edit wires, door)
+    shut = without(all_lanes, ajar)
+    DoorState { barred: shut, unopened: shut, ajar }.write(edit wires, door)
   }
 
   (wires[always], wires[always + 1]) = (all_lanes, all_lanes)
@@ -162,13 +163,13 @@ pub simd fn Machinery.work(
   either(swung, ended)
 }
 
-type DoorState { barred: Lanes, closing: Lanes, ajar: Lanes }
-  claim is_one_state(@barred, @closing, @ajar)
+type DoorState { barred: Lanes, unopened: Lanes, ajar: Lanes }
+  claim is_one_state(@barred, @unopened, @ajar)
 
 // Of the eight ways to set a door's three wires, these mean shut, opening, open and closing.
-spec fn is_one_state(barred: Lanes, closing: Lanes, ajar: Lanes) -> Bool {
+spec fn is_one_state(barred: Lanes, unopened: Lanes, ajar: Lanes) -> Bool {
   every lane: Lane {
-    (is_in(barred, lane), is_in(closing, lane), is_in(ajar, lane)) is (true, false, false)
+    (is_in(barred, lane), is_in(unopened, lane), is_in(ajar, lane)) is (true, true, false)
       | (true, false, true)
       | (false, false, true)
       | (true, true, true)
@@ -177,22 +178,24 @@ spec fn is_one_state(barred: Lanes, closing: Lanes, ajar: Lanes) -> Bool {
 
 spec fn has_one_state(wires: [Lanes], door: Index) -> Bool {
   wires.size >= wire.first_long_line
-    and is_one_state(wires[wire.barred(door)], wires[wire.closing(door)], wires[wire.ajar(door)])
+    and is_one_state(wires[wire.barred(door)], wires[wire.unopened(door)], wires[wire.ajar(door)])
 }
+
+spec fn DoorState.closing(self, word: Word) -> u64 { @unopened[word] & @ajar[word] }
 
 inline fn DoorState.read(wires: [Lanes], door: Index) -> DoorState {
   proved require has_one_state(wires, door)
 
   DoorState {
     barred: wires[wire.barred(door)],
-    closing: wires[wire.closing(door)],
+    unopened: wires[wire.unopened(door)],
     ajar: wires[wire.ajar(door)],
   }
 }
 
 inline fn DoorState.write(self, edit wires: [Lanes], door: Index) {
   wires[wire.barred(door)] = @barred
-  wires[wire.closing(door)] = @closing
+  wires[wire.unopened(door)] = @unopened
   wires[wire.ajar(door)] = @ajar
 }
 
@@ -203,7 +206,7 @@ inline fn DoorState.begin_swings(edit self, called: Lanes, would_show_reset: Lan
     if is_in(called, lane) { is_in(@barred, lane) == is_in(old @barred, lane) }
   }
 
-  claim every k in 0..words { @closing[k] & called[k] == (old @closing)[k] & called[k] }
+  claim every k in 0..words { @closing(k) & called[k] == (old self).closing(k) & called[k] }
   claim every k in 0..words {
     @ajar[k] & would_show_reset[k] == (old @ajar)[k] & would_show_reset[k]
   }
@@ -211,7 +214,7 @@ inline fn DoorState.begin_swings(edit self, called: Lanes, would_show_reset: Lan
   shutting = without(all_lanes, either(@barred, called))
   opening = without(called, either(@ajar, would_show_reset))
   @barred = either(@barred, shutting)
-  @closing = either(@closing, shutting)
+  @unopened = either(without(@unopened, opening), shutting)
   @ajar = either(@ajar, opening)
   either(shutting, opening)
 }
@@ -221,11 +224,10 @@ inline fn DoorState.finish(edit self, due: Lanes) {
     if is_in(@barred, lane) { is_in(old @barred, lane) }
   }
 
-  claim every k in 0..words { @closing[k] & ~(old @closing)[k] == 0 }
+  claim every k in 0..words { @closing(k) & ~(old self).closing(k) == 0 }
 
-  @barred = without(@barred, both(due, without(@ajar, @closing)))
-  @ajar = without(@ajar, both(due, @closing))
-  @closing = without(@closing, due)
+  @barred = without(@barred, without(due, @unopened))
+  @ajar = without(@ajar, both(due, @unopened))
 }
 
 // Whether the cell has a car, now that the cars have moved, though it isn't up to date yet.

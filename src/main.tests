@@ -660,3 +660,18 @@ test "a ghost that's still behind a shut door is refused" with scenarios {
     }
   })
 }
+
+test "a car waits short of the cue while a reset keeps the door shut" with scenarios {
+  // The door would also show the Bat, which is still resetting when the car comes round again.
+  bat = "scene Bat ghost 10,0 cue 10,4 play 0.1 reset 25"
+  ride = imp_ride("4,1", "speed 1\nboard 5\n{bat}")
+    .replace("path 10,4", "path 10,2\npath 10,4 look north")
+  with_tool(() => {
+    write_file("house.ride", ride)
+    waiting = run_command("show house.ride --at 0:00:42.0").stdout
+    expect waiting.contains("4,1 (3.9 m)  -     at a door\n")
+    expect waiting.contains("booked     Imp\nplaying    -\nspent      -\nresetting  Bat\n")
+    leaping = run_command("show house.ride --at 0:00:44.0").stdout
+    expect leaping.contains("4,1 (4.0 m)  Imp Bat") and leaping.contains("playing    Imp\n")
+  })
+}

@@ -28,6 +28,7 @@ data Model {
   track: PlainTrack,
   sight: PlainSight,
   calls: List<List<Int>>,
+  awaits: List<List<Int>>,
   can_open: List<Bool>,  // For each door.
   crowd: Crowd,
   number: Int,
@@ -85,7 +86,7 @@ fn start(ride: Ride, seed: Int, number: Int) -> Model {
   sight = PlainSight.new(ride, track.points)
   line = track.queue(size - 1, ride.cars, ride.gap_mm) else panic("the cars fit")
   cars = line.map(position => Car { position })
-  calls = List.filled_by(size, at => {
+  coming_up = List.filled_by(size, at => {
     var doors = List<Int>()
     for ahead in 0..=ride.door_ticks { doors.extend(sight.doors_at((at + ahead) % size)) }
     doors
@@ -97,19 +98,29 @@ fn start(ride: Ride, seed: Int, number: Int) -> Model {
     }
   })
 
-  var props = List<Prop>()
+  // A door that a ghost leaps through is called a step before its cue, at the latest.
+  var calls = copy coming_up
+  for scene, details in ride.scenes {
+    cue = track.nearest(details.cue)
+    if not is_always_seen(track, sight, cue, scene) {
+      calls[cue - 1].extend(sight.seen_through(cue, track.headings[cue], scene, coming_up[cue]))
+    }
+  }
+
+  var props = List<Prop>(), awaits = List.filled(size, List<Int>())
   for scene, details in ride.scenes {
     cue = track.nearest(details.cue)
     var hold = cue, beyond = cue
     while sight.sees(hold, track.headings[hold], scene, door => calls[hold].has(door)) { hold -= 1 }
 
-    while beyond < size
-        and sight.sees(
-          beyond,
-          track.headings[beyond],
-          scene,
-          door => sight.doors_at(beyond).has(door),
-        ) {
+    while beyond < size {
+      if not is_always_seen(track, sight, beyond, scene) {
+        opening = calls[beyond].filter(door => calls[beyond - 1].has(door))
+        through = sight.seen_through(beyond, track.headings[beyond], scene, opening)
+        if through.is_empty() or is_always_seen(track, sight, cue, scene) { break }
+        awaits[beyond].extend(through)
+      }
+
       beyond += 1
     }
 
@@ -122,6 +133,7 @@ fn start(ride: Ride, seed: Int, number: Int) -> Model {
     track,
     sight,
     calls,
+    awaits,
     can_open: List.filled_by(doors.size, door => calls.any(called => called.has(door))),
     crowd,
     number,
@@ -130,6 +142,11 @@ fn start(ride: Ride, seed: Int, number: Int) -> Model {
     doors,
     tally: Tally.new(props.size),
   }
+}
+
+// Whether it's in view from there through no door but those that the car is in.
+fn is_always_seen(track: PlainTrack, sight: PlainSight, at: Int, scene: Int) -> Bool {
+  sight.sees(at, track.headings[at], scene, door => sight.doors_at(at).has(door))
 }
 
 fn Model.tick(edit self) {
@@ -245,6 +262,10 @@ fn Model.cause(self, index: Int) -> Cause? {
     if prop.phase == :resetting and (car.riders > 0 or next == 0) and @in_view(next, scene) {
       return :wait(scene)
     }
+  }
+
+  if car.riders > 0 and @awaits[next].any(door => @doors[door].swing is :shut | :closing) {
+    return :door
   }
 
   if @sight.doors_at(next).any(door => @doors[door].swing != :open) { :door } else { none }

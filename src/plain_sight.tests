@@ -53,11 +53,26 @@ pub fn PlainSight.sees(
   scene: Int,
   is_ajar: fn(Int) -> Bool,
 ) -> Bool {
-  @lines[position].any(line => {
-    if line.scene != scene { return false }
-    clockwise = ((line.degrees * 10.0).round() - F64(heading)).floor_mod(3600.0)
-    2.0 * min(clockwise, 3600.0 - clockwise) <= F64(@field_of_view) and line.doors.all(is_ajar)
-  })
+  @lines[position].any(line => @is_faced(line, heading, scene) and line.doors.all(is_ajar))
+}
+
+// The doors that the scene is seen through, if just these are ajar.
+pub fn PlainSight.seen_through(
+  self,
+  position: Int,
+  heading: Int,
+  scene: Int,
+  ajar: [Int],
+) -> List<Int> {
+  @lines[position]
+    .filter(line => @is_faced(line, heading, scene) and line.doors.all(door => ajar.has(door)))
+    .flat_map(line => line.doors)
+}
+
+fn PlainSight.is_faced(self, line: Line, heading: Int, scene: Int) -> Bool {
+  if line.scene != scene { return false }
+  clockwise = ((line.degrees * 10.0).round() - F64(heading)).floor_mod(3600.0)
+  2.0 * min(clockwise, 3600.0 - clockwise) <= F64(@field_of_view)
 }
 
 // The doors that a car at this position is in.

@@ -1,7 +1,8 @@
 // Rides that several modules' tests share.
 import random
 import ./chart { Chart }
-import ./ride { Ride, Ticks }
+import ./plan { Square, bit }
+import ./ride { Ride, Scene, Ticks }
 
 // A lap is 280 positions. It goes from the station through door 0 at position 40, along a room that
 // has a ghost at its far end, and back through door 1.
@@ -205,6 +206,37 @@ fn varied_ride(edit rng: random.Rng) -> Text {
     empty {rng.below(50)}%
 
     """
+}
+
+// One of the random rides above, with more scenes if it has room for them. Each has its cue where
+// a door is opening, and a ghost that can only be seen through such a door.
+pub fn with_cues_at_doors(take chart: Chart, seed: Int) -> Chart {
+  var rng = random.stream(seed, 2)
+  nearing = List
+    .filled_by(chart.posts.size, at => at)
+    .filter(at => chart.posts[at].calls != chart.posts[at].needs)
+  for attempt in 0..60 {
+    at = rng.choice(nearing) else break
+    var ride = copy chart.ride
+    ride.scenes.push(Scene {
+      line: 0,
+      name: "D{attempt}",
+      ghost: List.filled_by(rng.between(1, 2), _ => Square {
+        column: rng.below(12),
+        row: rng.below(9),
+      }),
+      cue: chart.track.spots[at].point.square(),
+      play_ticks: rng.between(1, 30),
+      reset_ticks: rng.between(1, 200),
+    })
+
+    longer = Chart.of(ride) catch _ { continue }
+    (scene, staging) = (chart.stagings.size, longer.stagings[chart.stagings.size])
+    post = longer.posts[staging.cue]
+    if longer.views[post.view].scenes(post.needs) & bit(scene) == 0 { chart = longer }
+  }
+
+  chart
 }
 
 // One of the random rides above, with a dispatch interval. Some intervals are too short to matter,

@@ -47,6 +47,9 @@ pub type Stage {
     is_within(car.watching, @chart.post(car.position).on_show)
       and (car.watching == 0 or (car.riders > 0 and car.turned == 0))
   }
+  claim every car in @cars {
+    if car.riders > 0 { is_within(@chart.post(car.position).awaits, @doors.opened()) }
+  }
 
   // Cars keep their order, and never come closer than the gap.
   claim every index in 0..@cars.size { keeps_gap(@chart, @cars, index, @now) }
@@ -140,9 +143,10 @@ pub proof fn every_leap_is_seen(stage: Stage, scene: Index) {
     and has(seen_from(stage.chart, car, stage.doors.ajar()), scene)
 
   spec watcher = stage.cars[stage.audiences[scene]]
+  spec post = stage.chart.post(watcher.position)
   more_doors_show_more(
     stage.chart.views[watcher.view],
-    stage.chart.post(watcher.position).needs,
+    post.needs | post.awaits,
     stage.doors.ajar(),
   )
 }
@@ -310,8 +314,15 @@ pub inline fn Stage.try_to_go(edit self, index: Int) -> Attempt {
 
   // A car that pulls into the station may be about to fill.
   would_see = if car.riders > 0 or to == 0 { @visible(posts[to].view) } else { 0 }
-  if obstacle(@scenes, @doors, posts[car.position], posts[to], car.watching, would_see)
-      is some(cause) {
+  if obstacle(
+    @scenes,
+    @doors,
+    posts[car.position],
+    posts[to],
+    car.riders > 0,
+    car.watching,
+    would_see,
+  ) is some(cause) {
     return :held(cause)
   }
 
@@ -386,6 +397,7 @@ spec fn Stage.is_safe(self, index: Int, to: Int, run: Run, seen: Mask) -> Bool {
     and here.holds & @scenes.unready() == 0
     and here.lingers & car.watching == 0
     and is_within(next.needs, @doors.open)
+    and (car.riders <= 0 or is_within(next.awaits, @doors.opened()))
 }
 
 inline fn seat(edit audiences: [Int; mask_bits], scenes: Mask, car: Int) {
@@ -470,7 +482,8 @@ inline fn Stage.begin_closing(edit self) -> Mask {
 
   prove every index in 0..@cars.size {
     post = @chart.post(@cars[index].position)
-    is_within(post.needs, post.calls) and is_within(@callers.masks[index], @callers.union)
+    is_within(post.needs | post.awaits, post.calls)
+      and is_within(@callers.masks[index], @callers.union)
   } by {
     runs_are_plain(@chart, @cars[index].position, 0)
   }

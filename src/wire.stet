@@ -13,7 +13,8 @@ pub const always: Wire = 0
 // The door isn't fully open.
 pub inline fn barred(door: Index) -> Wire { u32(2 + 4 * door) }
 
-pub inline fn closing(door: Index) -> Wire { barred(door) + 1 }
+// The door is shut or closing.
+pub inline fn unopened(door: Index) -> Wire { barred(door) + 1 }
 
 // The sightline through just this door.
 pub inline fn ajar(door: Index) -> Wire { barred(door) + 2 }
