@@ -49,3 +49,14 @@ set -- $(grep '^ *6  *19.0 ' out)
 expect_exit 0 run paced.ride
 expect_text out "^Riders per hour: $3 "
 expect_text out "^Ride time .s.: mean $4, longest $5\$"
+
+# These three print the same riders per hour, so the shortest ride is the best.
+expect_exit 0 pace "$rides/manor.ride" --cars 9-11
+diff - out <<END
+Cars  Dispatch (s)  Riders per hour  Mean ride (s)  Longest ride (s)  Spoiled  Jammed
+   9           0.0            436.6          164.5             352.7        0       0
+  10           0.0            436.6          184.0             371.0        0       0
+  11           0.0            436.6          203.5             408.2        0       0
+
+Best: cars 9, dispatch 0.0
+END
