@@ -174,6 +174,33 @@ test "each row of pace says what run would, with those settings in the ride" wit
   })
 }
 
+// Works out the last line of `pace` as a designer would, from the table above it.
+fn verdict_for(table_rows: [Str], limit: F64) -> Text {
+  var candidates = List<(F64, F64, Text)>()
+  for row in table_rows {
+    [cars, dispatch, per_hour, mean, _, "0", "0"] = row.words().list() else continue
+    if per_hour.to_float() is some(riders) and mean.to_float() is some(ride) and ride <= limit {
+      candidates.push((-riders, ride, "Best: cars {cars}, dispatch {dispatch}"))
+    }
+  }
+
+  candidates.min_by(candidate => (candidate.0, candidate.1))?.2 else "No setting will do."
+}
+
+test "pace's choice can be worked out from its table and --mean-ride alone" with scenarios {
+  set_time_limit(120s)
+
+  // In a day, a rider or two may not show in the riders per hour. With 13 cars it jams.
+  (seed, limit) = (each(1..=4), each(20, 35, 999))
+  with_tool(() => {
+    write_file("ride", "{house}\n{varied.replace("hours 0.1", "hours 24")}\ncars 2")
+    options = "--cars 3-6,13 --dispatch 0,10.5 --mean-ride {limit} -n 2 --seed {seed}"
+    printed = run_command("pace ride {options}").stdout
+    lines = printed.lines()
+    expect lines.size == 13 and lines[12] == verdict_for(lines[1..11], F64(limit))
+  })
+}
+
 test "pace exits with 2 for bad input, and prints no table" with scenarios {
   (arguments, complaint) = each(
     ("crowded --cars 2", "haunt: crowded: at that gap, the track has room for 13 cars\n"),
