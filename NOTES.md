@@ -20,6 +20,7 @@
 10. A party that's never held takes exactly the lap time that `map` gives.
 11. If all paths have the same speed, every answer is that of a ride with that `speed` and none on
     its paths, and comes as fast.
+12. `pace`'s choice can be worked out from its printed table and `--mean-ride` alone.
 
 They all hold at every interval, and with any mix of speeds.
 
@@ -91,5 +92,4 @@ They all hold at every interval, and with any mix of speeds.
 - In a list for `pace`, both ends of a range have to be values that the ride could state, even an end
   that the range doesn't land on. A list has no spaces. Repeats don't count toward the 1,000 pairs.
 - `pace` refuses a ride whose own cars don't fit, even if `--cars` asks for fewer.
-- `pace` compares rows by their exact number of riders, and not by the rounded riders per hour. It
-  writes a number of cars as a ride file does, with no comma.
+- `pace` writes a number of cars as a ride file does, with no comma.

@@ -43,8 +43,8 @@ for each. A list has values and ranges between commas, as in `0,18-21,24.5`, and
 ones. A list that's left out means the ride's own value.
 
 A row will do if some party got to the end, nothing was spoiled, no evening jammed, and its mean ride
-is within any `--mean-ride`. The best of those carried the most riders. Ties go to the shorter mean
-ride, as it's printed, and then to the earlier row.
+is within any `--mean-ride`. The best of those has the most riders per hour. Ties go to the shorter
+mean ride, and then to the earlier row. All figures are compared as they're printed.
 
 ## A ride file
 [rides/manor.ride](rides/manor.ride) is a whole one. Lines can be in any order, apart from the paths,
@@ -141,7 +141,7 @@ and a play lasts no longer than stated.
 ### Proved of the figures
 Given its rows, `pace` chooses the best of those that will do, and chooses none only if none will. The
 mean ride is the total time over the number of parties, rounded half up. Timing the rides and filling
-in the rows are only tested.
+in the rows are only tested, and so is that the table shows just those figures (rule 12).
 
 ### Checked on every run
 The proofs need a few facts about the chart, such as that a car calls each door that it's in, and

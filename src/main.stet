@@ -76,10 +76,7 @@ fn answer(command: Command, chart: Chart) -> (Text, u8) {
       intervals = options.dispatch?.ticks else [chart.ride.dispatch_ticks]
       rows = pace.try_all(chart, fleets, intervals, options.seed, options.evenings, cores.count())
       best = pace.best(rows, options.mean_ride?.ticks)
-      (
-        pace.report(chart, options.evenings, rows, best),
-        if best is none { found_trouble } else { 0 },
-      )
+      (pace.report(rows, best), if best is none { found_trouble } else { 0 })
     }
   }
 }

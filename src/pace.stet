@@ -2,13 +2,15 @@
 import unicode
 import ./chart { Chart }
 import ./drawing { seconds }
+import ./ride { scaled }
 import ./season { hourly }
 
-// The figures for one pair of settings. Times are in ticks, and so are just as they're printed.
+// The figures for one pair of settings, none of them more exact than it's printed. So the choice
+// among rows can be worked out from the table. Times are in ticks.
 pub data Row {
   cars: Int,
   interval: Int,
-  riders: Int,
+  per_hour: Int,    // In tenths of a rider.
   mean_ride: Int?,  // It's none if no party got to the end.
   longest_ride: Int,
   spoiled: Size,
@@ -33,7 +35,7 @@ pub fn try_all(
       rows.push(Row {
         cars,
         interval,
-        riders: tally.riders,
+        per_hour: scaled(hourly(chart, tally.riders, evenings), 1) else panic("it's in tenths"),
         mean_ride: tally.mean_ride(),
         longest_ride: tally.longest_ride,
         spoiled: tally.spoiled(),
@@ -60,7 +62,8 @@ pub fn best(rows: [Row], limit: Int?) -> Int? {
 
     mean = row.mean_ride else continue
     if row.spoiled > 0 or row.jams > 0 or mean > (limit else mean) { continue }
-    if found is some((leader, its_mean)) and (row.riders, its_mean) <= (rows[leader].riders, mean) {
+    if found is some((leader, its_mean))
+        and (row.per_hour, its_mean) <= (rows[leader].per_hour, mean) {
       continue
     }
 
@@ -86,14 +89,14 @@ spec fn is_best(rows: [Row], index: Int, limit: Int?) -> Bool {
 }
 
 spec fn beats(a: Row, b: Row) -> Bool {
-  a.riders > b.riders
-    or (a.riders == b.riders
+  a.per_hour > b.per_hour
+    or (a.per_hour == b.per_hour
       and a.mean_ride is some(ours)
       and b.mean_ride is some(theirs)
       and ours < theirs)
 }
 
-pub fn report(chart: Chart, evenings: Int, rows: [Row], chosen: Int?) -> Text {
+pub fn report(rows: [Row], chosen: Int?) -> Text {
   var lines: List<List<Text>> = [
     [
       "Cars", "Dispatch (s)", "Riders per hour", "Mean ride (s)", "Longest ride (s)", "Spoiled",
@@ -105,7 +108,7 @@ pub fn report(chart: Chart, evenings: Int, rows: [Row], chosen: Int?) -> Text {
     lines.push([
       "{row.cars}",
       seconds(row.interval),
-      hourly(chart, row.riders, evenings),
+      "{row.per_hour / 10}.{row.per_hour % 10}",
       row.mean_ride.map(mean => seconds(mean)) else "-",
       if row.mean_ride is none { "-" } else { seconds(row.longest_ride) },
       row.spoiled.with_commas(),

@@ -1,11 +1,11 @@
 import ./ride { Mistake }
 import ./samples { bride, two_room_chart }
 
-fn row(riders: Int, mean_ride: Int?, spoiled: Size = 0, jams: Size = 0) -> Row {
-  Row { cars: 1, interval: 0, riders, mean_ride, longest_ride: 999, spoiled, jams }
+fn row(per_hour: Int, mean_ride: Int?, spoiled: Size = 0, jams: Size = 0) -> Row {
+  Row { cars: 1, interval: 0, per_hour, mean_ride, longest_ride: 999, spoiled, jams }
 }
 
-test "the best row has the most riders, then the shortest mean ride, and then comes first" {
+test "the best row has the most per hour, then the shortest mean ride, and then comes first" {
   expect best([row(8, 300), row(9, 400), row(7, 200)], none) == 1
   expect best([row(9, 400), row(9, 399), row(9, 399), row(9, 400)], none) == 1
 }
@@ -28,9 +28,9 @@ test "a fleet that doesn't fit is refused before any evening is run" {
 test "the table writes its figures as a report does" {
   rows = [
     row(0, none, jams: 1000),
-    Row { ..row(4_000_800, 285, spoiled: 1234), cars: 1000, interval: 36_000 },
+    Row { ..row(10_002, 285, spoiled: 1234), cars: 1000, interval: 36_000 },
   ]
-  expect report(two_room_chart("cars 1\nboard 2"), 1000, rows, none) == """
+  expect report(rows, none) == """
     Cars  Dispatch (s)  Riders per hour  Mean ride (s)  Longest ride (s)  Spoiled  Jammed
        1           0.0              0.0              -                 -        0   1,000
     1000        3600.0           1000.2           28.5              99.9    1,234       0
