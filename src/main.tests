@@ -702,3 +702,47 @@ test "a car waits short of the cue while a reset keeps the door shut" with scena
     expect leaping.contains("4,1 (4.0 m)  Imp Bat") and leaping.contains("playing    Imp\n")
   })
 }
+
+// A loop of 14 metres, with these endings for its first two paths.
+fn small_loop(first: Str, second: Str, turn: Int) -> Text {
+  paths = "path 0,2 {first}\npath 5,2 {second}\npath 5,0\npath 0,0"
+  settings = "cars 1\nseats 1\nspeed 1\ngap 2\nboard 5\nturn {turn}"
+  "plan\n{"......\n".repeat(3)}end\nstation 0,0\n{paths}\n{settings}"
+}
+
+test "cars face as on the lap that they settle into" with scenarios {
+  expected = """
+    Evening 1 at 0:00:06.0
+
+      0    5
+    0 @.....
+    1 <    .
+    2 ......
+    ^>v< riders, as they face  o empty car  + shut  / swinging  _ open
+
+    Car  Riders  Faces  At           Sees  Held
+      1       1    303  0,1 (1.0 m)  -     -
+
+    State      Scenes
+    ready      -
+    booked     -
+    playing    -
+    spent      -
+    resetting  -
+
+    """
+  ride = small_loop("look back", "look right", 30)
+  expect_answer("show house.ride --at 0:00:06.0", ride, 0, expected)
+}
+
+test "a ride is refused for turning too slowly only if its cars never settle" with scenarios {
+  with_tool(() => {
+    write_file("settles", small_loop("look back", "look right", each(29..=34)))
+    expect run_command("map settles").exit_code == 0
+    write_file("spins", small_loop("", "", 21))
+    expect run_command("map spins") == CommandResult {
+      exit_code: 2,
+      stderr: "haunt: spins: the cars turn too slowly to face the same way on every lap\n",
+    }
+  })
+}
