@@ -9,7 +9,7 @@ data Place { start_mm: Int, length_mm: Int, steps: Int, of: Int }
 pub data PlainTrack {
   places: List<Place>,
   points: List<Point>,
-  headings: List<Int>,
+  headings: List<Int>,  // It's empty if the cars never settle.
   length_mm: Int,
 }
 
@@ -37,18 +37,29 @@ pub fn PlainTrack.new(ride: Ride) -> PlainTrack {
     aims.push(aim(ride.legs[leg].look, compass(from, to), point))
   }
 
-  // The first lap is only to find how a car faces as it comes back.
-  var headings = List<Int>(), heading = aims[0]
-  for wanted in aims + aims {
-    for _ in 0..ride.turn_per_tick {
-      if heading == wanted { break }
-      heading = (heading + if (wanted + 3600 - heading) % 3600 <= 1800 { 1 } else { 3599 }) % 3600
+  PlainTrack { places, points, headings: settled_lap(aims, ride.turn_per_tick), length_mm }
+}
+
+// The headings on the first lap that ends facing as it began, or an empty list if no lap does.
+// Once a lap begins as an earlier one did, there's nothing new to come.
+fn settled_lap(aims: [Int], turn_per_tick: Int) -> List<Int> {
+  var heading = aims[0], beginnings = List<Int>()
+  while not beginnings.has(heading) {
+    beginnings.push(heading)
+    var headings = List<Int>()
+    for at in 0..aims.size {
+      headings.push(heading)
+      wanted = aims[(at + 1) % aims.size]
+      for _ in 0..turn_per_tick {
+        if heading == wanted { break }
+        heading = (heading + if (wanted + 3600 - heading) % 3600 <= 1800 { 1 } else { 3599 }) % 3600
+      }
     }
 
-    headings.push(heading)
+    if heading == headings[0] { return headings }
   }
 
-  PlainTrack { places, points, headings: headings[places.size..], length_mm }
+  []
 }
 
 // A stretch ends at the station, and wherever the next path has another speed.

@@ -195,6 +195,25 @@ test "a track comes out exactly as in the plain version" {
   expect compared >= 400
 }
 
+test "slow cars are refused just if no lap ever ends facing as it began, and else face as on it" {
+  set_time_limit(120s)
+  var settled = 0, spinning = 0
+  for seed in 0..1500 {
+    quick = Ride { ..random_loop(seed), mm_per_tick: 400 + seed % 600, turn_per_tick: 1800 }
+    _ = Track.lay(quick) catch _ { continue }
+    ride = Ride { ..quick, turn_per_tick: 10 + seed % 47 }
+    headings = (Track.lay(ride).spots.map(spot => spot.heading)) catch e {
+      expect e.message.contains("turn too slowly")
+      List<Int>()
+    }
+
+    expect headings == PlainTrack.new(ride).headings
+    if headings.is_empty() { spinning += 1 } else { settled += 1 }
+  }
+
+  expect settled >= 100 and spinning >= 100
+}
+
 // Whether the first car could move, with all the rest queued behind it.
 fn can_lead(plain: PlainTrack, first: Int, cars: Int, gap_mm: Int) -> Bool {
   queue = plain.queue(first, cars, gap_mm) else return false
