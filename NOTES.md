@@ -62,9 +62,11 @@ They all hold at every interval, and with any mix of speeds.
   of view without bringing in another, even one that's ready. The turn is planned as if every door on
   the track were open, so a ride can jam where a cleverer turn would have freed it. A car doesn't
   turn away while a ghost is leaping for its own riders.
-- A ride is refused if its track hits a wall or itself, its cars don't fit, or they can't turn fast
-  enough to face the same way on each lap. It's also refused if a ghost isn't on free floor, can't
-  be seen from its cue, or is in view all the way from the station to its cue.
+- Picture a car that starts out facing as the first path says, and goes round without stopping. All
+  evening, cars face as it does on its first lap that ends facing as it began, however late that is.
+- A ride is refused if there's no such lap, its track hits a wall or itself, or its cars don't fit.
+  It's also refused if a ghost isn't on free floor, can't be seen from its cue, or is in view all the
+  way from the station to its cue.
 - A track hits itself if it doubles back, or if two legs touch the same square, unless that's beside
   the corner where they join.
 - An evening starts with empty cars lined up before the station. Nobody boards a car that pulls in

@@ -139,20 +139,26 @@ fn aim(leg: Leg, travel: Int, point: Point) -> Int {
   }
 }
 
-// Makes each heading lag as far behind its aim as the cars' turning speed demands. The first lap
-// finds the heading with which a car comes back to the station.
+// Makes each heading lag as far behind its aim as the cars' turning speed demands.
 fn limit_turning(edit spots: [Spot], rate: Int) {
-  var heading = spots[0].heading
-  for spot in spots { heading = turned_toward(heading, spot.heading, rate) }
-  arriving = heading
+  var heading = settled_heading(spots, rate)
   for edit spot in spots {
     heading = turned_toward(heading, spot.heading, rate)
     spot.heading = heading
   }
+}
 
-  if heading != arriving {
-    fail Mistake { message: "the cars turn too slowly to face the same way on every lap" }
+// Sends a car round until it comes back to the station facing as it did the time before, and
+// returns that heading. If it comes back as it did on some earlier lap, it will never settle.
+fn settled_heading(spots: [Spot], rate: Int) -> Int {
+  var heading = spots[0].heading, tried = Set<Int>()
+  while tried.add(heading) {
+    before = heading
+    for spot in spots { heading = turned_toward(heading, spot.heading, rate) }
+    if heading == before { return heading }
   }
+
+  fail Mistake { message: "the cars turn too slowly to face the same way on every lap" }
 }
 
 fn turned_toward(heading: Int, target: Int, rate: Int) -> Int {

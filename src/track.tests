@@ -126,8 +126,13 @@ test "the cars have to fit, with a position to spare" {
   }
 }
 
+test "cars may take several laps to settle" {
+  slow = "path 7,1\npath 7,5\npath 1,5\npath 1,1 look south\nturn 10"
+  expect lay(slow, speed: "5").spots[0].heading == 1790
+}
+
 test "cars that never catch up with their directions are refused" {
-  spinning = "path 7,1\npath 7,5\npath 1,5\npath 1,1 look south\nturn 10"
+  spinning = "path 7,1\npath 7,5\npath 1,5\npath 1,1\nturn 70"
   expect lay(spinning, speed: "5") fails Mistake {
     message: "the cars turn too slowly to face the same way on every lap",
     ..,
@@ -211,7 +216,7 @@ test "slow cars are refused just if no lap ever ends facing as it began, and els
     if headings.is_empty() { spinning += 1 } else { settled += 1 }
   }
 
-  expect settled >= 100 and spinning >= 100
+  expect settled >= 100 and spinning >= 30
 }
 
 // Whether the first car could move, with all the rest queued behind it.
