@@ -746,3 +746,28 @@ test "a ride is refused for turning too slowly only if its cars never settle" wi
     }
   })
 }
+
+test "a number that's in range but too fine is told how many places it may have" with scenarios {
+  (good, bad, complaint) = each(
+    (
+      "play 2",
+      "play 2.25",
+      "13: expected seconds, from 0.1 to 3600, not `2.25`. It may have at most 1 decimal place",
+    ),
+    (
+      "play 2",
+      "play 2.50",
+      "13: expected seconds, from 0.1 to 3600, not `2.50`. It may have at most 1 decimal place",
+    ),
+    (
+      "speed 1",
+      "speed 0.125",
+      "18: expected metres a second, from 0.01 to 10, not `0.125`. It may have at most 2 decimal places",
+    ),
+  )
+  with_tool(() => {
+    write_file("house.ride", imp_ride("5,1", "speed 1\nboard 5").replace(good, bad))
+    expect run_command("{each("run", "map")} house.ride")
+      == CommandResult { exit_code: 2, stderr: "haunt: house.ride:{complaint}\n" }
+  })
+}
