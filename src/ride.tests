@@ -103,6 +103,51 @@ test "a number is refused if it's out of range or too fine" {
   expect refusal("door {word}") == "12: expected seconds, from 0.1 to 3600, not `{word}`"
 }
 
+test "every number in a ride is refused with its places just if it has too many" {
+  // Each line has an N for its number, and the words that a refusal should have for its places.
+  (line, places, limit) = each(
+    ("cars N", 0, ""),
+    ("seats N", 0, ""),
+    ("turn N", 0, ""),
+    ("view N", 1, "1 decimal place"),
+    ("door N", 1, "1 decimal place"),
+    ("dispatch N", 1, "1 decimal place"),
+    ("board N", 1, "1 decimal place"),
+    ("board 1 to N", 1, "1 decimal place"),
+    ("empty N", 1, "1 decimal place"),
+    ("slow N% 5", 1, "1 decimal place"),
+    ("slow 5% N to 99", 1, "1 decimal place"),
+    ("slow 5% 1 to N", 1, "1 decimal place"),
+    ("path 1,1 look N", 1, "1 decimal place"),
+    ("scene A ghost 1,1 cue 1,0 play N reset 1", 1, "1 decimal place"),
+    ("scene A ghost 1,1 cue 1,0 play 1 reset N", 1, "1 decimal place"),
+    ("speed N", 2, "2 decimal places"),
+    ("path 1,1 speed N", 2, "2 decimal places"),
+    ("hours N", 2, "2 decimal places"),
+    ("gap N", 3, "3 decimal places"),
+  )
+  for whole in ["10", "0", "99999999999999999999", "-1", ""] {
+    for fraction in ["0", "5", "00", "25", "000", "125", "0000", "1".repeat(30)[..]] {
+      message = {
+        _ = Ride.parse(line.replace("N", "{whole}.{fraction}"))
+        ""
+      } catch e {
+        e.message
+      }
+
+      if places > 0 and fraction.size > places {
+        expect message.starts_with("expected ") and message.contains(" from ")
+        expect message.ends_with(". It may have at most {limit}")
+      } else {
+        expect not message.contains("decimal")
+      }
+
+      // With nothing wrong in its line, it gets as far as looking for the plan.
+      if whole == "10" and fraction == "0".repeat(places) { expect message == "`plan` is missing" }
+    }
+  }
+}
+
 test "there's a bit for each of 64 scenes, and no more" {
   scenes = List.filled_by(65, i => "scene S{i} ghost 1,1 cue 1,0 play 1 reset 1")
   expect with_line(scenes[..64].join("\n")).scenes.size == 64
