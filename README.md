@@ -48,24 +48,25 @@ mean ride, and then to the earlier row. All figures are compared as they're prin
 
 ## A ride file
 [rides/manor.ride](rides/manor.ride) is a whole one. Lines can be in any order, apart from the paths,
-and `//` starts a comment. A square is written `column,row`, from `0,0` at the top left.
+and `//` starts a comment. A square is written `column,row`, from `0,0` at the top left. A number
+may have at most the decimal places in the last column, and a zero at its end counts as one.
 
-| Line | Meaning | Default |
-|-|-|-|
-| `plan`, a drawing, `end` | Each character is a square metre: `#` wall, `+` door, `.` or space floor | |
-| `station 7,4` | Where riders get off and on | |
-| `path 21,4 look at 19,1` | A straight leg to this square. The last ends at the station. Cars look `ahead`, `back`, `left`, `right`, `north`, `east`, `south`, `west`, `at` a square, or a number of degrees from north | `look ahead` |
-| `path 21,4 look left speed 0.5` | A path may end with its own speed, from 0.01 to 10 like the ride's | the ride's `speed` |
-| `scene Bride ghost 19,1 cue 16,4 play 3 reset 5` | One or more squares for the ghost, a square of track for its cue, and its times in seconds | none |
-| `cars 7`, `seats 4` | How many cars, and seats in each | |
-| `speed 0.8`, `gap 2.5` | Metres a second on each path that gives no speed, and the least metres between cars, along the track | |
-| `board 8 to 12` | Seconds that a car stands at the station | |
-| `slow 6% 20 to 60` | The share of parties that are slow, and their extra seconds | none |
-| `empty 5%` | The share of cars that leave empty | `0%` |
-| `dispatch 20` | The least seconds between two parties leaving the station, up to 3600 | `0` |
-| `view 100`, `turn 90` | Degrees that riders see, and degrees a second that a car turns | `100`, `90` |
-| `door 1` | Seconds for a door to open or shut | `1` |
-| `hours 4` | How long an evening lasts | `4` |
+| Line | Meaning | Default | Decimal places |
+|-|-|-|-|
+| `plan`, a drawing, `end` | Each character is a square metre: `#` wall, `+` door, `.` or space floor | | |
+| `station 7,4` | Where riders get off and on | | 0 |
+| `path 21,4 look at 19,1` | A straight leg to this square. The last ends at the station. Cars look `ahead`, `back`, `left`, `right`, `north`, `east`, `south`, `west`, `at` a square, or a number of degrees from north | `look ahead` | 1, for degrees |
+| `path 21,4 look left speed 0.5` | A path may end with its own speed, from 0.01 to 10 like the ride's | the ride's `speed` | 2 |
+| `scene Bride ghost 19,1 cue 16,4 play 3 reset 5` | One or more squares for the ghost, a square of track for its cue, and its times in seconds | none | 1, for times |
+| `cars 7`, `seats 4` | How many cars, and seats in each | | 0 |
+| `speed 0.8`, `gap 2.5` | Metres a second on each path that gives no speed, and the least metres between cars, along the track | | 2 for `speed`, 3 for `gap` |
+| `board 8 to 12` | Seconds that a car stands at the station | | 1 |
+| `slow 6% 20 to 60` | The share of parties that are slow, and their extra seconds | none | 1 |
+| `empty 5%` | The share of cars that leave empty | `0%` | 1 |
+| `dispatch 20` | The least seconds between two parties leaving the station, up to 3600 | `0` | 1 |
+| `view 100`, `turn 90` | Degrees that riders see, and degrees a second that a car turns | `100`, `90` | 1 for `view`, 0 for `turn` |
+| `door 1` | Seconds for a door to open or shut | `1` | 1 |
+| `hours 4` | How long an evening lasts | `4` | 2 |
 
 Paths in a row with the same speed form a stretch, and the station always ends one. A stretch takes
 its length over its speed, rounded up to a tenth of a second, and the lap takes the sum of those.

@@ -215,7 +215,16 @@ fn Line.skip(edit self, word: Str) {
 fn Line.read(edit self, kind: Number) -> Int {
   word = @word(kind.wanted)
   digits = if kind is :percent { word.trim_suffix("%") } else { word[..] }
-  kind.read(digits) else fail @mistake("expected {kind.wanted}, not `{word}`")
+  kind.read(digits) else fail @mistake("expected {kind.wanted}, not `{word}`{kind.hint(digits)}")
+}
+
+// Gives the limit on decimal places, if this is a number with more. A kind that has none asks for a
+// whole number already.
+fn Number.hint(self, text: Str) -> Text {
+  (whole, some(fraction)) = text.trim_prefix("-").trim_prefix("+").cut('.') else return ""
+  is_number = "{whole}{fraction}".bytes.all(byte => byte.is_digit())
+  if not is_number or @places == 0 or fraction.size <= @places { return "" }
+  ". It may have at most {@places.with_noun("decimal place")}"
 }
 
 pub fn Number.read(self, digits: Str) -> Int? {

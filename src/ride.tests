@@ -38,7 +38,9 @@ test "a dispatch interval is in tenths, from 0 to 3600 seconds" {
   expect with_line("dispatch 20.5").dispatch_ticks == 205
   expect with_line("dispatch 3600").dispatch_ticks == 36_000
   expect refusal("dispatch 1\ndispatch 1") == "13: `dispatch` is given twice"
-  word = each("3600.1", "0.05", "-1")
+  expect refusal("dispatch 0.05")
+    == "12: expected seconds, from 0 to 3600, not `0.05`. It may have at most 1 decimal place"
+  word = each("3600.1", "-1")
   expect refusal("dispatch {word}") == "12: expected seconds, from 0 to 3600, not `{word}`"
 }
 
@@ -65,7 +67,9 @@ test "a path may end with a speed, which has the limits of the ride's" {
     ..,
   }
 
-  word = each("0", "0.005", "10.01", "-1", "fast")
+  expect refusal("path 2,0 speed 0.005")
+    == "12: expected metres a second, from 0.01 to 10, not `0.005`. It may have at most 2 decimal places"
+  word = each("0", "10.01", "-1", "fast")
   expect refusal("path 2,0 speed {word}")
     == "12: expected metres a second, from 0.01 to 10, not `{word}`"
 }
@@ -99,7 +103,10 @@ test "a mistake is reported with its line" {
 }
 
 test "a number is refused if it's out of range or too fine" {
-  word = each("0", "0.05", "3600.1", "-1", ".5", "1e2", "1.2.3", "99999999999999999999")
+  expect refusal("door 0.05")
+    == "12: expected seconds, from 0.1 to 3600, not `0.05`. It may have at most 1 decimal place"
+  expect refusal("turn 22.5") == "12: expected whole degrees a second, from 10 to 1800, not `22.5`"
+  word = each("0", "3600.1", "-1", ".5", "1e2", "1.2.3", "1.5s", "99999999999999999999")
   expect refusal("door {word}") == "12: expected seconds, from 0.1 to 3600, not `{word}`"
 }
 
