@@ -60,3 +60,14 @@ Cars  Dispatch (s)  Riders per hour  Mean ride (s)  Longest ride (s)  Spoiled  J
 
 Best: cars 9, dispatch 0.0
 END
+
+# Runs the program with its output going to a full disk.
+expect_lost() {
+  code=0
+  "$PROGRAM" "$@" > /dev/full 2> err || code=$?
+  [ "$code" = 3 ] || { echo "$*: expected exit code 3, but got $code: $(cat err)"; exit 1; }
+  expect_text err '^haunt: the output is incomplete: '
+}
+
+expect_lost --help
+expect_lost run --help
