@@ -69,5 +69,14 @@ expect_lost() {
   expect_text err '^haunt: the output is incomplete: '
 }
 
-expect_lost --help
-expect_lost run --help
+# Every way to get output, for each command that the help lists.
+for ask in --help -h help; do expect_lost "$ask"; done
+commands=$("$PROGRAM" --help | sed -n 's/^  \([a-z]*\) RIDE .*/\1/p')
+[ -n "$commands" ]
+for command in $commands; do
+  expect_lost "$command" --help
+  expect_lost "$command" -h
+  expect_lost help "$command"
+  if [ "$command" = show ]; then set -- --at 0:01:00; else set --; fi
+  expect_lost "$command" "$rides/manor.ride" "$@"
+done
