@@ -84,7 +84,11 @@ fn answer(command: Command, chart: Chart) -> (Text, u8) {
 fn load(file: cli.File) -> Chart { Chart.of(Ride.parse(io.read_text(file.path()))) }
 
 fn main() -> u8 {
-  command = cli.read<Command>("haunt") catch e { return cli.report(e) }
+  command = cli.read<Command>("haunt", prints_help: false) catch e {
+    if e.reason is not :help { return cli.report(e) }
+    return finish(e.help.map(line => "{line}\n").join(""), 0)
+  }
+
   file = match command {
     :run(ride, _) | :map(ride) | :show(ride, _) | :pace(ride, _) => ride
   }
@@ -97,6 +101,11 @@ fn main() -> u8 {
     }
   }
 
+  finish(output, exit_code)
+}
+
+// Prints all of the output, and returns this exit code unless some was lost.
+fn finish(output: Str, exit_code: u8) -> u8 {
   io.with_stdout(add => add(output)) catch e {
     return complain(output_lost, "the output is incomplete: {e.text()}")
   }

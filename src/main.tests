@@ -54,6 +54,22 @@ test "a ride that can't be read or built exits with 2" with scenarios {
   })
 }
 
+test "the help lists the commands" with scenarios {
+  expected = """
+    usage: haunt COMMAND
+    Simulates a haunted house ride.
+      run RIDE   test many evenings, and report holds, spoiled scenes and riders per hour
+      map RIDE   draw the ride, and list what can be seen from where
+      show RIDE  draw one moment of one evening
+      pace RIDE  try several fleets and dispatch intervals, and choose the best
+      -h, --help
+
+    """
+  with_tool(() => {
+    expect run_command(each("--help", "-h", "help")) == CommandResult { stdout: expected }
+  })
+}
+
 test "a reader that goes away ends the tool with 141" with scenarios {
   with_tool(() => {
     process = start_command("map small")
