@@ -1,9 +1,8 @@
 # Notes
 
 ## Open questions
-- A car that catches up with a slower one follows it in stops and starts. Should that count as one
-  hold? For now each stop is one, as a hold has always been an unbroken stop. So a ride with slow
-  paths can report many short holds "behind a car".
+- Should a ghost count as seen from its cue through a door that's closing behind the car? For now it
+  doesn't, and the ride is refused. If the car were held on the way, that door would shut for good.
 
 ## Rules that must always hold
 1. A scene begins its reset only when no occupied car can see it.

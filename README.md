@@ -20,8 +20,8 @@ command exits with 2 for bad input, and with 3 if its output was lost.
   can see it, and then resets. It has to be in view from its cue, if only through doors that have
   begun to open for that car. If such a door is kept shut, riders wait for it a step short of the cue.
 - **Holds.** Until a scene is ready, cars wait at the last place before its cue from which they can't
-  see it, with its door shut. A car also stops if going on would cut its riders' view of a leap
-  short, or show them a reset.
+  see it, even through a door that's opening for them. A car also stops if going on would cut its
+  riders' view of a leap short, or show them a reset.
 - **Dispatch.** A party that has boarded is held at the station until the interval has passed since
   the last party left. Empty cars ignore it.
 - **Speeds.** A path can have a speed of its own, and a car changes speed at once. Cars keep the same
@@ -34,6 +34,15 @@ command exits with 2 for bad input, and with 3 if its output was lost.
 What's left for the designer to fix is in the report. A scene is **spoiled** for a party that sees
 its ghost out before their own turn. The ride **jams** if no car can ever move again. The
 **ride time** is from leaving the station to pulling in, for the parties that got to the end.
+
+### Three limits to design around
+- **A hold can be inside the scene's room.** It isn't always outside a shut door, since any blind
+  spot will do, however brief. In the manor, cars go through the Organ's door and face it before they
+  reach its hold, so with a slower reset it would be spoiled. `map` shows where each hold is.
+- **A glimpse between two ticks is missed.** Sight is only worked out every tenth of a second, so a
+  fast path can hide a narrow leak from both `run` and `map`. Try the path slower to be sure.
+- **A car stops to finish a leap even if a closing door would still have shown it.** So the report can
+  have holds "to finish" a scene that a real ride might do without.
 
 ## Choosing a fleet and an interval
     haunt pace RIDE [--cars LIST] [--dispatch LIST] [--mean-ride SECONDS] [-n EVENINGS] [--seed N]
@@ -155,6 +164,8 @@ Everything else is only tested. That includes reading and refusing a ride, which
 long a play, a reset or a door's swing lasts, and that the ride keeps going. So are the report
 (rule 7), that `pace` agrees with `run` (rule 9), the lap time (rule 10) and rides of one speed
 (rule 11). Rule 11's "as fast" was timed by hand.
+- Refusals for a ghost that can't be seen, and for cars that turn too slowly, are compared with what
+  a lone car does on random loops.
 - On hundreds of random, badly designed rides, an audit checks every tick against rules 1 to 6 and
   8, with a track and sightlines of its own. It measures the gap in metres, and shares only the
   parsed ride with the program.
