@@ -40,7 +40,7 @@ its ghost out before their own turn. The ride **jams** if no car can ever move a
   spot will do, however brief. In the manor, cars go through the Organ's door and face it before they
   reach its hold, so with a slower reset it would be spoiled. `map` shows where each hold is.
 - **A glimpse between two ticks is missed.** Sight is only worked out every tenth of a second, so a
-  fast path can hide a narrow leak from both `run` and `map`. Try the path slower to be sure.
+  fast path can hide a narrow leak from both `run` and `map`. Try the path slower to look for one.
 - **A car stops to finish a leap even if a closing door would still have shown it.** So the report can
   have holds "to finish" a scene that a real ride might do without.
 
