@@ -55,3 +55,11 @@ grep -q 'takes 3379.4 s' out
 expect_clean uneven.ride -n 8
 sed 's/^hours 24/hours 2/' uneven.ride > shorter.ride
 expect_clean shorter.ride -n 2000
+
+# Each of the 64 ghosts leaps as its door opens. The interval keeps the next party from seeing it
+# through that door too.
+awk '/^scene/ { split($6, cue, ","); $6 = cue[1] - 7 ",2" } { print }' large.ride > swinging.ride
+echo 'dispatch 30' >> swinging.ride
+expect_clean swinging.ride -n 8
+sed 's/^hours 24/hours 2/' swinging.ride > shorter.ride
+expect_clean shorter.ride -n 2000
