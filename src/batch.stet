@@ -90,7 +90,6 @@ proof fn doors_stay_open(wiring: Wiring, step: Step, before: [Lanes], after: [La
 
   prove has_doors_open(chart, step.after, before, at)
   runs_are_plain(chart, at, 0)
-  within_by_bits(chart.post(at).needs, chart.post(at).calls)
   prove every door: Index {
     every lane: Lane {
       if step.after.has_car(at, lane) and has(chart.post(at).needs, door) {

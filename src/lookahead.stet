@@ -111,10 +111,6 @@ pub fn Lookahead.of(chart: Chart) -> Lookahead {
       Lookahead { slots, followers, squeezes }.is_right_at(chart, done)
     }
 
-    invariant every follower in followers {
-      if follower is some(done) { done < lap }
-    }
-
     prove every done in 0..=at { is_seen_after(chart, done, at) } by {
       sightings_are_in_order(chart, done, at)
     }
