@@ -278,8 +278,8 @@ fn stage(edit posts: [Post], views: [View], scene: Scene, index: Int, cue: Int) 
   // those that the car is in, so it never has its riders wait for one.
   begins_in_swing = doors_to_await(posts[cue], views, index, posts[cue].calls) != 0
   opened = List.filled_by(posts.size, at => {
-    before = posts[(at - 1).floor_mod(posts.size)]
-    if begins_in_swing { before.calls & posts[at].calls } else { posts[at].needs }
+    if not begins_in_swing { return posts[at].needs }
+    posts[(at - 1).floor_mod(posts.size)].calls & posts[at].calls
   })
 
   is_sure =
