@@ -151,7 +151,7 @@ and a play lasts no longer than stated.
 ### Proved of the figures
 Given its rows, `pace` chooses the best of those that will do, and chooses none only if none will. The
 mean ride is the total time over the number of parties, rounded half up. Timing the rides and filling
-in the rows are only tested, and so is that the table shows just those figures (rule 12).
+in the rows are only tested, and so is that the table shows just those figures (rule 11).
 
 ### Checked on every run
 The proofs need a few facts about the chart, such as that a car calls each door that it's in, and
@@ -162,8 +162,7 @@ evening by itself, that a scene is booked before it plays. A check that failed w
 ### Only tested
 Everything else is only tested. That includes reading and refusing a ride, which way a car turns, how
 long a play, a reset or a door's swing lasts, and that the ride keeps going. So are the report
-(rule 7), that `pace` agrees with `run` (rule 9), the lap time (rule 10) and rides of one speed
-(rule 11). Rule 11's "as fast" was timed by hand.
+(rule 7), that `pace` agrees with `run` (rule 9), and the lap time (rule 10).
 - Refusals for a ghost that can't be seen, and for cars that turn too slowly, are compared with what
   a lone car does on random loops.
 - On hundreds of random, badly designed rides, an audit checks every tick against rules 1 to 6 and
