@@ -6,7 +6,7 @@ import ./ride { Ride, Scene, Ticks }
 
 // A lap is 280 positions. It goes from the station through door 0 at position 40, along a room that
 // has a ghost at its far end, and back through door 1.
-const two_rooms = """
+pub const two_rooms = """
   plan
   ################
   #.....#........#

@@ -1,7 +1,7 @@
 // Tests of `haunt pace`.
 import server/scenarios { CommandResult, run_command, write_file }
 import ../main { expect_answer, with_tool }
-import ./rides { creeping_house, house, open_house, small_ride, steady, varied }
+import ./rides { creeping_house, house, open_house, small_ride, sometimes_jamming, steady, varied }
 
 test "pace chooses the shortest ride among those with the most riders" with scenarios {
   expected = """
@@ -39,6 +39,23 @@ test "pace uses the ride's own interval, and exits with 1 if no setting will do"
     """
   ride = "{open_house()}\n{varied}\ncars 2\ndispatch 12"
   expect_answer("pace house.ride --cars 2-3 -n 3 --seed 1", ride, 1, expected)
+}
+
+test "pace counts each row's jams, and gives no ride time if nobody got round" with scenarios {
+  expected = """
+    Cars  Dispatch (s)  Riders per hour  Mean ride (s)  Longest ride (s)  Spoiled  Jammed
+       4           0.0            287.5           56.7              98.6       49       0
+       4          12.0            287.5           56.8              98.6       56       0
+       5           0.0            175.0           49.7              98.6       59      13
+       5          12.0            192.5           54.9              98.6       62      10
+       6           0.0              0.0              -                 -       53      20
+       6          12.0              0.0              -                 -       61      20
+
+    No setting will do.
+
+    """
+  ride = sometimes_jamming()
+  expect_answer("pace house.ride --cars 4-6 --dispatch 0,12 -n 20 --seed 3", ride, 1, expected)
 }
 
 test "pace uses the paths' speeds" with scenarios {

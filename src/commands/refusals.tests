@@ -1,6 +1,7 @@
 // Tests of the rides that every command refuses. What only `pace` refuses is with its own tests.
 import server/scenarios { CommandResult, run_command, write_file }
 import ../main { with_tool }
+import ../samples { bride, two_rooms }
 import ./rides { crawling_ride, house_with, imp_ride, small_loop, steady }
 
 test "a ride that can't be read or built exits with 2" with scenarios {
@@ -52,6 +53,17 @@ test "a path's speed is refused with its line" with scenarios {
   })
 }
 
+test "a path that hits a wall is refused with its line" with scenarios {
+  ride = "{two_rooms.replace("path 12,", "path 11,")}\n{bride}\ncars 1\nboard 2\nhours 0.05"
+  with_tool(() => {
+    write_file("house.ride", ride)
+    expect run_command("map house.ride") == CommandResult {
+      exit_code: 2,
+      stderr: "haunt: house.ride:14: the path hits a wall at 11,4\n",
+    }
+  })
+}
+
 test "the stretches together may not take more than an hour" with scenarios {
   with_tool(() => {
     write_file("house.ride", crawling_ride(36))
@@ -84,5 +96,15 @@ test "a ghost that's still behind a shut door is refused" with scenarios {
       exit_code: 2,
       stderr: "haunt: house.ride:13: Imp can't be seen from its cue\n",
     }
+  })
+}
+
+test "a ghost that's in view all the way from the station is refused" with scenarios {
+  scene = "scene Bride ghost 5,1 cue 3,2 play 2 reset 5"
+  problem = "Bride is in view all the way from the station, so no car can be held before it"
+  with_tool(() => {
+    write_file("house.ride", "{two_rooms}\n{scene}\ncars 1\nboard 2\nhours 0.05\nview 360")
+    expect run_command("run house.ride")
+      == CommandResult { exit_code: 2, stderr: "haunt: house.ride:20: {problem}\n" }
   })
 }

@@ -1,9 +1,14 @@
 // The ride files that the commands' tests share.
-import ../samples { bride, two_room_text }
+import ../samples { bride, jamming, two_room_text }
 
 // The two rooms, with three cars and some slow parties. `with_tool` saves it as the file `small`.
 pub fn small_ride() -> Text {
   two_room_text("{bride}\ncars 3\nboard 5 to 9\nslow 10% 30\nhours 0.1")
+}
+
+// The ride that jams, with a car fewer and gaps in its crowd, so that only some evenings do.
+pub fn sometimes_jamming() -> Text {
+  jamming.replace("cars 6", "cars 5").replace("board 1", "board 1 to 14\nempty 50%\nhours 0.02")
 }
 
 // Four rooms, with two ghosts. It still needs a number of cars, and one of the two crowds below.
@@ -83,6 +88,13 @@ pub fn imp_ride(cue: Str, settings: Str) -> Text {
     hours 0.05
     {settings}
     """
+}
+
+// The Imp leaps as its door opens. That door would also show the Bat, which is slow to reset.
+pub fn imp_and_bat(settings: Str) -> Text {
+  bat = "scene Bat ghost 10,0 cue 10,4 play 0.1 reset 25"
+  imp_ride("4,1", "speed 1\n{settings}\n{bat}")
+    .replace("path 10,4", "path 10,2\npath 10,4 look north")
 }
 
 // A loop of 14 metres, with these endings for its first two paths.

@@ -1,9 +1,10 @@
 // Tests of `haunt run`.
 import server/scenarios { run_command, write_file }
 import ../main { expect_answer, with_tool }
-import ../samples { jamming }
+import ../samples { bride, jamming, two_room_text }
 import ./rides {
-  creeping_house, house, house_with, imp_ride, open_house, small_ride, steady, varied,
+  creeping_house, house, house_with, imp_and_bat, imp_ride, open_house, small_ride,
+  sometimes_jamming, steady, varied,
 }
 
 test "run exits with 1 only if a scene is spoiled or the ride jams" with scenarios {
@@ -219,4 +220,71 @@ test "many evenings with a ghost that leaps as a slow door opens" with scenarios
     """
   ride = imp_ride("3,1", "speed 0.8\nboard 2 to 5\nslow 10% 5 to 20\nempty 20%\ndoor 2")
   expect_answer("run house.ride -n 600 --seed 7", ride, 0, expected)
+}
+
+test "run lists the holds at a door and to finish a leap" with scenarios {
+  expected = """
+    600 evenings, 9,425 riders in 3,781 parties
+    Riders per hour: 314.2 (worst evening 160.0, best 520.0)
+    Ride time (s): mean 50.7, longest 69.4
+    Spoiled scenes: 2,634
+    Jammed evenings: 0
+
+    Scene  Leaps  Spoiled  First spoiled
+    Imp    3,781      436  evening 3 at 0:03:03.1
+    Bat    3,781    2,198  evening 1 at 0:00:19.6
+
+    Holds          Count  Per evening  Mean (s)  Longest (s)
+    behind a car     637          1.1       3.9         10.8
+    at a door      4,515          7.5       6.1         24.1
+    before Imp     4,557          7.6       1.4          9.0
+    to finish Imp  3,781          6.3       2.3          2.8
+    before Bat     2,198          3.7      21.9         22.0
+
+    """
+  ride = imp_and_bat("board 2 to 5\nslow 10% 5 to 20\nempty 20%")
+    .replace("ghost 9,0 cue 4,1 play 2", "ghost 9,0 8,0 cue 4,1 play 7")
+    .replace("cars 1", "cars 2")
+  expect_answer("run house.ride -n 600 --seed 7", ride, 1, expected)
+}
+
+test "run reports a jam in which riders can't look away" with scenarios {
+  expected = """
+    600 evenings, 1,842 riders in 1,203 parties
+    Riders per hour: 153.5 (worst evening 50.0, best 500.0)
+    Ride time (s): mean 44.3, longest 100.0
+    Spoiled scenes: 1,518
+    Jammed evenings: 378
+    First jam: evening 1 at 0:00:58.9, with riders unable to look away from Bride
+
+    Scene  Leaps  Spoiled  First spoiled
+    Bride  1,203    1,518  evening 1 at 0:00:18.9
+
+    Holds         Count  Per evening  Mean (s)  Longest (s)
+    behind a car  1,652          2.8       7.9         36.3
+    before Bride    342          0.6      21.5         46.2
+
+    """
+  ride = sometimes_jamming()
+  expect_answer("run house.ride -n 600 --seed 7", ride, 1, expected)
+}
+
+test "run reports a jam that comes of too many cars" with scenarios {
+  expected = """
+    2 evenings, 0 riders in 0 parties
+    Riders per hour: 0.0 (worst evening 0.0, best 0.0)
+    Ride time (s): -
+    Spoiled scenes: 0
+    Jammed evenings: 2
+    First jam: evening 1 at 0:00:09.4, with a queue all the way round, so the ride has too many cars
+
+    Scene  Leaps  Spoiled  First spoiled
+    Bride      0        0  -
+
+    Holds         Count  Per evening  Mean (s)  Longest (s)
+    behind a car      2          1.0       1.3          1.3
+
+    """
+  ride = two_room_text("{bride}\ncars 13\nboard 2\nhours 0.05")
+  expect_answer("run house.ride -n 2 --seed 1", ride, 1, expected)
 }

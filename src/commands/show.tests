@@ -1,8 +1,8 @@
 // Tests of `haunt show`.
 import server/scenarios { CommandResult, run_command, write_file }
 import ../main { expect_answer, with_tool }
-import ../samples { jamming }
-import ./rides { creeping_house, house, imp_ride, small_loop, steady }
+import ../samples { bride, jamming, two_room_text }
+import ./rides { creeping_house, house, imp_and_bat, small_loop, steady }
 
 test "show draws the cars, doors and scenes at one moment" with scenarios {
   expected = """
@@ -141,10 +141,8 @@ test "cars face as on the lap that they settle into" with scenarios {
 }
 
 test "a car waits short of the cue while a reset keeps the door shut" with scenarios {
-  // The door would also show the Bat, which is still resetting when the car comes round again.
-  bat = "scene Bat ghost 10,0 cue 10,4 play 0.1 reset 25"
-  ride = imp_ride("4,1", "speed 1\nboard 5\n{bat}")
-    .replace("path 10,4", "path 10,2\npath 10,4 look north")
+  // The Bat is still resetting when the car comes round again.
+  ride = imp_and_bat("board 5")
   with_tool(() => {
     write_file("house.ride", ride)
     waiting = run_command("show house.ride --at 0:00:42.0").stdout
@@ -153,4 +151,51 @@ test "a car waits short of the cue while a reset keeps the door shut" with scena
     leaping = run_command("show house.ride --at 0:00:44.0").stdout
     expect leaping.contains("4,1 (4.0 m)  Imp Bat") and leaping.contains("playing    Imp\n")
   })
+}
+
+test "show draws a car that has turned away from a reset" with scenarios {
+  expected = """
+    Evening 1 at 0:01:31.0
+
+      0    5    10   15
+    0 ################
+    1 #     #        #
+    2 # ^.>.+...v.o B#
+    3 # .   #     .  #
+    4 # o   ######o###
+    5 # .   #     .  #
+    6 # o.o.o.o.o.o  #
+    7 #     #        #
+    8 ################
+    ^>v< riders, as they face  o empty car  + shut  / swinging  _ open
+
+    Car  Riders  Faces  At             Sees  Held
+      1       2    144  10,2 (8.0 m)   -     behind a car
+      2       1     90  4,2 (2.0 m)    -     before Bride
+      3       1      9  2,2 (0.0 m)    -     -
+      4       0      0  2,4 (26.0 m)   -     -
+      5       0    279  2,6 (24.0 m)   -     -
+      6       0    270  4,6 (22.0 m)   -     -
+      7       0    270  6,6 (20.0 m)   -     -
+      8       0    270  8,6 (18.0 m)   -     -
+      9       0    270  10,6 (16.0 m)  -     -
+     10       0    189  12,6 (14.0 m)  -     -
+     11       0    180  12,4 (12.0 m)  -     -
+     12       0     99  12,2 (10.0 m)  -     -
+
+    State      Scenes
+    ready      -
+    booked     -
+    playing    -
+    spent      -
+    resetting  Bride
+
+    """
+  ride = two_room_text("{bride}\ncars 12\nboard 2\nslow 20% 40\nempty 20%\nhours 0.1")
+  expect_answer("show house.ride --at 0:01:31.0", ride, 0, expected)
+}
+
+test "show says when a finished evening ended" with scenarios {
+  ride = two_room_text("{bride}\ncars 1\nboard 2\nhours 0.05")
+  expect_answer("show house.ride --at 1:00:00", ride, 0, "Evening 1 ended at 0:03:00.0.\n")
 }
