@@ -30,11 +30,14 @@ expect_clean() {
   [ "$(grep -cE "^S[0-9]+ +$parties +0 " out)" = 64 ]
 }
 
-expect_clean large.ride -n 8
+# Runs a few whole evenings, each by itself, and then enough short ones to be run in batches.
+expect_clean_both_ways() {
+  expect_clean "$1" -n 8
+  sed 's/^hours 24/hours 2/' "$1" > shorter.ride
+  expect_clean shorter.ride -n 2000
+}
 
-# This many are run in batches.
-sed 's/^hours 24/hours 2/' large.ride > shorter.ride
-expect_clean shorter.ride -n 2000
+expect_clean_both_ways large.ride
 
 # The longest interval. Its queue reaches back through many scenes, and still none jams.
 { cat large.ride; echo 'dispatch 3600'; } > paced.ride
@@ -52,14 +55,10 @@ awk '/^path 1290,2/ {
   { sub(/^path 1290/, "path 1296"); sub(/^speed 0.72/, "speed 10"); print }' large.ride > uneven.ride
 "$PROGRAM" map uneven.ride > out
 grep -q 'takes 3379.4 s' out
-expect_clean uneven.ride -n 8
-sed 's/^hours 24/hours 2/' uneven.ride > shorter.ride
-expect_clean shorter.ride -n 2000
+expect_clean_both_ways uneven.ride
 
 # Each of the 64 ghosts leaps as its door opens. The interval keeps the next party from seeing it
 # through that door too.
 awk '/^scene/ { split($6, cue, ","); $6 = cue[1] - 7 ",2" } { print }' large.ride > swinging.ride
 echo 'dispatch 30' >> swinging.ride
-expect_clean swinging.ride -n 8
-sed 's/^hours 24/hours 2/' swinging.ride > shorter.ride
-expect_clean shorter.ride -n 2000
+expect_clean_both_ways swinging.ride
