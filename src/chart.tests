@@ -1,6 +1,7 @@
 import random
 import ./drawing
 import ./evening { Evening }
+import ./mistakes { verdict }
 import ./plain_sight { PlainSight }
 import ./plain_track { PlainTrack }
 import ./samples { bride, random_chart, two_room_chart, uneven, varied_chart }
@@ -46,17 +47,16 @@ test "a door that would begin to open just at the cue is called a step sooner" {
 }
 
 fn refusal(ghost: Str, cue: Str) -> Text {
-  _ = chart_with("scene X ghost {ghost} cue {cue} play 1 reset 1") catch e { return e.message }
-  "accepted"
+  verdict(() => chart_with("scene X ghost {ghost} cue {cue} play 1 reset 1"))
 }
 
 test "a scene that couldn't be shown properly is refused" {
-  expect refusal("14,2", "9,3") == "X has its cue off the track"
-  expect refusal("14,2", "9,6") == "X can't be seen from its cue"
-  expect refusal("14,2", "4,2") == "X can't be seen from its cue"
-  expect refusal("3,1", "2,2").starts_with("X is in view all the way from the station")
+  expect refusal("14,2", "9,3") == "1: X has its cue off the track"
+  expect refusal("14,2", "9,6") == "1: X can't be seen from its cue"
+  expect refusal("14,2", "4,2") == "1: X can't be seen from its cue"
+  expect refusal("3,1", "2,2").starts_with("1: X is in view all the way from the station")
   for ghost in ["15,2", "6,2", "10,2", "99,99"] {
-    expect refusal(ghost, "9,2").starts_with("X needs floor for its ghost")
+    expect refusal(ghost, "9,2").starts_with("1: X needs floor for its ghost")
   }
 }
 
@@ -94,7 +94,7 @@ test "a ghost is refused as unseen just if a car that never stops wouldn't see i
       ]
       (sight, heading) = (PlainSight.new(ride, [track.points[at]]), track.headings[at])
       is_seen = sight.sees(0, heading, 0, door => doors[at] & bit(door) != 0)
-      expect (verdict(ride) == "X can't be seen from its cue") == not is_seen
+      expect (verdict(() => Chart.of(ride)) == "1: X can't be seen from its cue") == not is_seen
       through_a_swing += Int(
         is_seen and not sight.sees(0, heading, 0, door => sight.doors_at(0).has(door))
       )
@@ -103,11 +103,6 @@ test "a ghost is refused as unseen just if a car that never stops wouldn't see i
   }
 
   expect through_a_swing >= 20 and behind_a_door >= 20
-}
-
-fn verdict(ride: Ride) -> Text {
-  _ = Chart.of(ride) catch e { return e.message }
-  "accepted"
 }
 
 test "a car can be held at the station, if it faces away from the ghost there" {

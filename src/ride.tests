@@ -1,3 +1,5 @@
+import ./mistakes { verdict }
+
 const smallest = """
   cars 2  // Comments and blank lines are skipped.
 
@@ -14,10 +16,7 @@ const smallest = """
 
 fn with_line(line: Str) -> Ride { Ride.parse("{smallest}\n{line}") }
 
-fn refusal(line: Str) -> Text {
-  _ = with_line(line) catch e { return "{e.line else 0}: {e.message}" }
-  "accepted"
-}
+fn refusal(line: Str) -> Text { verdict(() => with_line(line)) }
 
 test "numbers are read in the simulation's units" {
   ride = with_line("view 90.5\nturn 45\ndoor 1.5\nhours 0.5\nslow 2.5% 20 to 60\nempty 10")

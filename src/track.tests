@@ -1,4 +1,5 @@
 import random
+import ./mistakes { verdict }
 import ./plain_track { PlainTrack }
 import ./samples { with_random_speeds }
 
@@ -14,10 +15,7 @@ fn lay(lines: Str, cars: Int = 2, speed: Str = "1") -> Track {
 
 const oblong = "path 7,1\npath 7,5 look right\npath 1,5 look at 4,3\npath 1,1 look east"
 
-fn refusal(lines: Str) -> Text {
-  _ = lay(lines) catch e { return "{e.line else 0}: {e.message}" }
-  "accepted"
-}
+fn refusal(lines: Str) -> Text { verdict(() => lay(lines)) }
 
 test "positions are a tick apart, and the gap is rounded up" {
   track = lay(oblong)
