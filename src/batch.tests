@@ -5,6 +5,7 @@ import ./plan { bit }
 import ./ride { Ride }
 import ./samples { bride, extreme_chart, paced, random_chart, two_room_chart, varied_chart }
 import ./samples { two_room_text, uneven, with_cues_at_doors }
+import ./trouble { Trouble, expect_trouble }
 
 // Returns the figures, once it has checked them against those of the evenings run one at a time.
 fn checked_outcome(chart: Chart, seed: Int, first: Int, evenings: Size) -> Tally {
@@ -28,11 +29,8 @@ test "every lane is its own evening" {
 test "batches agree on every kind of trouble" {
   set_time_limit(120s)
   tallies = List.filled_by(700, seed => checked_outcome(random_chart(seed), seed, 1, 4))
-  expect tallies.count(tally => tally.jams > 0) >= 10 and tallies.any(tally => 0 < tally.jams < 4)
-  expect tallies.count(tally => tally.spoiled() > 0) >= 10
-  expect tallies.count(tally => tally.doors.count > 0) >= 10
-  expect tallies.count(tally => tally.scenes.any(scene => scene.waits.count > 0)) >= 10
-  expect tallies.count(tally => tally.scenes.any(scene => scene.lingers.count > 0)) >= 10
+  expect_trouble(tallies, [:jam, :spoiled, :at_a_door, :before_a_scene, :to_finish], at_least: 10)
+  expect tallies.any(tally => 0 < tally.jams < 4)
 }
 
 test "a batch comes out as its evenings do, with extreme settings" (seed: u32, count: u8) {
@@ -208,9 +206,7 @@ test "the loops of any shape have every kind of trouble, and the rules hold on t
   tallies = List.filled_by(charts.size, seed => checked_every_way(charts[seed], seed))
   expect charts.count(chart => chart.posts[0].needs != 0) >= 10
   expect charts.count(chart => chart.stagings.size > 4) >= 10
-  expect tallies.count(tally => tally.jams > 0) >= 10
-  expect tallies.count(tally => tally.spoiled() > 0) >= 10
-  expect tallies.count(tally => tally.doors.count > 0) >= 10
+  expect_trouble(tallies, [:jam, :spoiled, :at_a_door], at_least: 10)
 }
 
 test "a full batch passes the audit on the sample rides" {
@@ -233,10 +229,10 @@ test "the rules hold at any interval, however an evening is run" (seed: u32) {
 test "rides with an interval have every kind of trouble, and the rules hold on them" {
   set_time_limit(120s)
   tallies = List.filled_by(200, seed => checked_every_way(paced(varied_chart(seed), seed), seed))
-  held = tallies.filter(tally => tally.dispatches.count > 0)
-  expect held.size >= 100 and held.count(tally => tally.jams > 0) >= 5
-  expect held.count(tally => tally.spoiled() > 0) >= 10
-  expect held.count(tally => tally.doors.count > 0) >= 10
+  held = tallies.filter(tally => Trouble.for_dispatch.is_in(tally))
+  expect held.size >= 100
+  expect_trouble(held, [:jam], at_least: 5)
+  expect_trouble(held, [:spoiled, :at_a_door], at_least: 10)
 }
 
 test "the rules hold at any interval, with extreme settings" (seed: u32, count: u8) {
@@ -273,9 +269,8 @@ test "rides with several speeds have every kind of trouble, and the rules hold o
   tallies = List.filled_by(charts.size, index => checked_every_way(charts[index], first + index))
   expect charts.count(chart => chart.posts[chart.posts.size - 1].gap < chart.posts[0].gap) >= 10
   expect charts.count(chart => chart.posts[chart.posts.size - 1].gap > chart.posts[0].gap) >= 10
-  expect tallies.count(tally => tally.jams > 0) >= 5
-  expect tallies.count(tally => tally.spoiled() > 0) >= 10
-  expect tallies.count(tally => tally.doors.count > 0) >= 10
+  expect_trouble(tallies, [:jam], at_least: 5)
+  expect_trouble(tallies, [:spoiled, :at_a_door], at_least: 10)
 }
 
 test "the rules hold at any speeds, with extreme settings" (seed: u32, count: u8) {

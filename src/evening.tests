@@ -4,6 +4,7 @@ import ./plain_track { PlainTrack }
 import ./ride { Ride }
 import ./samples { bride, jamming, paced, random_chart, two_room_chart, two_room_text, uneven }
 import ./tally { Holds }
+import ./trouble { Trouble, expect_trouble }
 
 fn evening_of(lines: Str) -> Tally { outcome(two_room_chart("{lines}\nhours 0.1"), 1, 1) }
 
@@ -72,12 +73,12 @@ test "the random rides have every kind of trouble, and the plain version agrees 
     audit.check_evening(chart, seed)
   }
 
-  expect 10 <= tallies.count(tally => tally.jams > 0) <= 150
-  expect tallies.count(tally => tally.queues.count > 0) >= 10
-  expect tallies.count(tally => tally.doors.count > 0) >= 10
-  expect tallies.count(tally => tally.scenes.any(scene => scene.spoiled > 0)) >= 10
-  expect tallies.count(tally => tally.scenes.any(scene => scene.waits.count > 0)) >= 10
-  expect tallies.count(tally => tally.scenes.any(scene => scene.lingers.count > 0)) >= 10
+  expect 10 <= Trouble.jam.count_in(tallies) <= 150
+  expect_trouble(
+    tallies,
+    [:spoiled, :behind_a_car, :at_a_door, :before_a_scene, :to_finish],
+    at_least: 10,
+  )
 }
 
 // The queue for the station backs up to where the ghost is in view.
