@@ -3,8 +3,10 @@ import ./chart { Chart }
 import ./plain_evening
 import ./plan { bit }
 import ./ride { Ride }
-import ./samples { bride, extreme_chart, paced, random_chart, two_room_chart, varied_chart }
-import ./samples { two_room_text, uneven, with_cues_at_doors }
+import ./samples {
+  Feature, bride, extreme_chart, paced, random_chart, swinging_chart, two_room_chart, two_room_text,
+  uneven, varied_chart,
+}
 import ./trouble { Trouble, expect_trouble }
 
 // Returns the figures, once it has checked them against those of the evenings run one at a time.
@@ -31,10 +33,6 @@ test "batches agree on every kind of trouble" {
   tallies = List.filled_by(700, seed => checked_outcome(random_chart(seed), seed, 1, 4))
   expect_trouble(tallies, [:jam, :spoiled, :at_a_door, :before_a_scene, :to_finish], at_least: 10)
   expect tallies.any(tally => 0 < tally.jams < 4)
-}
-
-test "a batch comes out as its evenings do, with extreme settings" (seed: u32, count: u8) {
-  _ = checked_outcome(extreme_chart(seed), seed, 1, count % 10 + 1)
 }
 
 test "batches agree on many rides with extreme settings" {
@@ -171,11 +169,6 @@ test "the rules hold in every tick of a batch" (seed: u32, count: u8) {
   check_ticks(random_chart(seed), seed, 2 * Int(count) + 1)
 }
 
-test "the rules hold in every tick of a batch, with extreme settings" (seed: u32, count: u8) {
-  set_time_limit(120s)
-  check_ticks(extreme_chart(seed), seed, count % 10 + 1)
-}
-
 test "batches pass the audit on every kind of trouble" {
   set_time_limit(120s)
   first = each(0..7) * 100
@@ -195,9 +188,18 @@ fn checked_every_way(chart: Chart, seed: Int) -> Tally {
   checked_outcome(chart, seed, 1, 3)
 }
 
-test "the rules hold on a loop of any shape" (seed: u32) {
+test "the rules hold with each feature, however an evening is run" (seed: u32) {
   set_time_limit(120s)
-  _ = checked_every_way(varied_chart(seed), seed)
+  _ = checked_every_way(each(Feature.all).chart(seed), seed)
+}
+
+test "the rules hold with each feature, with extreme settings" (seed: u32, count: u8) {
+  set_time_limit(120s)
+  feature = each(Feature.all)
+  chart = feature.add_to(extreme_chart(seed), seed)
+  evenings = if feature is :opening_doors { 3 } else { count % 10 + 1 }
+  check_ticks(chart, seed, evenings)
+  _ = checked_outcome(chart, seed, 1, evenings)
 }
 
 test "the loops of any shape have every kind of trouble, and the rules hold on them" {
@@ -220,12 +222,6 @@ test "a full batch passes the audit on the sample rides" {
   }
 }
 
-test "the rules hold at any interval, however an evening is run" (seed: u32) {
-  set_time_limit(120s)
-  chart = if seed % 2 == 0 { random_chart(seed) } else { varied_chart(seed) }
-  _ = checked_every_way(paced(chart, seed), seed)
-}
-
 test "rides with an interval have every kind of trouble, and the rules hold on them" {
   set_time_limit(120s)
   tallies = List.filled_by(200, seed => checked_every_way(paced(varied_chart(seed), seed), seed))
@@ -233,13 +229,6 @@ test "rides with an interval have every kind of trouble, and the rules hold on t
   expect held.size >= 100
   expect_trouble(held, [:jam], at_least: 5)
   expect_trouble(held, [:spoiled, :at_a_door], at_least: 10)
-}
-
-test "the rules hold at any interval, with extreme settings" (seed: u32, count: u8) {
-  set_time_limit(120s)
-  chart = paced(extreme_chart(seed), seed)
-  check_ticks(chart, seed, count % 10 + 1)
-  _ = checked_outcome(chart, seed, 1, count % 10 + 1)
 }
 
 test "every lane keeps an interval of its own" {
@@ -256,12 +245,6 @@ test "a batch doesn't take a wait for the interval for a jam, whenever it ends" 
   }
 }
 
-test "the rules hold at any speeds, however an evening is run" (seed: u32) {
-  set_time_limit(120s)
-  chart = uneven(if seed % 2 == 0 { random_chart(seed) } else { varied_chart(seed) }, seed)
-  _ = checked_every_way(if seed % 3 == 0 { paced(chart, seed) } else { chart }, seed)
-}
-
 test "rides with several speeds have every kind of trouble, and the rules hold on them" {
   set_time_limit(120s)
   first = each(0..3) * 100
@@ -271,13 +254,6 @@ test "rides with several speeds have every kind of trouble, and the rules hold o
   expect charts.count(chart => chart.posts[chart.posts.size - 1].gap > chart.posts[0].gap) >= 10
   expect_trouble(tallies, [:jam], at_least: 5)
   expect_trouble(tallies, [:spoiled, :at_a_door], at_least: 10)
-}
-
-test "the rules hold at any speeds, with extreme settings" (seed: u32, count: u8) {
-  set_time_limit(120s)
-  chart = uneven(extreme_chart(seed), seed)
-  check_ticks(chart, seed, count % 10 + 1)
-  _ = checked_outcome(chart, seed, 1, count % 10 + 1)
 }
 
 test "a batch keeps the gap on a full track, at any speeds" (seed: u32) {
@@ -293,22 +269,6 @@ test "every lane keeps the gap, on whichever path the cars creep" {
   chart = Chart.of(Ride.parse(text.replace(path, "{path} speed 0.3")))
   expect checked_outcome(chart, 1, 1, lane_count).queues.count > 0
   check_ticks(chart, 1, lane_count)
-}
-
-fn swinging_chart(seed: Int) -> Chart {
-  chart = match seed % 4 {
-    0 => random_chart(seed)
-    1 => paced(random_chart(seed), seed)
-    2 => uneven(varied_chart(seed), seed)
-    else => varied_chart(seed)
-  }
-
-  with_cues_at_doors(chart, seed)
-}
-
-test "the rules hold when ghosts leap through opening doors" (seed: u32) {
-  set_time_limit(120s)
-  _ = checked_every_way(swinging_chart(seed), seed)
 }
 
 // The states of the doors that keep some party from a cue in an evening.
@@ -327,7 +287,7 @@ fn doors_awaited(chart: Chart, seed: Int) -> Set<Text> {
   states
 }
 
-test "the rules hold when such doors are kept shut, or are still closing" {
+test "the rules hold when a door that shows a leap is kept shut, or is still closing" {
   set_time_limit(120s)
   var awaited = List<Set<Text>>()
   for seed in 0..800 {
@@ -338,11 +298,4 @@ test "the rules hold when such doors are kept shut, or are still closing" {
 
   expect awaited.count(states => states.has("shut")) >= 10
   expect awaited.count(states => states.has("closing")) >= 10
-}
-
-test "the rules hold when ghosts leap through opening doors, with extreme settings" (seed: u32) {
-  set_time_limit(120s)
-  chart = with_cues_at_doors(extreme_chart(seed), seed)
-  check_ticks(chart, seed, 3)
-  _ = checked_outcome(chart, seed, 1, 3)
 }

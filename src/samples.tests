@@ -210,7 +210,7 @@ fn varied_ride(edit rng: random.Rng) -> Text {
 
 // One of the random rides above, with more scenes if it has room for them. Each has its cue where
 // a door is opening, and a ghost that can only be seen through such a door.
-pub fn with_cues_at_doors(take chart: Chart, seed: Int) -> Chart {
+fn with_cues_at_doors(take chart: Chart, seed: Int) -> Chart {
   var rng = random.stream(seed, 2)
   nearing = List
     .filled_by(chart.posts.size, at => at)
@@ -267,4 +267,46 @@ pub fn uneven(chart: Chart, seed: Int) -> Chart {
   }
 
   chart
+}
+
+// One of the random rides above, with ghosts that leap through opening doors.
+pub fn swinging_chart(seed: Int) -> Chart {
+  chart = match seed % 4 {
+    0 => random_chart(seed)
+    1 => paced(random_chart(seed), seed)
+    2 => uneven(varied_chart(seed), seed)
+    else => varied_chart(seed)
+  }
+
+  with_cues_at_doors(chart, seed)
+}
+
+// What a random ride can be given. A feature that's added here is run in batches and singly, is
+// audited, and is compared with the plain version. It's also tried with extreme settings.
+pub type Feature = nothing | interval | speeds | opening_doors
+
+pub fn Feature.add_to(self, chart: Chart, seed: Int) -> Chart {
+  match self {
+    :nothing => chart
+    :interval => paced(chart, seed)
+    :speeds => uneven(chart, seed)
+    :opening_doors => with_cues_at_doors(chart, seed)
+  }
+}
+
+// A random ride that has this feature, and sometimes an earlier one too.
+pub fn Feature.chart(self, seed: Int) -> Chart {
+  match self {
+    :nothing => varied_chart(seed)
+    :interval => paced(random_or_varied(seed), seed)
+    :speeds => {
+      chart = uneven(random_or_varied(seed), seed)
+      if seed % 3 == 0 { paced(chart, seed) } else { chart }
+    }
+    :opening_doors => swinging_chart(seed)
+  }
+}
+
+fn random_or_varied(seed: Int) -> Chart {
+  if seed % 2 == 0 { random_chart(seed) } else { varied_chart(seed) }
 }
