@@ -1,6 +1,6 @@
 // What `pace` is asked to try. A list is written as in 0,18-21,24.5, and its values are read as a
 // ride file's are.
-import ./drawing { seconds }
+import ./figures { seconds }
 import ./ride { Number, scaled }
 
 // In both, the values are in rising order, with no repeats.

@@ -3,9 +3,10 @@ import unicode
 import ./chart { Chart }
 import ./elapsed { Elapsed }
 import ./evening { Evening, Snapshot, outcome }
-import ./house { Doors, Obstacle, Scenes }
+import ./figures { describe, metres, names, seconds }
+import ./house { Doors, Scenes }
 import ./plan { Mask, Square, bit }
-import ./ride { full_turn, ticks_per_second }
+import ./ride { full_turn }
 import ./sight { every_door }
 
 // The plan, where each scene is staged, and what can be seen along the track.
@@ -107,16 +108,6 @@ fn car_table(chart: Chart, cars: [Snapshot]) -> Text {
   unicode.format_table(rows, [:right, :right, :right])
 }
 
-pub fn describe(chart: Chart, cause: Obstacle) -> Text {
-  match cause {
-    :dispatch => "for dispatch"
-    :car_ahead => "behind a car"
-    :door => "at a door"
-    :scene(scenes) => "before {names(chart, scenes)}"
-    :leap(scenes) => "to finish {names(chart, scenes)}"
-  }
-}
-
 fn state_table(chart: Chart, scenes: Scenes) -> Text {
   states = [
     ("ready", ~scenes.unready()),
@@ -131,15 +122,6 @@ fn state_table(chart: Chart, scenes: Scenes) -> Text {
   unicode.format_table(rows, [])
 }
 
-pub fn names(chart: Chart, scenes: Mask) -> Text {
-  var found = List<Text>()
-  for index, scene in chart.ride.scenes {
-    if scenes & bit(index) != 0 { found.push(scene.name) }
-  }
-
-  if found.is_empty() { "-" } else { found.join(" ") }
-}
-
 fn square_at(chart: Chart, position: Int) -> Square { chart.track.spots[position].point.square() }
 
 // Gives a position's square, and how far along the track it is.
@@ -147,10 +129,6 @@ fn place(chart: Chart, position: Int) -> Text {
   along = chart.track.spots[position].along_mm
   "{square_at(chart, position).label()} ({metres(along)} m)"
 }
-
-fn metres(mm: Int) -> Text { (F64(mm) / 1000.0).to_fixed(1) }
-
-pub fn seconds(ticks: Int) -> Text { "{ticks / ticks_per_second}.{ticks % ticks_per_second}" }
 
 type Canvas { rows: List<List<u8>> }
 

@@ -8,6 +8,7 @@ import ./choices { Fleets, Intervals, MeanRide }
 import ./drawing
 import ./elapsed { Elapsed }
 import ./pace
+import ./report
 import ./ride { Mistake, Ride }
 import ./season
 
@@ -64,10 +65,7 @@ fn answer(command: Command, chart: Chart) -> (Text, u8) {
   match command {
     :run(_, options) => {
       tally = season.run(chart, options.seed, options.evenings, cores.count())
-      (
-        season.report(chart, tally),
-        if tally.spoiled() + tally.jams > 0 { found_trouble } else { 0 },
-      )
+      (report.text(chart, tally), if tally.spoiled() + tally.jams > 0 { found_trouble } else { 0 })
     }
     :show(_, options) => (drawing.moment(chart, options.seed, options.evening, options.at), 0)
     :map(_) => (drawing.map(chart), 0)

@@ -1,9 +1,9 @@
 // Runs a ride with each of several fleets and dispatch intervals, and chooses among them.
 import unicode
 import ./chart { Chart }
-import ./drawing { seconds }
+import ./figures { hourly, seconds }
 import ./ride { scaled }
-import ./season { hourly }
+import ./season
 
 // The figures for one pair of settings, none of them more exact than it's printed. So the choice
 // among rows can be worked out from the table. Times are in ticks.
