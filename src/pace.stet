@@ -1,8 +1,7 @@
 // Runs a ride with each of several fleets and dispatch intervals, and chooses among them.
 import unicode
 import ./chart { Chart }
-import ./figures { hourly, seconds }
-import ./ride { scaled }
+import ./figures { riders_per_hour, seconds, tenths }
 import ./season
 
 // The figures for one pair of settings, none of them more exact than it's printed. So the choice
@@ -35,7 +34,7 @@ pub fn try_all(
       rows.push(Row {
         cars,
         interval,
-        per_hour: scaled(hourly(chart, tally.riders, evenings), 1) else panic("it's in tenths"),
+        per_hour: riders_per_hour(chart, tally.riders, evenings),
         mean_ride: tally.mean_ride(),
         longest_ride: tally.longest_ride,
         spoiled: tally.spoiled(),
@@ -62,9 +61,11 @@ pub fn best(rows: [Row], limit: Int?) -> Int? {
 
     mean = row.mean_ride else continue
     if row.spoiled > 0 or row.jams > 0 or mean > (limit else mean) { continue }
-    if found is some((leader, its_mean))
-        and (row.per_hour, its_mean) <= (rows[leader].per_hour, mean) {
-      continue
+    if found is some((leader, its_mean)) {
+      // Only a better row takes the lead, so a tie goes to the earlier one.
+      has_more_riders = row.per_hour > rows[leader].per_hour
+      is_as_busy_but_quicker = row.per_hour == rows[leader].per_hour and mean < its_mean
+      if not (has_more_riders or is_as_busy_but_quicker) { continue }
     }
 
     found = (index, mean)
@@ -108,7 +109,7 @@ pub fn report(rows: [Row], chosen: Int?) -> Text {
     lines.push([
       "{row.cars}",
       seconds(row.interval),
-      "{row.per_hour / 10}.{row.per_hour % 10}",
+      tenths(row.per_hour),
       row.mean_ride.map(mean => seconds(mean)) else "-",
       if row.mean_ride is none { "-" } else { seconds(row.longest_ride) },
       row.spoiled.with_commas(),

@@ -2,7 +2,7 @@
 import unicode
 import ./chart { Chart }
 import ./elapsed { Elapsed }
-import ./figures { describe, hourly, names, seconds }
+import ./figures { describe, names, riders_per_hour, seconds, tenths }
 import ./house { Obstacle }
 import ./plan { bit }
 import ./tally { Holds, Jam, Tally, When }
@@ -23,6 +23,10 @@ pub fn text(chart: Chart, tally: Tally) -> Text {
   }
 
   "{summary}\n{scene_table(chart, tally)}\n{hold_table(chart, tally)}"
+}
+
+fn hourly(chart: Chart, riders: Int, evenings: Int) -> Text {
+  tenths(riders_per_hour(chart, riders, evenings))
 }
 
 fn ride_times(tally: Tally) -> Text {
