@@ -1,9 +1,9 @@
 // All that an evening needs to know about each track position, worked out once.
-import parallel
 import ./plan { Index, Mask, Plan, Point, Square, bit, has, is_within }
 import ./ride { Mistake, Ride, Scene }
-import ./sight { View, every_door, sightlines, turn_away }
-import ./track { Spot, Track }
+import ./sight { View, every_door }
+import ./survey { Survey, Turn }
+import ./track { Track }
 
 // A door has to be open for a car whose middle is nearer to it than this.
 const half_car_mm = 500
@@ -25,9 +25,6 @@ pub data Post {
 // The scenes and doors that can make a difference to a car that's standing at some position.
 pub data Concerns { scenes: Mask = 0, doors: Mask = 0 }
 
-// One tick's worth of turning away.
-pub data Turn { heading: Int, view: Int }
-
 // The three positions at which a scene and a car deal with each other.
 pub data Staging { hold: Int, cue: Int, linger: Int }
 
@@ -37,7 +34,7 @@ pub type Chart {
   pub readonly views: List<View>,  // No two are equal.
   pub readonly posts: List<Post>,
   pub readonly turns: List<List<Turn>>,  // How a held car turns away, at each position.
-  pub readonly concerns: List<Concerns> = [],
+  pub readonly concerns: List<Concerns>,
   pub readonly stagings: List<Staging>,
 }
   claim are_sound(@posts, @views)
@@ -104,27 +101,14 @@ pub fn Chart.of(take ride: Ride) -> Chart {
   track = Track.lay(ride)
   for scene in ride.scenes { check_squares(ride.plan, track, scene) }
   needs = track.spots.map(spot => doors_beside(ride.plan, spot.point))
-  var reached: Mask = 0
-  for doors in needs { reached |= doors }
-  outlooks = parallel.map(track.spots, spot => outlook(ride, reached, spot))
-  var numbers = Map<View, Int>(), posts = List<Post>(), turns = List<List<Turn>>()
-  for at, (usual, turned) in outlooks {
+  Survey { views, usual, turns } = Survey.of(ride, track, needs)
+  var posts = List<Post>()
+  for at, view in usual {
     var calls: Mask = 0
     for ahead in 0..=min(ride.door_ticks, needs.size) { calls |= needs[(at + ahead) % needs.size] }
-    posts.push(Post {
-      view: number_of(edit numbers, usual),
-      gap: track.gaps[at],
-      needs: needs[at],
-      calls,
-    })
-
-    turns.push([])
-    for (heading, view) in turned {
-      turns[at].push(Turn { heading, view: number_of(edit numbers, view) })
-    }
+    posts.push(Post { view, gap: track.gaps[at], needs: needs[at], calls })
   }
 
-  views = numbers.keys()
   cues = ride.scenes.map(scene => track.nearest(scene.cue))
   call_before_cues(edit posts, views, cues)
   var stagings = List<Staging>()
@@ -137,9 +121,8 @@ pub fn Chart.of(take ride: Ride) -> Chart {
     panic("the posts agree with one another, and with their views")
   }
 
-  var chart = Chart { ride, track, views, posts, turns, stagings }
-  chart.concerns = List.filled_by(chart.posts.size, at => chart.concerns_at(at))
-  chart
+  concerns = List.filled_by(posts.size, at => concerns_at(posts, views, turns[at], at))
+  Chart { ride, track, views, posts, turns, concerns, stagings }
 }
 
 // Nothing else in a chart depends on these two settings, so it needn't be worked out again.
@@ -188,18 +171,6 @@ pub spec fn Chart.post(self, at: Int) -> Post {
 
 pub spec fn Chart.next_post(self, at: Int) -> Post {
   @post(if at + 1 < @posts.size { at + 1 } else { 0 })
-}
-
-// Returns the usual view from a spot, and each heading and view of a car that turns away there.
-fn outlook(ride: Ride, reached: Mask, spot: Spot) -> (View, List<(Int, View)>) {
-  lines = sightlines(ride, reached, spot.point)
-  turned = turn_away(ride, lines, spot.heading)
-    .map(heading => (heading, View.facing(lines, heading, ride.field_of_view)))
-  (View.facing(lines, spot.heading, ride.field_of_view), turned)
-}
-
-fn number_of(edit numbers: Map<View, Int>, view: View) -> Int {
-  numbers.get_or_insert(view, numbers.size)
 }
 
 fn check_squares(plan: Plan, track: Track, scene: Scene) {
@@ -319,12 +290,12 @@ fn is_plain(here: Post, next: Post) -> Bool {
     and here.awaits == next.awaits
 }
 
-fn Chart.concerns_at(self, at: Int) -> Concerns {
-  (here, next) = (@posts[at], @posts[(at + 1) % @posts.size])
+fn concerns_at(posts: [Post], views: [View], turns: [Turn], at: Int) -> Concerns {
+  (here, next) = (posts[at], posts[(at + 1) % posts.size])
   var concerns = Concerns { scenes: here.holds | here.lingers, doors: next.needs | next.awaits }
-  for view in @turns[at].map(turn => turn.view) + [here.view, next.view] {
-    concerns.scenes |= @views[view].scenes(every_door)
-    concerns.doors |= @views[view].doors()
+  for view in turns.map(turn => turn.view) + [here.view, next.view] {
+    concerns.scenes |= views[view].scenes(every_door)
+    concerns.doors |= views[view].doors()
   }
 
   concerns
