@@ -1,4 +1,5 @@
 // All that an evening needs to know about each track position, worked out once.
+import ./openings { Openings }
 import ./plan { Index, Mask, Plan, Point, Square, bit, has, is_within }
 import ./ride { Mistake, Ride, Scene }
 import ./sight { View, every_door }
@@ -100,28 +101,21 @@ pub proof fn gaps_end_in_order(chart: Chart, from: Int, to: Int) {
 pub fn Chart.of(take ride: Ride) -> Chart {
   track = Track.lay(ride)
   for scene in ride.scenes { check_squares(ride.plan, track, scene) }
-  needs = track.spots.map(spot => doors_beside(ride.plan, spot.point))
-  Survey { views, usual, turns } = Survey.of(ride, track, needs)
-  var posts = List<Post>()
-  for at, view in usual {
-    var calls: Mask = 0
-    for ahead in 0..=min(ride.door_ticks, needs.size) { calls |= needs[(at + ahead) % needs.size] }
-    posts.push(Post { view, gap: track.gaps[at], needs: needs[at], calls })
-  }
-
   cues = ride.scenes.map(scene => track.nearest(scene.cue))
-  call_before_cues(edit posts, views, cues)
-  var stagings = List<Staging>()
-  for index, scene in ride.scenes {
-    stagings.push(stage(edit posts, views, scene, index, cues[index]))
-  }
+  needs = track.spots.map(spot => doors_beside(ride.plan, spot.point))
+  survey = Survey.of(ride, track, needs)
+  openings = Openings.of(survey, needs, ride.door_ticks, cues)
+  stagings = List.filled_by(cues.size, index => {
+    find_staging(survey, openings, ride.scenes[index], index, cues[index])
+  })
 
-  count_plain_steps(edit posts)
-  if not are_sound(posts, views) {
+  posts = posts_of(track, survey, openings, stagings)
+  if not are_sound(posts, survey.views) {
     panic("the posts agree with one another, and with their views")
   }
 
-  concerns = List.filled_by(posts.size, at => concerns_at(posts, views, turns[at], at))
+  concerns = List.filled_by(posts.size, at => concerns_at(posts, survey, at))
+  Survey { views, turns, .. } = take survey
   Chart { ride, track, views, posts, turns, concerns, stagings }
 }
 
@@ -217,60 +211,55 @@ fn doors_beside(plan: Plan, middle: Point) -> Mask {
   doors
 }
 
-// Returns the doors that riders here depend on to see a scene, when these are opening or open. They
-// depend on none if the doors that their car is in will do.
-fn doors_to_await(post: Post, views: [View], scene: Int, opened: Mask) -> Mask {
-  view = views[post.view]
-  if view.scenes(post.needs) & bit(scene) != 0 { return 0 }
-  var doors: Mask = 0
-  for veil in view.veils {
-    if veil.scenes & bit(scene) != 0 and veil.doors & ~opened == 0 { doors |= veil.doors }
-  }
-
-  doors & ~post.needs
-}
-
-// Riders wait a step short of a cue for the doors that show its ghost. So their car has to call
-// those from there, even one that it wouldn't have called until the cue.
-fn call_before_cues(edit posts: [Post], views: [View], cues: [Int]) {
-  wanted = List.filled_by(cues.size, scene => {
-    doors_to_await(posts[cues[scene]], views, scene, posts[cues[scene]].calls)
-  })
-
-  for scene, cue in cues {
-    posts[(cue - 1).floor_mod(posts.size)].calls |= wanted[scene]
-  }
+// Refuses a scene that couldn't be shown properly.
+fn find_staging(survey: Survey, openings: Openings, scene: Scene, index: Int, cue: Int) -> Staging {
+  linger = find_linger(openings, index, cue) else fail mistake(scene, "can't be seen from its cue")
+  hold = find_hold(survey, openings, index, cue) else fail mistake(
+    scene,
+    "is in view all the way from the station, so no car can be held before it",
+  )
+  Staging { hold, cue, linger }
 }
 
 // A car is held at the last place before the cue where it can't see the ghost, even through a door
 // that it has called. So it waits with that door shut, and doesn't keep the scene from resetting.
-fn stage(edit posts: [Post], views: [View], scene: Scene, index: Int, cue: Int) -> Staging {
-  // Only a leap that begins through an opening door counts on such doors. Any other counts on just
-  // those that the car is in, so it never has its riders wait for one.
-  begins_in_swing = doors_to_await(posts[cue], views, index, posts[cue].calls) != 0
-  opened = List.filled_by(posts.size, at => {
-    if not begins_in_swing { return posts[at].needs }
-    posts[(at - 1).floor_mod(posts.size)].calls & posts[at].calls
-  })
-
-  is_sure =
-    List.filled_by(posts.size, at => views[posts[at].view].scenes(opened[at]) & bit(index) != 0)
-  if not is_sure[cue] { fail mistake(scene, "can't be seen from its cue") }
-  hold = posts[..cue].find_last_where(post => views[post.view].scenes(post.calls) & bit(index) == 0)
-    else fail mistake(
-      scene,
-      "is in view all the way from the station, so no car can be held before it",
-    )
-  linger = cue + (is_sure[cue..].find(false) else is_sure.size - cue) - 1
-  posts[hold].holds |= bit(index)
-  posts[cue].cues |= bit(index)
-  posts[linger].lingers |= bit(index)
-  for at in cue..=linger {
-    posts[at].on_show |= bit(index)
-    posts[at].awaits |= doors_to_await(posts[at], views, index, opened[at])
+fn find_hold(survey: Survey, openings: Openings, scene: Int, cue: Int) -> Int? {
+  for at in reverse 0..cue {
+    if not survey.shows(at, scene, openings.calls[at]) { return at }
   }
 
-  Staging { hold, cue, linger }
+  none
+}
+
+// A car waits for a leap to end at the last place in the lap that has had it in view all the way
+// from the cue. There's none if the cue itself hasn't.
+fn find_linger(openings: Openings, scene: Int, cue: Int) -> Int? {
+  var end = cue
+  while end < openings.calls.size and openings.is_sure_to_show(scene, cue, end) { end += 1 }
+  if end > cue { end - 1 } else { none }
+}
+
+fn posts_of(track: Track, survey: Survey, openings: Openings, stagings: [Staging]) -> List<Post> {
+  var posts = List.filled_by(track.spots.size, at => Post {
+    view: survey.usual[at],
+    gap: track.gaps[at],
+    needs: openings.needs[at],
+    calls: openings.calls[at],
+  })
+
+  for scene, staging in stagings { mark_scene(edit posts, openings, scene, staging) }
+  count_plain_steps(edit posts)
+  posts
+}
+
+fn mark_scene(edit posts: [Post], openings: Openings, scene: Int, staging: Staging) {
+  posts[staging.hold].holds |= bit(scene)
+  posts[staging.cue].cues |= bit(scene)
+  posts[staging.linger].lingers |= bit(scene)
+  for at in staging.cue..=staging.linger {
+    posts[at].on_show |= bit(scene)
+    posts[at].awaits |= openings.awaited(scene, at)
+  }
 }
 
 // The step into the station is never plain, and nor is the one out of it.
@@ -290,12 +279,12 @@ fn is_plain(here: Post, next: Post) -> Bool {
     and here.awaits == next.awaits
 }
 
-fn concerns_at(posts: [Post], views: [View], turns: [Turn], at: Int) -> Concerns {
+fn concerns_at(posts: [Post], survey: Survey, at: Int) -> Concerns {
   (here, next) = (posts[at], posts[(at + 1) % posts.size])
   var concerns = Concerns { scenes: here.holds | here.lingers, doors: next.needs | next.awaits }
-  for view in turns.map(turn => turn.view) + [here.view, next.view] {
-    concerns.scenes |= views[view].scenes(every_door)
-    concerns.doors |= views[view].doors()
+  for view in survey.turns[at].map(turn => turn.view) + [here.view, next.view] {
+    concerns.scenes |= survey.views[view].scenes(every_door)
+    concerns.doors |= survey.views[view].doors()
   }
 
   concerns

@@ -1,6 +1,6 @@
 // What riders would see from each track position, as their car passes and as it turns away.
 import parallel
-import ./plan { Mask }
+import ./plan { Mask, bit }
 import ./ride { Ride }
 import ./sight { View, sightlines, turn_away }
 import ./track { Spot, Track }
@@ -30,6 +30,11 @@ pub fn Survey.of(ride: Ride, track: Track, needs: [Mask]) -> Survey {
   }
 
   Survey { views: numbers.keys(), usual, turns }
+}
+
+// Says whether riders who pass this position see the scene, while just these doors are ajar.
+pub fn Survey.shows(self, at: Int, scene: Int, ajar: Mask) -> Bool {
+  @views[@usual[at]].scenes(ajar) & bit(scene) != 0
 }
 
 // Returns the usual view from a spot, and each heading and view of a car that turns away there.
