@@ -1,6 +1,6 @@
 // What stops a car in a batch, apart from the car ahead. This is the rule of `house.obstacle`, as
 // wires for a stop to read.
-import ./belt { Tap, car_tap, party_tap }
+import ./belt { Tap, car_tap, party_tap, tap_for_cars, tap_for_parties }
 import ./chart { Chart }
 import ./glimpse { Glimpse, any_shows, glimpses }
 import ./house { Obstacle }
@@ -334,7 +334,7 @@ pub spec fn Tripwire.finds(self, lap: Int, at: Int, car: Facts) -> Bool {
   @position == at
     and car.is_lit(@wire)
     and car.is_lit(@also)
-    and (@tap == at + 1 or (car.has_riders and @tap == lap + 2 + at))
+    and (@tap == tap_for_cars(at) or (car.has_riders and @tap == tap_for_parties(lap, at)))
 }
 
 // One of them finds any car that has to be stopped at this position.
@@ -368,7 +368,7 @@ fn tripwires_at(wiring: Wiring, at: Int) -> List<Tripwire> {
   list.map(bar => {
     Tripwire {
       position,
-      tap: if bar.stops_empty_cars { cars } else { parties },
+      tap: u32(if bar.stops_empty_cars { cars } else { parties }),
       wire: bar.wire,
       also: bar.also,
     }

@@ -1,6 +1,6 @@
 // Runs up to 512 evenings side by side, a tick at a time, with a bit for each in every fact. Each
 // tick has the steps that src/evening.stet describes, and the figures come out the same.
-import ./belt { Belt, car_tap, party_tap }
+import ./belt { Belt, car_tap, parties_leaving_station, party_tap, tap_count }
 import ./chart { Chart, runs_are_plain }
 import ./dispatcher { Dispatcher }
 import ./evening
@@ -37,7 +37,7 @@ pub type Batch {
   stirred: Lanes = no_lanes,
   tally: Tally,
 }
-  claim @stops.lap == @lap and @belt.contents().size == 2 * @lap + 3
+  claim @stops.lap == @lap and @belt.contents().size == tap_count(@lap)
 
   // Cars never come closer than the gap.
   claim every lane: Lane { traffic_of(@stops, @belt, @station).is_spaced(lane) }
@@ -175,7 +175,7 @@ inline fn Batch.run_tick(edit self, beat: Beat) {
 
   // The dispatcher hears of just the cars with riders that left the station, in every tick.
   claim @dispatcher.departures
-    == (old @dispatcher).departures + [both(@belt.contents()[1], @belt.contents()[@lap + 2])]
+    == (old @dispatcher).departures + [parties_leaving_station(@belt.contents(), @lap)]
 
   spec before = traffic_of(@stops, @belt, @station)
   @belt.advance()

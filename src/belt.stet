@@ -1,15 +1,38 @@
 // The cars that are moving, in every lane. They all go one position a tick, so it's the track that
 // slides past them, and a car costs nothing between the places where something looks at it.
-import ./lanes { Lanes, either, lanes, no_lanes }
+import ./lanes { Lane, Lanes, both, either, is_on, lanes, no_lanes }
 
 // A place on the belt: a position, and whether it's for all cars or only for those with riders.
 // Until the cars have moved in a tick, a tap has those that have just come to its position. After
 // that, it has those that are leaving it. Position -1 has those that are pulling into the station.
 pub type Tap = u32
 
-pub fn car_tap(position: Int) -> Tap { u32(1 + position) }
+// These two return an Int, so that a hot loop has no conversion to guard.
+pub inline fn car_tap(position: Int) -> Int { 1 + position }
 
-pub fn party_tap(lap: Int, position: Int) -> Tap { u32(lap + 2 + position) }
+pub inline fn party_tap(lap: Int, position: Int) -> Int { lap + 2 + position }
+
+// Both kinds run from position -1, and the parties' go on to the position after the lap's last.
+pub inline fn tap_count(lap: Size) -> Int { 2 * lap + 3 }
+
+// The same two for claims, which need the bare sums. A proof's numbers have no limit, so it could
+// only call the functions above by assuming that they don't overflow.
+pub spec fn tap_for_cars(at: Int) -> Int { 1 + at }
+
+pub spec fn tap_for_parties(lap: Int, at: Int) -> Int { lap + 2 + at }
+
+pub spec fn has_car_at(taps: [Lanes], at: Int, lane: Lane) -> Bool {
+  is_on(taps, tap_for_cars(at), lane)
+}
+
+pub spec fn has_party_at(taps: [Lanes], lap: Int, at: Int, lane: Lane) -> Bool {
+  is_on(taps, tap_for_parties(lap, at), lane)
+}
+
+// Once the cars have moved, these are the lanes in which a car with riders is leaving the station.
+pub spec fn parties_leaving_station(taps: [Lanes], lap: Int) -> Lanes {
+  both(taps[tap_for_cars(0)], taps[tap_for_parties(lap, 0)])
+}
 
 // A stretch of track that's too short for two cars, so one bit can say whether it has one.
 pub data Cell { number: u32, enter: Tap, leave: Tap }
@@ -52,11 +75,11 @@ pub type Belt {
 
 // Winding back copies the whole belt, so a long one gets more slack.
 pub fn Belt.new(lap: Size) -> Belt {
-  claim result.contents().size == 2 * lap + 3
+  claim result.contents().size == tap_count(lap)
   claim every set in result.contents() { set == no_lanes }
 
   slack = (lap / 8 + 1).round_up(256)
-  Belt { slots: List.filled(slack + 2 * lap + 3, no_lanes), slack, start: slack }
+  Belt { slots: List.filled(slack + tap_count(lap), no_lanes), slack, start: slack }
 }
 
 pub inline fn Belt.taps(self) -> edit [Lanes] { @slots[@start..] }

@@ -1,12 +1,12 @@
 // Says in which lanes some car calls one door. It only looks at the ends of each stretch of the
 // track that calls it, and so relies on the gap: no stretch is long enough for two cars.
+import ./belt { car_tap }
 import ./chart { Chart, gaps_end_in_order }
 import ./lanes { Lane, Lanes, either, is_in, is_on, no_lanes, toggled }
 import ./plan { Index, bit, has }
 import ./traffic { Step, Traffic, ends_tell_of_a_stretch }
 
-// `end` is left out. These are also the taps that have the cars that enter it, and those that
-// leave.
+// `end` is left out.
 data Stretch { first: u32, end: u32 }
 
 pub type Sensor { stretches: List<Stretch>, cells: List<Lanes> } where cells.size == stretches.size
@@ -125,7 +125,9 @@ pub inline fn Sensor.update(
         == any done in @stretches[..index] { step.after.has_car_in(done.first, done.end, lane) }
     }
 
-    cell = toggled(cells[index], toggled(taps[stretch.first], taps[stretch.end]))
+    entering = taps[car_tap(Int(stretch.first) - 1)]
+    leaving = taps[car_tap(Int(stretch.end) - 1)]
+    cell = toggled(cells[index], toggled(entering, leaving))
     prove every lane: Lane {
       is_in(cell, lane) == step.after.has_car_in(stretch.first, stretch.end, lane)
     } by {

@@ -6,7 +6,7 @@ import ./bars {
   Facts, Tripwire, a_held_car_is_stopped, is_held, keep_the_rule, miss_nothing, needs_stop,
   tripwires_of,
 }
-import ./belt { car_tap, party_tap }
+import ./belt { car_tap, has_car_at, has_party_at, party_tap, tap_for_cars }
 import ./chart { Chart }
 import ./lanes { Lane, Lanes, all_lanes, both, either, is_in, is_on, no_lanes }
 import ./lookahead { Lookahead, a_car_in_the_way_is_seen }
@@ -207,7 +207,7 @@ pub simd fn Stops.work(
   beat: Beat,
   cars: ProofOnly<Traffic>,
 ) -> Lanes {
-  proved require taps.size > @lap, wires.get(always) == all_lanes
+  proved require tap_for_cars(@lap - 1) < taps.size, wires.get(always) == all_lanes
   proved require cars.is_on_track(@wiring.chart) and are_moving(cars, taps)
   proved require cars.standing == @standing[..@lap] and cars.boarding == boarding
   proved require every lane: Lane { cars.is_spaced(lane) }
@@ -217,10 +217,10 @@ pub simd fn Stops.work(
   claim every at in 0..@lap {
     every lane: Lane {
       stays_or_goes(
-        is_on(old taps, at + 1, lane) or is_on(old @standing, at, lane),
+        has_car_at(old taps, at, lane) or is_on(old @standing, at, lane),
         cars.has_car(at, lane) and cars.is_blocked(at, lane),
         is_on(@standing, at, lane),
-        is_on(taps, at + 1, lane),
+        has_car_at(taps, at, lane),
       )
     }
   }
@@ -248,7 +248,7 @@ pub simd fn Stops.work(
 spec fn are_moving(cars: Traffic, taps: [Lanes]) -> Bool {
   every at in 0..cars.lap {
     every lane: Lane {
-      if cars.is_moving(at, lane) { is_on(taps, at + 1, lane) }
+      if cars.is_moving(at, lane) { has_car_at(taps, at, lane) }
     }
   }
 }
@@ -264,14 +264,14 @@ spec fn are_still(cars: Traffic, standing: [Lanes], end: Int) -> Bool {
 // No car goes on from here past a scene that isn't ready, or into a door that isn't fully open.
 pub spec fn keeps_back(wiring: Wiring, at: Int, wires: [Lanes], going: [Lanes]) -> Bool {
   every lane: Lane {
-    not (is_on(going, at + 1, lane) and is_held(wiring.chart, at, wires, lane))
+    not (has_car_at(going, at, lane) and is_held(wiring.chart, at, wires, lane))
   }
 }
 
 // No car with riders leaves the station in these lanes.
 spec fn keeps_parties_in(lap: Int, going: [Lanes], too_soon: Lanes) -> Bool {
   every lane: Lane {
-    not (is_on(going, 1, lane) and is_on(going, lap + 2, lane) and is_in(too_soon, lane))
+    not (has_car_at(going, 0, lane) and has_party_at(going, lap, 0, lane) and is_in(too_soon, lane))
   }
 }
 
@@ -291,8 +291,10 @@ inline fn Stops.add_needed(edit self, wires: [Lanes], taps: [Lanes]) {
 // The rule has nothing against the cars that have just come to this position.
 spec fn may_all_pass(wiring: Wiring, at: Int, wires: [Lanes], taps: [Lanes]) -> Bool {
   every car: Facts {
-    has_riders = is_on(taps, wiring.chart.posts.size + 2 + at, car.lane)
-    if car.wires == wires and is_on(taps, at + 1, car.lane) and (has_riders or not car.has_riders) {
+    has_riders = has_party_at(taps, wiring.chart.posts.size, at, car.lane)
+    if car.wires == wires
+        and has_car_at(taps, at, car.lane)
+        and (has_riders or not car.has_riders) {
       not needs_stop(wiring, at, car)
     }
   }
@@ -303,7 +305,7 @@ proof fn passing_cars_are_not_held(wiring: Wiring, at: Int, wires: [Lanes], taps
   claim keeps_back(wiring, at, wires, taps)
 
   prove every lane: Lane {
-    if is_on(taps, at + 1, lane) { not is_held(wiring.chart, at, wires, lane) }
+    if has_car_at(taps, at, lane) { not is_held(wiring.chart, at, wires, lane) }
   } by {
     prove not needs_stop(wiring, at, Facts { wires, cells: [], lane, has_riders: false })
   }
@@ -385,7 +387,7 @@ spec fn Stops.catches_all(self, taps: [Lanes]) -> Bool {
 
 spec fn Stops.is_joined(self, at: Int, taps: [Lanes]) -> Bool {
   any lane: Lane {
-    is_on(taps, at + 1, lane) and is_on(@standing, slot_of(@wiring, at), lane)
+    has_car_at(taps, at, lane) and is_on(@standing, slot_of(@wiring, at), lane)
   }
 }
 
@@ -397,7 +399,9 @@ inline fn Stops.work_all(
   too_soon: Lanes,
   beat: Beat,
 ) -> Lanes {
-  proved require taps.size > @lap, @catches_all(taps), wires.get(always) == all_lanes
+  proved require tap_for_cars(@lap - 1) < taps.size,
+    @catches_all(taps),
+    wires.get(always) == all_lanes
   proved require every at in 0..@lap {
     @positions.has(at) or may_all_pass(@wiring, at, wires, taps)
   }
@@ -442,7 +446,9 @@ simd fn work_each(
   wiring: ProofOnly<Wiring>,
   positions: ProofOnly<List<Int>>,
 ) -> Lanes {
-  proved require taps.size > lap, standing.size > lap, wires.get(always) == all_lanes
+  proved require tap_for_cars(lap - 1) < taps.size,
+    standing.size > lap,
+    wires.get(always) == all_lanes
   proved require lap == wiring.chart.posts.size and positions.first() == 0
   proved require are_at(list, positions, wiring) and is_rising(positions, lap)
   claim are_at(list, positions, wiring) and keeps_parties_in(lap, taps, too_soon)
@@ -452,7 +458,9 @@ simd fn work_each(
   }
 
   claim every at in 0..standing.size { positions.has(at) or standing[at] == (old standing)[at] }
-  claim every at in 0..Int(lap) { positions.has(at) or taps[at + 1] == (old taps)[at + 1] }
+  claim every at in 0..Int(lap) {
+    positions.has(at) or taps[tap_for_cars(at)] == (old taps)[tap_for_cars(at)]
+  }
 
   var turning = no_lanes
   for index in 0..list.size {
@@ -468,10 +476,10 @@ simd fn work_each(
     }
 
     invariant every at in 0..Int(lap) {
-      positions[..index].has(at) or taps[at + 1] == (old taps)[at + 1]
+      positions[..index].has(at) or taps[tap_for_cars(at)] == (old taps)[tap_for_cars(at)]
     }
 
-    // With the lap narrowed, and the taps numbered in place, there are no sums to guard.
+    // The lap and the position are both narrow, so there's no guard on the sums that find the taps.
     edit stop = list[index]
     position = Int(stop.position)
     prove every lane: Lane {
@@ -482,11 +490,11 @@ simd fn work_each(
       a_held_car_is_stopped(stop.bars, wiring, position, wires, cells, lane)
     }
 
-    var moving = Cars { all: taps[1 + position], parties: taps[Int(lap) + 2 + position] }
+    var moving = Cars { all: taps[car_tap(position)], parties: taps[party_tap(lap, position)] }
     ahead = standing[stop.slot]
     turned =
       stop.work(edit moving, edit standing[position], ahead, too_soon, wires, edit cells, beat)
-    (taps[1 + position], taps[Int(lap) + 2 + position]) = (moving.all, moving.parties)
+    (taps[car_tap(position)], taps[party_tap(lap, position)]) = (moving.all, moving.parties)
     turning = either(turning, turned)
   }
 
@@ -503,10 +511,10 @@ spec fn is_worked(
 ) -> Bool {
   every lane: Lane {
     stays_or_goes(
-      is_on(came, at + 1, lane) or is_on(stood, at, lane),
+      has_car_at(came, at, lane) or is_on(stood, at, lane),
       is_on(stood, ahead, lane),
       is_on(standing, at, lane),
-      is_on(going, at + 1, lane),
+      has_car_at(going, at, lane),
     )
   }
 }
@@ -522,7 +530,7 @@ inline fn tripping(tripwire: Tripwire, wires: [Lanes], taps: [Lanes]) -> Lanes {
 inline fn Stops.joining(self, tail: Int, taps: [Lanes]) -> Lanes {
   claim every lane: Lane {
     is_in(result, lane)
-      == (is_on(taps, tail + 1, lane) and is_on(@standing, @wiring.lookahead.slots[tail], lane))
+      == (has_car_at(taps, tail, lane) and is_on(@standing, @wiring.lookahead.slots[tail], lane))
   }
 
   both(taps[car_tap(tail)], @standing[@wiring.lookahead.slots[tail]])
@@ -548,7 +556,7 @@ inline fn Stops.is_tripped(self, wires: [Lanes], taps: [Lanes]) -> Bool {
   for index, tail in @tails {
     invariant every at in @tails[..index] {
       every lane: Lane {
-        if is_on(taps, at + 1, lane) and is_on(@standing, @wiring.lookahead.slots[at], lane) {
+        if has_car_at(taps, at, lane) and is_on(@standing, @wiring.lookahead.slots[at], lane) {
           is_in(tripped, lane)
         }
       }

@@ -1,4 +1,5 @@
 // Where a batch's cars are between two ticks, for claims to speak of, and why they keep the gap.
+import ./belt { has_car_at }
 import ./chart { Chart, Post }
 import ./lanes { Lane, Lanes, is_in, is_on }
 
@@ -11,7 +12,7 @@ pub spec data Traffic {
 }
 
 // A car went from this position to the next in the last tick.
-pub spec fn Traffic.has_left(self, at: Int, lane: Lane) -> Bool { is_on(@taps, at + 1, lane) }
+pub spec fn Traffic.has_left(self, at: Int, lane: Lane) -> Bool { has_car_at(@taps, at, lane) }
 
 pub spec fn Traffic.is_moving(self, at: Int, lane: Lane) -> Bool {
   at > 0 and @has_left(at - 1, lane)
@@ -130,8 +131,8 @@ pub spec fn Step.is_shown_by(self, taps: [Lanes], chart: Chart) -> Bool {
   @before.is_on_track(chart) and @before.has_gaps() and every lane: Lane {
     @before.is_spaced(lane)
       and @after.follows(@before, lane)
-      and is_on(taps, 0, lane) == @after.has_left(lap - 1, lane)
-      and every tap in 1..=lap { is_on(taps, tap, lane) == @after.has_left(tap - 1, lane) }
+      and has_car_at(taps, -1, lane) == @after.has_left(lap - 1, lane)
+      and every at in 0..lap { has_car_at(taps, at, lane) == @after.has_left(at, lane) }
   }
 }
 

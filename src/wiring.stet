@@ -61,7 +61,7 @@ pub fn Wiring.of(chart: Chart) -> Wiring {
 
 pub fn Wiring.wires(self) -> Int { wire.first_long_line + 2 * @long_lines.size }
 
-fn Wiring.party_tap(self, position: Int) -> Tap { party_tap(@chart.posts.size, position) }
+fn Wiring.party_tap(self, position: Int) -> Tap { u32(party_tap(@chart.posts.size, position)) }
 
 // Cuts the positions that have a key into stretches with one key each. A stretch is a gap long at
 // most, unless its key allows several cells. Then it goes on for as long as the gap stays the same.
