@@ -9,7 +9,7 @@ import ./plan { Index, Mask, bit, each_bit, has, mask_bits }
 import ./sensor { Sensor, is_called }
 import ./spoilers { Spoilers }
 import ./traffic { Step, Traffic }
-import ./wire { always, are_joined, join_lines }
+import ./wire { always, are_joined, join_lines, when_moved }
 import ./wiring { Door, Eye, Prop, Wiring }
 
 // A ring with a slot for each tick that it lasts, after the first.
@@ -90,7 +90,7 @@ pub fn Machinery.new(
     DoorState { barred: shut, unopened: shut, ajar }.write(edit wires, door)
   }
 
-  (wires[always], wires[always + 1]) = (all_lanes, all_lanes)
+  (wires[always], wires[when_moved(always)]) = (all_lanes, all_lanes)
   join_lines(wiring.long_lines, edit wires)
   var slots: u32 = 0, timers = List<Timers>()
   for scene in wiring.chart.ride.scenes {
@@ -252,7 +252,8 @@ simd fn work_doors(
   claim all_sense(sensors, wiring, step.after)
     and stay_open(wiring.chart, step.after, old wires, wires)
   claim every door: Index { has_one_state(wires, door) }
-  claim wires[always] == (old wires)[always] and wires[always + 1] == (old wires)[always + 1]
+  claim wires[always] == (old wires)[always]
+    and wires[when_moved(always)] == (old wires)[when_moved(always)]
 
   var ended = no_lanes
   for index, door in wiring.doors {
@@ -270,7 +271,7 @@ simd fn work_doors(
     begun = state.begin_swings(called, would_show_reset)
 
     // Only an eye asks how a door was when it moved, and each eye that looks through one is a risk.
-    if not door.risks.is_empty() { wires[wire.ajar(door.number) + 1] = state.ajar }
+    if not door.risks.is_empty() { wires[when_moved(wire.ajar(door.number))] = state.ajar }
     due = if index < swings.size { replace(edit swings[index], begun) } else { begun }
     state.finish(due)
     state.write(edit wires, door.number)
@@ -282,6 +283,30 @@ simd fn work_doors(
 
 // A scene that's unready but neither out nor resetting is booked.
 data PropState { unready: Lanes, playing: Lanes, out: Lanes, resetting: Lanes }
+
+inline fn PropState.read(wires: [Lanes], scene: Index) -> PropState {
+  PropState {
+    unready: wires[wire.unready(scene)],
+    playing: wires[wire.playing(scene)],
+    out: wires[wire.out(scene)],
+    resetting: wires[wire.resetting(scene)],
+  }
+}
+
+inline fn PropState.write(self, edit wires: [Lanes], scene: Index) {
+  wires[wire.unready(scene)] = @unready
+  wires[wire.playing(scene)] = @playing
+  wires[wire.out(scene)] = @out
+  wires[wire.resetting(scene)] = @resetting
+}
+
+// Takes the lanes in which a party has passed the scene's hold, and those in which one is at its
+// cue.
+inline fn PropState.book_and_play(edit self, booked: Lanes, cued: Lanes) {
+  @unready = either(@unready, booked)
+  @playing = either(@playing, cued)
+  @out = either(@out, cued)
+}
 
 // This is the only way for a reset to begin. Returns the lanes in which it began one.
 inline fn PropState.begin_resets(edit self, seen: Lanes) -> Lanes {
@@ -309,7 +334,7 @@ inline fn PropState.finish(edit self, played: Lanes, reset: Lanes) {
 inline fn seen_by(eyes: [Eye], wires: [Lanes], edit cells: [Lanes], taps: [Lanes]) -> Lanes {
   var seen = no_lanes
   for eye in eyes {
-    seen = either(seen, both(eye.span.update(edit cells, taps), wires[Int(eye.line) + 1]))
+    seen = either(seen, both(eye.span.update(edit cells, taps), wires[when_moved(eye.line)]))
   }
 
   seen
@@ -332,14 +357,8 @@ inline fn work_scenes(
     cued = taps[prop.cue]
     seen_early = seen_by(prop.early_eyes, wires, edit cells, taps)
     seen = either(seen_early, seen_by(prop.late_eyes, wires, edit cells, taps))
-    edit own = wires[wire.unready(index)..=wire.resetting(index)]
-    var state = PropState {
-      unready: either(own[0], taps[prop.hold]),
-      playing: either(own[1], cued),
-      out: either(own[2], cued),
-      resetting: own[3],
-    }
-
+    var state = PropState.read(wires, index)
+    state.book_and_play(taps[prop.hold], cued)
     if not prop.early_eyes.is_empty() and both(seen_early, state.out) != no_lanes {
       spoiled |= bit(index)
     }
@@ -348,7 +367,7 @@ inline fn work_scenes(
     played = timers.play.run(edit rings, cued)
     reset = timers.reset.run(edit rings, state.begin_resets(seen))
     state.finish(played, reset)
-    (own[0], own[1], own[2], own[3]) = (state.unready, state.playing, state.out, state.resetting)
+    state.write(edit wires, index)
     ended = either(ended, either(played, reset))
   }
 

@@ -1,6 +1,7 @@
 // Counts the parties that see one scene's ghost out before their turn, in every lane.
 import ./lanes { Census, Lanes, any_of, both, either, lowest_lane, no_lanes, without }
 import ./tally { SceneTally, When }
+import ./wire { when_moved }
 import ./wiring { Prop }
 
 pub type Spoilers {
@@ -27,7 +28,7 @@ pub inline fn Spoilers.count(
   var census = Census.new(), anywhere = no_lanes, entering = no_lanes
   for index, stretch in prop.approach {
     eyes = prop.early_eyes[stretch.first_eye..stretch.end_eye]
-    seeing = any_of(eyes, eye => both(cells[eye.span.first_cell], wires[Int(eye.line) + 1]))
+    seeing = any_of(eyes, eye => both(cells[eye.span.first_cell], wires[when_moved(eye.line)]))
     (before, leaving) = (@known[index], taps[stretch.leave])
     known = either(without(before, leaving), entering)
     spoiled = without(both(seeing, out), known)

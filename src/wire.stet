@@ -6,8 +6,11 @@ import ./plan { Index, Mask, has, is_within, mask_bits, pop_bit, within_by_bits 
 // An index into a batch's wires.
 pub type Wire = u32
 
-// A sightline has two wires. The first says whether its doors are all ajar as a tick begins, and
-// the next whether they were when the doors last moved. This one has no doors.
+// A sightline has two wires, and goes by the first. That one says whether its doors are all ajar as
+// a tick begins. The second says whether they were when the doors last moved.
+pub inline fn when_moved(line: Wire) -> Int { Int(line) + 1 }
+
+// The sightline that has no doors.
 pub const always: Wire = 0
 
 // The door isn't fully open.
@@ -30,6 +33,9 @@ pub inline fn resetting(scene: Index) -> Wire { unready(scene) + 3 }
 // The sightlines through several doors come last.
 pub const first_long_line = 2 + 8 * mask_bits
 
+// How many wires a batch has, if its sightlines through several doors are these.
+pub fn count(long_lines: [Mask]) -> Int { first_long_line + 2 * long_lines.size }
+
 // The doors that are ajar in one lane.
 pub spec fn ajar_in(wires: [Lanes], lane: Lane) -> Mask { ajar_below(wires, lane, mask_bits) }
 
@@ -50,10 +56,15 @@ spec fn with_bit(mask: Mask, index: Index, is_set: Bool) -> Mask {
   if is_set { mask | (u64(1) <<% index) } else { mask }
 }
 
-// `moment` is 0 for a sightline's first wire, and 1 for its second.
-spec fn is_clear(wires: [Lanes], doors: Mask, moment: Int, lane: Lane) -> Bool {
+spec fn is_clear(wires: [Lanes], doors: Mask, lane: Lane) -> Bool {
   every door: Index {
-    if has(doors, door) { is_on(wires, ajar(door) + moment, lane) }
+    if has(doors, door) { is_on(wires, ajar(door), lane) }
+  }
+}
+
+spec fn was_clear(wires: [Lanes], doors: Mask, lane: Lane) -> Bool {
+  every door: Index {
+    if has(doors, door) { is_on(wires, when_moved(ajar(door)), lane) }
   }
 }
 
@@ -61,22 +72,23 @@ spec fn is_clear(wires: [Lanes], doors: Mask, moment: Int, lane: Lane) -> Bool {
 pub spec fn are_joined(long_lines: [Mask], wires: [Lanes]) -> Bool {
   wires.size >= first_long_line
     and wires[always] == all_lanes
-    and wires[always + 1] == all_lanes
+    and wires[when_moved(always)] == all_lanes
     and every index, doors in long_lines { is_joined(wires, index, doors, wires) }
 }
 
+// Here and in `join_lines`, a long line's two wires are bare sums. To pass one to `when_moved`, a
+// proof would have to show that it fits a Wire, and the loop would have to guard that.
 spec fn is_joined(wires: [Lanes], index: Int, doors: Mask, door_wires: [Lanes]) -> Bool {
   every lane: Lane {
-    is_on(wires, first_long_line + 2 * index, lane) == is_clear(door_wires, doors, 0, lane)
-      and is_on(wires, first_long_line + 2 * index + 1, lane)
-        == is_clear(door_wires, doors, 1, lane)
+    is_on(wires, first_long_line + 2 * index, lane) == is_clear(door_wires, doors, lane)
+      and is_on(wires, first_long_line + 2 * index + 1, lane) == was_clear(door_wires, doors, lane)
   }
 }
 
 // Call this once the doors have moved.
 pub inline fn join_lines(long_lines: [Mask], edit wires: [Lanes]) {
   require wires.size >= first_long_line
-  proved require wires[always] == all_lanes and wires[always + 1] == all_lanes
+  proved require wires[always] == all_lanes and wires[when_moved(always)] == all_lanes
   claim every w in 0..first_long_line { wires[w] == (old wires)[w] }
   claim are_joined(long_lines, wires)
 
@@ -88,21 +100,21 @@ pub inline fn join_lines(long_lines: [Mask], edit wires: [Lanes]) {
 }
 
 inline fn clear_lanes(wires: [Lanes], doors: Mask) -> (Lanes, Lanes) {
-  claim every lane: Lane { is_in(result.0, lane) == is_clear(wires, doors, 0, lane) }
-  claim every lane: Lane { is_in(result.1, lane) == is_clear(wires, doors, 1, lane) }
+  claim every lane: Lane { is_in(result.0, lane) == is_clear(wires, doors, lane) }
+  claim every lane: Lane { is_in(result.1, lane) == was_clear(wires, doors, lane) }
 
   var now = all_lanes, earlier = all_lanes, rest = doors
   while rest != 0 {
     invariant every lane: Lane {
-      (is_in(now, lane) and is_clear(wires, rest, 0, lane)) == is_clear(wires, doors, 0, lane)
+      (is_in(now, lane) and is_clear(wires, rest, lane)) == is_clear(wires, doors, lane)
     }
 
     invariant every lane: Lane {
-      (is_in(earlier, lane) and is_clear(wires, rest, 1, lane)) == is_clear(wires, doors, 1, lane)
+      (is_in(earlier, lane) and was_clear(wires, rest, lane)) == was_clear(wires, doors, lane)
     }
 
     line = ajar(pop_bit(edit rest))
-    (now, earlier) = (both(now, wires[line]), both(earlier, wires[line + 1]))
+    (now, earlier) = (both(now, wires[line]), both(earlier, wires[when_moved(line)]))
   }
 
   (now, earlier)
@@ -139,7 +151,7 @@ pub proof fn a_line_is_on_while_its_doors_are_ajar(
   claim is_on(wires, line, lane) == is_within(doors, ajar_in(wires, lane))
 
   within_by_bits(doors, ajar_in(wires, lane))
-  prove is_on(wires, line, lane) == is_clear(wires, doors, 0, lane)
+  prove is_on(wires, line, lane) == is_clear(wires, doors, lane)
 }
 
 pub spec fn differ_only_in_scenes(a: [Lanes], b: [Lanes]) -> Bool {

@@ -7,7 +7,7 @@ import ./glimpse { Givens, Glimpse, Outlook, any_shows, givens, glimpses }
 import ./lanes { Lane, Lanes, is_on }
 import ./lookahead { Lookahead }
 import ./plan { Index, Mask, bit, each_bit, has }
-import ./wire { Wire, always }
+import ./wire { Wire, always, when_moved }
 
 // `cells` is about how many its sensor has.
 pub data Door { number: Index, cells: Int, risks: List<Risk> = [] }
@@ -59,7 +59,7 @@ pub fn Wiring.of(chart: Chart) -> Wiring {
   wiring
 }
 
-pub fn Wiring.wires(self) -> Int { wire.first_long_line + 2 * @long_lines.size }
+pub fn Wiring.wires(self) -> Int { wire.count(@long_lines) }
 
 fn Wiring.party_tap(self, position: Int) -> Tap { u32(party_tap(@chart.posts.size, position)) }
 
@@ -179,7 +179,8 @@ fn Wiring.add_risks(edit self, cell: Cell, resetting: Wire, doors: Mask) {
   each_bit(doors, door => {
     var other_doors = List<Wire>()
     each_bit(doors & ~bit(door), other => {
-      other_doors.push(wire.ajar(other) + if other < door { 1 } else { 0 })
+      line = wire.ajar(other)
+      other_doors.push(if other < door { u32(when_moved(line)) } else { line })
     })
 
     @door(door).risks.push(Risk { cell, resetting, other_doors })
