@@ -2,10 +2,7 @@
 //
 // A car can be stopped almost anywhere, but at any time only a few positions have one standing in
 // any lane. So those alone have a Stop, and tripwires find the next position that needs one.
-import ./bars {
-  Facts, Tripwire, a_held_car_is_stopped, is_held, keep_the_rule, miss_nothing, needs_stop,
-  tripwires_of,
-}
+import ./bars { Facts, a_held_car_is_stopped, is_held, keep_the_rule, needs_stop }
 import ./belt { car_tap, has_car_at, has_party_at, party_tap, tap_for_cars }
 import ./chart { Chart }
 import ./lanes { Lane, Lanes, all_lanes, both, either, is_in, is_on, no_lanes }
@@ -14,6 +11,7 @@ import ./stop { Cars, Stop }
 import ./stopwatch { Beat }
 import ./tally { Tally }
 import ./traffic { Traffic, wrapped }
+import ./tripwires { Tripwire, miss_nothing, tripwires_of }
 import ./wire { always }
 import ./wiring { Wiring }
 
