@@ -34,7 +34,7 @@ pub spec fn parties_leaving_station(taps: [Lanes], lap: Int) -> Lanes {
   both(taps[tap_for_cars(0)], taps[tap_for_parties(lap, 0)])
 }
 
-// A stretch of track that's too short for two cars, so one bit can say whether it has one.
+// A length of track that's too short for two cars, so one bit can say whether it has one.
 pub data Cell { number: u32, enter: Tap, leave: Tap }
 
 // Cells that follow one another, and whose numbers do. Each but the last is a gap long.

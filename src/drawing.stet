@@ -42,7 +42,7 @@ fn staging_table(chart: Chart) -> Text {
   unicode.format_table(rows, [:left, :left, :left, :left, :right, :right])
 }
 
-// Has a row for each stretch of track from which the same scenes can be seen.
+// Has a row for each length of track from which the same scenes can be seen.
 fn sight_table(chart: Chart) -> Text {
   seen = chart.posts.map(post => {
     view = chart.views[post.view]

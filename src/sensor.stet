@@ -1,42 +1,40 @@
-// Says in which lanes some car calls one door. It only looks at the ends of each stretch of the
-// track that calls it, and so relies on the gap: no stretch is long enough for two cars.
+// Says in which lanes some car calls one door. It cuts the track that calls it into zones, and only
+// looks at the ends of each. So it relies on the gap: no zone is long enough for two cars.
 import ./belt { car_tap }
 import ./chart { Chart, gaps_end_in_order }
 import ./lanes { Lane, Lanes, either, is_in, is_on, no_lanes, toggled }
 import ./plan { Index, bit, has }
-import ./traffic { Step, Traffic, ends_tell_of_a_stretch }
+import ./traffic { Step, Traffic, ends_tell_of_a_zone }
 
-// `end` is left out.
-data Stretch { first: u32, end: u32 }
+// Positions in a row that all call the door. `end` is left out.
+data Zone { first: u32, end: u32 }
 
-pub type Sensor { stretches: List<Stretch>, cells: List<Lanes> } where cells.size == stretches.size
+pub type Sensor { zones: List<Zone>, cells: List<Lanes> } where cells.size == zones.size
 
 pub spec fn is_called(chart: Chart, door: Index, cars: Traffic, lane: Lane) -> Bool {
   any at in 0..chart.posts.size { has(chart.post(at).calls, door) and cars.has_car(at, lane) }
 }
 
-// It's this door's, and each cell says whether its stretch has one of these cars.
+// It's this door's, and each cell says whether its zone has one of these cars.
 pub spec fn Sensor.is_right(self, chart: Chart, door: Index, cars: Traffic) -> Bool {
-  cover(@stretches, chart, door, chart.posts.size)
-    and every index, stretch in @stretches { tells_of(@cells, index, stretch, cars) }
+  cover(@zones, chart, door, chart.posts.size)
+    and every index, zone in @zones { tells_of(@cells, index, zone, cars) }
 }
 
-spec fn tells_of(cells: [Lanes], index: Int, stretch: Stretch, cars: Traffic) -> Bool {
+spec fn tells_of(cells: [Lanes], index: Int, zone: Zone, cars: Traffic) -> Bool {
   every lane: Lane {
-    is_on(cells, index, lane) == cars.has_car_in(stretch.first, stretch.end, lane)
+    is_on(cells, index, lane) == cars.has_car_in(zone.first, zone.end, lane)
   }
 }
 
 // Below `end`, they have just the positions that call the door.
-spec fn cover(stretches: [Stretch], chart: Chart, door: Index, end: Int) -> Bool {
-  (every stretch in stretches {
-    stretch.first < stretch.end <= end and every at in Int(stretch.first)..Int(stretch.end) {
-      stretch.end <= at + chart.post(at).gap
-    }
+spec fn cover(zones: [Zone], chart: Chart, door: Index, end: Int) -> Bool {
+  (every zone in zones {
+    zone.first < zone.end <= end
+      and every at in Int(zone.first)..Int(zone.end) { zone.end <= at + chart.post(at).gap }
   })
     and every at in 0..end {
-      has(chart.post(at).calls, door)
-        == any stretch in stretches { stretch.first <= at < stretch.end }
+      has(chart.post(at).calls, door) == any zone in zones { zone.first <= at < zone.end }
     }
 }
 
@@ -46,10 +44,10 @@ fn calls(chart: Chart, at: Int, door: Index) -> Bool {
   chart.posts[at].calls & bit(door) != 0
 }
 
-fn stretches_for(chart: Chart, door: Index) -> List<Stretch> {
+fn zones_for(chart: Chart, door: Index) -> List<Zone> {
   claim cover(result, chart, door, chart.posts.size)
 
-  var found = List<Stretch>(), first = 0
+  var found = List<Zone>(), first = 0
   while first < chart.posts.size {
     var end = first + 1
     if calls(chart, first, door) {
@@ -65,7 +63,7 @@ fn stretches_for(chart: Chart, door: Index) -> List<Stretch> {
         gaps_end_in_order(chart, first, at)
       }
 
-      found.push(Stretch { first: u32(first), end: u32(end) })
+      found.push(Zone { first: u32(first), end: u32(end) })
     }
 
     first = end
@@ -84,14 +82,12 @@ pub fn Sensor.new(
   proved require cars.lap == chart.posts.size and cars.are_all_in(standing)
   claim result.is_right(chart, door, cars)
 
-  stretches = stretches_for(chart, door)
+  zones = zones_for(chart, door)
   var cells = List<Lanes>()
-  for stretch in stretches {
+  for zone in zones {
     var cell = no_lanes
-    for at in Int(stretch.first)..Int(stretch.end) {
-      invariant every lane: Lane {
-        is_in(cell, lane) == cars.has_car_in(stretch.first, at, lane)
-      }
+    for at in Int(zone.first)..Int(zone.end) {
+      invariant every lane: Lane { is_in(cell, lane) == cars.has_car_in(zone.first, at, lane) }
 
       cell = either(cell, standing[at])
     }
@@ -99,7 +95,7 @@ pub fn Sensor.new(
     cells.push(cell)
   }
 
-  Sensor { stretches, cells }
+  Sensor { zones, cells }
 }
 
 // Call this once the cars have moved. Returns the lanes in which the door is called.
@@ -118,20 +114,20 @@ pub inline fn Sensor.update(
 
   edit cells = @cells[..]
   var called = no_lanes
-  for index, stretch in @stretches {
-    invariant every i in index..@stretches.size { tells_of(cells, i, @stretches[i], step.before) }
+  for index, zone in @zones {
+    invariant every i in index..@zones.size { tells_of(cells, i, @zones[i], step.before) }
     invariant every lane: Lane {
       is_in(called, lane)
-        == any done in @stretches[..index] { step.after.has_car_in(done.first, done.end, lane) }
+        == any done in @zones[..index] { step.after.has_car_in(done.first, done.end, lane) }
     }
 
-    entering = taps[car_tap(Int(stretch.first) - 1)]
-    leaving = taps[car_tap(Int(stretch.end) - 1)]
+    entering = taps[car_tap(Int(zone.first) - 1)]
+    leaving = taps[car_tap(Int(zone.end) - 1)]
     cell = toggled(cells[index], toggled(entering, leaving))
     prove every lane: Lane {
-      is_in(cell, lane) == step.after.has_car_in(stretch.first, stretch.end, lane)
+      is_in(cell, lane) == step.after.has_car_in(zone.first, zone.end, lane)
     } by {
-      ends_tell_of_a_stretch(step.before, step.after, stretch.first, stretch.end, lane)
+      ends_tell_of_a_zone(step.before, step.after, zone.first, zone.end, lane)
     }
 
     cells[index] = cell

@@ -5,7 +5,7 @@ import ./wire { when_moved }
 import ./wiring { Prop }
 
 pub type Spoilers {
-  // For each stretch of the scene's approach, whether it has a party for whom the scene is spoiled.
+  // For each section of the scene's approach, whether it has a party for whom the scene is spoiled.
   // It's empty until there's one, so that a scene that's well hidden costs nothing.
   known: List<Lanes> = [],
   count: Int = 0,
@@ -26,10 +26,10 @@ pub inline fn Spoilers.count(
 ) {
   if @known.is_empty() { @known = List.filled(prop.approach.size, no_lanes) }
   var census = Census.new(), anywhere = no_lanes, entering = no_lanes
-  for index, stretch in prop.approach {
-    eyes = prop.early_eyes[stretch.first_eye..stretch.end_eye]
+  for index, section in prop.approach {
+    eyes = prop.early_eyes[section.first_eye..section.end_eye]
     seeing = any_of(eyes, eye => both(cells[eye.span.first_cell], wires[when_moved(eye.line)]))
-    (before, leaving) = (@known[index], taps[stretch.leave])
+    (before, leaving) = (@known[index], taps[section.leave])
     known = either(without(before, leaving), entering)
     spoiled = without(both(seeing, out), known)
     @known[index] = either(known, spoiled)

@@ -140,9 +140,8 @@ pub spec fn Traffic.has_car_in(self, first: Int, end: Int, lane: Lane) -> Bool {
   any at in first..end { @has_car(at, lane) }
 }
 
-// A stretch of up to a gap changes between empty and not exactly when a car crosses one of its
-// ends.
-pub proof fn ends_tell_of_a_stretch(
+// A zone of up to a gap changes between empty and not exactly when a car crosses one of its ends.
+pub proof fn ends_tell_of_a_zone(
   before: Traffic,
   after: Traffic,
   first: Int,

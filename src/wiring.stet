@@ -1,5 +1,5 @@
 // Turns a chart into a circuit, for running evenings side by side. Its parts are wires, for
-// the doors and scenes, and cells, for stretches of track. Each has a bit for each lane.
+// the doors and scenes, and cells, for short lengths of track. Each has a bit for each lane.
 import ./bars { Bar, bars_at, keep_the_rule }
 import ./belt { Cell, Span, Tap, car_tap, party_tap }
 import ./chart { Chart }
@@ -30,10 +30,11 @@ pub data Prop {
   approach: List<Approach> = [],  // It has no gaps, from the first early eye to the last.
 }
 
-data Stretch { first: Int, last: Int }
+// Positions in a row. Both ends are included.
+data Section { first: Int, last: Int }
 
-// Says which cell keeps track of a glimpse along a stretch.
-data Lookout { stretch: Stretch, doors: Mask, cell: u32 }
+// Says which cell keeps track of a glimpse along a section.
+data Lookout { section: Section, doors: Mask, cell: u32 }
 
 pub type Wiring {
   pub readonly chart: read Chart,
@@ -63,10 +64,10 @@ pub fn Wiring.wires(self) -> Int { wire.count(@long_lines) }
 
 fn Wiring.party_tap(self, position: Int) -> Tap { u32(party_tap(@chart.posts.size, position)) }
 
-// Cuts the positions that have a key into stretches with one key each. A stretch is a gap long at
+// Cuts the positions that have a key into sections with one key each. A section is a gap long at
 // most, unless its key allows several cells. Then it goes on for as long as the gap stays the same.
-fn cut<K: Equal>(gaps: [Int], key: fn(Int) -> K?, is_one_cell: fn(K) -> Bool) -> List<Stretch> {
-  var stretches = List<Stretch>(), first = 0
+fn cut<K: Equal>(gaps: [Int], key: fn(Int) -> K?, is_one_cell: fn(K) -> Bool) -> List<Section> {
+  var sections = List<Section>(), first = 0
   while first < gaps.size {
     var last = first
     if key(first) is some(shared) {
@@ -77,13 +78,13 @@ fn cut<K: Equal>(gaps: [Int], key: fn(Int) -> K?, is_one_cell: fn(K) -> Bool) ->
         last = next
       }
 
-      stretches.push(Stretch { first, last })
+      sections.push(Section { first, last })
     }
 
     first = last + 1
   }
 
-  stretches
+  sections
 }
 
 fn Wiring.new_span(edit self, enter: Tap, leave: Tap, gap: Int) -> Span {
@@ -136,7 +137,7 @@ fn Wiring.add_prop(edit self, scene: Int, outlooks: [Outlook]) {
   shows = outlooks.map(outlook => not sightlines_to(scene, outlook).is_empty())
   early = shows[..=staging.hold]
   (from, to) = (early.find(true) else 0, early.find_last_where(shown => shown) else -1)
-  stretches = cut(
+  sections = cut(
     @chart.track.gaps,
     at => if shows[at] or from <= at <= to {
       (at <= to, sightlines_to(scene, outlooks[at]))
@@ -146,22 +147,22 @@ fn Wiring.add_prop(edit self, scene: Int, outlooks: [Outlook]) {
     ((is_early, lines)) => is_early or lines.any(((_, takes_turn)) => takes_turn),
   )
 
-  for stretch in stretches {
+  for section in sections {
     var eyes = List<Eye>()
-    (leave, gap) = (@party_tap(stretch.last), @chart.track.gaps[stretch.first])
-    for (doors, takes_turn) in sightlines_to(scene, outlooks[stretch.first]) {
+    (leave, gap) = (@party_tap(section.last), @chart.track.gaps[section.first])
+    for (doors, takes_turn) in sightlines_to(scene, outlooks[section.first]) {
       // A party that only gets a glimpse by turning is put in the cell by its stop.
-      span = @new_span(if takes_turn { leave } else { @party_tap(stretch.first - 1) }, leave, gap)
+      span = @new_span(if takes_turn { leave } else { @party_tap(section.first - 1) }, leave, gap)
       eyes.push(Eye { span, line: @add_line(doors) })
       for index, cell in span.cells() {
-        first = stretch.first + index * gap
-        part = Stretch { first, last: min(first + gap - 1, stretch.last) }
-        lookouts.push(Lookout { stretch: part, doors, cell: cell.number })
+        first = section.first + index * gap
+        part = Section { first, last: min(first + gap - 1, section.last) }
+        lookouts.push(Lookout { section: part, doors, cell: cell.number })
         @add_risks(cell, wire.resetting(scene), doors)
       }
     }
 
-    if stretch.last <= to {
+    if section.last <= to {
       first_eye = u32(prop.early_eyes.size)
       prop.early_eyes.append(eyes)
       prop.approach.push(Approach { leave, first_eye, end_eye: u32(prop.early_eyes.size) })
@@ -258,7 +259,7 @@ pub fn Wiring.duties(self, at: Int) -> Duties {
   notches = outlook.edges.map(edge => {
     (scene, doors) = (edge.glimpse.scene, edge.glimpse.doors)
     lookout = @lookouts[scene].first_where(
-      lookout => lookout.doors == doors and lookout.stretch.first <= at <= lookout.stretch.last
+      lookout => lookout.doors == doors and lookout.section.first <= at <= lookout.section.last
     ) else panic("every glimpse has a cell")
     Notch {
       level: edge.level,
@@ -279,12 +280,12 @@ pub fn Wiring.cells_behind(self, scene: Int, at: Int) -> List<u32> {
   claim every cell: u32 { result.has(cell) == @is_cell_behind(scene, at, cell) }
 
   cue = @chart.stagings[scene].cue
-  @lookouts[scene].filter(lookout => cue <= lookout.stretch.last < at).map(lookout => lookout.cell)
+  @lookouts[scene].filter(lookout => cue <= lookout.section.last < at).map(lookout => lookout.cell)
 }
 
 pub spec fn Wiring.is_cell_behind(self, scene: Int, at: Int, cell: u32) -> Bool {
   0 <= scene < min(@lookouts.size, @chart.stagings.size) and any lookout in @lookouts[scene] {
-    lookout.cell == cell and @chart.stagings[scene].cue <= lookout.stretch.last < at
+    lookout.cell == cell and @chart.stagings[scene].cue <= lookout.section.last < at
   }
 }
 
