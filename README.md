@@ -82,15 +82,35 @@ its length over its speed, rounded up to a tenth of a second, and the lap takes 
 
 A ride can have up to 64 scenes and 64 doors, one for each bit of a mask, and a lap of up to an hour.
 
-## How it's fast
-There are two ways to run an evening, and they give the same figures.
-- **In a batch** ([src/batch.stet](src/batch.stet)), up to 512 evenings run side by side, with one
-  bit for each in every fact. The ride becomes a circuit of ANDs and ORs, which is worked once a
-  tick for all of them. `run` does this for more than about a hundred evenings of an ordinary ride.
-- **By itself** ([src/evening.stet](src/evening.stet)), an evening skips from one event to the next.
-  That's for `show`, for a few evenings, and for rides that are mostly idle or whose batch would
-  take more than about 32 MB on each core. [src/estimate.stet](src/estimate.stet) chooses.
+## A guide to the code
+Start with [src/main.stet](src/main.stet), which is the command line. It reads a ride, makes a chart
+of it, and hands that to a command. Then read [src/chart.stet](src/chart.stet), and the top of
+[src/single/evening.stet](src/single/evening.stet), which lists what happens in each tick.
 
+There are two engines for running evenings, and they give the same figures.
+- **An evening by itself** skips from one event to the next. That's for `show`, for a few evenings,
+  and for rides that are mostly idle or whose batch would take more than about 32 MB on each core.
+- **A batch** runs up to 512 evenings side by side, with one bit for each in every fact. The ride
+  becomes a circuit of ANDs and ORs, which is worked once a tick for all of them. `run` does this for
+  more than about a hundred evenings of an ordinary ride.
+
+| The job | Where it is in src/ |
+|-|-|
+| Reading the ride and the options | `ride`, `plan`, `choices` and `elapsed` |
+| Making the chart, which says what's at each track position and, as bit masks, what's seen from it | `chart`, with `track`, `ruler`, `survey`, `sight` and `openings` |
+| An evening by itself | single/, where `evening` schedules the changes and `stage` makes them |
+| A batch | batch/, where `batch` runs a tick and `wiring` builds the circuit. Read `lanes`, `belt` and `wire` first |
+| What both engines share, besides the chart | `crowd` for the parties, and `tally` for the outcome |
+| Running many evenings | `season`, with `estimate` to choose the engine, and `pace` to try many settings |
+| Writing the answers | `report`, `drawing` and `figures` |
+| Testing each command | commands/ |
+| Checking the engines, in tests | `audit` and the three `plain_` files, on the rides in `samples` |
+
+The engines, the spec functions that the claims use, the audit and the plain version check one
+another, so keep them apart. A change to a rule has to be made in each. To try a new kind of ride in
+all of them, add it to `Feature` in [src/samples.tests](src/samples.tests).
+
+## How fast it is
 | On four cores with AVX-512 | Evenings | Seconds | Peak MB |
 |-|-|-|-|
 | rides/manor.ride, 4 hours | 10,000 | 0.25 | 5 |
@@ -99,16 +119,15 @@ There are two ways to run an evening, and they give the same figures.
 
 With only AVX2, they take up to twice as long. A dispatch interval costs next to nothing, and `pace`
 takes one such run for each pair. Changes of speed do cost time, since the gap is then a different
-number of positions from place to place ([src/lookahead.stet](src/lookahead.stet)). With 0.4 past
-its ghosts and 1.5 elsewhere, the manor takes nearly three times as long. A change to a rule has to
-be made in both ways, and in the tests' plain version.
+number of positions from place to place ([src/batch/lookahead.stet](src/batch/lookahead.stet)). With 0.4 past
+its ghosts and 1.5 elsewhere, the manor takes nearly three times as long.
 
 ## What's proved and what's tested
 The rules are numbered as in [NOTES.md](NOTES.md). Less is proved of a batch than of an evening by
 itself, and `run` and `pace` usually use batches for their default of 1,000 evenings.
 
 ### Proved of every tick
-| Rule | An evening by itself ([src/stage.stet](src/stage.stet)) | A batch ([src/batch.stet](src/batch.stet)) |
+| Rule | An evening by itself ([src/single/stage.stet](src/single/stage.stet)) | A batch ([src/batch/batch.stet](src/batch/batch.stet)) |
 |-|-|-|
 | 1. A reset begins only when no occupied car can see it | proved | tested |
 | 2. No rider sees a ghost creep back | proved | tested |

@@ -2,10 +2,10 @@
 // nothing of holds, calls or bookings, and works out the track and what riders see by plain
 // geometry.
 import ./chart { Chart }
-import ./evening { Evening }
 import ./plain_sight { PlainSight }
 import ./plain_track { PlainTrack }
 import ./ride { Ride }
+import ./single/evening { Evening }
 
 pub data Car { position: Int, heading: Int, has_riders: Bool }
 

@@ -1,10 +1,10 @@
 import random
 import ./drawing
-import ./evening { Evening }
 import ./mistakes { verdict }
 import ./plain_sight { PlainSight }
 import ./plain_track { PlainTrack }
 import ./samples { bride, random_chart, two_room_chart, uneven, varied_chart }
+import ./single/evening { Evening }
 
 fn chart_with(scene: Str) -> Chart { two_room_chart("{scene}\ncars 2\nboard 5") }
 

@@ -2,12 +2,12 @@
 import unicode
 import ./chart { Chart }
 import ./elapsed { Elapsed }
-import ./evening { Evening, Snapshot, outcome }
 import ./figures { describe, metres, names, seconds }
-import ./house { Doors, Scenes }
 import ./plan { Mask, Square, bit }
 import ./ride { full_turn }
 import ./sight { every_door }
+import ./single/evening { Evening, Snapshot, outcome }
+import ./single/house { Doors, Scenes }
 
 // The plan, where each scene is staged, and what can be seen along the track.
 pub fn map(chart: Chart) -> Text {

@@ -1,8 +1,8 @@
 // Guesses whether evenings would run sooner in batches or one at a time. The figures come out the
 // same either way. The times here are nanoseconds, as measured on the sample rides.
+import ./batch/lanes { lane_count }
+import ./batch/wiring { Wiring }
 import ./chart { Chart }
-import ./lanes { lane_count }
-import ./wiring { Wiring }
 
 // With fewer, it isn't worth wiring the ride to find out.
 pub const fewest_batched = 32

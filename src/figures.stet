@@ -1,8 +1,8 @@
 // How figures and names are written, so that every command writes them alike.
 import ./chart { Chart }
-import ./house { Obstacle }
 import ./plan { Mask, bit }
 import ./ride { ticks_per_hour, ticks_per_second }
+import ./tally { Obstacle }
 
 pub fn seconds(ticks: Int) -> Text { "{ticks / ticks_per_second}.{ticks % ticks_per_second}" }
 

@@ -1,4 +1,4 @@
-// The command line. README.md describes each command.
+// The command line. README.md describes each command, and has a guide to the rest of the code.
 import cli
 import cores
 import io

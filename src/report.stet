@@ -3,9 +3,8 @@ import unicode
 import ./chart { Chart }
 import ./elapsed { Elapsed }
 import ./figures { describe, names, riders_per_hour, seconds, tenths }
-import ./house { Obstacle }
 import ./plan { bit }
-import ./tally { Holds, Jam, Tally, When }
+import ./tally { Holds, Jam, Obstacle, Tally, When }
 
 pub fn text(chart: Chart, tally: Tally) -> Text {
   fewest = tally.fewest_riders else panic("at least one evening is run")

@@ -1,12 +1,12 @@
 // Runs many evenings, shares them among the cores, and adds up their outcomes.
 import parallel
-import ./batch { Batch }
+import ./batch/batch { Batch }
+import ./batch/lanes { lane_count }
+import ./batch/wiring { Wiring }
 import ./chart { Chart }
 import ./estimate { fewest_batched, pays_to_batch }
-import ./evening
-import ./lanes { lane_count }
+import ./single/evening
 import ./tally { Tally }
-import ./wiring { Wiring }
 
 const most_parts = 64
 

@@ -1,6 +1,13 @@
 // What happened on one evening, or on many added together.
-import ./house { Obstacle }
 import ./plan { Mask }
+
+// Why a car can't go on. If there are several reasons, the first here is the one that's given.
+pub type Obstacle =
+  | dispatch  // It has riders, and the last party left the station too lately.
+  | car_ahead
+  | leap(Mask)   // Its riders would lose sight of these scenes while they play.
+  | scene(Mask)  // These scenes aren't ready, or would be seen to reset.
+  | door
 
 // A hold is an unbroken time for which an occupied car doesn't move, apart from boarding.
 pub data Holds { count: Int = 0, ticks: Int = 0, longest: Int = 0 }
