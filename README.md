@@ -1,21 +1,68 @@
 # haunt
 
-Simulates a haunted house ride, so that its designer can see whether the surprises survive slow
-boarding. It works out what can be seen from each track position as bit masks, and then runs cars,
-doors and ghosts together through many evenings.
+haunt is for the designer of a haunted house ride, who wants every rider to see each ghost leap out,
+and never to see it creep back. That's hard to arrange when some parties are slow to board, because
+the cars bunch up behind them.
 
-    stet build -o haunt
-    ./haunt run rides/manor.ride                  # 1,000 evenings: riders per hour, ride time, holds
-    ./haunt run rides/leaky.ride -n 50 --seed 1   # the same house, with a window in the wrong place
-    ./haunt show rides/leaky.ride --evening 1 --at 0:00:41.6   # the moment that its report names
-    ./haunt run rides/park.ride -n 3000           # a park-sized ride, with 20 scenes
-    ./haunt map rides/leaky.ride                  # the plan, and what's seen from where
-    ./haunt pace rides/manor.ride --cars 5-8 --dispatch 0,18-21 --mean-ride 112   # the best setting
+You describe the floor plan, the track and the scenes in a text file. haunt runs the cars, doors and
+ghosts through many evenings with random crowds. It reports how many riders the ride carries, where
+cars were held, and whether any surprise was spoiled.
+
+## An example
+These commands build haunt, and run 50 evenings of a sample ride, which is a house with five ghosts.
+
+```
+stet build -o haunt
+./haunt run rides/leaky.ride -n 50 --seed 1
+```
+
+It prints this report.
+
+```
+50 evenings, 77,426 riders in 30,990 parties
+Riders per hour: 387.1 (worst evening 369.8, best 406.5)
+Ride time (s): mean 142.5, longest 292.3
+Spoiled scenes: 30,167
+Jammed evenings: 0
+
+Scene   Leaps  Spoiled  First spoiled
+Bride  30,990        0  -
+Raven  30,990   30,167  evening 1 at 0:00:41.6
+Organ  30,990        0  -
+Hound  30,990        0  -
+Widow  30,990        0  -
+
+Holds          Count  Per evening  Mean (s)  Longest (s)
+behind a car  65,327       1306.5      10.5         95.5
+at a door      1,990         39.8       1.9          5.1
+before Bride  19,874        397.5      11.5         79.3
+before Raven  30,767        615.3      13.1         92.8
+```
+
+The ride never jams, but the Raven is spoiled for nearly every party: they see it out before their
+own turn. To find out why, draw the moment that the report names.
+
+```
+./haunt show rides/leaky.ride --evening 1 --at 0:00:41.6
+```
+
+That shows the Raven leaping for car 1, while cars 2 and 3 see it too, through a window in the
+Bride's room. [rides/manor.ride](rides/manor.ride) is the same house with the window walled up. In
+the same 50 evenings nothing is spoiled there, and it carries 430.7 riders an hour.
+
+## The commands
+| Command | What it does |
+|-|-|
+| `haunt run RIDE` | It runs 1,000 evenings, or as many as `-n` says, and prints the report. `--seed` chooses the crowds. |
+| `haunt show RIDE --at TIME` | It draws one moment of one evening. |
+| `haunt map RIDE` | It draws the plan, and lists what can be seen from where. |
+| `haunt pace RIDE` | It tries several fleets and dispatch intervals, and chooses the best. |
 
 `run` exits with 1 if a scene was spoiled or the ride jammed, and `pace` if no setting will do. Every
 command exits with 2 for bad input, and with 3 if its output was lost.
 
 ## How the ride behaves
+Time moves in ticks of a tenth of a second. [NOTES.md](NOTES.md) has the finer points of these rules.
 - **Scenes.** A ghost leaps when an occupied car reaches its cue. It stays out until no occupied car
   can see it, and then resets. It has to be in view from its cue, if only through doors that have
   begun to open for that car. If such a door is kept shut, riders wait for it a step short of the cue.
@@ -26,7 +73,7 @@ command exits with 2 for bad input, and with 3 if its output was lost.
   the last party left. Empty cars ignore it.
 - **Speeds.** A path can have a speed of its own, and a car changes speed at once. Cars keep the same
   gap in metres everywhere, so one that catches up with a slower car follows it in stops and starts.
-  Each of those stops is a hold.
+  Each of those stops is a hold "behind a car".
 - **Doors** open for a car as it comes up, unless that would show anyone a reset.
 - **Cars** turn toward each path's viewing direction as they go. A held car turns its back on a scene
   that's in use or spent, so that it can reset, and turns back before it moves.
@@ -49,7 +96,9 @@ its ghost out before their own turn. The ride **jams** if no car can ever move a
 
 This runs the ride with each pair of values, up to 1,000 pairs, and prints a row of `run`'s figures
 for each. A list has values and ranges between commas, as in `0,18-21,24.5`, and a range goes up in
-ones. A list that's left out means the ride's own value.
+ones. A list that's left out means the ride's own value. For example:
+
+    ./haunt pace rides/manor.ride --cars 5-8 --dispatch 0,18-21 --mean-ride 112
 
 A row will do if some party got to the end, nothing was spoiled, no evening jammed, and its mean ride
 is within any `--mean-ride`. The best of those has the most riders per hour. Ties go to the shorter
@@ -81,6 +130,45 @@ Paths in a row with the same speed form a stretch, and the station always ends o
 its length over its speed, rounded up to a tenth of a second, and the lap takes the sum of those.
 
 A ride can have up to 64 scenes and 64 doors, one for each bit of a mask, and a lap of up to an hour.
+
+## What's proved and what's only tested
+haunt runs a few evenings one at a time, but runs many side by side, in batches. Less is proved of a
+batch, and `run` and `pace` usually use batches for their default of 1,000 evenings. This table says
+what's proved of every tick. Its rules are numbered as in [NOTES.md](NOTES.md).
+
+| Rule | An evening by itself | A batch |
+|-|-|-|
+| 1. A reset begins only when no occupied car can see it | proved | only tested |
+| 2. No rider sees a ghost creep back | proved | only tested |
+| 3. Riders set off each scene whose cue they come to, and see it for as long as it plays | proved | only tested |
+| 4. No car goes past the hold of a scene that's marked as not ready | proved | proved |
+| 5. Cars keep their order, and their gap along the track | proved | proved |
+| 6. Every door that a car is in is fully open | proved | proved |
+| 8. No two parties leave the station closer together than the interval | proved | proved |
+
+These proofs say nothing of the time between two ticks. They also take four things on trust, which
+are only tested:
+- The chart that haunt works out beforehand is right about where the track, the holds, the cues and
+  the doors are, how many steps make the gap, and what can be seen from where.
+- A scene is marked as ready only once it has reset.
+- A held car is given the right view as it turns away and back.
+- A batch knows which cars have riders, which rule 8 depends on.
+
+A few smaller facts that the proofs need, such as that the cars' starting line fits on the track, are
+checked on every run. haunt would stop if one were false.
+
+Two things are proved of the figures. Given its rows, `pace` chooses the best that will do, and
+chooses none only if none will. And the mean ride is the total time over the number of parties,
+rounded half up. Timing the rides and filling in the rows are only tested.
+
+Take everything else as only tested. That includes reading and refusing a ride, how long plays, resets
+and door swings last, and that the ride keeps going. It also includes the report (rule 7), that `pace`
+agrees with `run` (rule 9), the lap time (rule 10), and that `pace`'s table explains its choice
+(rule 11). The tests run both engines on hundreds of random, badly designed rides. An audit with
+geometry of its own checks each tick against rules 1 to 6 and 8, and the engines' figures have to
+equal each other's and those of a slow, plain version.
+
+To check it all, run `stet prove --thorough`, and then `stet test --thorough --scripts`.
 
 ## A guide to the code
 Start with [src/main.stet](src/main.stet), which is the command line. It reads a ride, makes a chart
@@ -121,74 +209,3 @@ With only AVX2, they take up to twice as long. A dispatch interval costs next to
 takes one such run for each pair. Changes of speed do cost time, since the gap is then a different
 number of positions from place to place ([src/batch/lookahead.stet](src/batch/lookahead.stet)). With 0.4 past
 its ghosts and 1.5 elsewhere, the manor takes nearly three times as long.
-
-## What's proved and what's tested
-The rules are numbered as in [NOTES.md](NOTES.md). Less is proved of a batch than of an evening by
-itself, and `run` and `pace` usually use batches for their default of 1,000 evenings.
-
-### Proved of every tick
-| Rule | An evening by itself ([src/single/stage.stet](src/single/stage.stet)) | A batch ([src/batch/batch.stet](src/batch/batch.stet)) |
-|-|-|-|
-| 1. A reset begins only when no occupied car can see it | proved | tested |
-| 2. No rider sees a ghost creep back | proved | tested |
-| 3. Riders set off each scene whose cue they come to, and see it for as long as it plays | proved | tested |
-| 4. No car goes past the hold of a scene that isn't ready | partly proved | partly proved |
-| 5. Cars keep their order, and their gap along the track | proved | proved |
-| 6. Every door that a car is in is fully open | proved | proved |
-| 8. No two parties leave the station closer together than the interval | proved | proved |
-| A door is just one of shut, opening, open and closing | proved | proved |
-
-These proofs say nothing of the time between two ticks. They also rely on four things that are only
-tested:
-- **The chart,** which is worked out from the ride beforehand. It says where the track goes, what
-  can be seen from where, where the holds and doors are, and how many steps make the gap at each
-  place. Finding the doors that a car overlaps at a given point is the one part that's proved.
-- **That a scene is marked as ready only when it is.** For rule 4, it's proved that cars wait for
-  that mark. But the proofs would allow a ghost that has leapt to be marked as ready with no reset.
-- **What a held car sees as it turns away and back.** The proofs would allow it to be given the view
-  for the wrong direction.
-- **That a batch knows which cars have riders,** which rule 8 depends on.
-
-### Proved of one decision
-In both ways of running an evening, these decisions are right for the facts that they're given:
-- A car is stopped when a scene at its hold isn't ready, its riders would leave a leap or see a
-  reset, a door that it needs isn't fully open, or one that the chart says will show its riders a
-  leap is shut or closing. An empty car that's pulling into the station waits out a reset too. No
-  scene or door stops a car for any other reason.
-- A scene is in view exactly when one of the chart's lines of sight to it has no shut door.
-- The interval stops a car exactly when it has riders, is at the station, and the last party left
-  less than an interval ago. That it's sent off promptly afterward is only tested.
-- A reset begins for exactly the spent scenes that aren't among those seen, and no timer begins one.
-- An open door doesn't begin to close while a car calls for it, and a shut one doesn't begin to open
-  if it's told that this would show a reset.
-
-In a batch, the first two also assume some things that are only tested: a car's own doors aren't
-shut, nor are those that its riders have already waited for, a scene isn't ready while it resets,
-riders aren't seeing a reset already, a party's own scene is hidden between its hold and its cue,
-and a play lasts no longer than stated.
-
-### Proved of the figures
-Given its rows, `pace` chooses the best of those that will do, and chooses none only if none will. The
-mean ride is the total time over the number of parties, rounded half up. Timing the rides and filling
-in the rows are only tested, and so is that the table shows just those figures (rule 11).
-
-### Checked on every run
-The proofs need a few facts about the chart, such as that a car calls each door that it's in, and
-that a ghost is in view from its cue to where a car waits for its leap to end. Those are checked as
-the chart is made. It's also checked that the cars' starting line fits on the track, and in an
-evening by itself, that a scene is booked before it plays. A check that failed would stop the program.
-
-### Only tested
-Everything else is only tested. That includes reading and refusing a ride, which way a car turns, how
-long a play, a reset or a door's swing lasts, and that the ride keeps going. So are the report
-(rule 7), that `pace` agrees with `run` (rule 9), and the lap time (rule 10).
-- Refusals for a ghost that can't be seen, and for cars that turn too slowly, are compared with what
-  a lone car does on random loops.
-- On hundreds of random, badly designed rides, an audit checks every tick against rules 1 to 6 and
-  8, with a track and sightlines of its own. It measures the gap in metres, and shares only the
-  parsed ride with the program.
-- It audits both an evening by itself and one evening of a batch, and those have to agree in every
-  tick. Batches are also audited on rides with extreme settings, on loops of many shapes, with
-  dispatch intervals, with several speeds, with cues at opening doors, and on the samples.
-- The figures of both have to equal each other's, and those of a plain tick-by-tick version.
-- Rows of `pace` are compared with `run` on the edited ride, both singly and in batches.

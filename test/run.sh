@@ -32,6 +32,10 @@ expect_exit 0 run "$rides/manor.ride"
 expect_text out '^1,000 evenings'
 expect_text out '^Spoiled scenes: 0$'
 
+# The example in README.md prints what it shows.
+expect_exit 1 run "$rides/leaky.ride" -n 50 --seed 1
+sed -n '/^50 evenings/,/^```/p' "$rides/../README.md" | sed '$d' | diff - out
+
 # The time that the report gives for a spoiled scene is one at which three cars see the ghost.
 expect_exit 1 run "$rides/leaky.ride" -n 10
 time=$(sed -n 's/^Raven .* evening 1 at //p' out)
