@@ -284,20 +284,15 @@ simd fn work_doors(
 // A scene that's unready but neither out nor resetting is booked.
 data PropState { unready: Lanes, playing: Lanes, out: Lanes, resetting: Lanes }
 
-inline fn PropState.read(wires: [Lanes], scene: Index) -> PropState {
-  PropState {
-    unready: wires[wire.unready(scene)],
-    playing: wires[wire.playing(scene)],
-    out: wires[wire.out(scene)],
-    resetting: wires[wire.resetting(scene)],
-  }
+// These two take just the scene's own wires, which lie in the order of the fields. Finding each by
+// its number would make a batch about 1% slower.
+inline fn PropState.read(own: [Lanes]) -> PropState {
+  [unready, playing, out, resetting] = own else panic("a scene has four wires")
+  PropState { unready, playing, out, resetting }
 }
 
-inline fn PropState.write(self, edit wires: [Lanes], scene: Index) {
-  wires[wire.unready(scene)] = @unready
-  wires[wire.playing(scene)] = @playing
-  wires[wire.out(scene)] = @out
-  wires[wire.resetting(scene)] = @resetting
+inline fn PropState.write(self, edit own: [Lanes]) {
+  (own[0], own[1], own[2], own[3]) = (@unready, @playing, @out, @resetting)
 }
 
 // Takes the lanes in which a party has passed the scene's hold, and those in which one is at its
@@ -357,7 +352,8 @@ inline fn work_scenes(
     cued = taps[prop.cue]
     seen_early = seen_by(prop.early_eyes, wires, edit cells, taps)
     seen = either(seen_early, seen_by(prop.late_eyes, wires, edit cells, taps))
-    var state = PropState.read(wires, index)
+    edit own = wires[wire.unready(index)..=wire.resetting(index)]
+    var state = PropState.read(own)
     state.book_and_play(taps[prop.hold], cued)
     if not prop.early_eyes.is_empty() and both(seen_early, state.out) != no_lanes {
       spoiled |= bit(index)
@@ -367,7 +363,7 @@ inline fn work_scenes(
     played = timers.play.run(edit rings, cued)
     reset = timers.reset.run(edit rings, state.begin_resets(seen))
     state.finish(played, reset)
-    state.write(edit wires, index)
+    state.write(edit own)
     ended = either(ended, either(played, reset))
   }
 
